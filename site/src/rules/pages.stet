@@ -1,0 +1,129 @@
+// Stage 1 reads the pasted text as a list of pages.
+import csv
+import unicode
+import ./columns { Column, Decision }
+import ./details { Details, Field }
+import ./problems { Fault, Problem, Refused }
+
+// What one reviewer said about one page.
+pub data Vote { reviewer: Text = "", decision: Decision, reason: Text = "" }
+
+pub data Page {
+  id: Text,
+  line: Int = 0,
+  starts_document: Bool = false,
+  parent: Text? = none,
+  votes: List<Vote> = [],
+  details: Details = Details {},
+  private: List<Field> = [],
+}
+
+pub data PageList { pages: List<Page>, header: Header }
+
+// The export's first row, in which a name that means nothing here has no column.
+pub data Header { names: List<Text> = [], columns: List<Column?> = [] }
+
+pub fn Header.has(self, column: Column) -> Bool { @columns.has(some(column)) }
+
+pub fn Header.ignored(self) -> List<Text> {
+  @names.filter(name => not name.is_blank() and columns.column_named(name) is none)
+}
+
+fn Header.cell(self, row: [Text], column: Column) -> Text {
+  position = @columns.find(some(column)) else return ""
+  unicode.trim(row[position])
+}
+
+data Row { line: Int, cells: List<Text> }
+
+pub fn read_pages(text: Str) -> PageList fails Refused {
+  rows = read_rows(text)
+  header = read_header(rows.first() else fail Refused.at(1, :no_pages))
+  if rows.size == 1 { fail Refused.at(rows[0].line, :no_pages) }
+
+  var pages = Map<Text, Page>(), found = List<Problem>()
+  for row in rows[1..] {
+    add_page(edit pages, read_page(header, row)) catch fault {
+      found.push(Problem { line: row.line, fault })
+    }
+  }
+
+  if not found.is_empty() { fail Refused { problems: found } }
+  PageList { pages: pages.values(), header }
+}
+
+fn read_rows(text: Str) -> List<Row> fails Refused {
+  separator = csv.guess_separator(text)
+  repaired = csv.repair(text, separator, csv.Leniency { quotes: :allow_stray })
+  var reader = csv.reader(repaired, separator), rows = List<Row>()
+  while (reader.next() catch e { fail Refused.at(e.line, :bad_quotes) }) {
+    if reader.row.all(cell => cell.is_blank()) { continue }
+    rows.push(Row { line: reader.line, cells: reader.row })
+  }
+
+  rows
+}
+
+fn read_header(row: Row) -> Header fails Refused {
+  names = row.cells.map(name => Text(unicode.trim(name)))
+  header = Header { names, columns: names.map(name => columns.column_named(name)) }
+
+  var faults = List<Fault>()
+  for column in [Column.page, :starts, :decision] {
+    if not header.has(column) { faults.push(:missing_column(column)) }
+  }
+
+  for position, found in header.columns {
+    column = found else continue
+    if header.columns[..position].has(found) { faults.push(:repeated_column(column)) }
+  }
+
+  if faults.is_empty() { return header }
+  fail Refused { problems: faults.map(fault => Problem { line: row.line, fault }) }
+}
+
+fn read_page(header: Header, row: Row) -> Page fails Fault {
+  // A stray comma would shift private text into a column that isn't private.
+  if row.cells.size != header.names.size {
+    fail Fault.cell_count(row.cells.size, header.names.size)
+  }
+
+  id = header.cell(row.cells, :page)
+  starts = header.cell(row.cells, :starts)
+  parent = header.cell(row.cells, :parent)
+  private = header.cell(row.cells, :private)
+  if id.is_empty() { fail Fault.no_number }
+
+  Page {
+    id,
+    line: row.line,
+    starts_document: columns.read_break(starts) else fail Fault.unknown_break(starts),
+    parent: if parent.is_empty() { none } else { parent },
+    votes: read_votes(header, row.cells),
+    details: Details.by(field => header.cell(row.cells, :detail(field))),
+    private: columns.read_private(private) else fail Fault.unknown_private(private),
+  }
+}
+
+fn read_votes(header: Header, cells: [Text]) -> List<Vote> fails Fault {
+  word = header.cell(cells, :decision)
+  if word.is_empty() { return [] }
+  decision = columns.read_decision(word) else fail Fault.unknown_decision(word)
+  [Vote { reviewer: header.cell(cells, :reviewer), decision, reason: header.cell(cells, :reason) }]
+}
+
+// A page that's listed again has had another review, which adds to the first.
+fn add_page(edit pages: Map<Text, Page>, take page: Page) fails Fault {
+  edit first = pages.get(page.id) else {
+    pages[page.id] = page
+    return
+  }
+
+  adds_break = page.starts_document and not first.starts_document
+  moves = page.parent is not none and page.parent != first.parent
+  if adds_break or moves { fail Fault.contradicts(page.id, first.line) }
+
+  first.votes.extend(page.votes)
+  first.private.extend(page.private)
+  first.details = first.details.filled_from(page.details)
+}

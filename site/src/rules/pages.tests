@@ -1,0 +1,93 @@
+fn complaints(text: Str) -> List<Text> {
+  _ = read_pages(text) catch refused {
+    return refused.problems.map(problem => "{problem.line}: {problem.fault.message()}")
+  }
+
+  []
+}
+
+test "each column is found by any of its names, in any order" {
+  list = read_pages("""
+    Subject,Doc_Break,Control Number,Attached To,Coding,Reviewed By,Basis,Private Fields,MD5
+    "Fees, again", y , R1 ,R0,Privileged,Ann,Advice,subject; To,9f
+    """)
+
+  expect list.header.ignored() == ["MD5"]
+  expect list.pages == [
+    Page {
+      id: "R1",
+      line: 2,
+      starts_document: true,
+      parent: "R0",
+      votes: [Vote { reviewer: "Ann", decision: :withhold, reason: "Advice" }],
+      details: Details { title: "Fees, again" },
+      private: [:title, :to],
+    },
+  ]
+}
+
+test "cells pasted from a spreadsheet are read, and blank rows are skipped" {
+  list = read_pages(
+    "Page\tBreak\tDecision\tTitle\r\nR1\tY\tProduce\t5\" pipe, bent\r\n\t\t\t\r\nR2\t\t\t\r\n"
+  )
+  expect list.pages.map(page => (page.id, page.line, page.votes.size))
+    == [("R1", 2, 1), ("R2", 4, 0)]
+  expect list.pages[0].details.title == "5\" pipe, bent"
+}
+
+test "a page that's listed twice keeps both reviews, and both reviewers' private marks" {
+  list = read_pages("Page,Break,Decision,Private\nR1,Y,Produce,date\nR2,,Produce,\nR1,,Withhold,to")
+  expect list.pages.map(page => page.id) == ["R1", "R2"]
+  expect list.pages[0].votes.map(vote => vote.decision) == [:produce, :withhold]
+  expect list.pages[0].private == [:date, :to]
+}
+
+test "All marks every field private" {
+  expect read_pages("Page,Break,Decision,Private\nR1,Y,Withhold,ALL").pages[0].private == Field.all
+}
+
+test "every bad row is reported with its line" {
+  text = """
+    Page,Break,Decision,Parent,Private
+    R1,Y,Produce,,
+    R2,,Produce,,
+    ,,Produce,,
+    R3,perhaps,Produce,,
+    R4,,Shred,,
+    R5,,Withhold,,title; tilte
+    R6,,Produce
+    R7,,Produce,,,
+    R2,Y,Produce,,
+    R1,Y,Produce,R9,
+    """
+
+  expect complaints(text) == [
+    "4: This row has no page number.",
+    "5: “perhaps” isn't a document break. Write Y, or leave it blank.",
+    "6: “Shred” isn't a decision. Write Produce, Withhold or Leave out.",
+    "7: “title; tilte” names an unknown field. Write Title, Date, From, To, Custodian or All.",
+    "8: This row has 3 cells, but there are 5 columns.",
+    "9: This row has 6 cells, but there are 5 columns.",
+    "10: R2 is on line 3 too, with another break or parent.",
+    "11: R1 is on line 2 too, with another break or parent.",
+  ]
+}
+
+test "a header needs three columns, and none of them twice" {
+  expect complaints("Page,Title,Subject\nR1,a,b") == [
+    "1: The first row needs a column called Break.",
+    "1: The first row needs a column called Decision.",
+    "1: Two columns could be the Title column. Rename one.",
+  ]
+}
+
+expect read_pages("") fails Refused.at(1, :no_pages)
+expect read_pages("Page,Break,Decision\n") fails Refused.at(1, :no_pages)
+
+expect complaints("Page,Break,Decision\nR1,Y,\"Produce")
+  == ["2: A quotation mark or a line break is out of place."]
+
+test "any text is read or refused, without a panic" (text: Text) {
+  _ = complaints(text)
+  _ = complaints("Page,Break,Decision\n{text}")
+}

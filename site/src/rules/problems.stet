@@ -1,0 +1,41 @@
+// Why an export can't be read. One that has any problem is refused whole, since a page that was
+// skipped or guessed at could end up in the wrong hands.
+import ./columns { Column }
+
+pub const max_depth = 50
+
+pub type Fault =
+  | no_pages
+  | bad_quotes
+  | missing_column(Column)
+  | repeated_column(Column)
+  | cell_count(found: Int, wanted: Int)
+  | no_number
+  | unknown_break(Text)
+  | unknown_decision(Text)
+  | unknown_private(Text)
+  | contradicts(page: Text, line: Int)
+
+pub data Problem { line: Int, fault: Fault }
+pub data Refused { problems: List<Problem> }
+
+pub fn Refused.at(line: Int, take fault: Fault) -> Refused {
+  Refused { problems: [Problem { line, fault }] }
+}
+
+pub fn Fault.message(self) -> Text {
+  match self {
+    :no_pages => "There are no pages. Paste a row of column names, and then a row for each page."
+    :bad_quotes => "A quotation mark or a line break is out of place."
+    :missing_column(column) => "The first row needs a column called {column.label()}."
+    :repeated_column(column) => "Two columns could be the {column.label()} column. Rename one."
+    :cell_count(found, wanted) =>
+      "This row has {found.with_noun("cell", "cells")}, but there are {wanted} columns."
+    :no_number => "This row has no page number."
+    :unknown_break(cell) => "“{cell}” isn't a document break. Write Y, or leave it blank."
+    :unknown_decision(cell) => "“{cell}” isn't a decision. Write Produce, Withhold or Leave out."
+    :unknown_private(cell) =>
+      "“{cell}” names an unknown field. Write Title, Date, From, To, Custodian or All."
+    :contradicts(page, line) => "{page} is on line {line} too, with another break or parent."
+  }
+}
