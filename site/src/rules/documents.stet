@@ -1,0 +1,51 @@
+// Stage 2 rebuilds documents from the breaks between their pages.
+import ./details { Details, Field }
+import ./pages { Page, Vote }
+import ./problems { Refused }
+
+pub data Document { pages: List<Page> } where pages.size > 0
+
+// A document goes by the review number of its first page.
+pub fn Document.id(self) -> Str { @pages[0].id }
+
+pub fn Document.page_ids(self) -> List<Text> { @pages.map(page => page.id) }
+
+pub fn Document.votes(self) -> List<Vote> { @pages.flat_map(page => page.votes) }
+
+// Each field comes from the first page that has it.
+pub fn Document.details(self) -> Details {
+  var details = Details {}
+  for page in @pages { details = details.filled_from(page.details) }
+  details
+}
+
+// A mark on any one page covers the whole document.
+pub fn Document.is_marked_private(self, field: Field) -> Bool {
+  @pages.any(page => page.private.has(field))
+}
+
+pub fn rebuild(pages: [Page]) -> List<Document> fails Refused {
+  claim fails == (pages.size > 0 and not pages[0].starts_document)
+
+  // Every page is in one document, in its order, and documents begin exactly at the breaks.
+  claim if succeeds { result.flat_map(document => document.pages) == pages }
+  claim if succeeds {
+    every document in result {
+      every position, page in document.pages { page.starts_document == (position == 0) }
+    }
+  }
+
+  var documents = List<Document>()
+  for position, page in pages {
+    invariant documents.flat_map(document => document.pages) == pages[..position]
+
+    if page.starts_document {
+      documents.push(Document { pages: [page] })
+    } else {
+      edit current = documents.last() else fail Refused.at(page.line, :no_first_break)
+      current.pages.push(page)
+    }
+  }
+
+  documents
+}
