@@ -1,4 +1,5 @@
 // The columns of a review export, and the words that may be written in them.
+import json { Json }
 import unicode
 import ./details { Field }
 
@@ -9,6 +10,8 @@ pub table Decision | label: Str {
   withhold         | "Withhold"
   leave_out        | "Leave out"
 }
+
+pub Decision is Json
 
 pub fn Column.label(self) -> Str {
   match self {

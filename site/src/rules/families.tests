@@ -1,10 +1,8 @@
-import ./documents
-import ./pages
+import ./helpers
 
 // Each row gives a page, its break and its parent.
 fn gathered(rows: [Text]) -> List<Family> {
-  text = "Page,Break,Parent,Decision\n" + rows.map(row => "{row},").join("\n")
-  gather(documents.rebuild(pages.read_pages(text).pages))
+  helpers.families_of("Page,Break,Parent,Decision", rows.map(row => "{row},"))
 }
 
 // Writes each family on a line, with a dot for each level of attachment.

@@ -1,0 +1,116 @@
+// Stage 4 finds the decisions that conflict, and applies the coordinator's rulings on them.
+import json { Json }
+import ./columns { Decision }
+import ./documents { Document }
+import ./families { Family, Member }
+
+pub table Question | title: Str               | advice: Str {
+  disagreement     | "The reviewers disagree" | "A document is produced or withheld whole."
+  unreviewed       | "Not fully reviewed"     | "At least one page has no decision."
+  splits_family    | "Would split a family"   | "The rest of its family is going, so it needs a place or a placeholder."
+  parent_withheld  | "Its parent is withheld" | "Check that it doesn't give away what its parent says."
+}
+
+pub type Verdict = agreed(Decision) | ruled(Decision) | open(Question)
+
+pub fn Verdict.decision(self) -> Decision? {
+  match self {
+    :agreed(decision) | :ruled(decision) => decision
+    :open(_) => none
+  }
+}
+
+// A ruling records what the reviewers had said, so that it lapses if a later export says otherwise.
+pub data Ruling { decision: Decision, basis: List<Opinions> }
+pub data Opinions { page: Text, decisions: List<Decision> }
+pub Ruling is Json
+
+pub fn Ruling.on(document: Document, decision: Decision) -> Ruling {
+  Ruling { decision, basis: basis_of(document) }
+}
+
+fn basis_of(document: Document) -> List<Opinions> {
+  document.pages.map(page => Opinions {
+    page: page.id,
+    decisions: page.votes.map(vote => vote.decision),
+  })
+}
+
+spec fn is_unanimous(document: Document, decision: Decision) -> Bool {
+  every page in document.pages {
+    page.votes.size > 0 and every vote in page.votes { vote.decision == decision }
+  }
+}
+
+// A verdict has to come from every reviewer of every page, or from a ruling on these same reviews.
+spec fn is_backed(verdict: Verdict, document: Document, rulings: Map<Text, Ruling>) -> Bool {
+  match verdict {
+    :agreed(decision) => is_unanimous(document, decision)
+    :ruled(decision) => rulings.get(document.id()) is some(ruling)
+      and ruling.decision == decision
+      and ruling.basis == basis_of(document)
+    :open(_) => true
+  }
+}
+
+// Returns a verdict for each member of the family. `rulings` are by document.
+pub fn verdicts(family: Family, rulings: Map<Text, Ruling>) -> List<Verdict> {
+  claim result.size == family.members.size
+  claim every position, verdict in result {
+    is_backed(verdict, family.members[position].document, rulings)
+  }
+
+  // No document is left out of a family that's going.
+  claim if result.any(goes_out) {
+    every verdict in result { verdict.decision() != some(:leave_out) }
+  }
+
+  alone = family.members.map(member => verdict_alone(member.document, rulings))
+  is_going = alone.any(goes_out)
+  List.filled_by(alone.size, position => {
+    verdict = alone[position]
+    if is_going and verdict.decision() == some(:leave_out) {
+      :open(:splits_family)
+    } else if verdict is :agreed(:produce)
+        and is_parent_withheld(family.members[position], family, alone) {
+      :open(:parent_withheld)
+    } else {
+      verdict
+    }
+  })
+}
+
+fn goes_out(verdict: Verdict) -> Bool { verdict.decision() is some(:produce | :withhold) }
+
+fn is_parent_withheld(member: Member, family: Family, alone: [Verdict]) -> Bool {
+  parent = member.parent else return false
+  position = family.members.find_where(other => other.document.id() == parent)
+    else panic("a parent is in its attachment's family")
+  alone[position].decision() == some(:withhold)
+}
+
+// The verdict on a document, before the rest of its family is considered.
+fn verdict_alone(document: Document, rulings: Map<Text, Ruling>) -> Verdict {
+  claim is_backed(result, document, rulings)
+  claim every decision: Decision {
+    if is_unanimous(document, decision) { result is not :open(_) }
+  }
+
+  if rulings.get(document.id()) is some(ruling) and ruling.basis == basis_of(document) {
+    return :ruled(ruling.decision)
+  }
+
+  if document.pages.any(page => page.votes.is_empty()) { return :open(:unreviewed) }
+  first = document.pages[0].votes[0].decision
+  is_shared = document.pages.all(page => page.votes.all(vote => vote.decision == first))
+  if is_shared { :agreed(first) } else { :open(:disagreement) }
+}
+
+// What the coordinator may rule for one member. It can't be left out while another is going.
+pub fn options(verdicts: [Verdict], position: Int) -> List<Decision> {
+  if verdicts[..position].any(goes_out) or verdicts[position + 1..].any(goes_out) {
+    [:produce, :withhold]
+  } else {
+    Decision.all
+  }
+}
