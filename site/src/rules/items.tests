@@ -1,0 +1,33 @@
+import ./helpers
+
+fn advice() -> Member {
+  helpers.families_of("Page,Break,Decision,Reason,Title,From,To,Private", [
+    "a,Y,Withhold,Legal advice,Our weak case,Counsel,,",
+    "b,,Withhold,Work product,Page two,,Board,title",
+    "c,,Withhold,Legal advice,,,,",
+    "c,,Produce,Harmless,,,,",
+  ])[0].members[0]
+}
+
+fn shown_fields(item: Item) -> List<Text> { Field.all.map(field => Text(item.shown(field))) }
+
+test "a produced document keeps its pages, and takes each field from the first page that has it" {
+  item = Item.produced(advice(), "a")
+  expect item.sheet_count() == 3
+  expect shown_fields(item) == ["Our weak case", "", "Counsel", "Board", ""]
+}
+
+test "a withheld document is one sheet, without the fields that anyone marked private" {
+  item = Item.withheld(advice(), "a", "Legal advice", [:to])
+  expect item.sheet_count() == 1
+  expect shown_fields(item) == ["[Private]", "", "Counsel", "[Private]", ""]
+  expect not json.encode(item).contains("weak") and not json.encode(item).contains("Board")
+}
+
+test "a saved item that holds a private field isn't loaded" {
+  saved = json.encode(Item.withheld(advice(), "a", "", []))
+  expect json.try_decode<Item>(saved) is not none
+  expect json.try_decode<Item>(saved.replace(`"title":""`, `"title":"Our weak case"`)) is none
+}
+
+expect reviewers_reason(advice().document) == "Legal advice; Work product"
