@@ -1,0 +1,101 @@
+// Stage 6 divides the families into volumes, and gives every sheet its running number.
+import json { Json }
+import ./items { Bundle, Item }
+
+// An item and the number of its first sheet.
+pub data Entry { item: Item, first: Int }
+
+pub fn Entry.last(self) -> Int { @first + @item.sheet_count() - 1 }
+
+pub type Volume { pub readonly entries: List<Entry> } where entries.size > 0
+  // The numbers run without gaps or repeats.
+  claim every i in 1..@entries.size {
+    @entries[i].first == @entries[i - 1].first + @entries[i - 1].item.sheet_count()
+  }
+  // Going back from any attachment leads through its own family to its email, in this same volume.
+  claim every i, entry in @entries {
+    entry.item.heads_family() or (i > 0 and @entries[i - 1].item.family == entry.item.family)
+  }
+
+pub Volume is Json
+
+pub fn Volume.first(self) -> Int { @entries[0].first }
+
+pub fn Volume.last(self) -> Int { @entries[@entries.size - 1].last() }
+
+pub fn Volume.sheet_count(self) -> Int { @last() - @first() + 1 }
+
+pub fn Volume.families(self) -> List<[Entry]> { @entries.chunks_by(entry => entry.item.family[..]) }
+
+pub fn Volume.numbered(bundles: [Bundle], first: Int) -> Volume {
+  require bundles.size > 0
+  claim result.first() == first
+  claim result.entries.map(entry => entry.item) == bundles.flat_map(bundle => bundle.items)
+
+  items = items_of(bundles)
+  var entries = List<Entry>(), next = first
+  for position, item in items {
+    invariant entries.map(entry => entry.item) == items[..position]
+    invariant if entries.last() is some(last) {
+      entries[0].first == first and next == last.first + last.item.sheet_count()
+    } else {
+      next == first
+    }
+
+    entries.push(Entry { item, first: next })
+    next += item.sheet_count()
+  }
+
+  Volume { entries }
+}
+
+fn items_of(bundles: [Bundle]) -> List<Item> {
+  claim result == bundles.flat_map(bundle => bundle.items) and result.size >= bundles.size
+  claim every i, item in result {
+    item.heads_family() or (i > 0 and result[i - 1].family == item.family)
+  }
+
+  var items = List<Item>()
+  for bundle in bundles { items.extend(bundle.items) }
+  items
+}
+
+spec fn sheets(bundles: [Bundle]) -> Int {
+  bundles.sum(bundle => bundle.items.sum(item => item.sheet_count()))
+}
+
+// Fills one volume after another, keeping the families whole and in order.
+pub fn divide(bundles: [Bundle], capacity: Int) -> List<List<Bundle>> {
+  claim result.flat_map(box => box) == bundles
+
+  // A volume is over the limit only if it's a single family.
+  claim every box in result { box.size > 0 and (box.size == 1 or sheets(box) <= capacity) }
+
+  // A new volume is begun only for a family that doesn't fit in the last.
+  claim every i in 1..result.size { sheets(result[i - 1]) + sheets(result[i][..1]) > capacity }
+
+  var boxes = List<List<Bundle>>(), box = List<Bundle>(), filled = 0
+  for done, bundle in bundles {
+    invariant boxes.flat_map(full => full) + box == bundles[..done]
+    invariant filled == sheets(box) and (box.size <= 1 or filled <= capacity)
+    invariant every full in boxes {
+      full.size > 0 and (full.size == 1 or sheets(full) <= capacity)
+    }
+
+    invariant every i in 1..boxes.size { sheets(boxes[i - 1]) + sheets(boxes[i][..1]) > capacity }
+    invariant if boxes.last() is some(full) {
+      box.size > 0 and sheets(full) + sheets(box[..1]) > capacity
+    }
+
+    if not box.is_empty() and filled + bundle.sheet_count() > capacity {
+      boxes.push(replace(edit box, []))
+      filled = 0
+    }
+
+    box.push(bundle)
+    filled += bundle.sheet_count()
+  }
+
+  if not box.is_empty() { boxes.push(box) }
+  boxes
+}
