@@ -11,7 +11,9 @@ pub data Family { members: List<Member>, missing_parent: Text? = none } where me
 
 pub fn Family.id(self) -> Str { @members[0].document.id() }
 
-pub fn Family.page_count(self) -> Int { @members.sum(member => member.document.pages.size) }
+pub fn Family.page_ids(self) -> List<Text> {
+  @members.flat_map(member => member.document.page_ids())
+}
 
 type Link = found(position: Int) | missing(page: Text)
 

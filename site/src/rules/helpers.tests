@@ -1,7 +1,10 @@
+import time
 import ./documents
 import ./families { Family }
 import ./items { Bundle, Item }
 import ./pages
+
+pub const day = time.Date.of(2027, 1, 8) else panic("that's a date")
 
 // Reads rows under a header, as far as their families.
 pub fn families_of(header: Str, rows: [Text]) -> List<Family> {

@@ -1,6 +1,4 @@
-import ./helpers { Length, Shape, bundle }
-
-const day = time.Date.of(2027, 1, 8) else panic("that's a date")
+import ./helpers { Length, Shape, bundle, day }
 
 fn plain(name: Str, lengths: [Length]) -> Bundle {
   bundle(name, lengths.map(pages => Shape { pages }))

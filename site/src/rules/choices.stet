@@ -1,0 +1,32 @@
+// What the coordinator has decided. It's kept by review number, so it outlasts a new export.
+import json { Json }
+import ./conflicts { Ruling }
+import ./details { Field }
+import ./documents { Document }
+
+pub type Capacity = Int where it >= 1, "A volume holds at least one page."
+
+pub data Choices {
+  rulings: Map<Text, Ruling> = Map(),
+  // These are by page, so that they survive if a document's breaks are corrected.
+  private: Map<Text, List<Field>> = Map(),
+  reasons: Map<Text, Text> = Map(),
+  // The families that may go without their missing parent, and those to deliver afresh.
+  standalone: Set<Text> = Set(),
+  reissues: Set<Text> = Set(),
+  capacity: Capacity = 500,
+}
+
+pub Choices is Json
+
+pub fn Choices.is_private(self, document: Document, field: Field) -> Bool {
+  document.pages.any(page => @private.get(page.id) is some(fields) and fields.has(field))
+}
+
+pub fn Choices.set_private(edit self, pages: [Text], field: Field, is_private: Bool) {
+  for page in pages {
+    edit fields = @private.get_or_insert(page, [])
+    fields.retain(other => other != field)
+    if is_private { fields.push(field) }
+  }
+}

@@ -1,0 +1,164 @@
+// Works out where each family stands, and so which of them go into the next delivery.
+import ./choices { Choices }
+import ./columns { Decision }
+import ./conflicts { Verdict }
+import ./details { Field }
+import ./families { Family, Member }
+import ./history { Change, History, change_between }
+import ./items { Bundle, Item }
+
+pub table Standing | label: Str {
+  ready            | "Ready"
+  in_conflict      | "In conflict"
+  orphaned         | "Parent missing"
+  changed          | "Changed since delivery"
+  left_out         | "Left out"
+  delivered        | "Delivered"
+}
+
+pub fn Standing.is_held(self) -> Bool { self is :in_conflict | :orphaned | :changed }
+
+// What becomes of one document. It has an item once it's known to be going.
+pub data Outcome {
+  member: Member,
+  verdict: Verdict,
+  item: Item?,
+  delivered_as: Int?,
+  change: Change?,
+}
+
+pub data Case {
+  key id: Text,
+  outcomes: List<Outcome>,
+  standing: Standing,
+  missing_parent: Text?,
+  // Whether the export has everything that went out with this family, as a reissue needs.
+  can_reissue: Bool,
+}
+
+pub fn Case.was_delivered(self) -> Bool {
+  @outcomes.any(outcome => outcome.delivered_as is not none)
+}
+
+pub fn examine_all(families: [Family], choices: Choices, history: History) -> List<Case> {
+  var exported = Set<Text>()
+  for family in families {
+    for page in family.page_ids() { exported.add(page) }
+  }
+
+  families.map(family => examine(family, choices, history, exported))
+}
+
+pub fn ready_bundles(cases: [Case]) -> List<Bundle> {
+  cases.filter_map(case => {
+    if case.standing != :ready { return none }
+    Bundle {
+      items: case.outcomes.map(outcome => outcome.item else panic("a ready family goes whole")),
+    }
+  })
+}
+
+spec fn follows_verdict(outcome: Outcome) -> Bool {
+  decision = outcome.verdict.decision()
+  item = outcome.item else return decision is none or decision == some(:leave_out)
+  item.pages == outcome.member.document.page_ids()
+    and decision == some(if item.is_withheld() { Decision.withhold } else { :produce })
+}
+
+fn examine(family: Family, choices: Choices, history: History, exported: Set<Text>) -> Case {
+  // A family goes whole or not at all, and goes a second time only if the coordinator asks.
+  claim result.outcomes.map(outcome => outcome.member) == family.members
+  claim if result.standing == :ready {
+    every outcome in result.outcomes { outcome.item is not none }
+  }
+
+  claim if result.standing == :ready and not choices.reissues.has(family.id()) {
+    every member in family.members {
+      every page in member.document.pages { not history.has(page.id) }
+    }
+  }
+
+  // What goes out for each document is what its verdict says, and it stands for all of its pages.
+  claim every i, outcome in result.outcomes {
+    outcome.verdict == conflicts.verdicts(family, choices.rulings)[i] and follows_verdict(outcome)
+  }
+
+  verdicts = conflicts.verdicts(family, choices.rulings)
+  outcomes = List.filled_by(
+    verdicts.size,
+    i => outcome_of(family.members[i], family.id(), verdicts[i], choices, history),
+  )
+  can_reissue = outcomes.all(outcome => outcome.item is not none)
+    and history.relatives(family.page_ids()).all(page => exported.has(page))
+  is_new = family.members.all(member => member.document.pages.all(page => not history.has(page.id)))
+
+  standing: Standing = if verdicts.all(verdict => verdict.decision() == some(:leave_out)) {
+    if is_new { :left_out } else { :changed }
+  } else if is_orphaned(family, choices, history) {
+    :orphaned
+  } else if outcomes.any(outcome => outcome.item is none) {
+    :in_conflict
+  } else if is_new {
+    :ready
+  } else if outcomes.all(outcome => outcome.change is none) {
+    :delivered
+  } else if can_reissue and choices.reissues.has(family.id()) {
+    :ready
+  } else {
+    :changed
+  }
+
+  Case { id: family.id(), outcomes, standing, missing_parent: family.missing_parent, can_reissue }
+}
+
+// An attachment can't go by itself if its email has gone already, since they'd end up apart.
+fn is_orphaned(family: Family, choices: Choices, history: History) -> Bool {
+  parent = family.missing_parent else return false
+  history.has(parent) or not choices.standalone.has(family.id())
+}
+
+fn outcome_of(
+  member: Member,
+  family: Str,
+  verdict: Verdict,
+  choices: Choices,
+  history: History,
+) -> Outcome {
+  item = item_of(member, family, verdict.decision(), choices, history)
+  earlier = history.first_entry(member.document.page_ids())
+  change = if verdict is :open(_) { none } else { change_between(copy earlier?.item, item) }
+  Outcome { member, verdict, item, delivered_as: earlier?.first, change }
+}
+
+fn item_of(
+  member: Member,
+  family: Str,
+  decision: Decision?,
+  choices: Choices,
+  history: History,
+) -> Item? {
+  // A withheld item has no text for a field that a reviewer, the coordinator or the document's last
+  // delivery has marked private.
+  claim if result is some(item) and item.is_withheld() {
+    every field: Field {
+      if member.document.is_marked_private(field)
+          or choices.is_private(member.document, field)
+          or history.was_private(member.document, field) {
+        item.details.get(field).is_empty()
+      }
+    }
+  }
+
+  document = member.document
+  match try decision {
+    :leave_out => none
+    :produce => Item.produced(member, family)
+    :withhold => {
+      reason = choices.reasons.get(document.id()) else items.reviewers_reason(document)
+      private = Field.all.filter(
+        field => choices.is_private(document, field) or history.was_private(document, field)
+      )
+      Item.withheld(member, family, reason, private)
+    }
+  }
+}
