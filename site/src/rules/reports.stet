@@ -1,0 +1,205 @@
+// The three tables of a delivery. They're written from the ledger alone, so they come out the same
+// whatever happens to the export afterward.
+import csv
+import fields { Fields }
+import ./details { Field }
+import ./ledger { Ledger, Numbering }
+import ./volumes { Entry }
+
+// The delivery index has a row for each document.
+pub data IndexRow is Fields {
+  first: Text,
+  last: Text,
+  pages: Int,
+  status: Text,
+  title: Text,
+  date: Text,
+  from: Text,
+  to: Text,
+  custodian: Text,
+  parent: Text,
+  family_first: Text,
+  family_last: Text,
+  volume: Text,
+  replaces: Text,
+}
+
+// The log has a row for each withheld document, and `pages` is how many were withheld.
+pub data LogRow is Fields {
+  number: Text,
+  reason: Text,
+  pages: Int,
+  title: Text,
+  date: Text,
+  from: Text,
+  to: Text,
+  custodian: Text,
+  parent: Text,
+}
+
+// The private table has a row for each review page.
+pub data LinkRow is Fields { review_number: Text, number: Text, status: Text, volume: Text }
+
+pub data Reports { index: List<IndexRow> = [], log: List<LogRow> = [], links: List<LinkRow> = [] }
+
+// A column's field and its heading, for both the screen and the file.
+pub data Heading { field: Text, label: Text }
+
+fn headings(pairs: [(Str, Str)]) -> List<Heading> {
+  pairs.map(((field, label)) => Heading { field, label })
+}
+
+const detail_headings = Field.all.map(field => Heading { field: field.name, label: field.label })
+
+pub const index_headings = headings([
+  ("first", "First page"), ("last", "Last page"), ("pages", "Pages"), ("status", "Status"),
+])
+  + detail_headings
+  + headings([
+    ("parent", "Attached to"), ("family_first", "Family begins"), ("family_last", "Family ends"),
+    ("volume", "Volume"), ("replaces", "Replaces"),
+  ])
+
+pub const log_headings = headings([
+  ("number", "Placeholder"), ("reason", "Reason"), ("pages", "Pages withheld"),
+])
+  + detail_headings
+  + headings([("parent", "Attached to")])
+
+pub const link_headings = headings([
+  ("review_number", "Review number"), ("number", "New number"), ("status", "Status"),
+  ("volume", "Volume"),
+])
+
+pub fn volume_name(position: Int) -> Text { "VOL{(position + 1).zero_pad(3)}" }
+
+pub fn stated(reason: Str) -> Str {
+  if reason.is_empty() { "Not stated" } else { reason }
+}
+
+pub fn Reports.of(ledger: Ledger, delivery: Int) -> Reports {
+  var reports = Reports {}, earlier = Map<Text, Int>()
+  for position, box in ledger.delivered {
+    if box.delivery == delivery {
+      for family in box.volume.families() {
+        reports.add(
+          Setting { numbering: ledger.numbering, volume: volume_name(position), family },
+          earlier,
+        )
+      }
+    }
+
+    for entry in box.volume.entries {
+      for page in entry.item.pages { earlier[page] = entry.first }
+    }
+  }
+
+  reports
+}
+
+// Where an entry sits.
+data Setting { numbering: Numbering, volume: Text, family: [Entry] }
+
+fn Setting.parent_stamp(self, entry: Entry) -> Text {
+  id = entry.item.parent else return ""
+  parent = @family.first_where(other => other.item.id() == id)
+    else panic("a parent is in its attachment's family")
+  @numbering.stamp(parent.first)
+}
+
+// `earlier` gives the number of the document that each review page last went out in.
+fn Reports.add(edit self, setting: Setting, earlier: Map<Text, Int>) {
+  for entry in setting.family {
+    row = index_row(entry, setting, earlier)
+    @links.extend(link_rows(entry, setting))
+    if entry.item.placeholder is some(sheet) {
+      @log.push(log_row(row, sheet.reason, entry.item.pages.size))
+    }
+
+    @index.push(row)
+  }
+}
+
+spec fn IndexRow.cell(self, field: Field) -> Str {
+  match field {
+    :title => @title
+    :date => @date
+    :from => @from
+    :to => @to
+    :custodian => @custodian
+  }
+}
+
+fn index_row(entry: Entry, setting: Setting, earlier: Map<Text, Int>) -> IndexRow {
+  claim every field: Field {
+    result.cell(field)
+      == if entry.item.is_private(field) { "[Private]" } else { entry.item.details.get(field) }
+  }
+
+  (item, numbering, family) = (entry.item, setting.numbering, setting.family)
+  var replaced = List<Text>()
+  for number in Set.of(item.pages.filter_map(page => earlier.get(page))) {
+    replaced.push(numbering.stamp(number))
+  }
+
+  IndexRow {
+    first: numbering.stamp(entry.first),
+    last: numbering.stamp(entry.last()),
+    pages: item.sheet_count(),
+    status: status(entry),
+    title: item.shown(:title),
+    date: item.shown(:date),
+    from: item.shown(:from),
+    to: item.shown(:to),
+    custodian: item.shown(:custodian),
+    parent: setting.parent_stamp(entry),
+    family_first: numbering.stamp(family[0].first),
+    family_last: numbering.stamp(family[family.size - 1].last()),
+    volume: setting.volume,
+    replaces: replaced.join("; "),
+  }
+}
+
+// The log goes to the other side too, so it takes its details from the index.
+fn log_row(row: IndexRow, reason: Str, pages: Int) -> LogRow {
+  LogRow {
+    number: row.first,
+    reason: stated(reason),
+    pages,
+    title: row.title,
+    date: row.date,
+    from: row.from,
+    to: row.to,
+    custodian: row.custodian,
+    parent: row.parent,
+  }
+}
+
+// Every page of a withheld document links to its one placeholder.
+fn link_rows(entry: Entry, setting: Setting) -> List<LinkRow> {
+  List.filled_by(entry.item.pages.size, offset => LinkRow {
+    review_number: entry.item.pages[offset],
+    number: setting.numbering.stamp(
+      if entry.item.is_withheld() { entry.first } else { entry.first + offset }
+    ),
+    status: status(entry),
+    volume: setting.volume,
+  })
+}
+
+fn status(entry: Entry) -> Str {
+  if entry.item.is_withheld() { "Withheld" } else { "Produced" }
+}
+
+// The file is for a spreadsheet, so it has the mark that Excel needs, and no cell runs as a
+// formula.
+pub fn to_csv<T: Fields>(rows: [T], columns: [Heading]) -> Text {
+  var writer = csv.Writer.for_people(',')
+  writer.write_row(columns.map(column => column.label))
+  for row in rows {
+    cells = Map.of(fields.values(row), cell => (cell.name, cell.text))
+    writer.write_row(columns.map(column => cells[column.field]))
+  }
+
+  "\u{feff}{writer.take_text()}"
+}

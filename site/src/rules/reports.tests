@@ -1,0 +1,84 @@
+import ./choices { Choices }
+import ./helpers
+import ./history { History }
+import ./plan
+import ./sheets
+
+const rows: List<Text> = [
+  "m1,Y,,Produce,,\"Fees, May\",3 May,Ann,Bo,Ann,",
+  "m2,,,Produce,,,,,,,",
+  "z1,Y,m2,Produce,,=1+1,,,,,title",
+  "w1,Y,z1,Withhold,<Advice>,We will lose,2 May,Counsel,Board,Cy,title",
+  "w2,,,Withhold,,,,,,,to",
+  "n1,Y,,Withhold,,Notes,,,,,",
+]
+
+fn deliver(edit ledger: Ledger, export: [Text], choices: Choices = Choices {}) {
+  families = helpers.families_of(
+    "Page,Break,Parent,Decision,Reason,Title,Date,From,To,Custodian,Private",
+    export,
+  )
+  ledger.deliver(
+    plan.ready_bundles(plan.examine_all(families, choices, History.of(ledger))),
+    4,
+    helpers.day,
+  )
+}
+
+fn first_delivery() -> Ledger {
+  var ledger = Ledger()
+  ledger.renumber(Numbering { prefix: "A", start: 8, digits: 2 })
+  deliver(edit ledger, rows)
+  ledger
+}
+
+fn cells(file: Str) -> List<Text> {
+  expect file.starts_with("\u{feff}")
+  csv.rows(file, ',').map(row => row.join("|"))
+}
+
+test "the index has each document's numbers, family and public details" {
+  expect cells(to_csv(Reports.of(first_delivery(), 1).index, index_headings)) == [
+    "First page|Last page|Pages|Status|Title|Date|From|To|Custodian|Attached to|Family begins|Family ends|Volume|Replaces",
+    "A08|A09|2|Produced|Fees, May|3 May|Ann|Bo|Ann||A08|A11|VOL001|",
+    "A10|A10|1|Produced|'=1+1|||||A08|A08|A11|VOL001|",
+    "A11|A11|1|Withheld|[Private]|2 May|Counsel|[Private]|Cy|A10|A08|A11|VOL001|",
+    "A12|A12|1|Withheld|Notes||||||A12|A12|VOL002|",
+  ]
+}
+
+test "the log has each withheld document's reason and length" {
+  expect cells(to_csv(Reports.of(first_delivery(), 1).log, log_headings)) == [
+    "Placeholder|Reason|Pages withheld|Title|Date|From|To|Custodian|Attached to",
+    "A11|<Advice>|2|[Private]|2 May|Counsel|[Private]|Cy|A10",
+    "A12|Not stated|1|Notes|||||",
+  ]
+}
+
+test "the private table links every review page to its new number" {
+  expect cells(to_csv(Reports.of(first_delivery(), 1).links, link_headings))[1..] == [
+    "m1|A08|Produced|VOL001",
+    "m2|A09|Produced|VOL001",
+    "z1|A10|Produced|VOL001",
+    "w1|A11|Withheld|VOL001",
+    "w2|A11|Withheld|VOL001",
+    "n1|A12|Withheld|VOL002",
+  ]
+}
+
+test "a reissue says what it replaces, and leaves the first delivery's tables as they were" {
+  var ledger = first_delivery()
+  deliver(edit ledger, rows + ["n2,Y,n1,Withhold,,,,,,,"], choices: Choices {
+    reissues: Set.of([Text("n1")]),
+  })
+
+  expect Reports.of(ledger, 1) == Reports.of(first_delivery(), 1)
+  expect Reports.of(ledger, 2).index.map(row => "{row.first} {row.volume} {row.replaces}")
+    == ["A13 VOL003 A12", "A14 VOL003 "]
+}
+
+test "there's a printable sheet for each placeholder" {
+  file = sheets.printable(Reports.of(first_delivery(), 1).log)
+  expect file.contains("<p>Reason: &lt;Advice&gt;</p><footer>A11</footer>")
+  expect file.contains("<p>Reason: Not stated</p><footer>A12</footer>")
+}
