@@ -1,0 +1,42 @@
+// The matter that's open: its export, the coordinator's choices and the ledger. All three are saved
+// in the browser, and everything else is worked out from them.
+import json { Json }
+import storage
+import ./rules/choices { Choices }
+import ./rules/history { History }
+import ./rules/ledger { Ledger, Numbering }
+import ./rules/plan
+import ./rules/problems { Refused }
+import ./rules/review { Review }
+
+const first_sample: Str = embed "sample/first.csv"
+
+data Source is Json { text: Text = "", is_sample: Bool = false }
+
+live saved_source = storage.slot("export", Source {})
+live saved_choices = storage.slot("choices", Choices {}, area: :unsent)
+live saved_ledger = storage.slot("ledger", Ledger(), area: :unsent)
+
+pub live export_text = @saved_source.value.text
+pub live is_sample = @saved_source.value.is_sample
+pub live choices = @saved_choices.value
+pub live ledger = @saved_ledger.value
+
+pub live review = Review.of(@export_text) catch _ { Review {} }
+pub live history = History.of(@ledger)
+pub live cases = plan.examine_all(@review.families, @choices, @history)
+pub live is_empty = @review.families.is_empty() and @ledger.delivered.is_empty()
+
+pub fn load_export(text: Str) fails Refused {
+  _ = Review.of(text)
+  @saved_source.change(it => it.text = text)
+
+  // A reissue was agreed for a family as the last export had it.
+  @saved_choices.change(it => it.reissues.clear())
+}
+
+pub fn load_sample() {
+  @saved_source.set(Source { text: first_sample, is_sample: true })
+  @saved_choices.set(Choices { capacity: 25 })
+  @saved_ledger.change(it => it.renumber(Numbering { prefix: "SKERRY" }))
+}

@@ -1,0 +1,33 @@
+// Steps that several of the page tests share.
+import test_tabs { BrowserTab, css, open_tab }
+
+pub const header = "Page,Break,Parent,Decision,Reason,Private,Title"
+
+pub fn open_sample() -> BrowserTab {
+  tab = open_tab("/")
+  tab.click("Try a sample matter")
+  tab
+}
+
+pub fn open_with(rows: [Text]) -> BrowserTab {
+  tab = open_tab("/")
+  tab.type("Page list", "{header}\n{rows.join("\n")}")
+  tab.click("Read the export")
+  tab
+}
+
+pub fn replace_export(tab: BrowserTab, rows: [Text]) {
+  tab.click("New export")
+  tab.type("Page list", "{header}\n{rows.join("\n")}")
+  tab.click("Read the export")
+}
+
+pub fn go_to(tab: BrowserTab, stage: Str) { tab.click(css("[role=tab] .name", text: stage)) }
+
+// The figures on the stages' tabs.
+pub fn tallies(tab: BrowserTab) -> List<Text> { tab.texts(css(".tally")) }
+
+// One column of the table that's showing, counting from 1.
+pub fn column(tab: BrowserTab, number: Int) -> List<Text> {
+  tab.texts(css("tbody td:nth-child({number})"))
+}

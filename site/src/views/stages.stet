@@ -1,0 +1,53 @@
+// The stages as a row of tabs, each with its count, above the one that's open.
+import icons { Icon }
+import widgets/tabs
+import ../matter
+import ./page_list { PageList }
+
+table Stage | label: Str | heading: Str               | summary: Str {
+  pages     | "Pages"    | "The export, page by page" | "Each sheet is one reviewed page, in the order that it was pasted."
+}
+
+var stage = Stage.pages
+
+// The figure on a stage's tab, and the word that follows it.
+fn tally(of: Stage) -> (Int, Str) {
+  match of {
+    :pages => (matter.review.list.pages.size, "read")
+  }
+}
+
+pub view Stages() {
+  <main>
+    <tabs.Tabs
+      id="stages"
+      class="pipeline"
+      aria-label="Stages"
+      items={Stage.all}
+      selected={@stage}
+      on.select={@stage = value}
+    >
+      view label(item) { <StageLabel stage={item}/> }
+    </tabs.Tabs>
+    <tabs.Panel id="stages" class="stage">
+      <header>
+        <hgroup><h1>{@stage.heading}</h1><p>{@stage.summary}</p></hgroup>
+        if Stage.all.get(Int(@stage) + 1) is some(next) {
+          <button on.click={@stage = next}>
+            "Next: {next.label}"<Icon name={icons.arrow_right}/>
+          </button>
+        }
+      </header>
+      match @stage {
+        :pages => <PageList/>
+      }
+    </tabs.Panel>
+  </main>
+}
+
+view StageLabel(stage: Stage) {
+  (count, unit) = tally(stage)
+
+  <span class="name">{stage.label}</span>
+  <span class="tally"><b>{count.with_commas()}</b>" {unit}"</span>
+}

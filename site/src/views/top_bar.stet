@@ -1,0 +1,35 @@
+// The bar along the top, with what applies to the whole matter.
+import icons { Icon }
+import widgets/dialog
+import widgets/toasts
+import ../matter
+import ./paste { PasteForm }
+
+pub view TopBar() {
+  var is_pasting = false
+
+  fn finish_pasting() {
+    @is_pasting = false
+    toasts.show("Read {matter.review.list.pages.size.with_noun("page", "pages")}.", kind: :success)
+  }
+
+  <header>
+    <strong><Icon name={icons.stamp}/>"Review Pages to Production"</strong>
+    if not matter.is_empty {
+      <button class="ghost" on.click={@is_pasting = true}>
+        <Icon name={icons.clipboard_paste}/>"New export"
+      </button>
+    }
+  </header>
+  if @is_pasting {
+    <dialog.AlertDialog class="wide-dialog" aria-label="New export" on.close={@is_pasting = false}>
+      <h2>"Replace the export"</h2>
+      <p>
+        "Paste the whole review as it stands now. Delivered numbers and your rulings are kept, and pages that have already gone are recognized."
+      </p>
+      <PasteForm on.loaded={finish_pasting()}>
+        <button type="button" class="ghost end" on.click={@is_pasting = false}>"Cancel"</button>
+      </PasteForm>
+    </dialog.AlertDialog>
+  }
+}
