@@ -18,15 +18,17 @@
   --undecided: #e3a21a;
 }
 
-body { background: var(--desk) }
+html, body { background: var(--desk) }
 h1, h2 { font-weight: 600; letter-spacing: -0.01em }
 
 /* A running number, and a number from the review. */
 .stamp, .review-number { font-family: var(--font-stamp); font-size: 0.86em; white-space: nowrap }
 .stamp { color: var(--stamp); font-weight: 600 }
 .review-number { color: var(--muted-foreground) }
+td.stamp, td.review-number { vertical-align: middle }
 
 .panel {
+  --background: var(--card);
   padding: 1rem 1.25rem;
   border: 1px solid var(--border);
   border-radius: var(--radius);

@@ -19,6 +19,16 @@ pub fn Document.details(self) -> Details {
   details
 }
 
+pub fn Document.title(self) -> Text {
+  title = @details().title
+  if title.is_empty() { "Untitled" } else { title }
+}
+
+// Its first and last review numbers.
+pub fn Document.range(self) -> Text {
+  if @pages.size == 1 { @id() } else { "{@id()} – {@pages[@pages.size - 1].id}" }
+}
+
 // A mark on any one page covers the whole document.
 pub fn Document.is_marked_private(self, field: Field) -> Bool {
   @pages.any(page => page.private.has(field))

@@ -2,10 +2,14 @@
 import icons { Icon }
 import widgets/tabs
 import ../matter
+import ./document_list { DocumentList }
+import ./family_list { FamilyList }
 import ./page_list { PageList }
 
-table Stage | label: Str | heading: Str               | summary: Str {
-  pages     | "Pages"    | "The export, page by page" | "Each sheet is one reviewed page, in the order that it was pasted."
+table Stage | label: Str  | heading: Str                      | summary: Str {
+  pages     | "Pages"     | "The export, page by page"        | "Each sheet is one reviewed page, in the order that it was pasted."
+  documents | "Documents" | "Pages become documents"          | "A document runs from one break to the next."
+  families  | "Families"  | "Emails gather their attachments" | "A family is numbered as one run, and goes into one volume."
 }
 
 var stage = Stage.pages
@@ -14,11 +18,13 @@ var stage = Stage.pages
 fn tally(of: Stage) -> (Int, Str) {
   match of {
     :pages => (matter.review.list.pages.size, "read")
+    :documents => (matter.review.documents.size, "rebuilt")
+    :families => (matter.cases.size, "gathered")
   }
 }
 
 pub view Stages() {
-  <main>
+  <main id="stage-top">
     <tabs.Tabs
       id="stages"
       class="pipeline"
@@ -40,6 +46,8 @@ pub view Stages() {
       </header>
       match @stage {
         :pages => <PageList/>
+        :documents => <DocumentList/>
+        :families => <FamilyList/>
       }
     </tabs.Panel>
   </main>

@@ -9,7 +9,7 @@ main {
 }
 
 .pitch { display: grid; gap: 1.25rem }
-h1 { font-size: clamp(2rem, 4vw, 3rem); line-height: 1.08 }
+h1 { font-size: clamp(2rem, 4vw, 3rem); line-height: 1.08; margin: 0 }
 .pitch > p { font-size: 1.1rem; color: var(--muted-foreground) }
 ul { display: grid; gap: 0.6rem; padding: 0; list-style: none }
 li { display: flex; gap: 0.7rem; align-items: center }
