@@ -3,6 +3,9 @@
 import json { Json }
 import storage
 import ./rules/choices { Choices }
+import ./rules/columns { Decision }
+import ./rules/conflicts { Ruling }
+import ./rules/documents { Document }
 import ./rules/history { History }
 import ./rules/ledger { Ledger, Numbering }
 import ./rules/plan
@@ -25,6 +28,7 @@ pub live ledger = @saved_ledger.value
 pub live review = Review.of(@export_text) catch _ { Review {} }
 pub live history = History.of(@ledger)
 pub live cases = plan.examine_all(@review.families, @choices, @history)
+pub live held_count = @cases.count(case => case.standing.is_held())
 pub live is_empty = @review.families.is_empty() and @ledger.delivered.is_empty()
 
 pub fn load_export(text: Str) fails Refused {
@@ -40,3 +44,21 @@ pub fn load_sample() {
   @saved_choices.set(Choices { capacity: 25 })
   @saved_ledger.change(it => it.renumber(Numbering { prefix: "SKERRY" }))
 }
+
+pub fn rule(document: Document, decision: Decision) {
+  @saved_choices.change(it => it.rulings[document.id()] = Ruling.on(document, decision))
+}
+
+pub fn undo_ruling(document: Document) {
+  @saved_choices.change(it => _ = it.rulings.swap_remove(document.id()))
+}
+
+pub fn set_standalone(family: Str, is_standalone: Bool) {
+  @saved_choices.change(it => set_member(edit it.standalone, family, is_standalone))
+}
+
+fn set_member(edit set: Set<Text>, id: Str, is_member: Bool) {
+  if is_member { set.add(id) } else { set.swap_remove(id) }
+}
+
+pub fn stamp(number: Int) -> Text { @ledger.numbering.stamp(number) }

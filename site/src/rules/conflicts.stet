@@ -106,6 +106,22 @@ fn verdict_alone(document: Document, rulings: Map<Text, Ruling>) -> Verdict {
   if is_shared { :agreed(first) } else { :open(:disagreement) }
 }
 
+// Who said what about a document, as in "Reyes: withhold 2 pages (Legal advice)".
+pub fn opinions_in_words(document: Document) -> List<Text> {
+  var lines = document.votes().group_by(vote => vote).map((vote, same) => {
+    who = if vote.reviewer.is_empty() { "Reviewer" } else { vote.reviewer[..] }
+    why = if vote.reason.is_empty() { "" } else { " ({vote.reason})" }
+    "{who}: {vote.decision.label.lower_ascii()} {same.size.with_noun("page", "pages")}{why}"
+  })
+
+  undecided = document.pages.count(page => page.votes.is_empty())
+  if undecided > 0 {
+    lines.push("No decision on {undecided.with_noun("page", "pages")}")
+  }
+
+  lines
+}
+
 // What the coordinator may rule for one member. It can't be left out while another is going.
 pub fn options(verdicts: [Verdict], position: Int) -> List<Decision> {
   if verdicts[..position].any(goes_out) or verdicts[position + 1..].any(goes_out) {

@@ -40,6 +40,17 @@ pub fn Case.was_delivered(self) -> Bool {
   @outcomes.any(outcome => outcome.delivered_as is not none)
 }
 
+// Whether a family needs the coordinator, or has had a decision that can still be taken back.
+pub fn Case.is_flagged(self) -> Bool {
+  is_ruled = @outcomes.any(outcome => outcome.verdict is :ruled(_))
+  match @standing {
+    :in_conflict | :orphaned | :changed => true
+    :ready => is_ruled or @missing_parent is not none or @was_delivered()
+    :left_out => is_ruled
+    :delivered => false
+  }
+}
+
 pub fn examine_all(families: [Family], choices: Choices, history: History) -> List<Case> {
   var exported = Set<Text>()
   for family in families {

@@ -29,6 +29,7 @@ main { display: grid; grid-template-columns: minmax(0, 1fr); gap: 1.5rem; max-wi
 .name { font-size: 0.72rem; font-weight: 600; letter-spacing: 0.07em; text-transform: uppercase }
 .tally { font-size: 0.8rem; font-weight: 400; white-space: nowrap }
 .tally b { font: 600 1.5rem/1.2 var(--font-heading) }
+.attention b { padding: 0 0.4rem; border-radius: 4px; background: var(--undecided); color: var(--ink) }
 
 .stage { display: grid; grid-template-columns: minmax(0, 1fr); gap: 1rem; margin: 0; padding: 0 }
 header { display: flex; flex-wrap: wrap; gap: 0.75rem 2rem; align-items: center; justify-content: space-between }

@@ -2,6 +2,7 @@
 import icons { Icon }
 import widgets/tabs
 import ../matter
+import ./conflict_list { ConflictList }
 import ./document_list { DocumentList }
 import ./family_list { FamilyList }
 import ./page_list { PageList }
@@ -10,6 +11,7 @@ table Stage | label: Str  | heading: Str                      | summary: Str {
   pages     | "Pages"     | "The export, page by page"        | "Each sheet is one reviewed page, in the order that it was pasted."
   documents | "Documents" | "Pages become documents"          | "A document runs from one break to the next."
   families  | "Families"  | "Emails gather their attachments" | "A family is numbered as one run, and goes into one volume."
+  conflicts | "Conflicts" | "Settle what conflicts"           | "A family is held back until it's settled. The others can go without it."
 }
 
 var stage = Stage.pages
@@ -20,6 +22,7 @@ fn tally(of: Stage) -> (Int, Str) {
     :pages => (matter.review.list.pages.size, "read")
     :documents => (matter.review.documents.size, "rebuilt")
     :families => (matter.cases.size, "gathered")
+    :conflicts => (matter.held_count, "held back")
   }
 }
 
@@ -48,6 +51,7 @@ pub view Stages() {
         :pages => <PageList/>
         :documents => <DocumentList/>
         :families => <FamilyList/>
+        :conflicts => <ConflictList/>
       }
     </tabs.Panel>
   </main>
@@ -57,5 +61,7 @@ view StageLabel(stage: Stage) {
   (count, unit) = tally(stage)
 
   <span class="name">{stage.label}</span>
-  <span class="tally"><b>{count.with_commas()}</b>" {unit}"</span>
+  <span class="tally" class.attention={stage == :conflicts and count > 0}>
+    <b>{count.with_commas()}</b>" {unit}"
+  </span>
 }

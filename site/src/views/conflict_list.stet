@@ -1,0 +1,94 @@
+// Stage 4 asks the coordinator about each family that's held back.
+import icons { Icon }
+import ../matter
+import ../rules/conflicts
+import ../rules/plan { Case }
+import ./family_card { FamilyCard }
+import ./paged { Paged }
+
+pub view ConflictList() {
+  live flagged = matter.cases.filter(case => case.is_flagged())
+
+  if matter.held_count == 0 {
+    <p class="alert success"><Icon name={icons.circle_check}/>"No family is held back."</p>
+  }
+  <Paged count={@flagged.size}>
+    view cards(from, to) {
+      <div class="tiles" style.--tile="25rem">
+        for case in @flagged[from..to] {
+          <FamilyCard case={case}>
+            view notice() {
+              if case.missing_parent is some(parent) {
+                <MissingParent case={case} parent={parent}/>
+              }
+            }
+            view below(position) { <Question case={case} position={position}/> }
+          </FamilyCard>
+        }
+      </div>
+    }
+  </Paged>
+}
+
+view Question(case: Case, position: Int) {
+  verdict = case.outcomes[position].verdict
+  document = case.outcomes[position].member.document
+
+  if verdict is :agreed(_) { return }
+
+  <div class="question" class.settled={verdict is :ruled(_)}>
+    if verdict is :open(question) {
+      <p><strong>{question.title}</strong>" {question.advice}"</p>
+    } else {
+      <p><strong>"You've ruled on this"</strong></p>
+    }
+    <ul>
+      for i, line in conflicts.opinions_in_words(document) key i { <li>{line}</li> }
+    </ul>
+    <div class="row">
+      for decision in conflicts.options(case.outcomes.map(outcome => outcome.verdict), position) {
+        <button
+          class="small"
+          aria-label="{decision.label} {document.id()}"
+          aria-pressed={verdict == :ruled(decision)}
+          on.click={matter.rule(document, decision)}
+        >
+          {decision.label}
+        </button>
+      }
+      if verdict is :ruled(_) {
+        <button
+          class="small ghost end"
+          aria-label="Undo the ruling on {document.id()}"
+          on.click={matter.undo_ruling(document)}
+        >
+          "Undo"
+        </button>
+      }
+    </div>
+  </div>
+}
+
+view MissingParent(case: Case, parent: Str) {
+  <div class="question" class.settled={case.standing != :orphaned}>
+    if matter.history.entry_of(parent) is some(entry) {
+      <p>
+        <strong>"Its parent has been delivered"</strong>
+        " {parent} went out as {matter.stamp(entry.first)}. To keep the two together, add that family to the export and reissue it."
+      </p>
+    } else {
+      <p>
+        <strong>"Its parent is missing"</strong>
+        " It's attached to {parent}, which isn't in the export."
+      </p>
+      <label>
+        <input
+          type="checkbox"
+          checked={matter.choices.standalone.has(case.id)}
+          on.change={matter.set_standalone(case.id, checked)}
+        />
+        "Send {case.id} without its parent"
+      </label>
+    }
+  </div>
+}

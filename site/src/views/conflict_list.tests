@@ -1,0 +1,57 @@
+import test_tabs { css }
+import ../steps { go_to, open_sample, open_with, replace_export, tallies }
+
+with test_tabs
+
+test "each kind of conflict is explained, with who said what" {
+  tab = open_sample()
+  go_to(tab, "Conflicts")
+  expect tallies(tab)[3] == "5 held back"
+  expect tab.texts(css(".question strong")) == [
+    "Would split a family",
+    "The reviewers disagree",
+    "Its parent is withheld",
+    "Not fully reviewed",
+    "Its parent is missing",
+  ]
+  expect tab.texts(css(".question li")) == [
+    "Reyes: leave out 1 page",
+    "Okafor: produce 4 pages",
+    "Reyes: withhold 2 pages (Legal advice)",
+    "Reyes: produce 3 pages",
+    "Reyes: produce 2 pages",
+    "No decision on 2 pages",
+  ]
+}
+
+test "a ruling frees its family, outlasts a reload, and can be undone" {
+  tab = open_with(["a,Y,,Produce,,,", "b,Y,a,,,,"])
+  go_to(tab, "Conflicts")
+  expect tab.texts(css(".question button")) == ["Produce", "Withhold"]
+  tab.click("Withhold b")
+  tab.reload()
+  go_to(tab, "Conflicts")
+  expect tab.is_visible("No family is held back.")
+    and tab.texts(css("[aria-pressed=true]")) == ["Withhold"]
+  tab.click("Undo the ruling on b")
+  expect tallies(tab)[3] == "1 held back" and not tab.is_visible("No family is held back.")
+}
+
+test "a ruling is asked for again once a reviewer has objected" {
+  tab = open_with(["a,Y,,,,,"])
+  go_to(tab, "Conflicts")
+  tab.click("Produce a")
+  replace_export(tab, ["a,Y,,,,,Now with a title"])
+  expect tallies(tab)[3] == "0 held back"
+  replace_export(tab, ["a,Y,,Produce,,,", "a,,,Withhold,,,"])
+  expect tab.texts(css(".question strong")) == ["The reviewers disagree"]
+}
+
+test "an attachment without its email goes only if the coordinator says so" {
+  tab = open_with(["a,Y,gone,Produce,,,"])
+  go_to(tab, "Conflicts")
+  tab.click("Send a without its parent")
+  expect tab.texts(css("article .badge")) == ["Ready"]
+  tab.click("Send a without its parent")
+  expect tab.texts(css("article .badge")) == ["Parent missing"]
+}
