@@ -1,4 +1,5 @@
 import widgets/toasts
+import widgets/tooltips
 import ./matter
 import ./views/stages { Stages }
 import ./views/top_bar { TopBar }
@@ -8,4 +9,5 @@ view Page() {
   <TopBar/>
   if matter.is_empty { <Welcome/> } else { <Stages/> }
   <toasts.ToastList/>
+  <tooltips.Tooltips/>
 }

@@ -1,16 +1,21 @@
 // The matter that's open: its export, the coordinator's choices and the ledger. All three are saved
 // in the browser, and everything else is worked out from them.
 import json { Json }
+import locale
 import storage
-import ./rules/choices { Choices }
+import time
+import ./rules/choices { Capacity, Choices }
 import ./rules/columns { Decision }
 import ./rules/conflicts { Ruling }
+import ./rules/details { Field }
 import ./rules/documents { Document }
 import ./rules/history { History }
+import ./rules/items { Bundle }
 import ./rules/ledger { Ledger, Numbering }
 import ./rules/plan
 import ./rules/problems { Refused }
 import ./rules/review { Review }
+import ./rules/withheld { list_withheld }
 
 const first_sample: Str = embed "sample/first.csv"
 
@@ -29,7 +34,25 @@ pub live review = Review.of(@export_text) catch _ { Review {} }
 pub live history = History.of(@ledger)
 pub live cases = plan.examine_all(@review.families, @choices, @history)
 pub live held_count = @cases.count(case => case.standing.is_held())
+pub live withheld = list_withheld(@cases)
 pub live is_empty = @review.families.is_empty() and @ledger.delivered.is_empty()
+
+pub live next_delivery = @ledger.delivery_count() + 1
+pub live bundles = plan.ready_bundles(@cases)
+
+var opened_on = today()
+
+// The ledger as it would be if the families that are ready were delivered now.
+pub live draft = with_delivery(@ledger, @bundles, @choices.capacity, @opened_on)
+
+pub live new_volumes = @draft.delivered[@ledger.delivered.size..].map(box => box.volume)
+
+fn today() -> time.Date { locale.local_date(Clock.now()) else time.date(Clock.now()) }
+
+fn with_delivery(take before: Ledger, ready: [Bundle], capacity: Int, date: time.Date) -> Ledger {
+  before.deliver(ready, capacity, date)
+  before
+}
 
 pub fn load_export(text: Str) fails Refused {
   _ = Review.of(text)
@@ -61,4 +84,28 @@ fn set_member(edit set: Set<Text>, id: Str, is_member: Bool) {
   if is_member { set.add(id) } else { set.swap_remove(id) }
 }
 
+pub fn set_private(document: Document, field: Field, is_private: Bool) {
+  @saved_choices.change(it => it.set_private(document.page_ids(), field, is_private))
+}
+
+// A blank reason goes back to the reviewers' own.
+pub fn set_reason(document: Document, typed: Str) {
+  reason = typed.trim()
+  @saved_choices.change(it => {
+    if reason.is_empty() {
+      _ = it.reasons.swap_remove(document.id())
+    } else {
+      it.reasons[document.id()] = reason
+    }
+  })
+}
+
+pub fn set_capacity(capacity: Capacity) { @saved_choices.change(it => it.capacity = capacity) }
+
+pub fn renumber(numbering: Numbering) { @saved_ledger.change(it => it.renumber(numbering)) }
+
 pub fn stamp(number: Int) -> Text { @ledger.numbering.stamp(number) }
+
+pub fn stamp_range(first: Int, last: Int) -> Text {
+  if first == last { stamp(first) } else { "{stamp(first)} – {stamp(last)}" }
+}

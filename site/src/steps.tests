@@ -31,3 +31,9 @@ pub fn tallies(tab: BrowserTab) -> List<Text> { tab.texts(css(".tally")) }
 pub fn column(tab: BrowserTab, number: Int) -> List<Text> {
   tab.texts(css("tbody td:nth-child({number})"))
 }
+
+// Types in a field and leaves it.
+pub fn enter(tab: BrowserTab, field: Str, text: Str) {
+  tab.type(field, text)
+  tab.press("enter")
+}

@@ -4,9 +4,14 @@ import time
 import ./items { Bundle }
 import ./volumes { Volume }
 
+const letters = ascii_set_where(c => c is 'A'..='Z' | 'a'..='z')
+
+// A prefix begins with a letter, so that a spreadsheet doesn't take a stamp for a number.
 pub type Prefix = Text
-  where it.size <= 20 and it.bytes.all(c => c is 'A'..='Z' | 'a'..='z' | '0'..='9' | '-' | '_'),
-    "Use up to 20 letters, digits, - or _."
+  where 1 <= it.size <= 20
+      and letters.has(it[0])
+      and it.bytes.all(c => letters.has(c) or c is '0'..='9' | '-' | '_'),
+    "Begin with a letter, and use up to 20 letters, digits, - or _."
 
 pub type Start = Int where 1 <= it <= 999_999_999, "Start from 1 to 999,999,999."
 pub type Digits = Int where 1 <= it <= 10, "Use 1 to 10 digits."
@@ -51,6 +56,17 @@ pub fn Ledger.next_number(self) -> Int {
 }
 
 pub fn Ledger.delivery_count(self) -> Int { @delivered.last()?.delivery else 0 }
+
+// The first number of each document in one delivery, by the document's review number.
+pub fn Ledger.numbers_in(self, delivery: Int) -> Map<Text, Int> {
+  var numbers = Map<Text, Int>()
+  for box in @delivered {
+    if box.delivery != delivery { continue }
+    for entry in box.volume.entries { numbers[entry.item.id()] = entry.first }
+  }
+
+  numbers
+}
 
 // The numbering is fixed by the first delivery.
 pub fn Ledger.renumber(edit self, numbering: Numbering) {

@@ -6,12 +6,16 @@ import ./conflict_list { ConflictList }
 import ./document_list { DocumentList }
 import ./family_list { FamilyList }
 import ./page_list { PageList }
+import ./placeholder_list { PlaceholderList }
+import ./volume_list { VolumeList }
 
-table Stage | label: Str  | heading: Str                      | summary: Str {
-  pages     | "Pages"     | "The export, page by page"        | "Each sheet is one reviewed page, in the order that it was pasted."
-  documents | "Documents" | "Pages become documents"          | "A document runs from one break to the next."
-  families  | "Families"  | "Emails gather their attachments" | "A family is numbered as one run, and goes into one volume."
-  conflicts | "Conflicts" | "Settle what conflicts"           | "A family is held back until it's settled. The others can go without it."
+table Stage    | label: Str     | heading: Str                                     | summary: Str {
+  pages        | "Pages"        | "The export, page by page"                       | "Each sheet is one reviewed page, in the order that it was pasted."
+  documents    | "Documents"    | "Pages become documents"                         | "A document runs from one break to the next."
+  families     | "Families"     | "Emails gather their attachments"                | "A family is numbered as one run, and goes into one volume."
+  conflicts    | "Conflicts"    | "Settle what conflicts"                          | "A family is held back until it's settled. The others can go without it."
+  placeholders | "Placeholders" | "One sheet stands in for each withheld document" | "Tick a field to keep it out of the index and the log."
+  volumes      | "Volumes"      | "Every page gets its number"                     | "Families fill the volumes in order, and none is ever split."
 }
 
 var stage = Stage.pages
@@ -23,6 +27,8 @@ fn tally(of: Stage) -> (Int, Str) {
     :documents => (matter.review.documents.size, "rebuilt")
     :families => (matter.cases.size, "gathered")
     :conflicts => (matter.held_count, "held back")
+    :placeholders => (matter.withheld.size, "to insert")
+    :volumes => (matter.new_volumes.size, "to deliver")
   }
 }
 
@@ -52,6 +58,8 @@ pub view Stages() {
         :documents => <DocumentList/>
         :families => <FamilyList/>
         :conflicts => <ConflictList/>
+        :placeholders => <PlaceholderList/>
+        :volumes => <VolumeList/>
       }
     </tabs.Panel>
   </main>

@@ -1,0 +1,47 @@
+import test_tabs { css }
+import ../steps { go_to, open_sample, open_with, tallies }
+
+with test_tabs
+
+test "each sheet has its reason and its number, unless its family is held back" {
+  tab = open_sample()
+  go_to(tab, "Placeholders")
+  expect tallies(tab)[4] == "5 to insert"
+  expect tab.texts(css(".slip code"))
+    == ["SKERRY000022", "SKERRY000023", "Held back", "SKERRY000045", "SKERRY000054"]
+  expect tab.texts(css(".slip .reason"))[3..] == ["Reason: Personal data", "Reason: Work product"]
+  expect tab.count(css(".alert")) == 0
+}
+
+test "the coordinator can add a private mark and take it back, but can't take back a reviewer's" {
+  tab = open_with(["a,Y,,Withhold,,From,Our weak case"])
+  go_to(tab, "Placeholders")
+  expect tab.is_checked("Keep From of a private") and tab.is_disabled("Keep From of a private")
+  tab.click("Keep Title of a private")
+  expect tab.texts(css(".private .label")) == ["Title", "From"]
+  tab.click("Keep Title of a private")
+  expect tab.texts(css(".private .label")) == ["From"]
+}
+
+test "a reason can be rewritten, and clearing it brings back the reviewer's" {
+  tab = open_with(["a,Y,,Withhold,Advice,,"])
+  go_to(tab, "Placeholders")
+  tab.type("Reason for a", " Trade secret ")
+  tab.press("enter")
+  expect tab.texts(css(".slip .reason")) == ["Reason: Trade secret"]
+  tab.type("Reason for a", "")
+  tab.press("enter")
+  expect tab.value("Reason for a") == "Advice"
+}
+
+test "a private title that would get out by a reply or by the reason is pointed out" {
+  tab = open_with([
+    "a,Y,,Withhold,,Title,Settlement",
+    "b,Y,,Produce,,,RE: Fw: settlement",
+    "c,Y,,Withhold,Advice on the recall,Title,The Recall",
+    "d,Y,,Leave out,,,The Recall",
+  ])
+  go_to(tab, "Placeholders")
+  expect tab.texts(css(".alert"))
+    == ["b shows this same title.", "The reason repeats the private Title field."]
+}

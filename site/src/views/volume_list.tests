@@ -1,0 +1,51 @@
+import test_tabs { css }
+import ../steps { enter, go_to, open_sample, open_with, tallies }
+
+with test_tabs
+
+test "the sample's ready families fill three volumes" {
+  tab = open_sample()
+  go_to(tab, "Volumes")
+  expect tallies(tab)[5] == "3 to deliver"
+  expect tab.texts(css("article h3")) == ["VOL001", "VOL002", "VOL003"]
+  expect tab.texts(css("article .stamp"))
+    == ["SKERRY000001 – SKERRY000023", "SKERRY000024 – SKERRY000045", "SKERRY000046 – SKERRY000057"]
+  expect tab.texts(css(".fill")) == ["23 of 25 pages", "22 of 25 pages", "12 of 25 pages"]
+  expect tab.texts(css(".leaf")) == List.filled_by(57, n => "{n + 1}")
+  expect tab.texts(css(".leaf.placeholder")) == ["22", "23", "45", "54"]
+}
+
+test "the settings renumber and repack the volumes" {
+  tab = open_with(["a,Y,,Produce,,,", "b,Y,a,Produce,,,", "c,,,Produce,,,", "d,Y,,Produce,,,"])
+  go_to(tab, "Volumes")
+  enter(tab, "Prefix", "ACME-")
+  enter(tab, "First number", "98")
+  enter(tab, "Digits", "3")
+  enter(tab, "Most pages in a volume", "2")
+  expect tab.texts(css("article .stamp")) == ["ACME-098 – ACME-100", "ACME-101"]
+  expect tab.texts(css(".fill"))
+    == ["3 pages: over the limit, to keep a family whole", "1 of 2 pages"]
+}
+
+test "a setting that makes no sense changes nothing" {
+  tab = open_with(["a,Y,,Produce,,,"])
+  go_to(tab, "Volumes")
+  for (field, text) in [
+    ("Prefix", "=A"),
+    ("Prefix", ""),
+    ("First number", "0"),
+    ("Digits", "99"),
+    ("Most pages in a volume", "0"),
+    ("Most pages in a volume", ""),
+  ] {
+    enter(tab, field, text)
+    expect tab.texts(css("article .stamp")) == ["PROD000001"]
+      and tab.texts(css(".fill")) == ["1 of 500 pages"]
+  }
+}
+
+test "a long document is drawn by its first and last sheets" {
+  tab = open_with(List.filled_by(40, n => "p{n},{n == 0},,Produce,,,"))
+  go_to(tab, "Volumes")
+  expect tab.texts(css(".leaf")) == ["1", "2", "3", "40"]
+}

@@ -1,0 +1,60 @@
+// The size of a volume, and the form of the numbers.
+import icons { Icon }
+import ../matter
+import ../rules/ledger { Numbering }
+
+pub view VolumeSettings() {
+  numbering = matter.ledger.numbering
+  is_fixed = not matter.ledger.delivered.is_empty()
+
+  <div class="panel settings">
+    <label>
+      "Most pages in a volume"
+      <input
+        type="number"
+        min="1"
+        value={matter.choices.capacity}
+        on.change={matter.set_capacity(value)}
+      />
+    </label>
+    <label>
+      "Prefix"
+      <input
+        disabled={is_fixed}
+        value={numbering.prefix}
+        on.change={matter.renumber(Numbering { ..matter.ledger.numbering, prefix: value })}
+      />
+    </label>
+    <label>
+      "First number"
+      <input
+        type="number"
+        min="1"
+        disabled={is_fixed}
+        value={numbering.start}
+        on.change={matter.renumber(Numbering { ..matter.ledger.numbering, start: value })}
+      />
+    </label>
+    <label>
+      "Digits"
+      <input
+        type="number"
+        min="1"
+        max="10"
+        disabled={is_fixed}
+        value={numbering.digits}
+        on.change={matter.renumber(Numbering { ..matter.ledger.numbering, digits: value })}
+      />
+    </label>
+    <p class="next">
+      <small>
+        if is_fixed {
+          <Icon name={icons.lock}/>"The numbering is fixed. Next comes"
+        } else {
+          "The first page will be"
+        }
+      </small>
+      <span class="stamp">{matter.stamp(matter.ledger.next_number())}</span>
+    </p>
+  </div>
+}
