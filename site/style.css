@@ -27,6 +27,10 @@ h1, h2 { font-weight: 600; letter-spacing: -0.01em }
 .review-number { color: var(--muted-foreground) }
 td.stamp, td.review-number { vertical-align: middle }
 
+button.outlined { border: 1px solid color-mix(in srgb, var(--input) 50%, transparent); background: var(--card) }
+button.outlined:hover { border-color: var(--primary) }
+button.outlined[aria-pressed=true] { border-color: var(--primary); background: var(--primary); color: var(--primary-foreground) }
+
 .panel {
   --background: var(--card);
   padding: 1rem 1.25rem;
@@ -60,3 +64,6 @@ td.stamp, td.review-number { vertical-align: middle }
 .sheet[data-mark=withhold] { background: var(--withhold); border-color: light-dark(#2b2926, #8f8a7f) }
 .sheet[data-mark=leave_out] { background: none; border-style: dashed }
 .sheet[data-mark=undecided] { background: var(--undecided); border-color: #a8730a }
+
+td.unbroken { white-space: nowrap }
+td.roomy { min-width: 18rem }

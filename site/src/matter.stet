@@ -104,6 +104,32 @@ pub fn set_capacity(capacity: Capacity) { @saved_choices.change(it => it.capacit
 
 pub fn renumber(numbering: Numbering) { @saved_ledger.change(it => it.renumber(numbering)) }
 
+pub type Locking = locked | out_of_date | not_saved
+
+// Makes the draft permanent, if it's still the one that the coordinator `approved`. Another tab may
+// have changed the matter while they were deciding.
+pub fn lock_delivery(approved: Ledger) -> Locking {
+  @saved_source.read_again()
+  @saved_choices.read_again()
+  @saved_ledger.read_again()
+  if @draft != approved { return :out_of_date }
+
+  (before, ready, capacity, date) = (@ledger, @bundles, @choices.capacity, today())
+  is_current = @saved_ledger.change(it => {
+    if it != before { return false }
+    it.deliver(ready, capacity, date)
+    true
+  })
+
+  if not is_current { return :out_of_date }
+  if not @saved_ledger.has_failed { return :locked }
+
+  // The slot shows a change even if it wasn't saved. Those numbers would be given out again after a
+  // reload, so they mustn't be offered as locked.
+  @saved_ledger.change(it => it = before)
+  :not_saved
+}
+
 pub fn stamp(number: Int) -> Text { @ledger.numbering.stamp(number) }
 
 pub fn stamp_range(first: Int, last: Int) -> Text {

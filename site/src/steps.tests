@@ -1,5 +1,5 @@
 // Steps that several of the page tests share.
-import test_tabs { BrowserTab, css, open_tab }
+import test_tabs { BrowserTab, TestFile, css, open_tab, wait }
 
 pub const header = "Page,Break,Parent,Decision,Reason,Private,Title"
 
@@ -36,4 +36,19 @@ pub fn column(tab: BrowserTab, number: Int) -> List<Text> {
 pub fn enter(tab: BrowserTab, field: Str, text: Str) {
   tab.type(field, text)
   tab.press("enter")
+}
+
+pub fn lock(tab: BrowserTab) {
+  go_to(tab, "Handover")
+  tab.click("Lock the numbers")
+  tab.click("Lock")
+}
+
+// The range of numbers in the delivery that's showing, and whether it's locked.
+pub fn docket(tab: BrowserTab) -> Text { tab.texts(css(".summary .seal, .summary .stamp")).join(" ") }
+
+pub fn download(tab: BrowserTab, button: Str) -> TestFile {
+  tab.click(button)
+  wait(2s)
+  tab.downloads().last() else panic("nothing was downloaded")
 }

@@ -97,6 +97,16 @@ pub fn Reports.of(ledger: Ledger, delivery: Int) -> Reports {
   reports
 }
 
+pub fn Reports.sheet_count(self) -> Int { @index.sum(row => row.pages) }
+
+pub fn Reports.volume_count(self) -> Int { @index.chunks_by(row => row.volume[..]).size }
+
+pub fn Reports.range(self) -> Text {
+  first = @index.first() else return ""
+  last = @index[@index.size - 1].last
+  if first.first == last { last } else { "{first.first} – {last}" }
+}
+
 // Where an entry sits.
 data Setting { numbering: Numbering, volume: Text, family: [Entry] }
 

@@ -14,5 +14,3 @@
 strong { display: block }
 ul { margin: 0; padding: 0; list-style: none; color: var(--muted-foreground); font-size: 0.85rem }
 li { margin: 0 }
-button:not(.ghost) { border: 1px solid var(--input); background: var(--card) }
-button[aria-pressed=true]:not(.ghost) { border-color: var(--primary); background: var(--primary); color: var(--primary-foreground) }

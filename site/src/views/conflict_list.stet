@@ -48,7 +48,7 @@ view Question(case: Case, position: Int) {
     <div class="row">
       for decision in conflicts.options(case.outcomes.map(outcome => outcome.verdict), position) {
         <button
-          class="small"
+          class="small outlined"
           aria-label="{decision.label} {document.id()}"
           aria-pressed={verdict == :ruled(decision)}
           on.click={matter.rule(document, decision)}

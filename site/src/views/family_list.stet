@@ -28,13 +28,13 @@ pub view FamilyList() {
       style.width="18rem"
       value={edit @search}
     />
-    <button class="small" aria-pressed={@only is none} on.click={@only = none}>
+    <button class="small outlined" aria-pressed={@only is none} on.click={@only = none}>
       "All {matter.cases.size.with_commas()}"
     </button>
     for standing in Standing.all {
       count = matter.cases.count(case => case.standing == standing)
       if count > 0 or @only == standing {
-        <button class="small" aria-pressed={@only == standing} on.click={@only = standing}>
+        <button class="small outlined" aria-pressed={@only == standing} on.click={@only = standing}>
           "{standing.label} {count.with_commas()}"
         </button>
       }

@@ -5,6 +5,7 @@ import ../matter
 import ./conflict_list { ConflictList }
 import ./document_list { DocumentList }
 import ./family_list { FamilyList }
+import ./handover { Handover }
 import ./page_list { PageList }
 import ./placeholder_list { PlaceholderList }
 import ./volume_list { VolumeList }
@@ -16,6 +17,7 @@ table Stage    | label: Str     | heading: Str                                  
   conflicts    | "Conflicts"    | "Settle what conflicts"                          | "A family is held back until it's settled. The others can go without it."
   placeholders | "Placeholders" | "One sheet stands in for each withheld document" | "Tick a field to keep it out of the index and the log."
   volumes      | "Volumes"      | "Every page gets its number"                     | "Families fill the volumes in order, and none is ever split."
+  handover | "Handover" | "Lock the numbers, and hand over" | "A delivery's files can be downloaded once its numbers are locked."
 }
 
 var stage = Stage.pages
@@ -29,6 +31,7 @@ fn tally(of: Stage) -> (Int, Str) {
     :conflicts => (matter.held_count, "held back")
     :placeholders => (matter.withheld.size, "to insert")
     :volumes => (matter.new_volumes.size, "to deliver")
+    :handover => (matter.ledger.delivery_count(), "locked")
   }
 }
 
@@ -48,7 +51,7 @@ pub view Stages() {
       <header>
         <hgroup><h1>{@stage.heading}</h1><p>{@stage.summary}</p></hgroup>
         if Stage.all.get(Int(@stage) + 1) is some(next) {
-          <button on.click={@stage = next}>
+          <button class="outlined" on.click={@stage = next}>
             "Next: {next.label}"<Icon name={icons.arrow_right}/>
           </button>
         }
@@ -60,6 +63,7 @@ pub view Stages() {
         :conflicts => <ConflictList/>
         :placeholders => <PlaceholderList/>
         :volumes => <VolumeList/>
+        :handover => <Handover/>
       }
     </tabs.Panel>
   </main>
