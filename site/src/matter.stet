@@ -80,6 +80,10 @@ pub fn set_standalone(family: Str, is_standalone: Bool) {
   @saved_choices.change(it => set_member(edit it.standalone, family, is_standalone))
 }
 
+pub fn set_reissue(family: Str, is_wanted: Bool) {
+  @saved_choices.change(it => set_member(edit it.reissues, family, is_wanted))
+}
+
 fn set_member(edit set: Set<Text>, id: Str, is_member: Bool) {
   if is_member { set.add(id) } else { set.swap_remove(id) }
 }

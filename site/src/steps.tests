@@ -45,7 +45,9 @@ pub fn lock(tab: BrowserTab) {
 }
 
 // The range of numbers in the delivery that's showing, and whether it's locked.
-pub fn docket(tab: BrowserTab) -> Text { tab.texts(css(".summary .seal, .summary .stamp")).join(" ") }
+pub fn docket(tab: BrowserTab) -> Text {
+  tab.texts(css(".summary .seal, .summary .stamp")).join(" ")
+}
 
 pub fn download(tab: BrowserTab, button: Str) -> TestFile {
   tab.click(button)

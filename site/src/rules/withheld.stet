@@ -16,8 +16,26 @@ pub fn list_withheld(cases: [Case]) -> List<Withheld> {
     for outcome in case.outcomes {
       if outcome.item is some(item) and item.is_withheld() {
         document = outcome.member.document
-        found.push(Withheld { document, item, warnings: warnings(document, item, titles) })
+        warnings = title_warnings(document, item, titles) + reason_warnings(document, item)
+        found.push(Withheld { document, item, warnings })
       }
+    }
+  }
+
+  found
+}
+
+// The same warnings for the delivery as a whole, which may also give away the title of a document
+// that was withheld earlier, or is still held back.
+pub fn delivery_warnings(cases: [Case]) -> List<Text> {
+  ready_titles = public_titles(cases.filter(case => case.standing == :ready))
+  var found = List<Text>()
+  for case in cases {
+    for outcome in case.outcomes {
+      item = outcome.item else continue
+      if not item.is_withheld() { continue }
+      found.extend(title_warnings(outcome.member.document, item, ready_titles))
+      if case.standing == :ready { found.extend(reason_warnings(outcome.member.document, item)) }
     }
   }
 
@@ -45,21 +63,22 @@ fn subject(title: Str) -> Text {
   rest
 }
 
-fn warnings(document: Document, item: Item, titles: Map<Text, Text>) -> List<Text> {
+fn title_warnings(document: Document, item: Item, titles: Map<Text, Text>) -> List<Text> {
+  secret = subject(document.details().title)
+  if not item.is_private(:title) or secret.is_empty() { return [] }
+  other = titles.get(secret) else return []
+  ["{other} shows the private title of {item.id()}."]
+}
+
+fn reason_warnings(document: Document, item: Item) -> List<Text> {
   reason = unicode.lower(item.placeholder?.reason else "")
   details = document.details()
-  var found = List<Text>()
-  for field in Field.all {
-    secret = details.get(field)
-    if not item.is_private(field) or secret.is_empty() { continue }
-    if reason.contains(unicode.lower(secret)) {
-      found.push("The reason repeats the private {field.label} field.")
+  Field.all.filter_map(field => {
+    secret = unicode.lower(details.get(field))
+    if not item.is_private(field) or secret.is_empty() or not reason.contains(secret) {
+      return none
     }
 
-    if field == :title and titles.get(subject(secret)) is some(other) {
-      found.push("{other} shows this same title.")
-    }
-  }
-
-  found
+    "The reason for {item.id()} repeats its private {field.label} field."
+  })
 }

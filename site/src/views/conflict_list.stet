@@ -3,6 +3,7 @@ import icons { Icon }
 import ../matter
 import ../rules/conflicts
 import ../rules/plan { Case }
+import ./changes { ChangeNote, Reissue }
 import ./family_card { FamilyCard }
 import ./paged { Paged }
 
@@ -21,8 +22,14 @@ pub view ConflictList() {
               if case.missing_parent is some(parent) {
                 <MissingParent case={case} parent={parent}/>
               }
+              if case.was_delivered() and case.standing is :changed | :ready {
+                <Reissue case={case}/>
+              }
             }
-            view below(position) { <Question case={case} position={position}/> }
+            view below(position) {
+              if case.was_delivered() { <ChangeNote outcome={case.outcomes[position]}/> }
+              <Question case={case} position={position}/>
+            }
           </FamilyCard>
         }
       </div>

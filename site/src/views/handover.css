@@ -30,4 +30,5 @@ dd { margin: 0; font: 600 1.5rem var(--font-heading) }
 
 .actions { display: grid; gap: 0.6rem }
 .actions > * { margin: 0 }
+.leaks { display: block; max-height: 9rem; overflow: auto; list-style: none }
 h3 { color: var(--muted-foreground); font: 600 0.72rem var(--font-sans); letter-spacing: 0.07em; text-transform: uppercase }

@@ -6,6 +6,7 @@ import widgets/toasts
 import ../matter
 import ../rules/reports { Reports }
 import ../rules/sheets
+import ../rules/withheld
 import ./report_tables { ReportTables }
 
 pub view Handover() {
@@ -86,7 +87,14 @@ action confirm_and_lock(delivery: Int, range: Text) {
 }
 
 view Lock(delivery: Int, tables: Reports) {
+  live warnings = withheld.delivery_warnings(matter.cases)
+
   <div class="actions">
+    if not @warnings.is_empty() {
+      <ul class="alert danger leaks">
+        for warning in @warnings { <li>{warning}</li> }
+      </ul>
+    }
     if matter.held_count > 0 {
       <p class="alert warning">
         "{matter.held_count.with_noun("family is", "families are")} held back, and won't be in this delivery."

@@ -43,5 +43,5 @@ test "a private title that would get out by a reply or by the reason is pointed 
   ])
   go_to(tab, "Placeholders")
   expect tab.texts(css(".alert"))
-    == ["b shows this same title.", "The reason repeats the private Title field."]
+    == ["b shows the private title of a.", "The reason for c repeats its private Title field."]
 }

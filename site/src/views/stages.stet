@@ -17,7 +17,7 @@ table Stage    | label: Str     | heading: Str                                  
   conflicts    | "Conflicts"    | "Settle what conflicts"                          | "A family is held back until it's settled. The others can go without it."
   placeholders | "Placeholders" | "One sheet stands in for each withheld document" | "Tick a field to keep it out of the index and the log."
   volumes      | "Volumes"      | "Every page gets its number"                     | "Families fill the volumes in order, and none is ever split."
-  handover | "Handover" | "Lock the numbers, and hand over" | "A delivery's files can be downloaded once its numbers are locked."
+  handover     | "Handover"     | "Lock the numbers, and hand over"                | "A delivery's files can be downloaded once its numbers are locked."
 }
 
 var stage = Stage.pages

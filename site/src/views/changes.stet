@@ -1,0 +1,40 @@
+// Tells the coordinator how a family differs from what was delivered, and offers to reissue it.
+import ../matter
+import ../rules/plan { Case, Outcome }
+
+pub view Reissue(case: Case) {
+  <div class="question" class.settled={case.standing == :ready}>
+    <p>
+      <strong>"It has changed since it was delivered"</strong>
+      " The numbers that have gone stay as they are."
+    </p>
+    if case.can_reissue {
+      <label>
+        <input
+          type="checkbox"
+          checked={case.standing == :ready}
+          on.change={matter.set_reissue(case.id, checked)}
+        />
+        "Reissue the family of {case.id} under new numbers"
+      </label>
+    } else if case.outcomes.all(outcome => outcome.item is none) {
+      <p>"It's all left out now, so there's nothing to reissue."</p>
+    } else {
+      <p>"To reissue it, paste an export that has every page that went out with it."</p>
+    }
+  </div>
+}
+
+pub view ChangeNote(outcome: Outcome) {
+  change = outcome.change else return
+
+  <p class="change" class.danger={change.is_exposure}>
+    if outcome.delivered_as is some(number) {
+      <span class="stamp">{matter.stamp(number)}</span>
+    } else {
+      "This"
+    }
+    " {change.text}."
+    if change.is_exposure { " The other side already has it, so ask for it back." }
+  </p>
+}

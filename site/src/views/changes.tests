@@ -1,0 +1,62 @@
+import test_tabs { css }
+import ../steps { column, docket, go_to, lock, open_with, replace_export, tallies }
+
+with test_tabs
+
+const mail: List<Text> = ["a,Y,,Produce,,,Hello", "b,Y,a,Withhold,Advice,Title,Secret"]
+const reissue = "Reissue the family of a under new numbers"
+
+test "a late attachment goes out beside its email, in a reissue that names the old numbers" {
+  tab = open_with(mail)
+  lock(tab)
+  replace_export(tab, mail + ["c,Y,a,Produce,,,Late"])
+  expect tallies(tab)[3..6] == ["1 held back", "0 to insert", "0 to deliver"]
+  go_to(tab, "Conflicts")
+  expect tab.texts(css(".change")) == ["This is new to this family."]
+
+  tab.click(reissue)
+  lock(tab)
+  expect docket(tab) == "Locked PROD000003 – PROD000005"
+  expect column(tab, 14) == ["PROD000001", "PROD000002", ""]
+  expect tallies(tab)[3..6] == ["0 held back", "0 to insert", "0 to deliver"]
+}
+
+test "agreeing to a reissue doesn't cover the next export" {
+  tab = open_with(mail)
+  lock(tab)
+  replace_export(tab, mail + ["c,Y,a,Produce,,,Late"])
+  go_to(tab, "Conflicts")
+  tab.click(reissue)
+  replace_export(tab, [mail[0], "b,Y,a,Produce,,,Secret"])
+  expect not tab.is_checked(reissue) and tallies(tab)[5] == "0 to deliver"
+}
+
+test "a produced document that's now withheld or left out has to be asked for back" {
+  tab = open_with(mail)
+  lock(tab)
+  go_to(tab, "Conflicts")
+  replace_export(tab, ["a,Y,,Withhold,,,Hello", mail[1]])
+  expect tab.texts(css(".change")) == [
+    "PROD000001 was produced, but is now withheld. The other side already has it, so ask for it back.",
+  ]
+  replace_export(tab, ["a,Y,,Leave out,,,", "b,Y,a,Leave out,,,"])
+  expect tab.is_visible("It's all left out now, so there's nothing to reissue.")
+}
+
+test "an export with only part of a delivered family can't split it" {
+  tab = open_with(mail)
+  lock(tab)
+  go_to(tab, "Conflicts")
+  replace_export(tab, ["c,Y,a,Produce,,,Late"])
+  expect tab.texts(css(".question strong")) == ["Its parent has been delivered"]
+  replace_export(tab, [mail[0], "c,Y,a,Produce,,,Late"])
+  expect tab.is_visible("To reissue it, paste an export that has every page that went out with it.")
+  expect tallies(tab)[5] == "0 to deliver"
+}
+
+test "a later delivery warns that it would give away an earlier private title" {
+  tab = open_with(mail)
+  lock(tab)
+  replace_export(tab, mail + ["c,Y,,Produce,,,Re: secret"])
+  expect tab.texts(css(".leaks li")) == ["c shows the private title of b."]
+}
