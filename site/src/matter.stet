@@ -19,7 +19,11 @@ import ./rules/withheld { list_withheld }
 
 const first_sample: Str = embed "sample/first.csv"
 
-data Source is Json { text: Text = "", is_sample: Bool = false }
+pub data Source is Json { text: Text = "", is_sample: Bool = false }
+
+// A whole matter as a file.
+pub data Backup { source: Source, choices: Choices, ledger: Ledger }
+pub Backup is Json { is_saved = true }
 
 live saved_source = storage.slot("export", Source {})
 live saved_choices = storage.slot("choices", Choices {}, area: :unsent)
@@ -29,6 +33,10 @@ pub live export_text = @saved_source.value.text
 pub live is_sample = @saved_source.value.is_sample
 pub live choices = @saved_choices.value
 pub live ledger = @saved_ledger.value
+
+// Going on from a ledger that can't be read would give out its numbers a second time, and going on
+// without the choices would drop their private marks.
+pub live is_damaged = @saved_ledger.is_unreadable or @saved_choices.is_unreadable
 
 pub live review = Review.of(@export_text) catch _ { Review {} }
 pub live history = History.of(@ledger)
@@ -66,6 +74,24 @@ pub fn load_sample() {
   @saved_source.set(Source { text: first_sample, is_sample: true })
   @saved_choices.set(Choices { capacity: 25 })
   @saved_ledger.change(it => it.renumber(Numbering { prefix: "SKERRY" }))
+}
+
+pub fn backup() -> Backup {
+  Backup { source: @saved_source.value, choices: @choices, ledger: @ledger }
+}
+
+// Returns false, and changes nothing, if the backup lacks something that has been delivered.
+pub fn restore(saved: Backup) -> Bool {
+  if not @saved_ledger.change(it => it.restore(saved.ledger)) { return false }
+  @saved_source.set(saved.source)
+  @saved_choices.set(saved.choices)
+  true
+}
+
+pub fn erase() {
+  @saved_source.set(Source {})
+  @saved_choices.set(Choices {})
+  @saved_ledger.set(Ledger())
 }
 
 pub fn rule(document: Document, decision: Decision) {

@@ -7,6 +7,7 @@ import ../matter
 import ../rules/reports { Reports }
 import ../rules/sheets
 import ../rules/withheld
+import ./backups
 import ./report_tables { ReportTables }
 
 pub view Handover() {
@@ -141,6 +142,7 @@ view Downloads(delivery: Int, tables: Reports) {
           reports.to_csv(tables.links, reports.link_headings),
         )}
       />
+      <Download label="Backup of the matter" on.click={backups.back_up()}/>
     </div>
   </div>
 }

@@ -20,8 +20,6 @@ table Stage    | label: Str     | heading: Str                                  
   handover     | "Handover"     | "Lock the numbers, and hand over"                | "A delivery's files can be downloaded once its numbers are locked."
 }
 
-var stage = Stage.pages
-
 // The figure on a stage's tab, and the word that follows it.
 fn tally(of: Stage) -> (Int, Str) {
   match of {
@@ -36,6 +34,8 @@ fn tally(of: Stage) -> (Int, Str) {
 }
 
 pub view Stages() {
+  var stage = Stage.pages
+
   <main id="stage-top">
     <tabs.Tabs
       id="stages"

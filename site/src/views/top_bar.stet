@@ -1,8 +1,10 @@
 // The bar along the top, with what applies to the whole matter.
 import icons { Icon }
+import uploads
 import widgets/dialog
 import widgets/toasts
 import ../matter
+import ./backups
 import ./paste { PasteForm }
 
 pub view TopBar() {
@@ -15,9 +17,23 @@ pub view TopBar() {
 
   <header>
     <strong><Icon name={icons.stamp}/>"Review Pages to Production"</strong>
-    if not matter.is_empty {
+    if not matter.is_empty and not matter.is_damaged {
       <button class="ghost" on.click={@is_pasting = true}>
         <Icon name={icons.clipboard_paste}/>"New export"
+      </button>
+      <button class="ghost" on.click={backups.back_up()}><Icon name={icons.save}/>"Back up"</button>
+    }
+    <uploads.FileButton
+      class="ghost"
+      accept=".json"
+      multiple={false}
+      on.files={backups.restore(value)}
+    >
+      <Icon name={icons.archive_restore}/>"Restore"
+    </uploads.FileButton>
+    if not matter.is_empty or matter.is_damaged {
+      <button class="ghost" on.click={backups.start_over()}>
+        <Icon name={icons.folder_plus}/>"New matter"
       </button>
     }
   </header>

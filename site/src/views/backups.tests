@@ -1,0 +1,72 @@
+import test_tabs { BrowserTab, TestFile, css, open_tab }
+import ../steps { docket, download, go_to, lock, open_with, replace_export, tallies }
+
+with test_tabs
+
+const first_rows: List<Text> = ["a,Y,,,,,Hello", "b,Y,,Withhold,,,Secret"]
+
+// A matter with a ruling, and one delivery of two pages.
+fn open_delivered() -> BrowserTab {
+  tab = open_with(first_rows)
+  go_to(tab, "Conflicts")
+  tab.click("Produce a")
+  lock(tab)
+  tab
+}
+
+fn choose(tab: BrowserTab, file: TestFile) {
+  tab.add_file(file.name, "application/json", file.body)
+  tab.type(css("header input[type=file]"), file.name)
+}
+
+test "a backup carries the numbers and the rulings to another browser" {
+  backup = download(open_delivered(), "Backup of the matter")
+  other = open_tab("/", browser: "laptop")
+  choose(other, backup)
+  expect tallies(other)[3..] == ["0 held back", "0 to insert", "0 to deliver", "1 locked"]
+  replace_export(other, first_rows + ["c,Y,,Produce,,,"])
+  lock(other)
+  expect docket(other) == "Locked PROD000003"
+}
+
+test "an older backup can't take back a delivery" {
+  tab = open_delivered()
+  backup = download(tab, "Back up")
+  replace_export(tab, first_rows + ["c,Y,,Produce,,,"])
+  lock(tab)
+  choose(tab, backup)
+  tab.click("Replace")
+  expect tab.is_visible("That backup lacks numbers that were locked here, so it wasn't restored.")
+  expect tallies(tab)[0] == "3 read" and tallies(tab)[6] == "2 locked"
+}
+
+test "some other file isn't taken for a backup" {
+  tab = open_delivered()
+  choose(tab, TestFile { name: "other.json", body: `{}`.bytes })
+  expect tab.is_visible("That file isn't a backup from this page, or it has been damaged.")
+}
+
+test "a new matter needs a yes, and the old one is downloaded first" {
+  tab = open_delivered()
+  tab.click("New matter")
+  tab.press("escape")
+  expect tallies(tab)[6] == "1 locked"
+
+  tab.click("New matter")
+  backup = download(tab, "Erase and start")
+  expect tab.value("Page list") == "" and backup.name == "PRIVATE-PROD-backup-1.json"
+  choose(tab, backup)
+  expect tallies(tab)[6] == "1 locked"
+}
+
+test "a damaged ledger stops the page from numbering again, until a backup is restored" {
+  tab = open_delivered()
+  backup = download(tab, "Back up")
+  saved = tab.stored(:unsent, "ledger") else panic("the ledger is saved")
+  tab.store(:unsent, "ledger", saved.replace(`"first":2`, `"first":1`))
+  tab.reload()
+  expect tab.is_visible("This matter can't be read") and tallies(tab).is_empty()
+  choose(tab, backup)
+  tab.click("Replace")
+  expect tallies(tab)[6] == "1 locked"
+}
