@@ -1,5 +1,5 @@
 import test_tabs { css, open_tab, role }
-import ./steps { column, open_sample, open_with, replace_export, tallies }
+import ./steps { column, docket, go_to, lock, open_sample, open_with, replace_export, tallies }
 
 with test_tabs
 
@@ -44,4 +44,55 @@ test "a file can be dropped, and a misnamed column is pointed out" {
     "There's no Parent column, so no document is an attachment.",
     "These columns were ignored: Privacy.",
   ]
+}
+
+test "the sample runs from its conflicts to a second delivery, and can be cleared away" {
+  tab = open_sample()
+  go_to(tab, "Conflicts")
+  for button in [
+    "Produce REV-0134",
+    "Withhold REV-0143",
+    "Produce REV-0161",
+    "Leave out REV-0182",
+    "Send REV-0186 without its parent",
+  ] {
+    tab.click(button)
+  }
+
+  lock(tab)
+
+  // Of the 108 pages, 10 are left out, and the 27 that are withheld become 6 sheets.
+  expect docket(tab) == "Locked SKERRY000001 – SKERRY000077"
+
+  tab.click("See next week's export")
+  tab.click("Reissue the family of REV-0121 under new numbers")
+  go_to(tab, "Handover")
+  expect docket(tab) == "Draft SKERRY000078 – SKERRY000096"
+  expect tab.texts(css(".leaks li")) == ["REV-0223 shows the private title of REV-0220."]
+
+  tab.click("Start your own")
+  tab.click("Erase and start")
+  expect tab.is_visible("Try a sample matter") and tab.downloads().is_empty()
+}
+
+test "every stage fits a phone" {
+  set_time_limit(120s)
+  tab = open_tab("/")
+  tab.resize(360, 740)
+  expect not tab.overflows_horizontally(css("html"))
+  tab.click("Try a sample matter")
+  for stage in ["Documents", "Families", "Conflicts", "Placeholders", "Volumes", "Handover"] {
+    expect not tab.overflows_horizontally(css("html"))
+    tab.click("Next: {stage}")
+  }
+
+  expect not tab.overflows_horizontally(css("html"))
+}
+
+test "clicking about at random never breaks the page" {
+  stage = each("Conflicts", "Placeholders", "Volumes", "Handover")
+  set_time_limit(120s)
+  tab = open_sample()
+  go_to(tab, stage)
+  tab.run_random_steps(60)
 }

@@ -18,6 +18,7 @@ import ./rules/review { Review }
 import ./rules/withheld { list_withheld }
 
 const first_sample: Str = embed "sample/first.csv"
+const later_rows: Str = embed "sample/later.csv"
 
 pub data Source is Json { text: Text = "", is_sample: Bool = false }
 
@@ -74,6 +75,12 @@ pub fn load_sample() {
   @saved_source.set(Source { text: first_sample, is_sample: true })
   @saved_choices.set(Choices { capacity: 25 })
   @saved_ledger.change(it => it.renumber(Numbering { prefix: "SKERRY" }))
+}
+
+pub live has_later_sample = @export_text == first_sample and not @ledger.delivered.is_empty()
+
+pub fn load_later_sample() {
+  load_export(first_sample + later_rows) catch _ { panic("the sample can be read") }
 }
 
 pub fn backup() -> Backup {

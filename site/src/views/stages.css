@@ -1,5 +1,7 @@
 main { display: grid; grid-template-columns: minmax(0, 1fr); gap: 1.5rem; max-width: 86rem; margin: 0 auto; padding: 1.25rem clamp(1rem, 3vw, 2rem) 4rem }
 
+aside { --gap: 0.25rem 0.6rem; margin-bottom: -0.6rem; color: var(--muted-foreground); font-size: 0.85rem }
+
 .pipeline { display: flex; gap: 0; padding: 0; border: 0; box-shadow: none; background: none; overflow-x: auto }
 
 /* Each tab is an arrow that points into the next. */

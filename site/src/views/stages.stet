@@ -2,6 +2,7 @@
 import icons { Icon }
 import widgets/tabs
 import ../matter
+import ./backups
 import ./conflict_list { ConflictList }
 import ./document_list { DocumentList }
 import ./family_list { FamilyList }
@@ -37,6 +38,7 @@ pub view Stages() {
   var stage = Stage.pages
 
   <main id="stage-top">
+    if matter.is_sample { <SampleNote on.advance={@stage = :conflicts}/> }
     <tabs.Tabs
       id="stages"
       class="pipeline"
@@ -67,6 +69,17 @@ pub view Stages() {
       }
     </tabs.Panel>
   </main>
+}
+
+view SampleNote(on.advance) {
+  <aside class="row">
+    <Icon name={icons.ship}/>
+    <span><b>"Sample matter: "</b>"a ferry's refit has gone wrong, and the shipyard has asked for your documents."</span>
+    if matter.has_later_sample {
+      <button class="link" on.click={matter.load_later_sample(); on.advance()}>"See next week's export"</button>
+    }
+    <button class="link" on.click={backups.start_over()}>"Start your own"</button>
+  </aside>
 }
 
 view StageLabel(stage: Stage) {
