@@ -5,6 +5,8 @@ import ./details { Details, Field }
 import ./documents { Document }
 import ./families { Member }
 
+pub const private_mark = "[Private]"
+
 pub data Placeholder { reason: Text, private: List<Field> }
 
 // `pages`, `family` and `parent` are review numbers, which stay on our side.
@@ -76,7 +78,7 @@ pub fn Item.sheet_count(self) -> Size {
 
 // What the other side reads for a field.
 pub fn Item.shown(self, field: Field) -> Str {
-  if @is_private(field) { "[Private]" } else { @details.get(field) }
+  if @is_private(field) { private_mark } else { @details.get(field) }
 }
 
 // A family's items, which are numbered and boxed as one.

@@ -1,8 +1,9 @@
-// The three tables of a delivery. They're written from the ledger alone, so they come out the same
-// whatever happens to the export afterward.
+// The three tables of a delivery. They're written from the ledger, so a later export can't change
+// them, except to hide a field that has become private since.
 import csv
 import fields { Fields }
-import ./details { Field }
+import ./details { Details, Field }
+import ./items { private_mark }
 import ./ledger { Ledger, Numbering }
 import ./volumes { Entry }
 
@@ -77,7 +78,8 @@ pub fn stated(reason: Str) -> Str {
   if reason.is_empty() { "Not stated" } else { reason }
 }
 
-pub fn Reports.of(ledger: Ledger, delivery: Int) -> Reports {
+// `private_now` gives the fields that are private today, by review page.
+pub fn Reports.of(ledger: Ledger, delivery: Int, private_now: Map<Text, List<Field>>) -> Reports {
   var reports = Reports {}, earlier = Map<Text, Int>()
   for position, box in ledger.delivered {
     if box.delivery == delivery {
@@ -85,6 +87,7 @@ pub fn Reports.of(ledger: Ledger, delivery: Int) -> Reports {
         reports.add(
           Setting { numbering: ledger.numbering, volume: volume_name(position), family },
           earlier,
+          private_now,
         )
       }
     }
@@ -118,9 +121,19 @@ fn Setting.parent_stamp(self, entry: Entry) -> Text {
 }
 
 // `earlier` gives the number of the document that each review page last went out in.
-fn Reports.add(edit self, setting: Setting, earlier: Map<Text, Int>) {
+fn Reports.add(
+  edit self,
+  setting: Setting,
+  earlier: Map<Text, Int>,
+  private_now: Map<Text, List<Field>>,
+) {
   for entry in setting.family {
-    row = index_row(entry, setting, earlier)
+    hidden = Field.all.filter(
+      field => entry.item.pages.any(
+        page => private_now.get(page) is some(marked) and marked.has(field)
+      )
+    )
+    row = index_row(entry, setting, earlier, hidden)
     @links.extend(link_rows(entry, setting))
     if entry.item.placeholder is some(sheet) {
       @log.push(log_row(row, sheet.reason, entry.item.pages.size))
@@ -140,13 +153,18 @@ spec fn IndexRow.cell(self, field: Field) -> Str {
   }
 }
 
-fn index_row(entry: Entry, setting: Setting, earlier: Map<Text, Int>) -> IndexRow {
+fn index_row(entry: Entry, setting: Setting, earlier: Map<Text, Int>, hidden: [Field]) -> IndexRow {
   claim every field: Field {
     result.cell(field)
-      == if entry.item.is_private(field) { "[Private]" } else { entry.item.details.get(field) }
+      == if entry.item.is_private(field) or hidden.has(field) {
+        "[Private]"
+      } else {
+        entry.item.details.get(field)
+      }
   }
 
   (item, numbering, family) = (entry.item, setting.numbering, setting.family)
+  shown = Details.by(field => if hidden.has(field) { private_mark } else { item.shown(field) })
   var replaced = List<Text>()
   for number in Set.of(item.pages.filter_map(page => earlier.get(page))) {
     replaced.push(numbering.stamp(number))
@@ -157,11 +175,11 @@ fn index_row(entry: Entry, setting: Setting, earlier: Map<Text, Int>) -> IndexRo
     last: numbering.stamp(entry.last()),
     pages: item.sheet_count(),
     status: status(entry),
-    title: item.shown(:title),
-    date: item.shown(:date),
-    from: item.shown(:from),
-    to: item.shown(:to),
-    custodian: item.shown(:custodian),
+    title: shown.title,
+    date: shown.date,
+    from: shown.from,
+    to: shown.to,
+    custodian: shown.custodian,
     parent: setting.parent_stamp(entry),
     family_first: numbering.stamp(family[0].first),
     family_last: numbering.stamp(family[family.size - 1].last()),

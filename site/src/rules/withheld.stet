@@ -4,6 +4,7 @@ import unicode
 import ./details { Field }
 import ./documents { Document }
 import ./items { Item }
+import ./ledger { Ledger }
 import ./plan { Case }
 
 pub data Withheld { document: Document, item: Item, warnings: List<Text> }
@@ -40,6 +41,28 @@ pub fn delivery_warnings(cases: [Case]) -> List<Text> {
   }
 
   found
+}
+
+// The fields that are private today, by review page. A delivery that was locked before a mark was
+// made may not have been sent yet, so its files have to respect the mark too.
+pub fn private_now(ledger: Ledger, cases: [Case]) -> Map<Text, List<Field>> {
+  var marks = Map<Text, List<Field>>()
+  for box in ledger.delivered {
+    for entry in box.volume.entries {
+      for page in entry.item.pages { marks[page] = Field.all.filter(field => entry.item.is_private(field)) }
+    }
+  }
+
+  for case in cases {
+    for outcome in case.outcomes {
+      if outcome.delivered_as is none or outcome.verdict.decision() == some(:produce) { continue }
+      document = outcome.member.document
+      marked = Field.all.filter(field => document.is_marked_private(field) or (outcome.item is some(item) and item.is_private(field)))
+      for page in document.pages { marks.get_or_insert(page.id, []).extend(marked) }
+    }
+  }
+
+  marks
 }
 
 // Each title that the other side gets, with the first document that shows it.

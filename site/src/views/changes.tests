@@ -1,5 +1,5 @@
 import test_tabs { css }
-import ../steps { column, docket, go_to, lock, open_with, replace_export, tallies }
+import ../steps { column, docket, download, go_to, lock, open_with, replace_export, tallies }
 
 with test_tabs
 
@@ -59,4 +59,26 @@ test "a later delivery warns that it would give away an earlier private title" {
   lock(tab)
   replace_export(tab, mail + ["c,Y,,Produce,,,Re: secret"])
   expect tab.texts(css(".leaks li")) == ["c shows the private title of b."]
+}
+
+test "a field that's marked private after locking is hidden in that delivery's files too" {
+  tab = open_with(["a,Y,,Withhold,,,Secret", "b,Y,,Produce,,,Hello"])
+  lock(tab)
+  expect download(tab, "Index").text().contains("Secret")
+
+  replace_export(tab, ["a,Y,,Withhold,,Title,Secret", "b,Y,,Produce,,Title,Hello"])
+  expect column(tab, 1) == ["PROD000001", "PROD000002"] and column(tab, 5) == ["[Private]", "Hello"]
+  for file in ["Index", "Log"] { expect not download(tab, file).text().contains("Secret") }
+}
+
+test "a document that's released in a reissue shows its title there, but not in its old row" {
+  tab = open_with(mail)
+  lock(tab)
+  replace_export(tab, [mail[0], "b,Y,a,Produce,,Title,Secret"])
+  go_to(tab, "Conflicts")
+  tab.click(reissue)
+  lock(tab)
+  expect column(tab, 5) == ["Hello", "Secret"]
+  tab.click("Delivery 1")
+  expect column(tab, 5) == ["Hello", "[Private]"]
 }
