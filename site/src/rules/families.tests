@@ -37,10 +37,9 @@ expect gathered(["a,,", "b,Y,"]) fails Refused.at(2, :no_first_break)
 expect gathered(["a,Y,", "b,Y,c", "c,Y,b"]) fails Refused.at(3, :endless_links("b"))
 expect gathered(["a,Y,", "b,Y,", "c,Y,a", "d,,b"]) fails Refused.at(5, :two_parents("a", "b"))
 
-test "attachments nest 50 deep, and no deeper" {
-  chain = List.filled_by(52, n => if n == 0 { Text("p0,Y,") } else { "p{n},Y,p{n - 1}" })
-  expect gathered(chain[..51])[0].members[50].depth == 50
-  expect gathered(chain) fails Refused.at(53, :endless_links("p51"))
+test "attachments nest to any depth" {
+  chain = List.filled_by(200, n => if n == 0 { Text("p0,Y,") } else { "p{n},Y,p{n - 1}" })
+  expect gathered(chain.reversed())[0].members.map(it => it.depth) == List.filled_by(200, n => n)
 }
 
 type Nearby = Int where 0 <= it <= 7

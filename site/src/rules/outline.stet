@@ -1,25 +1,30 @@
 // Groups documents by their attachment links. A document here is just its position in the export.
-import ./problems { max_depth }
 
 // For each document, the position of the one that it's attached to.
 pub data Links { parents: List<Int?> }
   where parents.all(parent => parent is not some(position) or 0 <= position < parents.size)
 
-// The links from this document go round in a circle, or are nested too deep.
+// The links from this document go round in a circle.
 pub data Endless { position: Int }
 
-// The chain of documents from the top of a family down to this one, if it has at most `room` links.
-fn Links.lineage(self, position: Int, room: Size) -> List<Int>? {
+// The chain of documents from the top of a family down to this one. A chain that has more links
+// than there are documents must be a circle.
+fn Links.lineage(self, position: Int) -> List<Int>? {
   require 0 <= position < @parents.size
-  claim (result is none) == (@top(position, room) is none)
-  claim if result is some(chain) { chain.size > 0 and chain[0] == @top(position, room) }
-  decreases room
+  claim if result is some(chain) { chain.size > 0 and chain[0] == @top(position, @parents.size) }
 
-  parent = @parents[position] else return [position]
-  if room == 0 { return none }
-  (try @lineage(parent, room - 1)) + [position]
+  var chain: List<Int> = [position], current = position
+  for step in 0..@parents.size {
+    invariant 0 <= current < @parents.size and chain.last() == current
+    invariant @top(current, @parents.size - step) == @top(position, @parents.size)
+    current = @parents[current] else return chain.reversed()
+    chain.push(current)
+  }
+
+  none
 }
 
+// Where the links from a document end, if that takes at most `room` of them.
 spec fn Links.top(self, position: Int, room: Int) -> Int? {
   require 0 <= position < @parents.size
   claim if result is some(top) { 0 <= top < @parents.size and @parents[top] is none }
@@ -53,15 +58,15 @@ fn Links.lineages(self) -> List<List<Int>> fails Endless {
   var found = List<List<Int>>()
   for position in 0..@parents.size {
     invariant found.size == position
-    invariant every done, chain in found { chain.size > 0 and @top(done, max_depth) == chain[0] }
+    invariant every done, chain in found { chain.size > 0 and @top(done, @parents.size) == chain[0] }
 
-    found.push(@lineage(position, max_depth) else fail Endless { position })
+    found.push(@lineage(position) else fail Endless { position })
   }
 
   prove every position in 0..@parents.size {
-    if @top(position, max_depth - 1) is some(top) { @top(position, max_depth) == top }
+    if @top(position, @parents.size - 1) is some(top) { @top(position, @parents.size) == top }
   } by {
-    more_room(self, position, max_depth - 1)
+    more_room(self, position, @parents.size - 1)
   }
 
   found

@@ -2,8 +2,6 @@
 // skipped or guessed at could end up in the wrong hands.
 import ./columns { Column }
 
-pub const max_depth = 50
-
 pub type Fault =
   | no_pages
   | bad_quotes
@@ -43,6 +41,6 @@ pub fn Fault.message(self) -> Text {
     :no_first_break => "The first page has no document break, so its document may be cut off."
     :two_parents(first, second) => "This document is attached to both {first} and {second}."
     :endless_links(page) =>
-      "The links from {page} go round in a circle, or more than {max_depth} deep."
+      "The links from {page} go round in a circle."
   }
 }
