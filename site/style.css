@@ -7,7 +7,7 @@
   --font-stamp: ui-monospace, "SF Mono", Menlo, Consolas, "DejaVu Sans Mono", monospace;
   --radius: 6px;
 
-  --desk: light-dark(#f5f2eb, #171615);
+  --desk: light-dark(#f5f2eb, #0b0a09);
   --paper: light-dark(#ffffff, #e9e6de);
   --ink: #23211e;
   --manila: light-dark(#eadbb8, #473d29);
@@ -19,20 +19,19 @@
 }
 
 html, body { background: var(--desk) }
-h1, h2 { font-weight: 600; letter-spacing: -0.01em }
+h1, h2 { font-family: var(--font-heading); font-weight: 600; letter-spacing: -0.01em }
 
 /* A running number, and a number from the review. */
 .stamp, .review-number { font-family: var(--font-stamp); font-size: 0.86em; white-space: nowrap }
 .stamp { color: var(--stamp); font-weight: 600 }
 .review-number { color: var(--muted-foreground) }
-td.stamp, td.review-number { vertical-align: middle }
+
 
 button.outlined { border: 1px solid color-mix(in srgb, var(--input) 50%, transparent); background: var(--card) }
 button.outlined:hover { border-color: var(--primary) }
 button.outlined[aria-pressed=true] { border-color: var(--primary); background: var(--primary); color: var(--primary-foreground) }
 
 .panel {
-  --background: var(--card);
   padding: 1rem 1.25rem;
   border: 1px solid var(--border);
   border-radius: var(--radius);
@@ -47,7 +46,7 @@ button.outlined[aria-pressed=true] { border-color: var(--primary); background: v
 }
 
 /* The small sheets of paper that stand for pages at every stage. */
-.sheets { display: inline-flex; flex-wrap: wrap; gap: 3px; align-items: center }
+.sheets { display: inline-flex; flex-wrap: wrap; gap: 3px; align-items: center; vertical-align: middle }
 .sheets > small { color: var(--muted-foreground); white-space: nowrap }
 
 .sheet {
@@ -65,6 +64,8 @@ button.outlined[aria-pressed=true] { border-color: var(--primary); background: v
 .sheet[data-mark=leave_out] { background: none; border-style: dashed }
 .sheet[data-mark=undecided] { background: var(--undecided); border-color: #a8730a }
 
+.panel tr { --row-background: var(--card) }
+.panel th { background: var(--card) }
 td.unbroken { white-space: nowrap }
 td.roomy { min-width: 18rem }
 
@@ -86,3 +87,5 @@ td.roomy { min-width: 18rem }
 .question ul { margin: 0; padding: 0; list-style: none; color: var(--muted-foreground); font-size: 0.85rem }
 .question li { margin: 0 }
 .change { margin: 0.3rem 0 0 1.5rem; font-size: 0.85rem }
+
+.redacted { padding: 0.1rem 0.35rem; background: var(--withhold); color: #e9e6de; box-decoration-break: clone }

@@ -30,6 +30,24 @@ test "a bad second export leaves the first in place" {
   expect tallies(tab)[0] == "1 read" and tab.is_visible("Read 1 page.")
 }
 
+test "the current export can be brought back to correct" {
+  tab = open_with(["a,Y,,Produce,,,Hello"])
+  tab.click("New export")
+  expect tab.value("Page list") == ""
+  tab.click("Edit the current export")
+  tab.type("Page list", tab.value("Page list") + "\nb,,,Produce,,,")
+  tab.click("Read the export")
+  expect tallies(tab)[..2] == ["2 read", "1 rebuilt"]
+}
+
+test "real work that was pasted into the sample is backed up before it's erased" {
+  tab = open_sample()
+  replace_export(tab, ["a,Y,,Produce,,,Hello"])
+  tab.click("Start your own")
+  tab.click("Erase and start")
+  expect tab.downloads().size == 1
+}
+
 test "a file can be dropped, and a misnamed column is pointed out" {
   tab = open_tab("/")
   tab.add_file("photo.csv", "text/csv", [0xff, 0xfe])

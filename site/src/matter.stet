@@ -77,6 +77,10 @@ pub fn load_sample() {
   @saved_ledger.change(it => it.renumber(Numbering { prefix: "SKERRY" }))
 }
 
+// Someone may have pasted a real export into the sample matter.
+pub live has_own_work =
+  not @is_empty and @export_text != first_sample and @export_text != first_sample + later_rows
+
 pub live has_later_sample = @export_text == first_sample and not @ledger.delivered.is_empty()
 
 pub fn load_later_sample() {

@@ -17,6 +17,7 @@ fn Links.lineage(self, position: Int) -> List<Int>? {
   for step in 0..@parents.size {
     invariant 0 <= current < @parents.size and chain.last() == current
     invariant @top(current, @parents.size - step) == @top(position, @parents.size)
+
     current = @parents[current] else return chain.reversed()
     chain.push(current)
   }
@@ -58,7 +59,9 @@ fn Links.lineages(self) -> List<List<Int>> fails Endless {
   var found = List<List<Int>>()
   for position in 0..@parents.size {
     invariant found.size == position
-    invariant every done, chain in found { chain.size > 0 and @top(done, @parents.size) == chain[0] }
+    invariant every done, chain in found {
+      chain.size > 0 and @top(done, @parents.size) == chain[0]
+    }
 
     found.push(@lineage(position) else fail Endless { position })
   }
@@ -86,6 +89,15 @@ pub fn Links.families(self) -> List<List<Int>> fails Endless {
     every family in result {
       every position in family {
         if @parents[position] is some(parent) { family.has(parent) }
+      }
+    }
+  }
+
+  // Two emails are never taken for one family.
+  claim if succeeds {
+    every family in result {
+      every a in family {
+        every b in family { a == b or @parents[a] is not none or @parents[b] is not none }
       }
     }
   }

@@ -40,7 +40,6 @@ pub fn Fault.message(self) -> Text {
     :contradicts(page, line) => "{page} is on line {line} too, with another break or parent."
     :no_first_break => "The first page has no document break, so its document may be cut off."
     :two_parents(first, second) => "This document is attached to both {first} and {second}."
-    :endless_links(page) =>
-      "The links from {page} go round in a circle."
+    :endless_links(page) => "The links from {page} go round in a circle."
   }
 }

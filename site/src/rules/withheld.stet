@@ -49,7 +49,9 @@ pub fn private_now(ledger: Ledger, cases: [Case]) -> Map<Text, List<Field>> {
   var marks = Map<Text, List<Field>>()
   for box in ledger.delivered {
     for entry in box.volume.entries {
-      for page in entry.item.pages { marks[page] = Field.all.filter(field => entry.item.is_private(field)) }
+      for page in entry.item.pages {
+        marks[page] = Field.all.filter(field => entry.item.is_private(field))
+      }
     }
   }
 
@@ -57,7 +59,10 @@ pub fn private_now(ledger: Ledger, cases: [Case]) -> Map<Text, List<Field>> {
     for outcome in case.outcomes {
       if outcome.delivered_as is none or outcome.verdict.decision() == some(:produce) { continue }
       document = outcome.member.document
-      marked = Field.all.filter(field => document.is_marked_private(field) or (outcome.item is some(item) and item.is_private(field)))
+      marked = Field.all.filter(
+        field => document.is_marked_private(field)
+          or (outcome.item is some(item) and item.is_private(field))
+      )
       for page in document.pages { marks.get_or_insert(page.id, []).extend(marked) }
     }
   }

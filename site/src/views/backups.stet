@@ -36,12 +36,10 @@ pub action restore(files: List<File>) {
   }
 }
 
-fn is_worth_keeping() -> Bool { not matter.is_sample and not matter.is_empty }
-
 pub action start_over() {
   skip if running
 
-  detail = if is_worth_keeping() {
+  detail = if matter.has_own_work {
     "This matter will be downloaded as a backup, and erased from this browser. The next one starts its own numbers, so give it another prefix."
   } else {
     "What's here will be erased from this browser."
@@ -56,7 +54,7 @@ pub action start_over() {
     return
   }
 
-  if is_worth_keeping() { back_up() }
+  if matter.has_own_work { back_up() }
   matter.erase()
 }
 

@@ -45,6 +45,7 @@ pub view DocumentList() {
       view cell(row, field) {
         if field == "pages" and matter.review.documents.get(row.position) is some(document) {
           <Sheets pages={document.pages}/>
+          <span class="count">{row.pages.with_commas()}</span>
         } else {
           "{@table.cell_text(row, field)}"
         }

@@ -15,7 +15,8 @@ pub view Handover() {
   live latest = matter.draft.delivery_count()
   live delivery = min(@chosen else @latest, @latest)
   live is_draft = @delivery == matter.next_delivery
-  live tables = Reports.of(matter.draft, @delivery, withheld.private_now(matter.draft, matter.cases))
+  live tables =
+    Reports.of(matter.draft, @delivery, withheld.private_now(matter.draft, matter.cases))
 
   if @latest == 0 {
     <p class="empty">"No family is ready to deliver yet."</p>

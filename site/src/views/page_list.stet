@@ -41,7 +41,7 @@ pub view PageList() {
   ]
   live table = data_table.table(@rows, row => row.page, @columns)
 
-  <ColumnNotes header={matter.review.list.header}/>
+  if not @rows.is_empty() { <ColumnNotes header={matter.review.list.header}/> }
   <div class="panel stack" style.--sheet="20px">
     <Sheets pages={matter.review.list.pages} limit={400}/>
     <Legend/>

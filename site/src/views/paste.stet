@@ -14,7 +14,7 @@ const example = """
   """
 
 pub view PasteForm(on.loaded, children: view()) {
-  var text = matter.export_text
+  var text = ""
   var problems = List<Problem>()
   var is_file_unreadable = false
 
@@ -55,6 +55,11 @@ pub view PasteForm(on.loaded, children: view()) {
       <uploads.FileButton accept=".csv,.tsv,.txt" multiple={false} on.files={open(value)}>
         <Icon name={icons.folder_open}/>"Open a file"
       </uploads.FileButton>
+      if @text.is_empty() and not matter.export_text.is_empty() {
+        <button type="button" on.click={@text = matter.export_text}>
+          <Icon name={icons.pencil}/>"Edit the current export"
+        </button>
+      }
       children()
     </div>
     <Guide/>

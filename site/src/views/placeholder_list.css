@@ -1,4 +1,4 @@
-article { display: flex; flex-wrap: wrap; gap: 1.25rem; align-items: start }
+article { display: flex; flex-wrap: wrap; gap: 1.25rem; align-items: start; justify-content: center }
 figure { flex: 0 0 10rem; min-width: 0; margin: 0 }
 figcaption { display: grid; margin-top: 0.5rem; font-size: 0.8rem; text-align: center; color: var(--muted-foreground) }
 
@@ -25,5 +25,4 @@ figcaption { display: grid; margin-top: 0.5rem; font-size: 0.8rem; text-align: c
 .label { color: var(--muted-foreground) }
 .value { color: var(--foreground); overflow-wrap: anywhere }
 .value small { display: block; color: var(--muted-foreground) }
-.private .text { padding: 0.1rem 0.35rem; background: var(--withhold); color: #e9e6de; box-decoration-break: clone }
 .why { margin-top: 0.25rem }

@@ -73,7 +73,7 @@ view FieldRow(document: Document, field: Field, is_private: Bool) {
     />
     <span class="label">{field.label}</span>
     <span class="value">
-      <span class="text">
+      <span class.redacted={is_private}>
         if text.is_empty() { "—" } else { {text} }
       </span>
       if is_fixed {

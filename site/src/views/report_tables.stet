@@ -1,6 +1,7 @@
 // A delivery's three tables, with the same rows and columns as its files.
 import extra/data_table { Column, DataTable }
 import widgets/tabs
+import ../rules/items { private_mark }
 import ../rules/reports { Heading, Reports }
 
 table Report | label: Str       | note: Str {
@@ -46,16 +47,24 @@ pub view ReportTables(tables: Reports) {
       view label(item) { {item.label} }
     </tabs.Tabs>
     <tabs.Panel id="reports" class="stack">
-      <p class="muted">{@report.note}</p>
+      <p class="muted" style.margin-top="0.75rem">{@report.note}</p>
       match @report {
-        :index => <DataTable table={@index} label="Delivery index" class="pin-first"/>
+        :index => <DataTable table={@index} label="Delivery index" class="pin-first">
+          view cell(row, field) { <Cell text={@index.cell_text(row, field)}/> }
+        </DataTable>
         :log => <DataTable
           table={@log}
           label="Withheld log"
           empty="Nothing is withheld from this delivery."
-        />
+        >
+          view cell(row, field) { <Cell text={@log.cell_text(row, field)}/> }
+        </DataTable>
         :links => <DataTable table={@links} label="Private table"/>
       }
     </tabs.Panel>
   </div>
+}
+
+view Cell(text: Str) {
+  <span class.redacted={text == private_mark}>{text}</span>
 }

@@ -1,6 +1,8 @@
 main { display: grid; grid-template-columns: minmax(0, 1fr); gap: 1.5rem; max-width: 86rem; margin: 0 auto; padding: 1.25rem clamp(1rem, 3vw, 2rem) 4rem }
 
-aside { --gap: 0.25rem 0.6rem; margin-bottom: -0.6rem; color: var(--muted-foreground); font-size: 0.85rem }
+aside { margin-bottom: -0.6rem; color: var(--muted-foreground); font-size: 0.85rem }
+aside span { margin-right: 0.75rem }
+aside button { margin-right: 0.75rem; font-size: inherit }
 
 .pipeline { display: flex; gap: 0; padding: 0; border: 0; box-shadow: none; background: none; overflow-x: auto }
 
@@ -36,3 +38,11 @@ aside { --gap: 0.25rem 0.6rem; margin-bottom: -0.6rem; color: var(--muted-foregr
 .stage { display: grid; grid-template-columns: minmax(0, 1fr); gap: 1rem; margin: 0; padding: 0 }
 header { display: flex; flex-wrap: wrap; gap: 0.75rem 2rem; align-items: center; justify-content: space-between }
 h1 { font-size: 1.65rem }
+
+/* Seven arrows don't fit a narrow screen, so there they wrap as plain tiles. */
+@media (width < 68rem) {
+  .pipeline { flex-wrap: wrap; gap: 3px }
+  .pipeline :global([role=tab]) { flex-basis: 6.4rem; margin: 0; padding: 0.4rem 0.55rem; border-radius: 4px; clip-path: none }
+  .name { font-size: 0.65rem }
+  .tally b { font-size: 1.15rem }
+}

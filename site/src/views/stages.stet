@@ -72,11 +72,21 @@ pub view Stages() {
 }
 
 view SampleNote(on.advance) {
-  <aside class="row">
-    <Icon name={icons.ship}/>
-    <span><b>"Sample matter: "</b>"a ferry's refit has gone wrong, and the shipyard has asked for your documents."</span>
+  <aside>
+    <span>
+      <b>"Sample matter: "</b>
+      "a ferry's refit has gone wrong, and the shipyard has asked for your documents."
+    </span>
     if matter.has_later_sample {
-      <button class="link" on.click={matter.load_later_sample(); on.advance()}>"See next week's export"</button>
+      <button
+        class="link"
+        on.click={
+          matter.load_later_sample()
+          on.advance()
+        }
+      >
+        "See next week's export"
+      </button>
     }
     <button class="link" on.click={backups.start_over()}>"Start your own"</button>
   </aside>

@@ -11,3 +11,9 @@ header {
 strong { display: flex; gap: 0.6rem; align-items: center; margin-right: auto; font: 600 1.15rem/2.25rem var(--font-heading) }
 strong :global(svg) { color: var(--stamp) }
 .wide-dialog { width: 48rem; max-width: calc(100vw - 2rem) }
+
+@media (width < 48rem) {
+  strong { flex-basis: 100% }
+  header > :global(button) { flex: 1; padding-inline: 0.25rem; font-size: 0.8rem }
+  header > :global(button svg) { display: none }
+}

@@ -43,6 +43,11 @@ pub view TopBar() {
       <p>
         "Paste the whole review as it stands now. Delivered numbers and your rulings are kept, and pages that have already gone are recognized."
       </p>
+      if matter.is_sample {
+        <p class="alert warning">
+          "This is the sample matter. For real work, cancel and choose New matter."
+        </p>
+      }
       <PasteForm on.loaded={finish_pasting()}>
         <button type="button" class="ghost end" on.click={@is_pasting = false}>"Cancel"</button>
       </PasteForm>

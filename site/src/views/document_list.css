@@ -1,0 +1,1 @@
+.count { display: inline-block; min-width: 2rem }
