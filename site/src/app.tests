@@ -93,6 +93,28 @@ test "the sample runs from its conflicts to a second delivery, and can be cleare
   expect tab.is_visible("Try a sample matter") and tab.downloads().is_empty()
 }
 
+test "twenty thousand pages are numbered, locked and kept" {
+  set_time_limit(120s)
+
+  // Each email has four pages, and a withheld attachment of six, so a family takes five numbers.
+  tab = open_with(List.filled_by(20_000, n => match n % 10 {
+    0 => "R{n},Y,,Produce,,,Message {n}"
+    1..=3 => "R{n},,,Produce,,,"
+    4 => "R{n},Y,R{n - 4},Withhold,Advice,Title,Secret {n}"
+    else => "R{n},,,Withhold,,,"
+  }))
+
+  expect tallies(tab)[..6] == [
+    "20,000 read", "4,000 rebuilt", "2,000 gathered", "0 held back", "2,000 to insert",
+    "20 to deliver",
+  ]
+
+  lock(tab)
+  tab.reload()
+  go_to(tab, "Handover")
+  expect docket(tab) == "Locked PROD000001 – PROD010000"
+}
+
 test "every stage fits a phone" {
   set_time_limit(120s)
   tab = open_tab("/")

@@ -11,14 +11,14 @@ pub fn open_sample() -> BrowserTab {
 
 pub fn open_with(rows: [Text]) -> BrowserTab {
   tab = open_tab("/")
-  tab.type("Page list", "{header}\n{rows.join("\n")}")
+  tab.paste("Page list", "{header}\n{rows.join("\n")}")
   tab.click("Read the export")
   tab
 }
 
 pub fn replace_export(tab: BrowserTab, rows: [Text]) {
   tab.click("New export")
-  tab.type("Page list", "{header}\n{rows.join("\n")}")
+  tab.paste("Page list", "{header}\n{rows.join("\n")}")
   tab.click("Read the export")
 }
 

@@ -8,10 +8,10 @@ import ../rules/volumes { Entry }
 import ./paged { Paged }
 import ./volume_settings { VolumeSettings }
 
-// A real volume has too many sheets to draw, so the middle of a long run is left out.
+// A real volume has too many sheets to draw, so long runs are cut short.
 const most_sheets = 14
 const most_documents = 20
-const most_families = 30
+const first_families = 8
 
 pub view VolumeList() {
   live locked = matter.ledger.delivered.size
@@ -40,8 +40,11 @@ view Shelf(from: Int, to: Int, is_locked: Bool) {
 }
 
 view Box(box: Delivered, name: Str, is_locked: Bool) {
+  var is_open = false
+
   (volume, capacity) = (box.volume, matter.choices.capacity)
   families = volume.families()
+  drawn = if @is_open { families.size } else { min(families.size, first_families) }
 
   <article class.locked={is_locked} aria-label={name}>
     <header>
@@ -49,11 +52,13 @@ view Box(box: Delivered, name: Str, is_locked: Bool) {
       <span class="stamp">{matter.stamp_range(volume.first(), volume.last())}</span>
     </header>
     <div class="contents">
-      for family in families[..min(families.size, most_families)] key family[0].first {
+      for family in families[..drawn] key family[0].first {
         <FamilyRun entries={family}/>
       }
-      if families.size > most_families {
-        <small>"+{(families.size - most_families).with_noun("family", "families")}"</small>
+      if drawn < families.size {
+        <button class="small outlined" on.click={@is_open = true}>
+          "Show {(families.size - drawn).with_commas()} more"
+        </button>
       }
     </div>
     <footer>

@@ -49,3 +49,11 @@ test "a long document is drawn by its first and last sheets" {
   go_to(tab, "Volumes")
   expect tab.texts(css(".leaf")) == ["1", "2", "3", "40"]
 }
+
+test "a full volume draws its first families, and the rest on request" {
+  tab = open_with(List.filled_by(11, n => "p{n},Y,,Produce,,,"))
+  go_to(tab, "Volumes")
+  expect tab.count(css(".family")) == 8
+  tab.click("Show 3 more")
+  expect tab.count(css(".family")) == 11
+}
