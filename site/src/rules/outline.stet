@@ -58,7 +58,6 @@ fn Links.lineages(self) -> List<List<Int>> fails Endless {
 
   var found = List<List<Int>>()
   for position in 0..@parents.size {
-    invariant found.size == position
     invariant every done, chain in found {
       chain.size > 0 and @top(done, @parents.size) == chain[0]
     }

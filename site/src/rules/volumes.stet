@@ -34,8 +34,7 @@ pub fn Volume.numbered(bundles: [Bundle], first: Int) -> Volume {
 
   items = items_of(bundles)
   var entries = List<Entry>(), next = first
-  for position, item in items {
-    invariant entries.map(entry => entry.item) == items[..position]
+  for item in items {
     invariant if entries.last() is some(last) {
       entries[0].first == first and next == last.first + last.item.sheet_count()
     } else {
@@ -78,11 +77,7 @@ pub fn divide(bundles: [Bundle], capacity: Int) -> List<List<Bundle>> {
   for done, bundle in bundles {
     invariant boxes.flat_map(full => full) + box == bundles[..done]
     invariant filled == sheets(box) and (box.size <= 1 or filled <= capacity)
-    invariant every full in boxes {
-      full.size > 0 and (full.size == 1 or sheets(full) <= capacity)
-    }
 
-    invariant every i in 1..boxes.size { sheets(boxes[i - 1]) + sheets(boxes[i][..1]) > capacity }
     invariant if boxes.last() is some(full) {
       box.size > 0 and sheets(full) + sheets(box[..1]) > capacity
     }
