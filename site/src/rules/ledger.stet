@@ -33,9 +33,16 @@ pub type Ledger {
     box.volume.entries[0].first
       == if i == 0 { @numbering.start } else { end_of(@delivered[i - 1].volume) }
   }
-  claim every method { @continues(old self) }
+  claim every method { keeps(old self, self) }
 
 pub Ledger is Json
+
+// Every volume that had been delivered is as it was, and so is the form of its numbers.
+spec fn keeps(before: Ledger, after: Ledger) -> Bool {
+  after.delivered.size >= before.delivered.size and every i, box in before.delivered {
+    after.delivered[i] == box and after.numbering == before.numbering
+  }
+}
 
 // The number that follows a volume's last.
 spec fn end_of(volume: Volume) -> Int {
@@ -46,7 +53,7 @@ spec fn end_of(volume: Volume) -> Int {
 pub fn Ledger.new() -> Ledger { Ledger {} }
 
 // Whether everything that `earlier` had delivered is here too, under the same stamps.
-pub fn Ledger.continues(self, earlier: Ledger) -> Bool {
+fn Ledger.continues(self, earlier: Ledger) -> Bool {
   earlier.delivered.is_empty()
     or (@numbering == earlier.numbering and @delivered.starts_with(earlier.delivered))
 }
@@ -91,6 +98,9 @@ pub fn Ledger.deliver(edit self, bundles: [Bundle], capacity: Int, date: time.Da
 
 // Takes on a backup's record, unless that would lose or change anything that has been delivered.
 pub fn Ledger.restore(edit self, backup: Ledger) -> Bool {
+  claim result == keeps(old self, backup)
+  claim if result { self == backup }
+
   if not backup.continues(self) { return false }
   self = backup
   true

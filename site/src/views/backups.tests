@@ -70,3 +70,15 @@ test "a damaged ledger stops the page from numbering again, until a backup is re
   tab.click("Replace")
   expect tallies(tab)[6] == "1 locked"
 }
+
+test "damaged choices stop the page too, and a new matter keeps no ruling from the last" {
+  tab = open_delivered()
+  tab.click("New matter")
+  tab.click("Erase and start")
+  tab.paste("Page list", "Page,Break,Decision\na,Y,")
+  tab.click("Read the export")
+  expect tallies(tab)[3] == "1 held back"
+
+  tab.store(:unsent, "choices", "[")
+  expect tab.is_visible("This matter can't be read")
+}

@@ -71,6 +71,21 @@ test "a field that's marked private after locking is hidden in that delivery's f
   for file in ["Index", "Log"] { expect not download(tab, file).text().contains("Secret") }
 }
 
+test "the coordinator's own late mark is respected too, even if the reissue is called off" {
+  tab = open_with(mail)
+  lock(tab)
+  replace_export(tab, ["a,Y,,Withhold,,,Hello", mail[1]])
+  go_to(tab, "Conflicts")
+  tab.click(reissue)
+  go_to(tab, "Placeholders")
+  tab.click("Keep Title of a private")
+  go_to(tab, "Conflicts")
+  tab.click(reissue)
+  go_to(tab, "Handover")
+  expect docket(tab) == "Locked PROD000001 – PROD000002"
+    and column(tab, 5) == ["[Private]", "[Private]"]
+}
+
 test "a document that's released in a reissue shows its title there, but not in its old row" {
   tab = open_with(mail)
   lock(tab)

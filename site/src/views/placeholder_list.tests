@@ -10,6 +10,7 @@ test "each sheet has its reason and its number, unless its family is held back" 
   expect tab.texts(css(".slip code"))
     == ["SKERRY000022", "SKERRY000023", "Held back", "SKERRY000045", "SKERRY000054"]
   expect tab.texts(css(".slip .reason"))[3..] == ["Reason: Personal data", "Reason: Work product"]
+  expect tab.texts(css("figcaption"))[3].starts_with("In place of 4 pages")
   expect tab.count(css(".alert")) == 0
 }
 

@@ -1,5 +1,5 @@
 import test_tabs { css }
-import ../steps { enter, go_to, open_sample, open_with, tallies }
+import ../steps { enter, go_to, lock, open_sample, open_with, replace_export, tallies }
 
 with test_tabs
 
@@ -56,4 +56,14 @@ test "a full volume draws its first families, and the rest on request" {
   expect tab.count(css(".family")) == 8
   tab.click("Show 3 more")
   expect tab.count(css(".family")) == 11
+}
+
+test "a new volume is drawn above those that have been delivered" {
+  tab = open_with(["a,Y,,Produce,,,"])
+  lock(tab)
+  replace_export(tab, ["b,Y,,Produce,,,", "c,,,Produce,,,"])
+  go_to(tab, "Volumes")
+  expect tab.texts(css("article h3")) == ["VOL002", "VOL001"]
+  expect tab.texts(css("article .stamp")) == ["PROD000002 – PROD000003", "PROD000001"]
+  expect tab.texts(css(".locked h3")) == ["VOL001"]
 }
