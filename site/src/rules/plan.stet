@@ -155,7 +155,7 @@ fn item_of(
       if member.document.is_marked_private(field)
           or choices.is_private(member.document, field)
           or history.was_private(member.document, field) {
-        item.details.get(field).is_empty()
+        item.is_private(field) and item.details.get(field).is_empty()
       }
     }
   }
