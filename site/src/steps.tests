@@ -54,3 +54,9 @@ pub fn download(tab: BrowserTab, button: Str) -> TestFile {
   wait(2s)
   tab.downloads().last() else panic("nothing was downloaded")
 }
+
+// Picks a backup to restore.
+pub fn choose(tab: BrowserTab, file: TestFile) {
+  tab.add_file(file.name, "application/json", file.body)
+  tab.type(css("header input[type=file]"), file.name)
+}

@@ -1,5 +1,5 @@
 import test_tabs { BrowserTab, TestFile, css, open_tab }
-import ../steps { docket, download, go_to, lock, open_with, replace_export, tallies }
+import ../steps { choose, docket, download, go_to, lock, open_with, replace_export, tallies }
 
 with test_tabs
 
@@ -12,11 +12,6 @@ fn open_delivered() -> BrowserTab {
   tab.click("Produce a")
   lock(tab)
   tab
-}
-
-fn choose(tab: BrowserTab, file: TestFile) {
-  tab.add_file(file.name, "application/json", file.body)
-  tab.type(css("header input[type=file]"), file.name)
 }
 
 test "a backup carries the numbers and the rulings to another browser" {

@@ -1,0 +1,113 @@
+// A field that has been hidden in a locked delivery stays hidden there.
+import csv
+import test_tabs { BrowserTab, TestFile, css, open_tab, role }
+import ./steps { choose, column, docket, download, go_to, lock, open_with, replace_export, tallies }
+
+with test_tabs
+
+const hello = "b,Y,,Produce,,,Hello"
+const unmarked: List<Text> = ["a,Y,,Withhold,,,Secret", hello]
+const marked: List<Text> = ["a,Y,,Withhold,,Title,Secret", hello]
+const next_batch: List<Text> = ["c,Y,,Produce,,,Next"]
+const reissue = "Reissue the family of a under new numbers"
+const title_box = "Keep Title of a private"
+
+fn open_locked(rows: [Text]) -> BrowserTab {
+  tab = open_with(rows)
+  lock(tab)
+  tab
+}
+
+fn ask_for_reissue(tab: BrowserTab) {
+  go_to(tab, "Conflicts")
+  if tab.count(css(".question input:not(:checked)")) > 0 { tab.click(reissue) }
+}
+
+fn restore(tab: BrowserTab, backup: TestFile) {
+  choose(tab, backup)
+  tab.click("Replace")
+}
+
+// The titles in a delivery's index, on screen.
+fn titles(tab: BrowserTab, delivery: Int) -> List<Text> {
+  go_to(tab, "Handover")
+  if tab.count(css("[aria-label=Deliveries]")) > 0 { tab.click("Delivery {delivery}") }
+  column(tab, 5)
+}
+
+// The titles in one of the files of the delivery that's showing.
+fn titles_in(tab: BrowserTab, file: Str) -> List<Text> {
+  rows = csv.rows(download(tab, file).text(), ',')
+  position = rows[0].find("Title") else panic("both files have a Title column")
+  rows[1..].map(row => row[position])
+}
+
+test "a late mark outlasts an export that lacks the document, and a reload" {
+  tab = open_locked(unmarked)
+  replace_export(tab, marked)
+  replace_export(tab, next_batch)
+  tab.reload()
+  expect titles(tab, 1) == ["[Private]", "Hello"]
+  expect titles_in(tab, "Index") == ["[Private]", "Hello"]
+    and titles_in(tab, "Log") == ["[Private]"]
+  for file in ["Index", "Log"] { expect not download(tab, file).text().contains("Secret") }
+  tab.click(role(:tab, "Withheld log"))
+  expect column(tab, 4) == ["[Private]"]
+  tab.click("Delivery 2")
+  expect docket(tab) == "Draft PROD000003"
+}
+
+test "an export that withholds the document without the mark is treated as having it" {
+  tab = open_locked(unmarked)
+  replace_export(tab, marked)
+  replace_export(tab, unmarked)
+  expect titles(tab, 1) == ["[Private]", "Hello"] and tallies(tab)[3] == "1 held back"
+
+  ask_for_reissue(tab)
+  go_to(tab, "Placeholders")
+  expect tab.is_checked(title_box) and tab.is_disabled(title_box)
+  lock(tab)
+  expect docket(tab) == "Locked PROD000003"
+  expect [1, 4, 5, 14].flat_map(number => column(tab, number))
+    == ["PROD000003", "Withheld", "[Private]", "PROD000001"]
+}
+
+test "a reissue that produces the document shows the field in its new row only" {
+  tab = open_locked(unmarked)
+  replace_export(tab, marked)
+  replace_export(tab, ["a,Y,,Produce,,,Secret", hello])
+  ask_for_reissue(tab)
+  lock(tab)
+  expect [1, 4, 5].flat_map(number => column(tab, number)) == ["PROD000003", "Produced", "Secret"]
+  expect titles(tab, 1) == ["[Private]", "Hello"]
+}
+
+test "a late mark outlasts an older backup, and a newer one carries it to another browser" {
+  tab = open_locked(unmarked)
+  older = download(tab, "Back up")
+  replace_export(tab, marked)
+  restore(tab, older)
+  expect titles(tab, 1) == ["[Private]", "Hello"]
+
+  replace_export(tab, next_batch)
+  other = open_tab("/", browser: "laptop")
+  choose(other, download(tab, "Back up"))
+  expect titles(other, 1) == ["[Private]", "Hello"]
+}
+
+test "the coordinator's own mark outlasts a reissue that wasn't locked" {
+  tab = open_locked(["a,Y,,Produce,,,Secret"])
+  replace_export(tab, [unmarked[0]])
+  ask_for_reissue(tab)
+  go_to(tab, "Placeholders")
+  tab.click(title_box)
+  replace_export(tab, next_batch)
+  expect titles(tab, 1) == ["[Private]"]
+}
+
+test "a mark on a document that's to be produced hides nothing" {
+  tab = open_locked(unmarked)
+  replace_export(tab, [unmarked[0], "b,Y,,Produce,,Title,Hello"])
+  replace_export(tab, next_batch)
+  expect titles(tab, 1) == ["Secret", "Hello"]
+}
