@@ -111,3 +111,110 @@ test "a mark on a document that's to be produced hides nothing" {
   replace_export(tab, next_batch)
   expect titles(tab, 1) == ["Secret", "Hello"]
 }
+
+// The rest of this file compares the page with a plain model of one document's title.
+
+table Coding | cell: Str {
+  withhold   | "Withhold"
+  produce    | "Produce"
+  leave_out  | "Leave out"
+  undecided  | ""
+}
+
+data Row { coding: Coding, is_marked: Bool }
+
+type Step = read(Row) | omit | toggle_title | lock | back_up | restore | reload | change_browser
+type Steps = List<Step> where it.size <= 14
+
+// How the title stands in one delivery, from the weakest to the strongest.
+type Cover = shown | by_own_mark | for_good
+
+data Model { row: Row?, is_ticked: Bool = false, covers: List<Cover> = [] }
+
+fn stronger(a: Cover, b: Cover) -> Cover {
+  if Int(a) > Int(b) { a } else { b }
+}
+
+// How the title would stand if the document were delivered now.
+fn Model.cover(self) -> Cover {
+  row = @row else return :shown
+  if row.coding == :produce { return :shown }
+  if row.is_marked { return :for_good }
+  if row.coding != :withhold { return :shown }
+  if @covers.has(:for_good) { return :for_good }
+  if @is_ticked or @covers.has(:by_own_mark) { :by_own_mark } else { :shown }
+}
+
+fn Model.hide(edit self, cover: Cover) { @covers = @covers.map(it => stronger(it, cover)) }
+
+fn export_with(row: Row) -> List<Text> {
+  ["a,Y,,{row.coding.cell},,{if row.is_marked { "Title" } else { "" }},Secret", hello]
+}
+
+fn toggle_title(tab: BrowserTab, edit model: Model) {
+  ask_for_reissue(tab)
+  go_to(tab, "Placeholders")
+  if tab.count(css(".slip")) == 0 { return }
+  cover = model.cover()
+  expect tab.is_checked(title_box) == (cover != :shown)
+  expect tab.is_disabled(title_box) == (cover == :for_good)
+  if cover == :for_good { return }
+
+  tab.click(title_box)
+  model.is_ticked = cover == :shown
+  model.covers = model.covers.map(_ => Cover.shown)
+}
+
+fn lock_if_ready(tab: BrowserTab, edit model: Model) {
+  ask_for_reissue(tab)
+  if tallies(tab)[5] == "0 to deliver" { return }
+  lock(tab)
+  is_private = model.cover() != :shown
+  model.covers.push(:shown)
+  if is_private { model.hide(:for_good) }
+}
+
+test "every delivery hides just what it should, through any steps" (
+  is_withheld: Bool,
+  steps: Steps,
+) {
+  set_time_limit(120s)
+  first = Row { coding: if is_withheld { :withhold } else { :produce }, is_marked: false }
+  var tab = open_locked(export_with(first)), model = Model { row: first, covers: [:shown] }
+  var backup = download(tab, "Back up"), backed_up = model
+
+  for position, step in steps {
+    match step {
+      :read(row) => {
+        replace_export(tab, export_with(row))
+        model.row = row
+      }
+      :omit => {
+        replace_export(tab, [hello])
+        model.row = none
+      }
+      :toggle_title => toggle_title(tab, edit model)
+      :lock => lock_if_ready(tab, edit model)
+      :back_up => (backup, backed_up) = (download(tab, "Back up"), model)
+      :restore => {
+        restore(tab, backup)
+        if backed_up.covers.size == model.covers.size {
+          covers =
+            List.filled_by(model.covers.size, i => stronger(model.covers[i], backed_up.covers[i]))
+          model = Model { ..backed_up, covers }
+        }
+      }
+      :reload => tab.reload()
+      :change_browser => {
+        carried = download(tab, "Back up")
+        tab = open_tab("/", browser: "browser {position}")
+        choose(tab, carried)
+      }
+    }
+
+    model.hide(model.cover())
+    for earlier, cover in model.covers {
+      expect titles(tab, earlier + 1)[0] == if cover == :shown { "Secret" } else { "[Private]" }
+    }
+  }
+}
