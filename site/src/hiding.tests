@@ -112,6 +112,122 @@ test "a mark on a document that's to be produced hides nothing" {
   expect titles(tab, 1) == ["Secret", "Hello"]
 }
 
+test "the coordinator can untick their own mark, even after an older backup has dropped the tick" {
+  tab = open_locked(["a,Y,,Produce,,,Secret"])
+  replace_export(tab, [unmarked[0]])
+  ask_for_reissue(tab)
+  older = download(tab, "Back up")
+  go_to(tab, "Placeholders")
+  tab.click(title_box)
+  restore(tab, older)
+  expect tab.is_checked(title_box) and titles(tab, 1) == ["[Private]"]
+
+  go_to(tab, "Placeholders")
+  tab.click(title_box)
+  tab.reload()
+  expect titles(tab, 1) == ["Secret"]
+}
+
+test "a mark that hid a field while a ruling was undone still hides it after the next ruling" {
+  tab = open_locked(unmarked)
+  replace_export(tab, ["a,Y,,,,Title,Secret", hello])
+  go_to(tab, "Conflicts")
+  tab.click("Produce a")
+  ask_for_reissue(tab)
+  lock(tab)
+  expect titles(tab, 1) == ["[Private]", "Hello"] and titles(tab, 2) == ["Secret"]
+
+  replace_export(tab, ["a,Y,,,,Title,Secret", "late,Y,a,Produce,,,"])
+  go_to(tab, "Conflicts")
+  tab.click("Undo the ruling on a")
+  tab.click("Produce a")
+  expect titles(tab, 2) == ["[Private]"]
+}
+
+test "a late mark stays with both halves of a document that's split" {
+  tab = open_locked(["a,Y,,Withhold,,,Secret", "a2,,,Withhold,,,Secret"])
+  replace_export(tab, ["a,Y,,Withhold,,,Secret", "a2,,,Withhold,,Title,Secret"])
+  replace_export(tab, ["a,Y,,Withhold,,,Secret", "a2,Y,a,Withhold,,,Secret"])
+  ask_for_reissue(tab)
+  lock(tab)
+  expect titles(tab, 1) == ["[Private]"] and titles(tab, 2) == ["[Private]", "[Private]"]
+}
+
+test "a newer backup's reissue isn't hidden by the export that it replaces" {
+  tab = open_locked(unmarked)
+  other = open_tab("/", browser: "laptop")
+  choose(other, download(tab, "Back up"))
+  replace_export(other, ["a,Y,,Produce,,,Secret", hello])
+  ask_for_reissue(other)
+  lock(other)
+
+  replace_export(tab, marked)
+  restore(tab, download(other, "Back up"))
+  expect titles(tab, 1) == ["[Private]", "Hello"] and titles(tab, 2) == ["Secret"]
+}
+
+test "two tabs keep each other's marks" {
+  first = open_locked(unmarked)
+  second = open_tab("/")
+  replace_export(first, marked)
+  replace_export(second, ["b,Y,,Withhold,,Title,Hello"])
+  replace_export(first, next_batch)
+  for tab in [first, second] { expect titles(tab, 1) == ["[Private]", "[Private]"] }
+}
+
+test "a late mark outlasts damage to the ledger, and damage to the marks stops the page" {
+  tab = open_locked(unmarked)
+  older = download(tab, "Back up")
+  replace_export(tab, marked)
+  newer = download(tab, "Back up")
+  for (key, backup) in [("ledger", older), ("hidden", newer)] {
+    tab.store(:unsent, key, "[")
+    tab.reload()
+    expect tab.is_visible("This matter can't be read")
+    restore(tab, backup)
+    replace_export(tab, next_batch)
+    expect titles(tab, 1) == ["[Private]", "Hello"]
+  }
+}
+
+test "a new matter has none of the last one's marks" {
+  tab = open_locked(unmarked)
+  replace_export(tab, marked)
+  tab.click("New matter")
+  tab.click("Erase and start")
+  tab.paste("Page list", "Page,Break,Decision,Title\na,Y,Withhold,Another")
+  tab.click("Read the export")
+  lock(tab)
+  expect titles(tab, 1) == ["Another"]
+}
+
+// What the page saved before it recorded hidden fields, for a title that was marked after locking.
+const old_export =
+  `{"text":"Page,Break,Decision,Private,Title\na,Y,Withhold,Title,Secret","is_sample":false}`
+
+const old_choices =
+  `{"rulings":{},"private":{},"reasons":{},"standalone":[],"reissues":[],"capacity":500}`
+
+const old_ledger = `{"numbering":{"prefix":"PROD","start":1,"digits":6},"delivered":[{"volume":{"entries":[{"item":{"pages":["a"],"family":"a","details":{"title":"Secret","date":"","from":"","to":"","custodian":""},"placeholder":{"reason":"","private":[]}},"first":1}]},"delivery":1,"date":"2027-01-04"}]}`
+
+test "a matter or a backup from before the record opens, and keeps what it was hiding" {
+  tab = open_tab("/")
+  if each("matter", "backup") == "matter" {
+    tab.store(:local, "export", old_export)
+    tab.store(:unsent, "choices", old_choices)
+    tab.store(:unsent, "ledger", old_ledger)
+    tab.reload()
+  } else {
+    text = "\{\"source\":{old_export},\"choices\":{old_choices},\"ledger\":{old_ledger}\}"
+    choose(tab, TestFile { name: "old.json", body: text.bytes })
+  }
+
+  expect titles(tab, 1) == ["[Private]"] and docket(tab) == "Locked PROD000001"
+  replace_export(tab, next_batch)
+  tab.reload()
+  expect titles(tab, 1) == ["[Private]"]
+}
+
 // The rest of this file compares the page with a plain model of one document's title.
 
 table Coding | cell: Str {

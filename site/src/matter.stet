@@ -1,5 +1,6 @@
-// The matter that's open: its export, the coordinator's choices and the ledger. All three are saved
-// in the browser, and everything else is worked out from them.
+// The matter that's open: its export, the coordinator's choices, the ledger and the fields that
+// have been hidden in it. All four are saved in the browser, and everything else is worked out from
+// them.
 import json { Json }
 import locale
 import storage
@@ -9,13 +10,14 @@ import ./rules/columns { Decision }
 import ./rules/conflicts { Ruling }
 import ./rules/details { Field }
 import ./rules/documents { Document }
+import ./rules/hidden { Hidden }
 import ./rules/history { History }
 import ./rules/items { Bundle }
 import ./rules/ledger { Ledger, Numbering }
 import ./rules/plan
 import ./rules/problems { Refused }
 import ./rules/review { Review }
-import ./rules/withheld { list_withheld }
+import ./rules/withheld { hidden_now, list_withheld }
 
 const first_sample: Str = embed "sample/first.csv"
 const later_rows: Str = embed "sample/later.csv"
@@ -23,12 +25,13 @@ const later_rows: Str = embed "sample/later.csv"
 pub data Source is Json { text: Text = "", is_sample: Bool = false }
 
 // A whole matter as a file.
-pub data Backup { source: Source, choices: Choices, ledger: Ledger }
+pub data Backup { source: Source, choices: Choices, ledger: Ledger, hidden: Hidden = Hidden() }
 pub Backup is Json { is_saved = true }
 
 live saved_source = storage.slot("export", Source {})
 live saved_choices = storage.slot("choices", Choices {}, area: :unsent)
 live saved_ledger = storage.slot("ledger", Ledger(), area: :unsent)
+live saved_hidden = storage.slot("hidden", Hidden(), area: :unsent)
 
 pub live export_text = @saved_source.value.text
 pub live is_sample = @saved_source.value.is_sample
@@ -36,12 +39,14 @@ pub live choices = @saved_choices.value
 pub live ledger = @saved_ledger.value
 
 // Going on from a ledger that can't be read would give out its numbers a second time, and going on
-// without the choices would drop their private marks.
-pub live is_damaged = @saved_ledger.is_unreadable or @saved_choices.is_unreadable
+// without the choices or the hidden fields would drop private marks.
+pub live is_damaged =
+  @saved_ledger.is_unreadable or @saved_choices.is_unreadable or @saved_hidden.is_unreadable
 
 pub live review = Review.of(@export_text) catch _ { Review {} }
 pub live history = History.of(@ledger)
-pub live cases = plan.examine_all(@review.families, @choices, @history)
+pub live cases = plan.examine_all(@review.families, @choices, @history, @saved_hidden.value)
+pub live hidden = hidden_now(@saved_hidden.value, @cases, @history)
 pub live held_count = @cases.count(case => case.standing.is_held())
 pub live withheld = list_withheld(@cases)
 pub live is_empty = @review.families.is_empty() and @ledger.delivered.is_empty()
@@ -63,12 +68,30 @@ fn with_delivery(take before: Ledger, ready: [Bundle], capacity: Int, date: time
   before
 }
 
+// Changes the export or the choices, and records what they then hide. What they hid before is
+// recorded first, since the matter may have been saved by a version of the page that didn't.
+fn update(make_change: fn()) {
+  record_hidden(@hidden)
+  make_change()
+  record_hidden(@hidden)
+}
+
+fn record_hidden(more: Hidden) {
+  if more != @saved_hidden.value or @saved_hidden.is_unreadable {
+    @saved_hidden.change(it => it.merge(more))
+  }
+}
+
+fn choose(make_choice: pure fn(edit Choices)) { update(() => @saved_choices.change(make_choice)) }
+
 pub fn load_export(text: Str) fails Refused {
   _ = Review.of(text)
-  @saved_source.change(it => it.text = text)
+  update(() => {
+    @saved_source.change(it => it.text = text)
 
-  // A reissue was agreed for a family as the last export had it.
-  @saved_choices.change(it => it.reissues.clear())
+    // A reissue was agreed for a family as the last export had it.
+    @saved_choices.change(it => it.reissues.clear())
+  })
 }
 
 pub fn load_sample() {
@@ -88,14 +111,18 @@ pub fn load_later_sample() {
 }
 
 pub fn backup() -> Backup {
-  Backup { source: @saved_source.value, choices: @choices, ledger: @ledger }
+  Backup { source: @saved_source.value, choices: @choices, ledger: @ledger, hidden: @hidden }
 }
 
 // Returns false, and changes nothing, if the backup lacks something that has been delivered.
 pub fn restore(saved: Backup) -> Bool {
+  var both = copy @hidden
   if not @saved_ledger.change(it => it.restore(saved.ledger)) { return false }
+  both.merge(saved.hidden)
+  record_hidden(both)
   @saved_source.set(saved.source)
   @saved_choices.set(saved.choices)
+  record_hidden(@hidden)
   true
 }
 
@@ -103,22 +130,21 @@ pub fn erase() {
   @saved_source.set(Source {})
   @saved_choices.set(Choices {})
   @saved_ledger.set(Ledger())
+  @saved_hidden.set(Hidden())
 }
 
 pub fn rule(document: Document, decision: Decision) {
-  @saved_choices.change(it => it.rulings[document.id()] = Ruling.on(document, decision))
+  choose(it => it.rulings[document.id()] = Ruling.on(document, decision))
 }
 
-pub fn undo_ruling(document: Document) {
-  @saved_choices.change(it => _ = it.rulings.swap_remove(document.id()))
-}
+pub fn undo_ruling(document: Document) { choose(it => _ = it.rulings.swap_remove(document.id())) }
 
 pub fn set_standalone(family: Str, is_standalone: Bool) {
-  @saved_choices.change(it => set_member(edit it.standalone, family, is_standalone))
+  choose(it => set_member(edit it.standalone, family, is_standalone))
 }
 
 pub fn set_reissue(family: Str, is_wanted: Bool) {
-  @saved_choices.change(it => set_member(edit it.reissues, family, is_wanted))
+  choose(it => set_member(edit it.reissues, family, is_wanted))
 }
 
 fn set_member(edit set: Set<Text>, id: Str, is_member: Bool) {
@@ -126,13 +152,19 @@ fn set_member(edit set: Set<Text>, id: Str, is_member: Bool) {
 }
 
 pub fn set_private(document: Document, field: Field, is_private: Bool) {
-  @saved_choices.change(it => it.set_private(document.page_ids(), field, is_private))
+  pages = document.page_ids()
+  update(() => {
+    @saved_choices.change(it => it.set_private(pages, field, is_private))
+    if not is_private and @saved_hidden.value.own.covers(document, field) {
+      @saved_hidden.change(it => it.untick(pages, field))
+    }
+  })
 }
 
 // A blank reason goes back to the reviewers' own.
 pub fn set_reason(document: Document, typed: Str) {
   reason = typed.trim()
-  @saved_choices.change(it => {
+  choose(it => {
     if reason.is_empty() {
       _ = it.reasons.swap_remove(document.id())
     } else {
@@ -141,7 +173,7 @@ pub fn set_reason(document: Document, typed: Str) {
   })
 }
 
-pub fn set_capacity(capacity: Capacity) { @saved_choices.change(it => it.capacity = capacity) }
+pub fn set_capacity(capacity: Capacity) { choose(it => it.capacity = capacity) }
 
 pub fn renumber(numbering: Numbering) { @saved_ledger.change(it => it.renumber(numbering)) }
 

@@ -1,18 +1,29 @@
 // Looks up what was last delivered for a review page, and says how an item differs from that.
 import ./details { Field }
 import ./documents { Document }
+import ./hidden { Marks }
 import ./items { Item }
 import ./ledger { Ledger }
 import ./volumes { Entry }
 
-pub type History { families: List<List<Entry>> = [], places: Map<Text, (Int, Int)> = Map() }
+pub type History {
+  families: List<List<Entry>> = [],
+  places: Map<Text, (Int, Int)> = Map(),
+  // The fields that any delivery had as private when it was locked.
+  pub readonly private: Marks = Marks(),
+}
 
 pub fn History.of(ledger: Ledger) -> History {
   var history = History {}
   for box in ledger.delivered {
     for family in box.volume.families() {
       for position, entry in family {
-        for page in entry.item.pages { history.places[page] = (history.families.size, position) }
+        for page in entry.item.pages {
+          history.places[page] = (history.families.size, position)
+          if entry.item.placeholder is some(sheet) {
+            for field in sheet.private { history.private.add(page, field, entry.first) }
+          }
+        }
       }
 
       history.families.push(family.list())
@@ -35,7 +46,7 @@ pub fn History.first_entry(self, pages: [Text]) -> read Entry? {
 }
 
 pub fn History.was_private(self, document: Document, field: Field) -> Bool {
-  document.pages.any(page => @entry_of(page.id) is some(entry) and entry.item.is_private(field))
+  @private.covers(document, field)
 }
 
 // Every page that went out in a family with one of these.

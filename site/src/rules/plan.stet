@@ -4,6 +4,8 @@ import ./columns { Decision }
 import ./conflicts { Verdict }
 import ./details { Field }
 import ./families { Family, Member }
+import ./documents { Document }
+import ./hidden { Hidden }
 import ./history { Change, History, change_between }
 import ./items { Bundle, Item }
 
@@ -51,13 +53,18 @@ pub fn Case.is_flagged(self) -> Bool {
   }
 }
 
-pub fn examine_all(families: [Family], choices: Choices, history: History) -> List<Case> {
+pub fn examine_all(
+  families: [Family],
+  choices: Choices,
+  history: History,
+  hidden: Hidden,
+) -> List<Case> {
   var exported = Set<Text>()
   for family in families {
     for page in family.page_ids() { exported.add(page) }
   }
 
-  families.map(family => examine(family, choices, history, exported))
+  families.map(family => examine(family, choices, history, hidden, exported))
 }
 
 pub fn ready_bundles(cases: [Case]) -> List<Bundle> {
@@ -76,7 +83,13 @@ spec fn follows_verdict(outcome: Outcome) -> Bool {
     and decision == some(if item.is_withheld() { Decision.withhold } else { :produce })
 }
 
-fn examine(family: Family, choices: Choices, history: History, exported: Set<Text>) -> Case {
+fn examine(
+  family: Family,
+  choices: Choices,
+  history: History,
+  hidden: Hidden,
+  exported: Set<Text>,
+) -> Case {
   // A family goes whole or not at all, and goes a second time only if the coordinator asks.
   claim result.outcomes.map(outcome => outcome.member) == family.members
   claim if result.standing == :ready {
@@ -97,7 +110,7 @@ fn examine(family: Family, choices: Choices, history: History, exported: Set<Tex
   verdicts = conflicts.verdicts(family, choices.rulings)
   outcomes = List.filled_by(
     verdicts.size,
-    i => outcome_of(family.members[i], family.id(), verdicts[i], choices, history),
+    i => outcome_of(family.members[i], family.id(), verdicts[i], choices, history, hidden),
   )
   can_reissue = outcomes.all(outcome => outcome.item is not none)
     and history.relatives(family.page_ids()).all(page => exported.has(page))
@@ -134,8 +147,9 @@ fn outcome_of(
   verdict: Verdict,
   choices: Choices,
   history: History,
+  hidden: Hidden,
 ) -> Outcome {
-  item = item_of(member, family, verdict.decision(), choices, history)
+  item = item_of(member, family, verdict.decision(), choices, history, hidden)
   earlier = history.first_entry(member.document.page_ids())
   change = if verdict is :open(_) { none } else { change_between(copy earlier?.item, item) }
   Outcome { member, verdict, item, delivered_as: earlier?.first, change }
@@ -147,14 +161,17 @@ fn item_of(
   decision: Decision?,
   choices: Choices,
   history: History,
+  hidden: Hidden,
 ) -> Item? {
-  // A withheld item has no text for a field that a reviewer, the coordinator or the document's last
-  // delivery has marked private.
+  // A withheld item has no text for a field that a reviewer or the coordinator has marked
+  // private, or that a delivery has kept private or has hidden since.
   claim if result is some(item) and item.is_withheld() {
     every field: Field {
       if member.document.is_marked_private(field)
           or choices.is_private(member.document, field)
-          or history.was_private(member.document, field) {
+          or history.was_private(member.document, field)
+          or hidden.fixed.covers(member.document, field)
+          or hidden.own.covers(member.document, field) {
         item.is_private(field) and item.details.get(field).is_empty()
       }
     }
@@ -167,9 +184,18 @@ fn item_of(
     :withhold => {
       reason = choices.reasons.get(document.id()) else items.reviewers_reason(document)
       private = Field.all.filter(
-        field => choices.is_private(document, field) or history.was_private(document, field)
+        field => is_fixed(document, field, history, hidden)
+          or choices.is_private(document, field)
+          or hidden.own.covers(document, field)
       )
       Item.withheld(member, family, reason, private)
     }
   }
+}
+
+// Whether a withheld document's field is private whatever the coordinator ticks.
+pub fn is_fixed(document: Document, field: Field, history: History, hidden: Hidden) -> Bool {
+  document.is_marked_private(field)
+    or history.was_private(document, field)
+    or hidden.fixed.covers(document, field)
 }

@@ -3,7 +3,7 @@ import ./ledger { Ledger }
 
 fn cases_for(rows: [Text], ledger: Ledger, choices: Choices = Choices {}) -> List<Case> {
   families = helpers.families_of("Page,Break,Parent,Decision,Title,Private", rows)
-  examine_all(families, choices, History.of(ledger))
+  examine_all(families, choices, History.of(ledger), Hidden())
 }
 
 fn standings(rows: [Text], ledger: Ledger, choices: Choices = Choices {}) -> List<Standing> {

@@ -3,6 +3,8 @@
 import csv
 import fields { Fields }
 import ./details { Details, Field }
+import ./hidden { Hidden }
+import ./history { History }
 import ./items { private_mark }
 import ./ledger { Ledger, Numbering }
 import ./volumes { Entry }
@@ -78,8 +80,7 @@ pub fn stated(reason: Str) -> Str {
   if reason.is_empty() { "Not stated" } else { reason }
 }
 
-// `private_now` gives the fields that are private today, by review page.
-pub fn Reports.of(ledger: Ledger, delivery: Int, private_now: Map<Text, List<Field>>) -> Reports {
+pub fn Reports.of(ledger: Ledger, delivery: Int, history: History, hidden: Hidden) -> Reports {
   var reports = Reports {}, earlier = Map<Text, Int>()
   for position, box in ledger.delivered {
     if box.delivery == delivery {
@@ -87,7 +88,8 @@ pub fn Reports.of(ledger: Ledger, delivery: Int, private_now: Map<Text, List<Fie
         reports.add(
           Setting { numbering: ledger.numbering, volume: volume_name(position), family },
           earlier,
-          private_now,
+          history,
+          hidden,
         )
       }
     }
@@ -125,15 +127,11 @@ fn Reports.add(
   edit self,
   setting: Setting,
   earlier: Map<Text, Int>,
-  private_now: Map<Text, List<Field>>,
+  history: History,
+  hidden: Hidden,
 ) {
   for entry in setting.family {
-    hidden = Field.all.filter(
-      field => entry.item.pages.any(
-        page => private_now.get(page) is some(marked) and marked.has(field)
-      )
-    )
-    row = index_row(entry, setting, earlier, hidden)
+    row = index_row(entry, setting, earlier, hidden_in(entry, history, hidden))
     @links.extend(link_rows(entry, setting))
     if entry.item.placeholder is some(sheet) {
       @log.push(log_row(row, sheet.reason, entry.item.pages.size))
@@ -141,6 +139,16 @@ fn Reports.add(
 
     @index.push(row)
   }
+}
+
+// The fields that a later delivery had as private, or that have been hidden since this one.
+fn hidden_in(entry: Entry, history: History, hidden: Hidden) -> List<Field> {
+  Field.all.filter(
+    field => entry.item.pages.any(
+      page => history.private.hides(page, field, entry.first)
+        or hidden.hides(page, field, entry.first)
+    )
+  )
 }
 
 spec fn IndexRow.cell(self, field: Field) -> Str {

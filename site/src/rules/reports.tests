@@ -1,6 +1,5 @@
 import ./choices { Choices }
 import ./helpers
-import ./history { History }
 import ./plan
 import ./sheets
 
@@ -19,7 +18,7 @@ fn deliver(edit ledger: Ledger, export: [Text], choices: Choices = Choices {}) {
     export,
   )
   ledger.deliver(
-    plan.ready_bundles(plan.examine_all(families, choices, History.of(ledger))),
+    plan.ready_bundles(plan.examine_all(families, choices, History.of(ledger), Hidden())),
     4,
     helpers.day,
   )
@@ -32,13 +31,17 @@ fn first_delivery() -> Ledger {
   ledger
 }
 
+fn tables(ledger: Ledger, delivery: Int) -> Reports {
+  Reports.of(ledger, delivery, History.of(ledger), Hidden())
+}
+
 fn cells(file: Str) -> List<Text> {
   expect file.starts_with("\u{feff}")
   csv.rows(file, ',').map(row => row.join("|"))
 }
 
 test "the index has each document's numbers, family and public details" {
-  expect cells(to_csv(Reports.of(first_delivery(), 1, Map()).index, index_headings)) == [
+  expect cells(to_csv(tables(first_delivery(), 1).index, index_headings)) == [
     "First page|Last page|Pages|Status|Title|Date|From|To|Custodian|Attached to|Family begins|Family ends|Volume|Replaces",
     "A08|A09|2|Produced|Fees, May|3 May|Ann|Bo|Ann||A08|A11|VOL001|",
     "A10|A10|1|Produced|'=1+1|||||A08|A08|A11|VOL001|",
@@ -48,7 +51,7 @@ test "the index has each document's numbers, family and public details" {
 }
 
 test "the log has each withheld document's reason and length" {
-  expect cells(to_csv(Reports.of(first_delivery(), 1, Map()).log, log_headings)) == [
+  expect cells(to_csv(tables(first_delivery(), 1).log, log_headings)) == [
     "Placeholder|Reason|Pages withheld|Title|Date|From|To|Custodian|Attached to",
     "A11|<Advice>|2|[Private]|2 May|Counsel|[Private]|Cy|A10",
     "A12|Not stated|1|Notes|||||",
@@ -56,7 +59,7 @@ test "the log has each withheld document's reason and length" {
 }
 
 test "the private table links every review page to its new number" {
-  expect cells(to_csv(Reports.of(first_delivery(), 1, Map()).links, link_headings))[1..] == [
+  expect cells(to_csv(tables(first_delivery(), 1).links, link_headings))[1..] == [
     "m1|A08|Produced|VOL001",
     "m2|A09|Produced|VOL001",
     "z1|A10|Produced|VOL001",
@@ -72,13 +75,13 @@ test "a reissue says what it replaces, and leaves the first delivery's tables as
     reissues: Set.of([Text("n1")]),
   })
 
-  expect Reports.of(ledger, 1, Map()) == Reports.of(first_delivery(), 1, Map())
-  expect Reports.of(ledger, 2, Map()).index.map(row => "{row.first} {row.volume} {row.replaces}")
+  expect tables(ledger, 1) == tables(first_delivery(), 1)
+  expect tables(ledger, 2).index.map(row => "{row.first} {row.volume} {row.replaces}")
     == ["A13 VOL003 A12", "A14 VOL003 "]
 }
 
 test "there's a printable sheet for each placeholder" {
-  file = sheets.printable(Reports.of(first_delivery(), 1, Map()).log)
+  file = sheets.printable(tables(first_delivery(), 1).log)
   expect file.contains("<p>Reason: &lt;Advice&gt;</p><footer>A11</footer>")
   expect file.contains("<p>Reason: Not stated</p><footer>A12</footer>")
 }

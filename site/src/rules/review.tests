@@ -5,6 +5,7 @@ import ./columns { Decision }
 import ./conflicts { Ruling }
 import ./details { Field }
 import ./helpers
+import ./hidden { Hidden }
 import ./history { History }
 import ./ledger { Ledger, Numbering }
 import ./plan
@@ -58,10 +59,11 @@ fn deliver(edit ledger: Ledger, round: Round) -> Reports {
     if round.reissues { choices.reissues.add(document.id()) }
   }
 
-  cases = plan.examine_all(review.families, choices, History.of(ledger))
+  history = History.of(ledger)
+  cases = plan.examine_all(review.families, choices, history, Hidden())
   delivery = ledger.delivery_count() + 1
   ledger.deliver(plan.ready_bundles(cases), round.capacity * 2, helpers.day)
-  Reports.of(ledger, delivery, withheld.private_now(ledger, cases))
+  Reports.of(ledger, delivery, history, withheld.hidden_now(Hidden(), cases, history))
 }
 
 fn number(stamp: Str) -> Int {

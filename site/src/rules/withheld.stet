@@ -3,9 +3,10 @@
 import unicode
 import ./details { Field }
 import ./documents { Document }
+import ./hidden { Hidden, keeps }
+import ./history { History }
 import ./items { Item }
-import ./ledger { Ledger }
-import ./plan { Case }
+import ./plan { Case, Outcome }
 
 pub data Withheld { document: Document, item: Item, warnings: List<Text> }
 
@@ -43,31 +44,39 @@ pub fn delivery_warnings(cases: [Case]) -> List<Text> {
   found
 }
 
-// The fields that are private today, by review page. A delivery that was locked before a mark was
-// made may not have been sent yet, so its files have to respect the mark too.
-pub fn private_now(ledger: Ledger, cases: [Case]) -> Map<Text, List<Field>> {
-  var marks = Map<Text, List<Field>>()
-  for box in ledger.delivered {
-    for entry in box.volume.entries {
-      for page in entry.item.pages {
-        marks[page] = Field.all.filter(field => entry.item.is_private(field))
+// Adds today's marks to what has been hidden. A delivery that was locked before a mark was made may
+// not have been sent yet, so its files have to respect the mark too.
+pub fn hidden_now(earlier: Hidden, cases: [Case], history: History) -> Hidden {
+  claim keeps(earlier.fixed, result.fixed) and keeps(earlier.own, result.own)
+
+  var now = earlier
+  for case in cases {
+    for outcome in case.outcomes {
+      if outcome.delivered_as is none { continue }
+      document = outcome.member.document
+      for field in Field.all {
+        if not is_marked(outcome, field) { continue }
+        is_own = not plan.is_fixed(document, field, history, earlier)
+        for page in document.pages {
+          last = history.entry_of(page.id)?.first else continue
+
+          // Most marks are in the ledger already, and storage is scarce.
+          if not history.private.hides(page.id, field, last) {
+            now.add(page.id, field, last, is_own)
+          }
+        }
       }
     }
   }
 
-  for case in cases {
-    for outcome in case.outcomes {
-      if outcome.delivered_as is none or outcome.verdict.decision() == some(:produce) { continue }
-      document = outcome.member.document
-      marked = Field.all.filter(
-        field => document.is_marked_private(field)
-          or (outcome.item is some(item) and item.is_private(field))
-      )
-      for page in document.pages { marks.get_or_insert(page.id, []).extend(marked) }
-    }
-  }
+  now
+}
 
-  marks
+// A mark on a document that's to be produced hides nothing.
+fn is_marked(outcome: Outcome, field: Field) -> Bool {
+  if outcome.verdict.decision() == some(:produce) { return false }
+  outcome.member.document.is_marked_private(field)
+    or (outcome.item is some(item) and item.is_private(field))
 }
 
 // Each title that the other side gets, with the first document that shows it.

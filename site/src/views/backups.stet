@@ -19,7 +19,7 @@ pub action restore(files: List<File>) {
     return
   }
 
-  detail = "Its export, rulings and private marks will replace the ones here."
+  detail = "Its export, rulings and private marks will replace the ones here. Fields that have been hidden in a locked delivery stay hidden."
   if not matter.is_empty
       and not await dialog.confirm("Restore this backup?", detail: detail, accept: "Replace") {
     return

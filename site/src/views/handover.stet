@@ -15,8 +15,7 @@ pub view Handover() {
   live latest = matter.draft.delivery_count()
   live delivery = min(@chosen else @latest, @latest)
   live is_draft = @delivery == matter.next_delivery
-  live tables =
-    Reports.of(matter.draft, @delivery, withheld.private_now(matter.draft, matter.cases))
+  live tables = Reports.of(matter.draft, @delivery, matter.history, matter.hidden)
 
   if @latest == 0 {
     <p class="empty">"No family is ready to deliver yet."</p>

@@ -2,6 +2,7 @@
 import ../matter
 import ../rules/details { Field }
 import ../rules/documents { Document }
+import ../rules/plan
 import ../rules/reports
 import ../rules/withheld { Withheld }
 import ./paged { Paged }
@@ -61,7 +62,7 @@ view Card(withheld: Withheld, number: Int?) {
 
 view FieldRow(document: Document, field: Field, is_private: Bool) {
   text = Text(document.details().get(field))
-  is_fixed = document.is_marked_private(field) or matter.history.was_private(document, field)
+  is_fixed = plan.is_fixed(document, field, matter.history, matter.hidden)
 
   <label class="field" class.private={is_private}>
     <input
@@ -80,8 +81,10 @@ view FieldRow(document: Document, field: Field, is_private: Bool) {
         <small>
           if document.is_marked_private(field) {
             "Marked in review"
-          } else {
+          } else if matter.history.was_private(document, field) {
             "Delivered as private"
+          } else {
+            "Hidden since delivery"
           }
         </small>
       }
