@@ -1,6 +1,6 @@
 // The page never shows unsaved work without saying so.
 import test_tabs { BrowserTab, css, open_tab, wait }
-import ./steps { choose, download, go_to, lock, open_with, replace_export, tallies }
+import ./steps { choose, download, enter, go_to, lock, open_with, replace_export, tallies }
 
 with test_tabs
 
@@ -51,4 +51,70 @@ test "a mark that couldn't be saved is saved with the next one, and the notice g
   tab.reload()
   go_to(tab, "Placeholders")
   expect tab.texts(css(".private .label")) == ["Title", "Date"]
+}
+
+type Work = read | rule | mark | reason | capacity | prefix | lock | restore
+data Step { work: Work, is_full: Bool }
+type Steps = List<Step> where it.size <= 6
+
+// Each has a new document to withhold and one to rule on, and marks those from before as private.
+fn numbered_export(version: Int) -> List<Text> {
+  ["w{version},Y,,Withhold,,,Secret", "r{version},Y,,,,,"]
+    + List.filled_by(version, earlier => "w{earlier},Y,,Withhold,,Title,Secret")
+}
+
+fn click_if_there(tab: BrowserTab, selector: Literal) {
+  if tab.count(css(selector)) > 0 { tab.click(css(selector)) }
+}
+
+test "the notice shows just when a reload would lose something, through any steps" (steps: Steps) {
+  set_time_limit(120s)
+  tab = open_with(numbered_export(0))
+  first_backup = download(tab, "Back up")
+
+  for position, step in steps {
+    tab.set_storage_full(step.is_full)
+    is_waiting = tallies(tab)[5] != "0 to deliver"
+    locked = tallies(tab)[6]
+    match step.work {
+      :read => replace_export(tab, numbered_export(position + 1))
+      :rule => {
+        go_to(tab, "Conflicts")
+        click_if_there(tab, ".question button[aria-label^=Produce][aria-pressed=false]")
+      }
+      :mark => {
+        go_to(tab, "Placeholders")
+        click_if_there(tab, "article:first-child .field:first-child input:enabled")
+      }
+      :reason => {
+        go_to(tab, "Placeholders")
+        if tab.count(css(".why")) > 0 {
+          tab.type(css("article:first-child .why input"), "Advice {position}")
+          tab.press("enter")
+        }
+      }
+      :capacity => {
+        go_to(tab, "Volumes")
+        enter(tab, "Most pages in a volume", "{position + 1}")
+      }
+      :prefix => {
+        go_to(tab, "Volumes")
+        if locked == "0 locked" { enter(tab, "Prefix", "P{position}-") }
+      }
+      :lock => if is_waiting {
+        lock(tab)
+        expect (tallies(tab)[6] == locked) == step.is_full
+      }
+      :restore => {
+        choose(tab, first_backup)
+        tab.click("Replace")
+      }
+    }
+
+    // A new tab shows what a reload would, and a backup has all that a tab shows.
+    fresh = open_tab("/")
+    is_lost = download(fresh, "Back up") != download(tab, "Back up")
+    fresh.close()
+    expect has_notice(tab) == is_lost
+  }
 }
