@@ -2,7 +2,7 @@ import widgets/dialog
 import widgets/toasts
 import widgets/tooltips
 import ./matter
-import ./views/backups { Damaged }
+import ./views/backups { Damaged, Unsaved }
 import ./views/stages { Stages }
 import ./views/top_bar { TopBar }
 import ./views/welcome { Welcome }
@@ -13,6 +13,7 @@ claim before matter.erase() { dialog.confirm returned true }
 
 view Page() {
   <TopBar/>
+  if matter.is_unsaved { <Unsaved/> }
   if matter.is_damaged { <Damaged/> } else if matter.is_empty { <Welcome/> } else { <Stages/> }
   <dialog.ConfirmDialog/>
   <toasts.ToastList/>

@@ -28,10 +28,10 @@ pub data Source is Json { text: Text = "", is_sample: Bool = false }
 pub data Backup { source: Source, choices: Choices, ledger: Ledger, hidden: Hidden = Hidden() }
 pub Backup is Json { is_saved = true }
 
-live saved_source = storage.slot("export", Source {})
-live saved_choices = storage.slot("choices", Choices {}, area: :unsent)
-live saved_ledger = storage.slot("ledger", Ledger(), area: :unsent)
-live saved_hidden = storage.slot("hidden", Hidden(), area: :unsent)
+live saved_source = storage.slot("export", Source {}, shows_notice: false)
+live saved_choices = storage.slot("choices", Choices {}, area: :unsent, shows_notice: false)
+live saved_ledger = storage.slot("ledger", Ledger(), area: :unsent, shows_notice: false)
+live saved_hidden = storage.slot("hidden", Hidden(), area: :unsent, shows_notice: false)
 
 pub live export_text = @saved_source.value.text
 pub live is_sample = @saved_source.value.is_sample
@@ -42,6 +42,15 @@ pub live ledger = @saved_ledger.value
 // without the choices or the hidden fields would drop private marks.
 pub live is_damaged =
   @saved_ledger.is_unreadable or @saved_choices.is_unreadable or @saved_hidden.is_unreadable
+
+// A slot goes on showing a change that it couldn't save, and has failed until it has saved all of it.
+pub live is_unsaved = @saved_source.has_failed
+  or @saved_choices.has_failed
+  or @saved_hidden.has_failed
+  or (@saved_ledger.has_failed and (@is_ledger_stored or @ledger != Ledger()))
+
+// When a first delivery is taken back, the slot fails to save a blank ledger, which loses nothing.
+var is_ledger_stored = true
 
 pub live review = Review.of(@export_text) catch _ { Review {} }
 pub live history = History.of(@ledger)
@@ -74,6 +83,17 @@ fn update(make_change: fn()) {
   record_hidden(@hidden)
   make_change()
   record_hidden(@hidden)
+  save_the_rest()
+}
+
+// Tries again to save whatever had no room, with the export last, since it's the easiest to get
+// back. An empty change does that without writing over what another tab has saved since.
+fn save_the_rest() {
+  if @saved_ledger.has_failed { @saved_ledger.change(_ => {}) }
+  if @saved_hidden.has_failed { @saved_hidden.change(_ => {}) }
+  if @saved_choices.has_failed { @saved_choices.change(_ => {}) }
+  if @saved_source.has_failed { @saved_source.change(_ => {}) }
+  @is_ledger_stored = Storage.keys(:unsent).has("ledger")
 }
 
 fn record_hidden(more: Hidden) {
@@ -97,7 +117,7 @@ pub fn load_export(text: Str) fails Refused {
 pub fn load_sample() {
   @saved_source.set(Source { text: first_sample, is_sample: true })
   @saved_choices.set(Choices { capacity: 25 })
-  @saved_ledger.change(it => it.renumber(Numbering { prefix: "SKERRY" }))
+  renumber(Numbering { prefix: "SKERRY" })
 }
 
 // Someone may have pasted a real export into the sample matter.
@@ -123,6 +143,7 @@ pub fn restore(saved: Backup) -> Bool {
   @saved_source.set(saved.source)
   @saved_choices.set(saved.choices)
   record_hidden(@hidden)
+  save_the_rest()
   true
 }
 
@@ -131,6 +152,7 @@ pub fn erase() {
   @saved_choices.set(Choices {})
   @saved_ledger.set(Ledger())
   @saved_hidden.set(Hidden())
+  save_the_rest()
 }
 
 pub fn rule(document: Document, decision: Decision) {
@@ -175,7 +197,10 @@ pub fn set_reason(document: Document, typed: Str) {
 
 pub fn set_capacity(capacity: Capacity) { choose(it => it.capacity = capacity) }
 
-pub fn renumber(numbering: Numbering) { @saved_ledger.change(it => it.renumber(numbering)) }
+pub fn renumber(numbering: Numbering) {
+  @saved_ledger.change(it => it.renumber(numbering))
+  save_the_rest()
+}
 
 pub type Locking = locked | out_of_date | not_saved
 
@@ -195,12 +220,13 @@ pub fn lock_delivery(approved: Ledger) -> Locking {
   })
 
   if not is_current { return :out_of_date }
-  if not @saved_ledger.has_failed { return :locked }
+  is_saved = not @saved_ledger.has_failed
 
   // The slot shows a change even if it wasn't saved. Those numbers would be given out again after a
   // reload, so they mustn't be offered as locked.
-  @saved_ledger.change(it => it = before)
-  :not_saved
+  if not is_saved { @saved_ledger.change(it => it = before) }
+  save_the_rest()
+  if is_saved { :locked } else { :not_saved }
 }
 
 pub fn stamp(number: Int) -> Text { @ledger.numbering.stamp(number) }

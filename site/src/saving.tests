@@ -1,6 +1,6 @@
 // The page never shows unsaved work without saying so.
 import test_tabs { BrowserTab, css, open_tab, wait }
-import ./steps { choose, download, enter, go_to, lock, open_with, replace_export, tallies }
+import ./steps { choose, column, download, go_to, lock, open_with, replace_export, tallies }
 
 with test_tabs
 
@@ -53,6 +53,70 @@ test "a mark that couldn't be saved is saved with the next one, and the notice g
   expect tab.texts(css(".private .label")) == ["Title", "Date"]
 }
 
+test "an export that couldn't be saved is saved with a later mark" {
+  tab = open_with(start)
+  tab.set_storage_full(true)
+  replace_export(tab, grown)
+  tab.set_storage_full(false)
+  go_to(tab, "Placeholders")
+  expect has_notice(tab)
+  tab.click("Keep Title of a private")
+  expect not has_notice(tab)
+  tab.reload()
+  expect tallies(tab)[0] == "3 read"
+}
+
+test "a restored backup that couldn't be saved has the notice, and so has an erasure" {
+  source = open_with(start)
+  lock(source)
+  backup = download(source, "Back up")
+  tab = open_tab("/", browser: "laptop")
+  tab.set_storage_full(true)
+  choose(tab, backup)
+  expect tallies(tab)[6] == "1 locked" and has_notice(tab)
+
+  source.set_storage_full(true)
+  source.click("New matter")
+  source.click("Erase and start")
+  expect source.is_visible("Try a sample matter") and has_notice(source)
+}
+
+test "a delivery that couldn't be locked leaves nothing unsaved" {
+  tab = open_with(start)
+  tab.set_storage_full(true)
+  lock(tab)
+  expect tallies(tab)[6] == "0 locked" and not has_notice(tab)
+}
+
+test "a late mark that couldn't be saved stays hidden, on screen and in a backup" {
+  tab = open_with(start)
+  lock(tab)
+  tab.set_storage_full(true)
+  replace_export(tab, ["a,Y,,Withhold,,Title,Secret"])
+  replace_export(tab, start)
+  expect column(tab, 5) == ["[Private]", "Hello"] and has_notice(tab)
+
+  other = open_tab("/", browser: "laptop")
+  choose(other, download(tab, "Back up"))
+  go_to(other, "Handover")
+  expect column(other, 5) == ["[Private]", "Hello"]
+}
+
+test "a tab with unsaved work keeps its notice, and doesn't write over another tab's" {
+  first = open_with(start)
+  first.set_storage_full(true)
+  go_to(first, "Placeholders")
+  first.click("Keep Date of a private")
+  first.set_storage_full(false)
+
+  second = open_tab("/")
+  go_to(second, "Placeholders")
+  second.click("Keep Title of a private")
+  replace_export(first, grown)
+  expect has_notice(first) and not has_notice(second)
+  expect second.texts(css(".private .label")) == ["Title"]
+}
+
 type Work = read | rule | mark | reason | capacity | prefix | lock | restore
 data Step { work: Work, is_full: Bool }
 type Steps = List<Step> where it.size <= 6
@@ -65,6 +129,14 @@ fn numbered_export(version: Int) -> List<Text> {
 
 fn click_if_there(tab: BrowserTab, selector: Literal) {
   if tab.count(css(selector)) > 0 { tab.click(css(selector)) }
+}
+
+// It leaves the stage at once, since reading it would move the test to Chromium, which is slower.
+fn change_setting(tab: BrowserTab, number: Int, text: Str) {
+  go_to(tab, "Volumes")
+  tab.type(css(".settings label:nth-child({number}) input"), text)
+  tab.press("enter")
+  go_to(tab, "Documents")
 }
 
 test "the notice shows just when a reload would lose something, through any steps" (steps: Steps) {
@@ -93,14 +165,8 @@ test "the notice shows just when a reload would lose something, through any step
           tab.press("enter")
         }
       }
-      :capacity => {
-        go_to(tab, "Volumes")
-        enter(tab, "Most pages in a volume", "{position + 1}")
-      }
-      :prefix => {
-        go_to(tab, "Volumes")
-        if locked == "0 locked" { enter(tab, "Prefix", "P{position}-") }
-      }
+      :capacity => change_setting(tab, 1, "{position + 1}")
+      :prefix => if locked == "0 locked" { change_setting(tab, 2, "P{position}-") }
       :lock => if is_waiting {
         lock(tab)
         expect (tallies(tab)[6] == locked) == step.is_full

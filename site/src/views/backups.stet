@@ -58,6 +58,15 @@ pub action start_over() {
   matter.erase()
 }
 
+pub view Unsaved() {
+  <p class="alert danger unsaved" role="alert">
+    <span>
+      <strong>"Some of what's shown hasn't been saved."</strong>
+      " A reload will lose it, so download a backup now. This browser's storage may be full."
+    </span>
+  </p>
+}
+
 pub view Damaged() {
   <main class="flow narrow">
     <h1>"This matter can't be read"</h1>
