@@ -43,7 +43,8 @@ pub live ledger = @saved_ledger.value
 pub live is_damaged =
   @saved_ledger.is_unreadable or @saved_choices.is_unreadable or @saved_hidden.is_unreadable
 
-// A slot goes on showing a change that it couldn't save, and has failed until it has saved all of it.
+// A slot goes on showing a change that it couldn't save, and has failed until it has saved all of
+// it.
 pub live is_unsaved = @saved_source.has_failed
   or @saved_choices.has_failed
   or @saved_hidden.has_failed
@@ -89,10 +90,22 @@ fn update(make_change: fn()) {
 // Tries again to save whatever had no room, with the export last, since it's the easiest to get
 // back. An empty change does that without writing over what another tab has saved since.
 fn save_the_rest() {
-  if @saved_ledger.has_failed { @saved_ledger.change(_ => {}) }
-  if @saved_hidden.has_failed { @saved_hidden.change(_ => {}) }
-  if @saved_choices.has_failed { @saved_choices.change(_ => {}) }
-  if @saved_source.has_failed { @saved_source.change(_ => {}) }
+  if @saved_ledger.has_failed {
+    @saved_ledger.change(_ => {})
+  }
+
+  if @saved_hidden.has_failed {
+    @saved_hidden.change(_ => {})
+  }
+
+  if @saved_choices.has_failed {
+    @saved_choices.change(_ => {})
+  }
+
+  if @saved_source.has_failed {
+    @saved_source.change(_ => {})
+  }
+
   @is_ledger_stored = Storage.keys(:unsent).has("ledger")
 }
 

@@ -39,7 +39,15 @@ pub fn Marks.merge(edit self, more: Marks) {
   }
 
   for page, fields in more.reaches {
-    for field, last in fields { @add(page, field, last) }
+    invariant every other: Text, named: Field, number: Int {
+      @hides(other, named, number)
+        == ((old self).hides(other, named, number)
+          or (not _rest.has(other) and more.hides(other, named, number)))
+    }
+
+    for field in Field.all {
+      if fields.get(field) is some(last) { @add(page, field, last) }
+    }
   }
 }
 
