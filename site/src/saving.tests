@@ -117,6 +117,43 @@ test "a tab with unsaved work keeps its notice, and doesn't write over another t
   expect second.texts(css(".private .label")) == ["Title"]
 }
 
+// Documents of four pages, of which every fifth is withheld, at about 230 characters a row.
+fn paste_review(tab: BrowserTab, pages: Int, private: Str) {
+  rows = List.filled_by(pages, n => {
+    coding = if n / 4 % 5 == 0 { "Withhold,{private}" } else { "Produce," }
+    details = "{"Survey {n / 4}".pad_end(84, '.')},2025-06-12,{"x".repeat(40)},{"y".repeat(50)},Ines Carvalho"
+    "REV-{n.zero_pad(7)},{n % 4 == 0},{coding},{details}"
+  })
+
+  tab.paste(
+    "Page list",
+    "Page,Break,Decision,Private,Title,Date,From,To,Custodian\n{rows.join("\n")}",
+  )
+  tab.click("Read the export")
+}
+
+// This runs in Chromium, whose storage has its real limit.
+test "a review that outgrows the storage keeps its notice in sight, and what it hid stays hidden" {
+  set_time_limit(120s)
+  tab = open_tab("/")
+  tab.resize(1000, 500)
+  paste_review(tab, 12_004, "")
+  lock(tab)
+  expect tallies(tab)[6] == "1 locked" and not has_notice(tab)
+
+  tab.click("New export")
+  paste_review(tab, 20_003, "Title")
+  go_to(tab, "Placeholders")
+  tab.click("Keep Date of REV-0012200 private")
+  expect tallies(tab)[0] == "20,003 read" and has_notice(tab)
+  expect tab.bounding_box(css("h1")).y < 0 and tab.bounding_box(css(".unsaved")).y == 0
+
+  tab.reload()
+  go_to(tab, "Handover")
+  expect tallies(tab)[0] == "12,004 read" and not has_notice(tab)
+  expect column(tab, 5)[0] == "[Private]" and column(tab, 5)[1].starts_with("Survey 1.")
+}
+
 type Work = read | rule | mark | reason | capacity | prefix | lock | restore
 data Step { work: Work, is_full: Bool }
 type Steps = List<Step> where it.size <= 6
