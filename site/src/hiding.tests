@@ -57,6 +57,33 @@ test "a late mark outlasts an export that lacks the document, and a reload" {
   expect docket(tab) == "Draft PROD000003"
 }
 
+test "a late mark hides whichever field it names, and no other" {
+  marked_at = each(0..5)
+  names: List<Text> = ["Title", "Date", "From", "To", "Custodian"]
+  details: List<Text> = ["Secret", "2 May", "Counsel", "Board", "Ines"]
+  top = "Page,Break,Decision,Private,{names.join(",")}"
+  tab = open_tab("/")
+  tab.paste("Page list", "{top}\na,Y,Withhold,,{details.join(",")}")
+  tab.click("Read the export")
+  lock(tab)
+
+  tab.click("New export")
+  tab.paste("Page list", "{top}\na,Y,Withhold,{names[marked_at]},{details.join(",")}")
+  tab.click("Read the export")
+  var shown = copy details
+  shown[marked_at] = "[Private]"
+  expect tab.texts(css("tbody td"))[4..9] == shown
+  expect csv.rows(download(tab, "Index").text(), ',')[1][4..9] == shown
+  expect csv.rows(download(tab, "Log").text(), ',')[1][3..8] == shown
+}
+
+test "a late mark on any page of a delivered document hides its row's field" {
+  tab = open_locked(["a,Y,,Produce,,,Secret", "a2,,,Produce,,,", "a3,,,Produce,,,", hello])
+  replace_export(tab, ["{each("a", "a2", "a3")},Y,,Withhold,,Title,Secret"])
+  expect titles(tab, 1) == ["[Private]", "Hello"]
+  expect titles_in(tab, "Index") == ["[Private]", "Hello"]
+}
+
 test "an export that withholds the document without the mark is treated as having it" {
   tab = open_locked(unmarked)
   replace_export(tab, marked)

@@ -143,6 +143,14 @@ fn Reports.add(
 
 // The fields that a later delivery had as private, or that have been hidden since this one.
 fn hidden_in(entry: Entry, history: History, hidden: Hidden) -> List<Field> {
+  claim every field: Field {
+    result.has(field) == any page in entry.item.pages {
+      history.private.hides(page, field, entry.first)
+        or hidden.fixed.hides(page, field, entry.first)
+        or hidden.own.hides(page, field, entry.first)
+    }
+  }
+
   Field.all.filter(
     field => entry.item.pages.any(
       page => history.private.hides(page, field, entry.first)
