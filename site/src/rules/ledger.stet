@@ -2,7 +2,7 @@
 import json { Json }
 import time
 import ./items { Bundle }
-import ./volumes { Volume }
+import ./volumes { Entry, Volume }
 
 const letters = ascii_set_where(c => c is 'A'..='Z' | 'a'..='z')
 
@@ -19,7 +19,14 @@ pub type Digits = Int where 1 <= it <= 10, "Use 1 to 10 digits."
 pub data Numbering { prefix: Prefix = "PROD", start: Start = 1, digits: Digits = 6 }
 
 // A number as it's stamped on its page. One that has outgrown the digits just gets longer.
-pub fn Numbering.stamp(self, number: Int) -> Text { "{@prefix}{number.zero_pad(@digits)}" }
+pub fn Numbering.stamp(self, number: Int) -> Text {
+  claim result == @prefix + zero_padded(number, @digits)
+
+  // It reads back as that number, so no two numbers share a stamp.
+  claim parsed_int(result[@prefix.size..]) == some(number)
+
+  "{@prefix}{number.zero_pad(@digits)}"
+}
 
 // A volume that has been handed over. Volumes that went together share a `delivery`, from 1 up.
 pub data Delivered { volume: Volume, delivery: Int, date: time.Date }
@@ -32,6 +39,14 @@ pub type Ledger {
   claim every i, box in @delivered {
     box.volume.entries[0].first
       == if i == 0 { @numbering.start } else { end_of(@delivered[i - 1].volume) }
+  }
+  // A delivery's volumes are together, and the deliveries count up from 1.
+  claim every i, box in @delivered {
+    if i == 0 {
+      box.delivery == 1
+    } else {
+      @delivered[i - 1].delivery <= box.delivery <= @delivered[i - 1].delivery + 1
+    }
   }
   claim every method { keeps(old self, self) }
 
@@ -50,6 +65,64 @@ spec fn end_of(volume: Volume) -> Int {
   last.first + if last.item.placeholder is none { last.item.pages.size } else { 1 }
 }
 
+// Every document in these volumes, in order.
+pub spec fn entries_of(boxes: [Delivered]) -> [Entry] { boxes.flat_map(box => box.volume.entries) }
+
+pub spec fn Ledger.entries_in(self, delivery: Int) -> [Entry] {
+  entries_of(@delivered.filter(box => box.delivery == delivery))
+}
+
+// Each document's numbers begin right after those of the one before.
+pub spec fn runs_on(entries: [Entry]) -> Bool {
+  every i in 1..entries.size {
+    entries[i].first == entries[i - 1].first + entries[i - 1].item.sheet_count()
+  }
+}
+
+proof fn first_volumes_run_on(ledger: Ledger, count: Int) {
+  require 0 <= count <= ledger.delivered.size
+
+  spec entries = entries_of(ledger.delivered[..count])
+  claim runs_on(entries)
+  claim if count > 0 {
+    entries.size > 0
+      and entries[0].first == ledger.numbering.start
+      and entries.last() == ledger.delivered[count - 1].volume.entries.last()
+  }
+
+  decreases count
+
+  if count > 0 {
+    first_volumes_run_on(ledger, count - 1)
+    prove entries
+      == entries_of(ledger.delivered[..count - 1]) + ledger.delivered[count - 1].volume.entries
+  }
+}
+
+proof fn a_run_rises(entries: [Entry], later: Int) {
+  require runs_on(entries) and 0 <= later < entries.size
+  claim every earlier in 0..later { entries[earlier].first < entries[later].first }
+  decreases later
+
+  if later > 0 { a_run_rises(entries, later - 1) }
+}
+
+// The whole ledger is one run from its starting number, in which no number comes twice.
+pub proof fn numbers_run_on(ledger: Ledger) {
+  spec entries = entries_of(ledger.delivered)
+  claim runs_on(entries) and (entries.size == 0 or entries[0].first == ledger.numbering.start)
+  claim every later in 0..entries.size {
+    every earlier in 0..later { entries[earlier].first < entries[later].first }
+  }
+
+  first_volumes_run_on(ledger, ledger.delivered.size)
+  prove every later in 0..entries.size {
+    every earlier in 0..later { entries[earlier].first < entries[later].first }
+  } by {
+    a_run_rises(entries, later)
+  }
+}
+
 pub fn Ledger.new() -> Ledger { Ledger {} }
 
 // Whether everything that `earlier` had delivered is here too, under the same stamps.
@@ -62,7 +135,11 @@ pub fn Ledger.next_number(self) -> Int {
   if @delivered.last() is some(box) { box.volume.last() + 1 } else { @numbering.start }
 }
 
-pub fn Ledger.delivery_count(self) -> Int { @delivered.last()?.delivery else 0 }
+pub fn Ledger.delivery_count(self) -> Int {
+  claim every box in @delivered { 1 <= box.delivery <= result }
+
+  @delivered.last()?.delivery else 0
+}
 
 // The first number of each document in one delivery, by the document's review number.
 pub fn Ledger.numbers_in(self, delivery: Int) -> Map<Text, Int> {
@@ -90,8 +167,19 @@ pub fn Ledger.deliver(edit self, bundles: [Bundle], capacity: Int, date: time.Da
       == box.flat_map(bundle => bundle.items)
   }
 
+  // They're the next delivery, and every other delivery has just what it had.
+  spec next = (old self).delivery_count() + 1
+  claim @entries_in(next).map(entry => entry.item) == bundles.flat_map(bundle => bundle.items)
+  claim every other: Int {
+    other == next or @entries_in(other) == (old self).entries_in(other)
+  }
+
   delivery = @delivery_count() + 1
-  for box in volumes.divide(bundles, capacity) {
+  prove @delivered.filter(box => box.delivery == delivery).size == 0
+  for done, box in volumes.divide(bundles, capacity) {
+    invariant @entries_in(delivery).map(entry => entry.item)
+      == boxes[..done].flat_map(full => full).flat_map(bundle => bundle.items)
+
     @delivered.push(Delivered { volume: Volume.numbered(box, @next_number()), delivery, date })
   }
 }

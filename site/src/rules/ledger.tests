@@ -59,5 +59,16 @@ test "a saved ledger with a gap, a repeat or a stray attachment isn't loaded" {
   expect json.try_decode<Ledger>(saved.replace(`"family":"b"`, `"family":"a"`)) is none
 }
 
+test "a saved ledger whose deliveries don't count up from 1 isn't loaded" {
+  var ledger = Ledger()
+  for name in ["a", "b", "c"] { ledger.deliver([plain(name, [1])], 3, day) }
+  saved = json.encode(ledger)
+  expect json.try_decode<Ledger>(saved) == ledger
+  for (right, wrong) in [(1, 2), (3, 1), (3, 4)] {
+    damaged = saved.replace("\"delivery\":{right}", "\"delivery\":{wrong}")
+    expect json.try_decode<Ledger>(damaged) is none
+  }
+}
+
 expect Numbering { prefix: "AB-", digits: 3 }.stamp(7) == "AB-007"
 expect Numbering { prefix: "AB-", digits: 3 }.stamp(1000) == "AB-1000"

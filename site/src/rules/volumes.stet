@@ -25,7 +25,16 @@ pub fn Volume.last(self) -> Int { @entries[@entries.size - 1].last() }
 
 pub fn Volume.sheet_count(self) -> Int { @last() - @first() + 1 }
 
-pub fn Volume.families(self) -> List<[Entry]> { @entries.chunks_by(entry => entry.item.family[..]) }
+pub fn Volume.families(self) -> List<[Entry]> {
+  claim result.flat_map(family => family) == @entries
+  claim every family in result {
+    family.size > 0 and every entry in family { entry.item.family == family[0].item.family }
+  }
+
+  claim every i in 1..result.size { result[i - 1][0].item.family != result[i][0].item.family }
+
+  @entries.chunks_by(entry => entry.item.family[..])
+}
 
 pub fn Volume.numbered(bundles: [Bundle], first: Int) -> Volume {
   require bundles.size > 0
