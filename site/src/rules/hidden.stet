@@ -32,6 +32,26 @@ pub fn Marks.add(edit self, page: Str, field: Field, last: Int) {
   if not @hides(page, field, last) { @reaches.get_or_insert(page, Map())[field] = last }
 }
 
+pub fn Marks.add_all(edit self, pages: [Text], fields: [Field], last: Int) {
+  claim every page: Text, field: Field, number: Int {
+    @hides(page, field, number)
+      == ((old self).hides(page, field, number)
+        or (pages.has(page) and fields.has(field) and number <= last))
+  }
+
+  for done, page in pages {
+    invariant every other: Text, named: Field, number: Int {
+      @hides(other, named, number)
+        == ((old self).hides(other, named, number)
+          or (pages[..done].has(other) and fields.has(named) and number <= last))
+    }
+
+    for field in Field.all {
+      if fields.has(field) { @add(page, field, last) }
+    }
+  }
+}
+
 pub fn Marks.merge(edit self, more: Marks) {
   claim every page: Text, field: Field, number: Int {
     @hides(page, field, number)

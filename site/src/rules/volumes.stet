@@ -25,7 +25,13 @@ pub fn Volume.last(self) -> Int { @entries[@entries.size - 1].last() }
 
 pub fn Volume.sheet_count(self) -> Int { @last() - @first() + 1 }
 
+// The longest runs of neighbors that belong to one family.
+pub spec fn Volume.runs(self) -> List<List<Entry>> {
+  @entries.chunks_by(entry => entry.item.family)
+}
+
 pub fn Volume.families(self) -> List<[Entry]> {
+  claim result == @runs()
   claim result.flat_map(family => family) == @entries
   claim every family in result {
     family.size > 0 and every entry in family { entry.item.family == family[0].item.family }
