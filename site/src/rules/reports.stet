@@ -7,6 +7,7 @@ import ./hidden { Hidden }
 import ./history { History }
 import ./items { private_mark }
 import ./ledger { Ledger, Numbering }
+import ./seats { Seat, seats_in }
 import ./volumes { Entry }
 
 // The delivery index has a row for each document.
@@ -81,22 +82,16 @@ pub fn stated(reason: Str) -> Str {
 }
 
 pub fn Reports.of(ledger: Ledger, delivery: Int, history: History, hidden: Hidden) -> Reports {
-  var reports = Reports {}, earlier = Map<Text, Int>()
-  for position, box in ledger.delivered {
-    if box.delivery == delivery {
-      for family in box.volume.families() {
-        reports.add(
-          Setting { numbering: ledger.numbering, volume: volume_name(position), family },
-          earlier,
-          history,
-          hidden,
-        )
-      }
+  var reports = Reports {}
+  for seat in seats_in(ledger, delivery) {
+    entry = seat.entry
+    row = index_row(seat, ledger.numbering, hidden_in(entry, history, hidden))
+    reports.links.extend(link_rows(seat, ledger.numbering))
+    if entry.item.placeholder is some(sheet) {
+      reports.log.push(log_row(row, sheet.reason, entry.item.pages.size))
     }
 
-    for entry in box.volume.entries {
-      for page in entry.item.pages { earlier[page] = entry.first }
-    }
+    reports.index.push(row)
   }
 
   reports
@@ -112,33 +107,11 @@ pub fn Reports.range(self) -> Text {
   if first.first == last { last } else { "{first.first} – {last}" }
 }
 
-// Where an entry sits.
-data Setting { numbering: Numbering, volume: Text, family: [Entry] }
-
-fn Setting.parent_stamp(self, entry: Entry) -> Text {
-  id = entry.item.parent else return ""
-  parent = @family.first_where(other => other.item.id() == id)
+fn parent_stamp(seat: Seat, numbering: Numbering) -> Text {
+  id = seat.entry.item.parent else return ""
+  parent = seat.family.first_where(other => other.item.id() == id)
     else panic("a parent is in its attachment's family")
-  @numbering.stamp(parent.first)
-}
-
-// `earlier` gives the number of the document that each review page last went out in.
-fn Reports.add(
-  edit self,
-  setting: Setting,
-  earlier: Map<Text, Int>,
-  history: History,
-  hidden: Hidden,
-) {
-  for entry in setting.family {
-    row = index_row(entry, setting, earlier, hidden_in(entry, history, hidden))
-    @links.extend(link_rows(entry, setting))
-    if entry.item.placeholder is some(sheet) {
-      @log.push(log_row(row, sheet.reason, entry.item.pages.size))
-    }
-
-    @index.push(row)
-  }
+  numbering.stamp(parent.first)
 }
 
 // The fields that a later delivery had as private, or that have been hidden since this one.
@@ -169,23 +142,18 @@ spec fn IndexRow.cell(self, field: Field) -> Str {
   }
 }
 
-fn index_row(entry: Entry, setting: Setting, earlier: Map<Text, Int>, hidden: [Field]) -> IndexRow {
+fn index_row(seat: Seat, numbering: Numbering, hidden: [Field]) -> IndexRow {
   claim every field: Field {
     result.cell(field)
-      == if entry.item.is_private(field) or hidden.has(field) {
+      == if seat.entry.item.is_private(field) or hidden.has(field) {
         "[Private]"
       } else {
-        entry.item.details.get(field)
+        seat.entry.item.details.get(field)
       }
   }
 
-  (item, numbering, family) = (entry.item, setting.numbering, setting.family)
+  (entry, item, family) = (seat.entry, seat.entry.item, seat.family)
   shown = Details.by(field => if hidden.has(field) { private_mark } else { item.shown(field) })
-  var replaced = List<Text>()
-  for number in Set.of(item.pages.filter_map(page => earlier.get(page))) {
-    replaced.push(numbering.stamp(number))
-  }
-
   IndexRow {
     first: numbering.stamp(entry.first),
     last: numbering.stamp(entry.last()),
@@ -196,11 +164,11 @@ fn index_row(entry: Entry, setting: Setting, earlier: Map<Text, Int>, hidden: [F
     from: shown.from,
     to: shown.to,
     custodian: shown.custodian,
-    parent: setting.parent_stamp(entry),
+    parent: parent_stamp(seat, numbering),
     family_first: numbering.stamp(family[0].first),
     family_last: numbering.stamp(family[family.size - 1].last()),
-    volume: setting.volume,
-    replaces: replaced.join("; "),
+    volume: volume_name(seat.volume),
+    replaces: seat.replaces.map(number => numbering.stamp(number)).join("; "),
   }
 }
 
@@ -220,14 +188,15 @@ fn log_row(row: IndexRow, reason: Str, pages: Int) -> LogRow {
 }
 
 // Every page of a withheld document links to its one placeholder.
-fn link_rows(entry: Entry, setting: Setting) -> List<LinkRow> {
+fn link_rows(seat: Seat, numbering: Numbering) -> List<LinkRow> {
+  (entry, volume) = (seat.entry, volume_name(seat.volume))
   List.filled_by(entry.item.pages.size, offset => LinkRow {
     review_number: entry.item.pages[offset],
-    number: setting.numbering.stamp(
+    number: numbering.stamp(
       if entry.item.is_withheld() { entry.first } else { entry.first + offset }
     ),
     status: status(entry),
-    volume: setting.volume,
+    volume,
   })
 }
 
