@@ -18,9 +18,11 @@ pub type Digits = Int where 1 <= it <= 10, "Use 1 to 10 digits."
 
 pub data Numbering { prefix: Prefix = "PROD", start: Start = 1, digits: Digits = 6 }
 
+pub spec fn Numbering.written(self, number: Int) -> [u8] { @prefix + zero_padded(number, @digits) }
+
 // A number as it's stamped on its page. One that has outgrown the digits just gets longer.
 pub fn Numbering.stamp(self, number: Int) -> Text {
-  claim result == @prefix + zero_padded(number, @digits)
+  claim result == @written(number)
 
   // It reads back as that number, so no two numbers share a stamp.
   claim parsed_int(result[@prefix.size..]) == some(number)
@@ -96,6 +98,27 @@ proof fn first_volumes_run_on(ledger: Ledger, count: Int) {
     first_volumes_run_on(ledger, count - 1)
     prove entries
       == entries_of(ledger.delivered[..count - 1]) + ledger.delivered[count - 1].volume.entries
+  }
+}
+
+pub proof fn a_delivery_runs_on(ledger: Ledger, delivery: Int, count: Int) {
+  require 0 <= count <= ledger.delivered.size
+
+  spec entries = entries_of(ledger.delivered[..count].filter(box => box.delivery == delivery))
+  claim runs_on(entries)
+  claim if entries.size > 0 {
+    last = ledger.delivered[count - 1]
+    last.delivery > delivery
+      or (last.delivery == delivery and entries.last() == last.volume.entries.last())
+  }
+
+  decreases count
+
+  if count > 0 {
+    a_delivery_runs_on(ledger, delivery, count - 1)
+    before = entries_of(ledger.delivered[..count - 1].filter(box => box.delivery == delivery))
+    box = ledger.delivered[count - 1]
+    prove entries == if box.delivery == delivery { before + box.volume.entries } else { before }
   }
 }
 

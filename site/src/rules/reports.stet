@@ -6,7 +6,11 @@ import ./details { Details, Field }
 import ./hidden { Hidden }
 import ./history { History }
 import ./items { private_mark }
-import ./ledger { Ledger, Numbering }
+import ./ledger { Ledger, Numbering, a_delivery_runs_on }
+import ./row_rules {
+  follows, has_details, has_numbers, has_place, has_seat, is_covered, links, lists, logs,
+  names_parent,
+}
 import ./seats { Seat, seats_in }
 import ./volumes { Entry }
 
@@ -82,19 +86,45 @@ pub fn stated(reason: Str) -> Str {
 }
 
 pub fn Reports.of(ledger: Ledger, delivery: Int, history: History, hidden: Hidden) -> Reports {
-  var reports = Reports {}
-  for seat in seats_in(ledger, delivery) {
-    entry = seat.entry
-    row = index_row(seat, ledger.numbering, hidden_in(entry, history, hidden))
-    reports.links.extend(link_rows(seat, ledger.numbering))
-    if entry.item.placeholder is some(sheet) {
-      reports.log.push(log_row(row, sheet.reason, entry.item.pages.size))
-    }
+  spec entries = ledger.entries_in(delivery)
 
-    reports.index.push(row)
+  // The index has a row for each document of the delivery, in order, and no others.
+  claim result.index.size == entries.size
+  claim every i, entry in entries {
+    has_numbers(result.index[i], entry, ledger.numbering)
+      and has_details(result.index[i], entry, history, hidden)
+      and has_place(result.index[i], entry, ledger, delivery)
   }
 
-  reports
+  // The other side finds no gap or repeat between one row and the next.
+  claim every i in 1..result.index.size {
+    follows(result.index[i].first, result.index[i - 1].last, ledger.numbering)
+  }
+
+  // The log has a row for each of those that's withheld, in order.
+  spec withheld = range_list(0, entries.size).filter(i => entries[i].item.placeholder is not none)
+  claim result.log.size == withheld.size
+  claim every at, i in withheld { logs(result.log[at], entries[i], result.index[i]) }
+
+  // The private table has a row for each of their review pages, in order.
+  claim result.links.map(link => link.review_number) == entries.flat_map(entry => entry.item.pages)
+  claim every link in result.links {
+    any i, entry in entries { links(link, entry, result.index[i], ledger.numbering) }
+  }
+
+  seats = seats_in(ledger, delivery)
+  index = index_of(seats, ledger.numbering, history, hidden)
+  proof {
+    a_delivery_runs_on(ledger, delivery, ledger.delivered.size)
+    filter_same(
+      range_list(0, seats.size),
+      i => seats[i].entry.item.placeholder is not none,
+      i => entries[i].item.placeholder is not none,
+    )
+    flat_map_same(seats, seat => seat.entry.item.pages, entries, entry => entry.item.pages)
+  }
+
+  Reports { log: log_of(seats, index), links: links_of(seats, index, ledger.numbering), index }
 }
 
 pub fn Reports.sheet_count(self) -> Int { @index.sum(row => row.pages) }
@@ -107,21 +137,36 @@ pub fn Reports.range(self) -> Text {
   if first.first == last { last } else { "{first.first} – {last}" }
 }
 
-fn parent_stamp(seat: Seat, numbering: Numbering) -> Text {
-  id = seat.entry.item.parent else return ""
-  parent = seat.family.first_where(other => other.item.id() == id)
-    else panic("a parent is in its attachment's family")
-  numbering.stamp(parent.first)
+pub spec fn IndexRow.cell(self, field: Field) -> Str {
+  match field {
+    :title => @title
+    :date => @date
+    :from => @from
+    :to => @to
+    :custodian => @custodian
+  }
+}
+
+fn index_of(
+  seats: [Seat],
+  numbering: Numbering,
+  history: History,
+  hidden: Hidden,
+) -> List<IndexRow> {
+  claim result.size == seats.size
+  claim every i, seat in seats {
+    has_numbers(result[i], seat.entry, numbering)
+      and has_details(result[i], seat.entry, history, hidden)
+      and has_seat(result[i], seat, numbering)
+  }
+
+  seats.map(seat => index_row(seat, numbering, hidden_in(seat.entry, history, hidden)))
 }
 
 // The fields that a later delivery had as private, or that have been hidden since this one.
 fn hidden_in(entry: Entry, history: History, hidden: Hidden) -> List<Field> {
   claim every field: Field {
-    result.has(field) == any page in entry.item.pages {
-      history.private.hides(page, field, entry.first)
-        or hidden.fixed.hides(page, field, entry.first)
-        or hidden.own.hides(page, field, entry.first)
-    }
+    result.has(field) == is_covered(entry, field, history, hidden)
   }
 
   Field.all.filter(
@@ -132,17 +177,8 @@ fn hidden_in(entry: Entry, history: History, hidden: Hidden) -> List<Field> {
   )
 }
 
-spec fn IndexRow.cell(self, field: Field) -> Str {
-  match field {
-    :title => @title
-    :date => @date
-    :from => @from
-    :to => @to
-    :custodian => @custodian
-  }
-}
-
 fn index_row(seat: Seat, numbering: Numbering, hidden: [Field]) -> IndexRow {
+  claim has_numbers(result, seat.entry, numbering) and has_seat(result, seat, numbering)
   claim every field: Field {
     result.cell(field)
       == if seat.entry.item.is_private(field) or hidden.has(field) {
@@ -158,7 +194,7 @@ fn index_row(seat: Seat, numbering: Numbering, hidden: [Field]) -> IndexRow {
     first: numbering.stamp(entry.first),
     last: numbering.stamp(entry.last()),
     pages: item.sheet_count(),
-    status: status(entry),
+    status: if item.is_withheld() { "Withheld" } else { "Produced" },
     title: shown.title,
     date: shown.date,
     from: shown.from,
@@ -168,11 +204,46 @@ fn index_row(seat: Seat, numbering: Numbering, hidden: [Field]) -> IndexRow {
     family_first: numbering.stamp(family[0].first),
     family_last: numbering.stamp(family[family.size - 1].last()),
     volume: volume_name(seat.volume),
-    replaces: seat.replaces.map(number => numbering.stamp(number)).join("; "),
+    replaces: stamps(seat.replaces, numbering),
   }
 }
 
-// The log goes to the other side too, so it takes its details from the index.
+fn parent_stamp(seat: Seat, numbering: Numbering) -> Text {
+  claim names_parent(result, seat.entry, seat.family, numbering)
+
+  id = seat.entry.item.parent else return ""
+  parent = seat.family.first_where(other => other.item.id() == id)
+    else panic("a parent is in its attachment's family")
+  numbering.stamp(parent.first)
+}
+
+fn stamps(numbers: [Int], numbering: Numbering) -> Text {
+  claim lists(result, numbers, numbering)
+
+  numbers.map(number => numbering.stamp(number)).join("; ")
+}
+
+fn log_of(seats: [Seat], index: [IndexRow]) -> List<LogRow> {
+  proved require index.size == seats.size
+  spec withheld = range_list(0, seats.size).filter(i => seats[i].entry.item.placeholder is not none)
+  claim result.size == withheld.size
+  claim every at, i in withheld { logs(result[at], seats[i].entry, index[i]) }
+
+  var log = List<LogRow>()
+  for i, seat in seats {
+    spec so_far = range_list(0, i).filter(j => seats[j].entry.item.placeholder is not none)
+
+    invariant log.size == so_far.size
+    invariant every at, j in so_far { logs(log[at], seats[j].entry, index[j]) }
+
+    if seat.entry.item.placeholder is some(sheet) {
+      log.push(log_row(index[i], sheet.reason, seat.entry.item.pages.size))
+    }
+  }
+
+  log
+}
+
 fn log_row(row: IndexRow, reason: Str, pages: Int) -> LogRow {
   LogRow {
     number: row.first,
@@ -187,21 +258,39 @@ fn log_row(row: IndexRow, reason: Str, pages: Int) -> LogRow {
   }
 }
 
-// Every page of a withheld document links to its one placeholder.
-fn link_rows(seat: Seat, numbering: Numbering) -> List<LinkRow> {
-  (entry, volume) = (seat.entry, volume_name(seat.volume))
+fn links_of(seats: [Seat], index: [IndexRow], numbering: Numbering) -> List<LinkRow> {
+  proved require index.size == seats.size
+  claim result.map(link => link.review_number) == seats.flat_map(seat => seat.entry.item.pages)
+  claim every link in result {
+    any i, seat in seats { links(link, seat.entry, index[i], numbering) }
+  }
+
+  var found = List<LinkRow>()
+  for i, seat in seats {
+    invariant found.map(link => link.review_number)
+      == seats[..i].flat_map(it => it.entry.item.pages)
+    invariant every link in found {
+      any j in 0..i { links(link, seats[j].entry, index[j], numbering) }
+    }
+
+    found.append(link_rows(seat.entry, index[i], numbering))
+  }
+
+  found
+}
+
+fn link_rows(entry: Entry, row: IndexRow, numbering: Numbering) -> List<LinkRow> {
+  claim result.map(link => link.review_number) == entry.item.pages
+  claim every link in result { links(link, entry, row, numbering) }
+
   List.filled_by(entry.item.pages.size, offset => LinkRow {
     review_number: entry.item.pages[offset],
     number: numbering.stamp(
       if entry.item.is_withheld() { entry.first } else { entry.first + offset }
     ),
-    status: status(entry),
-    volume,
+    status: row.status,
+    volume: row.volume,
   })
-}
-
-fn status(entry: Entry) -> Str {
-  if entry.item.is_withheld() { "Withheld" } else { "Produced" }
 }
 
 // The file is for a spreadsheet, so it has the mark that Excel needs, and no cell runs as a

@@ -1,0 +1,108 @@
+// What each row of a delivery's tables has to say. This is for the claims in reports.stet, and is
+// kept apart from the code that writes the rows so that one slip can't change both.
+import ./details { Field }
+import ./hidden { Hidden }
+import ./history { History }
+import ./ledger { Ledger, Numbering, entries_of }
+import ./reports { IndexRow, LinkRow, LogRow }
+import ./seats { Seat, replaced_by }
+import ./volumes { Entry }
+
+// How many numbers follow a document's first. A withheld one takes just the one.
+spec fn span(entry: Entry) -> Int {
+  if entry.item.placeholder is none { entry.item.pages.size - 1 } else { 0 }
+}
+
+pub spec fn has_numbers(row: IndexRow, entry: Entry, numbering: Numbering) -> Bool {
+  row.first == numbering.written(entry.first)
+    and row.last == numbering.written(entry.first + span(entry))
+    and row.pages == span(entry) + 1
+    and row.status == if entry.item.placeholder is none { "Produced" } else { "Withheld" }
+}
+
+// Whether a mark on any of the document's pages reaches its row.
+pub spec fn is_covered(entry: Entry, field: Field, history: History, hidden: Hidden) -> Bool {
+  any page in entry.item.pages {
+    history.private.hides(page, field, entry.first)
+      or hidden.fixed.hides(page, field, entry.first)
+      or hidden.own.hides(page, field, entry.first)
+  }
+}
+
+pub spec fn has_details(row: IndexRow, entry: Entry, history: History, hidden: Hidden) -> Bool {
+  every field: Field {
+    row.cell(field)
+      == if entry.item.is_private(field) or is_covered(entry, field, history, hidden) {
+        "[Private]"
+      } else {
+        entry.item.details.get(field)
+      }
+  }
+}
+
+// The row names the document's volume, its family, its parent and the documents that it replaces.
+pub spec fn has_place(row: IndexRow, entry: Entry, ledger: Ledger, delivery: Int) -> Bool {
+  any position, box in ledger.delivered {
+    box.delivery == delivery
+      and row.volume == "VOL" + zero_padded(position + 1, 3)
+      and lists(
+        row.replaces,
+        replaced_by(entry, entries_of(ledger.delivered[..position])),
+        ledger.numbering,
+      )
+      and any family in box.volume.runs() {
+        family.has(entry) and has_family(row, entry, family, ledger.numbering)
+      }
+  }
+}
+
+pub spec fn lists(cell: Str, numbers: [Int], numbering: Numbering) -> Bool {
+  cell == numbers.map(number => numbering.written(number)).join("; ")
+}
+
+spec fn has_family(row: IndexRow, entry: Entry, family: [Entry], numbering: Numbering) -> Bool {
+  last = family.last() else return false
+  row.family_first == numbering.written(family[0].first)
+    and row.family_last == numbering.written(last.first + span(last))
+    and names_parent(row.parent, entry, family, numbering)
+}
+
+pub spec fn names_parent(cell: Str, entry: Entry, family: [Entry], numbering: Numbering) -> Bool {
+  id = entry.item.parent else return cell == ""
+  any parent in family {
+    parent.item.pages[0] == id and cell == numbering.written(parent.first)
+  }
+}
+
+pub spec fn has_seat(row: IndexRow, seat: Seat, numbering: Numbering) -> Bool {
+  row.volume == "VOL" + zero_padded(seat.volume + 1, 3)
+    and lists(row.replaces, seat.replaces, numbering)
+    and has_family(row, seat.entry, seat.family, numbering)
+}
+
+// The log goes to the other side too, so it has no details but those of the index's row.
+pub spec fn logs(logged: LogRow, entry: Entry, row: IndexRow) -> Bool {
+  sheet = entry.item.placeholder else return false
+  logged.number == row.first
+    and logged.reason == (if sheet.reason == "" { "Not stated" } else { sheet.reason })
+    and logged.pages == entry.item.pages.size
+    and (logged.title, logged.date, logged.from, logged.to, logged.custodian, logged.parent)
+      == (row.title, row.date, row.from, row.to, row.custodian, row.parent)
+}
+
+// A produced page has its own number, and every page of a withheld document has its placeholder's.
+pub spec fn links(link: LinkRow, entry: Entry, row: IndexRow, numbering: Numbering) -> Bool {
+  link.status == row.status and link.volume == row.volume and any offset, page in entry.item.pages {
+    link.review_number == page
+      and link.number == numbering.written(entry.first + min(offset, span(entry)))
+  }
+}
+
+// Whether someone who reads these two stamps finds that the second is the next number.
+pub spec fn follows(stamp: Str, before: Str, numbering: Numbering) -> Bool {
+  size = numbering.prefix.size
+  stamp.size >= size
+    and before.size >= size
+    and parsed_int(before[size..]) is some(number)
+    and parsed_int(stamp[size..]) == some(number + 1)
+}
