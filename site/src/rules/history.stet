@@ -140,12 +140,57 @@ pub fn History.entry_of(self, page: Str) -> read Entry? {
   @families[family][position]
 }
 
-// The entry for the first of these pages that has been delivered.
-pub fn History.first_entry(self, pages: [Text]) -> read Entry? {
+// The documents that these pages last went out in, each of them once.
+fn History.latest_entries(self, pages: [Text]) -> List<read Entry> {
+  from self
+  claim every entry in result {
+    any page in pages { @entry_of(page) == entry }
+  }
+
+  claim every page in pages {
+    if @entry_of(page) is some(entry) { result.has(entry) }
+  }
+
+  var seen = Set<(Int, Int)>(), found = List<read Entry>()
+  for done, page in pages {
+    invariant every entry in found {
+      any other in pages[..done] { @entry_of(other) == entry }
+    }
+
+    invariant every other in pages[..done] {
+      if @entry_of(other) is some(entry) { found.has(entry) }
+    }
+
+    invariant every _, place in @places {
+      if seen.has(place) { found.has(@families[place.0][place.1]) }
+    }
+
+    place = @places.get(page) else continue
+    if seen.add(place) { found.push(@families[place.0][place.1]) }
+  }
+
+  found
+}
+
+// A document's pages may have gone out in several. This is the one that differs most gravely from
+// what they are `now`.
+pub fn History.gravest_entry(self, pages: [Text], now: Item?) -> read Entry? {
+  from self
   claim (result is none) == every page in pages { not @has(page) }
   claim result is none or any page in pages { @entry_of(page) == result }
+  claim every page in pages {
+    if @entry_of(page) is some(entry) and result is some(found) {
+      gravity(found.item, now) >= gravity(entry.item, now)
+    }
+  }
 
-  @entry_of(try pages.first_where(page => @has(page)))
+  entries = @latest_entries(pages)
+  entries[try entries.find_max_by(entry => gravity(entry.item, now))]
+}
+
+pub fn gravity(was: Item, now: Item?) -> Int {
+  change = change_between(was, now) else return 0
+  if change.is_exposure { 2 } else { 1 }
 }
 
 pub fn History.was_private(self, document: Document, field: Field) -> Bool {
@@ -200,20 +245,21 @@ fn pages_of(family: [Entry]) -> List<Text> {
   family.flat_map(entry => entry.item.pages)
 }
 
-pub table Change | text: Str                                  | is_exposure: Bool {
-  added          | "is new to this family"                    | false
-  withheld       | "was produced, but is now withheld"        | true
-  recalled       | "was produced, but is now left out"        | true
-  dropped        | "had a placeholder, but is now left out"   | false
-  made_private   | "has a delivered field that's now private" | true
-  released       | "was withheld, but is now to be produced"  | false
-  repaged        | "has other pages than it had"              | false
-  moved          | "has another parent than it had"           | false
-  redescribed    | "has other details than it had"            | false
+pub table Change | text: Str                                      | is_exposure: Bool {
+  added          | "is new to this family"                        | false
+  withheld       | "was produced, but is now withheld"            | true
+  recalled       | "was produced, but is now left out"            | true
+  dropped        | "had a placeholder, but is now left out"       | false
+  made_private   | "has a delivered field that's now private"     | true
+  released       | "was withheld, but is now to be produced"      | false
+  repaged        | "has other pages than it had"                  | false
+  moved          | "has another parent than it had"               | false
+  redescribed    | "has other details than it had"                | false
+  left_behind    | "was left behind when its family was reissued" | false
 }
 
 // `now` is none for a document that's left out.
-pub fn change_between(was: Item?, now: Item?) -> Change? {
+pub fn change_between(was: read Item?, now: Item?) -> Change? {
   claim (result is none) == (was == now)
 
   if was == now { return none }

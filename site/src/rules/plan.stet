@@ -150,9 +150,24 @@ fn outcome_of(
   hidden: Hidden,
 ) -> Outcome {
   item = item_of(member, family, verdict.decision(), choices, history, hidden)
-  earlier = history.first_entry(member.document.page_ids())
-  change = if verdict is :open(_) { none } else { change_between(copy earlier?.item, item) }
+  pages = member.document.page_ids()
+  earlier = history.gravest_entry(pages, item)
+  change: Change? = if verdict is :open(_) {
+    none
+  } else if change_between(earlier?.item, item) is some(difference) {
+    difference
+  } else if item is not none and not went_with(pages, family, history) {
+    :left_behind
+  } else {
+    none
+  }
+
   Outcome { member, verdict, item, delivered_as: earlier?.first, change }
+}
+
+// Whether these pages last went out in the same family as the email did.
+fn went_with(pages: [Text], email: Str, history: History) -> Bool {
+  pages.all(page => history.family_of(page) == history.family_of(email))
 }
 
 fn item_of(

@@ -77,3 +77,31 @@ test "the coordinator's mark survives when a document is split in two" {
   )
   expect bundles.map(it => Text(it.items[0].shown(:title))) == ["[Private]", "[Private]"]
 }
+
+// Delivers `first`, and then reissues just one family from `second`.
+fn reissued(first: [Text], second: [Text], family: Text) -> Ledger {
+  var ledger = delivered(first)
+  cases = cases_for(second, ledger, choices: Choices { reissues: Set.of([family]) })
+  ledger.deliver(ready_bundles(cases), 10, helpers.day)
+  ledger
+}
+
+test "an attachment that missed its email's reissue isn't taken as delivered with it" {
+  late = "z,Y,a,Produce,,"
+  ledger = reissued(mail, [mail[0], "b,Y,,Leave out,,", late], "a")
+  rows = mail + [late]
+  expect standings(rows, ledger) == [:changed] and changes(rows, ledger) == [:left_behind]
+  expect ready_bundles(cases_for(rows, ledger, choices: reissue))[0].items.size == 3
+}
+
+test "a withheld document isn't taken as delivered once one of its pages has been produced" {
+  whole: List<Text> = ["a,Y,,Withhold,Advice,", "a2,,,Withhold,,"]
+  ledger = reissued(whole, [whole[0], "a2,Y,,Produce,,"], "a2")
+  expect standings(whole, ledger) == [:changed] and changes(whole, ledger) == [:withheld]
+}
+
+test "two documents that become one withheld document are an exposure if either was produced" {
+  (first, second) = each(("Withhold", "Produce"), ("Produce", "Withhold"))
+  ledger = delivered(["a,Y,,{first},,", "b,Y,,{second},,"])
+  expect changes(["a,Y,,Withhold,,", "b,,,Withhold,,"], ledger) == [:withheld]
+}

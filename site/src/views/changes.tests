@@ -21,6 +21,24 @@ test "a late attachment goes out beside its email, in a reissue that names the o
   expect tallies(tab)[3..6] == ["0 held back", "0 to insert", "0 to deliver"]
 }
 
+test "an attachment that missed a reissue is pointed out, and the next reissue has them all" {
+  late = "c,Y,a,Produce,,,Late"
+  tab = open_with(mail)
+  lock(tab)
+  replace_export(tab, [mail[0], "b,Y,,Leave out,,,", late])
+  go_to(tab, "Conflicts")
+  tab.click(reissue)
+  lock(tab)
+
+  replace_export(tab, mail + [late])
+  go_to(tab, "Conflicts")
+  expect tab.texts(css(".change")) == ["PROD000002 was left behind when its family was reissued."]
+  tab.click(reissue)
+  lock(tab)
+  expect column(tab, 14) == ["PROD000003", "PROD000002", "PROD000004"]
+  expect tallies(tab)[3..6] == ["0 held back", "0 to insert", "0 to deliver"]
+}
+
 test "agreeing to a reissue doesn't cover the next export" {
   tab = open_with(mail)
   lock(tab)
