@@ -30,6 +30,11 @@ pub fn Ruling.on(document: Document, decision: Decision) -> Ruling {
 }
 
 fn basis_of(document: Document) -> List<Opinions> {
+  claim result.size == document.pages.size
+  claim every i, page in document.pages {
+    result[i].page == page.id and result[i].decisions == page.votes.map(vote => vote.decision)
+  }
+
   document.pages.map(page => Opinions {
     page: page.id,
     decisions: page.votes.map(vote => vote.decision),
@@ -53,11 +58,64 @@ spec fn is_backed(verdict: Verdict, document: Document, rulings: Map<Text, Rulin
   }
 }
 
+// What the coordinator has ruled on these same reviews.
+spec fn ruled_for(document: Document, rulings: Map<Text, Ruling>) -> Decision? {
+  ruling = rulings.get(document.id()) else return none
+  if ruling.basis == basis_of(document) { ruling.decision } else { none }
+}
+
+// A ruling comes first. Without one, it takes every reviewer of every page.
+pub spec fn is_decided(document: Document, decision: Decision, rulings: Map<Text, Ruling>) -> Bool {
+  if ruled_for(document, rulings) is some(ruled) {
+    ruled == decision
+  } else {
+    is_unanimous(document, decision)
+  }
+}
+
+// The only two things that can stand in the way of a document's own decision.
+spec fn is_in_question(
+  member: Member,
+  decision: Decision,
+  family: Family,
+  rulings: Map<Text, Ruling>,
+) -> Bool {
+  match decision {
+    :withhold => false
+    :leave_out => any other in family.members {
+      is_decided(other.document, :produce, rulings)
+        or is_decided(other.document, :withhold, rulings)
+    }
+    :produce => ruled_for(member.document, rulings) is none
+      and member.parent is some(id)
+      and family.members.first_where(other => other.document.id() == id) is some(parent)
+      and is_decided(parent.document, :withhold, rulings)
+  }
+}
+
+pub spec fn is_settled(
+  member: Member,
+  decision: Decision,
+  family: Family,
+  rulings: Map<Text, Ruling>,
+) -> Bool {
+  is_decided(member.document, decision, rulings)
+    and not is_in_question(member, decision, family, rulings)
+}
+
 // Returns a verdict for each member of the family. `rulings` are by document.
 pub fn verdicts(family: Family, rulings: Map<Text, Ruling>) -> List<Verdict> {
   claim result.size == family.members.size
   claim every position, verdict in result {
     is_backed(verdict, family.members[position].document, rulings)
+  }
+
+  // A question is asked only where there is one.
+  claim every position, member in family.members {
+    every decision: Decision {
+      (result[position].decision() == some(decision))
+        == is_settled(member, decision, family, rulings)
+    }
   }
 
   // No document is left out of a family that's going.
@@ -94,6 +152,11 @@ fn verdict_alone(document: Document, rulings: Map<Text, Ruling>) -> Verdict {
   claim is_backed(result, document, rulings)
   claim every decision: Decision {
     if is_unanimous(document, decision) { result is not :open(_) }
+  }
+
+  claim (result is :ruled(_)) == (ruled_for(document, rulings) is not none)
+  claim every decision: Decision {
+    (result.decision() == some(decision)) == is_decided(document, decision, rulings)
   }
 
   if rulings.get(document.id()) is some(ruling) and ruling.basis == basis_of(document) {
