@@ -8,6 +8,10 @@ import ./documents { Document }
 import ./hidden { Hidden }
 import ./history { Change, History, change_between }
 import ./items { Bundle, Item }
+import ./plan_rules {
+  follows_verdict, has_mark, has_outcomes, has_standing, is_as_delivered, is_going, is_relative,
+  is_unsent, stands_for,
+}
 
 pub table Standing | label: Str {
   ready            | "Ready"
@@ -59,8 +63,28 @@ pub fn examine_all(
   history: History,
   hidden: Hidden,
 ) -> List<Case> {
+  claim result.size == families.size
+  claim every i, family in families {
+    has_outcomes(result[i], family, choices, history, hidden)
+      and has_standing(result[i], family, choices, history)
+  }
+
+  // A reissue needs every page that went out with the family to be in the export.
+  claim every i, family in families {
+    result[i].can_reissue
+      == (is_going(result[i]) and every page: Text {
+        if is_relative(page, family, history) {
+          any other in families { other.page_ids().has(page) }
+        }
+      })
+  }
+
   var exported = Set<Text>()
-  for family in families {
+  for done, family in families {
+    invariant every page: Text {
+      exported.has(page) == any other in families[..done] { other.page_ids().has(page) }
+    }
+
     for page in family.page_ids() { exported.add(page) }
   }
 
@@ -68,19 +92,19 @@ pub fn examine_all(
 }
 
 pub fn ready_bundles(cases: [Case]) -> List<Bundle> {
+  // Each family that's ready goes, in order, with an item for each of its documents. No other does.
+  spec ready = cases.filter(case => case.standing == :ready)
+  claim result.size == ready.size
+  claim every i, case in ready {
+    result[i].items.map(item => some(item)) == case.outcomes.map(outcome => outcome.item)
+  }
+
   cases.filter_map(case => {
     if case.standing != :ready { return none }
     Bundle {
       items: case.outcomes.map(outcome => outcome.item else panic("a ready family goes whole")),
     }
   })
-}
-
-spec fn follows_verdict(outcome: Outcome) -> Bool {
-  decision = outcome.verdict.decision()
-  item = outcome.item else return decision is none or decision == some(:leave_out)
-  item.pages == outcome.member.document.page_ids()
-    and decision == some(if item.is_withheld() { Decision.withhold } else { :produce })
 }
 
 fn examine(
@@ -106,6 +130,14 @@ fn examine(
   claim every i, outcome in result.outcomes {
     outcome.verdict == conflicts.verdicts(family, choices.rulings)[i] and follows_verdict(outcome)
   }
+
+  // Nothing is held back without a cause.
+  claim has_outcomes(result, family, choices, history, hidden)
+  claim has_standing(result, family, choices, history)
+  claim result.can_reissue
+    == (is_going(result) and every page: Text {
+      if is_relative(page, family, history) { exported.has(page) }
+    })
 
   verdicts = conflicts.verdicts(family, choices.rulings)
   outcomes = List.filled_by(
@@ -149,6 +181,13 @@ fn outcome_of(
   history: History,
   hidden: Hidden,
 ) -> Outcome {
+  claim result.member == member and result.verdict == verdict and follows_verdict(result)
+  claim if result.item is some(item) { stands_for(item, member, family, choices, history, hidden) }
+  claim (result.delivered_as is none) == is_unsent(member.document, history)
+  claim if result.item is not none {
+    (result.change is none) == is_as_delivered(result, family, history)
+  }
+
   item = item_of(member, family, verdict.decision(), choices, history, hidden)
   pages = member.document.page_ids()
   earlier = history.gravest_entry(pages, item)
@@ -192,20 +231,32 @@ fn item_of(
     }
   }
 
+  claim if result is some(item) { stands_for(item, member, family, choices, history, hidden) }
+
   document = member.document
   match try decision {
     :leave_out => none
     :produce => Item.produced(member, family)
     :withhold => {
       reason = choices.reasons.get(document.id()) else items.reviewers_reason(document)
-      private = Field.all.filter(
-        field => is_fixed(document, field, history, hidden)
-          or choices.is_private(document, field)
-          or hidden.own.covers(document, field)
-      )
+      private = Field.all.filter(field => is_marked(document, field, choices, history, hidden))
       Item.withheld(member, family, reason, private)
     }
   }
+}
+
+fn is_marked(
+  document: Document,
+  field: Field,
+  choices: Choices,
+  history: History,
+  hidden: Hidden,
+) -> Bool {
+  claim result == has_mark(document, field, choices, history, hidden)
+
+  is_fixed(document, field, history, hidden)
+    or choices.is_private(document, field)
+    or hidden.own.covers(document, field)
 }
 
 // Whether a withheld document's field is private whatever the coordinator ticks.

@@ -1,0 +1,123 @@
+// When a family goes, and what goes for each of its documents. This is for the claims in plan.stet,
+// and is kept apart from that code so that one slip can't change both.
+import ./choices { Choices }
+import ./columns { Decision }
+import ./conflicts { is_settled }
+import ./details { Field }
+import ./documents { Document }
+import ./families { Family, Member }
+import ./hidden { Hidden }
+import ./history { History, has_page }
+import ./items { Item }
+import ./plan { Case, Outcome }
+
+pub spec fn follows_verdict(outcome: Outcome) -> Bool {
+  decision = outcome.verdict.decision()
+  item = outcome.item else return decision is none or decision == some(:leave_out)
+  item.pages == outcome.member.document.page_ids()
+    and decision == some(if item.is_withheld() { Decision.withhold } else { :produce })
+}
+
+// A mark on any one page counts, whether it's a reviewer's, the coordinator's or a delivery's.
+pub spec fn has_mark(
+  document: Document,
+  field: Field,
+  choices: Choices,
+  history: History,
+  hidden: Hidden,
+) -> Bool {
+  any page in document.pages {
+    page.private.has(field)
+      or (choices.private.get(page.id) is some(fields) and fields.has(field))
+      or history.private.reach(page.id, field) is not none
+      or hidden.fixed.reach(page.id, field) is not none
+      or hidden.own.reach(page.id, field) is not none
+  }
+}
+
+// The item has the document's links and details, but for the marked fields of one that's withheld.
+pub spec fn stands_for(
+  item: Item,
+  member: Member,
+  family: Str,
+  choices: Choices,
+  history: History,
+  hidden: Hidden,
+) -> Bool {
+  document = member.document
+  item.family == family
+    and item.parent == member.parent
+    and (every field: Field {
+      item.is_private(field)
+          == (item.is_withheld() and has_mark(document, field, choices, history, hidden))
+        and item.details.get(field)
+          == if item.is_private(field) { "" } else { document.details().get(field) }
+    })
+    and if item.placeholder is some(sheet) and choices.reasons.get(document.id()) is some(reason) {
+      sheet.reason == reason
+    }
+}
+
+pub spec fn is_unsent(document: Document, history: History) -> Bool {
+  every page in document.pages { history.entry_of(page.id) is none }
+}
+
+// Every page last went out in this same item, and in the same family as its email.
+pub spec fn is_as_delivered(outcome: Outcome, email: Str, history: History) -> Bool {
+  every page in outcome.member.document.pages {
+    history.entry_of(page.id) is some(entry)
+      and outcome.item == some(entry.item)
+      and history.family_of(page.id) == history.family_of(email)
+  }
+}
+
+pub spec fn has_outcomes(
+  case: Case,
+  family: Family,
+  choices: Choices,
+  history: History,
+  hidden: Hidden,
+) -> Bool {
+  case.id == family.id()
+    and case.outcomes.size == family.members.size
+    and every i, outcome in case.outcomes {
+      outcome.member == family.members[i]
+        and (every decision: Decision {
+          (outcome.verdict.decision() == some(decision))
+            == is_settled(family.members[i], decision, family, choices.rulings)
+        })
+        and follows_verdict(outcome)
+        and (outcome.delivered_as is none) == is_unsent(outcome.member.document, history)
+        and if outcome.item is some(item) {
+          stands_for(item, outcome.member, family.id(), choices, history, hidden)
+        }
+    }
+}
+
+// Every document of the family is to be produced or withheld.
+pub spec fn is_going(case: Case) -> Bool {
+  every outcome in case.outcomes { outcome.verdict.decision() is some(:produce | :withhold) }
+}
+
+// A family is ready, delivered or left out in just these cases, and is held back in any other.
+pub spec fn has_standing(case: Case, family: Family, choices: Choices, history: History) -> Bool {
+  is_new = every outcome in case.outcomes { is_unsent(outcome.member.document, history) }
+  is_same = every outcome in case.outcomes { is_as_delivered(outcome, family.id(), history) }
+  is_left_out = every outcome in case.outcomes { outcome.verdict.decision() == some(:leave_out) }
+  is_reissued = not is_same and case.can_reissue and choices.reissues.has(family.id())
+  may_go = is_going(case)
+    and if family.missing_parent is some(parent) {
+      choices.standalone.has(family.id()) and history.entry_of(parent) is none
+    }
+
+  (case.standing == :ready) == (may_go and (is_new or is_reissued))
+    and (case.standing == :delivered) == (may_go and is_same)
+    and (case.standing == :left_out) == (is_left_out and is_new)
+}
+
+// Whether the page went out in the family that one of this family's pages last did.
+pub spec fn is_relative(page: Str, family: Family, history: History) -> Bool {
+  any own in family.page_ids() {
+    history.family_of(own) is some(sent) and has_page(history.families[sent], page)
+  }
+}
