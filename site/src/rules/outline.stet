@@ -12,11 +12,14 @@ pub data Endless { position: Int }
 fn Links.lineage(self, position: Int) -> List<Int>? {
   require 0 <= position < @parents.size
   claim if result is some(chain) { chain.size > 0 and chain[0] == @top(position, @parents.size) }
+  claim if result is some(chain) { chain == @descent(position, @parents.size) }
 
   var chain: List<Int> = [position], current = position
   for step in 0..@parents.size {
     invariant 0 <= current < @parents.size and chain.last() == current
     invariant @top(current, @parents.size - step) == @top(position, @parents.size)
+    invariant @descent(current, @parents.size - step) + chain[..chain.size - 1].reversed()
+      == @descent(position, @parents.size)
 
     current = @parents[current] else return chain.reversed()
     chain.push(current)
@@ -35,9 +38,25 @@ spec fn Links.top(self, position: Int, room: Int) -> Int? {
   if room <= 0 { none } else { @top(parent, room - 1) }
 }
 
+// The documents that those links pass through, from the top down.
+spec fn Links.descent(self, position: Int, room: Int) -> [Int] {
+  require 0 <= position < @parents.size
+  decreases room
+
+  if room > 0 and @parents[position] is some(parent) {
+    @descent(parent, room - 1) + [position]
+  } else {
+    [position]
+  }
+}
+
 proof fn more_room(links: Links, position: Int, room: Int) {
   require 0 <= position < links.parents.size
   claim if links.top(position, room) is some(top) { links.top(position, room + 1) == top }
+  claim if links.top(position, room) is not none {
+    links.descent(position, room + 1) == links.descent(position, room)
+  }
+
   decreases room
 
   if room > 0 and links.parents[position] is some(parent) { more_room(links, parent, room - 1) }
@@ -56,17 +75,28 @@ fn Links.lineages(self) -> List<List<Int>> fails Endless {
     }
   }
 
+  claim if succeeds {
+    every position, chain in result {
+      if @parents[position] is some(parent) { chain == result[parent] + [position] }
+    }
+  }
+
   var found = List<List<Int>>()
   for position in 0..@parents.size {
     invariant every done, chain in found {
-      chain.size > 0 and @top(done, @parents.size) == chain[0]
+      chain.size > 0
+        and @top(done, @parents.size) == chain[0]
+        and chain == @descent(done, @parents.size)
     }
 
     found.push(@lineage(position) else fail Endless { position })
   }
 
   prove every position in 0..@parents.size {
-    if @top(position, @parents.size - 1) is some(top) { @top(position, @parents.size) == top }
+    if @top(position, @parents.size - 1) is some(top) {
+      @top(position, @parents.size) == top
+        and @descent(position, @parents.size) == @descent(position, @parents.size - 1)
+    }
   } by {
     more_room(self, position, @parents.size - 1)
   }
@@ -101,10 +131,49 @@ pub fn Links.families(self) -> List<List<Int>> fails Endless {
     }
   }
 
+  // An attachment comes after its parent.
+  claim if succeeds {
+    every family in result {
+      family.size > 0 and every at, position in family {
+        if @parents[position] is some(parent) { family[..at].has(parent) }
+      }
+    }
+  }
+
   lineages = @lineages()
   tops = lineages.map(chain => chain[0])
   order = List.filled_by(tops.size, position => position)
-  group(order.sorted_by(position => lineages[position][..]), tops)
+  sorted = order.sorted_by(position => lineages[position][..])
+  prove every position in 0..@parents.size {
+    if @parents[position] is some(parent) { lineages[parent] < lineages[position] }
+  }
+
+  prove every later in 0..sorted.size {
+    every earlier in 0..later { not (lineages[sorted[later]] < lineages[sorted[earlier]]) }
+  }
+
+  prove never_precedes_parent(sorted, @parents)
+  families = group(sorted, tops)
+  prove every family in families { never_precedes_parent(family, @parents) } by {
+    top = tops.get(family[0])
+    filter_keeps_order(sorted, @parents, other => tops.get(other) == top)
+  }
+
+  families
+}
+
+spec fn never_precedes_parent(order: [Int], parents: [Int?]) -> Bool {
+  every later in 0..order.size {
+    every earlier in 0..=later { parents.get(order[earlier]) != some(some(order[later])) }
+  }
+}
+
+proof fn filter_keeps_order(order: [Int], parents: [Int?], keeps: fn(Int) -> Bool) {
+  require never_precedes_parent(order, parents)
+  claim never_precedes_parent(order.filter(keeps), parents)
+  decreases order.size
+
+  if order.size > 0 { filter_keeps_order(order[..order.size - 1], parents, keeps) }
 }
 
 spec fn has_no_repeats(families: [List<Int>]) -> Bool {
@@ -128,6 +197,10 @@ fn group(order: [Int], tops: [Int]) -> List<List<Int>> {
       0 <= position < tops.size
         and every other in 0..tops.size { family.has(other) == (tops[other] == tops[position]) }
     }
+  }
+
+  claim every family in result {
+    family.size > 0 and family == order.filter(other => tops.get(other) == tops.get(family[0]))
   }
 
   prove every position in order { 0 <= position < tops.size }
