@@ -1,6 +1,6 @@
 // Stage 2 rebuilds documents from the breaks between their pages.
 import ./details { Details, Field }
-import ./pages { Page, Vote }
+import ./pages { Page, Vote, has_distinct_ids }
 import ./problems { Refused }
 
 pub data Document { pages: List<Page> } where pages.size > 0
@@ -14,8 +14,22 @@ pub fn Document.votes(self) -> List<Vote> { @pages.flat_map(page => page.votes) 
 
 // Each field comes from the first page that has it.
 pub fn Document.details(self) -> Details {
+  claim every field: Field {
+    result.get(field)
+      == (@pages.first_where(page => page.details.get(field) != "")?.details.get(field) else "")
+  }
+
   var details = Details {}
-  for page in @pages { details = details.filled_from(page.details) }
+  for done, page in @pages {
+    invariant every field: Field {
+      details.get(field)
+        == (@pages[..done].first_where(it => it.details.get(field) != "")?.details.get(field)
+          else "")
+    }
+
+    details = details.filled_from(page.details)
+  }
+
   details
 }
 
@@ -32,6 +46,37 @@ pub fn Document.range(self) -> Text {
 // A mark on any one page covers the whole document.
 pub fn Document.is_marked_private(self, field: Field) -> Bool {
   @pages.any(page => page.private.has(field))
+}
+
+pub spec fn Document.has_page(self, id: Str) -> Bool {
+  any page in @pages { page.id == id }
+}
+
+pub spec fn share_no_page(documents: [Document]) -> Bool {
+  every later, document in documents {
+    every earlier in 0..later {
+      every page in document.pages { not documents[earlier].has_page(page.id) }
+    }
+  }
+}
+
+pub proof fn distinct_pages_are_not_shared(documents: [Document]) {
+  require has_distinct_ids(documents.flat_map(document => document.pages))
+  claim share_no_page(documents)
+  decreases documents.size
+
+  if documents.last() is some(last) {
+    rest = documents[..documents.size - 1]
+    before = rest.flat_map(document => document.pages)
+    all = documents.flat_map(document => document.pages)
+    prove all == before + last.pages
+    prove every i, page in before { all[i] == page }
+    prove every i, page in last.pages { all[before.size + i] == page }
+    distinct_pages_are_not_shared(rest)
+    prove every document in rest {
+      every page in document.pages { before.has(page) }
+    }
+  }
 }
 
 pub fn rebuild(pages: [Page]) -> List<Document> fails Refused {

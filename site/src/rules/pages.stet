@@ -36,13 +36,23 @@ fn Header.cell(self, row: [Text], column: Column) -> Text {
 
 data Row { line: Int, cells: List<Text> }
 
+pub spec fn has_distinct_ids(pages: [Page]) -> Bool {
+  every later in 0..pages.size {
+    every earlier in 0..later { pages[earlier].id != pages[later].id }
+  }
+}
+
 pub fn read_pages(text: Str) -> PageList fails Refused {
+  claim if succeeds { has_distinct_ids(result.pages) }
+
   rows = read_rows(text)
   header = read_header(rows.first() else fail Refused.at(1, :no_pages))
   if rows.size == 1 { fail Refused.at(rows[0].line, :no_pages) }
 
   var pages = Map<Text, Page>(), found = List<Problem>()
   for row in rows[1..] {
+    invariant every id, page in pages { page.id == id }
+
     add_page(edit pages, read_page(header, row)) catch fault {
       found.push(Problem { line: row.line, fault })
     }
