@@ -176,7 +176,7 @@ proof fn filter_keeps_order(order: [Int], parents: [Int?], keeps: fn(Int) -> Boo
   if order.size > 0 { filter_keeps_order(order[..order.size - 1], parents, keeps) }
 }
 
-spec fn has_no_repeats(families: [List<Int>]) -> Bool {
+pub spec fn has_no_repeats(families: [List<Int>]) -> Bool {
   every index, family in families {
     every position in family {
       family.count_of(position) == 1
