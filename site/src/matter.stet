@@ -12,7 +12,6 @@ import ./rules/details { Field }
 import ./rules/documents { Document }
 import ./rules/hidden { Hidden }
 import ./rules/history { History }
-import ./rules/items { Bundle }
 import ./rules/ledger { Ledger, Numbering }
 import ./rules/plan
 import ./rules/problems { Refused }
@@ -67,16 +66,11 @@ pub live bundles = plan.ready_bundles(@cases)
 var opened_on = today()
 
 // The ledger as it would be if the families that are ready were delivered now.
-pub live draft = with_delivery(@ledger, @bundles, @choices.capacity, @opened_on)
+pub live draft = @ledger.with_delivery(@bundles, @choices.capacity, @opened_on)
 
 pub live new_volumes = @draft.delivered[@ledger.delivered.size..].map(box => box.volume)
 
 fn today() -> time.Date { locale.local_date(Clock.now()) else time.date(Clock.now()) }
-
-fn with_delivery(take before: Ledger, ready: [Bundle], capacity: Int, date: time.Date) -> Ledger {
-  before.deliver(ready, capacity, date)
-  before
-}
 
 // Changes the export or the choices, and records what they then hide. What they hid before is
 // recorded first, since the matter may have been saved by a version of the page that didn't.

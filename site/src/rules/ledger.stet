@@ -207,6 +207,19 @@ pub fn Ledger.deliver(edit self, bundles: [Bundle], capacity: Int, date: time.Da
   }
 }
 
+// The ledger as it would be if these families were delivered.
+pub fn Ledger.with_delivery(self, bundles: [Bundle], capacity: Int, date: time.Date) -> Ledger {
+  spec next = @delivery_count() + 1
+  claim result.entries_in(next).map(entry => entry.item) == bundles.flat_map(bundle => bundle.items)
+  claim every other: Int {
+    other == next or result.entries_in(other) == @entries_in(other)
+  }
+
+  var draft = copy self
+  draft.deliver(bundles, capacity, date)
+  draft
+}
+
 // Takes on a backup's record, unless that would lose or change anything that has been delivered.
 pub fn Ledger.restore(edit self, backup: Ledger) -> Bool {
   claim result == keeps(old self, backup)

@@ -60,7 +60,7 @@ pub fn hidden_now(earlier: Hidden, cases: [Case], history: History) -> Hidden {
   now
 }
 
-spec fn is_recorded(outcome: Outcome, history: History, hidden: Hidden) -> Bool {
+pub spec fn is_recorded(outcome: Outcome, history: History, hidden: Hidden) -> Bool {
   every field: Field {
     if outcome.delivered_as is not none and is_marked(outcome, field) {
       every page in outcome.member.document.pages { is_hidden(page.id, field, history, hidden) }
@@ -69,7 +69,7 @@ spec fn is_recorded(outcome: Outcome, history: History, hidden: Hidden) -> Bool 
 }
 
 // The field is hidden in the page's latest row, and so in all of them.
-spec fn is_hidden(page: Str, field: Field, history: History, hidden: Hidden) -> Bool {
+pub spec fn is_hidden(page: Str, field: Field, history: History, hidden: Hidden) -> Bool {
   entry = history.entry_of(page) else return true
   history.private.hides(page, field, entry.first) or hidden.hides(page, field, entry.first)
 }

@@ -1,0 +1,226 @@
+// What must never reach the other side. The two promises follow an export through the same calls
+// that matter.stet and the Handover stage make, as far as the index.
+import time
+import ./choices { Choices }
+import ./conflicts { is_settled }
+import ./details { Field }
+import ./documents { Document }
+import ./families { Family, Member }
+import ./hidden { Hidden }
+import ./history { History, latest }
+import ./items { Item }
+import ./ledger { Ledger, entries_of, numbers_run_on }
+import ./plan { Case, examine_all, ready_bundles }
+import ./plan_rules { has_mark, has_outcomes }
+import ./reports { Reports }
+import ./row_rules { is_covered }
+import ./volumes { Entry }
+import ./withheld { hidden_now, is_hidden, is_recorded }
+
+// A reviewer or the coordinator has marked the field, on any page of the document.
+spec fn is_marked(document: Document, field: Field, choices: Choices) -> Bool {
+  any page in document.pages {
+    page.private.has(field) or (choices.private.get(page.id) is some(fields) and fields.has(field))
+  }
+}
+
+// A withheld document's marked field is in no row that has ever had one of its pages, however the
+// pages were divided into documents then.
+pub proof fn a_mark_reaches_every_locked_index(
+  families: [Family],
+  choices: Choices,
+  ledger: Ledger,
+  saved: Hidden,
+  draft: Ledger,
+  delivery: Int,
+  family: Family,
+  member: Member,
+  field: Field,
+) {
+  require families.has(family) and family.members.has(member)
+  require is_settled(member, :withhold, family, choices.rulings)
+  require is_marked(member.document, field, choices)
+  require draft.entries_in(delivery) == ledger.entries_in(delivery)
+
+  claim if History.of(ledger) returns history
+      and examine_all(families, choices, history, saved) returns cases
+      and hidden_now(saved, cases, history) returns hidden
+      and Reports.of(draft, delivery, history, hidden) returns tables {
+    every i, entry in ledger.entries_in(delivery) {
+      if any page in member.document.pages { entry.item.pages.has(page.id) } {
+        tables.index[i].cell(field) == "[Private]"
+      }
+    }
+  }
+
+  f = families.find(family) else return
+  m = family.members.find(member) else return
+  if History.of(ledger) returns history
+      and examine_all(families, choices, history, saved) returns cases
+      and hidden_now(saved, cases, history) returns hidden {
+    a_mark_is_recorded(cases[f], families[f], m, field, choices, history, saved, hidden)
+    prove every entry in ledger.entries_in(delivery) {
+      every page in member.document.pages {
+        if entry.item.pages.has(page.id) { is_covered(entry, field, history, hidden) }
+      }
+    } by {
+      is_in_ledger(ledger, delivery, entry)
+      the_latest_row_covers_all(ledger, entry, page.id, field, history, hidden)
+    }
+  }
+}
+
+// Whether a document of the export may go as this item.
+spec fn may_go_as(item: Item, member: Member, family: Family, choices: Choices) -> Bool {
+  item.pages == member.document.page_ids()
+    and if item.placeholder is none {
+      is_settled(member, :produce, family, choices.rulings)
+    } else {
+      every field: Field {
+        if is_marked(member.document, field, choices) { item.is_private(field) }
+      }
+    }
+}
+
+spec fn may_go(item: Item, families: [Family], choices: Choices) -> Bool {
+  opaque
+  any family in families {
+    any member in family.members { may_go_as(item, member, family, choices) }
+  }
+}
+
+// Each row of the next delivery is a document of the export. It's produced only if that was
+// settled, and otherwise it shows no marked field.
+pub proof fn the_next_index_has_only_what_may_go(
+  families: [Family],
+  choices: Choices,
+  ledger: Ledger,
+  history: History,
+  saved: Hidden,
+  hidden: Hidden,
+  date: time.Date,
+  next: Int,
+) {
+  require next == ledger.delivery_count() + 1
+  claim if examine_all(families, choices, history, saved) returns cases
+      and ready_bundles(cases) returns bundles
+      and ledger.with_delivery(bundles, choices.capacity, date) returns draft
+      and Reports.of(draft, next, history, hidden) returns tables {
+    tables.index.size == draft.entries_in(next).size and every i, entry in draft.entries_in(next) {
+      may_go(entry.item, families, choices) and every field: Field {
+        if entry.item.is_private(field) { tables.index[i].cell(field) == "[Private]" }
+      }
+    }
+  }
+
+  if examine_all(families, choices, history, saved) returns cases
+      and ready_bundles(cases) returns bundles
+      and ledger.with_delivery(bundles, choices.capacity, date) returns draft {
+    prove every f, case in cases {
+      every m, outcome in case.outcomes {
+        if outcome.item is some(item) { may_go(item, families, choices) }
+      }
+    } by {
+      an_item_may_go(case, families[f], m, choices, history, saved)
+    }
+
+    ready = cases.filter(case => case.standing == :ready)
+    prove every b, bundle in bundles {
+      every m, item in bundle.items { may_go(item, families, choices) }
+    } by {
+      prove cases.has(ready[b]) and ready[b].outcomes[m].item == some(item)
+    }
+
+    items = bundles.flat_map(bundle => bundle.items)
+    prove every item in items { may_go(item, families, choices) }
+    prove every i, entry in draft.entries_in(next) { entry.item == items[i] }
+  }
+}
+
+// The rest of this file has the lemmas that those two use.
+
+proof fn an_item_may_go(
+  case: Case,
+  family: Family,
+  at: Int,
+  choices: Choices,
+  history: History,
+  saved: Hidden,
+) {
+  require has_outcomes(case, family, choices, history, saved) and 0 <= at < family.members.size
+  claim if case.outcomes[at].item is some(item) {
+    may_go_as(item, family.members[at], family, choices)
+  }
+
+  prove every field: Field {
+    if is_marked(family.members[at].document, field, choices) {
+      has_mark(family.members[at].document, field, choices, history, saved)
+    }
+  }
+}
+
+proof fn a_mark_is_recorded(
+  case: Case,
+  family: Family,
+  at: Int,
+  field: Field,
+  choices: Choices,
+  history: History,
+  saved: Hidden,
+  hidden: Hidden,
+) {
+  require has_outcomes(case, family, choices, history, saved) and 0 <= at < family.members.size
+  require is_recorded(case.outcomes[at], history, hidden)
+  require is_settled(family.members[at], :withhold, family, choices.rulings)
+  require is_marked(family.members[at].document, field, choices)
+  claim every page in family.members[at].document.pages {
+    is_hidden(page.id, field, history, hidden)
+  }
+
+  an_item_may_go(case, family, at, choices, history, saved)
+  prove case.outcomes[at].verdict.decision() == some(:withhold)
+  prove case.outcomes[at].item is some(item) and item.is_private(field)
+}
+
+proof fn is_in_ledger(ledger: Ledger, delivery: Int, entry: Entry) {
+  require ledger.entries_in(delivery).has(entry)
+  claim entries_of(ledger.delivered).has(entry)
+
+  prove any box in ledger.delivered.filter(it => it.delivery == delivery) {
+    box.volume.entries.has(entry)
+  }
+
+  prove any box in ledger.delivered { box.volume.entries.has(entry) }
+}
+
+proof fn the_latest_row_covers_all(
+  ledger: Ledger,
+  entry: Entry,
+  page: Str,
+  field: Field,
+  history: History,
+  hidden: Hidden,
+) {
+  require history.tells_of(entries_of(ledger.delivered)) and is_hidden(page, field, history, hidden)
+  require entries_of(ledger.delivered).has(entry) and entry.item.pages.has(page)
+  claim is_covered(entry, field, history, hidden)
+
+  numbers_run_on(ledger)
+  the_latest_is_highest(entries_of(ledger.delivered), page)
+}
+
+proof fn the_latest_is_highest(entries: [Entry], page: Str) {
+  require every later in 0..entries.size {
+    every earlier in 0..later { entries[earlier].first < entries[later].first }
+  }
+
+  claim every entry in entries {
+    if entry.item.pages.has(page) {
+      latest(entries, page) is some(last) and entry.first <= last.first
+    }
+  }
+
+  decreases entries.size
+
+  if entries.size > 0 { the_latest_is_highest(entries[..entries.size - 1], page) }
+}
