@@ -72,14 +72,49 @@ pub live new_volumes = @draft.delivered[@ledger.delivered.size..].map(box => box
 
 fn today() -> time.Date { locale.local_date(Clock.now()) else time.date(Clock.now()) }
 
-// Changes the export or the choices, and records what they then hide. What they hid before is
-// recorded first, since the matter may have been saved by a version of the page that didn't.
-fn update(make_change: fn()) {
-  record_hidden(@hidden)
-  make_change()
-  record_hidden(@hidden)
+// Changes the choices, and the export if one is given, and records what they then hide. What they
+// hid before is recorded first, since the matter may have been saved by a version of the page that
+// didn't.
+fn update(make_choice: pure fn(edit Choices), source: Source? = none) {
+  record_marks()
+  change_work(make_choice, source)
+  record_marks()
   save_the_rest()
 }
+
+fn record_marks() { record_hidden(@hidden) }
+
+// The functions from here to `erase` are the only ones that app.stet lets write to storage.
+
+fn change_work(make_choice: pure fn(edit Choices), source: Source?) {
+  if source is some(newer) { @saved_source.change(it => it = newer) }
+  @saved_choices.change(make_choice)
+}
+
+fn replace_work(source: Source, choices: Choices) {
+  @saved_source.set(source)
+  @saved_choices.set(choices)
+}
+
+fn change_ledger(make_change: pure fn(edit Ledger) -> Bool) -> Bool {
+  @saved_ledger.change(it => it.attempt(make_change))
+}
+
+// The slot shows a change even if it wasn't saved. Those numbers would be given out again after a
+// reload, so they mustn't be offered as locked.
+fn take_back_if_unsaved(before: Ledger) -> Bool {
+  if not @saved_ledger.has_failed { return false }
+  @saved_ledger.change(it => it = before)
+  true
+}
+
+fn record_hidden(more: Hidden) {
+  if more != @saved_hidden.value or @saved_hidden.is_unreadable {
+    @saved_hidden.change(it => it.merge(more))
+  }
+}
+
+fn untick(pages: [Text], field: Field) { @saved_hidden.change(it => it.untick(pages, field)) }
 
 // Tries again to save whatever had no room, with the export last, since it's the easiest to get
 // back. An empty change does that without writing over what another tab has saved since.
@@ -103,27 +138,24 @@ fn save_the_rest() {
   @is_ledger_stored = Storage.keys(:unsent).has("ledger")
 }
 
-fn record_hidden(more: Hidden) {
-  if more != @saved_hidden.value or @saved_hidden.is_unreadable {
-    @saved_hidden.change(it => it.merge(more))
-  }
+pub fn erase() {
+  @saved_source.set(Source {})
+  @saved_choices.set(Choices {})
+  @saved_ledger.set(Ledger())
+  @saved_hidden.set(Hidden())
+  save_the_rest()
 }
-
-fn choose(make_choice: pure fn(edit Choices)) { update(() => @saved_choices.change(make_choice)) }
 
 pub fn load_export(text: Str) fails Refused {
   _ = Review.of(text)
-  update(() => {
-    @saved_source.change(it => it.text = text)
 
-    // A reissue was agreed for a family as the last export had it.
-    @saved_choices.change(it => it.reissues.clear())
-  })
+  // A reissue was agreed for a family as the last export had it.
+  update(it => it.reissues.clear(), source: Source { text, is_sample: @is_sample })
 }
 
 pub fn load_sample() {
-  @saved_source.set(Source { text: first_sample, is_sample: true })
-  @saved_choices.set(Choices { capacity: 25 })
+  sample = Source { text: first_sample, is_sample: true }
+  update(it => it = Choices { capacity: 25 }, source: sample)
   renumber(Numbering { prefix: "SKERRY" })
 }
 
@@ -143,37 +175,29 @@ pub fn backup() -> Backup {
 
 // Returns false, and changes nothing, if the backup lacks something that has been delivered.
 pub fn restore(saved: Backup) -> Bool {
+  // This can't go through `update`, since the old export mustn't hide what the backup has reissued.
   var both = copy @hidden
-  if not @saved_ledger.change(it => it.restore(saved.ledger)) { return false }
+  if not change_ledger(it => it.restore(saved.ledger)) { return false }
   both.merge(saved.hidden)
   record_hidden(both)
-  @saved_source.set(saved.source)
-  @saved_choices.set(saved.choices)
-  record_hidden(@hidden)
+  replace_work(saved.source, saved.choices)
+  record_marks()
   save_the_rest()
   true
 }
 
-pub fn erase() {
-  @saved_source.set(Source {})
-  @saved_choices.set(Choices {})
-  @saved_ledger.set(Ledger())
-  @saved_hidden.set(Hidden())
-  save_the_rest()
-}
-
 pub fn rule(document: Document, decision: Decision) {
-  choose(it => it.rulings[document.id()] = Ruling.on(document, decision))
+  update(it => it.rulings[document.id()] = Ruling.on(document, decision))
 }
 
-pub fn undo_ruling(document: Document) { choose(it => _ = it.rulings.swap_remove(document.id())) }
+pub fn undo_ruling(document: Document) { update(it => _ = it.rulings.swap_remove(document.id())) }
 
 pub fn set_standalone(family: Str, is_standalone: Bool) {
-  choose(it => set_member(edit it.standalone, family, is_standalone))
+  update(it => set_member(edit it.standalone, family, is_standalone))
 }
 
 pub fn set_reissue(family: Str, is_wanted: Bool) {
-  choose(it => set_member(edit it.reissues, family, is_wanted))
+  update(it => set_member(edit it.reissues, family, is_wanted))
 }
 
 fn set_member(edit set: Set<Text>, id: Str, is_member: Bool) {
@@ -182,18 +206,14 @@ fn set_member(edit set: Set<Text>, id: Str, is_member: Bool) {
 
 pub fn set_private(document: Document, field: Field, is_private: Bool) {
   pages = document.page_ids()
-  update(() => {
-    @saved_choices.change(it => it.set_private(pages, field, is_private))
-    if not is_private and @saved_hidden.value.own.covers(document, field) {
-      @saved_hidden.change(it => it.untick(pages, field))
-    }
-  })
+  update(it => it.set_private(pages, field, is_private))
+  if not is_private and @saved_hidden.value.own.covers(document, field) { untick(pages, field) }
 }
 
 // A blank reason goes back to the reviewers' own.
 pub fn set_reason(document: Document, typed: Str) {
   reason = typed.trim()
-  choose(it => {
+  update(it => {
     if reason.is_empty() {
       _ = it.reasons.swap_remove(document.id())
     } else {
@@ -202,10 +222,14 @@ pub fn set_reason(document: Document, typed: Str) {
   })
 }
 
-pub fn set_capacity(capacity: Capacity) { choose(it => it.capacity = capacity) }
+pub fn set_capacity(capacity: Capacity) { update(it => it.capacity = capacity) }
 
 pub fn renumber(numbering: Numbering) {
-  @saved_ledger.change(it => it.renumber(numbering))
+  _ = change_ledger(it => {
+    it.renumber(numbering)
+    true
+  })
+
   save_the_rest()
 }
 
@@ -220,18 +244,14 @@ pub fn lock_delivery(approved: Ledger) -> Locking {
   if @draft != approved { return :out_of_date }
 
   (before, ready, capacity, date) = (@ledger, @bundles, @choices.capacity, today())
-  is_current = @saved_ledger.change(it => {
+  is_current = change_ledger(it => {
     if it != before { return false }
     it.deliver(ready, capacity, date)
     true
   })
 
   if not is_current { return :out_of_date }
-  is_saved = not @saved_ledger.has_failed
-
-  // The slot shows a change even if it wasn't saved. Those numbers would be given out again after a
-  // reload, so they mustn't be offered as locked.
-  if not is_saved { @saved_ledger.change(it => it = before) }
+  is_saved = not take_back_if_unsaved(before)
   save_the_rest()
   if is_saved { :locked } else { :not_saved }
 }

@@ -229,3 +229,12 @@ pub fn Ledger.restore(edit self, backup: Ledger) -> Bool {
   self = backup
   true
 }
+
+// Makes any change that loses nothing, even one that goes around the methods here. It returns
+// false, and changes nothing, for any other, or if `make_change` does.
+pub fn Ledger.attempt(edit self, make_change: pure fn(edit Ledger) -> Bool) -> Bool {
+  claim result or self == old self
+
+  var changed = copy self
+  make_change(edit changed) and @restore(changed)
+}

@@ -48,6 +48,21 @@ test "a backup is taken only if it has everything that was delivered" {
   expect fresh.restore(first) and fresh.restore(second) and fresh == second
 }
 
+test "a change that would set the ledger outright is refused, and a delivery isn't" {
+  var ledger = Ledger()
+  ledger.deliver([plain("a", [2])], 5, day)
+  later = ledger.with_delivery([plain("b", [1])], 5, day)
+  for (next, is_taken) in [(Ledger(), false), (later, true)] {
+    before = copy ledger
+    was_taken = ledger.attempt(it => {
+      it = next
+      true
+    })
+
+    expect was_taken == is_taken and ledger == if is_taken { next } else { before }
+  }
+}
+
 test "a saved ledger with a gap, a repeat or a stray attachment isn't loaded" {
   var ledger = Ledger()
   ledger.deliver([plain("a", [2, 1]), plain("b", [3])], 3, day)
