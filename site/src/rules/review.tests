@@ -1,119 +1,142 @@
 // Takes generated exports through every stage, for several deliveries in a row, and checks the
 // brief's rules on the tables that come out.
-import ./choices { Choices }
 import ./columns { Decision }
-import ./conflicts { Ruling }
 import ./details { Field }
-import ./helpers
-import ./hidden { Hidden }
-import ./history { History }
-import ./ledger { Ledger, Numbering }
-import ./plan
 import ./reports { IndexRow, Reports }
-import ./withheld
-
-type Small = Int where 1 <= it <= 4
-
-// Document n has the pages "dn.0", "dn.1" and so on. Its parent is `back` documents before it.
-data Sketch {
-  pages: Small,
-  back: Small?,
-  decision: Decision,
-  dissent: Decision?,
-  private: Field?,
-  ruling: Decision?,
-}
-
-data Round { documents: List<Sketch>, capacity: Small, reissues: Bool }
-
-fn parent_of(round: Round, n: Int) -> Int? {
-  back = try round.documents[n].back
-  if back > n { none } else { n - back }
-}
-
-fn export_of(round: Round) -> Text {
-  var text = "Page,Break,Parent,Decision,Private,Title,Date,From,To,Custodian\n"
-  for n, sketch in round.documents {
-    parent = parent_of(round, n).map(it => "d{it}.0") else ""
-    details = Field.all.map(field => "<{field.name} {n}>").join(",")
-    for page in 0..sketch.pages {
-      text.add("d{n}.{page},{page == 0},{parent},{sketch.decision.label},,{details}\n")
-    }
-
-    last = "d{n}.{sketch.pages - 1}"
-    if sketch.dissent is some(other) { text.add("{last},,,{other.label},,,,,,\n") }
-    if sketch.private is some(field) { text.add("{last},,,,{field.name},,,,,\n") }
-  }
-
-  text
-}
-
-fn deliver(edit ledger: Ledger, round: Round) -> Reports {
-  review = Review.of(export_of(round))
-  var choices = Choices {}
-  for n, document in review.documents {
-    if round.documents[n].ruling is some(it) {
-      choices.rulings[document.id()] = Ruling.on(document, it)
-    }
-
-    if round.reissues { choices.reissues.add(document.id()) }
-  }
-
-  history = History.of(ledger)
-  cases = plan.examine_all(review.families, choices, history, Hidden())
-  delivery = ledger.delivery_count() + 1
-  ledger.deliver(plan.ready_bundles(cases), round.capacity * 2, helpers.day)
-  Reports.of(ledger, delivery, history, withheld.hidden_now(Hidden(), cases, history))
-}
+import ./series { Acts, Matter, Paper, Round, Sketch, detail, exports_of, papers_of }
 
 fn number(stamp: Str) -> Int {
   stamp[1..].to_int() else panic("a stamp is a letter and a number")
 }
 
-// The index's row for document n, found by way of the private table.
-fn row_of(tables: Reports, n: Int) -> IndexRow? {
-  link = try tables.links.first_where(it => it.review_number == "d{n}.0")
-  tables.index.first_where(row => row.first == link.number)
+fn cells(row: IndexRow) -> List<Text> { [row.title, row.date, row.from, row.to, row.custodian] }
+
+// The index's row for a review page, found by way of the private table.
+fn row_of(tables: Reports, page: Str) -> IndexRow? {
+  link = try tables.links.first_where(it => it.review_number == page)
+  tables.index.first_where(row => number(row.first) <= number(link.number) <= number(row.last))
     else panic("a linked page is in the index")
 }
 
-fn check_document(round: Round, n: Int, tables: Reports) {
-  sketch = round.documents[n]
-  parent = parent_of(round, n).map(it => row_of(tables, it))
-  row = row_of(tables, n) else {
-    expect parent is not some(some(_))
+// What has been said so far, which the tables have to respect.
+data Said {
+  // A ruling, with the reviews that it was made on.
+  rulings: Map<Text, (List<List<Decision>>, Decision)> = Map(),
+  ticks: Set<(Text, Field)> = Set(),
+  reasons: Set<Text> = Set(),
+  alone: Set<Text> = Set(),
+}
+
+fn Said.hear(edit self, paper: Paper) {
+  if paper.acts.ruling is some(decision) { @rulings[paper.id()] = (paper.votes, decision) }
+  if paper.acts.gives_reason { @reasons.add(paper.id()) }
+  if paper.acts.sends_alone { @alone.add(paper.id()) }
+  if paper.acts.tick is some(field) {
+    for page in paper.pages { @ticks.add((page, field)) }
+  }
+}
+
+fn Said.is_to(self, decision: Decision, paper: Paper) -> Bool {
+  if @rulings.get(paper.id()) is some((votes, ruled)) and votes == paper.votes {
+    return ruled == decision
+  }
+
+  paper.votes.all(votes => not votes.is_empty() and votes.all(vote => vote == decision))
+}
+
+fn Said.marked(self, paper: Paper) -> List<Field> {
+  Field.all.filter(
+    field => paper.pages.any(page => paper.marks.has((page, field)) or @ticks.has((page, field)))
+  )
+}
+
+fn check_family(paper: Paper, papers: [Paper], tables: Reports, said: Said, sent: Set<Text>) {
+  is_exported = papers.any(other => paper.named is some(page) and other.pages.has(page))
+  parent = row_of(tables, paper.named else "")
+  row = row_of(tables, paper.id()) else {
+    expect parent is none
     return
   }
 
-  if parent is some(found) {
-    above = found else panic("an attachment went without its parent")
+  if is_exported {
+    above = parent else panic("an attachment went without its parent")
     expect row.parent == above.first
       and row.volume == above.volume
       and row.family_first == above.family_first
     expect number(above.last) < number(row.first)
   } else {
     expect row.family_first == row.first and row.parent == ""
-  }
-
-  if row.status == "Produced" {
-    expect row.pages == sketch.pages
-    expect (sketch.ruling else sketch.decision) == :produce
-    expect sketch.ruling is not none or sketch.dissent is none | some(:produce)
-  } else if sketch.private is some(field) {
-    files = reports.to_csv(tables.index, reports.index_headings)
-      + reports.to_csv(tables.log, reports.log_headings)
-    expect row.pages == 1 and not files.contains("<{field.name} {n}>")
+    if paper.named is some(missing) { expect said.alone.has(paper.id()) and not sent.has(missing) }
   }
 }
 
-test "the rules hold through any series of exports" (rounds: List<Round>) {
-  var ledger = Ledger(), next = 1, sent = Set<Text>()
-  ledger.renumber(Numbering { prefix: "N" })
-  for round in rounds[..min(rounds.size, 4)] {
-    if round.documents.is_empty() { continue }
-    before = copy ledger.delivered
-    tables = deliver(edit ledger, round)
-    expect ledger.delivered.starts_with(before)
+fn check_document(paper: Paper, tables: Reports, said: Said) {
+  row = row_of(tables, paper.id()) else return
+  if row.status == "Produced" {
+    expect row.pages == paper.pages.size and said.is_to(:produce, paper)
+    return
+  }
+
+  files = reports.to_csv(tables.index, reports.index_headings)
+    + reports.to_csv(tables.log, reports.log_headings)
+  expect row.pages == 1
+  for field in said.marked(paper) { expect not files.contains(detail(field, paper.id())) }
+
+  reason = tables.log.first_where(it => it.number == row.first)?.reason
+  expect (reason == "Ours, for {paper.id()}") == said.reasons.has(paper.id())
+}
+
+// A delivery's tables never change, except that a field may become private, and then it stays so.
+fn check_reread(before: Reports, now: Reports) {
+  expect now.links == before.links and now.index.size == before.index.size
+  for at, row in now.index {
+    was = before.index[at]
+    expect IndexRow {
+      ..row,
+      title: was.title,
+      date: was.date,
+      from: was.from,
+      to: was.to,
+      custodian: was.custodian,
+    } == was
+
+    for column, cell in cells(row) { expect cell == cells(was)[column] or cell == "[Private]" }
+  }
+
+  expect now.log.map(it => (it.number, it.reason, it.pages, it.parent))
+    == before.log.map(it => (it.number, it.reason, it.pages, it.parent))
+  expect now.log.map(it => [it.title, it.date, it.from, it.to, it.custodian].list())
+    == now.index.filter(row => row.status == "Withheld").map(cells)
+}
+
+// A withheld document's marks hold in each row that has ever had one of its pages.
+fn check_marks(paper: Paper, tables: Reports, said: Said) {
+  if not said.is_to(:withhold, paper) { return }
+  for row in paper.pages.filter_map(page => row_of(tables, page)) {
+    for field in said.marked(paper) { expect cells(row)[Int(field)] == "[Private]" }
+  }
+}
+
+// A family that's shown as delivered is together, in the last delivery that has any of it.
+fn check_delivered(matter: Matter, deliveries: [Reports]) {
+  for case in matter.cases().filter(it => it.standing == :delivered) {
+    pages = case.outcomes.flat_map(outcome => outcome.member.document.page_ids())
+    last = deliveries.last_where(tables => pages.any(page => row_of(tables, page) is not none))
+      else panic("a family is shown as delivered, but isn't in any table")
+    expect Set.of(pages.map(page => row_of(last, page)?.family_first else "")).size == 1
+  }
+}
+
+test "the rules hold through any series of exports" (first: List<Sketch>, rounds: List<Round>) {
+  var matter = Matter(), said = Said {}
+  var next = 1, sent = Set<Text>(), deliveries = List<Reports>()
+  for (round, papers) in exports_of(first, rounds) {
+    before = copy matter.ledger.delivered
+    matter.read(papers)
+    matter.decide(papers)
+    for paper in papers { said.hear(paper) }
+    tables = matter.lock(round.capacity * 2)
+    expect matter.ledger.delivered.starts_with(before)
 
     for row in tables.index {
       expect number(row.first) == next and number(row.last) == next + row.pages - 1
@@ -126,24 +149,37 @@ test "the rules hold through any series of exports" (rounds: List<Round>) {
         and family.last()?.last == family[0].family_last
     }
 
-    for n in 0..round.documents.size { check_document(round, n, tables) }
-    for link in tables.links { expect sent.add(link.review_number) or round.reissues }
+    for paper in papers {
+      check_family(paper, papers, tables, said, sent)
+      check_document(paper, tables, said)
+    }
+
+    for link in tables.links { expect sent.add(link.review_number) or round.reissues != :no }
+
+    if not tables.index.is_empty() { deliveries.push(tables) }
+    reread = matter.tables()
+    expect reread.size == deliveries.size
+    for at, now in reread {
+      check_reread(deliveries[at], now)
+      for paper in papers { check_marks(paper, now, said) }
+    }
+
+    deliveries = reread
+    check_delivered(matter, deliveries)
   }
 }
 
-test "an export that everyone agrees on goes out whole, and only once" (round: Round) {
-  if round.documents.is_empty() { return }
-  agreed = Round {
-    ..round,
-    documents: round.documents.map(it => Sketch {
-      ..it,
-      decision: :produce,
-      dissent: none,
-      ruling: none,
-    }),
+test "an export that everyone agrees on goes out whole, and only once" (
+  sketches: List<Sketch>,
+  capacity: series.Small,
+) {
+  if sketches.is_empty() { return }
+  agreed = sketches.map(it => Sketch { ..it, decision: :produce, twist: none, acts: Acts {} })
+  papers = papers_of(agreed, each(series.Reissues.no, :all))
+  var matter = Matter()
+  for pages in [agreed.sum(it => Int(it.pages)), 0] {
+    matter.read(papers)
+    matter.decide(papers)
+    expect matter.lock(capacity * 2).links.size == pages
   }
-
-  var ledger = Ledger()
-  expect deliver(edit ledger, agreed).links.size == agreed.documents.sum(it => Int(it.pages))
-  expect deliver(edit ledger, agreed).links.is_empty()
 }
