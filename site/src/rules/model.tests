@@ -1,0 +1,329 @@
+// A slow, plain model of README.md's rules, which has to give the same tables as the page's code
+// does. It calls none of that code.
+import ./columns { Decision }
+import ./details { Field }
+import ./plan { Standing }
+import ./reports { IndexRow, LinkRow, LogRow, Reports }
+import ./series { Acts, Matter, Paper, Reissues, Round, Sketch, Small, Tweak, detail, exports_of }
+
+// A document as it goes out. It has a reason if it's withheld.
+data Handed { pages: List<Text>, email: Text, parent: Text?, reason: Text?, private: List<Field> }
+
+fn Handed.size(self) -> Int {
+  if @reason is none { @pages.size } else { 1 }
+}
+
+data Sent {
+  handed: Handed,
+  first: Int,
+  delivery: Int,
+  volume: Int,
+  // The first and last numbers of its family.
+  span: (Int, Int),
+  hidden: Set<(Text, Field)> = Set(),
+}
+
+data Model {
+  papers: List<Paper> = [],
+  rulings: Map<Text, (List<List<Decision>>, Decision)> = Map(),
+  ticks: Set<(Text, Field)> = Set(),
+  reasons: Map<Text, Text> = Map(),
+  alone: Set<Text> = Set(),
+  reissues: Set<Text> = Set(),
+  sent: List<Sent> = [],
+}
+
+fn Model.parent_of(self, paper: Paper) -> Paper? {
+  named = try paper.named
+  try @papers.first_where(other => other.pages.has(named))
+}
+
+fn Model.family_under(self, paper: Paper) -> List<Paper> {
+  [paper] + @papers.filter(it => @parent_of(it) == paper).flat_map(it => @family_under(it))
+}
+
+fn Model.families(self) -> List<List<Paper>> {
+  @papers.filter(it => @parent_of(it) is none).map(it => @family_under(it))
+}
+
+fn Model.ruling_on(self, paper: Paper) -> Decision? {
+  (votes, decision) = try @rulings.get(paper.id())
+  if votes == paper.votes { decision } else { none }
+}
+
+fn Model.own_decision(self, paper: Paper) -> Decision? {
+  if @ruling_on(paper) is some(ruled) { return ruled }
+  Decision.all.first_where(
+    it => paper.votes.all(votes => votes.has(it) and votes.all(vote => vote == it))
+  )
+}
+
+fn Model.decision(self, paper: Paper, family: [Paper]) -> Decision? {
+  own = try @own_decision(paper)
+  if own == :leave_out and family.any(it => @own_decision(it) is some(:produce | :withhold)) {
+    return none
+  }
+
+  is_under_withheld = @parent_of(paper) is some(parent) and @own_decision(parent) == some(:withhold)
+  if own == :produce and is_under_withheld and @ruling_on(paper) is none { none } else { own }
+}
+
+fn Model.is_private(self, paper: Paper, field: Field) -> Bool {
+  paper.pages.any(page => {
+    mark = (page, field)
+    paper.marks.has(mark) or @ticks.has(mark) or @sent.any(it => it.hidden.has(mark))
+  })
+}
+
+fn Model.handed(self, paper: Paper, family: [Paper]) -> Handed? {
+  decision = try @decision(paper, family)
+  parent = @parent_of(paper).map(it => Text(it.id()))
+  produced = Handed { pages: paper.pages, email: family[0].id(), parent, reason: none, private: [] }
+  reviewers = if paper.votes.any(votes => votes.has(:withhold)) { paper.reason[..] } else { "" }
+  match decision {
+    :leave_out => none
+    :produce => produced
+    :withhold => Handed {
+      ..produced,
+      reason: Text(@reasons.get(paper.id()) else reviewers),
+      private: Field.all.filter(field => @is_private(paper, field)),
+    }
+  }
+}
+
+fn last_with(sent: [Sent], page: Str) -> read Sent? {
+  sent.last_where(it => it.handed.pages.has(page))
+}
+
+fn Model.standing(self, family: [Paper]) -> Standing {
+  email = family[0]
+  earlier = family.flat_map(it => it.pages).filter_map(page => copy last_with(@sent, page))
+  if family.all(it => @decision(it, family) == some(:leave_out)) {
+    return if earlier.is_empty() { :left_out } else { :changed }
+  }
+
+  if email.named is some(missing)
+      and (not @alone.has(email.id()) or last_with(@sent, missing) is not none) {
+    return :orphaned
+  }
+
+  if family.any(it => @decision(it, family) is none) { return :in_conflict }
+  if earlier.is_empty() { return :ready }
+
+  is_same = family.all(paper => paper.pages.all(page => {
+    last_with(@sent, page) is some(it)
+      and it.handed == @handed(paper, family)
+      and it.span == earlier[0].span
+  }))
+
+  relatives =
+    @sent.filter(it => earlier.any(own => own.span == it.span)).flat_map(it => it.handed.pages)
+  is_whole = relatives.all(page => @papers.any(paper => paper.pages.has(page)))
+  if is_same {
+    :delivered
+  } else if is_whole and @reissues.has(email.id()) {
+    :ready
+  } else {
+    :changed
+  }
+}
+
+// Hides today's marks in every row that has been locked.
+fn Model.hide(edit self) {
+  var marks = List<(Text, Field)>()
+  for family in @families() {
+    for paper in family {
+      fields = match @decision(paper, family) {
+        some(:produce) => List<Field>()
+        some(:withhold) => Field.all.filter(field => @is_private(paper, field))
+        else => paper.marks.map(mark => mark.1)
+      }
+
+      marks.extend(paper.pages.flat_map(page => fields.map(field => (page, field))))
+    }
+  }
+
+  for edit sent in @sent {
+    for mark in marks {
+      if sent.handed.pages.has(mark.0) { sent.hidden.add(mark) }
+    }
+  }
+}
+
+fn Model.read(edit self, papers: [Paper]) {
+  @papers = papers
+  @reissues.clear()
+  @hide()
+}
+
+fn Model.decide(edit self, papers: [Paper]) {
+  for paper in papers {
+    (id, acts) = (paper.id(), paper.acts)
+    if acts.ruling is some(decision) { @rulings[id] = (paper.votes, decision) }
+    if acts.gives_reason { @reasons[id] = "Ours, for {id}" }
+    if acts.sends_alone { @alone.add(id) }
+    if paper.is_reissued { @reissues.add(id) }
+    if acts.tick is some(field) {
+      for page in paper.pages { @ticks.add((page, field)) }
+    }
+  }
+
+  @hide()
+}
+
+fn Model.lock(edit self, capacity: Int) {
+  ready = @families().filter(it => @standing(it) == :ready)
+  going = ready.map(family => family.filter_map(paper => @handed(paper, family)))
+  delivery = (@sent.last()?.delivery else 0) + 1
+  var volume = @sent.last()?.volume else 0, room = 0
+  for family in going {
+    size = family.sum(it => it.size())
+    if size > room { (volume, room) = (volume + 1, capacity) }
+    room -= size
+
+    start = 1 + @sent.sum(it => it.handed.size())
+    for handed in family {
+      first = 1 + @sent.sum(it => it.handed.size())
+      @sent.push(Sent { handed, first, delivery, volume, span: (start, start + size - 1) })
+    }
+  }
+
+  @hide()
+}
+
+fn stamp(number: Int) -> Text { "N{number.zero_pad(6)}" }
+
+fn Model.index_row(self, at: Int) -> IndexRow {
+  (sent, handed) = (@sent[at], @sent[at].handed)
+  cells = Field.all.map(field => {
+    is_hidden = handed.pages.any(page => sent.hidden.has((page, field)))
+    if is_hidden { Text("[Private]") } else { detail(field, handed.pages[0]) }
+  })
+
+  var replaced = List<Text>()
+  for earlier in handed.pages.filter_map(page => last_with(@sent[..at], page)?.first) {
+    if not replaced.has(stamp(earlier)) { replaced.push(stamp(earlier)) }
+  }
+
+  parent = last_with(@sent[..at], handed.parent else "")?.first
+  IndexRow {
+    first: stamp(sent.first),
+    last: stamp(sent.first + handed.size() - 1),
+    pages: handed.size(),
+    status: if handed.reason is none { "Produced" } else { "Withheld" },
+    title: cells[0],
+    date: cells[1],
+    from: cells[2],
+    to: cells[3],
+    custodian: cells[4],
+    parent: parent.map(stamp) else "",
+    family_first: stamp(sent.span.0),
+    family_last: stamp(sent.span.1),
+    volume: "VOL{sent.volume.zero_pad(3)}",
+    replaces: replaced.join("; "),
+  }
+}
+
+fn Model.tables(self) -> List<Reports> {
+  var all = List.filled(@sent.last()?.delivery else 0, Reports {})
+  for at, sent in @sent {
+    (row, pages) = (@index_row(at), sent.handed.pages)
+    edit tables = all[sent.delivery - 1]
+    for offset, page in pages {
+      number = if sent.handed.reason is none { stamp(sent.first + offset) } else { copy row.first }
+      tables.links.push(LinkRow {
+        review_number: page,
+        number,
+        status: row.status,
+        volume: row.volume,
+      })
+    }
+
+    if sent.handed.reason is some(reason) {
+      tables.log.push(LogRow {
+        number: row.first,
+        reason: if reason.is_empty() { "Not stated" } else { reason },
+        pages: pages.size,
+        title: row.title,
+        date: row.date,
+        from: row.from,
+        to: row.to,
+        custodian: row.custodian,
+        parent: row.parent,
+      })
+    }
+
+    tables.index.push(row)
+  }
+
+  all
+}
+
+fn compare(matter: Matter, model: Model) {
+  expect matter.cases().map(case => (case.id, case.standing))
+    == model.families().map(family => (Text(family[0].id()), model.standing(family)))
+  expect matter.tables() == model.tables()
+}
+
+fn follow(first: [Sketch], rounds: [Round]) {
+  var matter = Matter(), model = Model {}
+  for (round, papers) in exports_of(first, rounds) {
+    matter.read(papers)
+    model.read(papers)
+    compare(matter, model)
+
+    matter.decide(papers)
+    model.decide(papers)
+    compare(matter, model)
+
+    _ = matter.lock(round.capacity * 2)
+    model.lock(round.capacity * 2)
+    compare(matter, model)
+  }
+}
+
+test "every family's standing and every delivery's tables are the model's" (
+  first: List<Sketch>,
+  rounds: List<Round>,
+) {
+  follow(first, rounds)
+}
+
+const mail = Sketch {
+  pages: 2,
+  back: none,
+  place: 2,
+  decision: :produce,
+  twist: none,
+  private: none,
+  private_page: 1,
+  has_reason: true,
+  acts: Acts {},
+}
+
+// An email, a withheld attachment and a produced one.
+const trio = [mail, Sketch { ..mail, back: 1, decision: :withhold }, Sketch { ..mail, back: 2 }]
+
+const variations: List<List<(Small, Tweak)>> = [
+  [],
+  [(3, :twist(:omitted))],
+  [(1, :twist(:omitted)), (2, :acts(Acts { sends_alone: true }))],
+  [(2, :back(none)), (2, :decision(:leave_out))],
+  [(2, :private(:from))],
+  [(2, :acts(Acts { tick: :to, gives_reason: true })), (3, :place(1))],
+  [(2, :decision(:produce)), (2, :private(:title))],
+  [(2, :twist(:split(:produce, false)))],
+  [(3, :twist(:split(:withhold, false))), (3, :private(:date))],
+  [(3, :twist(:undecided)), (3, :private(:custodian)), (3, :acts(Acts { ruling: :produce }))],
+]
+
+// Drawn series seldom come back to an export after just the right two others.
+test "any three exports of one small family give the model's tables" {
+  set_time_limit(120s)
+  reissues = each(Reissues.all, :some_only)
+  rounds = variations.map(tweaks => Round { base: :last_drawn, tweaks, capacity: 2, reissues })
+  first = rounds[each(0..rounds.size)]
+  for second in rounds {
+    for third in rounds { follow(trio, [first, second, third]) }
+  }
+}
