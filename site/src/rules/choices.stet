@@ -23,8 +23,31 @@ pub fn Choices.is_private(self, document: Document, field: Field) -> Bool {
   document.pages.any(page => @private.get(page.id) is some(fields) and fields.has(field))
 }
 
+pub spec fn Choices.has_tick(self, page: Str, field: Field) -> Bool {
+  @private.get(page) is some(fields) and fields.has(field)
+}
+
 pub fn Choices.set_private(edit self, pages: [Text], field: Field, is_private: Bool) {
-  for page in pages {
+  // It changes that field on each of those pages, and no other tick.
+  claim every page: Text, named: Field {
+    @has_tick(page, named)
+      == if pages.has(page) and named == field {
+        is_private
+      } else {
+        (old self).has_tick(page, named)
+      }
+  }
+
+  for done, page in pages {
+    invariant every other: Text, named: Field {
+      @has_tick(other, named)
+        == if pages[..done].has(other) and named == field {
+          is_private
+        } else {
+          (old self).has_tick(other, named)
+        }
+    }
+
     edit fields = @private.get_or_insert(page, [])
     fields.retain(other => other != field)
     if is_private { fields.push(field) }

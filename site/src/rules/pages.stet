@@ -124,6 +124,15 @@ fn read_votes(header: Header, cells: [Text]) -> List<Vote> fails Fault {
 
 // A page that's listed again has had another review, which adds to the first.
 fn add_page(edit pages: Map<Text, Page>, take page: Page) fails Fault {
+  // No review of a page loses another's private marks or decisions.
+  claim if succeeds {
+    pages.get(old page.id) is some(both)
+      and both.private == ((old pages).get(old page.id)?.private else []) + old page.private
+      and both.votes == ((old pages).get(old page.id)?.votes else []) + old page.votes
+  }
+
+  claim every id, other in old pages { id == old page.id or pages.get(id) == other }
+
   edit first = pages.get(page.id) else {
     pages[page.id] = page
     return

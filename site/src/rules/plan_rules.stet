@@ -28,7 +28,7 @@ pub spec fn has_mark(
 ) -> Bool {
   any page in document.pages {
     page.private.has(field)
-      or (choices.private.get(page.id) is some(fields) and fields.has(field))
+      or choices.has_tick(page.id, field)
       or history.private.reach(page.id, field) is not none
       or hidden.fixed.reach(page.id, field) is not none
       or hidden.own.reach(page.id, field) is not none

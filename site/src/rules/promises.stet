@@ -19,9 +19,7 @@ import ./withheld { hidden_now, is_hidden, is_recorded }
 
 // A reviewer or the coordinator has marked the field, on any page of the document.
 spec fn is_marked(document: Document, field: Field, choices: Choices) -> Bool {
-  any page in document.pages {
-    page.private.has(field) or (choices.private.get(page.id) is some(fields) and fields.has(field))
-  }
+  any page in document.pages { page.private.has(field) or choices.has_tick(page.id, field) }
 }
 
 // A withheld document's marked field is in no row that has ever had one of its pages, however the
