@@ -67,15 +67,7 @@ pub proof fn distinct_pages_are_not_shared(documents: [Document]) {
 
   if documents.last() is some(last) {
     rest = documents[..documents.size - 1]
-    before = rest.flat_map(document => document.pages)
-    all = documents.flat_map(document => document.pages)
-    prove all == before + last.pages
-    prove every i, page in before { all[i] == page }
-    prove every i, page in last.pages { all[before.size + i] == page }
     distinct_pages_are_not_shared(rest)
-    prove every document in rest {
-      every page in document.pages { before.has(page) }
-    }
   }
 }
 

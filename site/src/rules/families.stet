@@ -83,6 +83,7 @@ pub fn gather(documents: [Document]) -> List<Family> fails Refused {
     fail Refused.at(first_page.line, :endless_links(first_page.id))
   }
 
+  // A group's first document is the only one without a parent.
   prove every group in groups { parents[group[0]] is none }
   prove every group in groups {
     every at in 1..group.size { parents[group[at]] is not none }
@@ -108,6 +109,7 @@ pub fn gather(documents: [Document]) -> List<Family> fails Refused {
   families
 }
 
+// The family has the documents at these positions, and each is placed as its link says.
 spec fn is_made_from(
   family: Family,
   positions: [Int],
@@ -141,11 +143,6 @@ proof fn follows_its_link(
   require 0 <= at < family.members.size and is_made_from(family, positions, documents, links)
   require is_link(links[positions[at]], documents[positions[at]], documents)
   claim is_linked(family, at, documents)
-
-  if links[positions[at]] is some(:found(parent))
-      and positions[..at].find(parent) is some(earlier) {
-    prove family.members[..at][earlier].document == documents[parent]
-  }
 }
 
 proof fn each_comes_once(
@@ -173,8 +170,6 @@ proof fn each_comes_once(
       every n in 0..m { group[n] != group[m] }
     }
   } by {
-    prove group == group[..m] + group[m..]
-    prove group[..m].has(group[n]) and group[m..].has(group[m])
     prove group.count_of(group[m]) == group[..m].count_of(group[m]) + group[m..].count_of(group[m])
   }
 }
@@ -198,6 +193,7 @@ fn owners_of(documents: [Document]) -> Map<Text, Int> {
   owners
 }
 
+// The link is what the document's Parent cells say.
 spec fn is_link(link: Link?, document: Document, documents: [Document]) -> Bool {
   (link is not none) == (any page in document.pages { named_by(page, document) is not none })
     and every page in document.pages {
@@ -233,14 +229,7 @@ fn link_of(document: Document, owners: Map<Text, Int>) -> Link? fails Refused {
   }
 
   var first: (Text, Link)? = none
-  for done, page in document.pages {
-    invariant every seen in document.pages[..done] {
-      link_on(seen, owners) is none or link_on(seen, owners) == first?.1
-    }
-
-    invariant first is none
-      or any seen in document.pages[..done] { link_on(seen, owners) == first?.1 }
-
+  for page in document.pages {
     named = page.parent else continue
     if owners.get(named) == owners.get(page.id) { continue }
     link: Link = if owners.get(named) is some(position) {

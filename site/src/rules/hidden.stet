@@ -39,13 +39,7 @@ pub fn Marks.add_all(edit self, pages: [Text], fields: [Field], last: Int) {
         or (pages.has(page) and fields.has(field) and number <= last))
   }
 
-  for done, page in pages {
-    invariant every other: Text, named: Field, number: Int {
-      @hides(other, named, number)
-        == ((old self).hides(other, named, number)
-          or (pages[..done].has(other) and fields.has(named) and number <= last))
-    }
-
+  for page in pages {
     for field in Field.all {
       if fields.has(field) { @add(page, field, last) }
     }

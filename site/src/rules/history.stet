@@ -153,10 +153,6 @@ fn History.latest_entries(self, pages: [Text]) -> List<read Entry> {
 
   var seen = Set<(Int, Int)>(), found = List<read Entry>()
   for done, page in pages {
-    invariant every entry in found {
-      any other in pages[..done] { @entry_of(other) == entry }
-    }
-
     invariant every other in pages[..done] {
       if @entry_of(other) is some(entry) { found.has(entry) }
     }

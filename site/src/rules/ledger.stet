@@ -94,11 +94,7 @@ proof fn first_volumes_run_on(ledger: Ledger, count: Int) {
 
   decreases count
 
-  if count > 0 {
-    first_volumes_run_on(ledger, count - 1)
-    prove entries
-      == entries_of(ledger.delivered[..count - 1]) + ledger.delivered[count - 1].volume.entries
-  }
+  if count > 0 { first_volumes_run_on(ledger, count - 1) }
 }
 
 pub proof fn a_delivery_runs_on(ledger: Ledger, delivery: Int, count: Int) {
@@ -114,20 +110,7 @@ pub proof fn a_delivery_runs_on(ledger: Ledger, delivery: Int, count: Int) {
 
   decreases count
 
-  if count > 0 {
-    a_delivery_runs_on(ledger, delivery, count - 1)
-    before = entries_of(ledger.delivered[..count - 1].filter(box => box.delivery == delivery))
-    box = ledger.delivered[count - 1]
-    prove entries == if box.delivery == delivery { before + box.volume.entries } else { before }
-  }
-}
-
-proof fn a_run_rises(entries: [Entry], later: Int) {
-  require runs_on(entries) and 0 <= later < entries.size
-  claim every earlier in 0..later { entries[earlier].first < entries[later].first }
-  decreases later
-
-  if later > 0 { a_run_rises(entries, later - 1) }
+  if count > 0 { a_delivery_runs_on(ledger, delivery, count - 1) }
 }
 
 // The whole ledger is one run from its starting number, in which no number comes twice.
@@ -139,11 +122,6 @@ pub proof fn numbers_run_on(ledger: Ledger) {
   }
 
   first_volumes_run_on(ledger, ledger.delivered.size)
-  prove every later in 0..entries.size {
-    every earlier in 0..later { entries[earlier].first < entries[later].first }
-  } by {
-    a_run_rises(entries, later)
-  }
 }
 
 pub fn Ledger.new() -> Ledger { Ledger {} }
@@ -198,7 +176,6 @@ pub fn Ledger.deliver(edit self, bundles: [Bundle], capacity: Int, date: time.Da
   }
 
   delivery = @delivery_count() + 1
-  prove @delivered.filter(box => box.delivery == delivery).size == 0
   for done, box in volumes.divide(bundles, capacity) {
     invariant @entries_in(delivery).map(entry => entry.item)
       == boxes[..done].flat_map(full => full).flat_map(bundle => bundle.items)

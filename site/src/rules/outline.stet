@@ -17,7 +17,6 @@ fn Links.lineage(self, position: Int) -> List<Int>? {
   var chain: List<Int> = [position], current = position
   for step in 0..@parents.size {
     invariant 0 <= current < @parents.size and chain.last() == current
-    invariant @top(current, @parents.size - step) == @top(position, @parents.size)
     invariant @descent(current, @parents.size - step) + chain[..chain.size - 1].reversed()
       == @descent(position, @parents.size)
 
@@ -144,6 +143,8 @@ pub fn Links.families(self) -> List<List<Int>> fails Endless {
   tops = lineages.map(chain => chain[0])
   order = List.filled_by(tops.size, position => position)
   sorted = order.sorted_by(position => lineages[position][..])
+
+  // A parent's lineage is the start of its attachment's, and so it sorts first.
   prove every position in 0..@parents.size {
     if @parents[position] is some(parent) { lineages[parent] < lineages[position] }
   }
@@ -152,7 +153,6 @@ pub fn Links.families(self) -> List<List<Int>> fails Endless {
     every earlier in 0..later { not (lineages[sorted[later]] < lineages[sorted[earlier]]) }
   }
 
-  prove never_precedes_parent(sorted, @parents)
   families = group(sorted, tops)
   prove every family in families { never_precedes_parent(family, @parents) } by {
     top = tops.get(family[0])

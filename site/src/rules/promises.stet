@@ -11,7 +11,7 @@ import ./history { History, latest }
 import ./items { Item }
 import ./ledger { Ledger, entries_of, numbers_run_on }
 import ./plan { Case, examine_all, ready_bundles }
-import ./plan_rules { has_mark, has_outcomes }
+import ./plan_rules { has_outcomes }
 import ./reports { Reports }
 import ./row_rules { is_covered }
 import ./volumes { Entry }
@@ -122,11 +122,8 @@ pub proof fn the_next_index_has_only_what_may_go(
       an_item_may_go(case, families[f], m, choices, history, saved)
     }
 
-    ready = cases.filter(case => case.standing == :ready)
     prove every b, bundle in bundles {
       every m, item in bundle.items { may_go(item, families, choices) }
-    } by {
-      prove cases.has(ready[b]) and ready[b].outcomes[m].item == some(item)
     }
 
     items = bundles.flat_map(bundle => bundle.items)
@@ -149,12 +146,6 @@ proof fn an_item_may_go(
   claim if case.outcomes[at].item is some(item) {
     may_go_as(item, family.members[at], family, choices)
   }
-
-  prove every field: Field {
-    if is_marked(family.members[at].document, field, choices) {
-      has_mark(family.members[at].document, field, choices, history, saved)
-    }
-  }
 }
 
 proof fn a_mark_is_recorded(
@@ -176,8 +167,6 @@ proof fn a_mark_is_recorded(
   }
 
   an_item_may_go(case, family, at, choices, history, saved)
-  prove case.outcomes[at].verdict.decision() == some(:withhold)
-  prove case.outcomes[at].item is some(item) and item.is_private(field)
 }
 
 proof fn is_in_ledger(ledger: Ledger, delivery: Int, entry: Entry) {
@@ -187,8 +176,6 @@ proof fn is_in_ledger(ledger: Ledger, delivery: Int, entry: Entry) {
   prove any box in ledger.delivered.filter(it => it.delivery == delivery) {
     box.volume.entries.has(entry)
   }
-
-  prove any box in ledger.delivered { box.volume.entries.has(entry) }
 }
 
 proof fn the_latest_row_covers_all(

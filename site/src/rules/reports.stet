@@ -266,15 +266,7 @@ fn links_of(seats: [Seat], index: [IndexRow], numbering: Numbering) -> List<Link
   }
 
   var found = List<LinkRow>()
-  for i, seat in seats {
-    invariant found.map(link => link.review_number)
-      == seats[..i].flat_map(it => it.entry.item.pages)
-    invariant every link in found {
-      any j in 0..i { links(link, seats[j].entry, index[j], numbering) }
-    }
-
-    found.append(link_rows(seat.entry, index[i], numbering))
-  }
+  for i, seat in seats { found.append(link_rows(seat.entry, index[i], numbering)) }
 
   found
 }

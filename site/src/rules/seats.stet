@@ -67,7 +67,6 @@ fn seats_of(volume: Volume, position: Int, earlier: Map<Text, Int>) -> List<Seat
   families = volume.families()
   for done, family in families {
     invariant seats.map(seat => seat.entry) == families[..done].flat_map(run => run)
-    invariant every seat in seats { is_in(seat, volume, position, earlier) }
 
     for count, entry in family {
       invariant seats.map(seat => seat.entry)
