@@ -77,3 +77,21 @@ test "damaged choices stop the page too, and a new matter keeps no ruling from t
   tab.store(:unsent, "choices", "[")
   expect tab.is_visible("This matter can't be read")
 }
+
+test "a damaged matter can be given up for a new one" {
+  tab = open_delivered()
+  tab.store(:unsent, "ledger", "[")
+  tab.reload()
+  tab.click("New matter")
+  tab.click("Erase and start")
+  expect tab.is_visible("Try a sample matter")
+}
+
+test "a backup that hides nothing mends a damaged record of hidden fields" {
+  tab = open_delivered()
+  backup = download(tab, "Back up")
+  tab.store(:unsent, "hidden", "[")
+  choose(tab, backup)
+  tab.click("Replace")
+  expect tallies(tab).last() == "1 locked"
+}
