@@ -95,3 +95,25 @@ test "a backup that hides nothing mends a damaged record of hidden fields" {
   tab.click("Replace")
   expect tallies(tab).last() == "1 locked"
 }
+
+test "whichever part is damaged, a restore or a new matter gives what it would in a fresh browser" {
+  set_time_limit(120s)
+  tab = if each(true, false) { open_delivered() } else { open_with(first_rows) }
+  backup = download(tab, "Back up")
+  key = each("ledger", "choices", "hidden")
+  tab.store(:unsent, key, "[ Secret")
+  if each(true, false) { tab.reload() }
+
+  if each(true, false) {
+    choose(tab, backup)
+    tab.click("Replace")
+    for shown in [tab, open_tab("/")] { expect download(shown, "Back up") == backup }
+  }
+
+  tab.click("New matter")
+  tab.click("Erase and start")
+  for shown in [tab, open_tab("/")] { expect shown.is_visible("Try a sample matter") }
+  for name in [Text(key), "{key}.unread"] {
+    expect not (tab.stored(:unsent, name) else "").contains("Secret")
+  }
+}
