@@ -94,6 +94,23 @@ fn change_work(make_choice: pure fn(edit Choices), source: Source?) {
 fn replace_work(source: Source, choices: Choices) {
   @saved_source.set(source)
   @saved_choices.set(choices)
+  write_over_damage()
+}
+
+// A slot doesn't save a value that it already shows, even if what's stored can't be read.
+fn write_over_damage() {
+  recorded = @saved_hidden.value
+  if @saved_ledger.is_unreadable { _ = Storage.set(:unsent, "ledger", json.encode(@ledger)) }
+  if @saved_hidden.is_unreadable { _ = Storage.set(:unsent, "hidden", json.encode(recorded)) }
+  if @saved_choices.is_unreadable { _ = Storage.set(:unsent, "choices", json.encode(@choices)) }
+  read_again()
+}
+
+fn read_again() {
+  @saved_source.read_again()
+  @saved_choices.read_again()
+  @saved_ledger.read_again()
+  @saved_hidden.read_again()
 }
 
 fn change_ledger(make_change: pure fn(edit Ledger) -> Bool) -> Bool {
@@ -143,6 +160,11 @@ pub fn erase() {
   @saved_choices.set(Choices {})
   @saved_ledger.set(Ledger())
   @saved_hidden.set(Hidden())
+  write_over_damage()
+
+  // A slot keeps a copy of any damaged text that it has replaced.
+  _ = Storage.set(:local, "export.unread", none)
+  for key in ["choices", "ledger", "hidden"] { _ = Storage.set(:unsent, "{key}.unread", none) }
   save_the_rest()
 }
 
@@ -238,9 +260,7 @@ pub type Locking = locked | out_of_date | not_saved
 // Makes the draft permanent, if it's still the one that the coordinator `approved`. Another tab may
 // have changed the matter while they were deciding.
 pub fn lock_delivery(approved: Ledger) -> Locking {
-  @saved_source.read_again()
-  @saved_choices.read_again()
-  @saved_ledger.read_again()
+  read_again()
   if @draft != approved { return :out_of_date }
 
   (before, ready, capacity, date) = (@ledger, @bundles, @choices.capacity, today())
