@@ -117,3 +117,13 @@ test "whichever part is damaged, a restore or a new matter gives what it would i
     expect not (tab.stored(:unsent, name) else "").contains("Secret")
   }
 }
+
+test "what's left of a damaged matter isn't restored as if it were a whole backup" {
+  tab = open_delivered()
+  tab.store(:unsent, "ledger", "[")
+  tab.reload()
+  tab.click("New matter")
+  other = open_tab("/", browser: "laptop")
+  choose(other, download(tab, "Erase and start"))
+  expect tallies(other).is_empty()
+}
