@@ -127,3 +127,24 @@ test "what's left of a damaged matter isn't restored as if it were a whole backu
   choose(other, download(tab, "Erase and start"))
   expect tallies(other).is_empty()
 }
+
+test "the file that New matter downloads is whole, or else it says so and needs a yes" {
+  tab = open_delivered()
+  replace_export(tab, [first_rows[0], "b,Y,,Withhold,,Title,Secret"])
+  replace_export(tab, ["c,Y,,Produce,,,"])
+  whole = download(tab, "Back up")
+  key = each("ledger", "choices", "hidden", "something else")
+  tab.store(:unsent, key, "[")
+  tab.reload()
+  tab.click("New matter")
+  was_told = tab.has_text(css("dialog"), "incomplete")
+  file = download(tab, "Erase and start")
+
+  other = open_tab("/", browser: "laptop")
+  choose(other, file)
+  is_whole = file.body == whole.body
+  expect is_whole == (key == "something else")
+  expect was_told != is_whole and file.name.contains("INCOMPLETE") != is_whole
+  if not is_whole { other.click("Restore it anyway") }
+  expect tallies(other)[0] == "1 read"
+}
