@@ -23,8 +23,15 @@ const later_rows: Str = embed "sample/later.csv"
 
 pub data Source is Json { text: Text = "", is_sample: Bool = false }
 
-// A whole matter as a file.
-pub data Backup { source: Source, choices: Choices, ledger: Ledger, hidden: Hidden = Hidden() }
+// A matter as a file. That of a damaged matter is incomplete, with a blank for what was lost.
+pub data Backup {
+  source: Source,
+  choices: Choices,
+  ledger: Ledger,
+  hidden: Hidden = Hidden(),
+  is_incomplete: Bool = false,
+}
+
 pub Backup is Json { is_saved = true }
 
 live saved_source = storage.slot("export", Source {}, shows_notice: false)
@@ -192,7 +199,7 @@ pub fn load_later_sample() {
 }
 
 pub fn backup() -> Backup {
-  Backup { source: @saved_source.value, choices: @choices, ledger: @ledger, hidden: @hidden }
+  Backup { source: @saved_source.value, choices: @choices, ledger: @ledger, hidden: @hidden, is_incomplete: @is_damaged }
 }
 
 // Returns false, and changes nothing, if the backup lacks something that has been delivered.

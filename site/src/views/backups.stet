@@ -6,8 +6,10 @@ import widgets/toasts
 import ../matter
 
 pub fn back_up() {
-  name = "PRIVATE-{matter.ledger.numbering.prefix}-backup-{matter.ledger.delivery_count()}.json"
-  Files.download(File([json.encode(matter.backup())], name))
+  saved = matter.backup()
+  kind = if saved.is_incomplete { "INCOMPLETE" } else { "backup" }
+  name = "PRIVATE-{saved.ledger.numbering.prefix}-{kind}-{saved.ledger.delivery_count()}.json"
+  Files.download(File([json.encode(saved)], name))
 }
 
 pub action restore(files: List<File>) {
@@ -16,6 +18,17 @@ pub action restore(files: List<File>) {
   text = await Files.read_text(files.first() else return)
   saved = json.try_decode<matter.Backup>(text else "") else {
     toasts.show("That file isn't a backup from this page, or it has been damaged.", kind: :error)
+    return
+  }
+
+  risk = "It's what was left of a damaged matter, so it may lack deliveries or private marks. Numbers could be given out twice, and private fields could be shown."
+  if saved.is_incomplete
+      and not await dialog.confirm(
+        "This backup is incomplete",
+        detail: risk,
+        accept: "Restore it anyway",
+        is_destructive: true,
+      ) {
     return
   }
 
@@ -39,7 +52,9 @@ pub action restore(files: List<File>) {
 pub action start_over() {
   skip if running
 
-  detail = if matter.has_own_work {
+  detail = if matter.has_own_work and matter.is_damaged {
+    "What can still be read will be downloaded as an incomplete backup, and the matter will be erased from this browser."
+  } else if matter.has_own_work {
     "This matter will be downloaded as a backup, and erased from this browser. The next one starts its own numbers, so give it another prefix."
   } else {
     "What's here will be erased from this browser."
