@@ -117,6 +117,17 @@ test "a tab with unsaved work keeps its notice, and doesn't write over another t
   expect second.texts(css(".private .label")) == ["Title"]
 }
 
+test "a tab whose first lock failed doesn't erase another tab's delivery without a backup" {
+  first = open_with(start)
+  first.set_storage_full(true)
+  lock(first)
+  first.set_storage_full(false)
+  lock(open_tab("/"))
+
+  first.click("New matter")
+  expect download(first, "Erase and start").name == "PRIVATE-PROD-backup-1.json"
+}
+
 // Documents of four pages, of which every fifth is withheld, at about 230 characters a row.
 fn paste_review(tab: BrowserTab, pages: Int, private: Str) {
   rows = List.filled_by(pages, n => {
