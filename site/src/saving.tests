@@ -128,6 +128,38 @@ test "a tab whose first lock failed doesn't erase another tab's delivery without
   expect download(first, "Erase and start").name == "PRIVATE-PROD-backup-1.json"
 }
 
+test "whatever a tab couldn't save, New matter there loses nothing that was delivered or hidden" {
+  set_time_limit(120s)
+  first = open_with(start)
+  failed = each("lock", "prefix", "capacity", "export", "late mark")
+  if failed == "late mark" { lock(first) }
+  first.set_storage_full(true)
+  match failed {
+    "lock" => lock(first)
+    "prefix" => change_setting(first, 2, "OTHER")
+    "capacity" => change_setting(first, 1, "7")
+    else => replace_export(first, ["b,Y,,Withhold,,Date,Hello"])
+  }
+
+  first.set_storage_full(false)
+  var second = open_tab("/")
+  if failed != "late mark" { lock(second) }
+  replace_export(second, ["a,Y,,Withhold,,Title,Secret"])
+  replace_export(second, [start[1]])
+  expect has_notice(first) or download(first, "Back up") == download(second, "Back up")
+
+  first.click("New matter")
+  first.click("Erase and start")
+  wait(2s)
+  if second.is_visible("Try a sample matter") {
+    second = open_tab("/", browser: "laptop")
+    choose(second, first.downloads().last() else panic("it was erased without a backup"))
+  }
+
+  go_to(second, "Handover")
+  expect tallies(second)[6] == "1 locked" and column(second, 5) == ["[Private]", "Hello"]
+}
+
 // Documents of four pages, of which every fifth is withheld, at about 230 characters a row.
 fn paste_review(tab: BrowserTab, pages: Int, private: Str) {
   rows = List.filled_by(pages, n => {
