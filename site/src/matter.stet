@@ -54,10 +54,7 @@ pub live is_damaged =
 pub live is_unsaved = @saved_source.has_failed
   or @saved_choices.has_failed
   or @saved_hidden.has_failed
-  or (@saved_ledger.has_failed and (@is_ledger_stored or @ledger != Ledger()))
-
-// When a first delivery is taken back, the slot fails to save a blank ledger, which loses nothing.
-var is_ledger_stored = true
+  or @saved_ledger.has_failed
 
 pub live review = Review.of(@export_text) catch _ { Review {} }
 pub live history = History.of(@ledger)
@@ -159,7 +156,10 @@ fn save_the_rest() {
     @saved_source.change(_ => {})
   }
 
-  @is_ledger_stored = Storage.keys(:unsent).has("ledger")
+  // With a blank ledger stored, taking back a first delivery leaves its slot nothing to save.
+  if not @saved_ledger.has_failed {
+    _ = Storage.set_if_unchanged(:unsent, "ledger", none, json.encode(Ledger()))
+  }
 }
 
 pub fn erase() {
@@ -201,6 +201,17 @@ pub fn load_later_sample() {
 pub fn backup() -> Backup {
   Backup { source: @saved_source.value, choices: @choices, ledger: @ledger, hidden: @hidden, is_incomplete: @is_damaged }
 }
+
+// Whether storage has a delivery or a hidden field that this tab's backup would lack. A slot that
+// couldn't save doesn't take in what other tabs do.
+pub fn is_behind() -> Bool {
+  read_again()
+  var marks = copy @hidden
+  marks.merge(read_stored<Hidden>("hidden") else Hidden())
+  marks != @hidden or not @ledger.continues(read_stored<Ledger>("ledger") else Ledger())
+}
+
+fn read_stored<T: Json + Owned>(key: Str) -> T? { json.try_decode<T>(try Storage.get(:unsent, key)) }
 
 // Returns false, and changes nothing, if the backup lacks something that has been delivered.
 pub fn restore(saved: Backup) -> Bool {

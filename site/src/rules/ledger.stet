@@ -127,7 +127,7 @@ pub proof fn numbers_run_on(ledger: Ledger) {
 pub fn Ledger.new() -> Ledger { Ledger {} }
 
 // Whether everything that `earlier` had delivered is here too, under the same stamps.
-fn Ledger.continues(self, earlier: Ledger) -> Bool {
+pub fn Ledger.continues(self, earlier: Ledger) -> Bool {
   earlier.delivered.is_empty()
     or (@numbering == earlier.numbering and @delivered.starts_with(earlier.delivered))
 }

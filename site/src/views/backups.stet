@@ -69,6 +69,15 @@ pub action start_over() {
     return
   }
 
+  if matter.is_behind() {
+    toasts.show(
+      "Nothing was erased, because this browser has saved work that this tab doesn't show. Reload, and try again.",
+      kind: :error,
+      duration: 0s,
+    )
+    return
+  }
+
   if matter.has_own_work { back_up() }
   matter.erase()
 }
