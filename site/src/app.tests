@@ -48,6 +48,19 @@ test "real work that was pasted into the sample is backed up before it's erased"
   expect tab.downloads().size == 1
 }
 
+test "a saved export that can't be read is pointed out, and can be corrected" {
+  tab = open_tab("/")
+  tab.store(:local, "export", `{"text":"Page,Break,Decision\na,Y,Shred","is_sample":false}`)
+  tab.reload()
+  expect tab.texts(css(".problems li"))
+    == ["Line 2: “Shred” isn't a decision. Write Produce, Withhold or Leave out."]
+  tab.click("New export")
+  tab.click("Edit the current export")
+  tab.type("Page list", tab.value("Page list").replace("Shred", "Produce"))
+  tab.click("Read the export")
+  expect tallies(tab)[0] == "1 read" and tab.count(css(".problems")) == 0
+}
+
 test "a file can be dropped, and a misnamed column is pointed out" {
   tab = open_tab("/")
   tab.add_file("photo.csv", "text/csv", [0xff, 0xfe])

@@ -66,6 +66,18 @@ test "an export that couldn't be saved is saved with a later mark" {
   expect tallies(tab)[0] == "3 read"
 }
 
+test "the sample isn't offered in place of marks whose export couldn't be saved" {
+  tab = open_with(start)
+  go_to(tab, "Placeholders")
+  tab.click("Keep Title of a private")
+  tab.store(:local, "export", "\{\}")
+  tab.reload()
+  expect not tab.is_visible("Try a sample matter")
+  replace_export(tab, start)
+  go_to(tab, "Handover")
+  expect column(tab, 5) == ["[Private]", "Hello"]
+}
+
 test "a restored backup that couldn't be saved has the notice, and so has an erasure" {
   source = open_with(start)
   lock(source)
