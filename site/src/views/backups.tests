@@ -148,3 +148,18 @@ test "the file that New matter downloads is whole, or else it says so and needs 
   if not is_whole { other.click("Restore it anyway") }
   expect tallies(other)[0] == "1 read"
 }
+
+test "whatever is left of a matter can be backed up, and isn't replaced without a yes" {
+  other = download(open_with(["z,Y,,Produce,,,"]), "Back up")
+  tab = open_tab("/", browser: "laptop")
+  export = each("", `Page,Break,Decision\na,Y,`, "Page,Break")
+  marks = each("", `"a":["title"]`)
+  tab.store(:local, "export", "\{\"text\":\"{export}\"\}")
+  tab.store(:unsent, "choices", "\{\"private\":\{{marks}\}\}")
+  tab.reload()
+
+  has_work = export != "" or marks != ""
+  expect tab.is_visible("Back up") == has_work and tab.is_visible("Try a sample matter") != has_work
+  choose(tab, other)
+  expect tab.is_visible("Replace") == has_work
+}
