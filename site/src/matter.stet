@@ -14,7 +14,7 @@ import ./rules/hidden { Hidden }
 import ./rules/history { History }
 import ./rules/ledger { Ledger, Numbering }
 import ./rules/plan
-import ./rules/problems { Refused }
+import ./rules/problems { Problem, Refused }
 import ./rules/review { Review }
 import ./rules/withheld { hidden_now, list_withheld }
 
@@ -57,12 +57,16 @@ pub live is_unsaved = @saved_source.has_failed
   or @saved_ledger.has_failed
 
 pub live review = Review.of(@export_text) catch _ { Review {} }
+
+// An export that's refused may have come from a backup, or from an earlier version of the page.
+pub live export_problems = if @review.families.is_empty() { problems_in(@export_text) } else { [] }
+
 pub live history = History.of(@ledger)
 pub live cases = plan.examine_all(@review.families, @choices, @history, @saved_hidden.value)
 pub live hidden = hidden_now(@saved_hidden.value, @cases, @history)
 pub live held_count = @cases.count(case => case.standing.is_held())
 pub live withheld = list_withheld(@cases)
-pub live is_empty = @review.families.is_empty() and @ledger.delivered.is_empty()
+pub live is_empty = @export_text.is_empty() and @choices == Choices {} and @ledger.delivered.is_empty()
 
 pub live next_delivery = @ledger.delivery_count() + 1
 pub live bundles = plan.ready_bundles(@cases)
@@ -75,6 +79,12 @@ pub live draft = @ledger.with_delivery(@bundles, @choices.capacity, @opened_on)
 pub live new_volumes = @draft.delivered[@ledger.delivered.size..].map(box => box.volume)
 
 fn today() -> time.Date { locale.local_date(Clock.now()) else time.date(Clock.now()) }
+
+fn problems_in(text: Str) -> List<Problem> {
+  if text.is_empty() { return [] }
+  _ = Review.of(text) catch refused { return refused.problems }
+  []
+}
 
 // Changes the choices, and the export if one is given, and records what they then hide. What they
 // hid before is recorded first, since the matter may have been saved by a version of the page that

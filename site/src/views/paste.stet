@@ -49,7 +49,7 @@ pub view PasteForm(on.loaded, children: view()) {
         "That file isn't UTF-8 text. Save it as CSV UTF-8, or paste its cells."
       </p>
     }
-    if not @problems.is_empty() { <Problems problems={@problems}/> }
+    if not @problems.is_empty() { <Problems heading="The export wasn't read." problems={@problems}/> }
     <div class="row">
       <button class="primary">"Read the export"</button>
       <uploads.FileButton accept=".csv,.tsv,.txt" multiple={false} on.files={open(value)}>
@@ -66,9 +66,9 @@ pub view PasteForm(on.loaded, children: view()) {
   </form>
 }
 
-view Problems(problems: [Problem]) {
+pub view Problems(heading: Str, problems: [Problem]) {
   <div class="alert danger problems" role="alert">
-    <strong>"The export wasn't read."</strong>
+    <strong>{heading}</strong>
     <ul>
       for i, problem in problems[..min(problems.size, problems_shown)] key i {
         <li>"Line {problem.line}: {problem.fault.message()}"</li>

@@ -8,6 +8,7 @@ import ./document_list { DocumentList }
 import ./family_list { FamilyList }
 import ./handover { Handover }
 import ./page_list { PageList }
+import ./paste { Problems }
 import ./placeholder_list { PlaceholderList }
 import ./volume_list { VolumeList }
 
@@ -39,6 +40,11 @@ pub view Stages() {
 
   <main id="stage-top">
     if matter.is_sample { <SampleNote on.advance={@stage = :conflicts}/> }
+    if not matter.export_problems.is_empty() {
+      <Problems heading="The saved export can't be read. Correct it under New export." problems={matter.export_problems}/>
+    } else if matter.export_text.is_empty() {
+      <p class="alert warning">"This browser doesn't have the export. Paste it again under New export."</p>
+    }
     <tabs.Tabs
       id="stages"
       class="pipeline"
