@@ -91,3 +91,14 @@ test "any text is read or refused, without a panic" (text: Text) {
   _ = complaints(text)
   _ = complaints("Page,Break,Decision\n{text}")
 }
+
+test "a quotation mark that isn't closed doesn't take the next rows into a title" {
+  rows: List<Text> = [
+    "Page\tBreak\tDecision\tPrivate\tTitle",
+    "a\tY\tProduce\t\t\"Urgent request",
+    "b\tY\tWithhold\tTitle\tSecret",
+    "c\tY\tProduce\t\tPipe 5\"",
+  ]
+  expect complaints(rows.join("\n"))
+    == ["2: A quotation mark here isn't closed until a later row. Close it, or take it out."]
+}
