@@ -102,3 +102,46 @@ test "a quotation mark that isn't closed doesn't take the next rows into a title
   expect complaints(rows.join("\n"))
     == ["2: A quotation mark here isn't closed until a later row. Close it, or take it out."]
 }
+
+table Wording | text: Str {
+  plain       | "Hello"
+  opening     | "\"Urgent"
+  closing     | "Pipe 5\""
+  ditto       | "\""
+  inside      | "\"Chef\" knife"
+  listed      | "Ann, Bo;\tCy"
+  two_lines   | "Ann,\nBo"
+}
+
+// A row for each wording, with the Title column at `place`.
+fn rows_with(titles: [Wording], place: Int) -> List<List<Text>> {
+  var rows: List<List<Text>> = [["Page", "Break", "Decision"]]
+  for n in 0..titles.size { rows.push(["R{n}", "Y", "Withhold"]) }
+  for n, edit row in rows {
+    row.insert(place, if n == 0 { "Title" } else { titles[n - 1].text })
+  }
+
+  rows
+}
+
+test "however its quotation marks fall, an export is refused or has a page for each row" (
+  titles: List<Wording>,
+) {
+  (separator, ending) = (each(",", "\t"), each("\n", "\r\n", "\r"))
+  text = rows_with(titles, each(0..4)).map(row => row.join(separator)).join(ending)
+  list = read_pages(text) catch _ { return }
+  expect list.pages.map(page => page.id) == List.filled_by(titles.size, n => Text("R{n}"))
+}
+
+test "an export that's quoted properly is read as it was written" (titles: List<Wording>) {
+  if titles.is_empty() { return }
+  var writer = if each(true, false) {
+    csv.Writer.for_programs(',')
+  } else {
+    csv.Writer.for_programs('\t')
+  }
+
+  for row in rows_with(titles, each(0..4)) { writer.write_row(row) }
+  expect read_pages(writer.take_text()).pages.map(page => page.details.title)
+    == titles.map(title => Text(title.text))
+}
