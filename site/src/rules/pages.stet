@@ -36,6 +36,17 @@ fn Header.cell(self, row: [Text], column: Column) -> Text {
 
 data Row { line: Int, cells: List<Text> }
 
+// Two stray quotation marks make one cell of all the rows between them. A cell may have several
+// lines, but not if they look like whole rows once the quotation marks are taken away.
+fn Row.has_swallowed_rows(self, header: Header, separator: csv.Separator) -> Bool {
+  if not @cells.any(cell => cell.has('\n') or cell.has('\r')) { return false }
+  unquoted = @cells.join("{Char(separator)}").replace("\r", "\n")
+  lines = unquoted.lines().map(line => line.split(separator).list().map(cell => Text(cell)))
+  whole = lines.filter(cells => cells.size >= header.names.size)
+  whole.size > 1
+    and whole[1..].any(cells => columns.read_break(header.cell(cells, :starts)) is not none)
+}
+
 pub spec fn has_distinct_ids(pages: [Page]) -> Bool {
   every later in 0..pages.size {
     every earlier in 0..later { pages[earlier].id != pages[later].id }
@@ -45,8 +56,13 @@ pub spec fn has_distinct_ids(pages: [Page]) -> Bool {
 pub fn read_pages(text: Str) -> PageList fails Refused {
   claim if succeeds { has_distinct_ids(result.pages) }
 
-  rows = read_rows(text)
+  separator = csv.guess_separator(text)
+  rows = read_rows(text, separator)
   header = read_header(rows.first() else fail Refused.at(1, :no_pages))
+  if rows.first_where(row => row.has_swallowed_rows(header, separator)) is some(row) {
+    fail Refused.at(row.line, :unclosed_quote)
+  }
+
   if rows.size == 1 { fail Refused.at(rows[0].line, :no_pages) }
 
   var pages = Map<Text, Page>(), found = List<Problem>()
@@ -62,8 +78,7 @@ pub fn read_pages(text: Str) -> PageList fails Refused {
   PageList { pages: pages.values(), header }
 }
 
-fn read_rows(text: Str) -> List<Row> fails Refused {
-  separator = csv.guess_separator(text)
+fn read_rows(text: Str, separator: csv.Separator) -> List<Row> fails Refused {
   repaired = csv.repair(text, separator, csv.Leniency { quotes: :allow_stray })
   var reader = csv.reader(repaired, separator), rows = List<Row>()
   while (reader.next() catch e { fail Refused.at(e.line, :bad_quotes) }) {

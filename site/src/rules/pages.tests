@@ -103,6 +103,11 @@ test "a quotation mark that isn't closed doesn't take the next rows into a title
     == ["2: A quotation mark here isn't closed until a later row. Close it, or take it out."]
 }
 
+test "a cell of several lines may have more commas than a row does" {
+  text = "Page,Break,Decision,To\nR1,Y,Produce,\"Ann,\nBo, Cy, Di, Ed, Flo\""
+  expect read_pages(text).pages[0].details.to == "Ann,\nBo, Cy, Di, Ed, Flo"
+}
+
 table Wording | text: Str {
   plain       | "Hello"
   opening     | "\"Urgent"
