@@ -150,3 +150,17 @@ test "an export that's quoted properly is read as it was written" (titles: List<
   expect read_pages(writer.take_text()).pages.map(page => page.details.title)
     == titles.map(title => Text(title.text))
 }
+
+test "a page that only a second review lists doesn't join another document" {
+  text = """
+    Page,Break,Decision,Private,Title
+    a,Y,Withhold,,Secret
+    b,Y,Withhold,,Other
+    a,Y,Withhold,,Secret
+    a2,,Withhold,Title,Secret
+    """
+
+  expect complaints(text) == [
+    "5: a2 is new, but follows a second review of a. Move it beside its document's first review.",
+  ]
+}
