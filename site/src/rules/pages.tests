@@ -1,3 +1,5 @@
+import ./documents
+
 fn complaints(text: Str) -> List<Text> {
   _ = read_pages(text) catch refused {
     return refused.problems.map(problem => "{problem.line}: {problem.fault.message()}")
@@ -163,4 +165,31 @@ test "a page that only a second review lists doesn't join another document" {
   expect complaints(text) == [
     "5: a2 is new, but follows a second review of a. Move it beside its document's first review.",
   ]
+}
+
+type Few = Int where 0 <= it <= 2
+
+// A review names a document, and the last of its pages that it lists.
+test "in any order of reviews, an export is refused or each page is in its own document" (
+  reviews: List<(Few, Few)>,
+) {
+  var text = "Page,Break,Decision", seen = Set<(Int, Int)>(), newest = 0, is_plain = true
+  for (document, last) in reviews {
+    for page in 0..=last {
+      text.add("\n{document}.{page},{page == 0},Produce")
+      if not seen.add((document, page)) { continue }
+      if page == 0 { newest = document }
+      if document != newest { is_plain = false }
+    }
+  }
+
+  list = read_pages(text) catch _ {
+    expect reviews.is_empty() or not is_plain
+    return
+  }
+
+  expect list.pages.size == seen.size
+  for document in documents.rebuild(list.pages) {
+    expect document.pages.all(page => page.id[0] == document.id()[0])
+  }
 }
