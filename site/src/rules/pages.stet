@@ -74,8 +74,29 @@ pub fn read_pages(text: Str) -> PageList fails Refused {
     }
   }
 
+  if found.is_empty() { found = strays(rows[1..], header, pages) }
   if not found.is_empty() { fail Refused { problems: found } }
   PageList { pages: pages.values(), header }
+}
+
+// A new page without a break joins the newest document. If the row above it is a second review of
+// an older one, it could belong to either.
+fn strays(rows: [Row], header: Header, pages: Map<Text, Page>) -> List<Problem> {
+  var found = List<Problem>(), newest_break = 0
+  for at, row in rows {
+    page = pages[header.cell(row.cells, :page)]
+    if page.line != row.line { continue }
+    if page.starts_document {
+      newest_break = row.line
+    } else if at > 0 {
+      above = pages[header.cell(rows[at - 1].cells, :page)]
+      if above.line < newest_break {
+        found.push(Problem { line: row.line, fault: :stray(page.id, above.id) })
+      }
+    }
+  }
+
+  found
 }
 
 fn read_rows(text: Str, separator: csv.Separator) -> List<Row> fails Refused {

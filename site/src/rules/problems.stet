@@ -14,6 +14,7 @@ pub type Fault =
   | unknown_decision(Text)
   | unknown_private(Text)
   | contradicts(page: Text, line: Int)
+  | stray(page: Text, above: Text)
   | no_first_break
   | two_parents(first: Text, second: Text)
   | endless_links(page: Text)
@@ -40,6 +41,7 @@ pub fn Fault.message(self) -> Text {
     :unknown_private(cell) =>
       "“{cell}” names an unknown field. Write Title, Date, From, To, Custodian or All."
     :contradicts(page, line) => "{page} is on line {line} too, with another break or parent."
+    :stray(page, above) => "{page} is new, but follows a second review of {above}. Move it beside its document's first review."
     :no_first_break => "The first page has no document break, so its document may be cut off."
     :two_parents(first, second) => "This document is attached to both {first} and {second}."
     :endless_links(page) => "The links from {page} go round in a circle."
