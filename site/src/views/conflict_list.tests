@@ -47,6 +47,18 @@ test "a ruling is asked for again once a reviewer has objected" {
   expect tab.texts(css(".question strong")) == ["The reviewers disagree"]
 }
 
+test "an attachment's ruling is asked for again once its parent is withheld" {
+  tab = open_with(["a,Y,,Produce,,,", "b,Y,a,,,,"])
+  go_to(tab, "Conflicts")
+  tab.click("Produce b")
+  replace_export(tab, ["a,Y,,Withhold,,,", "b,Y,a,,,,"])
+  expect tab.texts(css(".question strong")) == ["Its parent is withheld"]
+  expect tallies(tab)[3] == "1 held back"
+  tab.click("Produce b")
+  tab.reload()
+  expect tallies(tab)[3] == "0 held back"
+}
+
 test "an attachment without its email goes only if the coordinator says so" {
   tab = open_with(["a,Y,gone,Produce,,,"])
   go_to(tab, "Conflicts")
