@@ -22,13 +22,21 @@ fn row_of(tables: Reports, page: Str) -> IndexRow? {
 data Said {
   // A ruling, with the reviews that it was made on.
   rulings: Map<Text, (List<List<Decision>>, Decision)> = Map(),
+  // The attachments that were ruled on while their parent was to be withheld.
+  checked: Set<Text> = Set(),
   ticks: Set<(Text, Field)> = Set(),
   reasons: Set<Text> = Set(),
   alone: Set<Text> = Set(),
 }
 
-fn Said.hear(edit self, paper: Paper) {
-  if paper.acts.ruling is some(decision) { @rulings[paper.id()] = (paper.votes, decision) }
+fn Said.hear(edit self, paper: Paper, papers: [Paper]) {
+  if paper.acts.ruling is some(decision) {
+    @rulings[paper.id()] = (paper.votes, decision)
+    if papers.any(it => it.pages.has(paper.named else "") and @is_to(:withhold, it)) {
+      @checked.add(paper.id())
+    }
+  }
+
   if paper.acts.gives_reason { @reasons.add(paper.id()) }
   if paper.acts.sends_alone { @alone.add(paper.id()) }
   if paper.acts.tick is some(field) {
@@ -64,6 +72,9 @@ fn check_family(paper: Paper, papers: [Paper], tables: Reports, said: Said, sent
       and row.volume == above.volume
       and row.family_first == above.family_first
     expect number(above.last) < number(row.first)
+    if above.status == "Withheld" and row.status == "Produced" {
+      expect said.checked.has(paper.id())
+    }
   } else {
     expect row.family_first == row.first and row.parent == ""
     if paper.named is some(missing) { expect said.alone.has(paper.id()) and not sent.has(missing) }
@@ -134,7 +145,7 @@ test "the rules hold through any series of exports" (first: List<Sketch>, rounds
     before = copy matter.ledger.delivered
     matter.read(papers)
     matter.decide(papers)
-    for paper in papers { said.hear(paper) }
+    for paper in papers { said.hear(paper, papers) }
     tables = matter.lock(round.capacity * 2)
     expect matter.ledger.delivered.starts_with(before)
 
