@@ -10,6 +10,7 @@ import ./rules/columns { Decision }
 import ./rules/conflicts { Ruling }
 import ./rules/details { Field }
 import ./rules/documents { Document }
+import ./rules/families { Member }
 import ./rules/hidden { Hidden }
 import ./rules/history { History }
 import ./rules/ledger { Ledger, Numbering }
@@ -236,8 +237,10 @@ pub fn restore(saved: Backup) -> Bool {
   true
 }
 
-pub fn rule(document: Document, decision: Decision) {
-  update(it => it.rulings[document.id()] = Ruling.on(document, decision))
+pub fn rule(family_id: Str, member: Member, decision: Decision) {
+  family = @review.families.first_where(it => it.id() == family_id) else panic("a card shows a family of the export")
+  ruling = Ruling.on(member, decision, family, @choices.rulings)
+  update(it => it.rulings[member.document.id()] = ruling)
 }
 
 pub fn undo_ruling(document: Document) { update(it => _ = it.rulings.swap_remove(document.id())) }

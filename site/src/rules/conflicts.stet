@@ -21,12 +21,31 @@ pub fn Verdict.decision(self) -> Decision? {
 }
 
 // A ruling records what the reviewers had said, so that it lapses if a later export says otherwise.
-pub data Ruling { decision: Decision, basis: List<Opinions> }
+pub data Ruling {
+  decision: Decision,
+  basis: List<Opinions>,
+  // Whether the parent was withheld at the time. A ruling that was saved without this stands.
+  is_under_withheld: Bool = true,
+}
+
 pub data Opinions { page: Text, decisions: List<Decision> }
 pub Ruling is Json
 
-pub fn Ruling.on(document: Document, decision: Decision) -> Ruling {
-  Ruling { decision, basis: basis_of(document) }
+// `rulings` are those that have been made so far.
+pub fn Ruling.on(
+  member: Member,
+  decision: Decision,
+  family: Family,
+  rulings: Map<Text, Ruling>,
+) -> Ruling {
+  claim result.is_under_withheld == has_withheld_parent(member, family, rulings)
+
+  alone = family.members.map(other => verdict_alone(other.document, rulings))
+  Ruling {
+    decision,
+    basis: basis_of(member.document),
+    is_under_withheld: is_parent_withheld(member, family, alone),
+  }
 }
 
 fn basis_of(document: Document) -> List<Opinions> {
@@ -73,6 +92,12 @@ pub spec fn is_decided(document: Document, decision: Decision, rulings: Map<Text
   }
 }
 
+spec fn has_withheld_parent(member: Member, family: Family, rulings: Map<Text, Ruling>) -> Bool {
+  member.parent is some(id)
+    and family.members.first_where(other => other.document.id() == id) is some(parent)
+    and is_decided(parent.document, :withhold, rulings)
+}
+
 // The only two things that can stand in the way of a document's own decision.
 spec fn is_in_question(
   member: Member,
@@ -86,10 +111,10 @@ spec fn is_in_question(
       is_decided(other.document, :produce, rulings)
         or is_decided(other.document, :withhold, rulings)
     }
-    :produce => ruled_for(member.document, rulings) is none
-      and member.parent is some(id)
-      and family.members.first_where(other => other.document.id() == id) is some(parent)
-      and is_decided(parent.document, :withhold, rulings)
+    :produce => has_withheld_parent(member, family, rulings)
+      and not (ruled_for(member.document, rulings) is not none
+        and rulings.get(member.document.id()) is some(ruling)
+        and ruling.is_under_withheld)
   }
 }
 
@@ -126,11 +151,12 @@ pub fn verdicts(family: Family, rulings: Map<Text, Ruling>) -> List<Verdict> {
   alone = family.members.map(member => verdict_alone(member.document, rulings))
   is_going = alone.any(goes_out)
   List.filled_by(alone.size, position => {
-    verdict = alone[position]
+    (verdict, member) = (alone[position], family.members[position])
     if is_going and verdict.decision() == some(:leave_out) {
       :open(:splits_family)
-    } else if verdict is :agreed(:produce)
-        and is_parent_withheld(family.members[position], family, alone) {
+    } else if verdict.decision() == some(:produce)
+        and is_parent_withheld(member, family, alone)
+        and not (verdict is :ruled(_) and rulings[member.document.id()].is_under_withheld) {
       :open(:parent_withheld)
     } else {
       verdict

@@ -5,8 +5,8 @@ fn family(rows: [Text]) -> Family { helpers.families_of("Page,Break,Parent,Decis
 fn judged(rows: [Text]) -> List<Verdict> { verdicts(family(rows), Map()) }
 
 fn ruling(on: Family, position: Int, decision: Decision) -> Map<Text, Ruling> {
-  document = on.members[position].document
-  Map.of_pairs([(Text(document.id()), Ruling.on(document, decision))])
+  member = on.members[position]
+  Map.of_pairs([(Text(member.document.id()), Ruling.on(member, decision, on, Map()))])
 }
 
 expect judged(["a,Y,,Produce", "b,,,Produce", "c,Y,a,Withhold"])
@@ -45,6 +45,13 @@ test "a ruling lapses when the reviews or the pages change" {
   expect verdicts(family(["a,Y,,Produce", "b,,,"]), rulings) == [:ruled(:produce)]
   expect verdicts(family(["a,Y,,Produce", "b,,,Withhold"]), rulings) == [:open(:disagreement)]
   expect verdicts(family(["a,Y,,Produce", "b,,,", "c,,,"]), rulings) == [:open(:unreviewed)]
+}
+
+test "a ruling that an earlier version of the page saved still stands" {
+  saved = json.decode<Map<Text, Ruling>>(
+    `{"b":{"decision":"produce","basis":[{"page":"b","decisions":["produce"]}]}}`
+  )
+  expect verdicts(family(["a,Y,,Withhold", "b,Y,a,Produce"]), saved)[1] == :ruled(:produce)
 }
 
 test "leaving out is offered only while no other member is going" {

@@ -26,6 +26,7 @@ data Sent {
 data Model {
   papers: List<Paper> = [],
   rulings: Map<Text, (List<List<Decision>>, Decision)> = Map(),
+  ruled_under_withheld: Map<Text, Bool> = Map(),
   ticks: Set<(Text, Field)> = Set(),
   reasons: Map<Text, Text> = Map(),
   alone: Set<Text> = Set(),
@@ -58,14 +59,18 @@ fn Model.own_decision(self, paper: Paper) -> Decision? {
   )
 }
 
+fn Model.is_under_withheld(self, paper: Paper) -> Bool {
+  @parent_of(paper) is some(parent) and @own_decision(parent) == some(:withhold)
+}
+
 fn Model.decision(self, paper: Paper, family: [Paper]) -> Decision? {
   own = try @own_decision(paper)
   if own == :leave_out and family.any(it => @own_decision(it) is some(:produce | :withhold)) {
     return none
   }
 
-  is_under_withheld = @parent_of(paper) is some(parent) and @own_decision(parent) == some(:withhold)
-  if own == :produce and is_under_withheld and @ruling_on(paper) is none { none } else { own }
+  was_asked = @ruling_on(paper) is not none and @ruled_under_withheld[paper.id()]
+  if own == :produce and @is_under_withheld(paper) and not was_asked { none } else { own }
 }
 
 fn Model.is_private(self, paper: Paper, field: Field) -> Bool {
@@ -159,7 +164,11 @@ fn Model.read(edit self, papers: [Paper]) {
 fn Model.decide(edit self, papers: [Paper]) {
   for paper in papers {
     (id, acts) = (paper.id(), paper.acts)
-    if acts.ruling is some(decision) { @rulings[id] = (paper.votes, decision) }
+    if acts.ruling is some(decision) {
+      @rulings[id] = (paper.votes, decision)
+      @ruled_under_withheld[id] = @is_under_withheld(paper)
+    }
+
     if acts.gives_reason { @reasons[id] = "Ours, for {id}" }
     if acts.sends_alone { @alone.add(id) }
     if paper.is_reissued { @reissues.add(id) }

@@ -199,10 +199,18 @@ pub fn Matter.read(edit self, papers: [Paper]) {
   @record()
 }
 
+fn rule(edit rulings: Map<Text, Ruling>, review: Review, id: Str, decision: Decision) {
+  for family in review.families {
+    if family.members.first_where(it => it.document.id() == id) is some(member) {
+      rulings[id] = Ruling.on(member, decision, family, rulings)
+    }
+  }
+}
+
 pub fn Matter.decide(edit self, papers: [Paper]) {
   for at, document in @review.documents {
     (id, acts) = (document.id(), papers[at].acts)
-    if acts.ruling is some(decision) { @choices.rulings[id] = Ruling.on(document, decision) }
+    if acts.ruling is some(decision) { rule(edit @choices.rulings, @review, id, decision) }
     if acts.tick is some(field) { @choices.set_private(document.page_ids(), field, true) }
     if acts.gives_reason { @choices.reasons[id] = "Ours, for {id}" }
     if acts.sends_alone { @choices.standalone.add(id) }

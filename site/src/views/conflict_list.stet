@@ -58,7 +58,7 @@ view Question(case: Case, position: Int) {
           class="small outlined"
           aria-label="{decision.label} {document.id()}"
           aria-pressed={verdict == :ruled(decision)}
-          on.click={matter.rule(document, decision)}
+          on.click={matter.rule(case.id, case.outcomes[position].member, decision)}
         >
           {decision.label}
         </button>
