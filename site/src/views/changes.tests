@@ -61,6 +61,22 @@ test "a produced document that's now withheld or left out has to be asked for ba
   expect tab.is_visible("It's all left out now, so there's nothing to reissue.")
 }
 
+test "a document that was produced twice has to be asked for back under both numbers" {
+  late = "c,Y,a,Withhold,,,Late"
+  tab = open_with(mail)
+  lock(tab)
+  replace_export(tab, mail + [late])
+  go_to(tab, "Conflicts")
+  tab.click(reissue)
+  lock(tab)
+
+  replace_export(tab, ["a,Y,,Withhold,,,Hello", mail[1], late])
+  go_to(tab, "Conflicts")
+  expect tab.texts(css(".change")) == [
+    "PROD000003 was produced, but is now withheld. The other side already has it, so ask for it back. Ask for PROD000001 too.",
+  ]
+}
+
 test "an export with only part of a delivered family can't split it" {
   tab = open_with(mail)
   lock(tab)
