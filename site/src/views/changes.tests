@@ -1,3 +1,4 @@
+import csv
 import test_tabs { css }
 import ../steps { column, docket, download, go_to, lock, open_with, replace_export, tallies }
 
@@ -75,6 +76,35 @@ test "a document that was produced twice has to be asked for back under both num
   expect tab.texts(css(".change")) == [
     "PROD000003 was produced, but is now withheld. The other side already has it, so ask for it back. Ask for PROD000001 too.",
   ]
+}
+
+const forms: List<List<Text>> = [
+  ["a,Y,,Produce,,,Secret", "b,,,Produce,,,"],
+  ["a,Y,,Produce,,,Secret", "b,Y,a,Produce,,,"],
+  ["a,Y,,Produce,,,Secret", "b,Y,a,Withhold,,,"],
+  ["a,Y,,Withhold,,,Secret", "b,,,Withhold,,,"],
+  ["a,Y,,Withhold,,,", "b,,,Withhold,,,"],
+]
+
+test "after any two deliveries, the note names just the rows that gave something away" {
+  set_time_limit(120s)
+  first = each(0..forms.size)
+  tab = open_with(forms[first] + ["z,Y,,Produce,,,Other"])
+  lock(tab)
+  var rows = csv.rows(download(tab, "Index").text(), ',')[1..].list()
+  replace_export(tab, forms[(first + each(1..forms.size)) % forms.size])
+  go_to(tab, "Conflicts")
+  tab.click(reissue)
+  lock(tab)
+  rows.extend(csv.rows(download(tab, "Index").text(), ',')[1..])
+
+  replace_export(tab, ["a,Y,,Withhold,,Title,Secret", "b,,,Withhold,,,"])
+  go_to(tab, "Conflicts")
+  note = tab.texts(css(".change.danger")).join("")
+  for row in rows {
+    gave_away = row[4] == "Secret" or (row[3] == "Produced" and row[4] != "Other")
+    expect note.contains(row[0]) == gave_away
+  }
 }
 
 test "an export with only part of a delivered family can't split it" {
