@@ -189,6 +189,41 @@ pub fn gravity(was: Item, now: Item?) -> Int {
   if change.is_exposure { 2 } else { 1 }
 }
 
+// The numbers of all the delivered documents that give away something of these pages, as they're
+// to be `now`.
+pub fn History.to_ask_back(self, pages: [Text], now: Item?) -> List<Int> {
+  claim every number: Int {
+    result.has(number) == any family in @families {
+      any entry in family {
+        entry.first == number and gives_away(entry.item, now) and any page in entry.item.pages { pages.has(page) }
+      }
+    }
+  }
+
+  wanted = Set.of(pages)
+  var numbers = List<Int>()
+  for family in @families {
+    for entry in family {
+      if entry.item.pages.any(page => wanted.has(page)) and gives_away(entry.item, now) {
+        numbers.push(entry.first)
+      }
+    }
+  }
+
+  numbers
+}
+
+// Whether it showed pages that aren't to be produced now, or a field that's now private.
+fn gives_away(was: Item, now: Item?) -> Bool {
+  claim result == if now is some(item) {
+    item.is_withheld() and (not was.is_withheld() or any field: Field { item.is_private(field) and was.details.get(field) != "" })
+  } else {
+    not was.is_withheld()
+  }
+
+  change_between(was, now) is some(change) and change.is_exposure
+}
+
 pub fn History.was_private(self, document: Document, field: Field) -> Bool {
   claim every page in document.pages {
     every number: Int {

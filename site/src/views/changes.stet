@@ -27,6 +27,11 @@ pub view Reissue(case: Case) {
 
 pub view ChangeNote(outcome: Outcome) {
   change = outcome.change else return
+  exposed = matter.history.to_ask_back(outcome.member.document.page_ids(), outcome.item)
+  others = exposed
+    .filter(number => number != outcome.delivered_as)
+    .map(number => matter.stamp(number))
+    .join(", ")
 
   <p class="change" class.danger={change.is_exposure}>
     if outcome.delivered_as is some(number) {
@@ -35,6 +40,14 @@ pub view ChangeNote(outcome: Outcome) {
       "This"
     }
     " {change.text}."
-    if change.is_exposure { " The other side already has it, so ask for it back." }
+    if change.is_exposure {
+      " The other side already has it, so ask for it back."
+      if not others.is_empty() { " Ask for {others} too." }
+    }
   </p>
+  if not change.is_exposure and not others.is_empty() {
+    <p class="change danger">
+      "The other side was given more of it as {others}, so ask for that back."
+    </p>
+  }
 }
