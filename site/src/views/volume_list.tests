@@ -67,3 +67,12 @@ test "a new volume is drawn above those that have been delivered" {
   expect tab.texts(css("article .stamp")) == ["PROD000002 – PROD000003", "PROD000001"]
   expect tab.texts(css(".locked h3")) == ["VOL001"]
 }
+
+test "a delivered sheet's tooltip doesn't show a title that has been hidden since" {
+  tab = open_with(["a,Y,,Withhold,,,Secret", "b,Y,,Produce,,,Hello"])
+  lock(tab)
+  replace_export(tab, ["a,Y,,Withhold,,Title,Secret"])
+  go_to(tab, "Volumes")
+  expect tab.attribute(css(".leaf.placeholder"), "data-tip") == "PROD000001 [Private]"
+  expect tab.attribute(css(".leaf:not(.placeholder)"), "data-tip") == "PROD000002 Hello"
+}
