@@ -40,7 +40,7 @@ claim before matter.replace_work(_, _) {
 claim before matter.take_back_if_unsaved(_) { matter.change_ledger returned true }
 
 // An item knows only the marks that it was locked with, so no view may ask it what to show.
-claim never uses items.Item.shown except [reports.Reports.of]
+claim never uses items.Item.shown except [reports.shown_details]
 
 view Page() {
   <TopBar/>

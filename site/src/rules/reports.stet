@@ -160,7 +160,7 @@ fn index_of(
       and has_seat(result[i], seat, numbering)
   }
 
-  seats.map(seat => index_row(seat, numbering, hidden_in(seat.entry, history, hidden)))
+  seats.map(seat => index_row(seat, numbering, shown_details(seat.entry, history, hidden)))
 }
 
 // The fields that a later delivery had as private, or that have been hidden since this one.
@@ -177,19 +177,26 @@ fn hidden_in(entry: Entry, history: History, hidden: Hidden) -> List<Field> {
   )
 }
 
-fn index_row(seat: Seat, numbering: Numbering, hidden: [Field]) -> IndexRow {
-  claim has_numbers(result, seat.entry, numbering) and has_seat(result, seat, numbering)
+// What the other side reads of a delivered document.
+pub fn shown_details(entry: Entry, history: History, hidden: Hidden) -> Details {
   claim every field: Field {
-    result.cell(field)
-      == if seat.entry.item.is_private(field) or hidden.has(field) {
+    result.get(field)
+      == if entry.item.is_private(field) or is_covered(entry, field, history, hidden) {
         "[Private]"
       } else {
-        seat.entry.item.details.get(field)
+        entry.item.details.get(field)
       }
   }
 
+  covered = hidden_in(entry, history, hidden)
+  Details.by(field => if covered.has(field) { private_mark } else { entry.item.shown(field) })
+}
+
+fn index_row(seat: Seat, numbering: Numbering, shown: Details) -> IndexRow {
+  claim has_numbers(result, seat.entry, numbering) and has_seat(result, seat, numbering)
+  claim every field: Field { result.cell(field) == shown.get(field) }
+
   (entry, item, family) = (seat.entry, seat.entry.item, seat.family)
-  shown = Details.by(field => if hidden.has(field) { private_mark } else { item.shown(field) })
   IndexRow {
     first: numbering.stamp(entry.first),
     last: numbering.stamp(entry.last()),

@@ -99,6 +99,7 @@ view FamilyRun(entries: [Entry]) {
 
 view DocumentRun(entry: Entry) {
   item = entry.item
+  title = Text(reports.shown_details(entry, matter.history, matter.hidden).title)
   is_long = item.sheet_count() > most_sheets
 
   if not item.heads_family() { <Icon name={icons.paperclip}/> }
@@ -108,7 +109,7 @@ view DocumentRun(entry: Entry) {
     <span
       class="leaf"
       class.placeholder={item.is_withheld()}
-      data-tip="{matter.stamp(number)} {item.shown(:title)}"
+      data-tip="{matter.stamp(number)} {title}"
     >
       "{number}"
     </span>
