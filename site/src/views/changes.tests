@@ -125,6 +125,15 @@ test "a later delivery warns that it would give away an earlier private title" {
   expect tab.texts(css(".leaks li")) == ["c shows the private title of b."]
 }
 
+test "a locked delivery warns that its reason or a reply gives away a title marked since" {
+  reply = "b,Y,,Produce,,,Re: Secret"
+  tab = open_with(["a,Y,,Withhold,Advice on Secret,,Secret", reply])
+  lock(tab)
+  replace_export(tab, ["a,Y,,Withhold,Advice,Title,Secret", reply])
+  expect tab.texts(css(".leaks li"))
+    == ["b shows the private title of a.", "The reason for a repeats its private Title field."]
+}
+
 test "a field that's marked private after locking is hidden in that delivery's files too" {
   tab = open_with(["a,Y,,Withhold,,,Secret", "b,Y,,Produce,,,Hello"])
   lock(tab)

@@ -143,3 +143,15 @@ test "a tab whose save failed doesn't erase another tab's delivery" {
   first.click("Delivery 1")
   expect docket(first) == "Locked PROD000001"
 }
+
+test "a misnamed Private column is pointed out beside the lock" {
+  tab = open_with(mail)
+  lock(tab)
+  tab.click("New export")
+  tab.paste("Page list", "Page,Break,Parent,Decision,Privacy,Title\nz,Y,,Withhold,Title,Secret")
+  tab.click("Read the export")
+  expect tab.texts(css(".docket .alert")) == [
+    "There's no Private column, so the reviewers have marked no field private.",
+    "These columns were ignored: Privacy.",
+  ]
+}
