@@ -1,5 +1,5 @@
 import csv
-import test_tabs { css }
+import test_tabs { css, role }
 import ../steps { column, docket, download, go_to, lock, open_with, replace_export, tallies }
 
 with test_tabs
@@ -132,6 +132,32 @@ test "a locked delivery warns that its reason or a reply gives away a title mark
   replace_export(tab, ["a,Y,,Withhold,Advice,Title,Secret", reply])
   expect tab.texts(css(".leaks li"))
     == ["b shows the private title of a.", "The reason for a repeats its private Title field."]
+}
+
+test "the handover has a warning just when its tables have a marked title" {
+  set_time_limit(120s)
+  (reason, reply) = (each("Advice", "On Secret"), each("Hello", "Fwd: Secret"))
+  is_late = each(false, true)
+  tab = open_with(["a,Y,,Withhold,{reason},,Secret", "b,Y,,Produce,,,{reply}"])
+  if is_late { lock(tab) } else { go_to(tab, "Handover") }
+
+  // A locked delivery keeps its own words, whatever the export says now.
+  rows = if is_late {
+    "a0,Y,,Withhold,,Title,Secret\na,,,Withhold,,,"
+  } else {
+    "a,Y,,Withhold,{reason},Title,Secret\nb,Y,,Produce,,,{reply}"
+  }
+
+  tab.click("New export")
+  tab.paste(
+    "Page list",
+    "Page,Break,Parent,Decision,Reason,{each("Private", "Hide")},Title\n{rows}",
+  )
+  tab.click("Read the export")
+  index = tab.texts(css("tbody td"))
+  tab.click(role(:tab, "Withheld log"))
+  has_leak = (index + tab.texts(css("tbody td"))).any(cell => cell.contains("Secret"))
+  expect (tab.count(css(".docket .alert")) > 0) == has_leak
 }
 
 test "a field that's marked private after locking is hidden in that delivery's files too" {
