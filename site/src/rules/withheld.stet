@@ -7,6 +7,7 @@ import ./hidden { Hidden, keeps }
 import ./history { History }
 import ./items { Item }
 import ./plan { Case, Outcome }
+import ./reports { Reports }
 
 pub data Withheld { document: Document, item: Item, warnings: List<Text> }
 
@@ -18,7 +19,8 @@ pub fn list_withheld(cases: [Case]) -> List<Withheld> {
     for outcome in case.outcomes {
       if outcome.item is some(item) and item.is_withheld() {
         document = outcome.member.document
-        warnings = title_warnings(document, item, titles) + reason_warnings(document, item)
+        reason = item.placeholder?.reason else ""
+        warnings = title_warnings(document, item, titles) + reason_warnings(document, item, reason)
         found.push(Withheld { document, item, warnings })
       }
     }
@@ -27,21 +29,42 @@ pub fn list_withheld(cases: [Case]) -> List<Withheld> {
   found
 }
 
-// The same warnings for the delivery as a whole, which may also give away the title of a document
-// that was withheld earlier, or is still held back.
-pub fn delivery_warnings(cases: [Case]) -> List<Text> {
-  ready_titles = public_titles(cases.filter(case => case.standing == :ready))
+// The same warnings for a delivery's tables, which may also give away the title of a document that
+// isn't in them. A locked delivery keeps its own reasons, whatever the export says now.
+pub fn delivery_warnings(cases: [Case], tables: Reports) -> List<Text> {
+  (titles, reasons) = (titles_in(tables), reasons_in(tables))
   var found = List<Text>()
   for case in cases {
     for outcome in case.outcomes {
-      item = outcome.item else continue
-      if not item.is_withheld() { continue }
-      found.extend(title_warnings(outcome.member.document, item, ready_titles))
-      if case.standing == :ready { found.extend(reason_warnings(outcome.member.document, item)) }
+      if outcome.item is some(item) and item.is_withheld() {
+        document = outcome.member.document
+        given = item.pages.filter_map(page => copy reasons.get(page))
+        found.extend(title_warnings(document, item, titles) + reason_warnings(document, item, given.join("\n")))
+      }
     }
   }
 
   found
+}
+
+// Each title in the index, with the review number of the first document that shows it.
+fn titles_in(tables: Reports) -> Map<Text, Text> {
+  var pages = Map<Text, Text>(), titles = Map<Text, Text>()
+  for link in tables.links { _ = pages.get_or_insert(link.number, link.review_number) }
+  for row in tables.index { _ = titles.get_or_insert(subject(row.title), pages[row.first]) }
+  titles
+}
+
+// The reason that the log states for each review page.
+fn reasons_in(tables: Reports) -> Map<Text, Text> {
+  rows = tables.log.filter(row => row.reason != reports.stated(""))
+  by_number = Map.of(rows, row => (row.number, row.reason))
+  var reasons = Map<Text, Text>()
+  for link in tables.links {
+    if by_number.get(link.number) is some(reason) { reasons[link.review_number] = reason }
+  }
+
+  reasons
 }
 
 // Adds today's marks to what has been hidden. A delivery that was locked before a mark was made may
@@ -147,8 +170,8 @@ fn title_warnings(document: Document, item: Item, titles: Map<Text, Text>) -> Li
   ["{other} shows the private title of {item.id()}."]
 }
 
-fn reason_warnings(document: Document, item: Item) -> List<Text> {
-  reason = unicode.lower(item.placeholder?.reason else "")
+fn reason_warnings(document: Document, item: Item, given: Str) -> List<Text> {
+  reason = unicode.lower(given)
   details = document.details()
   Field.all.filter_map(field => {
     secret = unicode.lower(details.get(field))

@@ -8,6 +8,7 @@ import ../rules/reports { Reports }
 import ../rules/sheets
 import ../rules/withheld
 import ./backups
+import ./page_list { ColumnNotes }
 import ./report_tables { ReportTables }
 
 pub view Handover() {
@@ -87,15 +88,20 @@ action confirm_and_lock(delivery: Int, range: Text) {
   }
 }
 
-view Lock(delivery: Int, tables: Reports) {
-  live warnings = withheld.delivery_warnings(matter.cases)
+view Warnings(tables: Reports) {
+  live warnings = withheld.delivery_warnings(matter.cases, tables)
 
+  if not @warnings.is_empty() {
+    <ul class="alert danger leaks">
+      for warning in @warnings { <li>{warning}</li> }
+    </ul>
+  }
+  <ColumnNotes/>
+}
+
+view Lock(delivery: Int, tables: Reports) {
   <div class="actions">
-    if not @warnings.is_empty() {
-      <ul class="alert danger leaks">
-        for warning in @warnings { <li>{warning}</li> }
-      </ul>
-    }
+    <Warnings tables={tables}/>
     if matter.held_count > 0 {
       <p class="alert warning">
         "{matter.held_count.with_noun("family is", "families are")} held back, and won't be in this delivery."
@@ -116,6 +122,7 @@ view Downloads(delivery: Int, tables: Reports) {
   name = "{matter.ledger.numbering.prefix}-delivery-{delivery}"
 
   <div class="actions">
+    <Warnings tables={tables}/>
     <h3>"For the other side"</h3>
     <div class="row">
       <Download

@@ -2,7 +2,7 @@
 import fields { Fields }
 import extra/data_table { DataTable, column }
 import ../matter
-import ../rules/pages { Header, Page }
+import ../rules/pages { Page }
 import ./sheets { Legend, Sheets }
 
 data PageRow is Fields {
@@ -41,7 +41,7 @@ pub view PageList() {
   ]
   live table = data_table.table(@rows, row => row.page, @columns)
 
-  if not @rows.is_empty() { <ColumnNotes header={matter.review.list.header}/> }
+  <ColumnNotes/>
   <div class="panel stack" style.--sheet="20px">
     <Sheets pages={matter.review.list.pages} limit={400}/>
     <Legend/>
@@ -50,7 +50,9 @@ pub view PageList() {
 }
 
 // A column whose name wasn't recognized could be the one that has the links or the private marks.
-view ColumnNotes(header: Header) {
+pub view ColumnNotes() {
+  if matter.review.list.pages.is_empty() { return }
+  header = matter.review.list.header
   ignored = header.ignored()
 
   if not header.has(:private) {
