@@ -1,6 +1,8 @@
 import csv
 import test_tabs { css, role }
-import ../steps { column, docket, download, go_to, lock, open_with, replace_export, tallies }
+import ../steps {
+  choose, column, docket, download, go_to, lock, open_with, replace_export, tallies,
+}
 
 with test_tabs
 
@@ -48,6 +50,21 @@ test "agreeing to a reissue doesn't cover the next export" {
   tab.click(reissue)
   replace_export(tab, [mail[0], "b,Y,a,Produce,,,Secret"])
   expect not tab.is_checked(reissue) and tallies(tab)[5] == "0 to deliver"
+}
+
+test "agreeing to a reissue doesn't cover a second one" {
+  tab = open_with(mail)
+  lock(tab)
+  replace_export(tab, mail + ["c,Y,a,Withhold,,,Late"])
+  go_to(tab, "Conflicts")
+  tab.click(reissue)
+  lock(tab)
+
+  backup = download(tab, "Back up")
+  replace_export(tab, mail + ["c,Y,a,Withhold,,Title,Late"])
+  choose(tab, backup)
+  tab.click("Replace")
+  expect tallies(tab)[3..6] == ["1 held back", "0 to insert", "0 to deliver"]
 }
 
 test "a produced document that's now withheld or left out has to be asked for back" {
