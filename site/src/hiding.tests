@@ -18,9 +18,12 @@ fn open_locked(rows: [Text]) -> BrowserTab {
   tab
 }
 
-fn ask_for_reissue(tab: BrowserTab) {
+// Returns whether there was one to ask for.
+fn ask_for_reissue(tab: BrowserTab) -> ignorable Bool {
   go_to(tab, "Conflicts")
-  if tab.count(css(".question input:not(:checked)")) > 0 { tab.click(reissue) }
+  is_offered = tab.count(css(".question input:not(:checked)")) > 0
+  if is_offered { tab.click(reissue) }
+  is_offered
 }
 
 fn restore(tab: BrowserTab, backup: TestFile) {
@@ -272,7 +275,7 @@ type Steps = List<Step> where it.size <= 14
 // How the title stands in one delivery, from the weakest to the strongest.
 type Cover = shown | by_own_mark | for_good
 
-data Model { row: Row?, is_ticked: Bool = false, covers: List<Cover> = [] }
+data Model { row: Row?, is_ticked: Bool = false, has_asked: Bool = false, covers: List<Cover> = [] }
 
 fn stronger(a: Cover, b: Cover) -> Cover {
   if Int(a) > Int(b) { a } else { b }
@@ -295,7 +298,7 @@ fn export_with(row: Row) -> List<Text> {
 }
 
 fn toggle_title(tab: BrowserTab, edit model: Model) {
-  ask_for_reissue(tab)
+  if ask_for_reissue(tab) { model.has_asked = true }
   go_to(tab, "Placeholders")
   if tab.count(css(".slip")) == 0 { return }
   cover = model.cover()
@@ -312,16 +315,13 @@ fn lock_if_ready(tab: BrowserTab, edit model: Model) {
   ask_for_reissue(tab)
   if tallies(tab)[5] == "0 to deliver" { return }
   lock(tab)
+  model.has_asked = false
   is_private = model.cover() != :shown
   model.covers.push(:shown)
   if is_private { model.hide(:for_good) }
 }
 
-test "every delivery hides just what it should, through any steps" (
-  is_withheld: Bool,
-  steps: Steps,
-) {
-  set_time_limit(120s)
+fn follow(is_withheld: Bool, steps: [Step]) {
   first = Row { coding: if is_withheld { :withhold } else { :produce }, is_marked: false }
   var tab = open_locked(export_with(first)), model = Model { row: first, covers: [:shown] }
   var backup = download(tab, "Back up"), backed_up = model
@@ -355,9 +355,29 @@ test "every delivery hides just what it should, through any steps" (
       }
     }
 
+    // Everything has been delivered once, so nothing is ready without a yes since the last lock.
+    if step is :read(_) | :omit { model.has_asked = false }
+    expect model.has_asked or tallies(tab)[5] == "0 to deliver"
+
     model.hide(model.cover())
     for earlier, cover in model.covers {
       expect titles(tab, earlier + 1)[0] == if cover == :shown { "Secret" } else { "[Private]" }
     }
   }
+}
+
+test "every delivery hides just what it should, through any steps" (
+  is_withheld: Bool,
+  steps: Steps,
+) {
+  set_time_limit(120s)
+  follow(is_withheld, steps)
+}
+
+// Drawn steps seldom come back to the backup of a reissue.
+test "the page follows the model when a reissue's backup is restored over any export" {
+  set_time_limit(120s)
+  reissued = Row { coding: :withhold, is_marked: false }
+  later = Row { coding: Coding.all[each(0..4)], is_marked: each(false, true) }
+  follow(false, [:read(reissued), :lock, :back_up, :read(later), :restore])
 }
