@@ -302,9 +302,17 @@ pub fn lock_delivery(approved: Ledger) -> Locking {
   })
 
   if not is_current { return :out_of_date }
-  is_saved = not take_back_if_unsaved(before)
-  save_the_rest()
-  if is_saved { :locked } else { :not_saved }
+  if take_back_if_unsaved(before) {
+    save_the_rest()
+    return :not_saved
+  }
+
+  // Each of those reissues has been made, and another would need a new yes.
+  update(it => {
+    for bundle in ready { it.reissues.swap_remove(bundle.items[0].family) }
+  })
+
+  :locked
 }
 
 pub fn stamp(number: Int) -> Text { @ledger.numbering.stamp(number) }
