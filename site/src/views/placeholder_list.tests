@@ -1,5 +1,5 @@
 import test_tabs { css }
-import ../steps { go_to, open_sample, open_with, tallies }
+import ../steps { go_to, open_sample, open_with, replace_export, tallies }
 
 with test_tabs
 
@@ -33,6 +33,18 @@ test "a reason can be rewritten, and clearing it brings back the reviewer's" {
   tab.type("Reason for a", "")
   tab.press("enter")
   expect tab.value("Reason for a") == "Advice"
+}
+
+test "a rewritten reason outlasts a correction to the document's breaks" {
+  tab = open_with(["a,Y,,Withhold,Our weak case,,"])
+  go_to(tab, "Placeholders")
+  tab.type("Reason for a", "Advice")
+  tab.press("enter")
+  replace_export(tab, ["cover,Y,,Withhold,,,", "a,,,Withhold,Our weak case,,"])
+  expect tab.texts(css(".slip .reason")) == ["Reason: Advice"]
+  tab.type("Reason for cover", "")
+  tab.press("enter")
+  expect tab.texts(css(".slip .reason")) == ["Reason: Our weak case"]
 }
 
 test "a private title that would get out by a reply or by the reason is pointed out" {
