@@ -25,7 +25,7 @@ data Said {
   // The attachments that were ruled on while their parent was to be withheld.
   checked: Set<Text> = Set(),
   ticks: Set<(Text, Field)> = Set(),
-  reasons: Set<Text> = Set(),
+  reasons: Map<Text, Text> = Map(),
   alone: Set<Text> = Set(),
 }
 
@@ -37,7 +37,10 @@ fn Said.hear(edit self, paper: Paper, papers: [Paper]) {
     }
   }
 
-  if paper.acts.gives_reason { @reasons.add(paper.id()) }
+  if paper.acts.gives_reason {
+    for page in paper.pages { @reasons[page] = "Ours, for {paper.id()}" }
+  }
+
   if paper.acts.sends_alone { @alone.add(paper.id()) }
   if paper.acts.tick is some(field) {
     for page in paper.pages { @ticks.add((page, field)) }
@@ -93,8 +96,9 @@ fn check_document(paper: Paper, tables: Reports, said: Said) {
   expect row.pages == 1
   for field in said.marked(paper) { expect not files.contains(detail(field, paper.id())) }
 
-  reason = tables.log.first_where(it => it.number == row.first)?.reason
-  expect (reason == "Ours, for {paper.id()}") == said.reasons.has(paper.id())
+  reason = tables.log.first_where(it => it.number == row.first)?.reason else ""
+  ours = paper.pages.filter_map(page => copy said.reasons.get(page))
+  expect if ours.is_empty() { not reason.starts_with("Ours") } else { reason == ours[0] }
 }
 
 // A delivery's tables never change, except that a field may become private, and then it stays so.
