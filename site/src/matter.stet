@@ -263,16 +263,8 @@ pub fn set_private(document: Document, field: Field, is_private: Bool) {
   if not is_private and @saved_hidden.value.own.covers(document, field) { untick(pages, field) }
 }
 
-// A blank reason goes back to the reviewers' own.
 pub fn set_reason(document: Document, typed: Str) {
-  reason = typed.trim()
-  update(it => {
-    if reason.is_empty() {
-      _ = it.reasons.swap_remove(document.id())
-    } else {
-      it.reasons[document.id()] = reason
-    }
-  })
+  update(it => it.set_reason(document.page_ids(), typed.trim()))
 }
 
 pub fn set_capacity(capacity: Capacity) { update(it => it.capacity = capacity) }

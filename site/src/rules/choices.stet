@@ -8,7 +8,7 @@ pub type Capacity = Int where it >= 1, "A volume holds at least one page."
 
 pub data Choices {
   rulings: Map<Text, Ruling> = Map(),
-  // These are by page, so that they survive if a document's breaks are corrected.
+  // These two are by page, so that they survive if a document's breaks are corrected.
   private: Map<Text, List<Field>> = Map(),
   reasons: Map<Text, Text> = Map(),
   // The families that may go without their missing parent, and those to deliver afresh.
@@ -51,5 +51,19 @@ pub fn Choices.set_private(edit self, pages: [Text], field: Field, is_private: B
     edit fields = @private.get_or_insert(page, [])
     fields.retain(other => other != field)
     if is_private { fields.push(field) }
+  }
+}
+
+pub fn Choices.reason_for(self, document: Document) -> read Text? {
+  from self
+
+  page = try document.pages.first_where(it => @reasons.has(it.id))
+  @reasons.get(page.id)
+}
+
+// An empty reason goes back to the reviewers' own.
+pub fn Choices.set_reason(edit self, pages: [Text], reason: Str) {
+  for page in pages {
+    if reason.is_empty() { _ = @reasons.swap_remove(page) } else { @reasons[page] = reason }
   }
 }

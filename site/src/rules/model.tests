@@ -84,13 +84,14 @@ fn Model.handed(self, paper: Paper, family: [Paper]) -> Handed? {
   decision = try @decision(paper, family)
   parent = @parent_of(paper).map(it => Text(it.id()))
   produced = Handed { pages: paper.pages, email: family[0].id(), parent, reason: none, private: [] }
+  ours = paper.pages.filter_map(page => copy @reasons.get(page))
   reviewers = if paper.votes.any(votes => votes.has(:withhold)) { paper.reason[..] } else { "" }
   match decision {
     :leave_out => none
     :produce => produced
     :withhold => Handed {
       ..produced,
-      reason: Text(@reasons.get(paper.id()) else reviewers),
+      reason: Text(ours.first() else reviewers),
       private: Field.all.filter(field => @is_private(paper, field)),
     }
   }
@@ -169,7 +170,10 @@ fn Model.decide(edit self, papers: [Paper]) {
       @ruled_under_withheld[id] = @is_under_withheld(paper)
     }
 
-    if acts.gives_reason { @reasons[id] = "Ours, for {id}" }
+    if acts.gives_reason {
+      for page in paper.pages { @reasons[page] = "Ours, for {id}" }
+    }
+
     if acts.sends_alone { @alone.add(id) }
     if paper.is_reissued { @reissues.add(id) }
     if acts.tick is some(field) {

@@ -238,7 +238,7 @@ fn item_of(
     :leave_out => none
     :produce => Item.produced(member, family)
     :withhold => {
-      reason = choices.reasons.get(document.id()) else items.reviewers_reason(document)
+      reason = choices.reason_for(document) else items.reviewers_reason(document)
       private = Field.all.filter(field => is_marked(document, field, choices, history, hidden))
       Item.withheld(member, family, reason, private)
     }

@@ -53,8 +53,8 @@ pub spec fn stands_for(
         and item.details.get(field)
           == if item.is_private(field) { "" } else { document.details().get(field) }
     })
-    and if item.placeholder is some(sheet) and choices.reasons.get(document.id()) is some(reason) {
-      sheet.reason == reason
+    and if item.placeholder is some(sheet) and document.pages.first_where(it => choices.reasons.has(it.id)) is some(page) {
+      choices.reasons.get(page.id) == sheet.reason
     }
 }
 

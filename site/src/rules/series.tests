@@ -212,7 +212,7 @@ pub fn Matter.decide(edit self, papers: [Paper]) {
     (id, acts) = (document.id(), papers[at].acts)
     if acts.ruling is some(decision) { rule(edit @choices.rulings, @review, id, decision) }
     if acts.tick is some(field) { @choices.set_private(document.page_ids(), field, true) }
-    if acts.gives_reason { @choices.reasons[id] = "Ours, for {id}" }
+    if acts.gives_reason { @choices.set_reason(document.page_ids(), "Ours, for {id}") }
     if acts.sends_alone { @choices.standalone.add(id) }
     if papers[at].is_reissued { @choices.reissues.add(id) }
   }
