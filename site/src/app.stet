@@ -14,7 +14,7 @@ claim before matter.lock_delivery(_) { dialog.confirm returned true }
 claim before matter.erase() { dialog.confirm returned true }
 
 // A tab can't erase deliveries or hidden fields that it doesn't have, and so can't back up.
-claim before matter.erase() { last matter.is_behind returned false }
+claim before matter.erase() { matter.is_behind returned false }
 
 // Nothing else writes to storage, so a new handler has to go through these.
 claim never uses Storage.set except [

@@ -67,7 +67,9 @@ pub live cases = plan.examine_all(@review.families, @choices, @history, @saved_h
 pub live hidden = hidden_now(@saved_hidden.value, @cases, @history)
 pub live held_count = @cases.count(case => case.standing.is_held())
 pub live withheld = list_withheld(@cases)
-pub live is_empty = @export_text.is_empty() and @choices == Choices {} and @ledger.delivered.is_empty()
+
+pub live is_empty =
+  @export_text.is_empty() and @choices == Choices {} and @ledger.delivered.is_empty()
 
 pub live next_delivery = @ledger.delivery_count() + 1
 pub live bundles = plan.ready_bundles(@cases)
@@ -210,7 +212,13 @@ pub fn load_later_sample() {
 }
 
 pub fn backup() -> Backup {
-  Backup { source: @saved_source.value, choices: @choices, ledger: @ledger, hidden: @hidden, is_incomplete: @is_damaged }
+  Backup {
+    source: @saved_source.value,
+    choices: @choices,
+    ledger: @ledger,
+    hidden: @hidden,
+    is_incomplete: @is_damaged,
+  }
 }
 
 // Whether storage has a delivery or a hidden field that this tab's backup would lack. A slot that
@@ -222,7 +230,9 @@ pub fn is_behind() -> Bool {
   marks != @hidden or not @ledger.continues(read_stored<Ledger>("ledger") else Ledger())
 }
 
-fn read_stored<T: Json + Owned>(key: Str) -> T? { json.try_decode<T>(try Storage.get(:unsent, key)) }
+fn read_stored<T: Json + Owned>(key: Str) -> T? {
+  json.try_decode<T>(try Storage.get(:unsent, key))
+}
 
 // Returns false, and changes nothing, if the backup lacks something that has been delivered.
 pub fn restore(saved: Backup) -> Bool {
@@ -238,7 +248,8 @@ pub fn restore(saved: Backup) -> Bool {
 }
 
 pub fn rule(family_id: Str, member: Member, decision: Decision) {
-  family = @review.families.first_where(it => it.id() == family_id) else panic("a card shows a family of the export")
+  family = @review.families.first_where(it => it.id() == family_id)
+    else panic("a card shows a family of the export")
   ruling = Ruling.on(member, decision, family, @choices.rulings)
   update(it => it.rulings[member.document.id()] = ruling)
 }

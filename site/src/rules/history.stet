@@ -193,17 +193,23 @@ pub fn gravity(was: Item, now: Item?) -> Int {
 // to be `now`.
 pub fn History.to_ask_back(self, pages: [Text], now: Item?) -> List<Int> {
   claim every number: Int {
-    result.has(number) == any family in @families {
-      any entry in family {
-        entry.first == number and gives_away(entry.item, now) and any page in entry.item.pages { pages.has(page) }
-      }
-    }
+    result.has(number) == any family in @families { is_exposed(number, family, pages, now) }
   }
 
   wanted = Set.of(pages)
   var numbers = List<Int>()
-  for family in @families {
-    for entry in family {
+  for done, family in @families {
+    invariant every number: Int {
+      numbers.has(number)
+        == any earlier in @families[..done] { is_exposed(number, earlier, pages, now) }
+    }
+
+    spec before = numbers
+    for at, entry in family {
+      invariant every number: Int {
+        numbers.has(number) == (before.has(number) or is_exposed(number, family[..at], pages, now))
+      }
+
       if entry.item.pages.any(page => wanted.has(page)) and gives_away(entry.item, now) {
         numbers.push(entry.first)
       }
@@ -213,13 +219,24 @@ pub fn History.to_ask_back(self, pages: [Text], now: Item?) -> List<Int> {
   numbers
 }
 
+spec fn is_exposed(number: Int, entries: [Entry], pages: [Text], now: Item?) -> Bool {
+  any entry in entries {
+    entry.first == number
+      and gives_away(entry.item, now)
+      and any page in entry.item.pages { pages.has(page) }
+  }
+}
+
 // Whether it showed pages that aren't to be produced now, or a field that's now private.
 fn gives_away(was: Item, now: Item?) -> Bool {
-  claim result == if now is some(item) {
-    item.is_withheld() and (not was.is_withheld() or any field: Field { item.is_private(field) and was.details.get(field) != "" })
-  } else {
-    not was.is_withheld()
-  }
+  claim result
+    == if now is some(item) {
+      item.is_withheld()
+        and (not was.is_withheld()
+          or any field: Field { item.is_private(field) and was.details.get(field) != "" })
+    } else {
+      not was.is_withheld()
+    }
 
   change_between(was, now) is some(change) and change.is_exposure
 }

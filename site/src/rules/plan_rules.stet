@@ -53,9 +53,10 @@ pub spec fn stands_for(
         and item.details.get(field)
           == if item.is_private(field) { "" } else { document.details().get(field) }
     })
-    and if item.placeholder is some(sheet) and document.pages.first_where(it => choices.reasons.has(it.id)) is some(page) {
-      choices.reasons.get(page.id) == sheet.reason
-    }
+    and if item.placeholder is some(sheet)
+        and document.pages.first_where(it => choices.reasons.has(it.id)) is some(page) {
+          choices.reasons.get(page.id) == sheet.reason
+        }
 }
 
 pub spec fn is_unsent(document: Document, history: History) -> Bool {

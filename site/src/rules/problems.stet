@@ -30,7 +30,8 @@ pub fn Fault.message(self) -> Text {
   match self {
     :no_pages => "There are no pages. Paste a row of column names, and then a row for each page."
     :bad_quotes => "A quotation mark or a line break is out of place."
-    :unclosed_quote => "A quotation mark here isn't closed until a later row. Close it, or take it out."
+    :unclosed_quote =>
+      "A quotation mark here isn't closed until a later row. Close it, or take it out."
     :missing_column(column) => "The first row needs a column called {column.label()}."
     :repeated_column(column) => "Two columns could be the {column.label()} column. Rename one."
     :cell_count(found, wanted) =>

@@ -39,7 +39,9 @@ pub fn delivery_warnings(cases: [Case], tables: Reports) -> List<Text> {
       if outcome.item is some(item) and item.is_withheld() {
         document = outcome.member.document
         given = item.pages.filter_map(page => copy reasons.get(page))
-        found.extend(title_warnings(document, item, titles) + reason_warnings(document, item, given.join("\n")))
+        found.extend(
+          title_warnings(document, item, titles) + reason_warnings(document, item, given.join("\n"))
+        )
       }
     }
   }
@@ -51,7 +53,10 @@ pub fn delivery_warnings(cases: [Case], tables: Reports) -> List<Text> {
 fn titles_in(tables: Reports) -> Map<Text, Text> {
   var pages = Map<Text, Text>(), titles = Map<Text, Text>()
   for link in tables.links { _ = pages.get_or_insert(link.number, link.review_number) }
-  for row in tables.index { _ = titles.get_or_insert(subject(row.title), pages[row.first]) }
+  for row in tables.index {
+    _ = titles.get_or_insert(subject(row.title), pages[row.first])
+  }
+
   titles
 }
 

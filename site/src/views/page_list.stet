@@ -52,6 +52,7 @@ pub view PageList() {
 // A column whose name wasn't recognized could be the one that has the links or the private marks.
 pub view ColumnNotes() {
   if matter.review.list.pages.is_empty() { return }
+
   header = matter.review.list.header
   ignored = header.ignored()
 

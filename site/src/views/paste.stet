@@ -49,7 +49,9 @@ pub view PasteForm(on.loaded, children: view()) {
         "That file isn't UTF-8 text. Save it as CSV UTF-8, or paste its cells."
       </p>
     }
-    if not @problems.is_empty() { <Problems heading="The export wasn't read." problems={@problems}/> }
+    if not @problems.is_empty() {
+      <Problems heading="The export wasn't read." problems={@problems}/>
+    }
     <div class="row">
       <button class="primary">"Read the export"</button>
       <uploads.FileButton accept=".csv,.tsv,.txt" multiple={false} on.files={open(value)}>

@@ -41,9 +41,14 @@ pub view Stages() {
   <main id="stage-top">
     if matter.is_sample { <SampleNote on.advance={@stage = :conflicts}/> }
     if not matter.export_problems.is_empty() {
-      <Problems heading="The saved export can't be read. Correct it under New export." problems={matter.export_problems}/>
+      <Problems
+        heading="The saved export can't be read. Correct it under New export."
+        problems={matter.export_problems}
+      />
     } else if matter.export_text.is_empty() {
-      <p class="alert warning">"This browser doesn't have the export. Paste it again under New export."</p>
+      <p class="alert warning">
+        "This browser doesn't have the export. Paste it again under New export."
+      </p>
     }
     <tabs.Tabs
       id="stages"
