@@ -198,12 +198,7 @@ pub fn History.to_ask_back(self, pages: [Text], now: Item?) -> List<Int> {
 
   wanted = Set.of(pages)
   var numbers = List<Int>()
-  for done, family in @families {
-    invariant every number: Int {
-      numbers.has(number)
-        == any earlier in @families[..done] { is_exposed(number, earlier, pages, now) }
-    }
-
+  for family in @families {
     spec before = numbers
     for at, entry in family {
       invariant every number: Int {
