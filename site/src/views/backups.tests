@@ -41,6 +41,15 @@ test "some other file isn't taken for a backup" {
   expect tab.is_visible("That file isn't a backup from this page, or it has been damaged.")
 }
 
+test "a backup whose attachment has lost its parent is refused as damaged" {
+  tab = open_with(["a,Y,,Produce,,,", "b,Y,a,Produce,,,"])
+  lock(tab)
+  damaged = download(tab, "Back up").text().replace(`"parent":"a"`, `"parent":"q"`)
+  other = open_tab("/", browser: "laptop")
+  choose(other, TestFile { name: "damaged.json", body: damaged.bytes })
+  expect other.is_visible("That file isn't a backup from this page, or it has been damaged.")
+}
+
 test "a new matter needs a yes, and the old one is downloaded first" {
   tab = open_delivered()
   tab.click("New matter")
