@@ -67,6 +67,10 @@ pub fn Item.is_withheld(self) -> Bool { @placeholder is not none }
 
 pub fn Item.heads_family(self) -> Bool { @id() == @family }
 
+pub fn Item.is_parent_of(self, other: Item) -> Bool {
+  other.parent == @id() and other.family == @family
+}
+
 pub fn Item.is_private(self, field: Field) -> Bool {
   @placeholder is some(sheet) and sheet.private.has(field)
 }
@@ -86,6 +90,7 @@ pub data Bundle { items: List<Item> }
   where items.size > 0
     and items[0].heads_family()
     and items.all(item => item.family == items[0].family)
+    and items.all(item => item.parent is none or items.any(other => other.is_parent_of(item)))
 
 pub fn Bundle.sheet_count(self) -> Int { @items.sum(item => item.sheet_count()) }
 

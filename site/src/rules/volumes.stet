@@ -16,6 +16,11 @@ pub type Volume { pub readonly entries: List<Entry> } where entries.size > 0
   claim every i, entry in @entries {
     entry.item.heads_family() or (i > 0 and @entries[i - 1].item.family == entry.item.family)
   }
+  // Its parent is here too.
+  // allow(slow-guard): A browser's storage keeps a volume to some thousands of documents.
+  claim every entry in @entries {
+    entry.item.parent is none or any other in @entries { other.item.is_parent_of(entry.item) }
+  }
 
 pub Volume is Json
 
@@ -67,6 +72,10 @@ fn items_of(bundles: [Bundle]) -> List<Item> {
   claim result == bundles.flat_map(bundle => bundle.items) and result.size >= bundles.size
   claim every i, item in result {
     item.heads_family() or (i > 0 and result[i - 1].family == item.family)
+  }
+
+  claim every item in result {
+    item.parent is none or any other in result { other.is_parent_of(item) }
   }
 
   var items = List<Item>()
