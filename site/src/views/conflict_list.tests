@@ -1,5 +1,5 @@
-import test_tabs { css }
-import ../steps { go_to, open_sample, open_with, replace_export, tallies }
+import test_tabs { BrowserTab, css }
+import ../steps { column, go_to, lock, open_sample, open_with, replace_export, tallies }
 
 with test_tabs
 
@@ -57,6 +57,44 @@ test "an attachment's ruling is asked for again once its parent is withheld" {
   tab.click("Produce b")
   tab.reload()
   expect tallies(tab)[3] == "0 held back"
+}
+
+const mail = "a,Y,,Produce,,,Mail"
+
+// The reviewers left out the attachment, which is produced to keep its family whole.
+fn open_with_photos() -> BrowserTab {
+  tab = open_with([mail, "b,Y,a,Leave out,,,Photos"])
+  go_to(tab, "Conflicts")
+  tab.click("Produce b")
+  tab
+}
+
+test "a document that went only for its family's sake is left out once it's detached" {
+  tab = open_with_photos()
+  replace_export(tab, [mail, "b,Y,,Leave out,,,Photos"])
+  expect tab.is_visible("No family is held back.")
+  go_to(tab, "Handover")
+  expect column(tab, 1) == ["PROD000001"] and column(tab, 5) == ["Mail"]
+}
+
+test "a document that went only for its family's sake is left out once the rest of them are" {
+  tab = open_with_photos()
+  replace_export(tab, ["a,Y,,Leave out,,,Mail", "b,Y,a,Leave out,,,Photos"])
+  expect tab.is_visible("No family is held back.")
+  go_to(tab, "Handover")
+  expect tab.is_visible("No family is ready to deliver yet.")
+}
+
+test "a document that was delivered for its family's sake is asked for back once it's detached" {
+  tab = open_with_photos()
+  lock(tab)
+  replace_export(tab, [mail, "b,Y,,Leave out,,,Photos"])
+  go_to(tab, "Conflicts")
+  expect tab.texts(css("article .badge")) == ["Changed since delivery"]
+  expect tab.texts(css(".change")) == [
+    "PROD000002 was produced, but is now left out. The other side already has it, so ask for it back.",
+  ]
+  expect tab.is_visible("It's all left out now, so there's nothing to reissue.")
 }
 
 test "an attachment without its email goes only if the coordinator says so" {
