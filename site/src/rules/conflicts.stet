@@ -66,6 +66,11 @@ spec fn is_unanimous(document: Document, decision: Decision) -> Bool {
   }
 }
 
+// The reviewers have left out every page of the family.
+pub spec fn is_unwanted(family: Family) -> Bool {
+  every member in family.members { is_unanimous(member.document, :leave_out) }
+}
+
 // A verdict has to come from every reviewer of every page, or from a ruling on these same reviews.
 spec fn is_backed(verdict: Verdict, document: Document, rulings: Map<Text, Ruling>) -> Bool {
   match verdict {

@@ -64,6 +64,9 @@ fn Model.is_under_withheld(self, paper: Paper) -> Bool {
 }
 
 fn Model.decision(self, paper: Paper, family: [Paper]) -> Decision? {
+  reviews = family.flat_map(it => it.votes)
+  if reviews.all(votes => Set.of(votes) == Set.of([Decision.leave_out])) { return :leave_out }
+
   own = try @own_decision(paper)
   if own == :leave_out and family.any(it => @own_decision(it) is some(:produce | :withhold)) {
     return none
@@ -322,6 +325,7 @@ const variations: List<List<(Small, Tweak)>> = [
   [(3, :twist(:omitted))],
   [(1, :twist(:omitted)), (2, :acts(Acts { sends_alone: true }))],
   [(2, :back(none)), (2, :decision(:leave_out))],
+  [(2, :decision(:leave_out)), (2, :acts(Acts { ruling: :withhold }))],
   [(2, :private(:from))],
   [(2, :acts(Acts { tick: :to, gives_reason: true })), (3, :place(1))],
   [(2, :decision(:produce)), (2, :private(:title))],

@@ -2,7 +2,7 @@
 // that matter.stet and the Handover stage make, as far as the index.
 import time
 import ./choices { Choices }
-import ./conflicts { is_settled }
+import ./conflicts { is_settled, is_unwanted }
 import ./details { Field }
 import ./documents { Document }
 import ./families { Family, Member }
@@ -71,6 +71,7 @@ pub proof fn a_mark_reaches_every_locked_index(
 // Whether a document of the export may go as this item.
 spec fn may_go_as(item: Item, member: Member, family: Family, choices: Choices) -> Bool {
   item.pages == member.document.page_ids()
+    and not is_unwanted(family)
     and if item.placeholder is none {
       is_settled(member, :produce, family, choices.rulings)
     } else {
@@ -87,8 +88,9 @@ spec fn may_go(item: Item, families: [Family], choices: Choices) -> Bool {
   }
 }
 
-// Each row of the next delivery is a document of the export. It's produced only if that was
-// settled, and otherwise it shows no marked field.
+// Each row of the next delivery is a document of the export, from a family that the reviewers
+// haven't wholly left out. It's produced only if that was settled, and otherwise it shows no marked
+// field.
 pub proof fn the_next_index_has_only_what_may_go(
   families: [Family],
   choices: Choices,
