@@ -129,6 +129,7 @@ pub spec fn is_settled(
   family: Family,
   rulings: Map<Text, Ruling>,
 ) -> Bool {
+  if is_unwanted(family) { return decision == :leave_out }
   is_decided(member.document, decision, rulings)
     and not is_in_question(member, decision, family, rulings)
 }
@@ -153,6 +154,11 @@ pub fn verdicts(family: Family, rulings: Map<Text, Ruling>) -> List<Verdict> {
     every verdict in result { verdict.decision() != some(:leave_out) }
   }
 
+  // A ruling may have been made to keep a family whole, so it can't send one that nobody wants.
+  if family.members.all(member => is_left_out_by_all(member.document)) {
+    return List.filled(family.members.size, Verdict.agreed(:leave_out))
+  }
+
   alone = family.members.map(member => verdict_alone(member.document, rulings))
   is_going = alone.any(goes_out)
   List.filled_by(alone.size, position => {
@@ -167,6 +173,12 @@ pub fn verdicts(family: Family, rulings: Map<Text, Ruling>) -> List<Verdict> {
       verdict
     }
   })
+}
+
+fn is_left_out_by_all(document: Document) -> Bool {
+  document.pages.all(
+    page => not page.votes.is_empty() and page.votes.all(vote => vote.decision == :leave_out)
+  )
 }
 
 fn goes_out(verdict: Verdict) -> Bool { verdict.decision() is some(:produce | :withhold) }

@@ -61,6 +61,18 @@ fn Said.marked(self, paper: Paper) -> List<Field> {
   )
 }
 
+fn email_of(paper: Paper, papers: [Paper]) -> Text {
+  parent = papers.first_where(it => it.pages.has(paper.named else "")) else return paper.id()
+  email_of(parent, papers)
+}
+
+// The reviewers have left out every page of the document's family.
+fn is_unwanted(paper: Paper, papers: [Paper]) -> Bool {
+  papers
+    .filter(it => email_of(it, papers) == email_of(paper, papers))
+    .all(it => Said {}.is_to(:leave_out, it))
+}
+
 fn check_family(paper: Paper, papers: [Paper], tables: Reports, said: Said, sent: Set<Text>) {
   is_exported = papers.any(other => paper.named is some(page) and other.pages.has(page))
   parent = row_of(tables, paper.named else "")
@@ -69,6 +81,7 @@ fn check_family(paper: Paper, papers: [Paper], tables: Reports, said: Said, sent
     return
   }
 
+  expect not is_unwanted(paper, papers)
   if is_exported {
     above = parent else panic("an attachment went without its parent")
     expect row.parent == above.first
@@ -124,11 +137,14 @@ fn check_reread(before: Reports, now: Reports) {
     == now.index.filter(row => row.status == "Withheld").map(cells)
 }
 
-// A withheld document's marks hold in each row that has ever had one of its pages.
-fn check_marks(paper: Paper, tables: Reports, said: Said) {
-  if not said.is_to(:withhold, paper) { return }
+// A withheld document's marks hold in each row that has ever had one of its pages. So do the
+// reviewers' marks on a family that they've left out, where no ruling counts.
+fn check_marks(paper: Paper, papers: [Paper], tables: Reports, said: Said) {
+  is_left_out = is_unwanted(paper, papers)
+  if not is_left_out and not said.is_to(:withhold, paper) { return }
+  fields = if is_left_out { Said {}.marked(paper) } else { said.marked(paper) }
   for row in paper.pages.filter_map(page => row_of(tables, page)) {
-    for field in said.marked(paper) { expect cells(row)[Int(field)] == "[Private]" }
+    for field in fields { expect cells(row)[Int(field)] == "[Private]" }
   }
 }
 
@@ -176,7 +192,7 @@ test "the rules hold through any series of exports" (first: List<Sketch>, rounds
     expect reread.size == deliveries.size
     for at, now in reread {
       check_reread(deliveries[at], now)
-      for paper in papers { check_marks(paper, now, said) }
+      for paper in papers { check_marks(paper, papers, now, said) }
     }
 
     deliveries = reread
