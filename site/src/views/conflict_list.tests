@@ -1,5 +1,7 @@
-import test_tabs { BrowserTab, css }
-import ../steps { column, go_to, lock, open_sample, open_with, replace_export, tallies }
+import test_tabs { BrowserTab, css, open_tab }
+import ../steps {
+  choose, column, docket, download, go_to, lock, open_sample, open_with, replace_export, tallies,
+}
 
 with test_tabs
 
@@ -104,4 +106,69 @@ test "an attachment without its email goes only if the coordinator says so" {
   expect tab.texts(css("article .badge")) == ["Ready"]
   tab.click("Send a without its parent")
   expect tab.texts(css("article .badge")) == ["Parent missing"]
+}
+
+const attachment = "b,Y,a,Produce,,,Att"
+const reissue = "Reissue the family of a under new numbers"
+
+// Each of these attachments goes without its email, in one delivery.
+fn open_sent_ahead(rows: [Text], ids: [Text]) -> BrowserTab {
+  tab = open_with(rows)
+  go_to(tab, "Conflicts")
+  for id in ids { tab.click("Send {id} without its parent") }
+  lock(tab)
+  go_to(tab, "Conflicts")
+  tab
+}
+
+test "an email waits for an attachment that was sent ahead of it, and they're reissued together" {
+  var tab = open_sent_ahead([attachment], ["b"])
+  replace_export(tab, [mail])
+  match each("at once", "after a reload", "in another browser") {
+    "after a reload" => tab.reload()
+    "in another browser" => {
+      backup = download(tab, "Back up")
+      tab = open_tab("/", browser: "laptop")
+      choose(tab, backup)
+    }
+    else => {}
+  }
+
+  expect tallies(tab)[3..6] == ["1 held back", "0 to insert", "0 to deliver"]
+  go_to(tab, "Conflicts")
+  expect tab.texts(css("article .badge")) == ["Attachment missing"]
+  expect tab.texts(css(".question li")) == ["b went out as PROD000001."]
+  expect tab.has_text(
+    css(".question"),
+    "paste both in one export, with all their pages, and reissue",
+  )
+
+  replace_export(tab, [mail, attachment])
+  tab.click(reissue)
+  lock(tab)
+  expect docket(tab) == "Locked PROD000002 – PROD000003"
+  expect column(tab, 5) == ["Mail", "Att"] and column(tab, 14) == ["", "PROD000001"]
+  expect column(tab, 13) == ["VOL002", "VOL002"]
+}
+
+test "an email isn't reissued with only some of what was sent ahead of it" {
+  longer: List<Text> = ["c,Y,a2,Withhold,,,", "d,Y,a,Produce,,,", "d2,,,Produce,,,"]
+  email: List<Text> = [mail, "a2,,,Produce,,,"]
+  tab = open_sent_ahead(longer + [attachment], ["b", "c", "d"])
+  replace_export(tab, email + [attachment, "d,Y,,Leave out,,,"])
+  expect tab.texts(css(".question li"))
+    == ["c went out as PROD000001.", "d went out as PROD000002."]
+  expect not tab.is_visible(reissue) and tallies(tab)[5] == "0 to deliver"
+
+  replace_export(tab, email + longer + [attachment])
+  tab.click(reissue)
+  expect tallies(tab)[3..6] == ["0 held back", "1 to insert", "1 to deliver"]
+}
+
+test "an email doesn't wait if it's left out, or if the export no longer links its attachment" {
+  tab = open_sent_ahead([attachment], ["b"])
+  replace_export(tab, ["a,Y,,Leave out,,,Mail"])
+  expect tallies(tab)[3..6] == ["0 held back", "0 to insert", "0 to deliver"]
+  replace_export(tab, [mail, "b,Y,{each("", "other")},Produce,,,Att"])
+  expect tallies(tab)[3..6] == ["0 held back", "0 to insert", "1 to deliver"]
 }
