@@ -158,8 +158,24 @@ fn check_delivered(matter: Matter, deliveries: [Reports]) {
   }
 }
 
-test "the rules hold through any series of exports" (first: List<Sketch>, rounds: List<Round>) {
-  var matter = Matter(), said = Said {}
+// `ahead` has each page that last went without its parent, and the page that it was attached to.
+// That one first goes from an export that has the attachment, whose links `check_family` checks.
+fn check_ahead(edit ahead: Map<Text, Text>, papers: [Paper], tables: Reports, sent: Set<Text>) {
+  exported = papers.flat_map(paper => paper.pages)
+  for page, parent in ahead {
+    if row_of(tables, parent) is not none and not sent.has(parent) { expect exported.has(page) }
+  }
+
+  for paper in papers.filter(it => row_of(tables, it.id()) is not none) {
+    for page in paper.pages {
+      _ = ahead.swap_remove(page)
+      if paper.named is some(parent) and not exported.has(parent) { ahead[page] = parent }
+    }
+  }
+}
+
+fn check_series(first: [Sketch], rounds: [Round]) {
+  var matter = Matter(), said = Said {}, ahead = Map<Text, Text>()
   var next = 1, sent = Set<Text>(), deliveries = List<Reports>()
   for (round, papers) in exports_of(first, rounds) {
     before = copy matter.ledger.delivered
@@ -185,6 +201,7 @@ test "the rules hold through any series of exports" (first: List<Sketch>, rounds
       check_document(paper, tables, said)
     }
 
+    check_ahead(edit ahead, papers, tables, sent)
     for link in tables.links { expect sent.add(link.review_number) or round.reissues != :no }
 
     if not tables.index.is_empty() { deliveries.push(tables) }
@@ -198,6 +215,24 @@ test "the rules hold through any series of exports" (first: List<Sketch>, rounds
     deliveries = reread
     check_delivered(matter, deliveries)
   }
+}
+
+test "the rules hold through any series of exports" (first: List<Sketch>, rounds: List<Round>) {
+  check_series(first, rounds)
+}
+
+// Drawn series seldom send an attachment alone, and then have just its email.
+test "the rules hold when any documents go in one batch, and any in the next" (
+  sketches: List<Sketch>,
+  batches: List<Set<series.Small>>,
+) {
+  agreed = sketches.map(it => Sketch { ..it, decision: :produce, acts: Acts { sends_alone: true } })
+  check_series(agreed, batches.map(omitted => Round {
+    base: :last_drawn,
+    tweaks: omitted.keys().map(number => (number, series.Tweak.twist(:omitted))),
+    capacity: 2,
+    reissues: :all,
+  }))
 }
 
 test "an export that everyone agrees on goes out whole, and only once" (
