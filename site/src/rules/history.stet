@@ -288,6 +288,41 @@ fn pages_of(family: [Entry]) -> List<Text> {
   family.flat_map(entry => entry.item.pages)
 }
 
+// An attachment that went out without its parent, by its review number and its delivered one.
+pub data SentAhead { id: Text, number: Int }
+
+// The attachment that the page last went out in, if that was ahead of a parent that has yet to go.
+pub spec fn History.sent_ahead(self, page: Str, parent: Str) -> SentAhead? {
+  entry = @entry_of(page) else return none
+  if entry.missing_parent != parent or @entry_of(parent) is not none { return none }
+  SentAhead { id: entry.item.pages[0], number: entry.first }
+}
+
+// For each page that has yet to go, the attachments that last went out ahead of it, and that the
+// export doesn't have in full.
+pub fn History.awaited(self, exported: Set<Text>) -> Map<Text, Set<SentAhead>> {
+  claim every parent: Text, sent: SentAhead {
+    (result.get(parent) is some(all) and all.has(sent))
+      == any page: Text { not exported.has(page) and @sent_ahead(page, parent) == sent }
+  }
+
+  var found = Map<Text, Set<SentAhead>>()
+  for page, place in @places {
+    invariant every parent: Text, sent: SentAhead {
+      (found.get(parent) is some(all) and all.has(sent)) == any done: Text {
+        not _rest.has(done) and not exported.has(done) and @sent_ahead(done, parent) == sent
+      }
+    }
+
+    entry = @families[place.0][place.1]
+    if entry.missing_parent is some(parent) and not @has(parent) and not exported.has(page) {
+      found.get_or_insert(parent, Set()).add(SentAhead { id: entry.item.id(), number: entry.first })
+    }
+  }
+
+  found
+}
+
 pub table Change | text: Str                                      | is_exposure: Bool {
   added          | "is new to this family"                        | false
   withheld       | "was produced, but is now withheld"            | true

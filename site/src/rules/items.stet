@@ -86,7 +86,7 @@ pub fn Item.shown(self, field: Field) -> Str {
 }
 
 // A family's items, which are numbered and boxed as one.
-pub data Bundle { items: List<Item> }
+pub data Bundle { items: List<Item>, missing_parent: Text? = none }
   where items.size > 0
     and items[0].heads_family()
     and items.all(item => item.family == items[0].family)

@@ -2,7 +2,7 @@
 import json { Json }
 import time
 import ./items { Bundle }
-import ./volumes { Entry, Volume }
+import ./volumes { Entry, Volume, missing_parents }
 
 const letters = ascii_set_where(c => c is 'A'..='Z' | 'a'..='z')
 
@@ -171,6 +171,7 @@ pub fn Ledger.deliver(edit self, bundles: [Bundle], capacity: Int, date: time.Da
   // They're the next delivery, and every other delivery has just what it had.
   spec next = (old self).delivery_count() + 1
   claim @entries_in(next).map(entry => entry.item) == bundles.flat_map(bundle => bundle.items)
+  claim @entries_in(next).map(entry => entry.missing_parent) == missing_parents(bundles)
   claim every other: Int {
     other == next or @entries_in(other) == (old self).entries_in(other)
   }
@@ -179,6 +180,8 @@ pub fn Ledger.deliver(edit self, bundles: [Bundle], capacity: Int, date: time.Da
   for done, box in volumes.divide(bundles, capacity) {
     invariant @entries_in(delivery).map(entry => entry.item)
       == boxes[..done].flat_map(full => full).flat_map(bundle => bundle.items)
+    invariant @entries_in(delivery).map(entry => entry.missing_parent)
+      == missing_parents(boxes[..done].flat_map(full => full))
 
     @delivered.push(Delivered { volume: Volume.numbered(box, @next_number()), delivery, date })
   }

@@ -20,6 +20,8 @@ data Sent {
   volume: Int,
   // The first and last numbers of its family.
   span: (Int, Int),
+  // The page that it was attached to, if it went without it.
+  ahead_of: Text?,
   hidden: Set<(Text, Field)> = Set(),
 }
 
@@ -117,6 +119,12 @@ fn Model.standing(self, family: [Paper]) -> Standing {
   }
 
   if family.any(it => @decision(it, family) is none) { return :in_conflict }
+  unsent = family.flat_map(it => it.pages).filter(page => last_with(@sent, page) is none)
+  for page in @sent.flat_map(it => it.handed.pages) {
+    is_ahead = last_with(@sent, page)?.ahead_of is some(parent) and unsent.has(parent)
+    if is_ahead and not @papers.any(paper => paper.pages.has(page)) { return :awaiting }
+  }
+
   if earlier.is_empty() { return :ready }
 
   is_same = family.all(paper => paper.pages.all(page => {
@@ -200,7 +208,16 @@ fn Model.lock(edit self, capacity: Int) {
     start = 1 + @sent.sum(it => it.handed.size())
     for handed in family {
       first = 1 + @sent.sum(it => it.handed.size())
-      @sent.push(Sent { handed, first, delivery, volume, span: (start, start + size - 1) })
+      ahead_of =
+        @papers.first_where(it => it.pages == handed.pages and @parent_of(it) is none)?.named
+      @sent.push(Sent {
+        handed,
+        first,
+        delivery,
+        volume,
+        span: (start, start + size - 1),
+        ahead_of,
+      })
     }
   }
 
@@ -322,6 +339,7 @@ const trio = [mail, Sketch { ..mail, back: 1, decision: :withhold }, Sketch { ..
 
 const variations: List<List<(Small, Tweak)>> = [
   [],
+  [(2, :twist(:omitted))],
   [(3, :twist(:omitted))],
   [(1, :twist(:omitted)), (2, :acts(Acts { sends_alone: true }))],
   [(2, :back(none)), (2, :decision(:leave_out))],

@@ -6,23 +6,24 @@ import ./details { Field }
 import ./families { Family, Member }
 import ./documents { Document }
 import ./hidden { Hidden }
-import ./history { Change, History, change_between }
+import ./history { Change, History, SentAhead, change_between }
 import ./items { Bundle, Item }
 import ./plan_rules {
   follows_verdict, has_mark, has_outcomes, has_standing, is_as_delivered, is_going, is_relative,
-  is_unsent, stands_for,
+  is_unsent, stands_for, went_ahead,
 }
 
 pub table Standing | label: Str {
   ready            | "Ready"
   in_conflict      | "In conflict"
   orphaned         | "Parent missing"
+  awaiting         | "Attachment missing"
   changed          | "Changed since delivery"
   left_out         | "Left out"
   delivered        | "Delivered"
 }
 
-pub fn Standing.is_held(self) -> Bool { self is :in_conflict | :orphaned | :changed }
+pub fn Standing.is_held(self) -> Bool { self is :in_conflict | :orphaned | :awaiting | :changed }
 
 // What becomes of one document. It has an item once it's known to be going.
 pub data Outcome {
@@ -38,6 +39,8 @@ pub data Case {
   outcomes: List<Outcome>,
   standing: Standing,
   missing_parent: Text?,
+  // The attachments that the export has to have before this family can follow them.
+  sent_ahead: List<SentAhead>,
   // Whether the export has everything that went out with this family, as a reissue needs.
   can_reissue: Bool,
 }
@@ -50,7 +53,7 @@ pub fn Case.was_delivered(self) -> Bool {
 pub fn Case.is_flagged(self) -> Bool {
   is_ruled = @outcomes.any(outcome => outcome.verdict is :ruled(_))
   match @standing {
-    :in_conflict | :orphaned | :changed => true
+    :in_conflict | :orphaned | :awaiting | :changed => true
     :ready => is_ruled or @missing_parent is not none or @was_delivered()
     :left_out => is_ruled
     :delivered => false
@@ -79,6 +82,16 @@ pub fn examine_all(
       })
   }
 
+  // A family waits for just those attachments that went ahead of it, and that the export lacks.
+  claim every i, family in families {
+    every sent: SentAhead {
+      result[i].sent_ahead.has(sent) == any page: Text {
+        went_ahead(page, sent, family, history)
+          and every other in families { not other.page_ids().has(page) }
+      }
+    }
+  }
+
   var exported = Set<Text>()
   for done, family in families {
     invariant every page: Text {
@@ -88,7 +101,8 @@ pub fn examine_all(
     for page in family.page_ids() { exported.add(page) }
   }
 
-  families.map(family => examine(family, choices, history, hidden, exported))
+  awaited = history.awaited(exported)
+  families.map(family => examine(family, choices, history, hidden, exported, awaited))
 }
 
 pub fn ready_bundles(cases: [Case]) -> List<Bundle> {
@@ -97,12 +111,14 @@ pub fn ready_bundles(cases: [Case]) -> List<Bundle> {
   claim result.size == ready.size
   claim every i, case in ready {
     result[i].items.map(item => some(item)) == case.outcomes.map(outcome => outcome.item)
+      and result[i].missing_parent == case.missing_parent
   }
 
   cases.filter_map(case => {
     if case.standing != :ready { return none }
     Bundle {
       items: case.outcomes.map(outcome => outcome.item else panic("a ready family goes whole")),
+      missing_parent: case.missing_parent,
     }
   })
 }
@@ -113,6 +129,7 @@ fn examine(
   history: History,
   hidden: Hidden,
   exported: Set<Text>,
+  awaited: Map<Text, Set<SentAhead>>,
 ) -> Case {
   // A family goes whole or not at all, and goes a second time only if the coordinator asks.
   claim result.outcomes.map(outcome => outcome.member) == family.members
@@ -139,6 +156,11 @@ fn examine(
       if is_relative(page, family, history) { exported.has(page) }
     })
 
+  claim every sent: SentAhead {
+    result.sent_ahead.has(sent)
+      == any page in family.page_ids() { awaited.get(page) is some(all) and all.has(sent) }
+  }
+
   verdicts = conflicts.verdicts(family, choices.rulings)
   outcomes = List.filled_by(
     verdicts.size,
@@ -147,6 +169,7 @@ fn examine(
   can_reissue = outcomes.all(outcome => outcome.item is not none)
     and history.relatives(family.page_ids()).all(page => exported.has(page))
   is_new = family.members.all(member => member.document.pages.all(page => not history.has(page.id)))
+  sent_ahead = awaited_by(family.page_ids(), awaited)
 
   standing: Standing = if verdicts.all(verdict => verdict.decision() == some(:leave_out)) {
     if is_new { :left_out } else { :changed }
@@ -154,17 +177,42 @@ fn examine(
     :orphaned
   } else if outcomes.any(outcome => outcome.item is none) {
     :in_conflict
-  } else if is_new {
-    :ready
-  } else if outcomes.all(outcome => outcome.change is none) {
+  } else if not is_new and outcomes.all(outcome => outcome.change is none) {
     :delivered
-  } else if can_reissue and choices.reissues.has(family.id()) {
+  } else if not sent_ahead.is_empty() {
+    :awaiting
+  } else if is_new or (can_reissue and choices.reissues.has(family.id())) {
     :ready
   } else {
     :changed
   }
 
-  Case { id: family.id(), outcomes, standing, missing_parent: family.missing_parent, can_reissue }
+  Case {
+    id: family.id(),
+    outcomes,
+    standing,
+    missing_parent: family.missing_parent,
+    sent_ahead,
+    can_reissue,
+  }
+}
+
+fn awaited_by(pages: [Text], awaited: Map<Text, Set<SentAhead>>) -> List<SentAhead> {
+  claim every sent: SentAhead {
+    result.has(sent) == any page in pages { awaited.get(page) is some(all) and all.has(sent) }
+  }
+
+  var found = List<SentAhead>()
+  for done, page in pages {
+    invariant every sent: SentAhead {
+      found.has(sent)
+        == any other in pages[..done] { awaited.get(other) is some(all) and all.has(sent) }
+    }
+
+    if awaited.get(page) is some(all) { found.extend(all.keys()) }
+  }
+
+  found
 }
 
 // An attachment can't go by itself if its email has gone already, since they'd end up apart.

@@ -7,7 +7,7 @@ import ./details { Field }
 import ./documents { Document }
 import ./families { Family, Member }
 import ./hidden { Hidden }
-import ./history { History, has_page }
+import ./history { History, SentAhead, has_page }
 import ./items { Item }
 import ./plan { Case, Outcome }
 
@@ -80,6 +80,7 @@ pub spec fn has_outcomes(
   hidden: Hidden,
 ) -> Bool {
   case.id == family.id()
+    and case.missing_parent == family.missing_parent
     and case.outcomes.size == family.members.size
     and every i, outcome in case.outcomes {
       outcome.member == family.members[i]
@@ -111,7 +112,7 @@ pub spec fn has_standing(case: Case, family: Family, choices: Choices, history: 
       choices.standalone.has(family.id()) and history.entry_of(parent) is none
     }
 
-  (case.standing == :ready) == (may_go and (is_new or is_reissued))
+  (case.standing == :ready) == (may_go and case.sent_ahead.is_empty() and (is_new or is_reissued))
     and (case.standing == :delivered) == (may_go and is_same)
     and (case.standing == :left_out) == (is_left_out and is_new)
 }
@@ -121,4 +122,9 @@ pub spec fn is_relative(page: Str, family: Family, history: History) -> Bool {
   any own in family.page_ids() {
     history.family_of(own) is some(sent) and has_page(history.families[sent], page)
   }
+}
+
+// Whether the page last went out in that attachment, ahead of one of this family's pages.
+pub spec fn went_ahead(page: Str, sent: SentAhead, family: Family, history: History) -> Bool {
+  any parent in family.page_ids() { history.sent_ahead(page, parent) == sent }
 }

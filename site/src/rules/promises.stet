@@ -1,5 +1,5 @@
-// What must never reach the other side. The two promises follow an export through the same calls
-// that matter.stet and the Handover stage make, as far as the index.
+// What must never reach the other side. The promises follow an export through the same calls that
+// matter.stet and the Handover stage make.
 import time
 import ./choices { Choices }
 import ./conflicts { is_settled, is_unwanted }
@@ -11,7 +11,7 @@ import ./history { History, latest }
 import ./items { Item }
 import ./ledger { Ledger, entries_of, numbers_run_on }
 import ./plan { Case, examine_all, ready_bundles }
-import ./plan_rules { has_outcomes }
+import ./plan_rules { has_outcomes, went_ahead }
 import ./reports { Reports }
 import ./row_rules { is_covered }
 import ./volumes { Entry }
@@ -134,7 +134,35 @@ pub proof fn the_next_index_has_only_what_may_go(
   }
 }
 
-// The rest of this file has the lemmas that those two use.
+// A page doesn't go for the first time from an export that lacks a page that last went ahead of it.
+// The export's links then put the two in one family, or else they're no longer attached.
+pub proof fn an_email_waits_for_what_went_ahead(
+  families: [Family],
+  choices: Choices,
+  ledger: Ledger,
+  saved: Hidden,
+  at: Int,
+  parent: Text,
+  page: Text,
+) {
+  spec entries = entries_of(ledger.delivered)
+
+  require 0 <= at < families.size and families[at].page_ids().has(parent)
+  require latest(entries, parent) is none
+  require latest(entries, page) is some(entry) and entry.missing_parent == parent
+  require every family in families { not family.page_ids().has(page) }
+
+  claim if History.of(ledger) returns history
+      and examine_all(families, choices, history, saved) returns cases {
+    cases[at].standing != :ready
+  }
+
+  if History.of(ledger) returns history and history.sent_ahead(page, parent) is some(sent) {
+    prove went_ahead(page, sent, families[at], history)
+  }
+}
+
+// The rest of this file has the lemmas that the promises use.
 
 proof fn an_item_may_go(
   case: Case,

@@ -2,8 +2,10 @@
 import json { Json }
 import ./items { Bundle, Item }
 
-// An item and the number of its first sheet.
-pub data Entry { item: Item, first: Int }
+// An item and the number of its first sheet. An attachment that went without its parent has the
+// page that it was attached to. That's no part of the item, since the other side never sees it, and
+// so a change to it calls for no reissue.
+pub data Entry { item: Item, first: Int, missing_parent: Text? = none }
 
 pub fn Entry.last(self) -> Int { @first + @item.sheet_count() - 1 }
 
@@ -47,21 +49,34 @@ pub fn Volume.families(self) -> List<[Entry]> {
   @entries.chunks_by(entry => entry.item.family[..])
 }
 
+// For each item, the page that it goes without. Only the head of a family can have one.
+pub spec fn missing_parents(bundles: [Bundle]) -> [Text?] {
+  bundles.flat_map(bundle => bundle.items.map(item => if item.pages[0] == item.family {
+    bundle.missing_parent
+  } else {
+    none
+  }))
+}
+
 pub fn Volume.numbered(bundles: [Bundle], first: Int) -> Volume {
   require bundles.size > 0
   claim result.first() == first
   claim result.entries.map(entry => entry.item) == bundles.flat_map(bundle => bundle.items)
+  claim result.entries.map(entry => entry.missing_parent) == missing_parents(bundles)
 
   items = items_of(bundles)
+  parents = missing_parents_of(bundles)
   var entries = List<Entry>(), next = first
-  for item in items {
+  for at, item in items {
     invariant if entries.last() is some(last) {
       entries[0].first == first and next == last.first + last.item.sheet_count()
     } else {
       next == first
     }
 
-    entries.push(Entry { item, first: next })
+    invariant entries.map(entry => entry.missing_parent) == parents[..at]
+
+    entries.push(Entry { item, first: next, missing_parent: parents[at] })
     next += item.sheet_count()
   }
 
@@ -81,6 +96,22 @@ fn items_of(bundles: [Bundle]) -> List<Item> {
   var items = List<Item>()
   for bundle in bundles { items.extend(bundle.items) }
   items
+}
+
+fn missing_parents_of(bundles: [Bundle]) -> List<Text?> {
+  claim result == missing_parents(bundles)
+  claim result.size == bundles.flat_map(bundle => bundle.items).size
+
+  var parents = List<Text?>()
+  for bundle in bundles {
+    parents.extend(bundle.items.map(item => if item.heads_family() {
+      bundle.missing_parent
+    } else {
+      none
+    }))
+  }
+
+  parents
 }
 
 spec fn sheets(bundles: [Bundle]) -> Int {

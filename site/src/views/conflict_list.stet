@@ -22,6 +22,7 @@ pub view ConflictList() {
               if case.missing_parent is some(parent) {
                 <MissingParent case={case} parent={parent}/>
               }
+              if case.standing == :awaiting { <MissingAttachments case={case}/> }
               if case.was_delivered() and case.standing is :changed | :ready {
                 <Reissue case={case}/>
               }
@@ -97,5 +98,19 @@ view MissingParent(case: Case, parent: Str) {
         "Send {case.id} without its parent"
       </label>
     }
+  </div>
+}
+
+view MissingAttachments(case: Case) {
+  <div class="question">
+    <p>
+      <strong>"An attachment was sent ahead of it"</strong>
+      " To keep the two together, paste both in one export, with all their pages, and reissue the family."
+    </p>
+    <ul>
+      for sent in case.sent_ahead.sorted_by(it => it.number) key sent.number {
+        <li>"{sent.id} went out as {matter.stamp(sent.number)}."</li>
+      }
+    </ul>
   </div>
 }

@@ -172,3 +172,25 @@ test "an email doesn't wait if it's left out, or if the export no longer links i
   replace_export(tab, [mail, "b,Y,{each("", "other")},Produce,,,Att"])
   expect tallies(tab)[3..6] == ["0 held back", "0 to insert", "1 to deliver"]
 }
+
+test "an attachment that went alone is still delivered if its missing parent changes" {
+  tab = open_sent_ahead([attachment], ["b"])
+  replace_export(tab, ["b,Y,{each("", "other")},Produce,,,Att"])
+  expect tallies(tab)[3..6] == ["0 held back", "0 to insert", "0 to deliver"]
+}
+
+test "an attachment that went alone before its parent was recorded opens, and can be reissued" {
+  tab = open_sent_ahead([attachment], ["b"])
+  saved = tab.stored(:unsent, "ledger") else panic("the ledger is saved")
+  older = saved.replace(`,"missing_parent":"a"`, "")
+  expect not older.contains("missing_parent") and older != saved
+  tab.store(:unsent, "ledger", older)
+  tab.reload()
+  expect tallies(tab)[3..] == ["0 held back", "0 to insert", "0 to deliver", "1 locked"]
+
+  replace_export(tab, [mail, attachment])
+  go_to(tab, "Conflicts")
+  tab.click(reissue)
+  lock(tab)
+  expect column(tab, 14) == ["", "PROD000001"]
+}

@@ -4,10 +4,10 @@ import ../rules/plan { Case, Outcome, Standing }
 import ./sheets { Sheets }
 
 table tone(standing: Standing) -> Literal {
-  :ready                                => "success"
-  :in_conflict or :orphaned or :changed => "warning"
-  :delivered                            => "primary"
-  :left_out                             => "muted"
+  :ready     => "success"
+  :in_conflict or :orphaned or :awaiting or :changed => "warning"
+  :delivered => "primary"
+  :left_out  => "muted"
 }
 
 // `notice` is drawn above the documents, and `below` under each of them, given its position.
