@@ -80,6 +80,24 @@ test "a late mark hides whichever field it names, and no other" {
   expect csv.rows(download(tab, "Log").text(), ',')[1][3..8] == shown
 }
 
+test "a locked reason that repeats a title marked since is hidden whole, and no other reason is" {
+  tab = open_locked([
+    "a,Y,,Withhold,Advice on project owl,,Project Owl",
+    "b,Y,,Withhold,Advice,,Fees",
+  ])
+  replace_export(tab, ["a,Y,,Withhold,Advice,Title,Project Owl", "b,Y,,Withhold,Advice,Title,Fees"])
+  replace_export(tab, next_batch)
+  expect titles(tab, 1) == ["[Private]", "[Private]"]
+  tab.click(role(:tab, "Withheld log"))
+  expect column(tab, 2) == ["[Private]", "Advice"]
+  expect csv.rows(download(tab, "Log").text(), ',')[1..].map(row => row[1])
+    == ["[Private]", "Advice"]
+  sheets = download(tab, "Placeholder sheets").text()
+  expect sheets.contains("<p>Reason: [Private]</p><footer>PROD000001</footer>")
+  expect sheets.contains("<p>Reason: Advice</p><footer>PROD000002</footer>")
+  expect not sheets.lower_ascii().contains("owl")
+}
+
 test "a late mark on any page of a delivered document hides its row's field" {
   tab = open_locked(["a,Y,,Produce,,,Secret", "a2,,,Produce,,,", "a3,,,Produce,,,", hello])
   replace_export(tab, ["{each("a", "a2", "a3")},Y,,Withhold,,Title,Secret"])
