@@ -273,9 +273,21 @@ fn Model.tables(self) -> List<Reports> {
     }
 
     if sent.handed.reason is some(reason) {
+      is_telling = Field.all.any(
+        field => not sent.handed.private.has(field)
+          and pages.any(page => sent.hidden.has((page, field)))
+          and reason.lower_ascii().contains(detail(field, pages[0]))
+      )
+
       tables.log.push(LogRow {
         number: row.first,
-        reason: if reason.is_empty() { "Not stated" } else { reason },
+        reason: if is_telling {
+          "[Private]"
+        } else if reason.is_empty() {
+          "Not stated"
+        } else {
+          reason
+        },
         pages: pages.size,
         title: row.title,
         date: row.date,
@@ -331,6 +343,7 @@ const mail = Sketch {
   private: none,
   private_page: 1,
   has_reason: true,
+  quoted: :from,
   acts: Acts {},
 }
 

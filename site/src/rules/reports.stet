@@ -104,7 +104,9 @@ pub fn Reports.of(ledger: Ledger, delivery: Int, history: History, hidden: Hidde
   // The log has a row for each of those that's withheld, in order.
   spec withheld = range_list(0, entries.size).filter(i => entries[i].item.placeholder is not none)
   claim result.log.size == withheld.size
-  claim every at, i in withheld { logs(result.log[at], entries[i], result.index[i]) }
+  claim every at, i in withheld {
+    logs(result.log[at], entries[i], result.index[i], history, hidden)
+  }
 
   // The private table has a row for each of their review pages, in order.
   claim result.links.map(link => link.review_number) == entries.flat_map(entry => entry.item.pages)
@@ -124,7 +126,11 @@ pub fn Reports.of(ledger: Ledger, delivery: Int, history: History, hidden: Hidde
     flat_map_same(seats, seat => seat.entry.item.pages, entries, entry => entry.item.pages)
   }
 
-  Reports { log: log_of(seats, index), links: links_of(seats, index, ledger.numbering), index }
+  Reports {
+    log: log_of(seats, index, history, hidden),
+    links: links_of(seats, index, ledger.numbering),
+    index,
+  }
 }
 
 pub fn Reports.sheet_count(self) -> Int { @index.sum(row => row.pages) }
@@ -230,18 +236,18 @@ fn stamps(numbers: [Int], numbering: Numbering) -> Text {
   numbers.map(number => numbering.stamp(number)).join("; ")
 }
 
-fn log_of(seats: [Seat], index: [IndexRow]) -> List<LogRow> {
+fn log_of(seats: [Seat], index: [IndexRow], history: History, hidden: Hidden) -> List<LogRow> {
   proved require index.size == seats.size
   spec withheld = range_list(0, seats.size).filter(i => seats[i].entry.item.placeholder is not none)
   claim result.size == withheld.size
-  claim every at, i in withheld { logs(result[at], seats[i].entry, index[i]) }
+  claim every at, i in withheld { logs(result[at], seats[i].entry, index[i], history, hidden) }
 
   var log = List<LogRow>()
   for i, seat in seats {
     spec so_far = range_list(0, i).filter(j => seats[j].entry.item.placeholder is not none)
 
     invariant log.size == so_far.size
-    invariant every at, j in so_far { logs(log[at], seats[j].entry, index[j]) }
+    invariant every at, j in so_far { logs(log[at], seats[j].entry, index[j], history, hidden) }
 
     if seat.entry.item.placeholder is some(sheet) {
       log.push(log_row(index[i], sheet.reason, seat.entry.item.pages.size))

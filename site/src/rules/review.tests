@@ -2,7 +2,7 @@
 // brief's rules on the tables that come out.
 import ./columns { Decision }
 import ./details { Field }
-import ./reports { IndexRow, Reports }
+import ./reports { IndexRow, LogRow, Reports }
 import ./series { Acts, Matter, Paper, Round, Sketch, detail, exports_of, papers_of }
 
 fn number(stamp: Str) -> Int {
@@ -10,6 +10,8 @@ fn number(stamp: Str) -> Int {
 }
 
 fn cells(row: IndexRow) -> List<Text> { [row.title, row.date, row.from, row.to, row.custodian] }
+
+fn log_cells(row: LogRow) -> List<Text> { [row.title, row.date, row.from, row.to, row.custodian] }
 
 // The index's row for a review page, found by way of the private table.
 fn row_of(tables: Reports, page: Str) -> IndexRow? {
@@ -131,10 +133,17 @@ fn check_reread(before: Reports, now: Reports) {
     for column, cell in cells(row) { expect cell == cells(was)[column] or cell == "[Private]" }
   }
 
-  expect now.log.map(it => (it.number, it.reason, it.pages, it.parent))
-    == before.log.map(it => (it.number, it.reason, it.pages, it.parent))
-  expect now.log.map(it => [it.title, it.date, it.from, it.to, it.custodian].list())
-    == now.index.filter(row => row.status == "Withheld").map(cells)
+  expect now.log.map(it => (it.number, it.pages, it.parent))
+    == before.log.map(it => (it.number, it.pages, it.parent))
+  expect now.log.map(log_cells) == now.index.filter(row => row.status == "Withheld").map(cells)
+
+  // A field that has gone from a row can't be read in its reason, which is otherwise as it was.
+  for at, row in now.log {
+    was = before.log[at]
+    gone = log_cells(was).filter(cell => not log_cells(row).has(cell))
+    is_telling = gone.any(cell => was.reason.lower_ascii().contains(cell))
+    expect row.reason == if is_telling { "[Private]" } else { was.reason[..] }
+  }
 }
 
 // A withheld document's marks hold in each row that has ever had one of its pages. So do the

@@ -1,5 +1,6 @@
 // What each row of a delivery's tables has to say. This is for the claims in reports.stet, and is
 // kept apart from the code that writes the rows so that one slip can't change both.
+import unicode
 import ./details { Field }
 import ./hidden { Hidden }
 import ./history { History }
@@ -80,11 +81,33 @@ pub spec fn has_seat(row: IndexRow, seat: Seat, numbering: Numbering) -> Bool {
     and has_family(row, seat.entry, seat.family, numbering)
 }
 
+// The reason contains, in any case, a field that the row was locked showing and that's hidden now.
+pub spec fn tells_hidden(reason: Str, entry: Entry, history: History, hidden: Hidden) -> Bool {
+  any field: Field {
+    is_covered(entry, field, history, hidden)
+      and entry.item.details.get(field) != ""
+      and unicode.fold_full(reason).contains(unicode.fold_full(entry.item.details.get(field)))
+  }
+}
+
 // The log goes to the other side too, so it has no details but those of the index's row.
-pub spec fn logs(logged: LogRow, entry: Entry, row: IndexRow) -> Bool {
+pub spec fn logs(
+  logged: LogRow,
+  entry: Entry,
+  row: IndexRow,
+  history: History,
+  hidden: Hidden,
+) -> Bool {
   sheet = entry.item.placeholder else return false
   logged.number == row.first
-    and logged.reason == (if sheet.reason == "" { "Not stated" } else { sheet.reason })
+    and logged.reason
+      == (if tells_hidden(sheet.reason, entry, history, hidden) {
+        "[Private]"
+      } else if sheet.reason == "" {
+        "Not stated"
+      } else {
+        sheet.reason
+      })
     and logged.pages == entry.item.pages.size
     and (logged.title, logged.date, logged.from, logged.to, logged.custodian, logged.parent)
       == (row.title, row.date, row.from, row.to, row.custodian, row.parent)

@@ -36,6 +36,8 @@ pub data Sketch {
   private: Field?,
   private_page: Small,
   has_reason: Bool,
+  // The field that the reviewers' reason repeats, in capitals.
+  quoted: Field? = none,
   acts: Acts,
 }
 
@@ -111,6 +113,7 @@ fn papers_for(n: Int, sketches: [Sketch]) -> List<Paper> {
   sketch = sketches[n]
   pages = List.filled_by(sketch.pages, page => Text("d{n}.{page}"))
   last = pages.size - 1
+  quotation = sketch.quoted.map(field => detail(field, pages[0]).upper_ascii()) else ""
   var paper = Paper {
     pages,
     named: none,
@@ -120,7 +123,7 @@ fn papers_for(n: Int, sketches: [Sketch]) -> List<Paper> {
     } else {
       []
     },
-    reason: if sketch.has_reason { "Advice {n}" } else { "" },
+    reason: if sketch.has_reason { "Advice{quotation} {n}" } else { "" },
     acts: sketch.acts,
     is_reissued: false,
   }
