@@ -98,6 +98,20 @@ test "a locked reason that repeats a title marked since is hidden whole, and no 
   expect not sheets.lower_ascii().contains("owl")
 }
 
+test "a reason is matched in any case, but not by a blank field or by the page's own words" {
+  (reason, title, shown) = each(
+    ("On HAUPTSTRASSE 5", "Hauptstraße", "[Private]"),
+    ("Why it's private", "Private", "[Private]"),
+    ("Advice", "", "Advice"),
+    ("", "Stated", "Not stated"),
+  )
+
+  tab = open_locked(["a,Y,,Withhold,{reason},,{title}"])
+  replace_export(tab, ["a,Y,,Withhold,{reason},All,{title}"])
+  tab.click(role(:tab, "Withheld log"))
+  expect column(tab, 2) == [shown] and tab.count(css(".leaks")) == 0
+}
+
 test "a late mark on any page of a delivered document hides its row's field" {
   tab = open_locked(["a,Y,,Produce,,,Secret", "a2,,,Produce,,,", "a3,,,Produce,,,", hello])
   replace_export(tab, ["{each("a", "a2", "a3")},Y,,Withhold,,Title,Secret"])

@@ -1,7 +1,8 @@
 // The three tables of a delivery. They're written from the ledger, so a later export can't change
-// them, except to hide a field that has become private since.
+// them, except to hide a field that has become private since, and a reason that repeats it.
 import csv
 import fields { Fields }
+import unicode
 import ./details { Details, Field }
 import ./hidden { Hidden }
 import ./history { History }
@@ -9,7 +10,7 @@ import ./items { private_mark }
 import ./ledger { Ledger, Numbering, a_delivery_runs_on }
 import ./row_rules {
   follows, has_details, has_numbers, has_place, has_seat, is_covered, links, lists, logs,
-  names_parent,
+  names_parent, tells_hidden,
 }
 import ./seats { Seat, seats_in }
 import ./volumes { Entry }
@@ -250,11 +251,24 @@ fn log_of(seats: [Seat], index: [IndexRow], history: History, hidden: Hidden) ->
     invariant every at, j in so_far { logs(log[at], seats[j].entry, index[j], history, hidden) }
 
     if seat.entry.item.placeholder is some(sheet) {
-      log.push(log_row(index[i], sheet.reason, seat.entry.item.pages.size))
+      reason = shown_reason(sheet.reason, seat.entry, history, hidden)
+      log.push(log_row(index[i], reason, seat.entry.item.pages.size))
     }
   }
 
   log
+}
+
+// A locked reason can't be reworded, so all of it goes if it repeats a field that's hidden since.
+fn shown_reason(reason: Str, entry: Entry, history: History, hidden: Hidden) -> Text {
+  claim result == if tells_hidden(reason, entry, history, hidden) { "[Private]" } else { reason }
+
+  is_telling = hidden_in(entry, history, hidden).any(field => {
+    text = entry.item.details.get(field)
+    not text.is_empty() and unicode.fold_full(reason).contains(unicode.fold_full(text))
+  })
+
+  if is_telling { private_mark } else { reason }
 }
 
 fn log_row(row: IndexRow, reason: Str, pages: Int) -> LogRow {

@@ -5,7 +5,7 @@ import ./details { Field }
 import ./documents { Document }
 import ./hidden { Hidden, keeps }
 import ./history { History }
-import ./items { Item }
+import ./items { Item, private_mark }
 import ./plan { Case, Outcome }
 import ./reports { Reports }
 
@@ -30,7 +30,7 @@ pub fn list_withheld(cases: [Case]) -> List<Withheld> {
 }
 
 // The same warnings for a delivery's tables, which may also give away the title of a document that
-// isn't in them. A locked delivery keeps its own reasons, whatever the export says now.
+// isn't in them. A locked delivery has its own reasons, whatever the export says now.
 pub fn delivery_warnings(cases: [Case], tables: Reports) -> List<Text> {
   (titles, reasons) = (titles_in(tables), reasons_in(tables))
   var found = List<Text>()
@@ -62,7 +62,7 @@ fn titles_in(tables: Reports) -> Map<Text, Text> {
 
 // The reason that the log states for each review page.
 fn reasons_in(tables: Reports) -> Map<Text, Text> {
-  rows = tables.log.filter(row => row.reason != reports.stated(""))
+  rows = tables.log.filter(row => row.reason != reports.stated("") and row.reason != private_mark)
   by_number = Map.of(rows, row => (row.number, row.reason))
   var reasons = Map<Text, Text>()
   for link in tables.links {

@@ -142,13 +142,22 @@ test "a later delivery warns that it would give away an earlier private title" {
   expect tab.texts(css(".leaks li")) == ["c shows the private title of b."]
 }
 
-test "a locked delivery warns that its reason or a reply gives away a title marked since" {
+test "a locked delivery warns that a reply gives away a title marked since, but hides its reason" {
   reply = "b,Y,,Produce,,,Re: Secret"
   tab = open_with(["a,Y,,Withhold,Advice on Secret,,Secret", reply])
   lock(tab)
   replace_export(tab, ["a,Y,,Withhold,Advice,Title,Secret", reply])
-  expect tab.texts(css(".leaks li"))
-    == ["b shows the private title of a.", "The reason for a repeats its private Title field."]
+  expect tab.texts(css(".leaks li")) == ["b shows the private title of a."]
+  tab.click(role(:tab, "Withheld log"))
+  expect column(tab, 2) == ["[Private]"]
+}
+
+test "a reason that was locked in spite of its warning stays, and so does the warning" {
+  tab = open_with(["a,Y,,Withhold,Advice on Secret,Title,Secret"])
+  lock(tab)
+  expect tab.texts(css(".leaks li")) == ["The reason for a repeats its private Title field."]
+  tab.click(role(:tab, "Withheld log"))
+  expect column(tab, 2) == ["Advice on Secret"]
 }
 
 test "the handover has a warning just when its tables have a marked title" {
