@@ -20,6 +20,18 @@ test "a bad export stays in the form, under the lines that are wrong" {
   expect tab.value("Page list").contains("Shred")
 }
 
+test "two different pages with one number are refused, but a second review isn't" {
+  rows: List<Text> = ["a,Y,,Produce,,,Invoice", "b,Y,,Produce,,,Memo"]
+  tab = open_with(rows + ["a,Y,,Produce,,,Contract"])
+  expect tab.texts(css(".problems li")) == [
+    "Line 4: a is on line 2 too, with other text in Title. If they're two pages, give each its own number.",
+  ]
+
+  tab.type("Page list", tab.value("Page list").replace("Contract", each("", "Invoice")))
+  tab.click("Read the export")
+  expect tallies(tab)[0] == "2 read"
+}
+
 test "a bad second export leaves the first in place" {
   tab = open_sample()
   replace_export(tab, ["a,,,Produce,,,"])
