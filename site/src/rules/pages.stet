@@ -167,6 +167,16 @@ fn add_page(edit pages: Map<Text, Page>, take page: Page) fails Fault {
       and both.votes == ((old pages).get(old page.id)?.votes else []) + old page.votes
   }
 
+  // Nor does it lose the text of another's details.
+  claim if succeeds {
+    pages.get(old page.id) is some(both) and every field: Field {
+      earlier = (old pages).get(old page.id)?.details.get(field) else ""
+      every text in [earlier, (old page).details.get(field)] {
+        text == "" or text == both.details.get(field)
+      }
+    }
+  }
+
   claim every id, other in old pages { id == old page.id or pages.get(id) == other }
 
   edit first = pages.get(page.id) else {

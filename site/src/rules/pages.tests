@@ -193,3 +193,32 @@ test "in any order of reviews, an export is refused or each page is in its own d
     expect document.pages.all(page => page.id[0] == document.id()[0])
   }
 }
+
+table Cell | text: Str {
+  blank    | " "
+  memo     | "Memo"
+  padded   | " Memo "
+  capitals | "MEMO"
+}
+
+// Each row is of one of three pages, and has one detail.
+test "an export is refused just when two rows of a page differ, and both are named" (
+  rows: List<(Few, Field, Cell)>,
+) {
+  if rows.is_empty() { return }
+  var text = "Page,Break,Decision,Title,Date,From,To,Custodian", expected = List<Text>()
+  for at, (page, field, cell) in rows {
+    text.add(
+      "\nR{page},Y,Produce,{Field.all.map(it => if it == field { cell.text } else { "" }).join(",")}"
+    )
+    first =
+      rows[..at].find_where(it => it.0 == page and it.1 == field and it.2 != :blank) else continue
+    if cell != :blank and cell.text.trim() != rows[first].2.text.trim() {
+      expected.push(
+        "{at + 2}: R{page} is on line {first + 2} too, with other text in {field.label}"
+      )
+    }
+  }
+
+  expect complaints(text).map(it => Text(it.cut('.').0)) == expected
+}
