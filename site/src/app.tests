@@ -73,6 +73,16 @@ test "a saved export that can't be read is pointed out, and can be corrected" {
   expect tallies(tab)[0] == "1 read" and tab.count(css(".problems")) == 0
 }
 
+test "a saved export with two different pages under one number leaves its deliveries readable" {
+  tab = open_with(["a,Y,,Produce,,,Invoice"])
+  lock(tab)
+  tab.store(:local, "export", `{"text":"Page,Break,Decision,Title\na,Y,,Invoice\na,Y,,Contract"}`)
+  tab.reload()
+  expect tab.has_text(css(".problems li"), "Line 3: a is on line 2 too")
+  go_to(tab, "Handover")
+  expect docket(tab) == "Locked PROD000001" and column(tab, 5) == ["Invoice"]
+}
+
 test "a file can be dropped, and a misnamed column is pointed out" {
   tab = open_tab("/")
   tab.add_file("photo.csv", "text/csv", [0xff, 0xfe])

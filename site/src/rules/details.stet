@@ -46,3 +46,11 @@ pub fn Details.get(self, field: Field) -> Str {
 pub fn Details.filled_from(self, other: Details) -> Details {
   Details.by(field => if @get(field).is_empty() { other.get(field) } else { @get(field) })
 }
+
+// The first field for which the two have different text. A blank one agrees with anything.
+pub fn Details.clash_with(self, other: Details) -> Field? {
+  Field.all.first_where(field => {
+    (ours, theirs) = (@get(field), other.get(field))
+    not ours.is_empty() and not theirs.is_empty() and ours != theirs
+  })
+}

@@ -65,11 +65,11 @@ pub fn read_pages(text: Str) -> PageList fails Refused {
 
   if rows.size == 1 { fail Refused.at(rows[0].line, :no_pages) }
 
-  var pages = Map<Text, Page>(), found = List<Problem>()
+  var pages = Map<Text, Page>(), filled_on = Map<(Text, Field), Int>(), found = List<Problem>()
   for row in rows[1..] {
     invariant every id, page in pages { page.id == id }
 
-    add_page(edit pages, read_page(header, row)) catch fault {
+    add_page(edit pages, edit filled_on, read_page(header, row)) catch fault {
       found.push(Problem { line: row.line, fault })
     }
   }
@@ -158,8 +158,10 @@ fn read_votes(header: Header, cells: [Text]) -> List<Vote> fails Fault {
   [Vote { reviewer: header.cell(cells, :reviewer), decision, reason: header.cell(cells, :reason) }]
 }
 
-// A page that's listed again has had another review, which adds to the first.
-fn add_page(edit pages: Map<Text, Page>, take page: Page) fails Fault {
+// A page that's listed again has had another review, which adds to the first. `filled_on` has the
+// line of each detail that a later review supplied.
+fn add_page(edit pages: Map<Text, Page>, edit filled_on: Map<(Text, Field), Int>, take page: Page)
+    fails Fault {
   // No review of a page loses another's private marks or decisions.
   claim if succeeds {
     pages.get(old page.id) is some(both)
@@ -184,9 +186,19 @@ fn add_page(edit pages: Map<Text, Page>, take page: Page) fails Fault {
     return
   }
 
+  if first.details.clash_with(page.details) is some(field) {
+    fail Fault.differs(page.id, field, filled_on.get((page.id, field)) else first.line)
+  }
+
   adds_break = page.starts_document and not first.starts_document
   moves = page.parent is not none and page.parent != first.parent
   if adds_break or moves { fail Fault.contradicts(page.id, first.line) }
+
+  for field in Field.all {
+    if first.details.get(field).is_empty() and not page.details.get(field).is_empty() {
+      filled_on[(page.id, field)] = page.line
+    }
+  }
 
   first.votes.extend(page.votes)
   first.private.extend(page.private)

@@ -1,6 +1,7 @@
 // Why an export can't be read. One that has any problem is refused whole, since a page that was
 // skipped or guessed at could end up in the wrong hands.
 import ./columns { Column }
+import ./details { Field }
 
 pub type Fault =
   | no_pages
@@ -14,6 +15,7 @@ pub type Fault =
   | unknown_decision(Text)
   | unknown_private(Text)
   | contradicts(page: Text, line: Int)
+  | differs(page: Text, field: Field, line: Int)
   | stray(page: Text, above: Text)
   | no_first_break
   | two_parents(first: Text, second: Text)
@@ -42,6 +44,7 @@ pub fn Fault.message(self) -> Text {
     :unknown_private(cell) =>
       "“{cell}” names an unknown field. Write Title, Date, From, To, Custodian or All."
     :contradicts(page, line) => "{page} is on line {line} too, with another break or parent."
+    :differs(page, field, line) => "{page} is on line {line} too, with other text in {field.label}. If they're two pages, give each its own number."
     :stray(page, above) => "{page} is new, but follows a second review of {above}. Move it beside its document's first review."
     :no_first_break => "The first page has no document break, so its document may be cut off."
     :two_parents(first, second) => "This document is attached to both {first} and {second}."

@@ -89,7 +89,10 @@ view Guide() {
       "Paste CSV, or cells from a spreadsheet, with a row for each page. The first three columns here are required."
     </p>
     <dl>
-      <dt>"Page"</dt><dd>"The page's review number. List a page again to add a second review."</dd>
+      <dt>"Page"</dt>
+      <dd>
+        "The page's review number. List a page again, with the same details or blank ones, to add a second review."
+      </dd>
       <dt>"Break"</dt><dd>"Y on the first page of each document."</dd>
       <dt>"Decision"</dt><dd>"Produce, Withhold or Leave out, on every page."</dd>
       <dt>"Parent"</dt><dd>"For an attachment, any page of the email that it came with."</dd>
