@@ -1,4 +1,4 @@
-import test_tabs { BrowserTab, TestFile, css, open_tab }
+import test_tabs { BrowserTab, TestFile, becomes_true, css, open_tab, wait }
 import ../steps { choose, docket, download, go_to, lock, open_with, replace_export, tallies }
 
 with test_tabs
@@ -33,6 +33,28 @@ test "an older backup can't take back a delivery" {
   tab.click("Replace")
   expect tab.is_visible("That backup lacks numbers that were locked here, so it wasn't restored.")
   expect tallies(tab)[0] == "3 read" and tallies(tab)[6] == "2 locked"
+}
+
+fn number_warnings(tab: BrowserTab) -> List<Text> {
+  tab.texts(css(".toast")).filter(text => text.contains("would be given out again"))
+}
+
+test "an older backup that's restored after New matter says where its numbers end, until dismissed" {
+  tab = open_with(["a,Y,,Produce,,,One"])
+  lock(tab)
+  older = download(tab, "Back up")
+  replace_export(tab, ["b,Y,,Produce,,,Two"])
+  lock(tab)
+  tab.click("New matter")
+  tab.click("Erase and start")
+  choose(tab, older)
+  wait(1m)
+  expect tab.texts(css(".toast")) == [
+    "That backup ends with delivery 1, at PROD000001. Any numbers delivered since then would be given out again, so check that it's your latest.",
+  ]
+
+  tab.click("Dismiss")
+  expect becomes_true(2s, () => number_warnings(tab).is_empty())
 }
 
 test "some other file isn't taken for a backup" {
