@@ -57,6 +57,48 @@ test "an older backup that's restored after New matter says where its numbers en
   expect becomes_true(2s, () => number_warnings(tab).is_empty())
 }
 
+test "a restore warns just when the backup has deliveries, and none could be read here" {
+  set_time_limit(120s)
+  source = open_tab("/", browser: "office")
+  source.store(
+    :unsent,
+    "ledger",
+    `{"numbering":{"prefix":"AB","start":7,"digits":2},"delivered":[]}`,
+  )
+  source.paste("Page list", "Page,Break,Decision\na,Y,Withhold\na2,,Withhold")
+  source.click("Read the export")
+  blank = download(source, "Back up")
+  lock(source)
+  first = download(source, "Back up")
+  replace_export(source, ["b,Y,,Produce,,,", "c,Y,,Produce,,,", "c2,,,Produce,,,"])
+  lock(source)
+  (backup, ending) = each(
+    (blank, ""),
+    (first, "delivery 1, at AB07."),
+    (download(source, "Back up"), "delivery 2, at AB10."),
+  )
+
+  tab = open_tab("/")
+  (here, damaged) = each<(TestFile?, Text?)>(
+    (none, none),
+    (blank, none),
+    (first, none),
+    (first, "ledger"),
+    (first, "choices"),
+    (first, "hidden"),
+  )
+
+  if here is some(file) { choose(tab, file) }
+  tab.reload()
+  if damaged is some(key) { tab.store(:unsent, key, "[") }
+  choose(tab, backup)
+  if here is not none { tab.click("Replace") }
+  wait(1m)
+
+  is_due = ending != "" and (here != first or damaged == "ledger")
+  expect number_warnings(tab).map(text => text.contains(ending)) == if is_due { [true] } else { [] }
+}
+
 test "some other file isn't taken for a backup" {
   tab = open_delivered()
   choose(tab, TestFile { name: "other.json", body: `{}`.bytes })
