@@ -50,6 +50,9 @@ pub live ledger = @saved_ledger.value
 pub live is_damaged =
   @saved_ledger.is_unreadable or @saved_choices.is_unreadable or @saved_hidden.is_unreadable
 
+// A slot that's damaged while the page is open goes on showing what it last read.
+pub live can_read_deliveries = not @saved_ledger.is_unreadable and not @ledger.delivered.is_empty()
+
 // A slot goes on showing a change that it couldn't save, and has failed until it has saved all of
 // it.
 pub live is_unsaved = @saved_source.has_failed

@@ -38,8 +38,17 @@ pub action restore(files: List<File>) {
     return
   }
 
+  // With no delivery to compare it with, the page can't tell that a backup is an old one.
+  is_unchecked = not matter.can_read_deliveries
   if matter.restore(saved) {
     toasts.show("The backup was restored.", kind: :success)
+    if is_unchecked and saved.ledger.delivered.last() is some(last) {
+      toasts.show(
+        "That backup ends with delivery {last.delivery}, at {saved.ledger.numbering.stamp(last.volume.last())}. Any numbers delivered since then would be given out again, so check that it's your latest.",
+        kind: :warning,
+        duration: 0s,
+      )
+    }
   } else {
     toasts.show(
       "That backup lacks numbers that were locked here, so it wasn't restored.",

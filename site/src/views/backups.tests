@@ -50,7 +50,7 @@ test "an older backup that's restored after New matter says where its numbers en
   choose(tab, older)
   wait(1m)
   expect tab.texts(css(".toast")) == [
-    "That backup ends with delivery 1, at PROD000001. Any numbers delivered since then would be given out again, so check that it's your latest.",
+    "That backup ends with delivery 1, at PROD000001. Any numbers delivered since then would be given out again, so check that it's your latest. ×",
   ]
 
   tab.click("Dismiss")
