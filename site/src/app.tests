@@ -13,6 +13,22 @@ test "a pasted export is listed page by page, and is still there after a reload"
   expect tab.count(css(".alert")) == 0
 }
 
+test "another tool's words for a decision and a field mean the same in the index" {
+  tab = open_tab("/")
+  tab.paste(
+    "Page list",
+    """
+      Page,Break,Decision,Private,Author,Recipients
+      a,Y,Withheld,From,Ann,Bo
+      b,Y,Non-responsive,,Cy,Di
+      """,
+  )
+  tab.click("Read the export")
+  lock(tab)
+  expect [1, 4, 7, 8].flat_map(number => column(tab, number))
+    == ["PROD000001", "Withheld", "[Private]", "Bo"]
+}
+
 test "a bad export stays in the form, under the lines that are wrong" {
   tab = open_with(["a,Y,,Shred,,,"])
   expect tab.texts(css(".problems li"))
