@@ -85,6 +85,31 @@ test "a second delivery carries on from the first, whose index stays as it was" 
   expect download(tab, "Index") == before
 }
 
+test "every download has the delivery that's showing, and nothing of another" {
+  set_time_limit(120s)
+  reasons: List<Text> = ["First", "Second", "Third"]
+  tab = open_with(["a,Y,,Withhold,First,,"])
+  lock(tab)
+  replace_export(tab, ["b,Y,,Withhold,Second,,"])
+  lock(tab)
+  replace_export(tab, ["c,Y,,Withhold,Third,,"])
+  if each(false, true) { lock(tab) }
+
+  for showing in [2, 1, 2] {
+    tab.click("Delivery {showing}")
+    for button in ["Index", "Log", "Placeholder sheets", "Old and new numbers"] {
+      file = download(tab, button)
+      expect file.name.contains("PROD-delivery-{showing}-")
+      for delivery in 1..=3 {
+        expect file.text().contains("PROD00000{delivery}") == (delivery == showing)
+        if button is "Log" | "Placeholder sheets" {
+          expect file.text().contains(reasons[delivery - 1]) == (delivery == showing)
+        }
+      }
+    }
+  }
+}
+
 test "two tabs that lock at once make one delivery" {
   first = open_with(mail)
   second = open_tab("/")
