@@ -1,5 +1,7 @@
 import test_tabs { BrowserTab, TestFile, becomes_true, css, open_tab, wait }
-import ../steps { choose, docket, download, go_to, lock, open_with, replace_export, tallies }
+import ../steps {
+  choose, column, docket, download, go_to, lock, open_with, replace_export, tallies,
+}
 
 with test_tabs
 
@@ -125,6 +127,52 @@ test "a new matter needs a yes, and the old one is downloaded first" {
   expect tab.value("Page list") == "" and backup.name == "PRIVATE-PROD-backup-1.json"
   choose(tab, backup)
   expect tallies(tab)[6] == "1 locked"
+}
+
+test "a restore that's canceled leaves a newer private mark in place" {
+  tab = open_with(["a,Y,,Withhold,,,Secret"])
+  older = download(tab, "Back up")
+  go_to(tab, "Placeholders")
+  tab.click("Keep Title of a private")
+  choose(tab, older)
+  tab.click("Cancel")
+  lock(tab)
+  expect column(tab, 5) == ["[Private]"]
+}
+
+type Question = restore | incomplete | restore_incomplete | new_matter | lock | new_export
+
+test "canceling any dialog changes nothing, and downloads nothing" {
+  set_time_limit(120s)
+  tab = open_delivered()
+  older = download(tab, "Back up")
+  incomplete = TestFile {
+    name: "incomplete.json",
+    body: older.text().replace(`"is_incomplete":false`, `"is_incomplete":true`).into_bytes(),
+  }
+
+  replace_export(tab, first_rows + ["c,Y,,Produce,,,"])
+  before = download(tab, "Back up")
+  match Question.all[each(0..Question.all.size)] {
+    :restore => choose(tab, older)
+    :incomplete => choose(tab, incomplete)
+    :restore_incomplete => {
+      choose(tab, incomplete)
+      tab.click("Restore it anyway")
+    }
+    :new_matter => tab.click("New matter")
+    :lock => tab.click("Lock the numbers")
+    :new_export => {
+      tab.click("New export")
+      tab.paste("Page list", "Page,Break,Decision\nz,Y,Produce")
+    }
+  }
+
+  expect tab.is_visible("Cancel")
+  if each(true, false) { tab.click("Cancel") } else { tab.press("escape") }
+  wait(2s)
+  expect not tab.is_visible("Cancel") and tab.downloads().size == 2
+  for shown in [tab, open_tab("/")] { expect download(shown, "Back up") == before }
 }
 
 test "a damaged ledger stops the page from numbering again, until a backup is restored" {
