@@ -47,6 +47,10 @@ pub fn Details.filled_from(self, other: Details) -> Details {
   Details.by(field => if @get(field).is_empty() { other.get(field) } else { @get(field) })
 }
 
+pub fn Details.without(self, fields: [Field]) -> Details {
+  Details.by(field => if fields.has(field) { "" } else { @get(field) })
+}
+
 // The first field for which the two have different text. A blank one agrees with anything.
 pub fn Details.clash_with(self, other: Details) -> Field? {
   Field.all.first_where(field => {

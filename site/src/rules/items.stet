@@ -1,5 +1,6 @@
-// Stage 5 turns each document into an item to hand over: its own pages, or one placeholder sheet.
-// Everything that leaves the page is written from items, and an item never holds private text.
+// Stage 5 turns each document into an item to hand over: its own pages, some of which may be
+// redacted, or one placeholder sheet. Everything that leaves the page is written from items, and an
+// item never holds private text.
 import json { Json }
 import ./details { Details, Field }
 import ./documents { Document }
@@ -9,6 +10,9 @@ pub const private_mark = "[Private]"
 
 pub data Placeholder { reason: Text, private: List<Field> }
 
+// `pages` has the review numbers of the pages that have something blacked out.
+pub data Redaction { pages: Set<Text>, reason: Text, private: List<Field> }
+
 // `pages`, `family` and `parent` are review numbers, which stay on our side.
 pub type Item {
   pub readonly pages: List<Text>,
@@ -16,15 +20,22 @@ pub type Item {
   pub readonly parent: Text?,
   pub readonly details: Details,
   pub readonly placeholder: Placeholder?,
+  pub readonly redaction: Redaction? = none,
 } where pages.size > 0
   claim if @placeholder is some(sheet) {
     every field in sheet.private { @details.get(field).is_empty() }
+  }
+  claim if @redaction is some(cuts) {
+    @placeholder is none
+      and (any page in @pages { cuts.pages.has(page) })
+      and every field in cuts.private { @details.get(field).is_empty() }
   }
 
 pub Item is Json
 
 pub fn Item.produced(member: Member, family: Str) -> Item {
-  claim result.placeholder is none and result.pages == member.document.page_ids()
+  claim result.placeholder is none and result.redaction is none
+  claim result.pages == member.document.page_ids()
 
   document = member.document
   Item {
@@ -50,20 +61,68 @@ pub fn Item.withheld(member: Member, family: Str, reason: Str, also_private: [Fi
   }
 
   document = member.document
-  private = Field.all.filter(field => document.is_marked_private(field) or also_private.has(field))
-  known = document.details()
+  private = private_of(document, also_private)
   Item {
     pages: document.page_ids(),
     family,
     parent: member.parent,
-    details: Details.by(field => if private.has(field) { "" } else { known.get(field) }),
+    details: document.details().without(private),
     placeholder: Placeholder { reason, private },
   }
+}
+
+// Every page goes, and those in `pages` are redacted. The fields are kept as a withheld item's are.
+pub fn Item.redacted(
+  member: Member,
+  family: Str,
+  pages: [Text],
+  reason: Str,
+  also_private: [Field],
+) -> Item {
+  require any page in member.document.pages { pages.has(page.id) }
+  claim result.redaction is not none and result.pages == member.document.page_ids()
+  claim every page: Text { result.redacts(page) == pages.has(page) }
+  claim every field: Field {
+    result.is_private(field)
+      == (also_private.has(field) or any page in member.document.pages { page.private.has(field) })
+  }
+
+  claim every field: Field {
+    result.details.get(field)
+      == if result.is_private(field) { "" } else { member.document.details().get(field) }
+  }
+
+  document = member.document
+  private = private_of(document, also_private)
+  Item {
+    pages: document.page_ids(),
+    family,
+    parent: member.parent,
+    details: document.details().without(private),
+    placeholder: none,
+    redaction: Redaction { pages: Set.of(pages), reason, private },
+  }
+}
+
+fn private_of(document: Document, also_private: [Field]) -> List<Field> {
+  Field.all.filter(field => document.is_marked_private(field) or also_private.has(field))
 }
 
 pub fn Item.id(self) -> Str { @pages[0] }
 
 pub fn Item.is_withheld(self) -> Bool { @placeholder is not none }
+
+pub fn Item.is_redacted(self) -> Bool { @redaction is not none }
+
+// Only such an item has a reason or private fields.
+pub fn Item.keeps_back(self) -> Bool { @is_withheld() or @is_redacted() }
+
+pub fn Item.redacts(self, page: Str) -> Bool { @redaction is some(cuts) and cuts.pages.has(page) }
+
+pub fn Item.reason(self) -> Str {
+  if @placeholder is some(sheet) { return sheet.reason }
+  if @redaction is some(cuts) { cuts.reason } else { "" }
+}
 
 pub fn Item.heads_family(self) -> Bool { @id() == @family }
 
@@ -72,7 +131,8 @@ pub fn Item.is_parent_of(self, other: Item) -> Bool {
 }
 
 pub fn Item.is_private(self, field: Field) -> Bool {
-  @placeholder is some(sheet) and sheet.private.has(field)
+  (@placeholder is some(sheet) and sheet.private.has(field))
+    or (@redaction is some(cuts) and cuts.private.has(field))
 }
 
 // How many new numbers it takes.

@@ -30,4 +30,31 @@ test "a saved item that holds a private field isn't loaded" {
   expect json.try_decode<Item>(saved.replace(`"title":""`, `"title":"Our weak case"`)) is none
 }
 
+test "a redacted document keeps its pages, without the fields that anyone marked private" {
+  item = Item.redacted(advice(), "a", ["b"], "Legal advice", [:to])
+  expect item.sheet_count() == 3 and item.pages.filter(page => item.redacts(page)) == ["b"]
+  expect shown_fields(item) == ["[Private]", "", "Counsel", "[Private]", ""]
+  expect not json.encode(item).contains("weak") and not json.encode(item).contains("Board")
+}
+
+test "a saved redacted item isn't loaded with a private field, a sheet or no page to redact" {
+  item = Item.redacted(advice(), "a", ["b"], "", [])
+  saved = json.encode(item)
+  expect json.try_decode<Item>(saved) == item
+  for (right, wrong) in [
+    (`"title":""`, `"title":"Our weak case"`),
+    (`"redaction":`, `"placeholder":{"reason":"","private":[]},"redaction":`),
+    (`["b"]`, `[]`),
+    (`["b"]`, `["z"]`),
+  ] {
+    expect json.try_decode<Item>(saved.replace(right, wrong)) is none
+  }
+}
+
+test "an item with nothing redacted is saved as it always was" {
+  for item in [Item.produced(advice(), "a"), Item.withheld(advice(), "a", "", [])] {
+    expect not json.encode(item).contains("redact")
+  }
+}
+
 expect reviewers_reason(advice().document) == "Legal advice; Work product"
