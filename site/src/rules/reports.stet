@@ -1,4 +1,4 @@
-// The three tables of a delivery. They're written from the ledger, so a later export can't change
+// The tables of a delivery. They're written from the ledger, so a later export can't change
 // them, except to hide a field that has become private since, and a reason that repeats it.
 import csv
 import fields { Fields }
@@ -6,11 +6,11 @@ import unicode
 import ./details { Details, Field }
 import ./hidden { Hidden }
 import ./history { History }
-import ./items { private_mark }
+import ./items { Item, private_mark }
 import ./ledger { Ledger, Numbering, a_delivery_runs_on }
 import ./row_rules {
   follows, has_details, has_numbers, has_place, has_seat, is_covered, links, lists, logs,
-  names_parent, tells_hidden,
+  logs_redaction, names_parent, redacted_numbers, tells_hidden,
 }
 import ./seats { Seat, seats_in }
 import ./volumes { Entry }
@@ -46,10 +46,29 @@ pub data LogRow is Fields {
   parent: Text,
 }
 
+// The redaction log has a row for each redacted document, with its redacted pages' new numbers.
+pub data RedactionRow is Fields {
+  first: Text,
+  last: Text,
+  redacted: Text,
+  reason: Text,
+  title: Text,
+  date: Text,
+  from: Text,
+  to: Text,
+  custodian: Text,
+  parent: Text,
+}
+
 // The private table has a row for each review page.
 pub data LinkRow is Fields { review_number: Text, number: Text, status: Text, volume: Text }
 
-pub data Reports { index: List<IndexRow> = [], log: List<LogRow> = [], links: List<LinkRow> = [] }
+pub data Reports {
+  index: List<IndexRow> = [],
+  log: List<LogRow> = [],
+  redactions: List<RedactionRow> = [],
+  links: List<LinkRow> = [],
+}
 
 // A column's field and its heading, for both the screen and the file.
 pub data Heading { field: Text, label: Text }
@@ -71,6 +90,13 @@ pub const index_headings = headings([
 
 pub const log_headings = headings([
   ("number", "Placeholder"), ("reason", "Reason"), ("pages", "Pages withheld"),
+])
+  + detail_headings
+  + headings([("parent", "Attached to")])
+
+pub const redaction_headings = headings([
+  ("first", "First page"), ("last", "Last page"), ("redacted", "Redacted pages"),
+  ("reason", "Reason"),
 ])
   + detail_headings
   + headings([("parent", "Attached to")])
@@ -109,6 +135,20 @@ pub fn Reports.of(ledger: Ledger, delivery: Int, history: History, hidden: Hidde
     logs(result.log[at], entries[i], result.index[i], history, hidden)
   }
 
+  // The redaction log has a row for each of those that's redacted, in order.
+  spec redacted = range_list(0, entries.size).filter(i => entries[i].item.redaction is not none)
+  claim result.redactions.size == redacted.size
+  claim every at, i in redacted {
+    logs_redaction(
+      result.redactions[at],
+      entries[i],
+      result.index[i],
+      ledger.numbering,
+      history,
+      hidden,
+    )
+  }
+
   // The private table has a row for each of their review pages, in order.
   claim result.links.map(link => link.review_number) == entries.flat_map(entry => entry.item.pages)
   claim every link in result.links {
@@ -124,11 +164,17 @@ pub fn Reports.of(ledger: Ledger, delivery: Int, history: History, hidden: Hidde
       i => seats[i].entry.item.placeholder is not none,
       i => entries[i].item.placeholder is not none,
     )
+    filter_same(
+      range_list(0, seats.size),
+      i => seats[i].entry.item.redaction is not none,
+      i => entries[i].item.redaction is not none,
+    )
     flat_map_same(seats, seat => seat.entry.item.pages, entries, entry => entry.item.pages)
   }
 
   Reports {
     log: log_of(seats, index, history, hidden),
+    redactions: redactions_of(seats, index, ledger.numbering, history, hidden),
     links: links_of(seats, index, ledger.numbering),
     index,
   }
@@ -208,7 +254,7 @@ fn index_row(seat: Seat, numbering: Numbering, shown: Details) -> IndexRow {
     first: numbering.stamp(entry.first),
     last: numbering.stamp(entry.last()),
     pages: item.sheet_count(),
-    status: if item.is_withheld() { "Withheld" } else { "Produced" },
+    status: status(item, item.is_redacted()),
     title: shown.title,
     date: shown.date,
     from: shown.from,
@@ -220,6 +266,11 @@ fn index_row(seat: Seat, numbering: Numbering, shown: Details) -> IndexRow {
     volume: volume_name(seat.volume),
     replaces: stamps(seat.replaces, numbering),
   }
+}
+
+// The status of a document, or of one of its pages.
+fn status(item: Item, is_redacted: Bool) -> Str {
+  if item.is_withheld() { "Withheld" } else if is_redacted { "Redacted" } else { "Produced" }
 }
 
 fn parent_stamp(seat: Seat, numbering: Numbering) -> Text {
@@ -285,6 +336,64 @@ fn log_row(row: IndexRow, reason: Str, pages: Int) -> LogRow {
   }
 }
 
+fn redactions_of(
+  seats: [Seat],
+  index: [IndexRow],
+  numbering: Numbering,
+  history: History,
+  hidden: Hidden,
+) -> List<RedactionRow> {
+  proved require index.size == seats.size
+  spec redacted = range_list(0, seats.size).filter(i => seats[i].entry.item.redaction is not none)
+  claim result.size == redacted.size
+  claim every at, i in redacted {
+    logs_redaction(result[at], seats[i].entry, index[i], numbering, history, hidden)
+  }
+
+  var log = List<RedactionRow>()
+  for i, seat in seats {
+    spec so_far = range_list(0, i).filter(j => seats[j].entry.item.redaction is not none)
+
+    invariant log.size == so_far.size
+    invariant every at, j in so_far {
+      logs_redaction(log[at], seats[j].entry, index[j], numbering, history, hidden)
+    }
+
+    if seat.entry.item.redaction is some(cuts) {
+      reason = shown_reason(cuts.reason, seat.entry, history, hidden)
+      log.push(redaction_row(index[i], reason, stamps(numbers_to_redact(seat.entry), numbering)))
+    }
+  }
+
+  log
+}
+
+fn numbers_to_redact(entry: Entry) -> List<Int> {
+  claim result == redacted_numbers(entry)
+
+  var numbers = List<Int>()
+  for offset, page in entry.item.pages {
+    if entry.item.redacts(page) { numbers.push(entry.first + offset) }
+  }
+
+  numbers
+}
+
+fn redaction_row(row: IndexRow, reason: Str, redacted: Str) -> RedactionRow {
+  RedactionRow {
+    first: row.first,
+    last: row.last,
+    redacted,
+    reason: stated(reason),
+    title: row.title,
+    date: row.date,
+    from: row.from,
+    to: row.to,
+    custodian: row.custodian,
+    parent: row.parent,
+  }
+}
+
 fn links_of(seats: [Seat], index: [IndexRow], numbering: Numbering) -> List<LinkRow> {
   proved require index.size == seats.size
   claim result.map(link => link.review_number) == seats.flat_map(seat => seat.entry.item.pages)
@@ -307,7 +416,7 @@ fn link_rows(entry: Entry, row: IndexRow, numbering: Numbering) -> List<LinkRow>
     number: numbering.stamp(
       if entry.item.is_withheld() { entry.first } else { entry.first + offset }
     ),
-    status: row.status,
+    status: status(entry.item, entry.item.redacts(entry.item.pages[offset])),
     volume: row.volume,
   })
 }

@@ -1,5 +1,6 @@
 import ./choices { Choices }
 import ./helpers
+import ./items { Bundle }
 import ./plan
 import ./sheets
 
@@ -84,4 +85,35 @@ test "there's a printable sheet for each placeholder" {
   file = sheets.printable(tables(first_delivery(), 1).log)
   expect file.contains("<p>Reason: &lt;Advice&gt;</p><footer>A11</footer>")
   expect file.contains("<p>Reason: Not stated</p><footer>A12</footer>")
+}
+
+// A produced email, and an attachment whose first and last pages are redacted.
+fn with_redactions() -> Reports {
+  members = helpers.families_of("Page,Break,Parent,Decision,Title,Date,From,To,Custodian", [
+    "m,Y,,,Mail,,,,",
+    "r1,Y,m,,Minutes,2 May,Ann,Board,Cy",
+    "r2,,,,,,,,",
+    "r3,,,,,,,,",
+  ])[0].members
+  sent = [Item.produced(members[0], "m"), Item.redacted(members[1], "m", ["r3", "r1"], "", [:to])]
+  var ledger = Ledger()
+  ledger.renumber(Numbering { prefix: "A", start: 8, digits: 2 })
+  ledger.deliver([Bundle { items: sent }], 4, helpers.day)
+  tables(ledger, 1)
+}
+
+test "a redacted document is in the index and the redaction log, and not in the withheld log" {
+  found = with_redactions()
+  expect cells(to_csv(found.index, index_headings))[2]
+    == "A09|A11|3|Redacted|Minutes|2 May|Ann|[Private]|Cy|A08|A08|A11|VOL001|"
+  expect cells(to_csv(found.redactions, redaction_headings)) == [
+    "First page|Last page|Redacted pages|Reason|Title|Date|From|To|Custodian|Attached to",
+    "A09|A11|A09; A11|Not stated|Minutes|2 May|Ann|[Private]|Cy|A08",
+  ]
+  expect found.log.is_empty()
+}
+
+test "the private table says which of a document's pages are redacted" {
+  expect with_redactions().links.map(link => "{link.review_number} {link.number} {link.status}")
+    == ["m A08 Produced", "r1 A09 Redacted", "r2 A10 Produced", "r3 A11 Redacted"]
 }

@@ -5,7 +5,7 @@ import ./details { Field }
 import ./hidden { Hidden }
 import ./history { History }
 import ./ledger { Ledger, Numbering, entries_of }
-import ./reports { IndexRow, LinkRow, LogRow }
+import ./reports { IndexRow, LinkRow, LogRow, RedactionRow }
 import ./seats { Seat, replaced_by }
 import ./volumes { Entry }
 
@@ -18,7 +18,11 @@ pub spec fn has_numbers(row: IndexRow, entry: Entry, numbering: Numbering) -> Bo
   row.first == numbering.written(entry.first)
     and row.last == numbering.written(entry.first + span(entry))
     and row.pages == span(entry) + 1
-    and row.status == if entry.item.placeholder is none { "Produced" } else { "Withheld" }
+    and row.status == match (entry.item.placeholder, entry.item.redaction) {
+      (none, none) => "Produced"
+      (none, some(_)) => "Redacted"
+      (some(_), _) => "Withheld"
+    }
 }
 
 // Whether a mark on any of the document's pages reaches its row.
@@ -90,6 +94,17 @@ pub spec fn tells_hidden(reason: Str, entry: Entry, history: History, hidden: Hi
   }
 }
 
+// What a log says for the reason that a document was locked with.
+spec fn logged_reason(reason: Str, entry: Entry, history: History, hidden: Hidden) -> Str {
+  if tells_hidden(reason, entry, history, hidden) {
+    "[Private]"
+  } else if reason == "" {
+    "Not stated"
+  } else {
+    reason
+  }
+}
+
 // The log goes to the other side too, so it has no details but those of the index's row.
 pub spec fn logs(
   logged: LogRow,
@@ -100,23 +115,46 @@ pub spec fn logs(
 ) -> Bool {
   sheet = entry.item.placeholder else return false
   logged.number == row.first
-    and logged.reason
-      == (if tells_hidden(sheet.reason, entry, history, hidden) {
-        "[Private]"
-      } else if sheet.reason == "" {
-        "Not stated"
-      } else {
-        sheet.reason
-      })
+    and logged.reason == logged_reason(sheet.reason, entry, history, hidden)
     and logged.pages == entry.item.pages.size
     and (logged.title, logged.date, logged.from, logged.to, logged.custodian, logged.parent)
       == (row.title, row.date, row.from, row.to, row.custodian, row.parent)
 }
 
-// A produced page has its own number, and every page of a withheld document has its placeholder's.
+// The new numbers of a document's redacted pages, in order.
+pub spec fn redacted_numbers(entry: Entry) -> [Int] {
+  range_list(0, entry.item.pages.size)
+    .filter(offset => entry.item.redacts(entry.item.pages[offset]))
+    .map(offset => entry.first + offset)
+}
+
+// The redaction log lists those numbers, and it too has no details but the index's.
+pub spec fn logs_redaction(
+  logged: RedactionRow,
+  entry: Entry,
+  row: IndexRow,
+  numbering: Numbering,
+  history: History,
+  hidden: Hidden,
+) -> Bool {
+  cuts = entry.item.redaction else return false
+  (logged.first, logged.last) == (row.first, row.last)
+    and lists(logged.redacted, redacted_numbers(entry), numbering)
+    and logged.reason == logged_reason(cuts.reason, entry, history, hidden)
+    and (logged.title, logged.date, logged.from, logged.to, logged.custodian, logged.parent)
+      == (row.title, row.date, row.from, row.to, row.custodian, row.parent)
+}
+
+spec fn page_status(entry: Entry, page: Str) -> Str {
+  if entry.item.placeholder is not none { return "Withheld" }
+  if entry.item.redaction is some(cuts) and cuts.pages.has(page) { "Redacted" } else { "Produced" }
+}
+
+// A page that goes has its own number, and every page of a withheld document has its placeholder's.
 pub spec fn links(link: LinkRow, entry: Entry, row: IndexRow, numbering: Numbering) -> Bool {
-  link.status == row.status and link.volume == row.volume and any offset, page in entry.item.pages {
+  link.volume == row.volume and any offset, page in entry.item.pages {
     link.review_number == page
+      and link.status == page_status(entry, page)
       and link.number == numbering.written(entry.first + min(offset, span(entry)))
   }
 }
