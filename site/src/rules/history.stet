@@ -224,13 +224,14 @@ spec fn is_exposed(number: Int, entries: [Entry], pages: [Text], now: Item?) -> 
   }
 }
 
-// Whether it showed pages that aren't to be produced now, or a field that's now private.
+// Whether it showed more of its pages than is to go now, or a field that's now private.
 fn gives_away(was: Item, now: Item?) -> Bool {
   claim result
     == if now is some(item) {
-      item.is_withheld()
-        and (not was.is_withheld()
-          or any field: Field { item.is_private(field) and was.details.get(field) != "" })
+      (not was.is_withheld()
+          and (item.is_withheld()
+            or any page in was.pages { item.redacts(page) and not was.redacts(page) }))
+        or any field: Field { item.is_private(field) and was.details.get(field) != "" }
     } else {
       not was.is_withheld()
     }
@@ -329,9 +330,14 @@ pub table Change | text: Str                                      | is_exposure:
   added          | "is new to this family"                        | false
   withheld       | "was produced, but is now withheld"            | true
   recalled       | "was produced, but is now left out"            | true
+  redacted       | "showed in full a page that's now redacted"    | true
+  rest_withheld  | "was redacted, but is now withheld"            | true
+  rest_recalled  | "was redacted, but is now left out"            | true
   dropped        | "had a placeholder, but is now left out"       | false
   made_private   | "has a delivered field that's now private"     | true
   released       | "was withheld, but is now to be produced"      | false
+  part_released  | "was withheld, but is now to be redacted"      | false
+  unredacted     | "had a redaction that's now lifted"            | false
   repaged        | "has other pages than it had"                  | false
   moved          | "has another parent than it had"               | false
   redescribed    | "has other details than it had"                | false
@@ -344,13 +350,33 @@ pub fn change_between(was: read Item?, now: Item?) -> Change? {
 
   if was == now { return none }
   before = was else return :added
-  after = now else return if before.is_withheld() { :dropped } else { :recalled }
-  if after.is_withheld() and not before.is_withheld() { return :withheld }
+  after = now else {
+    if before.is_withheld() { return :dropped }
+    return if before.is_redacted() { :rest_recalled } else { :recalled }
+  }
+
+  if not before.is_withheld() {
+    if after.is_withheld() {
+      return if before.is_redacted() { :rest_withheld } else { :withheld }
+    }
+
+    if before.pages.any(page => after.redacts(page) and not before.redacts(page)) {
+      return :redacted
+    }
+  }
+
   if Field.all.any(field => after.is_private(field) and not before.details.get(field).is_empty()) {
     return :made_private
   }
 
-  if before.is_withheld() and not after.is_withheld() { return :released }
+  if before.is_withheld() and not after.is_withheld() {
+    return if after.is_redacted() { :part_released } else { :released }
+  }
+
   if before.pages != after.pages { return :repaged }
+  if before.pages.any(page => before.redacts(page) and not after.redacts(page)) {
+    return :unredacted
+  }
+
   if before.parent != after.parent or before.family != after.family { :moved } else { :redescribed }
 }
