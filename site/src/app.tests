@@ -32,7 +32,7 @@ test "another tool's words for a decision and a field mean the same in the index
 test "a bad export stays in the form, under the lines that are wrong" {
   tab = open_with(["a,Y,,Shred,,,"])
   expect tab.texts(css(".problems li"))
-    == ["Line 2: “Shred” isn't a decision. Write Produce, Withhold or Leave out."]
+    == ["Line 2: “Shred” isn't a decision. Write Produce, Redact, Withhold or Leave out."]
   expect tab.value("Page list").contains("Shred")
 }
 
@@ -81,7 +81,7 @@ test "a saved export that can't be read is pointed out, and can be corrected" {
   tab.store(:local, "export", `{"text":"Page,Break,Decision\na,Y,Shred","is_sample":false}`)
   tab.reload()
   expect tab.texts(css(".problems li"))
-    == ["Line 2: “Shred” isn't a decision. Write Produce, Withhold or Leave out."]
+    == ["Line 2: “Shred” isn't a decision. Write Produce, Redact, Withhold or Leave out."]
   tab.click("New export")
   tab.click("Edit the current export")
   tab.type("Page list", tab.value("Page list").replace("Shred", "Produce"))

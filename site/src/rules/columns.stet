@@ -7,6 +7,7 @@ pub type Column = page | starts | parent | decision | reviewer | reason | privat
 
 pub table Decision | label: Str {
   produce          | "Produce"
+  redact           | "Redact"
   withhold         | "Withhold"
   leave_out        | "Leave out"
 }
@@ -66,6 +67,7 @@ pub fn read_break(cell: Str) -> Bool? {
 pub fn read_decision(cell: Str) -> Decision? {
   match plain(cell) {
     "produce" | "responsive" | "relevant" => :produce
+    "redact" | "redacted" | "partlyprivileged" => :redact
     "withhold" | "withheld" | "privileged" => :withhold
     "leaveout" | "notrelevant" | "notresponsive" | "nonresponsive" => :leave_out
     else => none

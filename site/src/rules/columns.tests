@@ -17,6 +17,7 @@ const column_words: List<(Text, Column)> = [
 
 const decision_words: List<(Text, Decision)> = [
   ("Produce", :produce), ("Responsive", :produce), ("Relevant", :produce),
+  ("Redact", :redact), ("Redacted", :redact), ("Partly privileged", :redact),
   ("Withhold", :withhold), ("Withheld", :withhold), ("Privileged", :withhold),
   ("Leave out", :leave_out), ("Not relevant", :leave_out), ("Not responsive", :leave_out),
   ("Non-responsive", :leave_out),

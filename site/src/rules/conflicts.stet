@@ -3,9 +3,10 @@ import json { Json }
 import ./columns { Decision }
 import ./documents { Document }
 import ./families { Family, Member }
+import ./pages { Page }
 
 pub table Question | title: Str               | advice: Str {
-  disagreement     | "The reviewers disagree" | "A document is produced or withheld whole."
+  disagreement     | "The reviewers disagree" | "It needs one ruling for the whole document."
   unreviewed       | "Not fully reviewed"     | "At least one page has no decision."
   splits_family    | "Would split a family"   | "The rest of its family is going, so it needs a place or a placeholder."
   parent_withheld  | "Its parent is withheld" | "Check that it doesn't give away what its parent says."
@@ -60,9 +61,50 @@ fn basis_of(document: Document) -> List<Opinions> {
   })
 }
 
+pub spec fn is_marked_by_all(page: Page, decision: Decision) -> Bool {
+  page.votes.size > 0 and every vote in page.votes { vote.decision == decision }
+}
+
+// Redact is about one page, so the others may be produced. Any other decision needs every page.
 spec fn is_unanimous(document: Document, decision: Decision) -> Bool {
-  every page in document.pages {
-    page.votes.size > 0 and every vote in page.votes { vote.decision == decision }
+  (any page in document.pages { is_marked_by_all(page, decision) })
+    and every page in document.pages {
+      is_marked_by_all(page, decision) or (decision == :redact and is_marked_by_all(page, :produce))
+    }
+}
+
+// The document has this page, and a reviewer said Redact or Withhold on it.
+pub spec fn is_objected_to(document: Document, id: Str) -> Bool {
+  any page in document.pages {
+    page.id == id and any vote in page.votes { vote.decision is :redact | :withhold }
+  }
+}
+
+// The pages that are redacted if the document is, whether that's agreed or ruled.
+pub fn pages_to_redact(document: Document) -> List<Text> {
+  claim every id: Text { result.has(id) == is_objected_to(document, id) }
+
+  document.pages.filter(page => page.votes.any(vote => vote.keeps_back())).map(page => page.id)
+}
+
+// Whether the reviews leave the coordinator this choice.
+spec fn is_allowed(document: Document, decision: Decision) -> Bool {
+  match decision {
+    :produce => every page in document.pages { not is_marked_by_all(page, :redact) }
+    :redact => any page in document.pages {
+      any vote in page.votes { vote.decision is :redact | :withhold }
+    }
+    :withhold | :leave_out => true
+  }
+}
+
+fn may_rule(document: Document, decision: Decision) -> Bool {
+  claim result == is_allowed(document, decision)
+
+  match decision {
+    :produce => not document.pages.any(page => page.all_say(:redact))
+    :redact => document.pages.any(page => page.votes.any(vote => vote.keeps_back()))
+    :withhold | :leave_out => true
   }
 }
 
@@ -78,14 +120,16 @@ spec fn is_backed(verdict: Verdict, document: Document, rulings: Map<Text, Rulin
     :ruled(decision) => rulings.get(document.id()) is some(ruling)
       and ruling.decision == decision
       and ruling.basis == basis_of(document)
+      and is_allowed(document, decision)
     :open(_) => true
   }
 }
 
-// What the coordinator has ruled on these same reviews.
-spec fn ruled_for(document: Document, rulings: Map<Text, Ruling>) -> Decision? {
+// What the coordinator has ruled on these same reviews, if they allow it.
+pub spec fn ruled_for(document: Document, rulings: Map<Text, Ruling>) -> Decision? {
   ruling = rulings.get(document.id()) else return none
-  if ruling.basis == basis_of(document) { ruling.decision } else { none }
+  counts = ruling.basis == basis_of(document) and is_allowed(document, ruling.decision)
+  if counts { ruling.decision } else { none }
 }
 
 // A ruling comes first. Without one, it takes every reviewer of every page.
@@ -114,9 +158,10 @@ spec fn is_in_question(
     :withhold => false
     :leave_out => any other in family.members {
       is_decided(other.document, :produce, rulings)
+        or is_decided(other.document, :redact, rulings)
         or is_decided(other.document, :withhold, rulings)
     }
-    :produce => has_withheld_parent(member, family, rulings)
+    :produce | :redact => has_withheld_parent(member, family, rulings)
       and not (ruled_for(member.document, rulings) is not none
         and rulings.get(member.document.id()) is some(ruling)
         and ruling.is_under_withheld)
@@ -165,7 +210,7 @@ pub fn verdicts(family: Family, rulings: Map<Text, Ruling>) -> List<Verdict> {
     (verdict, member) = (alone[position], family.members[position])
     if is_going and verdict.decision() == some(:leave_out) {
       :open(:splits_family)
-    } else if verdict.decision() == some(:produce)
+    } else if verdict.decision() is some(:produce | :redact)
         and is_parent_withheld(member, family, alone)
         and not (verdict is :ruled(_) and rulings[member.document.id()].is_under_withheld) {
       :open(:parent_withheld)
@@ -176,12 +221,10 @@ pub fn verdicts(family: Family, rulings: Map<Text, Ruling>) -> List<Verdict> {
 }
 
 fn is_left_out_by_all(document: Document) -> Bool {
-  document.pages.all(
-    page => not page.votes.is_empty() and page.votes.all(vote => vote.decision == :leave_out)
-  )
+  document.pages.all(page => page.all_say(:leave_out))
 }
 
-fn goes_out(verdict: Verdict) -> Bool { verdict.decision() is some(:produce | :withhold) }
+fn goes_out(verdict: Verdict) -> Bool { verdict.decision() is some(:produce | :redact | :withhold) }
 
 fn is_parent_withheld(member: Member, family: Family, alone: [Verdict]) -> Bool {
   parent = member.parent else return false
@@ -202,14 +245,17 @@ fn verdict_alone(document: Document, rulings: Map<Text, Ruling>) -> Verdict {
     (result.decision() == some(decision)) == is_decided(document, decision, rulings)
   }
 
-  if rulings.get(document.id()) is some(ruling) and ruling.basis == basis_of(document) {
+  if rulings.get(document.id()) is some(ruling)
+      and ruling.basis == basis_of(document)
+      and may_rule(document, ruling.decision) {
     return :ruled(ruling.decision)
   }
 
   if document.pages.any(page => page.votes.is_empty()) { return :open(:unreviewed) }
   first = document.pages[0].votes[0].decision
-  is_shared = document.pages.all(page => page.votes.all(vote => vote.decision == first))
-  if is_shared { :agreed(first) } else { :open(:disagreement) }
+  if document.pages.all(page => page.all_say(first)) { return :agreed(first) }
+  is_redacted = document.pages.all(page => page.all_say(:produce) or page.all_say(:redact))
+  if is_redacted { :agreed(:redact) } else { :open(:disagreement) }
 }
 
 // Who said what about a document, as in "Reyes: withhold 2 pages (Legal advice)".
@@ -229,10 +275,11 @@ pub fn opinions_in_words(document: Document) -> List<Text> {
 }
 
 // What the coordinator may rule for one member. It can't be left out while another is going.
-pub fn options(verdicts: [Verdict], position: Int) -> List<Decision> {
-  if verdicts[..position].any(goes_out) or verdicts[position + 1..].any(goes_out) {
-    [:produce, :withhold]
-  } else {
-    Decision.all
+pub fn options(document: Document, verdicts: [Verdict], position: Int) -> List<Decision> {
+  claim every decision: Decision {
+    if decision != :leave_out { result.has(decision) == is_allowed(document, decision) }
   }
+
+  is_needed = verdicts[..position].any(goes_out) or verdicts[position + 1..].any(goes_out)
+  Decision.all.filter(it => may_rule(document, it) and not (is_needed and it == :leave_out))
 }

@@ -55,7 +55,61 @@ test "a ruling that an earlier version of the page saved still stands" {
 }
 
 test "leaving out is offered only while no other member is going" {
-  expect options([:ruled(:produce), :agreed(:leave_out)], 0) == Decision.all
-  expect options([:agreed(:withhold), :open(:unreviewed)], 1) == [:produce, :withhold]
-  expect options([:open(:unreviewed), :agreed(:produce)], 0) == [:produce, :withhold]
+  memo = family(["a,Y,,"]).members[0].document
+  expect options(memo, [:ruled(:produce), :agreed(:leave_out)], 0)
+    == [:produce, :withhold, :leave_out]
+  expect options(memo, [:agreed(:withhold), :open(:unreviewed)], 1) == [:produce, :withhold]
+  expect options(memo, [:open(:unreviewed), :agreed(:produce)], 0) == [:produce, :withhold]
+  expect options(memo, [:open(:unreviewed), :agreed(:redact)], 0) == [:produce, :withhold]
+}
+
+test "a document is redacted with no question if each page is agreed as Produce or Redact" {
+  expect judged(["a,Y,,Redact"]) == [:agreed(:redact)]
+  expect judged(["a,Y,,Produce", "b,,,Redact", "b,,,Partly privileged"]) == [:agreed(:redact)]
+  expect judged(["a,Y,,Redact", "b,,,Produce", "b,,,Produce"]) == [:agreed(:redact)]
+}
+
+test "any other mix with Redact is a conflict" {
+  for other in ["a,,,Produce", "a,,,Withhold", "a,,,Leave out", "b,,,Withhold", "b,,,Leave out"] {
+    expect judged(["a,Y,,Redact", other]) == [:open(:disagreement)]
+  }
+
+  expect judged(["a,Y,,Redact", "b,,,"]) == [:open(:unreviewed)]
+}
+
+test "in its family, a redacted document counts as a produced one does" {
+  expect judged(["a,Y,,Redact", "b,Y,a,Produce"]) == [:agreed(:redact), :agreed(:produce)]
+  expect judged(["a,Y,,Redact", "b,Y,a,Leave out"]) == [:agreed(:redact), :open(:splits_family)]
+  mail = family(["a,Y,,Withhold", "b,Y,a,Redact"])
+  expect verdicts(mail, Map())[1] == :open(:parent_withheld)
+  expect verdicts(mail, ruling(mail, 1, :redact))[1] == :ruled(:redact)
+
+  // This ruling was made before the parent was withheld.
+  earlier = ruling(family(["a,Y,,Produce", "b,Y,a,Redact"]), 1, :redact)
+  expect verdicts(mail, earlier)[1] == :open(:parent_withheld)
+}
+
+test "Redact needs an objection, Produce can't override a page's reviewers, and no other counts" {
+  choices: List<(List<Text>, List<Decision>)> = [
+    (["a,Y,,Produce", "b,,,Leave out", "c,,,"], [:produce, :withhold, :leave_out]),
+    (["a,Y,,Produce", "b,,,Withhold"], Decision.all),
+    (["a,Y,,Redact", "a,,,Withhold", "b,,,"], Decision.all),
+    (["a,Y,,", "b,,,Redact", "b,,,Redact"], [:redact, :withhold, :leave_out]),
+  ]
+
+  for (rows, offered) in choices {
+    alone = family(rows)
+    expect options(alone.members[0].document, judged(rows), 0) == offered
+    for decision in Decision.all {
+      expect verdicts(alone, ruling(alone, 0, decision))
+        == if offered.has(decision) { [:ruled(decision)] } else { judged(rows) }
+    }
+  }
+}
+
+test "the pages to redact are those on which any reviewer said Redact or Withhold" {
+  rows: List<Text> = [
+    "a,Y,,Produce", "b,,,Withhold", "c,,,Produce", "c,,,Redact", "d,,,", "e,,,Leave out",
+  ]
+  expect pages_to_redact(family(rows).members[0].document) == ["b", "c"]
 }

@@ -154,11 +154,11 @@ pub data Bundle { items: List<Item>, missing_parent: Text? = none }
 
 pub fn Bundle.sheet_count(self) -> Int { @items.sum(item => item.sheet_count()) }
 
-// The reasons that reviewers gave for withholding a document, each of them once.
+// The reasons that reviewers gave for withholding or redacting a document, each of them once.
 pub fn reviewers_reason(document: Document) -> Text {
   var reasons = List<Text>()
   for vote in document.votes() {
-    if vote.decision == :withhold and not vote.reason.is_empty() and not reasons.has(vote.reason) {
+    if vote.keeps_back() and not vote.reason.is_empty() and not reasons.has(vote.reason) {
       reasons.push(vote.reason)
     }
   }

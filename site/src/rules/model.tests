@@ -3,14 +3,22 @@
 import ./columns { Decision }
 import ./details { Field }
 import ./plan { Standing }
-import ./reports { IndexRow, LinkRow, LogRow, Reports }
+import ./reports { IndexRow, LinkRow, LogRow, RedactionRow, Reports }
 import ./series { Acts, Matter, Paper, Reissues, Round, Sketch, Small, Tweak, detail, exports_of }
 
-// A document as it goes out. It has a reason if it's withheld.
-data Handed { pages: List<Text>, email: Text, parent: Text?, reason: Text?, private: List<Field> }
+// A document as it goes out. It has a reason if it's withheld or redacted.
+data Handed {
+  pages: List<Text>,
+  email: Text,
+  parent: Text?,
+  status: Text = "Produced",
+  redacted: List<Text> = [],
+  reason: Text? = none,
+  private: List<Field> = [],
+}
 
 fn Handed.size(self) -> Int {
-  if @reason is none { @pages.size } else { 1 }
+  if @status == "Withheld" { 1 } else { @pages.size }
 }
 
 data Sent {
@@ -49,13 +57,30 @@ fn Model.families(self) -> List<List<Paper>> {
   @papers.filter(it => @parent_of(it) is none).map(it => @family_under(it))
 }
 
+fn objected_pages(paper: Paper) -> List<Text> {
+  var pages = List<Text>()
+  for at, votes in paper.votes {
+    if votes.has(:redact) or votes.has(:withhold) { pages.push(paper.pages[at]) }
+  }
+
+  pages
+}
+
+// For each page, what all of its reviewers said, if they said the same.
+fn agreements(paper: Paper) -> List<Decision?> {
+  paper.votes.map(votes => if Set.of(votes).size == 1 { some(votes[0]) } else { none })
+}
+
 fn Model.ruling_on(self, paper: Paper) -> Decision? {
   (votes, decision) = try @rulings.get(paper.id())
+  if decision == :redact and objected_pages(paper).is_empty() { return none }
+  if decision == :produce and agreements(paper).has(some(:redact)) { return none }
   if votes == paper.votes { decision } else { none }
 }
 
 fn Model.own_decision(self, paper: Paper) -> Decision? {
   if @ruling_on(paper) is some(ruled) { return ruled }
+  if Set.of(agreements(paper)) == Set.of([some(Decision.produce), some(:redact)]) { return :redact }
   Decision.all.first_where(
     it => paper.votes.all(votes => votes.has(it) and votes.all(vote => vote == it))
   )
@@ -70,12 +95,13 @@ fn Model.decision(self, paper: Paper, family: [Paper]) -> Decision? {
   if reviews.all(votes => Set.of(votes) == Set.of([Decision.leave_out])) { return :leave_out }
 
   own = try @own_decision(paper)
-  if own == :leave_out and family.any(it => @own_decision(it) is some(:produce | :withhold)) {
+  if own == :leave_out
+      and family.any(it => @own_decision(it) is some(:produce | :redact | :withhold)) {
     return none
   }
 
   was_asked = @ruling_on(paper) is not none and @ruled_under_withheld[paper.id()]
-  if own == :produce and @is_under_withheld(paper) and not was_asked { none } else { own }
+  if own is :produce | :redact and @is_under_withheld(paper) and not was_asked { none } else { own }
 }
 
 fn Model.is_private(self, paper: Paper, field: Field) -> Bool {
@@ -88,17 +114,21 @@ fn Model.is_private(self, paper: Paper, field: Field) -> Bool {
 fn Model.handed(self, paper: Paper, family: [Paper]) -> Handed? {
   decision = try @decision(paper, family)
   parent = @parent_of(paper).map(it => Text(it.id()))
-  produced = Handed { pages: paper.pages, email: family[0].id(), parent, reason: none, private: [] }
+  produced = Handed { pages: paper.pages, email: family[0].id(), parent }
   ours = paper.pages.filter_map(page => copy @reasons.get(page))
-  reviewers = if paper.votes.any(votes => votes.has(:withhold)) { paper.reason[..] } else { "" }
+  reviewers = if objected_pages(paper).is_empty() { "" } else { paper.reason[..] }
+  withheld = Handed {
+    ..produced,
+    status: "Withheld",
+    reason: Text(ours.first() else reviewers),
+    private: Field.all.filter(field => @is_private(paper, field)),
+  }
+
   match decision {
     :leave_out => none
     :produce => produced
-    :withhold => Handed {
-      ..produced,
-      reason: Text(ours.first() else reviewers),
-      private: Field.all.filter(field => @is_private(paper, field)),
-    }
+    :redact => Handed { ..withheld, status: "Redacted", redacted: objected_pages(paper) }
+    :withhold => withheld
   }
 }
 
@@ -152,7 +182,7 @@ fn Model.hide(edit self) {
     for paper in family {
       fields = match @decision(paper, family) {
         some(:produce) => List<Field>()
-        some(:withhold) => Field.all.filter(field => @is_private(paper, field))
+        some(:withhold | :redact) => Field.all.filter(field => @is_private(paper, field))
         else => paper.marks.map(mark => mark.1)
       }
 
@@ -243,7 +273,7 @@ fn Model.index_row(self, at: Int) -> IndexRow {
     first: stamp(sent.first),
     last: stamp(sent.first + handed.size() - 1),
     pages: handed.size(),
-    status: if handed.reason is none { "Produced" } else { "Withheld" },
+    status: handed.status,
     title: cells[0],
     date: cells[1],
     from: cells[2],
@@ -262,12 +292,15 @@ fn Model.tables(self) -> List<Reports> {
   for at, sent in @sent {
     (row, pages) = (@index_row(at), sent.handed.pages)
     edit tables = all[sent.delivery - 1]
+    var redacted = List<Text>()
     for offset, page in pages {
-      number = if sent.handed.reason is none { stamp(sent.first + offset) } else { copy row.first }
+      number = if row.status == "Withheld" { copy row.first } else { stamp(sent.first + offset) }
+      is_in_full = row.status == "Redacted" and not sent.handed.redacted.has(page)
+      if sent.handed.redacted.has(page) { redacted.push(number) }
       tables.links.push(LinkRow {
         review_number: page,
         number,
-        status: row.status,
+        status: if is_in_full { "Produced" } else { row.status[..] },
         volume: row.volume,
       })
     }
@@ -279,7 +312,7 @@ fn Model.tables(self) -> List<Reports> {
           and reason.lower_ascii().contains(detail(field, pages[0]))
       )
 
-      tables.log.push(LogRow {
+      logged = LogRow {
         number: row.first,
         reason: if is_telling {
           "[Private]"
@@ -295,7 +328,24 @@ fn Model.tables(self) -> List<Reports> {
         to: row.to,
         custodian: row.custodian,
         parent: row.parent,
-      })
+      }
+
+      if row.status == "Withheld" {
+        tables.log.push(logged)
+      } else {
+        tables.redactions.push(RedactionRow {
+          first: row.first,
+          last: row.last,
+          redacted: redacted.join("; "),
+          reason: logged.reason,
+          title: row.title,
+          date: row.date,
+          from: row.from,
+          to: row.to,
+          custodian: row.custodian,
+          parent: row.parent,
+        })
+      }
     }
 
     tables.index.push(row)
@@ -370,6 +420,29 @@ test "any three exports of one small family give the model's tables" {
   set_time_limit(120s)
   reissues = each(Reissues.all, :some_only)
   rounds = variations.map(tweaks => Round { base: :last_drawn, tweaks, capacity: 2, reissues })
+  first = rounds[each(0..rounds.size)]
+  for second in rounds {
+    for third in rounds { follow(trio, [first, second, third]) }
+  }
+}
+
+const redactions: List<List<(Small, Tweak)>> = [
+  [],
+  [(2, :decision(:redact))],
+  [(2, :decision(:redact)), (2, :private(:from))],
+  [(2, :decision(:redact)), (2, :acts(Acts { tick: :to, gives_reason: true }))],
+  [(2, :decision(:redact)), (2, :twist(:differs(1, :produce)))],
+  [(2, :decision(:redact)), (2, :twist(:split(:produce, true)))],
+  [(2, :twist(:differs(2, :produce))), (2, :acts(Acts { ruling: :redact }))],
+  [(2, :decision(:produce)), (1, :twist(:differs(1, :redact))), (1, :private(:title))],
+  [(1, :decision(:withhold)), (3, :decision(:redact)), (3, :acts(Acts { ruling: :redact }))],
+  [(3, :twist(:dissent(:redact))), (3, :acts(Acts { ruling: :produce }))],
+]
+
+test "any three ways to redact one small family give the model's tables" {
+  set_time_limit(120s)
+  rounds =
+    redactions.map(tweaks => Round { base: :last_drawn, tweaks, capacity: 2, reissues: :all })
   first = rounds[each(0..rounds.size)]
   for second in rounds {
     for third in rounds { follow(trio, [first, second, third]) }

@@ -8,6 +8,9 @@ import ./problems { Fault, Problem, Refused }
 // What one reviewer said about one page.
 pub data Vote { reviewer: Text = "", decision: Decision, reason: Text = "" }
 
+// Whether the reviewer wants all or part of the page kept from the other side.
+pub fn Vote.keeps_back(self) -> Bool { @decision is :withhold | :redact }
+
 pub data Page {
   id: Text,
   line: Int = 0,
@@ -16,6 +19,11 @@ pub data Page {
   votes: List<Vote> = [],
   details: Details = Details {},
   private: List<Field> = [],
+}
+
+// A page with no decision has none from all of its reviewers.
+pub fn Page.all_say(self, decision: Decision) -> Bool {
+  not @votes.is_empty() and @votes.all(vote => vote.decision == decision)
 }
 
 pub data PageList { pages: List<Page>, header: Header }

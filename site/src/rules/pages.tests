@@ -66,7 +66,7 @@ test "every bad row is reported with its line" {
   expect complaints(text) == [
     "4: This row has no page number.",
     "5: “perhaps” isn't a document break. Write Y, or leave it blank.",
-    "6: “Shred” isn't a decision. Write Produce, Withhold or Leave out.",
+    "6: “Shred” isn't a decision. Write Produce, Redact, Withhold or Leave out.",
     "7: “title; tilte” names an unknown field. Write Title, Date, From, To, Custodian or All.",
     "8: This row has 3 cells, but there are 5 columns.",
     "9: This row has 6 cells, but there are 5 columns.",

@@ -265,9 +265,9 @@ fn item_of(
   history: History,
   hidden: Hidden,
 ) -> Item? {
-  // A withheld item has no text for a field that a reviewer or the coordinator has marked
-  // private, or that a delivery has kept private or has hidden since.
-  claim if result is some(item) and item.is_withheld() {
+  // A withheld or redacted item has no text for a field that a reviewer or the coordinator has
+  // marked private, or that a delivery has kept private or has hidden since.
+  claim if result is some(item) and (item.is_withheld() or item.is_redacted()) {
     every field: Field {
       if member.document.is_marked_private(field)
           or choices.is_private(member.document, field)
@@ -285,10 +285,14 @@ fn item_of(
   match try decision {
     :leave_out => none
     :produce => Item.produced(member, family)
-    :withhold => {
+    :withhold | :redact => {
       reason = choices.reason_for(document) else items.reviewers_reason(document)
       private = Field.all.filter(field => is_marked(document, field, choices, history, hidden))
-      Item.withheld(member, family, reason, private)
+      if decision == some(:redact) {
+        Item.redacted(member, family, conflicts.pages_to_redact(document), reason, private)
+      } else {
+        Item.withheld(member, family, reason, private)
+      }
     }
   }
 }
@@ -307,7 +311,7 @@ fn is_marked(
     or hidden.own.covers(document, field)
 }
 
-// Whether a withheld document's field is private whatever the coordinator ticks.
+// Whether a withheld or redacted document's field is private whatever the coordinator ticks.
 pub fn is_fixed(document: Document, field: Field, history: History, hidden: Hidden) -> Bool {
   document.is_marked_private(field)
     or history.was_private(document, field)

@@ -2,7 +2,7 @@
 // and is kept apart from that code so that one slip can't change both.
 import ./choices { Choices }
 import ./columns { Decision }
-import ./conflicts { is_settled }
+import ./conflicts { is_objected_to, is_settled }
 import ./details { Field }
 import ./documents { Document }
 import ./families { Family, Member }
@@ -15,7 +15,11 @@ pub spec fn follows_verdict(outcome: Outcome) -> Bool {
   decision = outcome.verdict.decision()
   item = outcome.item else return decision is none or decision == some(:leave_out)
   item.pages == outcome.member.document.page_ids()
-    and decision == some(if item.is_withheld() { Decision.withhold } else { :produce })
+    and decision == some(match (item.placeholder, item.redaction) {
+      (none, none) => Decision.produce
+      (none, some(_)) => :redact
+      (some(_), _) => :withhold
+    })
 }
 
 // A mark on any one page counts, whether it's a reviewer's, the coordinator's or a delivery's.
@@ -35,7 +39,8 @@ pub spec fn has_mark(
   }
 }
 
-// The item has the document's links and details, but for the marked fields of one that's withheld.
+// The item has the document's links and details, but for the marked fields of one that's withheld or
+// redacted. The redacted pages are just those that a reviewer objected to.
 pub spec fn stands_for(
   item: Item,
   member: Member,
@@ -45,17 +50,21 @@ pub spec fn stands_for(
   hidden: Hidden,
 ) -> Bool {
   document = member.document
+  is_kept_back = item.placeholder is not none or item.redaction is not none
   item.family == family
     and item.parent == member.parent
     and (every field: Field {
       item.is_private(field)
-          == (item.is_withheld() and has_mark(document, field, choices, history, hidden))
+          == (is_kept_back and has_mark(document, field, choices, history, hidden))
         and item.details.get(field)
           == if item.is_private(field) { "" } else { document.details().get(field) }
     })
-    and if item.placeholder is some(sheet)
+    and (if item.redaction is some(cuts) {
+      every page: Text { cuts.pages.has(page) == is_objected_to(document, page) }
+    })
+    and if is_kept_back
         and document.pages.first_where(it => choices.reasons.has(it.id)) is some(page) {
-          choices.reasons.get(page.id) == sheet.reason
+          choices.reasons.get(page.id) == item.reason()
         }
 }
 
@@ -96,9 +105,9 @@ pub spec fn has_outcomes(
     }
 }
 
-// Every document of the family is to be produced or withheld.
+// Every document of the family is to be produced, redacted or withheld.
 pub spec fn is_going(case: Case) -> Bool {
-  every outcome in case.outcomes { outcome.verdict.decision() is some(:produce | :withhold) }
+  every outcome in case.outcomes { outcome.verdict.decision() is some(:produce | :redact | :withhold) }
 }
 
 // A family is ready, delivered or left out in just these cases, and is held back in any other.

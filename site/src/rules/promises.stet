@@ -72,7 +72,7 @@ pub proof fn a_mark_reaches_every_locked_index(
 spec fn may_go_as(item: Item, member: Member, family: Family, choices: Choices) -> Bool {
   item.pages == member.document.page_ids()
     and not is_unwanted(family)
-    and if item.placeholder is none {
+    and if item.placeholder is none and item.redaction is none {
       is_settled(member, :produce, family, choices.rulings)
     } else {
       every field: Field {
@@ -89,7 +89,7 @@ spec fn may_go(item: Item, families: [Family], choices: Choices) -> Bool {
 }
 
 // Each row of the next delivery is a document of the export, from a family that the reviewers
-// haven't wholly left out. It's produced only if that was settled, and otherwise it shows no marked
+// haven't wholly left out. It's produced in full only if that was settled, and otherwise it shows no marked
 // field.
 pub proof fn the_next_index_has_only_what_may_go(
   families: [Family],

@@ -2,7 +2,7 @@
 // brief's rules on the tables that come out.
 import ./columns { Decision }
 import ./details { Field }
-import ./reports { IndexRow, LogRow, Reports }
+import ./reports { IndexRow, Reports }
 import ./series { Acts, Matter, Paper, Round, Sketch, detail, exports_of, papers_of }
 
 fn number(stamp: Str) -> Int {
@@ -11,7 +11,21 @@ fn number(stamp: Str) -> Int {
 
 fn cells(row: IndexRow) -> List<Text> { [row.title, row.date, row.from, row.to, row.custodian] }
 
-fn log_cells(row: LogRow) -> List<Text> { [row.title, row.date, row.from, row.to, row.custodian] }
+// What a row of either log has.
+data Logged { number: Text, reason: Text, cells: List<Text> }
+
+fn both_logs(tables: Reports) -> List<Logged> {
+  tables.log.map(it => Logged {
+    number: it.number,
+    reason: it.reason,
+    cells: [it.title, it.date, it.from, it.to, it.custodian],
+  })
+    + tables.redactions.map(it => Logged {
+      number: it.first,
+      reason: it.reason,
+      cells: [it.title, it.date, it.from, it.to, it.custodian],
+    })
+}
 
 // The index's row for a review page, found by way of the private table.
 fn row_of(tables: Reports, page: Str) -> IndexRow? {
@@ -34,9 +48,8 @@ data Said {
 fn Said.hear(edit self, paper: Paper, papers: [Paper]) {
   if paper.acts.ruling is some(decision) {
     @rulings[paper.id()] = (paper.votes, decision)
-    if papers.any(it => it.pages.has(paper.named else "") and @is_to(:withhold, it)) {
-      @checked.add(paper.id())
-    }
+    @checked.swap_remove(paper.id())
+    if @has_withheld_parent(paper, papers) { @checked.add(paper.id()) }
   }
 
   if paper.acts.gives_reason {
@@ -49,12 +62,29 @@ fn Said.hear(edit self, paper: Paper, papers: [Paper]) {
   }
 }
 
-fn Said.is_to(self, decision: Decision, paper: Paper) -> Bool {
-  if @rulings.get(paper.id()) is some((votes, ruled)) and votes == paper.votes {
-    return ruled == decision
-  }
+fn all_say(votes: [Decision], decision: Decision) -> Bool {
+  not votes.is_empty() and votes.all(vote => vote == decision)
+}
 
-  paper.votes.all(votes => not votes.is_empty() and votes.all(vote => vote == decision))
+fn objects(votes: [Decision]) -> Bool { votes.has(:redact) or votes.has(:withhold) }
+
+// The series also has rulings that no card offers, and those count for nothing.
+fn Said.ruling_on(self, paper: Paper) -> Decision? {
+  (votes, ruled) = try @rulings.get(paper.id())
+  is_barred = (ruled == :produce and votes.any(it => all_say(it, :redact)))
+    or (ruled == :redact and not votes.any(it => objects(it)))
+  if votes == paper.votes and not is_barred { ruled } else { none }
+}
+
+fn Said.is_to(self, decision: Decision, paper: Paper) -> Bool {
+  if @ruling_on(paper) is some(ruled) { return ruled == decision }
+  rest = if decision == :redact { Decision.produce } else { decision }
+  paper.votes.any(votes => all_say(votes, decision))
+    and paper.votes.all(votes => all_say(votes, decision) or all_say(votes, rest))
+}
+
+fn Said.has_withheld_parent(self, paper: Paper, papers: [Paper]) -> Bool {
+  papers.any(it => it.pages.has(paper.named else "") and @is_to(:withhold, it))
 }
 
 fn Said.marked(self, paper: Paper) -> List<Field> {
@@ -90,7 +120,7 @@ fn check_family(paper: Paper, papers: [Paper], tables: Reports, said: Said, sent
       and row.volume == above.volume
       and row.family_first == above.family_first
     expect number(above.last) < number(row.first)
-    if above.status == "Withheld" and row.status == "Produced" {
+    if above.status == "Withheld" and row.status != "Withheld" {
       expect said.checked.has(paper.id())
     }
   } else {
@@ -99,7 +129,20 @@ fn check_family(paper: Paper, papers: [Paper], tables: Reports, said: Said, sent
   }
 }
 
+// A page that a reviewer marked Redact goes in full only by a ruling, and not if they all did.
+fn check_pages(paper: Paper, tables: Reports, said: Said) {
+  for at, votes in paper.votes {
+    link = tables.links.first_where(it => it.review_number == paper.pages[at]) else continue
+    if link.status == "Produced" and votes.has(:redact) {
+      expect said.ruling_on(paper) == some(:produce) and not all_say(votes, :redact)
+    }
+
+    if link.status == "Redacted" { expect objects(votes) }
+  }
+}
+
 fn check_document(paper: Paper, tables: Reports, said: Said) {
+  check_pages(paper, tables, said)
   row = row_of(tables, paper.id()) else return
   if row.status == "Produced" {
     expect row.pages == paper.pages.size and said.is_to(:produce, paper)
@@ -108,10 +151,16 @@ fn check_document(paper: Paper, tables: Reports, said: Said) {
 
   files = reports.to_csv(tables.index, reports.index_headings)
     + reports.to_csv(tables.log, reports.log_headings)
-  expect row.pages == 1
+    + reports.to_csv(tables.redactions, reports.redaction_headings)
+  if row.status == "Redacted" {
+    expect row.pages == paper.pages.size and said.is_to(:redact, paper)
+  } else {
+    expect row.pages == 1
+  }
+
   for field in said.marked(paper) { expect not files.contains(detail(field, paper.id())) }
 
-  reason = tables.log.first_where(it => it.number == row.first)?.reason else ""
+  reason = both_logs(tables).first_where(it => it.number == row.first)?.reason else ""
   ours = paper.pages.filter_map(page => copy said.reasons.get(page))
   expect if ours.is_empty() { not reason.starts_with("Ours") } else { reason == ours[0] }
 }
@@ -135,23 +184,37 @@ fn check_reread(before: Reports, now: Reports) {
 
   expect now.log.map(it => (it.number, it.pages, it.parent))
     == before.log.map(it => (it.number, it.pages, it.parent))
-  expect now.log.map(log_cells) == now.index.filter(row => row.status == "Withheld").map(cells)
+  expect now.redactions.map(it => (it.first, it.last, it.redacted, it.parent))
+    == before.redactions.map(it => (it.first, it.last, it.redacted, it.parent))
+  expect now.redactions.flat_map(it => it.redacted.split_text("; ").list().map(page => Text(page)))
+    == now.links.filter(it => it.status == "Redacted").map(it => it.number)
+  kept_back = now.index.filter(row => row.status == "Withheld")
+    + now.index.filter(row => row.status == "Redacted")
+  expect both_logs(now).map(it => it.cells) == kept_back.map(cells)
 
   // A field that has gone from a row can't be read in its reason, which is otherwise as it was.
-  for at, row in now.log {
-    was = before.log[at]
-    gone = log_cells(was).filter(cell => not log_cells(row).has(cell))
+  earlier = both_logs(before)
+  for at, row in both_logs(now) {
+    was = earlier[at]
+    gone = was.cells.filter(cell => not row.cells.has(cell))
     is_telling = gone.any(cell => was.reason.lower_ascii().contains(cell))
     expect row.reason == if is_telling { "[Private]" } else { was.reason[..] }
   }
 }
 
-// A withheld document's marks hold in each row that has ever had one of its pages. So do the
-// reviewers' marks on a family that they've left out, where no ruling counts.
+// A withheld or redacted document's marks hold in each row that has ever had one of its pages. So
+// do the reviewers' marks on a family that they've left out, where no ruling counts, and on a
+// document that isn't redacted until it's ruled on, since its parent is withheld.
 fn check_marks(paper: Paper, papers: [Paper], tables: Reports, said: Said) {
   is_left_out = is_unwanted(paper, papers)
-  if not is_left_out and not said.is_to(:withhold, paper) { return }
-  fields = if is_left_out { Said {}.marked(paper) } else { said.marked(paper) }
+  if not is_left_out and not said.is_to(:withhold, paper) and not said.is_to(:redact, paper) {
+    return
+  }
+
+  is_in_question = said.is_to(:redact, paper)
+    and said.has_withheld_parent(paper, papers)
+    and not (said.ruling_on(paper) is not none and said.checked.has(paper.id()))
+  fields = if is_left_out or is_in_question { Said {}.marked(paper) } else { said.marked(paper) }
   for row in paper.pages.filter_map(page => row_of(tables, page)) {
     for field in fields { expect cells(row)[Int(field)] == "[Private]" }
   }

@@ -14,8 +14,14 @@ import ./withheld
 
 pub type Small = Int where 1 <= it <= 4
 
-// A split makes the last page a document of its own, with that decision.
-pub type Twist = dissent(Decision) | undecided | omitted | split(Decision, is_attached: Bool)
+// A split makes the last page a document of its own, with that decision. A page that differs has
+// just that decision.
+pub type Twist =
+  | dissent(Decision)
+  | differs(page: Small, Decision)
+  | undecided
+  | omitted
+  | split(Decision, is_attached: Bool)
 
 // What the coordinator does about a document.
 pub data Acts {
@@ -134,6 +140,7 @@ fn papers_for(n: Int, sketches: [Sketch]) -> List<Paper> {
 
   match sketch.twist {
     some(:dissent(other)) => paper.votes[last].push(other)
+    some(:differs(page, other)) => paper.votes[page % pages.size] = [other]
     some(:undecided) => paper.votes[last].clear()
     some(:omitted) => return []
     some(:split(decision, is_attached)) if last > 0 => {

@@ -54,7 +54,7 @@ view Question(case: Case, position: Int) {
       for i, line in conflicts.opinions_in_words(document) key i { <li>{line}</li> }
     </ul>
     <div class="row">
-      for decision in conflicts.options(case.outcomes.map(outcome => outcome.verdict), position) {
+      for decision in conflicts.options(document, case.outcomes.map(outcome => outcome.verdict), position) {
         <button
           class="small outlined"
           aria-label="{decision.label} {document.id()}"

@@ -3,6 +3,7 @@ import ../rules/pages { Page }
 
 table Mark  | label: Str {
   produce   | "Produce"
+  redact    | "Redact"
   withhold  | "Withhold"
   leave_out | "Leave out"
   undecided | "No decision, or two"
@@ -13,6 +14,7 @@ fn mark_of(page: Page) -> Mark {
   if page.votes.any(vote => vote.decision != first.decision) { return :undecided }
   match first.decision {
     :produce => :produce
+    :redact => :redact
     :withhold => :withhold
     :leave_out => :leave_out
   }
