@@ -22,8 +22,8 @@ html, body { background: var(--desk) }
 h1, h2 { font-family: var(--font-heading); font-weight: 600; letter-spacing: -0.01em }
 
 /* A running number, and a number from the review. */
-.stamp, .review-number { font-family: var(--font-stamp); font-size: 0.86em; white-space: nowrap }
-.stamp { color: var(--stamp); font-weight: 600 }
+.stamp, .stamps, .review-number { font-family: var(--font-stamp); font-size: 0.86em; white-space: nowrap }
+.stamp, .stamps { color: var(--stamp); font-weight: 600 }
 .review-number { color: var(--muted-foreground) }
 
 
@@ -67,6 +67,7 @@ button.outlined[aria-pressed=true] { border-color: var(--primary); background: v
 .panel tr { --row-background: var(--card) }
 .panel th { background: var(--card) }
 td.unbroken { white-space: nowrap }
+td.stamps { min-width: 14rem; white-space: normal }
 td.roomy { min-width: 18rem }
 
 /* Something for the coordinator to decide. */

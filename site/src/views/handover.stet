@@ -60,6 +60,9 @@ view Summary(delivery: Int, tables: Reports, is_draft: Bool) {
           key label {
         <div><dt>{label}</dt><dd>{count.with_commas()}</dd></div>
       }
+      if not tables.redactions.is_empty() {
+        <div><dt>"Redacted"</dt><dd>{tables.redactions.size.with_commas()}</dd></div>
+      }
     </dl>
   </div>
 }
@@ -133,6 +136,15 @@ view Downloads(delivery: Int, tables: Reports) {
         label="Log"
         on.click={save("{name}-withheld-log.csv", reports.to_csv(tables.log, reports.log_headings))}
       />
+      if not tables.redactions.is_empty() {
+        <Download
+          label="Redaction log"
+          on.click={save(
+            "{name}-redaction-log.csv",
+            reports.to_csv(tables.redactions, reports.redaction_headings),
+          )}
+        />
+      }
       if not tables.log.is_empty() {
         <Download
           label="Placeholder sheets"

@@ -1,0 +1,160 @@
+// A document goes out with some of its pages redacted.
+import csv
+import test_tabs { BrowserTab, css, open_tab, role, wait }
+import ./steps {
+  choose, column, docket, download, enter, go_to, lock, open_with, replace_export, tallies,
+}
+
+with test_tabs
+
+const next_batch: List<Text> = ["z,Y,,Produce,,,Next"]
+
+// These columns of one of the delivery's tables, a row at a time.
+fn rows_of(tab: BrowserTab, report: Str, numbers: [Int]) -> List<Text> {
+  tab.click(role(:tab, report))
+  columns = numbers.map(number => column(tab, number))
+  List.filled_by(columns[0].size, row => columns.map(cells => cells[row]).join(","))
+}
+
+// The rows of the redaction log's file below its headings, which the screen has to have too.
+fn redaction_log(tab: BrowserTab) -> List<Text> {
+  tab.click(role(:button, "Redaction log"))
+  wait(2s)
+  file = tab.downloads().last() else panic("nothing was downloaded")
+  lines = csv.rows(file.text(), ',').map(row => row.join(","))
+  expect lines[0]
+    == "First page,Last page,Redacted pages,Reason,Title,Date,From,To,Custodian,Attached to"
+  expect rows_of(tab, "Redaction log", List.filled_by(10, n => n + 1)) == lines[1..]
+  lines[1..]
+}
+
+fn open_locked(rows: [Text]) -> BrowserTab {
+  tab = open_with(rows)
+  lock(tab)
+  tab
+}
+
+test "a redacted document has a number for each page, and a row in its own log" {
+  tab = open_locked([
+    "a1,Y,,Produce,,Title,Owl minutes", "a2,,,Redact,Advice,,", "a3,,,Partly privileged,Advice,,",
+    "b,Y,a1,Produce,,,Chart", "c,Y,,Withhold,Advice,,Bill",
+  ])
+  expect tab.texts(css(".summary dd")) == ["1", "3", "5", "1", "1"]
+  expect rows_of(tab, "Delivery index", [1, 2, 4, 5, 10]) == [
+    "PROD000001,PROD000003,Redacted,[Private],",
+    "PROD000004,PROD000004,Produced,Chart,PROD000001",
+    "PROD000005,PROD000005,Withheld,Bill,",
+  ]
+  expect redaction_log(tab)
+    == ["PROD000001,PROD000003,PROD000002; PROD000003,Advice,[Private],,,,,"]
+  expect tab.downloads()[0].name == "PROD-delivery-1-redaction-log.csv"
+  expect rows_of(tab, "Private table", [3])
+    == ["Produced", "Redacted", "Redacted", "Produced", "Withheld"]
+  expect rows_of(tab, "Withheld log", [1]) == ["PROD000005"]
+  for button in ["Log", "Placeholder sheets"] {
+    text = download(tab, button).text()
+    for number in 1..=5 { expect text.contains("PROD00000{number}") == (number == 5) }
+  }
+}
+
+test "a redacted attachment of a withheld email needs a ruling, and its own attachment doesn't" {
+  tab = open_with(["a,Y,,Withhold,Advice,,Mail", "b,Y,a,Redacted,,,Att", "c,Y,b,Produce,,,Inner"])
+  go_to(tab, "Conflicts")
+  expect tab.texts(css(".question strong")) == ["Its parent is withheld"]
+  expect tab.texts(css(".question button")) == ["Redact", "Withhold"]
+  tab.click("Redact b")
+  lock(tab)
+  expect rows_of(tab, "Delivery index", [1, 4, 13])
+    == ["PROD000001,Withheld,VOL001", "PROD000002,Redacted,VOL001", "PROD000003,Produced,VOL001"]
+  expect redaction_log(tab) == ["PROD000002,PROD000002,PROD000002,Not stated,Att,,,,,PROD000001"]
+}
+
+test "every page of a redacted document takes room in its volume" {
+  tab = open_with([
+    "a,Y,,Produce,,,One", "b1,Y,,Redact,,,Two", "b2,,,Produce,,,", "b3,,,Produce,,,",
+  ])
+  go_to(tab, "Volumes")
+  enter(tab, "Most pages in a volume", "3")
+  lock(tab)
+  expect rows_of(tab, "Delivery index", [5, 1, 2, 13])
+    == ["One,PROD000001,PROD000001,VOL001", "Two,PROD000002,PROD000004,VOL002"]
+}
+
+test "a draft shows its redaction log while it has one, and doesn't offer the file" {
+  tab = open_with(["a,Y,,Redact,Advice,,Memo"])
+  go_to(tab, "Handover")
+  expect rows_of(tab, "Redaction log", [3, 4]) == ["PROD000001,Advice"]
+  expect not tab.is_visible(role(:button, "Redaction log"))
+  replace_export(tab, next_batch)
+  expect not tab.is_visible("Redaction log") and column(tab, 5) == ["Next"]
+}
+
+test "a page that's redacted after it went in full is asked for back, and reissued" {
+  tab = open_locked(["a1,Y,,Produce,,,Owl", "a2,,,Produce,,,"])
+  replace_export(tab, ["a1,Y,,Produce,,,Owl", "a2,,,Redact,Advice,Title,"])
+  go_to(tab, "Conflicts")
+  expect tallies(tab)[3] == "1 held back"
+  expect tab.texts(css(".change")) == [
+    "PROD000001 showed in full a page that's now redacted. The other side already has it, so ask for it back.",
+  ]
+
+  tab.click("Reissue the family of a1 under new numbers")
+  lock(tab)
+  expect docket(tab) == "Locked PROD000003 – PROD000004"
+  replace_export(tab, next_batch)
+  tab.click("Delivery 2")
+  expect rows_of(tab, "Delivery index", [1, 2, 4, 5, 14])
+    == ["PROD000003,PROD000004,Redacted,[Private],PROD000001"]
+  expect redaction_log(tab) == ["PROD000003,PROD000004,PROD000004,Advice,[Private],,,,,"]
+  tab.click("Delivery 1")
+  expect rows_of(tab, "Delivery index", [4, 5]) == ["Produced,[Private]"]
+  expect not tab.is_visible("Redaction log")
+}
+
+test "later exports change a redacted family's standing, and never its locked pages" {
+  tab = open_locked(["a1,Y,,Redact,Advice,,Memo", "a2,,,Redact,Advice,,"])
+  ask = " The other side already has it, so ask for it back."
+  for (first, second, note) in [
+    ("Redact", "Redact", Text("")),
+    ("Redact", "Produce", "PROD000001 had a redaction that's now lifted."),
+    ("Withhold", "Withhold", "PROD000001 was redacted, but is now withheld.{ask}"),
+    ("Leave out", "Leave out", "PROD000001 was redacted, but is now left out.{ask}"),
+  ] {
+    replace_export(tab, ["a1,Y,,{first},Advice,,Memo", "a2,,,{second},Advice,,"])
+    go_to(tab, "Conflicts")
+    expect tallies(tab)[3] == if note == "" { "0 held back" } else { "1 held back" }
+    expect tab.texts(css(".change")).join("") == note
+    go_to(tab, "Handover")
+    expect redaction_log(tab) == ["PROD000001,PROD000002,PROD000001; PROD000002,Advice,Memo,,,,,"]
+  }
+}
+
+test "lifting one redaction still asks for an older copy that showed the other page in full" {
+  tab = open_locked(["a1,Y,,Produce,,,", "a2,,,Produce,,,"])
+  replace_export(tab, ["a1,Y,,Redact,,,", "a2,,,Redact,,,"])
+  go_to(tab, "Conflicts")
+  tab.click("Reissue the family of a1 under new numbers")
+  lock(tab)
+  replace_export(tab, ["a1,Y,,Produce,,,", "a2,,,Redact,,,"])
+  go_to(tab, "Conflicts")
+  expect tab.texts(css(".change")) == [
+    "PROD000003 had a redaction that's now lifted.",
+    "The other side was given more of it as PROD000001, so ask for that back.",
+  ]
+}
+
+test "a late mark hides a redacted document's field, and a reason that repeats it, for good" {
+  tab = open_locked(["a,Y,,Redact,Advice on owl,,Owl"])
+  replace_export(tab, ["a,Y,,Redact,Advice,Title,Owl"])
+  replace_export(tab, next_batch)
+  other = open_tab("/", browser: "laptop")
+  choose(other, download(tab, "Back up"))
+  for is_reloaded in [false, true] {
+    for showing in [tab, other] {
+      if is_reloaded { showing.reload() }
+      go_to(showing, "Handover")
+      showing.click("Delivery 1")
+      expect redaction_log(showing) == ["PROD000001,PROD000001,PROD000001,[Private],[Private],,,,,"]
+    }
+  }
+}
