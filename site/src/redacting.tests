@@ -158,3 +158,69 @@ test "a late mark hides a redacted document's field, and a reason that repeats i
     }
   }
 }
+
+test "a redacted document's fields and reason are set beside the placeholders, but it isn't one" {
+  tab = open_with(["a,Y,,Redact,,,Memo"])
+  go_to(tab, "Placeholders")
+  expect tallies(tab)[4] == "0 to insert" and tab.count(css(".slip")) == 0
+  tab.click("Keep Title of a private")
+  enter(tab, "Reason for a", "See memo")
+  warning = "The reason for a repeats its private Title field."
+  expect tab.texts(css(".alert")) == [warning]
+  go_to(tab, "Handover")
+  expect tab.texts(css(".leaks li")) == [warning]
+
+  go_to(tab, "Placeholders")
+  enter(tab, "Reason for a", "Personal data")
+  expect tab.count(css(".alert")) == 0
+  lock(tab)
+  expect redaction_log(tab) == ["PROD000001,PROD000001,PROD000001,Personal data,[Private],,,,,"]
+  expect not tab.is_visible("Placeholder sheets")
+}
+
+test "its card has its first number, its count of pages, and the marks that can't be removed" {
+  tab = open_with([
+    "w,Y,,Withhold,,,", "a1,Y,,Produce,,From,", "a2,,,Redact,Names,,", "a3,,,Redact,,,",
+    "b,Y,gone,Redact,,,",
+  ])
+  go_to(tab, "Placeholders")
+  expect tallies(tab)[4] == "1 to insert"
+  expect tab.texts(css(".blacked-out code")) == ["PROD000002", "Held back"]
+  expect tab.texts(css("figcaption"))[1].starts_with("2 of 3 pages redacted")
+  expect tab.value("Reason for a1") == "Names"
+  expect tab.is_checked("Keep From of a1 private") and tab.is_disabled("Keep From of a1 private")
+}
+
+test "a field that was delivered as private stays so, between withheld and redacted" {
+  (first, second) = each(("Withhold", "Redact"), ("Redact", "Withhold"), ("Redact", "Redact"))
+  tab = open_locked(["a,Y,,{first},,Title,Owl"])
+  replace_export(tab, ["a,Y,,{second},Advice,,Owl"])
+  go_to(tab, "Conflicts")
+  tab.click("Reissue the family of a under new numbers")
+  go_to(tab, "Placeholders")
+  expect tab.is_disabled("Keep Title of a private") and tab.is_visible("Delivered as private")
+  lock(tab)
+  expect rows_of(tab, "Delivery index", [1, 5]) == ["PROD000002,[Private]"]
+}
+
+test "a reply that gives away a redacted document's private title is pointed out" {
+  tab = open_with(["a,Y,,Redact,,Title,Owl", "b,Y,,Produce,,,Re: owl"])
+  go_to(tab, "Placeholders")
+  expect tab.texts(css(".alert")) == ["b shows the private title of a."]
+  lock(tab)
+  expect tab.texts(css(".leaks li")) == ["b shows the private title of a."]
+}
+
+test "a locked reason's warning follows any page of its redacted document, and no other page" {
+  tab = open_locked([
+    "a1,Y,,Redact,On owl,Title,Owl",
+    "a2,,,Produce,,,",
+    "a3,,,Produce,,,",
+    "b,Y,,Produce,,,",
+  ])
+  for page in ["a1", "a2", "a3", "b"] {
+    replace_export(tab, ["{page},Y,,Redact,Advice,Title,Owl"])
+    expect tab.texts(css(".leaks li")).join("")
+      == if page == "b" { "" } else { "The reason for {page} repeats its private Title field." }
+  }
+}

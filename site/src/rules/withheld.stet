@@ -1,5 +1,6 @@
-// Lists the withheld documents that haven't gone yet, and looks for their private text in places
-// that no mark covers. That's only a warning, since the coordinator may mean it to be there.
+// Lists the documents that are withheld, whole or in part, and haven't gone yet. It looks for their
+// private text in places that no mark covers. That's only a warning, since the coordinator may mean
+// it to be there.
 import unicode
 import ./details { Field }
 import ./documents { Document }
@@ -17,10 +18,9 @@ pub fn list_withheld(cases: [Case]) -> List<Withheld> {
   for case in cases {
     if case.standing is :delivered | :changed { continue }
     for outcome in case.outcomes {
-      if outcome.item is some(item) and item.is_withheld() {
+      if outcome.item is some(item) and item.keeps_back() {
         document = outcome.member.document
-        reason = item.placeholder?.reason else ""
-        warnings = title_warnings(document, item, titles) + reason_warnings(document, item, reason)
+        warnings = title_warnings(document, item, titles) + reason_warnings(document, item, item.reason())
         found.push(Withheld { document, item, warnings })
       }
     }
@@ -36,7 +36,7 @@ pub fn delivery_warnings(cases: [Case], tables: Reports) -> List<Text> {
   var found = List<Text>()
   for case in cases {
     for outcome in case.outcomes {
-      if outcome.item is some(item) and item.is_withheld() {
+      if outcome.item is some(item) and item.keeps_back() {
         document = outcome.member.document
         given = item.pages.filter_map(page => copy reasons.get(page))
         found.extend(
@@ -60,13 +60,18 @@ fn titles_in(tables: Reports) -> Map<Text, Text> {
   titles
 }
 
-// The reason that the log states for each review page.
+// The reason that either log states for each review page's document.
 fn reasons_in(tables: Reports) -> Map<Text, Text> {
-  rows = tables.log.filter(row => row.reason != reports.stated("") and row.reason != private_mark)
-  by_number = Map.of(rows, row => (row.number, row.reason))
-  var reasons = Map<Text, Text>()
+  var by_first = Map.of(tables.log, row => (row.number, row.reason))
+  for row in tables.redactions { by_first[row.first] = row.reason }
+  by_first.retain((_, reason) => reason != reports.stated("") and reason != private_mark)
+
+  // The private table is in number order, so a page is in the last document to have begun.
+  firsts = Set.of(tables.index.map(row => row.first))
+  var reasons = Map<Text, Text>(), first = ""
   for link in tables.links {
-    if by_number.get(link.number) is some(reason) { reasons[link.review_number] = reason }
+    if firsts.has(link.number) { first = link.number }
+    if by_first.get(first) is some(reason) { reasons[link.review_number] = reason }
   }
 
   reasons

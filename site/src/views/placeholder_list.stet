@@ -1,7 +1,9 @@
-// Stage 5 shows each placeholder sheet, beside what the other side will learn of its document.
+// Stage 5 shows each placeholder sheet and each redacted document, beside what the other side will
+// learn of it.
 import ../matter
 import ../rules/details { Field }
 import ../rules/documents { Document }
+import ../rules/items { Item }
 import ../rules/plan
 import ../rules/reports
 import ../rules/withheld { Withheld }
@@ -25,39 +27,67 @@ pub view PlaceholderList() {
 }
 
 view Card(withheld: Withheld, number: Int?) {
-  document = withheld.document
-  reason = withheld.item.placeholder?.reason else ""
+  (document, item) = (withheld.document, withheld.item)
+  kind = if item.is_withheld() { "Placeholder" } else { "Redactions" }
 
-  <article class="panel" aria-label="Placeholder for {document.id()}">
-    <figure>
-      <div class="slip">
-        <b>"Document withheld"</b>
-        <span class="reason">"Reason: {reports.stated(reason)}"</span>
-        <code>
-          if number is some(first) { {matter.stamp(first)} } else { "Held back" }
-        </code>
-      </div>
-      <figcaption>
-        "In place of {document.pages.size.with_noun("page", "pages")}"
-        <span class="review-number">{document.id()}</span>
-      </figcaption>
-    </figure>
+  <article class="panel" aria-label="{kind} for {document.id()}">
+    if item.is_withheld() {
+      <Slip item={item} number={number}/>
+    } else {
+      <RedactedPages item={item} number={number}/>
+    }
     <div class="fields">
       for field in Field.all {
-        <FieldRow document={document} field={field} is_private={withheld.item.is_private(field)}/>
+        <FieldRow document={document} field={field} is_private={item.is_private(field)}/>
       }
       <label class="why">
         "Reason"
         <input
           aria-label="Reason for {document.id()}"
           placeholder="Not stated"
-          value={reason}
+          value={Text(item.reason())}
           on.change={matter.set_reason(document, value)}
         />
       </label>
       for warning in withheld.warnings { <p class="alert warning">{warning}</p> }
     </div>
   </article>
+}
+
+view Slip(item: Item, number: Int?) {
+  <figure>
+    <div class="slip">
+      <b>"Document withheld"</b>
+      <span class="reason">"Reason: {reports.stated(item.reason())}"</span>
+      <Stamp number={number}/>
+    </div>
+    <figcaption>
+      "In place of {item.pages.size.with_noun("page", "pages")}"
+      <span class="review-number">{item.id()}</span>
+    </figcaption>
+  </figure>
+}
+
+view RedactedPages(item: Item, number: Int?) {
+  count = item.pages.count(page => item.redacts(page))
+
+  <figure>
+    <div class="blacked-out">
+      <b>"Redacted"</b>
+      <span class="bars"></span>
+      <Stamp number={number}/>
+    </div>
+    <figcaption>
+      "{count.with_commas()} of {item.pages.size.with_noun("page", "pages")} redacted, with no placeholder"
+      <span class="review-number">{item.id()}</span>
+    </figcaption>
+  </figure>
+}
+
+view Stamp(number: Int?) {
+  <code>
+    if number is some(first) { {matter.stamp(first)} } else { "Held back" }
+  </code>
 }
 
 view FieldRow(document: Document, field: Field, is_private: Bool) {

@@ -17,7 +17,7 @@ table Stage    | label: Str     | heading: Str                                  
   documents    | "Documents"    | "Pages become documents"                         | "A document runs from one break to the next."
   families     | "Families"     | "Emails gather their attachments"                | "A family is numbered as one run, and goes into one volume."
   conflicts    | "Conflicts"    | "Settle what conflicts"                          | "A family is held back until it's settled. The others can go without it."
-  placeholders | "Placeholders" | "One sheet stands in for each withheld document" | "Tick a field to keep it out of the index and the log."
+  placeholders | "Placeholders" | "One sheet stands in for each withheld document" | "Tick a field of a withheld or redacted document to keep it out of the index and the logs."
   volumes      | "Volumes"      | "Every page gets its number"                     | "Families fill the volumes in order, and none is ever split."
   handover     | "Handover"     | "Lock the numbers, and hand over"                | "A delivery's files can be downloaded once its numbers are locked."
 }
@@ -29,7 +29,7 @@ fn tally(of: Stage) -> (Int, Str) {
     :documents => (matter.review.documents.size, "rebuilt")
     :families => (matter.cases.size, "gathered")
     :conflicts => (matter.held_count, "held back")
-    :placeholders => (matter.withheld.size, "to insert")
+    :placeholders => (matter.withheld.count(it => it.item.is_withheld()), "to insert")
     :volumes => (matter.new_volumes.size, "to deliver")
     :handover => (matter.ledger.delivery_count(), "locked")
   }
