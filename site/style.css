@@ -87,6 +87,7 @@ td.roomy { min-width: 18rem }
 .question strong { display: block }
 .question ul { margin: 0; padding: 0; list-style: none; color: var(--muted-foreground); font-size: 0.85rem }
 .question li { margin: 0 }
+.question .covered { max-height: 9rem; overflow: auto; font-size: 0.85rem }
 .change { margin: 0.3rem 0 0 1.5rem; font-size: 0.85rem }
 
 .redacted { padding: 0.1rem 0.35rem; background: var(--withhold); color: #e9e6de; box-decoration-break: clone }

@@ -224,3 +224,51 @@ test "a locked reason's warning follows any page of its redacted document, and n
       == if page == "b" { "" } else { "The reason for {page} repeats its private Title field." }
   }
 }
+
+const disputed: List<Text> = [
+  "a1,Y,,Produce,,,Memo", "a2,,,Withhold,Advice,,", "a3,,,Produce,,,", "a3,,,Redact,Names,,",
+]
+
+test "a card names the pages that Redact would cover, and the ruling covers just those" {
+  tab = open_with(disputed)
+  go_to(tab, "Conflicts")
+  expect tallies(tab)[3] == "1 held back"
+  expect tab.texts(css(".question button")) == ["Produce", "Redact", "Withhold", "Leave out"]
+  expect tab.texts(css(".covered")) == ["Redact would cover a2 and a3."]
+  tab.click("Redact a1")
+  tab.reload()
+  go_to(tab, "Conflicts")
+  expect tab.texts(css(".covered")) == ["Redact covers a2 and a3."]
+  lock(tab)
+  expect redaction_log(tab)
+    == ["PROD000001,PROD000003,PROD000002; PROD000003,Advice; Names,Memo,,,,,"]
+}
+
+test "a withheld document's reason comes from those who said Redact too" {
+  tab = open_with(disputed)
+  go_to(tab, "Conflicts")
+  tab.click("Withhold a1")
+  lock(tab)
+  expect rows_of(tab, "Withheld log", [1, 2]) == ["PROD000001,Advice; Names"]
+  expect not tab.is_visible("Redaction log")
+}
+
+test "Redact isn't offered if no reviewer said Redact or Withhold" {
+  tab = open_with(["a1,Y,,Produce,,,Memo", "a2,,,Leave out,,,"])
+  go_to(tab, "Conflicts")
+  expect tab.texts(css(".question button")) == ["Produce", "Withhold", "Leave out"]
+  expect tab.count(css(".covered")) == 0
+}
+
+test "a ruling to produce a disputed page lapses once all of its reviewers say Redact" {
+  tab = open_with(disputed)
+  go_to(tab, "Conflicts")
+  tab.click("Produce a1")
+  go_to(tab, "Handover")
+  expect rows_of(tab, "Private table", [3]) == ["Produced", "Produced", "Produced"]
+
+  replace_export(tab, disputed.filter(row => row != "a3,,,Produce,,,"))
+  go_to(tab, "Conflicts")
+  expect tallies(tab)[3] == "1 held back"
+  expect tab.texts(css(".question button")) == ["Redact", "Withhold", "Leave out"]
+}

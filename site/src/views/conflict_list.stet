@@ -1,5 +1,6 @@
 // Stage 4 asks the coordinator about each family that's held back.
 import icons { Icon }
+import locale
 import ../matter
 import ../rules/conflicts
 import ../rules/plan { Case }
@@ -44,6 +45,9 @@ view Question(case: Case, position: Int) {
 
   if verdict is :agreed(_) { return }
 
+  to_redact = conflicts.pages_to_redact(document)
+  covers = if verdict == :ruled(:redact) { "covers" } else { "would cover" }
+
   <div class="question" class.settled={verdict is :ruled(_)}>
     if verdict is :open(question) {
       <p><strong>{question.title}</strong>" {question.advice}"</p>
@@ -53,8 +57,15 @@ view Question(case: Case, position: Int) {
     <ul>
       for i, line in conflicts.opinions_in_words(document) key i { <li>{line}</li> }
     </ul>
+    if not to_redact.is_empty() {
+      <p class="covered">"Redact {covers} {locale.list(to_redact)}."</p>
+    }
     <div class="row">
-      for decision in conflicts.options(document, case.outcomes.map(outcome => outcome.verdict), position) {
+      for decision in conflicts.options(
+        document,
+        case.outcomes.map(outcome => outcome.verdict),
+        position,
+      ) {
         <button
           class="small outlined"
           aria-label="{decision.label} {document.id()}"
