@@ -16,6 +16,8 @@
   --produce: #3f9168;
   --withhold: light-dark(#2b2926, #050505);
   --undecided: #e3a21a;
+  /* Two bars blacked out of a sheet. */
+  --bars: linear-gradient(transparent 20%, var(--ink) 0 42%, transparent 0 58%, var(--ink) 0 80%, transparent 0);
 }
 
 html, body { background: var(--desk) }
@@ -60,6 +62,7 @@ button.outlined[aria-pressed=true] { border-color: var(--primary); background: v
 }
 
 .sheet[data-mark=produce] { border-color: var(--produce); box-shadow: inset 0 3px var(--produce) }
+.sheet[data-mark=redact] { background: var(--bars) center / 75% 100% no-repeat var(--paper); border-color: var(--ink) }
 .sheet[data-mark=withhold] { background: var(--withhold); border-color: light-dark(#2b2926, #8f8a7f) }
 .sheet[data-mark=leave_out] { background: none; border-style: dashed }
 .sheet[data-mark=undecided] { background: var(--undecided); border-color: #a8730a }

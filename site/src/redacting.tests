@@ -272,3 +272,12 @@ test "a ruling to produce a disputed page lapses once all of its reviewers say R
   expect tallies(tab)[3] == "1 held back"
   expect tab.texts(css(".question button")) == ["Redact", "Withhold", "Leave out"]
 }
+
+test "redacted pages have a look of their own, in the export and in their volume" {
+  tab = open_with(["w,Y,,Withhold,,,", "a1,Y,,Produce,,,", "a2,,,Redact,,,", "a3,,,Produce,,,"])
+  expect column(tab, 5) == ["Withhold", "Produce", "Redact", "Produce"]
+  expect tab.attribute(css("[role=img] [data-mark=redact]"), "title") == "a2: Redact"
+  go_to(tab, "Volumes")
+  expect tab.texts(css(".leaf")) == ["1", "2", "3", "4"]
+  expect tab.texts(css(".leaf.blacked-out")) == ["3"]
+}

@@ -94,11 +94,14 @@ view Guide() {
         "The page's review number. List a page again, with the same details or blank ones, to add a second review."
       </dd>
       <dt>"Break"</dt><dd>"Y on the first page of each document."</dd>
-      <dt>"Decision"</dt><dd>"Produce, Withhold or Leave out, on every page."</dd>
+      <dt>"Decision"</dt>
+      <dd>
+        "Produce, Redact, Withhold or Leave out, on every page. Redact, or Partly privileged, is for a page that goes out with part of it blacked out. Mark its document's other pages Produce."
+      </dd>
       <dt>"Parent"</dt><dd>"For an attachment, any page of the email that it came with."</dd>
       <dt>"Private"</dt>
-      <dd>"The fields to hide if the document is withheld, such as “Title; To”, or All."</dd>
-      <dt>"Reviewer, Reason"</dt><dd>"Who decided, and why a page is withheld."</dd>
+      <dd>"The fields to hide if the document is withheld or redacted, such as “Title; To”, or All."</dd>
+      <dt>"Reviewer, Reason"</dt><dd>"Who decided, and why a page is withheld or redacted."</dd>
       <dt>"Title, Date, From, To, Custodian"</dt><dd>"The fields of the delivery index."</dd>
     </dl>
   </details>

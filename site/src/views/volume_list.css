@@ -24,6 +24,7 @@ h3 { margin: 0; font: 600 1.1rem var(--font-heading) }
   cursor: default;
 }
 
+.leaf.blacked-out { background: var(--bars) top / 75% 60% no-repeat var(--paper) }
 .leaf.placeholder { background: var(--withhold); color: white }
 
 footer { display: flex; gap: 0.6rem; align-items: center; padding: 0 0.9rem 0.7rem; font-size: 0.8rem }

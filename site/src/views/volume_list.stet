@@ -109,6 +109,7 @@ view DocumentRun(entry: Entry) {
     <span
       class="leaf"
       class.placeholder={item.is_withheld()}
+      class.blacked-out={item.redacts(item.pages[number - entry.first])}
       data-tip="{matter.stamp(number)} {title}"
     >
       "{number}"
