@@ -22,6 +22,10 @@ import ./rules/withheld { hidden_now, list_withheld }
 const first_sample: Str = embed "sample/first.csv"
 const later_rows: Str = embed "sample/later.csv"
 
+// A saved matter may have the sample as it was before two of its pages were redacted.
+const first_samples: List<Text> =
+  [first_sample, first_sample.replace("Redact,Okafor,Personal data,From", "Produce,Okafor,,")]
+
 pub data Source is Json { text: Text = "", is_sample: Bool = false }
 
 // A matter as a file. That of a damaged matter is incomplete, with a blank for what was lost.
@@ -206,12 +210,12 @@ pub fn load_sample() {
 
 // Someone may have pasted a real export into the sample matter.
 pub live has_own_work =
-  not @is_empty and @export_text != first_sample and @export_text != first_sample + later_rows
+  not @is_empty and first_samples.all(it => @export_text != it and @export_text != it + later_rows)
 
-pub live has_later_sample = @export_text == first_sample and not @ledger.delivered.is_empty()
+pub live has_later_sample = first_samples.has(@export_text) and not @ledger.delivered.is_empty()
 
 pub fn load_later_sample() {
-  load_export(first_sample + later_rows) catch _ { panic("the sample can be read") }
+  load_export(@export_text + later_rows) catch _ { panic("the sample can be read") }
 }
 
 pub fn backup() -> Backup {

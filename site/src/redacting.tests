@@ -2,7 +2,8 @@
 import csv
 import test_tabs { BrowserTab, css, open_tab, role, wait }
 import ./steps {
-  choose, column, docket, download, enter, go_to, lock, open_with, replace_export, tallies,
+  choose, column, docket, download, enter, go_to, lock, open_sample, open_with, replace_export,
+  tallies,
 }
 
 with test_tabs
@@ -280,4 +281,29 @@ test "redacted pages have a look of their own, in the export and in their volume
   go_to(tab, "Volumes")
   expect tab.texts(css(".leaf")) == ["1", "2", "3", "4"]
   expect tab.texts(css(".leaf.blacked-out")) == ["3"]
+}
+
+test "the sample has a redacted document" {
+  tab = open_sample()
+  lock(tab)
+  expect redaction_log(tab) == [
+    "SKERRY000048,SKERRY000053,SKERRY000050; SKERRY000051,Personal data,Lost bookings.xlsx,2025-06-03,[Private],,Ines Carvalho,SKERRY000046",
+  ]
+}
+
+test "a sample that was saved before it had one still goes on to next week's export" {
+  tab = open_sample()
+  saved = tab.stored(:local, "export") else panic("the export is saved")
+  older = saved
+    .replace("REV-0195,,,Redact,Okafor,Personal data,From", "REV-0195,,,Produce,Okafor,,")
+    .replace("REV-0196,,,Redact,Okafor,Personal data,From", "REV-0196,,,Produce,Okafor,,")
+  expect not older.contains("Redact")
+  tab.store(:local, "export", older)
+  tab.reload()
+  lock(tab)
+  tab.click("See next week's export")
+  expect tab.texts(css(".change")) == ["This is new to this family."]
+  tab.click("Start your own")
+  tab.click("Erase and start")
+  expect tab.downloads().is_empty()
 }

@@ -14,7 +14,7 @@ test "the sample's draft adds up, and says what's held back" {
   tab = open_sample()
   go_to(tab, "Handover")
   expect docket(tab) == "Draft SKERRY000001 – SKERRY000057"
-  expect tab.texts(css(".summary dd")) == ["3", "18", "57", "4"]
+  expect tab.texts(css(".summary dd")) == ["3", "18", "57", "4", "1"]
   expect tab.is_visible("5 families are held back, and won't be in this delivery.")
 }
 
