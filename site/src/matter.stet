@@ -23,8 +23,10 @@ const first_sample: Str = embed "sample/first.csv"
 const later_rows: Str = embed "sample/later.csv"
 
 // A saved matter may have the sample as it was before two of its pages were redacted.
-const first_samples: List<Text> =
-  [first_sample, first_sample.replace("Redact,Okafor,Personal data,From", "Produce,Okafor,,")]
+const first_samples: List<Text> = [
+  first_sample,
+  first_sample.replace("Redact,Okafor,Personal data,From", "Produce,Okafor,,"),
+]
 
 pub data Source is Json { text: Text = "", is_sample: Bool = false }
 

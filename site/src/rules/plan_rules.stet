@@ -39,8 +39,8 @@ pub spec fn has_mark(
   }
 }
 
-// The item has the document's links and details, but for the marked fields of one that's withheld or
-// redacted. The redacted pages are just those that a reviewer objected to.
+// The item has the document's links and details, but for the marked fields of one that's withheld
+// or redacted. The redacted pages are just those that a reviewer objected to.
 pub spec fn stands_for(
   item: Item,
   member: Member,
@@ -107,7 +107,9 @@ pub spec fn has_outcomes(
 
 // Every document of the family is to be produced, redacted or withheld.
 pub spec fn is_going(case: Case) -> Bool {
-  every outcome in case.outcomes { outcome.verdict.decision() is some(:produce | :redact | :withhold) }
+  every outcome in case.outcomes {
+    outcome.verdict.decision() is some(:produce | :redact | :withhold)
+  }
 }
 
 // A family is ready, delivered or left out in just these cases, and is held back in any other.

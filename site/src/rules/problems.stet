@@ -40,7 +40,8 @@ pub fn Fault.message(self) -> Text {
       "This row has {found.with_noun("cell", "cells")}, but there are {wanted} columns."
     :no_number => "This row has no page number."
     :unknown_break(cell) => "“{cell}” isn't a document break. Write Y, or leave it blank."
-    :unknown_decision(cell) => "“{cell}” isn't a decision. Write Produce, Redact, Withhold or Leave out."
+    :unknown_decision(cell) =>
+      "“{cell}” isn't a decision. Write Produce, Redact, Withhold or Leave out."
     :unknown_private(cell) =>
       "“{cell}” names an unknown field. Write Title, Date, From, To, Custodian or All."
     :contradicts(page, line) => "{page} is on line {line} too, with another break or parent."

@@ -89,8 +89,8 @@ spec fn may_go(item: Item, families: [Family], choices: Choices) -> Bool {
 }
 
 // Each row of the next delivery is a document of the export, from a family that the reviewers
-// haven't wholly left out. It's produced in full only if that was settled, and otherwise it shows no marked
-// field.
+// haven't wholly left out. It's produced in full only if that was settled, and otherwise it shows
+// no marked field.
 pub proof fn the_next_index_has_only_what_may_go(
   families: [Family],
   choices: Choices,

@@ -20,7 +20,8 @@ pub fn list_withheld(cases: [Case]) -> List<Withheld> {
     for outcome in case.outcomes {
       if outcome.item is some(item) and item.keeps_back() {
         document = outcome.member.document
-        warnings = title_warnings(document, item, titles) + reason_warnings(document, item, item.reason())
+        warnings =
+          title_warnings(document, item, titles) + reason_warnings(document, item, item.reason())
         found.push(Withheld { document, item, warnings })
       }
     }

@@ -100,7 +100,9 @@ view Guide() {
       </dd>
       <dt>"Parent"</dt><dd>"For an attachment, any page of the email that it came with."</dd>
       <dt>"Private"</dt>
-      <dd>"The fields to hide if the document is withheld or redacted, such as “Title; To”, or All."</dd>
+      <dd>
+        "The fields to hide if the document is withheld or redacted, such as “Title; To”, or All."
+      </dd>
       <dt>"Reviewer, Reason"</dt><dd>"Who decided, and why a page is withheld or redacted."</dd>
       <dt>"Title, Date, From, To, Custodian"</dt><dd>"The fields of the delivery index."</dd>
     </dl>

@@ -7,14 +7,14 @@ import ../rules/reports { Heading, Reports }
 table Report | label: Str       | note: Str {
   index      | "Delivery index" | "One row for each document. This goes to the other side."
   log        | "Withheld log"   | "One row for each placeholder. This goes to the other side."
-  redactions | "Redaction log" | "One row for each redacted document. This goes to the other side."
+  redactions | "Redaction log"  | "One row for each redacted document. This goes to the other side."
   links      | "Private table"  | "One row for each review page, with its new number. Keep this on your side."
 }
 
 table cell_class(field: Str) -> Literal {
   "first" or "last" or "number" => "stamp"
   "parent" or "family_first" or "family_last" or "replaces" or "review_number" => "review-number"
-  "redacted" => "stamps"
+  "redacted"                    => "stamps"
   "title"                       => "roomy"
   else                          => "unbroken"
 }
