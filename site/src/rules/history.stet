@@ -224,13 +224,34 @@ spec fn is_exposed(number: Int, entries: [Entry], pages: [Text], now: Item?) -> 
   }
 }
 
+spec fn has_in_full_what_is_redacted(item: Item, other: Item) -> Bool {
+  any offset, page in item.pages {
+    not item.redacts(offset) and any at, same in other.pages { same == page and other.redacts(at) }
+  }
+}
+
+// Whether `item` leaves a page uncovered that `other` redacts.
+fn uncovers(item: Item, other: Item) -> Bool {
+  claim result == has_in_full_what_is_redacted(item, other)
+
+  if not other.is_redacted() { return false }
+  var covered = Set<Text>()
+  for offset, page in other.pages {
+    if other.redacts(offset) { covered.add(page) }
+  }
+
+  for offset, page in item.pages {
+    if covered.has(page) and not item.redacts(offset) { return true }
+  }
+
+  false
+}
+
 // Whether it showed more of its pages than is to go now, or a field that's now private.
 fn gives_away(was: Item, now: Item?) -> Bool {
   claim result
     == if now is some(item) {
-      (not was.is_withheld()
-          and (item.is_withheld()
-            or any page in was.pages { item.redacts(page) and not was.redacts(page) }))
+      (not was.is_withheld() and (item.is_withheld() or has_in_full_what_is_redacted(was, item)))
         or any field: Field { item.is_private(field) and was.details.get(field) != "" }
     } else {
       not was.is_withheld()
@@ -360,9 +381,7 @@ pub fn change_between(was: read Item?, now: Item?) -> Change? {
       return if before.is_redacted() { :rest_withheld } else { :withheld }
     }
 
-    if before.pages.any(page => after.redacts(page) and not before.redacts(page)) {
-      return :redacted
-    }
+    if uncovers(before, after) { return :redacted }
   }
 
   if Field.all.any(field => after.is_private(field) and not before.details.get(field).is_empty()) {
@@ -374,9 +393,6 @@ pub fn change_between(was: read Item?, now: Item?) -> Change? {
   }
 
   if before.pages != after.pages { return :repaged }
-  if before.pages.any(page => before.redacts(page) and not after.redacts(page)) {
-    return :unredacted
-  }
-
+  if uncovers(after, before) { return :unredacted }
   if before.parent != after.parent or before.family != after.family { :moved } else { :redescribed }
 }

@@ -10,8 +10,8 @@ pub const private_mark = "[Private]"
 
 pub data Placeholder { reason: Text, private: List<Field> }
 
-// `pages` has the review numbers of the pages that have something blacked out.
-pub data Redaction { pages: Set<Text>, reason: Text, private: List<Field> }
+// `covers` says, for each of the item's pages, whether it has something blacked out.
+pub data Redaction { covers: List<Bool>, reason: Text, private: List<Field> }
 
 // `pages`, `family` and `parent` are review numbers, which stay on our side.
 pub type Item {
@@ -27,7 +27,8 @@ pub type Item {
   }
   claim if @redaction is some(cuts) {
     @placeholder is none
-      and (any page in @pages { cuts.pages.has(page) })
+      and cuts.covers.size == @pages.size
+      and cuts.covers.has(true)
       and every field in cuts.private { @details.get(field).is_empty() }
   }
 
@@ -81,7 +82,7 @@ pub fn Item.redacted(
 ) -> Item {
   require any page in member.document.pages { pages.has(page.id) }
   claim result.redaction is not none and result.pages == member.document.page_ids()
-  claim every page: Text { result.redacts(page) == pages.has(page) }
+  claim every offset, page in result.pages { result.redacts(offset) == pages.has(page) }
   claim every field: Field {
     result.is_private(field)
       == (also_private.has(field) or any page in member.document.pages { page.private.has(field) })
@@ -94,13 +95,18 @@ pub fn Item.redacted(
 
   document = member.document
   private = private_of(document, also_private)
+  wanted = Set.of(pages)
   Item {
     pages: document.page_ids(),
     family,
     parent: member.parent,
     details: document.details().without(private),
     placeholder: none,
-    redaction: Redaction { pages: Set.of(pages), reason, private },
+    redaction: Redaction {
+      covers: document.pages.map(page => wanted.has(page.id)),
+      reason,
+      private,
+    },
   }
 }
 
@@ -117,7 +123,12 @@ pub fn Item.is_redacted(self) -> Bool { @redaction is not none }
 // Only such an item has a reason or private fields.
 pub fn Item.keeps_back(self) -> Bool { @is_withheld() or @is_redacted() }
 
-pub fn Item.redacts(self, page: Str) -> Bool { @redaction is some(cuts) and cuts.pages.has(page) }
+// Whether the page at this offset in `pages` is redacted.
+pub fn Item.redacts(self, offset: Int) -> Bool {
+  require 0 <= offset < @pages.size
+
+  @redaction is some(cuts) and cuts.covers[offset]
+}
 
 pub fn Item.reason(self) -> Str {
   if @placeholder is some(sheet) { return sheet.reason }

@@ -32,20 +32,21 @@ test "a saved item that holds a private field isn't loaded" {
 
 test "a redacted document keeps its pages, without the fields that anyone marked private" {
   item = Item.redacted(advice(), "a", ["b"], "Legal advice", [:to])
-  expect item.sheet_count() == 3 and item.pages.filter(page => item.redacts(page)) == ["b"]
+  expect item.sheet_count() == 3
+    and List.filled_by(3, at => item.redacts(at)) == [false, true, false]
   expect shown_fields(item) == ["[Private]", "", "Counsel", "[Private]", ""]
   expect not json.encode(item).contains("weak") and not json.encode(item).contains("Board")
 }
 
-test "a saved redacted item isn't loaded with a private field, a sheet or no page to redact" {
+test "a saved redacted item isn't loaded with a private field, a sheet or a lost redaction" {
   item = Item.redacted(advice(), "a", ["b"], "", [])
   saved = json.encode(item)
   expect json.try_decode<Item>(saved) == item
   for (right, wrong) in [
     (`"title":""`, `"title":"Our weak case"`),
     (`"redaction":`, `"placeholder":{"reason":"","private":[]},"redaction":`),
-    (`["b"]`, `[]`),
-    (`["b"]`, `["z"]`),
+    (`[false,true,false]`, `[false,false,false]`),
+    (`[false,true,false]`, `[false,true]`),
   ] {
     expect json.try_decode<Item>(saved.replace(right, wrong)) is none
   }

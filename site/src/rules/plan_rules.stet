@@ -60,7 +60,7 @@ pub spec fn stands_for(
           == if item.is_private(field) { "" } else { document.details().get(field) }
     })
     and (if item.redaction is some(cuts) {
-      every page: Text { cuts.pages.has(page) == is_objected_to(document, page) }
+      every offset, page in item.pages { cuts.covers[offset] == is_objected_to(document, page) }
     })
     and if is_kept_back
         and document.pages.first_where(it => choices.reasons.has(it.id)) is some(page) {

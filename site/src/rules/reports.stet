@@ -372,8 +372,8 @@ fn numbers_to_redact(entry: Entry) -> List<Int> {
   claim result == redacted_numbers(entry)
 
   var numbers = List<Int>()
-  for offset, page in entry.item.pages {
-    if entry.item.redacts(page) { numbers.push(entry.first + offset) }
+  for offset in 0..entry.item.pages.size {
+    if entry.item.redacts(offset) { numbers.push(entry.first + offset) }
   }
 
   numbers
@@ -416,7 +416,7 @@ fn link_rows(entry: Entry, row: IndexRow, numbering: Numbering) -> List<LinkRow>
     number: numbering.stamp(
       if entry.item.is_withheld() { entry.first } else { entry.first + offset }
     ),
-    status: status(entry.item, entry.item.redacts(entry.item.pages[offset])),
+    status: status(entry.item, entry.item.redacts(offset)),
     volume: row.volume,
   })
 }

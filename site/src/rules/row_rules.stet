@@ -124,7 +124,7 @@ pub spec fn logs(
 // The new numbers of a document's redacted pages, in order.
 pub spec fn redacted_numbers(entry: Entry) -> [Int] {
   range_list(0, entry.item.pages.size)
-    .filter(offset => entry.item.redacts(entry.item.pages[offset]))
+    .filter(offset => entry.item.redacts(offset))
     .map(offset => entry.first + offset)
 }
 
@@ -145,16 +145,18 @@ pub spec fn logs_redaction(
       == (row.title, row.date, row.from, row.to, row.custodian, row.parent)
 }
 
-spec fn page_status(entry: Entry, page: Str) -> Str {
+spec fn page_status(entry: Entry, offset: Int) -> Str {
+  require 0 <= offset < entry.item.pages.size
+
   if entry.item.placeholder is not none { return "Withheld" }
-  if entry.item.redaction is some(cuts) and cuts.pages.has(page) { "Redacted" } else { "Produced" }
+  if entry.item.redaction is some(cuts) and cuts.covers[offset] { "Redacted" } else { "Produced" }
 }
 
 // A page that goes has its own number, and every page of a withheld document has its placeholder's.
 pub spec fn links(link: LinkRow, entry: Entry, row: IndexRow, numbering: Numbering) -> Bool {
   link.volume == row.volume and any offset, page in entry.item.pages {
     link.review_number == page
-      and link.status == page_status(entry, page)
+      and link.status == page_status(entry, offset)
       and link.number == numbering.written(entry.first + min(offset, span(entry)))
   }
 }

@@ -3,7 +3,7 @@
 import ../matter
 import ../rules/details { Field }
 import ../rules/documents { Document }
-import ../rules/items { Item }
+import ../rules/items { Item, Redaction }
 import ../rules/plan
 import ../rules/reports
 import ../rules/withheld { Withheld }
@@ -31,10 +31,10 @@ view Card(withheld: Withheld, number: Int?) {
   kind = if item.is_withheld() { "Placeholder" } else { "Redactions" }
 
   <article class="panel" aria-label="{kind} for {document.id()}">
-    if item.is_withheld() {
-      <Slip item={item} number={number}/>
+    if item.redaction is some(cuts) {
+      <RedactedPages item={item} cuts={cuts} number={number}/>
     } else {
-      <RedactedPages item={item} number={number}/>
+      <Slip item={item} number={number}/>
     }
     <div class="fields">
       for field in Field.all {
@@ -68,8 +68,8 @@ view Slip(item: Item, number: Int?) {
   </figure>
 }
 
-view RedactedPages(item: Item, number: Int?) {
-  count = item.pages.count(page => item.redacts(page))
+view RedactedPages(item: Item, cuts: Redaction, number: Int?) {
+  count = cuts.covers.count(is_covered => is_covered)
 
   <figure>
     <div class="blacked-out">

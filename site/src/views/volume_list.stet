@@ -109,7 +109,7 @@ view DocumentRun(entry: Entry) {
     <span
       class="leaf"
       class.placeholder={item.is_withheld()}
-      class.blacked-out={item.redacts(item.pages[number - entry.first])}
+      class.blacked-out={item.redacts(number - entry.first)}
       data-tip="{matter.stamp(number)} {title}"
     >
       "{number}"
