@@ -224,34 +224,40 @@ spec fn is_exposed(number: Int, entries: [Entry], pages: [Text], now: Item?) -> 
   }
 }
 
-spec fn has_in_full_what_is_redacted(item: Item, other: Item) -> Bool {
-  any offset, page in item.pages {
-    not item.redacts(offset) and any at, same in other.pages { same == page and other.redacts(at) }
-  }
+spec fn has_redacted(item: Item, page: Str) -> Bool {
+  any offset, own in item.pages { own == page and item.redacts(offset) }
 }
 
-// Whether `item` leaves a page uncovered that `other` redacts.
+fn redacted_pages(item: Item) -> Set<Text> {
+  claim every page: Text { result.has(page) == has_redacted(item, page) }
+
+  var found = Set<Text>()
+  for done, page in item.pages {
+    invariant every other: Text {
+      found.has(other)
+        == any offset in 0..done { item.pages[offset] == other and item.redacts(offset) }
+    }
+
+    if item.redacts(done) { found.add(page) }
+  }
+
+  found
+}
+
+// Whether `item` has a page that `other` redacts, and that it doesn't.
 fn uncovers(item: Item, other: Item) -> Bool {
-  claim result == has_in_full_what_is_redacted(item, other)
-
   if not other.is_redacted() { return false }
-  var covered = Set<Text>()
-  for offset, page in other.pages {
-    if other.redacts(offset) { covered.add(page) }
-  }
-
-  for offset, page in item.pages {
-    if covered.has(page) and not item.redacts(offset) { return true }
-  }
-
-  false
+  (ours, theirs) = (redacted_pages(item), redacted_pages(other))
+  item.pages.any(page => theirs.has(page) and not ours.has(page))
 }
 
 // Whether it showed more of its pages than is to go now, or a field that's now private.
 fn gives_away(was: Item, now: Item?) -> Bool {
   claim result
     == if now is some(item) {
-      (not was.is_withheld() and (item.is_withheld() or has_in_full_what_is_redacted(was, item)))
+      (not was.is_withheld()
+          and (item.is_withheld()
+            or any page in was.pages { has_redacted(item, page) and not has_redacted(was, page) }))
         or any field: Field { item.is_private(field) and was.details.get(field) != "" }
     } else {
       not was.is_withheld()

@@ -2,7 +2,7 @@
 // matter.stet and the Handover stage make.
 import time
 import ./choices { Choices }
-import ./conflicts { is_settled, is_unwanted }
+import ./conflicts { is_marked_by_all, is_settled, is_unwanted, ruled_for }
 import ./details { Field }
 import ./documents { Document }
 import ./families { Family, Member }
@@ -22,8 +22,13 @@ spec fn is_marked(document: Document, field: Field, choices: Choices) -> Bool {
   any page in document.pages { page.private.has(field) or choices.has_tick(page.id, field) }
 }
 
-// A withheld document's marked field is in no row that has ever had one of its pages, however the
-// pages were divided into documents then.
+spec fn is_kept_back(member: Member, family: Family, choices: Choices) -> Bool {
+  is_settled(member, :withhold, family, choices.rulings)
+    or is_settled(member, :redact, family, choices.rulings)
+}
+
+// A withheld or redacted document's marked field is in no row that has ever had one of its pages,
+// however the pages were divided into documents then.
 pub proof fn a_mark_reaches_every_locked_index(
   families: [Family],
   choices: Choices,
@@ -36,7 +41,7 @@ pub proof fn a_mark_reaches_every_locked_index(
   field: Field,
 ) {
   require families.has(family) and family.members.has(member)
-  require is_settled(member, :withhold, family, choices.rulings)
+  require is_kept_back(member, family, choices)
   require is_marked(member.document, field, choices)
   require draft.entries_in(delivery) == ledger.entries_in(delivery)
 
@@ -68,10 +73,22 @@ pub proof fn a_mark_reaches_every_locked_index(
   }
 }
 
+// A page that a reviewer marked Redact goes in full only by a ruling to produce, and never if all
+// of its reviewers marked it so.
+spec fn respects_redactions(item: Item, document: Document, choices: Choices) -> Bool {
+  item.pages.size == document.pages.size and every offset, page in document.pages {
+    is_in_full = item.placeholder is none and not item.redacts(offset)
+    if is_in_full and any vote in page.votes { vote.decision == :redact } {
+      ruled_for(document, choices.rulings) == some(:produce) and not is_marked_by_all(page, :redact)
+    }
+  }
+}
+
 // Whether a document of the export may go as this item.
 spec fn may_go_as(item: Item, member: Member, family: Family, choices: Choices) -> Bool {
   item.pages == member.document.page_ids()
     and not is_unwanted(family)
+    and respects_redactions(item, member.document, choices)
     and if item.placeholder is none and item.redaction is none {
       is_settled(member, :produce, family, choices.rulings)
     } else {
@@ -90,7 +107,7 @@ spec fn may_go(item: Item, families: [Family], choices: Choices) -> Bool {
 
 // Each row of the next delivery is a document of the export, from a family that the reviewers
 // haven't wholly left out. It's produced in full only if that was settled, and otherwise it shows
-// no marked field.
+// no marked field. Either way, it respects the pages that were marked Redact.
 pub proof fn the_next_index_has_only_what_may_go(
   families: [Family],
   choices: Choices,
@@ -190,7 +207,7 @@ proof fn a_mark_is_recorded(
 ) {
   require has_outcomes(case, family, choices, history, saved) and 0 <= at < family.members.size
   require is_recorded(case.outcomes[at], history, hidden)
-  require is_settled(family.members[at], :withhold, family, choices.rulings)
+  require is_kept_back(family.members[at], family, choices)
   require is_marked(family.members[at].document, field, choices)
   claim every page in family.members[at].document.pages {
     is_hidden(page.id, field, history, hidden)

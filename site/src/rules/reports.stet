@@ -9,8 +9,8 @@ import ./history { History }
 import ./items { Item, private_mark }
 import ./ledger { Ledger, Numbering, a_delivery_runs_on }
 import ./row_rules {
-  follows, has_details, has_numbers, has_place, has_seat, is_covered, links, lists, logs,
-  logs_redaction, names_parent, redacted_numbers, tells_hidden,
+  called_redacted, follows, has_details, has_numbers, has_place, has_seat, is_covered, links, lists,
+  logs, logs_redaction, names_parent, redacted_numbers, redacted_stamps, tells_hidden,
 }
 import ./seats { Seat, seats_in }
 import ./volumes { Entry }
@@ -155,6 +155,10 @@ pub fn Reports.of(ledger: Ledger, delivery: Int, history: History, hidden: Hidde
     any i, entry in entries { links(link, entry, result.index[i], ledger.numbering) }
   }
 
+  // It calls redacted just the pages that the redaction log lists, and the ledger alone says which.
+  claim called_redacted(result.links)
+    == entries.flat_map(entry => redacted_stamps(entry, ledger.numbering))
+
   seats = seats_in(ledger, delivery)
   index = index_of(seats, ledger.numbering, history, hidden)
   proof {
@@ -170,6 +174,12 @@ pub fn Reports.of(ledger: Ledger, delivery: Int, history: History, hidden: Hidde
       i => entries[i].item.redaction is not none,
     )
     flat_map_same(seats, seat => seat.entry.item.pages, entries, entry => entry.item.pages)
+    flat_map_same(
+      seats,
+      seat => redacted_stamps(seat.entry, ledger.numbering),
+      entries,
+      entry => redacted_stamps(entry, ledger.numbering),
+    )
   }
 
   Reports {
@@ -401,6 +411,8 @@ fn links_of(seats: [Seat], index: [IndexRow], numbering: Numbering) -> List<Link
     any i, seat in seats { links(link, seat.entry, index[i], numbering) }
   }
 
+  claim called_redacted(result) == seats.flat_map(seat => redacted_stamps(seat.entry, numbering))
+
   var found = List<LinkRow>()
   for i, seat in seats { found.append(link_rows(seat.entry, index[i], numbering)) }
 
@@ -410,8 +422,9 @@ fn links_of(seats: [Seat], index: [IndexRow], numbering: Numbering) -> List<Link
 fn link_rows(entry: Entry, row: IndexRow, numbering: Numbering) -> List<LinkRow> {
   claim result.map(link => link.review_number) == entry.item.pages
   claim every link in result { links(link, entry, row, numbering) }
+  claim called_redacted(result) == redacted_stamps(entry, numbering)
 
-  List.filled_by(entry.item.pages.size, offset => LinkRow {
+  rows = List.filled_by(entry.item.pages.size, offset => LinkRow {
     review_number: entry.item.pages[offset],
     number: numbering.stamp(
       if entry.item.is_withheld() { entry.first } else { entry.first + offset }
@@ -419,6 +432,26 @@ fn link_rows(entry: Entry, row: IndexRow, numbering: Numbering) -> List<LinkRow>
     status: status(entry.item, entry.item.redacts(offset)),
     volume: row.volume,
   })
+
+  proof names_redacted_pages(rows, entry, numbering, rows.size)
+  rows
+}
+
+proof fn names_redacted_pages(rows: [LinkRow], entry: Entry, numbering: Numbering, count: Int) {
+  require 0 <= count <= rows.size and rows.size == entry.item.pages.size
+  require every offset, link in rows {
+    (link.status == "Redacted") == entry.item.redacts(offset)
+      and if entry.item.redacts(offset) { link.number == numbering.written(entry.first + offset) }
+  }
+
+  claim called_redacted(rows[..count])
+    == range_list(0, count)
+      .filter(offset => entry.item.redacts(offset))
+      .map(offset => entry.first + offset)
+      .map(number => numbering.written(number))
+  decreases count
+
+  if count > 0 { names_redacted_pages(rows, entry, numbering, count - 1) }
 }
 
 // The file is for a spreadsheet, so it has the mark that Excel needs, and no cell runs as a

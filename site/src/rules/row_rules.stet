@@ -128,6 +128,15 @@ pub spec fn redacted_numbers(entry: Entry) -> [Int] {
     .map(offset => entry.first + offset)
 }
 
+pub spec fn redacted_stamps(entry: Entry, numbering: Numbering) -> [[u8]] {
+  redacted_numbers(entry).map(number => numbering.written(number))
+}
+
+// The numbers of the pages that these rows of the private table call redacted.
+pub spec fn called_redacted(rows: [LinkRow]) -> [[u8]] {
+  rows.filter(link => link.status == "Redacted").map(link => link.number.bytes)
+}
+
 // The redaction log lists those numbers, and it too has no details but the index's.
 pub spec fn logs_redaction(
   logged: RedactionRow,
