@@ -307,3 +307,15 @@ test "a sample that was saved before it had one still goes on to next week's exp
   tab.click("Erase and start")
   expect tab.downloads().is_empty()
 }
+
+test "every other page of a twenty-thousand-page document is redacted, locked and kept" {
+  set_time_limit(120s)
+  tab = open_with(
+    List.filled_by(20_000, n => "R{n},{n == 0},,{if n % 2 == 0 { "Produce" } else { "Redact" }},,,")
+  )
+  lock(tab)
+  tab.reload()
+  go_to(tab, "Handover")
+  redacted = List.filled_by(10_000, n => "PROD{(2 * n + 2).zero_pad(6)}").join("; ")
+  expect redaction_log(tab) == ["PROD000001,PROD020000,{redacted},Not stated,,,,,,"]
+}
