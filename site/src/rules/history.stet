@@ -232,13 +232,8 @@ fn redacted_pages(item: Item) -> Set<Text> {
   claim every page: Text { result.has(page) == has_redacted(item, page) }
 
   var found = Set<Text>()
-  for done, page in item.pages {
-    invariant every other: Text {
-      found.has(other)
-        == any offset in 0..done { item.pages[offset] == other and item.redacts(offset) }
-    }
-
-    if item.redacts(done) { found.add(page) }
+  for offset, page in item.pages {
+    if item.redacts(offset) { found.add(page) }
   }
 
   found

@@ -212,8 +212,6 @@ proof fn a_mark_is_recorded(
   claim every page in family.members[at].document.pages {
     is_hidden(page.id, field, history, hidden)
   }
-
-  an_item_may_go(case, family, at, choices, history, saved)
 }
 
 proof fn is_in_ledger(ledger: Ledger, delivery: Int, entry: Entry) {
