@@ -31,7 +31,8 @@ pub fn Numbering.stamp(self, number: Int) -> Text {
 }
 
 // A volume that has been handed over. Volumes that went together share a `delivery`, from 1 up.
-pub data Delivered { volume: Volume, delivery: Int, date: time.Date }
+// Its items have only their own details, and `fills_blanks` says how its tables are to be written.
+pub data Delivered { volume: Volume, delivery: Int, date: time.Date, fills_blanks: Bool = false }
 
 pub type Ledger {
   pub readonly numbering: Numbering = Numbering {},
@@ -142,6 +143,11 @@ pub fn Ledger.delivery_count(self) -> Int {
   @delivered.last()?.delivery else 0
 }
 
+// Whether the delivery was locked with its attachments' blanks to be filled.
+pub fn Ledger.fills_blanks(self, delivery: Int) -> Bool {
+  @delivered.any(box => box.delivery == delivery and box.fills_blanks)
+}
+
 // The first number of each document in one delivery, by the document's review number.
 pub fn Ledger.numbers_in(self, delivery: Int) -> Map<Text, Int> {
   var numbers = Map<Text, Int>()
@@ -159,7 +165,13 @@ pub fn Ledger.renumber(edit self, numbering: Numbering) {
 }
 
 // Numbers these families from where the last delivery stopped, in new volumes.
-pub fn Ledger.deliver(edit self, bundles: [Bundle], capacity: Int, date: time.Date) {
+pub fn Ledger.deliver(
+  edit self,
+  bundles: [Bundle],
+  capacity: Int,
+  date: time.Date,
+  fills_blanks: Bool = false,
+) {
   spec boxes = volumes.divide(bundles, capacity)
   spec before = old @delivered.size
   claim @delivered.size == before + boxes.size
@@ -176,6 +188,12 @@ pub fn Ledger.deliver(edit self, bundles: [Bundle], capacity: Int, date: time.Da
     other == next or @entries_in(other) == (old self).entries_in(other)
   }
 
+  // It alone takes the setting.
+  claim bundles.is_empty() or @fills_blanks(next) == fills_blanks
+  claim every other: Int {
+    other == next or @fills_blanks(other) == (old self).fills_blanks(other)
+  }
+
   delivery = @delivery_count() + 1
   for done, box in volumes.divide(bundles, capacity) {
     invariant @entries_in(delivery).map(entry => entry.item)
@@ -183,20 +201,32 @@ pub fn Ledger.deliver(edit self, bundles: [Bundle], capacity: Int, date: time.Da
     invariant @entries_in(delivery).map(entry => entry.missing_parent)
       == missing_parents(boxes[..done].flat_map(full => full))
 
-    @delivered.push(Delivered { volume: Volume.numbered(box, @next_number()), delivery, date })
+    volume = Volume.numbered(box, @next_number())
+    @delivered.push(Delivered { volume, delivery, date, fills_blanks })
   }
 }
 
 // The ledger as it would be if these families were delivered.
-pub fn Ledger.with_delivery(self, bundles: [Bundle], capacity: Int, date: time.Date) -> Ledger {
+pub fn Ledger.with_delivery(
+  self,
+  bundles: [Bundle],
+  capacity: Int,
+  date: time.Date,
+  fills_blanks: Bool = false,
+) -> Ledger {
   spec next = @delivery_count() + 1
   claim result.entries_in(next).map(entry => entry.item) == bundles.flat_map(bundle => bundle.items)
   claim every other: Int {
     other == next or result.entries_in(other) == @entries_in(other)
   }
 
+  claim bundles.is_empty() or result.fills_blanks(next) == fills_blanks
+  claim every other: Int {
+    other == next or result.fills_blanks(other) == @fills_blanks(other)
+  }
+
   var draft = copy self
-  draft.deliver(bundles, capacity, date)
+  draft.deliver(bundles, capacity, date, fills_blanks: fills_blanks)
   draft
 }
 

@@ -37,6 +37,17 @@ test "a placeholder takes one number, and a later delivery begins a new volume" 
   expect ledger.delivered.map(box => box.delivery) == [1, 2]
 }
 
+test "each delivery keeps its own setting for filling blanks, and one saved without any has it off" {
+  var ledger = Ledger()
+  for (name, fills_blanks) in [("a", false), ("b", true), ("c", false)] {
+    ledger.deliver([plain(name, [1]), plain("{name}2", [1])], 1, day, fills_blanks: fills_blanks)
+  }
+
+  expect [1, 2, 3].map(delivery => ledger.fills_blanks(delivery)) == [false, true, false]
+  older = json.encode(ledger).replace(`,"fills_blanks":false`, "")
+  expect older != json.encode(ledger) and json.try_decode<Ledger>(older) == ledger
+}
+
 test "a backup is taken only if it has everything that was delivered" {
   var first = Ledger(), other = Ledger(), fresh = Ledger()
   first.deliver([plain("a", [2])], 5, day)
