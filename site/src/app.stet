@@ -2,8 +2,8 @@ import widgets/dialog
 import widgets/toasts
 import widgets/tooltips
 import ./matter
+import ./rules/descriptions
 import ./rules/items
-import ./rules/reports
 import ./views/backups { Damaged, Unsaved }
 import ./views/stages { Stages }
 import ./views/top_bar { TopBar }
@@ -40,7 +40,7 @@ claim before matter.replace_work(_, _) {
 claim before matter.take_back_if_unsaved(_) { matter.change_ledger returned true }
 
 // An item knows only the marks that it was locked with, so no view may ask it what to show.
-claim never uses items.Item.shown except [reports.shown_details]
+claim never uses items.Item.shown except [descriptions.describe]
 
 view Page() {
   <TopBar/>

@@ -3,14 +3,15 @@
 import csv
 import fields { Fields }
 import unicode
+import ./descriptions { Description, describe_all, hidden_in }
 import ./details { Details, Field }
 import ./hidden { Hidden }
 import ./history { History }
 import ./items { Item, private_mark }
 import ./ledger { Ledger, Numbering, a_delivery_runs_on }
 import ./row_rules {
-  called_redacted, follows, has_details, has_numbers, has_place, has_seat, is_covered, links, lists,
-  logs, logs_redaction, names_parent, redacted_numbers, redacted_stamps, tells_hidden,
+  Rows, called_redacted, follows, has_details, has_numbers, has_place, has_seat, links, lists, logs,
+  logs_redaction, names_parent, redacted_numbers, redacted_stamps, tells_hidden,
 }
 import ./seats { Seat, seats_in }
 import ./volumes { Entry }
@@ -114,12 +115,13 @@ pub fn stated(reason: Str) -> Str {
 
 pub fn Reports.of(ledger: Ledger, delivery: Int, history: History, hidden: Hidden) -> Reports {
   spec entries = ledger.entries_in(delivery)
+  spec rows = Rows { entries, fills_blanks: ledger.fills_blanks(delivery), history, hidden }
 
   // The index has a row for each document of the delivery, in order, and no others.
   claim result.index.size == entries.size
   claim every i, entry in entries {
     has_numbers(result.index[i], entry, ledger.numbering)
-      and has_details(result.index[i], entry, history, hidden)
+      and has_details(result.index[i], rows, i)
       and has_place(result.index[i], entry, ledger, delivery)
   }
 
@@ -160,7 +162,8 @@ pub fn Reports.of(ledger: Ledger, delivery: Int, history: History, hidden: Hidde
     == entries.flat_map(entry => redacted_stamps(entry, ledger.numbering))
 
   seats = seats_in(ledger, delivery)
-  index = index_of(seats, ledger.numbering, history, hidden)
+  descriptions = describe_all(seats, ledger.fills_blanks(delivery), history, hidden)
+  index = index_of(seats, descriptions, ledger.numbering)
   proof {
     a_delivery_runs_on(ledger, delivery, ledger.delivered.size)
     filter_same(
@@ -210,49 +213,16 @@ pub spec fn IndexRow.cell(self, field: Field) -> Str {
   }
 }
 
-fn index_of(
-  seats: [Seat],
-  numbering: Numbering,
-  history: History,
-  hidden: Hidden,
-) -> List<IndexRow> {
+fn index_of(seats: [Seat], descriptions: [Description], numbering: Numbering) -> List<IndexRow> {
+  proved require descriptions.size == seats.size
   claim result.size == seats.size
   claim every i, seat in seats {
     has_numbers(result[i], seat.entry, numbering)
-      and has_details(result[i], seat.entry, history, hidden)
       and has_seat(result[i], seat, numbering)
+      and every field: Field { result[i].cell(field) == descriptions[i].shown.get(field) }
   }
 
-  seats.map(seat => index_row(seat, numbering, shown_details(seat.entry, history, hidden)))
-}
-
-// The fields that a later delivery had as private, or that have been hidden since this one.
-fn hidden_in(entry: Entry, history: History, hidden: Hidden) -> List<Field> {
-  claim every field: Field {
-    result.has(field) == is_covered(entry, field, history, hidden)
-  }
-
-  Field.all.filter(
-    field => entry.item.pages.any(
-      page => history.private.hides(page, field, entry.first)
-        or hidden.hides(page, field, entry.first)
-    )
-  )
-}
-
-// What the other side reads of a delivered document.
-pub fn shown_details(entry: Entry, history: History, hidden: Hidden) -> Details {
-  claim every field: Field {
-    result.get(field)
-      == if entry.item.is_private(field) or is_covered(entry, field, history, hidden) {
-        "[Private]"
-      } else {
-        entry.item.details.get(field)
-      }
-  }
-
-  covered = hidden_in(entry, history, hidden)
-  Details.by(field => if covered.has(field) { private_mark } else { entry.item.shown(field) })
+  List.filled_by(seats.size, i => index_row(seats[i], numbering, descriptions[i].shown))
 }
 
 fn index_row(seat: Seat, numbering: Numbering, shown: Details) -> IndexRow {

@@ -34,15 +34,39 @@ pub spec fn is_covered(entry: Entry, field: Field, history: History, hidden: Hid
   }
 }
 
-pub spec fn has_details(row: IndexRow, entry: Entry, history: History, hidden: Hidden) -> Bool {
-  every field: Field {
-    row.cell(field)
-      == if entry.item.is_private(field) or is_covered(entry, field, history, hidden) {
-        "[Private]"
-      } else {
-        entry.item.details.get(field)
-      }
+// A delivery's documents, with all else that the details in their rows depend on.
+pub spec data Rows { entries: [Entry], fills_blanks: Bool, history: History, hidden: Hidden }
+
+// The document that fills this one's field, if that's blank and is to be filled. A field that was
+// locked as private doesn't count as blank.
+pub spec fn Rows.giver(self, at: Int, field: Field) -> Int? {
+  require 0 <= at < @entries.size
+  claim if result is some(parent) { 0 <= parent < at }
+
+  item = @entries[at].item
+  is_blank = item.details.get(field) == "" and not item.is_private(field)
+  if not @fills_blanks or field == :title or not is_blank { return none }
+  @entries[..at].find_last_where(other => other.item.is_parent_of(item))
+}
+
+pub spec fn Rows.cell(self, at: Int, field: Field) -> Str {
+  require 0 <= at < @entries.size
+  decreases at
+
+  entry = @entries[at]
+  if entry.item.is_private(field) or is_covered(entry, field, @history, @hidden) {
+    "[Private]"
+  } else if @giver(at, field) is some(parent) {
+    @cell(parent, field)
+  } else {
+    entry.item.details.get(field)
   }
+}
+
+pub spec fn has_details(row: IndexRow, rows: Rows, at: Int) -> Bool {
+  require 0 <= at < rows.entries.size
+
+  every field: Field { row.cell(field) == rows.cell(at, field) }
 }
 
 // The row names the document's volume, its family, its parent and the documents that it replaces.

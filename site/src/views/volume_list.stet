@@ -2,6 +2,7 @@
 import icons { Icon }
 import locale
 import ../matter
+import ../rules/descriptions { describe }
 import ../rules/ledger { Delivered }
 import ../rules/reports
 import ../rules/volumes { Entry }
@@ -99,7 +100,7 @@ view FamilyRun(entries: [Entry]) {
 
 view DocumentRun(entry: Entry) {
   item = entry.item
-  title = Text(reports.shown_details(entry, matter.history, matter.hidden).title)
+  title = Text(describe(entry, matter.history, matter.hidden).shown.title)
   is_long = item.sheet_count() > most_sheets
 
   if not item.heads_family() { <Icon name={icons.paperclip}/> }

@@ -1,0 +1,81 @@
+// Works out the details that the other side reads of each delivered document. An attachment's
+// blanks are filled here, and never in the ledger, so that hiding a field hides every copy of it.
+import ./details { Details, Field }
+import ./hidden { Hidden }
+import ./history { History }
+import ./items { private_mark }
+import ./row_rules { Rows, is_covered }
+import ./seats { Seat }
+import ./volumes { Entry }
+
+pub data Description { shown: Details }
+
+// The fields that a later delivery had as private, or that have been hidden since this one.
+pub fn hidden_in(entry: Entry, history: History, hidden: Hidden) -> List<Field> {
+  claim every field: Field {
+    result.has(field) == is_covered(entry, field, history, hidden)
+  }
+
+  Field.all.filter(
+    field => entry.item.pages.any(
+      page => history.private.hides(page, field, entry.first)
+        or hidden.hides(page, field, entry.first)
+    )
+  )
+}
+
+// A delivered document by itself, with no blank filled.
+pub fn describe(entry: Entry, history: History, hidden: Hidden) -> Description {
+  claim every field: Field {
+    result.shown.get(field)
+      == if entry.item.is_private(field) or is_covered(entry, field, history, hidden) {
+        "[Private]"
+      } else {
+        entry.item.details.get(field)
+      }
+  }
+
+  covered = hidden_in(entry, history, hidden)
+  Description {
+    shown: Details.by(field => if covered.has(field) {
+      private_mark
+    } else {
+      entry.item.shown(field)
+    }),
+  }
+}
+
+fn Description.filled_from(self, parent: Description) -> Description {
+  Description { shown: @shown.filled_from(parent.shown.without([:title])) }
+}
+
+// A parent comes before its attachments, so it has been filled by the time that they take from it.
+pub fn describe_all(
+  seats: [Seat],
+  fills_blanks: Bool,
+  history: History,
+  hidden: Hidden,
+) -> List<Description> {
+  spec rows = Rows { entries: seats.map(seat => seat.entry), fills_blanks, history, hidden }
+  claim result.size == seats.size
+  claim every at, description in result {
+    every field: Field { description.shown.get(field) == rows.cell(at, field) }
+  }
+
+  var found = List<Description>(), positions = Map<(Text, Text), Int>()
+  for at, seat in seats {
+    item = seat.entry.item
+    var description = describe(seat.entry, history, hidden)
+    if fills_blanks {
+      if item.parent is some(id) and positions.get((item.family, id)) is some(parent) {
+        description = description.filled_from(found[parent])
+      }
+
+      positions[(item.family, item.id())] = at
+    }
+
+    found.push(description)
+  }
+
+  found
+}
