@@ -1,17 +1,27 @@
 // Works out the details that the other side reads of each delivered document. An attachment's
 // blanks are filled here, and never in the ledger, so that hiding a field hides every copy of it.
+import unicode
 import ./details { Details, Field }
 import ./hidden { Hidden }
 import ./history { History }
-import ./items { private_mark }
+import ./items { Item, private_mark }
 import ./row_rules { Rows, is_covered }
 import ./seats { Seat }
 import ./volumes { Entry }
 
-pub data Description { shown: Details }
+// `locked` has the text that the row was locked showing, and `covered` the fields hidden since.
+pub type Description { pub readonly shown: Details, locked: Details, covered: List<Field> }
+
+// Whether the reason repeats a field that has been hidden since the row was locked.
+pub fn Description.is_told_by(self, reason: Str) -> Bool {
+  @covered.any(field => {
+    text = @locked.get(field)
+    not text.is_empty() and unicode.fold_full(reason).contains(unicode.fold_full(text))
+  })
+}
 
 // The fields that a later delivery had as private, or that have been hidden since this one.
-pub fn hidden_in(entry: Entry, history: History, hidden: Hidden) -> List<Field> {
+fn hidden_in(entry: Entry, history: History, hidden: Hidden) -> List<Field> {
   claim every field: Field {
     result.has(field) == is_covered(entry, field, history, hidden)
   }
@@ -36,17 +46,23 @@ pub fn describe(entry: Entry, history: History, hidden: Hidden) -> Description {
   }
 
   covered = hidden_in(entry, history, hidden)
-  Description {
-    shown: Details.by(field => if covered.has(field) {
-      private_mark
-    } else {
-      entry.item.shown(field)
-    }),
-  }
+  shown =
+    Details.by(field => if covered.has(field) { private_mark } else { entry.item.shown(field) })
+  Description { shown, locked: entry.item.details, covered }
 }
 
-fn Description.filled_from(self, parent: Description) -> Description {
-  Description { shown: @shown.filled_from(parent.shown.without([:title])) }
+fn Description.filled_from(self, parent: Description, item: Item) -> Description {
+  kept = Field.all.filter(
+    field => field == :title or item.is_private(field) or not item.details.get(field).is_empty()
+  )
+
+  Description {
+    shown: @shown.filled_from(parent.shown.without(kept)),
+    locked: @locked.filled_from(parent.locked.without(kept)),
+    covered: Field.all.filter(
+      field => @covered.has(field) or (parent.covered.has(field) and not kept.has(field))
+    ),
+  }
 }
 
 // A parent comes before its attachments, so it has been filled by the time that they take from it.
@@ -59,7 +75,10 @@ pub fn describe_all(
   spec rows = Rows { entries: seats.map(seat => seat.entry), fills_blanks, history, hidden }
   claim result.size == seats.size
   claim every at, description in result {
-    every field: Field { description.shown.get(field) == rows.cell(at, field) }
+    (every field: Field { description.shown.get(field) == rows.cell(at, field) })
+      and every reason: Text {
+        description.is_told_by(reason) == rows.tells_hidden(reason, at)
+      }
   }
 
   var found = List<Description>(), positions = Map<(Text, Text), Int>()
@@ -68,7 +87,7 @@ pub fn describe_all(
     var description = describe(seat.entry, history, hidden)
     if fills_blanks {
       if item.parent is some(id) and positions.get((item.family, id)) is some(parent) {
-        description = description.filled_from(found[parent])
+        description = description.filled_from(found[parent], item)
       }
 
       positions[(item.family, item.id())] = at

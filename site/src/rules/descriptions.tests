@@ -6,13 +6,13 @@ import ./reports { Reports }
 const header = "Page,Break,Parent,Decision,Private,Title,Date,From,To,Custodian"
 
 // Locks the rows with their blanks filled. A document with a Private cell is withheld.
-fn filled(rows: [Text]) -> Ledger {
+fn filled(rows: [Text], reason: Str = "") -> Ledger {
   bundles = helpers.families_of(header, rows).map(family => Bundle {
     items: family.members.map(member => {
       if member.document.pages[0].private.is_empty() {
         Item.produced(member, family.id())
       } else {
-        Item.withheld(member, family.id(), "", [])
+        Item.withheld(member, family.id(), reason, [])
       }
     }),
   })
@@ -74,4 +74,29 @@ test "a field that's hidden later is hidden in each cell that was filled from it
     "Inner,,[Private],[Private],",
     "Photo,,Cy,Bo,",
   ]
+}
+
+test "a reason is hidden if it repeats a filled cell that's hidden later, and not otherwise" {
+  (marked, field, reasons) = each(
+    ("e", Field.from, "[Private] / From ANN / From ANN / [Private]"),
+    ("w", Field.from, "[Private] / From ANN / From ANN / [Private]"),
+    ("z", Field.from, "From ANN / From ANN / From ANN / [Private]"),
+    ("e", Field.to, "From ANN / From ANN / From ANN / From ANN"),
+  )
+
+  // Only w and z were locked showing Ann, since x has its own sender and y's is private.
+  ledger = filled(
+    [
+      "e,Y,,,,Mail,,Ann,Bo,",
+      "w,Y,e,,Title,,,,,",
+      "x,Y,w,,Title,,,Cy,,",
+      "y,Y,w,,From,,,,,",
+      "z,Y,w,,Title,,,,,",
+    ],
+    reason: "From ANN",
+  )
+  var hidden = Hidden()
+  hidden.add(marked, field, 5, false)
+  log = Reports.of(ledger, 1, History.of(ledger), hidden).log
+  expect log.map(row => row.reason).join(" / ") == reasons
 }

@@ -2,8 +2,7 @@
 // them, except to hide a field that has become private since, and a reason that repeats it.
 import csv
 import fields { Fields }
-import unicode
-import ./descriptions { Description, describe_all, hidden_in }
+import ./descriptions { Description, describe_all }
 import ./details { Details, Field }
 import ./hidden { Hidden }
 import ./history { History }
@@ -11,7 +10,7 @@ import ./items { Item, private_mark }
 import ./ledger { Ledger, Numbering, a_delivery_runs_on }
 import ./row_rules {
   Rows, called_redacted, follows, has_details, has_numbers, has_place, has_seat, links, lists, logs,
-  logs_redaction, names_parent, redacted_numbers, redacted_stamps, tells_hidden,
+  logs_redaction, names_parent, redacted_numbers, redacted_stamps,
 }
 import ./seats { Seat, seats_in }
 import ./volumes { Entry }
@@ -134,21 +133,16 @@ pub fn Reports.of(ledger: Ledger, delivery: Int, history: History, hidden: Hidde
   spec withheld = range_list(0, entries.size).filter(i => entries[i].item.placeholder is not none)
   claim result.log.size == withheld.size
   claim every at, i in withheld {
-    logs(result.log[at], entries[i], result.index[i], history, hidden)
+    tells = rows.tells_hidden(entries[i].item.reason(), i)
+    logs(result.log[at], entries[i], result.index[i], tells)
   }
 
   // The redaction log has a row for each of those that's redacted, in order.
   spec redacted = range_list(0, entries.size).filter(i => entries[i].item.redaction is not none)
   claim result.redactions.size == redacted.size
   claim every at, i in redacted {
-    logs_redaction(
-      result.redactions[at],
-      entries[i],
-      result.index[i],
-      ledger.numbering,
-      history,
-      hidden,
-    )
+    tells = rows.tells_hidden(entries[i].item.reason(), i)
+    logs_redaction(result.redactions[at], entries[i], result.index[i], ledger.numbering, tells)
   }
 
   // The private table has a row for each of their review pages, in order.
@@ -186,8 +180,8 @@ pub fn Reports.of(ledger: Ledger, delivery: Int, history: History, hidden: Hidde
   }
 
   Reports {
-    log: log_of(seats, index, history, hidden),
-    redactions: redactions_of(seats, index, ledger.numbering, history, hidden),
+    log: log_of(seats, index, descriptions),
+    redactions: redactions_of(seats, index, descriptions, ledger.numbering),
     links: links_of(seats, index, ledger.numbering),
     index,
   }
@@ -268,21 +262,25 @@ fn stamps(numbers: [Int], numbering: Numbering) -> Text {
   numbers.map(number => numbering.stamp(number)).join("; ")
 }
 
-fn log_of(seats: [Seat], index: [IndexRow], history: History, hidden: Hidden) -> List<LogRow> {
-  proved require index.size == seats.size
+fn log_of(seats: [Seat], index: [IndexRow], descriptions: [Description]) -> List<LogRow> {
+  proved require index.size == seats.size and descriptions.size == seats.size
   spec withheld = range_list(0, seats.size).filter(i => seats[i].entry.item.placeholder is not none)
   claim result.size == withheld.size
-  claim every at, i in withheld { logs(result[at], seats[i].entry, index[i], history, hidden) }
+  claim every at, i in withheld {
+    logs(result[at], seats[i].entry, index[i], is_telling(seats[i], descriptions[i]))
+  }
 
   var log = List<LogRow>()
   for i, seat in seats {
     spec so_far = range_list(0, i).filter(j => seats[j].entry.item.placeholder is not none)
 
     invariant log.size == so_far.size
-    invariant every at, j in so_far { logs(log[at], seats[j].entry, index[j], history, hidden) }
+    invariant every at, j in so_far {
+      logs(log[at], seats[j].entry, index[j], is_telling(seats[j], descriptions[j]))
+    }
 
     if seat.entry.item.placeholder is some(sheet) {
-      reason = shown_reason(sheet.reason, seat.entry, history, hidden)
+      reason = shown_reason(sheet.reason, descriptions[i])
       log.push(log_row(index[i], reason, seat.entry.item.pages.size))
     }
   }
@@ -291,15 +289,12 @@ fn log_of(seats: [Seat], index: [IndexRow], history: History, hidden: Hidden) ->
 }
 
 // A locked reason can't be reworded, so all of it goes if it repeats a field that's hidden since.
-fn shown_reason(reason: Str, entry: Entry, history: History, hidden: Hidden) -> Text {
-  claim result == if tells_hidden(reason, entry, history, hidden) { "[Private]" } else { reason }
+fn shown_reason(reason: Str, description: Description) -> Text {
+  if description.is_told_by(reason) { private_mark } else { reason }
+}
 
-  is_telling = hidden_in(entry, history, hidden).any(field => {
-    text = entry.item.details.get(field)
-    not text.is_empty() and unicode.fold_full(reason).contains(unicode.fold_full(text))
-  })
-
-  if is_telling { private_mark } else { reason }
+spec fn is_telling(seat: Seat, description: Description) -> Bool {
+  description.is_told_by(seat.entry.item.reason())
 }
 
 fn log_row(row: IndexRow, reason: Str, pages: Int) -> LogRow {
@@ -319,15 +314,20 @@ fn log_row(row: IndexRow, reason: Str, pages: Int) -> LogRow {
 fn redactions_of(
   seats: [Seat],
   index: [IndexRow],
+  descriptions: [Description],
   numbering: Numbering,
-  history: History,
-  hidden: Hidden,
 ) -> List<RedactionRow> {
-  proved require index.size == seats.size
+  proved require index.size == seats.size and descriptions.size == seats.size
   spec redacted = range_list(0, seats.size).filter(i => seats[i].entry.item.redaction is not none)
   claim result.size == redacted.size
   claim every at, i in redacted {
-    logs_redaction(result[at], seats[i].entry, index[i], numbering, history, hidden)
+    logs_redaction(
+      result[at],
+      seats[i].entry,
+      index[i],
+      numbering,
+      is_telling(seats[i], descriptions[i]),
+    )
   }
 
   var log = List<RedactionRow>()
@@ -336,11 +336,17 @@ fn redactions_of(
 
     invariant log.size == so_far.size
     invariant every at, j in so_far {
-      logs_redaction(log[at], seats[j].entry, index[j], numbering, history, hidden)
+      logs_redaction(
+        log[at],
+        seats[j].entry,
+        index[j],
+        numbering,
+        is_telling(seats[j], descriptions[j]),
+      )
     }
 
     if seat.entry.item.redaction is some(cuts) {
-      reason = shown_reason(cuts.reason, seat.entry, history, hidden)
+      reason = shown_reason(cuts.reason, descriptions[i])
       log.push(redaction_row(index[i], reason, stamps(numbers_to_redact(seat.entry), numbering)))
     }
   }

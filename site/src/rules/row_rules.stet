@@ -109,37 +109,45 @@ pub spec fn has_seat(row: IndexRow, seat: Seat, numbering: Numbering) -> Bool {
     and has_family(row, seat.entry, seat.family, numbering)
 }
 
+// The text that the row was locked showing, whether it was the document's own or was filled in.
+pub spec fn Rows.locked_text(self, at: Int, field: Field) -> Str {
+  require 0 <= at < @entries.size
+  decreases at
+
+  parent = @giver(at, field) else return @entries[at].item.details.get(field)
+  @locked_text(parent, field)
+}
+
+// Whether a mark reaches the row's field, or one that it was filled from or through.
+pub spec fn Rows.is_reached(self, at: Int, field: Field) -> Bool {
+  require 0 <= at < @entries.size
+  decreases at
+
+  is_covered(@entries[at], field, @history, @hidden)
+    or (@giver(at, field) is some(parent) and @is_reached(parent, field))
+}
+
 // The reason contains, in any case, a field that the row was locked showing and that's hidden now.
-pub spec fn tells_hidden(reason: Str, entry: Entry, history: History, hidden: Hidden) -> Bool {
+pub spec fn Rows.tells_hidden(self, reason: Str, at: Int) -> Bool {
+  require 0 <= at < @entries.size
+
   any field: Field {
-    is_covered(entry, field, history, hidden)
-      and entry.item.details.get(field) != ""
-      and unicode.fold_full(reason).contains(unicode.fold_full(entry.item.details.get(field)))
+    @is_reached(at, field)
+      and @locked_text(at, field) != ""
+      and unicode.fold_full(reason).contains(unicode.fold_full(@locked_text(at, field)))
   }
 }
 
 // What a log says for the reason that a document was locked with.
-spec fn logged_reason(reason: Str, entry: Entry, history: History, hidden: Hidden) -> Str {
-  if tells_hidden(reason, entry, history, hidden) {
-    "[Private]"
-  } else if reason == "" {
-    "Not stated"
-  } else {
-    reason
-  }
+spec fn logged_reason(reason: Str, is_telling: Bool) -> Str {
+  if is_telling { "[Private]" } else if reason == "" { "Not stated" } else { reason }
 }
 
 // The log goes to the other side too, so it has no details but those of the index's row.
-pub spec fn logs(
-  logged: LogRow,
-  entry: Entry,
-  row: IndexRow,
-  history: History,
-  hidden: Hidden,
-) -> Bool {
+pub spec fn logs(logged: LogRow, entry: Entry, row: IndexRow, is_telling: Bool) -> Bool {
   sheet = entry.item.placeholder else return false
   logged.number == row.first
-    and logged.reason == logged_reason(sheet.reason, entry, history, hidden)
+    and logged.reason == logged_reason(sheet.reason, is_telling)
     and logged.pages == entry.item.pages.size
     and (logged.title, logged.date, logged.from, logged.to, logged.custodian, logged.parent)
       == (row.title, row.date, row.from, row.to, row.custodian, row.parent)
@@ -167,13 +175,12 @@ pub spec fn logs_redaction(
   entry: Entry,
   row: IndexRow,
   numbering: Numbering,
-  history: History,
-  hidden: Hidden,
+  is_telling: Bool,
 ) -> Bool {
   cuts = entry.item.redaction else return false
   (logged.first, logged.last) == (row.first, row.last)
     and lists(logged.redacted, redacted_numbers(entry), numbering)
-    and logged.reason == logged_reason(cuts.reason, entry, history, hidden)
+    and logged.reason == logged_reason(cuts.reason, is_telling)
     and (logged.title, logged.date, logged.from, logged.to, logged.custodian, logged.parent)
       == (row.title, row.date, row.from, row.to, row.custodian, row.parent)
 }
