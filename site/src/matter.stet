@@ -86,7 +86,12 @@ pub live bundles = plan.ready_bundles(@cases)
 var opened_on = today()
 
 // The ledger as it would be if the families that are ready were delivered now.
-pub live draft = @ledger.with_delivery(@bundles, @choices.capacity, @opened_on)
+pub live draft = @ledger.with_delivery(
+  @bundles,
+  @choices.capacity,
+  @opened_on,
+  fills_blanks: @choices.fills_blanks,
+)
 
 pub live new_volumes = @draft.delivered[@ledger.delivered.size..].map(box => box.volume)
 
@@ -289,6 +294,8 @@ pub fn set_reason(document: Document, typed: Str) {
 
 pub fn set_capacity(capacity: Capacity) { update(it => it.capacity = capacity) }
 
+pub fn set_fills_blanks(is_wanted: Bool) { update(it => it.fills_blanks = is_wanted) }
+
 pub fn renumber(numbering: Numbering) {
   _ = change_ledger(it => {
     it.renumber(numbering)
@@ -307,9 +314,10 @@ pub fn lock_delivery(approved: Ledger) -> Locking {
   if @draft != approved { return :out_of_date }
 
   (before, ready, capacity, date) = (@ledger, @bundles, @choices.capacity, today())
+  fills_blanks = @choices.fills_blanks
   is_current = change_ledger(it => {
     if it != before { return false }
-    it.deliver(ready, capacity, date)
+    it.deliver(ready, capacity, date, fills_blanks: fills_blanks)
     true
   })
 

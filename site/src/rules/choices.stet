@@ -15,6 +15,8 @@ pub data Choices {
   standalone: Set<Text> = Set(),
   reissues: Set<Text> = Set(),
   capacity: Capacity = 500,
+  // Whether the next delivery fills its attachments' blank details from their emails.
+  fills_blanks: Bool = false,
 }
 
 pub Choices is Json

@@ -121,7 +121,12 @@ pub proof fn the_next_index_has_only_what_may_go(
   require next == ledger.delivery_count() + 1
   claim if examine_all(families, choices, history, saved) returns cases
       and ready_bundles(cases) returns bundles
-      and ledger.with_delivery(bundles, choices.capacity, date) returns draft
+      and ledger.with_delivery(
+        bundles,
+        choices.capacity,
+        date,
+        fills_blanks: choices.fills_blanks,
+      ) returns draft
       and Reports.of(draft, next, history, hidden) returns tables {
     tables.index.size == draft.entries_in(next).size and every i, entry in draft.entries_in(next) {
       may_go(entry.item, families, choices) and every field: Field {
@@ -132,7 +137,12 @@ pub proof fn the_next_index_has_only_what_may_go(
 
   if examine_all(families, choices, history, saved) returns cases
       and ready_bundles(cases) returns bundles
-      and ledger.with_delivery(bundles, choices.capacity, date) returns draft {
+      and ledger.with_delivery(
+        bundles,
+        choices.capacity,
+        date,
+        fills_blanks: choices.fills_blanks,
+      ) returns draft {
     prove every f, case in cases {
       every m, outcome in case.outcomes {
         if outcome.item is some(item) { may_go(item, families, choices) }

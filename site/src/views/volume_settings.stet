@@ -1,4 +1,4 @@
-// The size of a volume, and the form of the numbers.
+// The size of a volume, the form of the numbers, and whether attachments' blanks are filled.
 import icons { Icon }
 import ../matter
 import ../rules/ledger { Numbering }
@@ -56,5 +56,16 @@ pub view VolumeSettings() {
       </small>
       <span class="stamp">{matter.stamp(matter.ledger.next_number())}</span>
     </p>
+    <label class="filling">
+      <input
+        type="checkbox"
+        checked={matter.choices.fills_blanks}
+        on.change={matter.set_fills_blanks(checked)}
+      />
+      "Fill attachments' blanks from their emails"
+    </label>
+    <small class="hint muted">
+      "This fills Date, From, To and Custodian in the index and the logs. A locked delivery keeps the setting that it had."
+    </small>
   </div>
 }
