@@ -1,6 +1,6 @@
 // An attachment's blank details are filled from its email.
 import csv
-import test_tabs { BrowserTab, css, open_tab, role, wait }
+import test_tabs { BrowserTab, TestFile, css, open_tab, role, wait }
 import ./steps { choose, docket, download, go_to, lock, tallies }
 
 with test_tabs
@@ -172,4 +172,85 @@ test "the box is saved with the matter and in its backups, and a new matter star
   paste(tab, short_mail)
   go_to(tab, "Volumes")
   expect not tab.is_checked(box)
+}
+
+test "the earlier stages show the export as it was read" {
+  tab = open_with([mail, "w,Y,e,Withhold,Opinion,,,,"])
+  var screens = List<Text>()
+  for is_ticked in [true, false] {
+    set_box(tab, is_ticked)
+    for stage in ["Pages", "Documents", "Families", "Conflicts", "Placeholders"] {
+      go_to(tab, stage)
+      screens.push(tab.screen())
+    }
+  }
+
+  expect screens[..5] == screens[5..]
+}
+
+test "an email's private field reaches none of its attachments' rows" {
+  tab = open_with([
+    "e,Y,,{each("Withhold", "Redact")},Mail,,Ann,Bo,Cy,From",
+    "w,Y,e,Withhold,Opinion,,,,",
+    "x,Y,w,Withhold,Draft,,,Di,",
+  ])
+  set_box(tab, true)
+  go_to(tab, "Placeholders")
+  tab.click("Keep To of e private")
+  lock(tab)
+  expect details(tab) == [
+    "1 Mail,,[Private],[Private],Cy",
+    "2 Opinion,,[Private],[Private],Cy",
+    "3 Draft,,[Private],Di,Cy",
+  ]
+  expect log_rows(tab, :log).all(row => not row.contains("Ann") and not row.contains("Bo"))
+}
+
+test "a late mark on an email hides what was filled from it, and a reason that repeats that" {
+  attached: List<Text> = ["w,Y,e,Withhold,Opinion,,,,,,For Ann", "r,Y,e,Redact,Pay,,,,,,For Bo"]
+  tab = lock_filled(["e,Y,,Produce,Mail,,Ann,Bo,"] + attached)
+  set_box(tab, false)
+  replace_export(tab, ["e,Y,,Withhold,Mail,,Ann,Bo,,From"])
+  replace_export(tab, ["z,Y,,Produce,Next,,,,"])
+  tab.reload()
+  expect details(tab)
+    == ["1 Mail,,[Private],Bo,", "2 Opinion,,[Private],Bo,", "3 Pay,,[Private],Bo,"]
+  expect log_rows(tab, :log) == ["PROD000002,[Private],1,Opinion,,[Private],Bo,,PROD000001"]
+  expect log_rows(tab, :redactions)
+    == ["PROD000003,PROD000003,PROD000003,For Bo,Pay,,[Private],Bo,,PROD000001"]
+  expect not download(tab, "Placeholder sheets").text().contains("Ann")
+}
+
+test "a draft isn't locked if another tab has ticked the box since it was approved" {
+  first = open_with(short_mail)
+  go_to(first, "Handover")
+  first.click("Lock the numbers")
+  set_box(open_tab("/"), true)
+  first.click("Lock")
+  expect first.has_text(css(".toast"), "another tab has changed")
+  expect docket(first).starts_with("Draft") and details(first)[1] == "2 Chart,,Ann,,"
+}
+
+test "a backup from before there was a box has it unticked, and its delivery isn't filled" {
+  source = open_with(short_mail)
+  lock(source)
+  older = download(source, "Back up").text().replace(`,"fills_blanks":false`, "")
+  expect not older.contains("fills_blanks")
+
+  tab = open_tab("/", browser: "laptop")
+  choose(tab, TestFile { name: "old.json", body: older.bytes })
+  set_box(tab, true)
+  expect tallies(tab)[3] == "0 held back" and details(tab)[1] == "2 Chart,,,,"
+}
+
+test "a blank is filled down a family of twenty thousand pages, two thousand documents deep" {
+  set_time_limit(120s)
+  tab = lock_filled(List.filled_by(20_000, n => match (n, n % 10) {
+    (0, _) => "R0,Y,,Produce,Mail,,Ann,,"
+    (_, 0) => "R{n},Y,R{n - 10},Produce,,,,,"
+    else => "R{n},,,Produce,,,,,"
+  }))
+
+  rows = csv.rows(download(tab, "Index").text(), ',')[1..]
+  expect rows.size == 2_000 and rows.all(row => row[6] == "Ann")
 }
