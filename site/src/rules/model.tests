@@ -15,6 +15,8 @@ data Handed {
   redacted: List<Text> = [],
   reason: Text? = none,
   private: List<Field> = [],
+  // The fields that are blank, and not private.
+  blanks: List<Field>,
 }
 
 fn Handed.size(self) -> Int {
@@ -30,6 +32,7 @@ data Sent {
   span: (Int, Int),
   // The page that it was attached to, if it went without it.
   ahead_of: Text?,
+  fills_blanks: Bool,
   hidden: Set<(Text, Field)> = Set(),
 }
 
@@ -114,7 +117,8 @@ fn Model.is_private(self, paper: Paper, field: Field) -> Bool {
 fn Model.handed(self, paper: Paper, family: [Paper]) -> Handed? {
   decision = try @decision(paper, family)
   parent = @parent_of(paper).map(it => Text(it.id()))
-  produced = Handed { pages: paper.pages, email: family[0].id(), parent }
+  blanks = Field.all.filter(field => paper.blanks.has(field))
+  produced = Handed { pages: paper.pages, email: family[0].id(), parent, blanks }
   ours = paper.pages.filter_map(page => copy @reasons.get(page))
   reviewers = if objected_pages(paper).is_empty() { "" } else { paper.reason[..] }
   withheld = Handed {
@@ -122,6 +126,7 @@ fn Model.handed(self, paper: Paper, family: [Paper]) -> Handed? {
     status: "Withheld",
     reason: Text(ours.first() else reviewers),
     private: Field.all.filter(field => @is_private(paper, field)),
+    blanks: blanks.filter(field => not @is_private(paper, field)),
   }
 
   match decision {
@@ -225,7 +230,7 @@ fn Model.decide(edit self, papers: [Paper]) {
   @hide()
 }
 
-fn Model.lock(edit self, capacity: Int) {
+fn Model.lock(edit self, capacity: Int, fills_blanks: Bool) {
   ready = @families().filter(it => @standing(it) == :ready)
   going = ready.map(family => family.filter_map(paper => @handed(paper, family)))
   delivery = (@sent.last()?.delivery else 0) + 1
@@ -247,6 +252,7 @@ fn Model.lock(edit self, capacity: Int) {
         volume,
         span: (start, start + size - 1),
         ahead_of,
+        fills_blanks,
       })
     }
   }
@@ -256,11 +262,32 @@ fn Model.lock(edit self, capacity: Int) {
 
 fn stamp(number: Int) -> Text { "N{number.zero_pad(6)}" }
 
+// A document, and then those above it in its delivery that the field is looked for in.
+fn Model.line_from(self, sent: Sent, field: Field) -> List<Sent> {
+  if not sent.fills_blanks or field == :title or not sent.handed.blanks.has(field) { return [sent] }
+  parent = @sent.first_where(
+    it => it.delivery == sent.delivery and sent.handed.parent == it.handed.pages[0]
+  ) else return [sent]
+  [sent] + @line_from(parent, field)
+}
+
+// The text that a row was locked showing, which is blank for a private field.
+fn Model.locked_text(self, sent: Sent, field: Field) -> Text {
+  line = @line_from(sent, field)
+  top = line[line.size - 1].handed
+  if top.blanks.has(field) or top.private.has(field) { "" } else { detail(field, top.pages[0]) }
+}
+
+fn Model.is_hidden(self, sent: Sent, field: Field) -> Bool {
+  @line_from(sent, field).any(it => it.handed.pages.any(page => it.hidden.has((page, field))))
+}
+
 fn Model.index_row(self, at: Int) -> IndexRow {
   (sent, handed) = (@sent[at], @sent[at].handed)
-  cells = Field.all.map(field => {
-    is_hidden = handed.pages.any(page => sent.hidden.has((page, field)))
-    if is_hidden { Text("[Private]") } else { detail(field, handed.pages[0]) }
+  cells = Field.all.map(field => if @is_hidden(sent, field) {
+    Text("[Private]")
+  } else {
+    @locked_text(sent, field)
   })
 
   var replaced = List<Text>()
@@ -306,11 +333,10 @@ fn Model.tables(self) -> List<Reports> {
     }
 
     if sent.handed.reason is some(reason) {
-      is_telling = Field.all.any(
-        field => not sent.handed.private.has(field)
-          and pages.any(page => sent.hidden.has((page, field)))
-          and reason.lower_ascii().contains(detail(field, pages[0]))
-      )
+      is_telling = Field.all.any(field => {
+        text = @locked_text(sent, field)
+        @is_hidden(sent, field) and text != "" and reason.lower_ascii().contains(text)
+      })
 
       logged = LogRow {
         number: row.first,
@@ -371,8 +397,8 @@ fn follow(first: [Sketch], rounds: [Round]) {
     model.decide(papers)
     compare(matter, model)
 
-    _ = matter.lock(round.capacity * 2)
-    model.lock(round.capacity * 2)
+    _ = matter.lock(round.capacity * 2, fills_blanks: round.fills_blanks)
+    model.lock(round.capacity * 2, round.fills_blanks)
     compare(matter, model)
   }
 }
@@ -446,5 +472,42 @@ test "any three ways to redact one small family give the model's tables" {
   first = rounds[each(0..rounds.size)]
   for second in rounds {
     for third in rounds { follow(trio, [first, second, third]) }
+  }
+}
+
+// An email, an attachment that lacks most details, and one of its own that lacks them all.
+const chain = [
+  Sketch { ..mail, blanks: [:custodian] },
+  Sketch { ..mail, back: 1, decision: :withhold, blanks: [:date, :from, :custodian] },
+  Sketch { ..mail, back: 1, decision: :withhold, blanks: Field.all.list() },
+]
+
+const fillings: List<List<(Small, Tweak)>> = [
+  [],
+  [(1, :decision(:withhold)), (1, :private(:from))],
+  [(1, :decision(:redact)), (1, :acts(Acts { tick: :date }))],
+  [(1, :twist(:split(:withhold, true))), (1, :private(:from))],
+  [(1, :twist(:omitted)), (2, :acts(Acts { sends_alone: true }))],
+  [(2, :private(:from))],
+  [(2, :decision(:redact)), (2, :private(:to))],
+  [(3, :back(2)), (3, :private(:custodian))],
+]
+
+test "any three exports of a family with blanks give the model's tables, ticked or not" {
+  set_time_limit(120s)
+  rounds = fillings.map(tweaks => Round {
+    base: :last_drawn,
+    tweaks,
+    capacity: 2,
+    reissues: :all,
+    fills_blanks: true,
+  })
+
+  first = rounds[each(0..rounds.size)]
+  fills_blanks = each(false, true)
+  for second in rounds {
+    for third in rounds {
+      follow(chain, [first, Round { ..second, fills_blanks }, third])
+    }
   }
 }

@@ -1,5 +1,6 @@
 // Takes generated exports through every stage, for several deliveries in a row, and checks the
 // brief's rules on the tables that come out.
+import fields { Fields }
 import ./columns { Decision }
 import ./details { Field }
 import ./reports { IndexRow, Reports }
@@ -196,7 +197,7 @@ fn check_reread(before: Reports, now: Reports) {
   earlier = both_logs(before)
   for at, row in both_logs(now) {
     was = earlier[at]
-    gone = was.cells.filter(cell => not row.cells.has(cell))
+    gone = was.cells.filter(cell => cell != "" and not row.cells.has(cell))
     is_telling = gone.any(cell => was.reason.lower_ascii().contains(cell))
     expect row.reason == if is_telling { "[Private]" } else { was.reason[..] }
   }
@@ -254,7 +255,7 @@ fn check_series(first: [Sketch], rounds: [Round]) {
     matter.read(papers)
     matter.decide(papers)
     for paper in papers { said.hear(paper, papers) }
-    tables = matter.lock(round.capacity * 2)
+    tables = matter.lock(round.capacity * 2, fills_blanks: round.fills_blanks)
     expect matter.ledger.delivered.starts_with(before)
 
     for row in tables.index {
@@ -320,4 +321,38 @@ test "an export that everyone agrees on goes out whole, and only once" (
     matter.decide(papers)
     expect matter.lock(capacity * 2).links.size == pages
   }
+}
+
+test "the box changes no standing, and no cell of a new delivery that would have had something" (
+  first: List<Sketch>,
+  rounds: List<Round>,
+) {
+  var ticked = Matter(), unticked = Matter()
+  for (round, papers) in exports_of(first, rounds) {
+    (filled, plain) =
+      (deliver(edit ticked, round, papers, true), deliver(edit unticked, round, papers, false))
+    expect ticked.cases() == unticked.cases() and filled.links == plain.links
+    for (ours, theirs) in [
+      (cells_in(filled.index), cells_in(plain.index)),
+      (cells_in(filled.log), cells_in(plain.log)),
+      (cells_in(filled.redactions), cells_in(plain.redactions)),
+    ] {
+      expect ours.size == theirs.size
+      for at, (name, text) in theirs {
+        is_fillable = text == "" and name is "date" | "from" | "to" | "custodian"
+        expect is_fillable or ours[at] == (name, text)
+      }
+    }
+  }
+}
+
+fn deliver(edit matter: Matter, round: Round, papers: [Paper], fills_blanks: Bool) -> Reports {
+  matter.read(papers)
+  matter.decide(papers)
+  matter.lock(round.capacity * 2, fills_blanks: fills_blanks)
+}
+
+// Every cell of a table, with the name of its column.
+fn cells_in<T: Fields>(rows: [T]) -> List<(Text, Text)> {
+  rows.flat_map(row => fields.values(row).map(cell => (Text(cell.name), Text(cell.text))))
 }

@@ -42,8 +42,9 @@ pub data Sketch {
   private: Field?,
   private_page: Small,
   has_reason: Bool,
-  // The field that the reviewers' reason repeats, in capitals.
+  // The field that the reviewers' reason repeats, in capitals. If it's blank, that's the parent's.
   quoted: Field? = none,
+  blanks: List<Field> = [],
   acts: Acts,
 }
 
@@ -60,7 +61,7 @@ pub type Tweak =
   | private(Field?)
   | acts(Acts)
 
-pub data Round { base: Base, tweaks: List<(Small, Tweak)>, capacity: Small, reissues: Reissues }
+pub data Round { base: Base, tweaks: List<(Small, Tweak)>, capacity: Small, reissues: Reissues, fills_blanks: Bool = false }
 
 // A document as the export has it. `votes` has each page's decisions.
 pub data Paper {
@@ -68,6 +69,7 @@ pub data Paper {
   named: Text?,
   votes: List<List<Decision>>,
   marks: List<(Text, Field)>,
+  blanks: List<Field>,
   reason: Text,
   acts: Acts,
   is_reissued: Bool,
@@ -119,7 +121,10 @@ fn papers_for(n: Int, sketches: [Sketch]) -> List<Paper> {
   sketch = sketches[n]
   pages = List.filled_by(sketch.pages, page => Text("d{n}.{page}"))
   last = pages.size - 1
-  quotation = sketch.quoted.map(field => detail(field, pages[0]).upper_ascii()) else ""
+  quotation = sketch.quoted.map(field => {
+    quoted = if sketch.blanks.has(field) { n - (sketch.back else 0) } else { n }
+    detail(field, "d{quoted}.0").upper_ascii()
+  }) else ""
   var paper = Paper {
     pages,
     named: none,
@@ -129,6 +134,7 @@ fn papers_for(n: Int, sketches: [Sketch]) -> List<Paper> {
     } else {
       []
     },
+    blanks: sketch.blanks,
     reason: if sketch.has_reason { "Advice{quotation} {n}" } else { "" },
     acts: sketch.acts,
     is_reissued: false,
@@ -170,7 +176,7 @@ fn export_of(papers: [Paper]) -> Text {
   for paper in papers {
     for at, page in paper.pages {
       votes = paper.votes[at]
-      details = Field.all.map(field => detail(field, page)).join(",")
+      details = Field.all.map(field => if paper.blanks.has(field) { Text("") } else { detail(field, page) }).join(",")
       coding = "{votes.first()?.label else ""},{paper.reason}"
       text.add("{page},{at == 0},{paper.named else ""},{coding},,{details}\n")
       if votes.get(1) is some(other) { text.add("{page},,,{other.label},{paper.reason},,,,,,\n") }
@@ -231,9 +237,9 @@ pub fn Matter.decide(edit self, papers: [Paper]) {
 }
 
 // Returns the new delivery's tables as they were shown in its draft. They're empty if nothing went.
-pub fn Matter.lock(edit self, capacity: Int) -> Reports {
+pub fn Matter.lock(edit self, capacity: Int, fills_blanks: Bool = false) -> Reports {
   (history, next) = (History.of(@ledger), @ledger.delivery_count() + 1)
-  @ledger.deliver(plan.ready_bundles(@cases()), capacity, helpers.day)
+  @ledger.deliver(plan.ready_bundles(@cases()), capacity, helpers.day, fills_blanks: fills_blanks)
   draft = Reports.of(@ledger, next, history, @hidden)
   @record()
   draft
