@@ -13,7 +13,18 @@ import ./volumes { Entry }
 pub type Description { pub readonly shown: Details, locked: Details, covered: List<Field> }
 
 // Whether the reason repeats a field that has been hidden since the row was locked.
+pub spec fn Description.is_repeated_in(self, reason: Str) -> Bool {
+  opaque
+  any field: Field {
+    @covered.has(field)
+      and @locked.get(field) != ""
+      and unicode.fold_full(reason).contains(unicode.fold_full(@locked.get(field)))
+  }
+}
+
 pub fn Description.is_told_by(self, reason: Str) -> Bool {
+  claim result == @is_repeated_in(reason)
+
   @covered.any(field => {
     text = @locked.get(field)
     not text.is_empty() and unicode.fold_full(reason).contains(unicode.fold_full(text))
@@ -65,6 +76,16 @@ fn Description.filled_from(self, parent: Description, item: Item) -> Description
   }
 }
 
+spec fn describes(description: Description, rows: Rows, at: Int) -> Bool {
+  require 0 <= at < rows.entries.size
+
+  every field: Field {
+    description.shown.get(field) == rows.cell(at, field)
+      and description.locked.get(field) == rows.locked_text(at, field)
+      and description.covered.has(field) == rows.is_reached(at, field)
+  }
+}
+
 // A parent comes before its attachments, so it has been filled by the time that they take from it.
 pub fn describe_all(
   seats: [Seat],
@@ -75,14 +96,25 @@ pub fn describe_all(
   spec rows = Rows { entries: seats.map(seat => seat.entry), fills_blanks, history, hidden }
   claim result.size == seats.size
   claim every at, description in result {
-    (every field: Field { description.shown.get(field) == rows.cell(at, field) })
-      and every reason: Text {
-        description.is_told_by(reason) == rows.tells_hidden(reason, at)
-      }
+    every field: Field { description.shown.get(field) == rows.cell(at, field) }
+  }
+
+  claim every at, description in result {
+    reason = seats[at].entry.item.reason()
+    description.is_repeated_in(reason) == rows.tells_hidden(reason, at)
   }
 
   var found = List<Description>(), positions = Map<(Text, Text), Int>()
   for at, seat in seats {
+    invariant found.size == at and every i, done in found { describes(done, rows, i) }
+    invariant if fills_blanks {
+      every family: Text, id: Text {
+        positions.get((family, id)) == rows.entries[..at].find_last_where(
+          it => it.item.family == family and it.item.id() == id
+        )
+      }
+    }
+
     item = seat.entry.item
     var description = describe(seat.entry, history, hidden)
     if fills_blanks {

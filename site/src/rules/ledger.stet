@@ -200,6 +200,9 @@ pub fn Ledger.deliver(
       == boxes[..done].flat_map(full => full).flat_map(bundle => bundle.items)
     invariant @entries_in(delivery).map(entry => entry.missing_parent)
       == missing_parents(boxes[..done].flat_map(full => full))
+    invariant every i in before..@delivered.size {
+      @delivered[i].delivery == delivery and @delivered[i].fills_blanks == fills_blanks
+    }
 
     volume = Volume.numbered(box, @next_number())
     @delivered.push(Delivered { volume, delivery, date, fills_blanks })

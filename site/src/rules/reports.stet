@@ -9,8 +9,8 @@ import ./history { History }
 import ./items { Item, private_mark }
 import ./ledger { Ledger, Numbering, a_delivery_runs_on }
 import ./row_rules {
-  Rows, called_redacted, follows, has_details, has_numbers, has_place, has_seat, links, lists, logs,
-  logs_redaction, names_parent, redacted_numbers, redacted_stamps,
+  Rows, called_redacted, follows, has_details, has_numbers, has_own_details, has_place, has_seat,
+  links, lists, logs, logs_redaction, names_parent, redacted_numbers, redacted_stamps,
 }
 import ./seats { Seat, seats_in }
 import ./volumes { Entry }
@@ -124,6 +124,9 @@ pub fn Reports.of(ledger: Ledger, delivery: Int, history: History, hidden: Hidde
       and has_place(result.index[i], entry, ledger, delivery)
   }
 
+  // Filling changes no cell that would have had something in it.
+  claim every i, entry in entries { has_own_details(result.index[i], entry, rows) }
+
   // The other side finds no gap or repeat between one row and the next.
   claim every i in 1..result.index.size {
     follows(result.index[i].first, result.index[i - 1].last, ledger.numbering)
@@ -158,6 +161,11 @@ pub fn Reports.of(ledger: Ledger, delivery: Int, history: History, hidden: Hidde
   seats = seats_in(ledger, delivery)
   descriptions = describe_all(seats, ledger.fills_blanks(delivery), history, hidden)
   index = index_of(seats, descriptions, ledger.numbering)
+  prove seats.map(seat => seat.entry) == entries
+  prove every i, seat in seats {
+    is_telling(seat, descriptions[i]) == rows.tells_hidden(entries[i].item.reason(), i)
+  }
+
   proof {
     a_delivery_runs_on(ledger, delivery, ledger.delivered.size)
     filter_same(
@@ -294,7 +302,7 @@ fn shown_reason(reason: Str, description: Description) -> Text {
 }
 
 spec fn is_telling(seat: Seat, description: Description) -> Bool {
-  description.is_told_by(seat.entry.item.reason())
+  description.is_repeated_in(seat.entry.item.reason())
 }
 
 fn log_row(row: IndexRow, reason: Str, pages: Int) -> LogRow {

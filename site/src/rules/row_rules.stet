@@ -69,6 +69,18 @@ pub spec fn has_details(row: IndexRow, rows: Rows, at: Int) -> Bool {
   every field: Field { row.cell(field) == rows.cell(at, field) }
 }
 
+// Each cell has the document's own field, unless it's an attachment's blank that's to be filled.
+pub spec fn has_own_details(row: IndexRow, entry: Entry, rows: Rows) -> Bool {
+  every field: Field {
+    own = entry.item.details.get(field)
+    if entry.item.is_private(field) or is_covered(entry, field, rows.history, rows.hidden) {
+      row.cell(field) == "[Private]"
+    } else if own != "" or not rows.fills_blanks or field == :title or entry.item.parent is none {
+      row.cell(field) == own
+    }
+  }
+}
+
 // The row names the document's volume, its family, its parent and the documents that it replaces.
 pub spec fn has_place(row: IndexRow, entry: Entry, ledger: Ledger, delivery: Int) -> Bool {
   any position, box in ledger.delivered {
@@ -109,13 +121,20 @@ pub spec fn has_seat(row: IndexRow, seat: Seat, numbering: Numbering) -> Bool {
     and has_family(row, seat.entry, seat.family, numbering)
 }
 
-// The text that the row was locked showing, whether it was the document's own or was filled in.
-pub spec fn Rows.locked_text(self, at: Int, field: Field) -> Str {
+// The document whose field the row was locked showing, which is its own unless it was filled.
+pub spec fn Rows.source(self, at: Int, field: Field) -> Int {
   require 0 <= at < @entries.size
+  claim 0 <= result <= at
   decreases at
 
-  parent = @giver(at, field) else return @entries[at].item.details.get(field)
-  @locked_text(parent, field)
+  parent = @giver(at, field) else return at
+  @source(parent, field)
+}
+
+pub spec fn Rows.locked_text(self, at: Int, field: Field) -> Str {
+  require 0 <= at < @entries.size
+
+  @entries[@source(at, field)].item.details.get(field)
 }
 
 // Whether a mark reaches the row's field, or one that it was filled from or through.
@@ -129,6 +148,8 @@ pub spec fn Rows.is_reached(self, at: Int, field: Field) -> Bool {
 
 // The reason contains, in any case, a field that the row was locked showing and that's hidden now.
 pub spec fn Rows.tells_hidden(self, reason: Str, at: Int) -> Bool {
+  opaque
+
   require 0 <= at < @entries.size
 
   any field: Field {

@@ -61,7 +61,13 @@ pub type Tweak =
   | private(Field?)
   | acts(Acts)
 
-pub data Round { base: Base, tweaks: List<(Small, Tweak)>, capacity: Small, reissues: Reissues, fills_blanks: Bool = false }
+pub data Round {
+  base: Base,
+  tweaks: List<(Small, Tweak)>,
+  capacity: Small,
+  reissues: Reissues,
+  fills_blanks: Bool = false,
+}
 
 // A document as the export has it. `votes` has each page's decisions.
 pub data Paper {
@@ -125,6 +131,7 @@ fn papers_for(n: Int, sketches: [Sketch]) -> List<Paper> {
     quoted = if sketch.blanks.has(field) { n - (sketch.back else 0) } else { n }
     detail(field, "d{quoted}.0").upper_ascii()
   }) else ""
+
   var paper = Paper {
     pages,
     named: none,
@@ -176,7 +183,9 @@ fn export_of(papers: [Paper]) -> Text {
   for paper in papers {
     for at, page in paper.pages {
       votes = paper.votes[at]
-      details = Field.all.map(field => if paper.blanks.has(field) { Text("") } else { detail(field, page) }).join(",")
+      details = Field.all
+        .map(field => if paper.blanks.has(field) { Text("") } else { detail(field, page) })
+        .join(",")
       coding = "{votes.first()?.label else ""},{paper.reason}"
       text.add("{page},{at == 0},{paper.named else ""},{coding},,{details}\n")
       if votes.get(1) is some(other) { text.add("{page},,,{other.label},{paper.reason},,,,,,\n") }
