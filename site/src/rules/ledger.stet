@@ -188,18 +188,24 @@ pub fn Ledger.deliver(
     other == next or @entries_in(other) == (old self).entries_in(other)
   }
 
+  claim @numbering == old @numbering
+  claim bundles.is_empty() or @entries_in(next)[0].first == (old self).next_number()
+
   // It alone takes the setting.
   claim bundles.is_empty() or @fills_blanks(next) == fills_blanks
   claim every other: Int {
     other == next or @fills_blanks(other) == (old self).fills_blanks(other)
   }
 
+  spec start = @next_number()
   delivery = @delivery_count() + 1
   for done, box in volumes.divide(bundles, capacity) {
     invariant @entries_in(delivery).map(entry => entry.item)
       == boxes[..done].flat_map(full => full).flat_map(bundle => bundle.items)
     invariant @entries_in(delivery).map(entry => entry.missing_parent)
       == missing_parents(boxes[..done].flat_map(full => full))
+    invariant @entries_in(delivery).first()?.first == if done > 0 { some(start) } else { none }
+    invariant done > 0 or @delivered == old @delivered
     invariant every i in before..@delivered.size {
       @delivered[i].delivery == delivery and @delivered[i].fills_blanks == fills_blanks
     }
@@ -223,6 +229,8 @@ pub fn Ledger.with_delivery(
     other == next or result.entries_in(other) == @entries_in(other)
   }
 
+  claim result.numbering == @numbering
+  claim bundles.is_empty() or result.entries_in(next)[0].first == @next_number()
   claim bundles.is_empty() or result.fills_blanks(next) == fills_blanks
   claim every other: Int {
     other == next or result.fills_blanks(other) == @fills_blanks(other)

@@ -8,12 +8,12 @@ import ./documents { Document }
 import ./families { Family, Member }
 import ./hidden { Hidden }
 import ./history { History, latest }
-import ./items { Item }
-import ./ledger { Ledger, entries_of, numbers_run_on }
+import ./items { Bundle, Item }
+import ./ledger { Ledger, Numbering, a_delivery_runs_on, entries_of, numbers_run_on, runs_on }
 import ./plan { Case, examine_all, ready_bundles }
 import ./plan_rules { has_outcomes, went_ahead }
-import ./reports { Reports }
-import ./row_rules { is_covered }
+import ./reports { IndexRow, Reports }
+import ./row_rules { Rows, has_numbers, has_own_details, is_covered }
 import ./volumes { Entry }
 import ./withheld { hidden_now, is_hidden, is_recorded }
 
@@ -189,7 +189,162 @@ pub proof fn an_email_waits_for_what_went_ahead(
   }
 }
 
+// The text is the field of a document in this one's family, at or above its row, and that field is
+// neither private nor hidden.
+spec fn is_public(text: Str, field: Field, at: Int, rows: Rows) -> Bool {
+  require 0 <= at < rows.entries.size
+
+  any above in 0..=at {
+    entry = rows.entries[above]
+    entry.item.family == rows.entries[at].item.family
+      and entry.item.details.get(field) == text
+      and not entry.item.is_private(field)
+      and not is_covered(entry, field, rows.history, rows.hidden)
+  }
+}
+
+// Whatever is filled, no cell has text that's kept out of its own document's row.
+pub proof fn no_private_field_is_copied(
+  ledger: Ledger,
+  delivery: Int,
+  history: History,
+  hidden: Hidden,
+  at: Int,
+  field: Field,
+) {
+  spec entries = ledger.entries_in(delivery)
+  spec rows = Rows { entries, fills_blanks: ledger.fills_blanks(delivery), history, hidden }
+
+  require 0 <= at < entries.size
+
+  claim if Reports.of(ledger, delivery, history, hidden) returns tables {
+    text = tables.index[at].cell(field)
+    text == "[Private]" or is_public(text, field, at, rows)
+  }
+
+  a_cell_is_public(rows, at, field)
+}
+
+// The two rows have the same numbers, status and title, and the same details where `plain` has any.
+spec fn only_fills(filled: IndexRow, plain: IndexRow) -> Bool {
+  opaque
+  (filled.first, filled.last, filled.pages, filled.status, filled.title)
+      == (plain.first, plain.last, plain.pages, plain.status, plain.title)
+    and every field: Field {
+      plain.cell(field) == "" or filled.cell(field) == plain.cell(field)
+    }
+}
+
+// This compares the same draft with the box ticked and unticked.
+pub proof fn the_box_only_fills_blanks(
+  ledger: Ledger,
+  bundles: [Bundle],
+  capacity: Int,
+  date: time.Date,
+  history: History,
+  hidden: Hidden,
+  next: Int,
+) {
+  require next == ledger.delivery_count() + 1
+  claim if ledger.with_delivery(bundles, capacity, date, fills_blanks: false) returns unticked
+      and ledger.with_delivery(bundles, capacity, date, fills_blanks: true) returns ticked
+      and Reports.of(unticked, next, history, hidden) returns plain
+      and Reports.of(ticked, next, history, hidden) returns filled {
+    filled.index.size == plain.index.size
+      and every i, row in plain.index { only_fills(filled.index[i], row) }
+  }
+
+  if ledger.with_delivery(bundles, capacity, date, fills_blanks: false) returns unticked
+      and ledger.with_delivery(bundles, capacity, date, fills_blanks: true) returns ticked {
+    a_delivery_runs_on(unticked, next, unticked.delivered.size)
+    a_delivery_runs_on(ticked, next, ticked.delivered.size)
+    same_numbers(unticked.entries_in(next), ticked.entries_in(next), ticked.entries_in(next).size)
+    same_but_for_blanks(ticked, unticked, next, history, hidden)
+  }
+}
+
 // The rest of this file has the lemmas that the promises use.
+
+proof fn a_cell_is_public(rows: Rows, at: Int, field: Field) {
+  require 0 <= at < rows.entries.size
+  claim rows.cell(at, field) == "[Private]" or is_public(rows.cell(at, field), field, at, rows)
+  decreases at
+
+  if rows.giver(at, field) is some(parent) { a_cell_is_public(rows, parent, field) }
+}
+
+proof fn same_but_for_blanks(
+  ticked: Ledger,
+  unticked: Ledger,
+  delivery: Int,
+  history: History,
+  hidden: Hidden,
+) {
+  spec ours = ticked.entries_in(delivery)
+  spec theirs = unticked.entries_in(delivery)
+
+  require ticked.numbering == unticked.numbering and ours.size == theirs.size
+  require ours.is_empty() or not unticked.fills_blanks(delivery)
+  require every i, entry in ours {
+    entry.item == theirs[i].item and entry.first == theirs[i].first
+  }
+
+  claim if Reports.of(unticked, delivery, history, hidden) returns plain
+      and Reports.of(ticked, delivery, history, hidden) returns filled {
+    filled.index.size == plain.index.size
+      and every i, row in plain.index { only_fills(filled.index[i], row) }
+  }
+
+  if Reports.of(unticked, delivery, history, hidden) returns plain
+      and Reports.of(ticked, delivery, history, hidden) returns filled {
+    prove every i, row in plain.index { only_fills(filled.index[i], row) } by {
+      rows_agree(
+        filled.index[i],
+        row,
+        Rows { entries: ours, fills_blanks: ticked.fills_blanks(delivery), history, hidden },
+        Rows { entries: theirs, fills_blanks: unticked.fills_blanks(delivery), history, hidden },
+        i,
+        ticked.numbering,
+      )
+    }
+  }
+}
+
+proof fn rows_agree(
+  filled: IndexRow,
+  plain: IndexRow,
+  ours: Rows,
+  theirs: Rows,
+  at: Int,
+  numbering: Numbering,
+) {
+  require 0 <= at < ours.entries.size and at < theirs.entries.size and not theirs.fills_blanks
+  require identical(ours.history, theirs.history) and identical(ours.hidden, theirs.hidden)
+
+  spec entry = ours.entries[at]
+  spec twin = theirs.entries[at]
+
+  require entry.item == twin.item and entry.first == twin.first
+  require has_numbers(filled, entry, numbering) and has_own_details(filled, entry, ours)
+  require has_numbers(plain, twin, numbering) and has_own_details(plain, twin, theirs)
+
+  claim only_fills(filled, plain)
+
+  prove filled.cell(:title) == plain.cell(:title)
+}
+
+proof fn same_numbers(ours: [Entry], theirs: [Entry], count: Int) {
+  require ours.map(entry => entry.item) == theirs.map(entry => entry.item)
+  require runs_on(ours) and runs_on(theirs) and 0 <= count <= ours.size
+  require ours.first()?.first == theirs.first()?.first
+  claim every i in 0..count {
+    ours[i].item == theirs[i].item and ours[i].first == theirs[i].first
+  }
+
+  decreases count
+
+  if count > 0 { same_numbers(ours, theirs, count - 1) }
+}
 
 proof fn an_item_may_go(
   case: Case,
