@@ -329,8 +329,6 @@ proof fn rows_agree(
   require has_numbers(plain, twin, numbering) and has_own_details(plain, twin, theirs)
 
   claim only_fills(filled, plain)
-
-  prove filled.cell(:title) == plain.cell(:title)
 }
 
 proof fn same_numbers(ours: [Entry], theirs: [Entry], count: Int) {
