@@ -2,6 +2,7 @@
 import test_tabs { BrowserTab, TestFile, css, open_tab, wait }
 
 pub const header = "Page,Break,Parent,Decision,Reason,Private,Title"
+pub const with_reviewers = "Page,Break,Parent,Decision,Reviewer,Reason,Private,Title"
 
 pub fn open_sample() -> BrowserTab {
   tab = open_tab("/")
@@ -9,16 +10,16 @@ pub fn open_sample() -> BrowserTab {
   tab
 }
 
-pub fn open_with(rows: [Text]) -> BrowserTab {
+pub fn open_with(rows: [Text], columns: Str = header) -> BrowserTab {
   tab = open_tab("/")
-  tab.paste("Page list", "{header}\n{rows.join("\n")}")
+  tab.paste("Page list", "{columns}\n{rows.join("\n")}")
   tab.click("Read the export")
   tab
 }
 
-pub fn replace_export(tab: BrowserTab, rows: [Text]) {
+pub fn replace_export(tab: BrowserTab, rows: [Text], columns: Str = header) {
   tab.click("New export")
-  tab.paste("Page list", "{header}\n{rows.join("\n")}")
+  tab.paste("Page list", "{columns}\n{rows.join("\n")}")
   tab.click("Read the export")
 }
 

@@ -1,0 +1,106 @@
+// What becomes of the coordinator's rulings from one export to the next.
+import test_tabs { BrowserTab, css, open_tab }
+import ./steps { choose, column, docket, download, go_to, lock, tallies, with_reviewers }
+
+with test_tabs
+
+fn open_with(rows: [Text]) -> BrowserTab { steps.open_with(rows, columns: with_reviewers) }
+
+fn read(tab: BrowserTab, rows: [Text]) { steps.replace_export(tab, rows, columns: with_reviewers) }
+
+fn answer(tab: BrowserTab, button: Str) {
+  go_to(tab, "Conflicts")
+  tab.click(button)
+}
+
+// How many families are held back, and how many volumes are ready.
+fn counts(tab: BrowserTab) -> Text { "{tallies(tab)[3]}, {tallies(tab)[5]}" }
+
+// The first and last numbers, the status and the title of each row in the last delivery or draft.
+fn index(tab: BrowserTab) -> List<Text> {
+  go_to(tab, "Handover")
+  [1, 2, 4, 5].flat_map(number => column(tab, number))
+}
+
+fn questions(tab: BrowserTab) -> List<Text> {
+  go_to(tab, "Conflicts")
+  tab.texts(css(".question > p:first-child"))
+}
+
+fn lapsed(decision: Str) -> Text {
+  "Your ruling has lapsed You had ruled {decision}, but the reviewers now agree to send it."
+}
+
+const owl = "a,Y,,Produce,Ann,,,Owl"
+const unfinished: List<Text> = [owl, "b,,,,,,,"]
+const finished: List<Text> = [owl, "b,,,Produce,Ann,,,"]
+
+fn open_ruled(rows: [Text], button: Str) -> BrowserTab {
+  tab = open_with(rows)
+  answer(tab, button)
+  tab
+}
+
+test "a document that was ruled withheld is asked about again once its reviewers would produce it" {
+  var tab = open_ruled(unfinished, "Withhold a")
+  go_to(tab, "Placeholders")
+  tab.click("Keep Title of a private")
+  read(tab, finished)
+  match each("at once", "after a reload", "in another browser") {
+    "after a reload" => tab.reload()
+    "in another browser" => {
+      backup = download(tab, "Back up")
+      tab = open_tab("/", browser: "laptop")
+      choose(tab, backup)
+    }
+    else => {}
+  }
+
+  expect counts(tab) == "1 held back, 0 to deliver" and questions(tab) == [lapsed("Withhold")]
+  expect tab.texts(css(".question button")) == ["Produce", "Withhold", "Leave out"]
+
+  answer(tab, "Produce a")
+  expect index(tab) == ["PROD000001", "PROD000002", "Produced", "Owl"]
+  tab.reload()
+  answer(tab, "Undo the ruling on a")
+  expect counts(tab) == "1 held back, 0 to deliver" and questions(tab) == [lapsed("Withhold")]
+
+  answer(tab, "Withhold a")
+  lock(tab)
+  expect index(tab) == ["PROD000001", "PROD000001", "Withheld", "[Private]"]
+}
+
+test "each part of a withheld document that's split needs its own answer" {
+  tab = open_ruled(unfinished, "Withhold a")
+  read(tab, [owl, "b,Y,,Produce,Ann,,,Note"])
+  expect counts(tab) == "2 held back, 0 to deliver"
+  answer(tab, "Produce a")
+  expect counts(tab) == "1 held back, 1 to deliver"
+  expect index(tab) == ["PROD000001", "PROD000001", "Produced", "Owl"]
+}
+
+test "a lapsed ruling asks nothing if the reviewers keep the document back themselves" {
+  decision = each("Withhold", "Leave out")
+  tab = open_ruled(unfinished, "Withhold a")
+  read(tab, ["a,Y,,{decision},Ann,,,Owl", "b,{each("", "Y")},,{decision},Ann,,,"])
+  expect tallies(tab)[3] == "0 held back"
+}
+
+test "the card names each ruling that kept back a page of a document that's been joined" {
+  tab = open_ruled(["a,Y,,,,,,", "b,Y,,Produce,Ann,,,", "b,Y,,Redact,Bo,,,"], "Leave out a")
+  answer(tab, "Redact b")
+  read(tab, [owl, "b,,,Redact,Bo,,,"])
+  expect questions(tab) == [lapsed("Redact and Leave out")]
+  expect tab.texts(css(".question button")) == ["Redact", "Withhold", "Leave out"]
+}
+
+test "a lapsed ruling asks nothing if the reviewers agree on just what was last delivered" {
+  tab = open_ruled([owl, "b,,,Produce,Ann,,,", "b,,,Redact,Bo,,,"], "Redact a")
+  lock(tab)
+  read(tab, [owl, "b,,,Redact,Bo,,,"])
+  expect counts(tab) == "0 held back, 0 to deliver"
+  for rows in [finished, ["a,Y,,Redact,Ann,,,Owl", "b,,,Produce,Ann,,,"]] {
+    read(tab, rows)
+    expect questions(tab) == [lapsed("Redact")]
+  }
+}
