@@ -3,6 +3,7 @@ import ./choices { Choices }
 import ./columns { Decision }
 import ./conflicts { Ruling }
 import ./details { Field }
+import ./documents { Document }
 import ./helpers
 import ./hidden { Hidden }
 import ./history { History }
@@ -218,24 +219,30 @@ fn Matter.record(edit self) {
   @hidden = withheld.hidden_now(@hidden, @cases(), History.of(@ledger))
 }
 
-pub fn Matter.read(edit self, papers: [Paper]) {
-  @review = Review.of(export_of(papers))
+pub fn Matter.read(edit self, papers: [Paper]) { @read_text(export_of(papers)) }
+
+pub fn Matter.read_text(edit self, export: Str) {
+  @review = Review.of(export)
   @choices.reissues.clear()
   @record()
 }
 
-fn rule(edit rulings: Map<Text, Ruling>, review: Review, id: Str, decision: Decision) {
-  for family in review.families {
+pub fn Matter.rule(edit self, id: Str, decision: Decision) {
+  for family in @review.families {
     if family.members.first_where(it => it.document.id() == id) is some(member) {
-      rulings[id] = Ruling.on(member, decision, family, rulings)
+      @choices.rulings[id] = Ruling.on(member, decision, family, @choices.rulings)
     }
   }
 }
 
+pub fn Matter.undo(edit self, document: Document) {
+  _ = @choices.rulings.swap_remove(document.id())
+}
+
 pub fn Matter.decide(edit self, papers: [Paper]) {
-  for at, document in @review.documents {
+  for at, document in copy @review.documents {
     (id, acts) = (document.id(), papers[at].acts)
-    if acts.ruling is some(decision) { rule(edit @choices.rulings, @review, id, decision) }
+    if acts.ruling is some(decision) { @rule(id, decision) }
     if acts.tick is some(field) { @choices.set_private(document.page_ids(), field, true) }
     if acts.gives_reason { @choices.set_reason(document.page_ids(), "Ours, for {id}") }
     if acts.sends_alone { @choices.standalone.add(id) }

@@ -1,0 +1,168 @@
+// A coordinator rules, thinks again and locks, while the breaks and the reviews of three pages come
+// and go. What the page does is checked against a plain diary of what they did.
+import ./columns { Decision }
+import ./conflicts
+import ./plan { Case }
+import ./series { Matter }
+
+// Each of a page's rows has a decision and a reviewer.
+table Reviews | rows: Str {
+  unreviewed  | ","
+  produce     | "Produce,Ann"
+  redact      | "Redact,Ann"
+  withhold    | "Withhold,Ann"
+  leave_out   | "Leave out,Ann"
+  disputed    | "Produce,Ann;Withhold,Bo"
+}
+
+data Sheet { starts: Bool = false, reviews: Reviews = :unreviewed }
+
+type Place = Int where 0 <= it <= 2
+
+type Step =
+  | review(Place, Reviews)
+  | review_all(Reviews)
+  | finish_review
+  | move_break(Place)
+  | go_back(Place)
+  | rule(Place, Decision)
+  | undo(Place)
+  | lock
+
+type Steps = List<Step> where 60 <= it.size <= 90
+
+// A ruling, with the reviews of each page that it was made on.
+data Said { pages: List<Text>, reviews: Map<Text, Reviews>, decision: Decision }
+
+data Diary {
+  sheets: List<Sheet> = [Sheet {}, Sheet {}, Sheet {}],
+  // The exports on which something was ruled.
+  ruled_on: List<List<Sheet>> = [],
+  // The rulings that haven't been changed or undone, oldest first.
+  said: List<Said> = [],
+  // For each page, the document that it last went out in, with the status of each of its pages.
+  sent: Map<Text, List<(Text, Text)>> = Map(),
+}
+
+const names: List<Text> = ["a", "b", "c"]
+
+fn Diary.export(self) -> Text {
+  var text = "Page,Break,Decision,Reviewer"
+  for at, sheet in @sheets {
+    for row in sheet.reviews.rows.split(';') {
+      text.add("\n{names[at]},{at == 0 or sheet.starts},{row}")
+    }
+  }
+
+  text
+}
+
+fn Diary.reviews_of(self, pages: [Text]) -> Map<Text, Reviews> {
+  Map.of(pages, page => (page, @sheets[names.find(page) else panic("that's a page")].reviews))
+}
+
+fn Diary.last_on(self, page: Str) -> read Said? { @said.last_where(it => it.pages.has(page)) }
+
+fn Diary.forget(edit self, id: Str) {
+  _ = @said.remove(@said.find_last_where(it => it.pages[0] == id) else panic("it was ruled on"))
+}
+
+fn case_at(matter: Matter, place: Place) -> Case {
+  matter.cases().first_where(it => it.outcomes[0].member.document.page_ids().has(names[place]))
+    else panic("every page is in the export")
+}
+
+// The coordinator does only what a card offers.
+fn act(step: Step, edit matter: Matter, edit diary: Diary) {
+  match step {
+    :review(place, reviews) => diary.sheets[place].reviews = reviews
+    :review_all(reviews) => for edit sheet in diary.sheets { sheet.reviews = reviews }
+    :finish_review => for edit sheet in diary.sheets {
+      if sheet.reviews != :redact { sheet.reviews = :produce }
+    }
+    :move_break(place) => diary.sheets[place].starts = not diary.sheets[place].starts
+    :go_back(count) => if diary.ruled_on.reversed().get(count) is some(sheets) {
+      diary.sheets = sheets
+    }
+    :rule(place, decision) => {
+      outcome = case_at(matter, place).outcomes[0]
+      (document, verdict) = (outcome.member.document, outcome.verdict)
+      if verdict is :agreed(_) or not conflicts.options(document, [verdict], 0).has(decision) {
+        return
+      }
+
+      matter.rule(document.id(), decision)
+      if verdict is :ruled(_) { diary.forget(document.id()) }
+      pages = document.page_ids()
+      diary.said.push(Said { pages, reviews: diary.reviews_of(pages), decision })
+      diary.ruled_on.push(diary.sheets)
+    }
+    :undo(place) => {
+      outcome = case_at(matter, place).outcomes[0]
+      if outcome.verdict is not :ruled(_) { return }
+      matter.undo(outcome.member.document)
+      diary.forget(outcome.member.document.id())
+    }
+    :lock => {
+      ids = matter.cases().map(case => case.id)
+      for id in ids { matter.choices.reissues.add(id) }
+      links = matter.lock(10).links
+      for case in matter.cases() {
+        pages = case.outcomes[0].member.document.page_ids()
+        form =
+          links.filter(it => pages.has(it.review_number)).map(it => (it.review_number, it.status))
+        for (page, _) in form { diary.sent[page] = form }
+      }
+    }
+  }
+
+  matter.read_text(diary.export())
+}
+
+// What would go if the reviewers had their way, if they agree to produce or redact these pages.
+fn Diary.agreed_form(self, pages: [Text]) -> List<(Text, Text)>? {
+  var form = List<(Text, Text)>()
+  for page, reviews in @reviews_of(pages) {
+    if reviews is not :produce | :redact { return none }
+    form.push((page, if reviews == :redact { "Redacted" } else { "Produced" }))
+  }
+
+  form
+}
+
+fn check_kept_back(case: Case, diary: Diary) {
+  outcome = case.outcomes[0]
+  pages = outcome.member.document.page_ids()
+  kept_back =
+    pages.filter_map(page => copy diary.last_on(page)).filter(it => it.decision != :produce)
+  form = diary.agreed_form(pages)
+  is_as_sent = form is not none and pages.all(page => diary.sent.get(page) == form)
+
+  // A page that was ruled back goes only as that ruling says, or as it went last time.
+  if outcome.verdict.decision() is some(:produce | :redact) and not is_as_sent {
+    for said in kept_back {
+      expect said.decision == :redact and outcome.verdict == :ruled(:redact)
+      expect said.reviews == diary.reviews_of(pages)
+    }
+  }
+
+  // Nothing else that the reviewers agree on is asked about.
+  if form is not none and (kept_back.is_empty() or is_as_sent) {
+    expect outcome.verdict is not :open(_)
+  }
+}
+
+fn follow(steps: [Step], check: fn(Case, Diary)) {
+  var matter = Matter(), diary = Diary {}
+  matter.read_text(diary.export())
+  for step in steps {
+    act(step, edit matter, edit diary)
+    for case in matter.cases() { check(case, diary) }
+  }
+}
+
+test "a page that was ruled back goes only after another ruling, an undo, or as it last went" (
+  steps: Steps,
+) {
+  follow(steps, check_kept_back)
+}
