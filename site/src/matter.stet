@@ -7,7 +7,7 @@ import storage
 import time
 import ./rules/choices { Capacity, Choices }
 import ./rules/columns { Decision }
-import ./rules/conflicts { Ruling }
+import ./rules/conflicts
 import ./rules/details { Field }
 import ./rules/documents { Document }
 import ./rules/families { Member }
@@ -264,11 +264,10 @@ pub fn restore(saved: Backup) -> Bool {
 pub fn rule(family_id: Str, member: Member, decision: Decision) {
   family = @review.families.first_where(it => it.id() == family_id)
     else panic("a card shows a family of the export")
-  ruling = Ruling.on(member, decision, family, @choices.rulings)
-  update(it => it.rulings[member.document.id()] = ruling)
+  update(it => conflicts.rule(edit it, member, decision, family))
 }
 
-pub fn undo_ruling(document: Document) { update(it => _ = it.rulings.swap_remove(document.id())) }
+pub fn undo_ruling(document: Document) { update(it => conflicts.undo(edit it, document)) }
 
 pub fn set_standalone(family: Str, is_standalone: Bool) {
   update(it => set_member(edit it.standalone, family, is_standalone))

@@ -7,7 +7,9 @@ import ./documents { Document }
 pub type Capacity = Int where it >= 1, "A volume holds at least one page."
 
 pub data Choices {
+  // The latest ruling on each document, and the lapsed ones that those replaced, oldest first.
   rulings: Map<Text, Ruling> = Map(),
+  replaced: List<Ruling> = [],
   // These two are by page, so that they survive if a document's breaks are corrected.
   private: Map<Text, List<Field>> = Map(),
   reasons: Map<Text, Text> = Map(),

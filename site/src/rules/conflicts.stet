@@ -1,16 +1,20 @@
 // Stage 4 finds the decisions that conflict, and applies the coordinator's rulings on them.
 import json { Json }
+import ./choices { Choices }
 import ./columns { Decision }
 import ./documents { Document }
 import ./families { Family, Member }
+import ./history { History }
+import ./last_rulings { LastRuling, all_rulings, has_last, keeps_back }
 import ./pages { Page }
 
-pub table Question | title: Str               | advice: Str {
-  disagreement     | "The reviewers disagree" | "It needs one ruling for the whole document."
-  unreviewed       | "Not fully reviewed"     | "At least one page has no decision."
-  splits_family    | "Would split a family"   | "The rest of its family is going, so it needs a place or a placeholder."
-  parent_withheld  | "Its parent is withheld" | "Check that it doesn't give away what its parent says."
-}
+// A question about a ruling that has lapsed has what was ruled.
+pub type Question =
+  | disagreement
+  | unreviewed
+  | splits_family
+  | parent_withheld
+  | lapsed(List<Decision>)
 
 pub type Verdict = agreed(Decision) | ruled(Decision) | open(Question)
 
@@ -27,25 +31,65 @@ pub data Ruling {
   basis: List<Opinions>,
   // Whether the parent was withheld at the time. A ruling that was saved without this stands.
   is_under_withheld: Bool = true,
+  // A later ruling has a higher turn. Those that were saved without one are in no known order.
+  turn: Int = 0,
 }
 
 pub data Opinions { page: Text, decisions: List<Decision> }
 pub Ruling is Json
 
-// `rulings` are those that have been made so far.
-pub fn Ruling.on(
-  member: Member,
-  decision: Decision,
-  family: Family,
-  rulings: Map<Text, Ruling>,
-) -> Ruling {
-  claim result.is_under_withheld == has_withheld_parent(member, family, rulings)
+// Whether the reviews that it was made on left the coordinator this choice.
+pub fn Ruling.could_be_chosen(self) -> Bool { offers(@basis, @decision) }
 
-  alone = family.members.map(other => verdict_alone(other.document, rulings))
-  Ruling {
+// A ruling that counts is changed. One that has lapsed is kept, since it may have pages that the
+// document has lost, and since the new one may be undone.
+pub fn rule(edit choices: Choices, member: Member, decision: Decision, family: Family) {
+  spec id = member.document.id()
+  claim choices.rulings.get(id) is some(ruling)
+    and ruling.decision == decision
+    and ruling.basis == basis_of(member.document)
+    and ruling.is_under_withheld == has_withheld_parent(member, family, old choices)
+    and every earlier in all_rulings(old choices) { earlier.turn < ruling.turn }
+
+  // No ruling is forgotten, apart from the one that's changed.
+  claim every earlier in all_rulings(old choices) {
+    all_rulings(choices).has(earlier)
+      or ((old choices).rulings.get(id) == earlier
+        and ruled_for(member.document, old choices) is not none)
+  }
+
+  (document, last) = (member.document, last_rulings.last_rulings(choices))
+  alone = family.members.map(other => verdict_alone(other.document, choices, last))
+  turns = choices.replaced.map(it => it.turn) + choices.rulings.map((_, it) => it.turn)
+  ruling = Ruling {
     decision,
-    basis: basis_of(member.document),
+    basis: basis_of(document),
     is_under_withheld: is_parent_withheld(member, family, alone),
+    turn: (turns.max() else 0) + 1,
+  }
+
+  if choices.rulings.get(document.id()) is some(earlier)
+      and ruling_on(document, choices, last) is none {
+    choices.replaced.push(earlier)
+  }
+
+  choices.rulings[document.id()] = ruling
+}
+
+// Takes back the ruling that counts, and puts back any that it replaced.
+pub fn undo(edit choices: Choices, document: Document) {
+  // No other ruling is forgotten, even if another tab has undone this one already.
+  claim every earlier in all_rulings(old choices) {
+    all_rulings(choices).has(earlier)
+      or ((old choices).rulings.get(document.id()) == earlier
+        and ruled_for(document, old choices) is not none)
+  }
+
+  if ruling_on(document, choices, last_rulings.last_rulings(choices)) is none { return }
+  if choices.replaced.find_last_where(it => it.basis.first()?.page == document.id()) is some(at) {
+    choices.rulings[document.id()] = choices.replaced.remove(at)
+  } else {
+    _ = choices.rulings.swap_remove(document.id())
   }
 }
 
@@ -101,9 +145,14 @@ spec fn is_allowed(document: Document, decision: Decision) -> Bool {
 fn may_rule(document: Document, decision: Decision) -> Bool {
   claim result == is_allowed(document, decision)
 
+  offers(basis_of(document), decision)
+}
+
+fn offers(basis: [Opinions], decision: Decision) -> Bool {
   match decision {
-    :produce => not document.pages.any(page => page.all_say(:redact))
-    :redact => document.pages.any(page => page.votes.any(vote => vote.keeps_back()))
+    :produce =>
+      basis.all(page => page.decisions.is_empty() or page.decisions.any(it => it != :redact))
+    :redact => basis.any(page => page.decisions.any(it => it is :redact | :withhold))
     :withhold | :leave_out => true
   }
 }
@@ -114,10 +163,10 @@ pub spec fn is_unwanted(family: Family) -> Bool {
 }
 
 // A verdict has to come from every reviewer of every page, or from a ruling on these same reviews.
-spec fn is_backed(verdict: Verdict, document: Document, rulings: Map<Text, Ruling>) -> Bool {
+spec fn is_backed(verdict: Verdict, document: Document, choices: Choices) -> Bool {
   match verdict {
     :agreed(decision) => is_unanimous(document, decision)
-    :ruled(decision) => rulings.get(document.id()) is some(ruling)
+    :ruled(decision) => choices.rulings.get(document.id()) is some(ruling)
       and ruling.decision == decision
       and ruling.basis == basis_of(document)
       and is_allowed(document, decision)
@@ -125,46 +174,105 @@ spec fn is_backed(verdict: Verdict, document: Document, rulings: Map<Text, Rulin
   }
 }
 
+// The ruling would send a page that a later one, on another document, keeps back.
+spec fn is_overruled(ruling: Ruling, document: Document, choices: Choices) -> Bool {
+  opaque
+  ruling.decision is :produce | :redact and any page in document.pages {
+    any later in all_rulings(choices) {
+      later.turn > ruling.turn and keeps_back(later, page.id, all_rulings(choices))
+    }
+  }
+}
+
+// The last ruling on one of the document's pages kept it back, and the reviewers would send the
+// document otherwise than it last went.
+spec fn needs_new_ruling(document: Document, choices: Choices, history: History) -> Bool {
+  opaque
+  not history.has_as_reviewed(document) and any page in document.pages {
+    any ruling in all_rulings(choices) { keeps_back(ruling, page.id, all_rulings(choices)) }
+  }
+}
+
 // What the coordinator has ruled on these same reviews, if they allow it.
-pub spec fn ruled_for(document: Document, rulings: Map<Text, Ruling>) -> Decision? {
-  ruling = rulings.get(document.id()) else return none
-  counts = ruling.basis == basis_of(document) and is_allowed(document, ruling.decision)
+pub spec fn ruled_for(document: Document, choices: Choices) -> Decision? {
+  ruling = choices.rulings.get(document.id()) else return none
+  counts = ruling.basis == basis_of(document)
+    and is_allowed(document, ruling.decision)
+    and not is_overruled(ruling, document, choices)
   if counts { ruling.decision } else { none }
 }
 
+fn ruling_on(document: Document, choices: Choices, last: Map<Text, LastRuling>) -> Decision? {
+  proved require has_last(last, all_rulings(choices))
+  claim result == ruled_for(document, choices)
+
+  ruling = try choices.rulings.get(document.id())
+  if ruling.basis != basis_of(document) or not may_rule(document, ruling.decision) { return none }
+  if ruling.decision is :withhold | :leave_out { return ruling.decision }
+  is_kept_since = document.pages.any(
+    page => last.get(page.id) is some(later)
+      and later.turn > ruling.turn
+      and later.decision != :produce
+  )
+
+  if is_kept_since { none } else { ruling.decision }
+}
+
+// What to ask about before the reviewers' agreement to produce or redact the document is followed.
+fn lapsed_rulings(
+  document: Document,
+  choices: Choices,
+  last: Map<Text, LastRuling>,
+  history: History,
+) -> List<Decision> {
+  proved require has_last(last, all_rulings(choices))
+  claim result.is_empty() != needs_new_ruling(document, choices, history)
+
+  ruled = Decision.all.filter(
+    it => it != :produce and document.pages.any(page => last.get(page.id)?.decision == some(it))
+  )
+
+  if ruled.is_empty() or history.went_as_reviewed(document) { [] } else { ruled }
+}
+
 // A ruling comes first. Without one, it takes every reviewer of every page.
-pub spec fn is_decided(document: Document, decision: Decision, rulings: Map<Text, Ruling>) -> Bool {
-  if ruled_for(document, rulings) is some(ruled) {
+pub spec fn is_decided(document: Document, decision: Decision, choices: Choices) -> Bool {
+  if ruled_for(document, choices) is some(ruled) {
     ruled == decision
   } else {
     is_unanimous(document, decision)
   }
 }
 
-spec fn has_withheld_parent(member: Member, family: Family, rulings: Map<Text, Ruling>) -> Bool {
+spec fn has_withheld_parent(member: Member, family: Family, choices: Choices) -> Bool {
   member.parent is some(id)
     and family.members.first_where(other => other.document.id() == id) is some(parent)
-    and is_decided(parent.document, :withhold, rulings)
+    and is_decided(parent.document, :withhold, choices)
 }
 
-// The only two things that can stand in the way of a document's own decision.
+// The only three things that can stand in the way of a document's own decision.
 spec fn is_in_question(
   member: Member,
   decision: Decision,
   family: Family,
-  rulings: Map<Text, Ruling>,
+  choices: Choices,
+  history: History,
 ) -> Bool {
   match decision {
     :withhold => false
     :leave_out => any other in family.members {
-      is_decided(other.document, :produce, rulings)
-        or is_decided(other.document, :redact, rulings)
-        or is_decided(other.document, :withhold, rulings)
+      is_decided(other.document, :produce, choices)
+        or is_decided(other.document, :redact, choices)
+        or is_decided(other.document, :withhold, choices)
     }
-    :produce | :redact => has_withheld_parent(member, family, rulings)
-      and not (ruled_for(member.document, rulings) is not none
-        and rulings.get(member.document.id()) is some(ruling)
-        and ruling.is_under_withheld)
+    :produce | :redact => if ruled_for(member.document, choices) is none {
+      has_withheld_parent(member, family, choices)
+        or needs_new_ruling(member.document, choices, history)
+    } else {
+      has_withheld_parent(member, family, choices)
+        and not (choices.rulings.get(member.document.id()) is some(ruling)
+          and ruling.is_under_withheld)
+    }
   }
 }
 
@@ -172,25 +280,32 @@ pub spec fn is_settled(
   member: Member,
   decision: Decision,
   family: Family,
-  rulings: Map<Text, Ruling>,
+  choices: Choices,
+  history: History,
 ) -> Bool {
   if is_unwanted(family) { return decision == :leave_out }
-  is_decided(member.document, decision, rulings)
-    and not is_in_question(member, decision, family, rulings)
+  is_decided(member.document, decision, choices)
+    and not is_in_question(member, decision, family, choices, history)
 }
 
-// Returns a verdict for each member of the family. `rulings` are by document.
-pub fn verdicts(family: Family, rulings: Map<Text, Ruling>) -> List<Verdict> {
+// Returns a verdict for each member of the family.
+pub fn verdicts(
+  family: Family,
+  choices: Choices,
+  last: Map<Text, LastRuling>,
+  history: History,
+) -> List<Verdict> {
+  proved require has_last(last, all_rulings(choices))
   claim result.size == family.members.size
   claim every position, verdict in result {
-    is_backed(verdict, family.members[position].document, rulings)
+    is_backed(verdict, family.members[position].document, choices)
   }
 
   // A question is asked only where there is one.
   claim every position, member in family.members {
     every decision: Decision {
       (result[position].decision() == some(decision))
-        == is_settled(member, decision, family, rulings)
+        == is_settled(member, decision, family, choices, history)
     }
   }
 
@@ -204,15 +319,20 @@ pub fn verdicts(family: Family, rulings: Map<Text, Ruling>) -> List<Verdict> {
     return List.filled(family.members.size, Verdict.agreed(:leave_out))
   }
 
-  alone = family.members.map(member => verdict_alone(member.document, rulings))
+  alone = family.members.map(member => verdict_alone(member.document, choices, last))
   is_going = alone.any(goes_out)
   List.filled_by(alone.size, position => {
     (verdict, member) = (alone[position], family.members[position])
+    if verdict is :agreed(:produce | :redact) {
+      ruled = lapsed_rulings(member.document, choices, last, history)
+      if not ruled.is_empty() { return :open(:lapsed(ruled)) }
+    }
+
     if is_going and verdict.decision() == some(:leave_out) {
       :open(:splits_family)
     } else if verdict.decision() is some(:produce | :redact)
         and is_parent_withheld(member, family, alone)
-        and not (verdict is :ruled(_) and rulings[member.document.id()].is_under_withheld) {
+        and not (verdict is :ruled(_) and choices.rulings[member.document.id()].is_under_withheld) {
       :open(:parent_withheld)
     } else {
       verdict
@@ -234,23 +354,19 @@ fn is_parent_withheld(member: Member, family: Family, alone: [Verdict]) -> Bool 
 }
 
 // The verdict on a document, before the rest of its family is considered.
-fn verdict_alone(document: Document, rulings: Map<Text, Ruling>) -> Verdict {
-  claim is_backed(result, document, rulings)
+fn verdict_alone(document: Document, choices: Choices, last: Map<Text, LastRuling>) -> Verdict {
+  proved require has_last(last, all_rulings(choices))
+  claim is_backed(result, document, choices)
   claim every decision: Decision {
     if is_unanimous(document, decision) { result is not :open(_) }
   }
 
-  claim (result is :ruled(_)) == (ruled_for(document, rulings) is not none)
+  claim (result is :ruled(_)) == (ruled_for(document, choices) is not none)
   claim every decision: Decision {
-    (result.decision() == some(decision)) == is_decided(document, decision, rulings)
+    (result.decision() == some(decision)) == is_decided(document, decision, choices)
   }
 
-  if rulings.get(document.id()) is some(ruling)
-      and ruling.basis == basis_of(document)
-      and may_rule(document, ruling.decision) {
-    return :ruled(ruling.decision)
-  }
-
+  if ruling_on(document, choices, last) is some(decision) { return :ruled(decision) }
   if document.pages.any(page => page.votes.is_empty()) { return :open(:unreviewed) }
   first = document.pages[0].votes[0].decision
   if document.pages.all(page => page.all_say(first)) { return :agreed(first) }

@@ -1,12 +1,18 @@
 import ./helpers
+import ./ledger { Ledger }
 
 fn family(rows: [Text]) -> Family { helpers.families_of("Page,Break,Parent,Decision", rows)[0] }
 
-fn judged(rows: [Text]) -> List<Verdict> { verdicts(family(rows), Map()) }
+fn judge(on: Family, choices: Choices) -> List<Verdict> {
+  verdicts(on, choices, last_rulings.last_rulings(choices), History.of(Ledger()))
+}
 
-fn ruling(on: Family, position: Int, decision: Decision) -> Map<Text, Ruling> {
-  member = on.members[position]
-  Map.of_pairs([(Text(member.document.id()), Ruling.on(member, decision, on, Map()))])
+fn judged(rows: [Text]) -> List<Verdict> { judge(family(rows), Choices {}) }
+
+fn ruling(on: Family, position: Int, decision: Decision) -> Choices {
+  var choices = Choices {}
+  rule(edit choices, on.members[position], decision, on)
+  choices
 }
 
 expect judged(["a,Y,,Produce", "b,,,Produce", "c,Y,a,Withhold"])
@@ -31,27 +37,27 @@ test "neither an email nor its attachment is left out by itself" {
 
 test "an attachment of a withheld email is produced only by a ruling" {
   mail = family(["a,Y,,Withhold", "b,Y,a,Produce"])
-  expect verdicts(mail, Map()) == [:agreed(:withhold), :open(:parent_withheld)]
-  expect verdicts(mail, ruling(mail, 1, :produce)) == [:agreed(:withhold), :ruled(:produce)]
+  expect judge(mail, Choices {}) == [:agreed(:withhold), :open(:parent_withheld)]
+  expect judge(mail, ruling(mail, 1, :produce)) == [:agreed(:withhold), :ruled(:produce)]
 }
 
 test "one ruling can raise a question about another member" {
   mail = family(["a,Y,,", "b,Y,a,Produce"])
-  expect verdicts(mail, ruling(mail, 0, :withhold)) == [:ruled(:withhold), :open(:parent_withheld)]
+  expect judge(mail, ruling(mail, 0, :withhold)) == [:ruled(:withhold), :open(:parent_withheld)]
 }
 
 test "a ruling lapses when the reviews or the pages change" {
   rulings = ruling(family(["a,Y,,Produce", "b,,,"]), 0, :produce)
-  expect verdicts(family(["a,Y,,Produce", "b,,,"]), rulings) == [:ruled(:produce)]
-  expect verdicts(family(["a,Y,,Produce", "b,,,Withhold"]), rulings) == [:open(:disagreement)]
-  expect verdicts(family(["a,Y,,Produce", "b,,,", "c,,,"]), rulings) == [:open(:unreviewed)]
+  expect judge(family(["a,Y,,Produce", "b,,,"]), rulings) == [:ruled(:produce)]
+  expect judge(family(["a,Y,,Produce", "b,,,Withhold"]), rulings) == [:open(:disagreement)]
+  expect judge(family(["a,Y,,Produce", "b,,,", "c,,,"]), rulings) == [:open(:unreviewed)]
 }
 
 test "a ruling that an earlier version of the page saved still stands" {
-  saved = json.decode<Map<Text, Ruling>>(
-    `{"b":{"decision":"produce","basis":[{"page":"b","decisions":["produce"]}]}}`
+  saved = json.decode<Choices>(
+    `{"rulings":{"b":{"decision":"produce","basis":[{"page":"b","decisions":["produce"]}]}}}`
   )
-  expect verdicts(family(["a,Y,,Withhold", "b,Y,a,Produce"]), saved)[1] == :ruled(:produce)
+  expect judge(family(["a,Y,,Withhold", "b,Y,a,Produce"]), saved)[1] == :ruled(:produce)
 }
 
 test "leaving out is offered only while no other member is going" {
@@ -81,12 +87,12 @@ test "in its family, a redacted document counts as a produced one does" {
   expect judged(["a,Y,,Redact", "b,Y,a,Produce"]) == [:agreed(:redact), :agreed(:produce)]
   expect judged(["a,Y,,Redact", "b,Y,a,Leave out"]) == [:agreed(:redact), :open(:splits_family)]
   mail = family(["a,Y,,Withhold", "b,Y,a,Redact"])
-  expect verdicts(mail, Map())[1] == :open(:parent_withheld)
-  expect verdicts(mail, ruling(mail, 1, :redact))[1] == :ruled(:redact)
+  expect judge(mail, Choices {})[1] == :open(:parent_withheld)
+  expect judge(mail, ruling(mail, 1, :redact))[1] == :ruled(:redact)
 
   // This ruling was made before the parent was withheld.
   earlier = ruling(family(["a,Y,,Produce", "b,Y,a,Redact"]), 1, :redact)
-  expect verdicts(mail, earlier)[1] == :open(:parent_withheld)
+  expect judge(mail, earlier)[1] == :open(:parent_withheld)
 }
 
 test "Redact needs an objection, Produce can't override a page's reviewers, and no other counts" {
@@ -101,7 +107,7 @@ test "Redact needs an objection, Produce can't override a page's reviewers, and 
     alone = family(rows)
     expect options(alone.members[0].document, judged(rows), 0) == offered
     for decision in Decision.all {
-      expect verdicts(alone, ruling(alone, 0, decision))
+      expect judge(alone, ruling(alone, 0, decision))
         == if offered.has(decision) { [:ruled(decision)] } else { judged(rows) }
     }
   }
@@ -112,4 +118,39 @@ test "the pages to redact are those on which any reviewer said Redact or Withhol
     "a,Y,,Produce", "b,,,Withhold", "c,,,Produce", "c,,,Redact", "d,,,", "e,,,Leave out",
   ]
   expect pages_to_redact(family(rows).members[0].document) == ["b", "c"]
+}
+
+test "a ruling to produce doesn't come back once one of its pages has been ruled back" {
+  whole = family(["a,Y,,Produce", "b,,,"])
+  part = family(["b,Y,,"])
+  later = Decision.all[each(0, 2, 3)]
+  var choices = ruling(whole, 0, :produce)
+  rule(edit choices, part.members[0], later, part)
+  expect judge(whole, choices)
+    == [if later == :produce { :ruled(:produce) } else { :open(:unreviewed) }]
+  undo(edit choices, part.members[0].document)
+  expect judge(whole, choices) == [:ruled(:produce)]
+}
+
+test "an undo puts back the ruling that had lapsed, and a second one, as from another tab, leaves it" {
+  (before, after) = (family(["a,Y,,"]), family(["a,Y,,Produce"]))
+  var choices = ruling(before, 0, :withhold)
+  for answer in [Decision.leave_out, :produce] {
+    rule(edit choices, after.members[0], answer, after)
+  }
+
+  for _ in 0..2 {
+    undo(edit choices, after.members[0].document)
+    expect judge(after, choices) == [:open(:lapsed([:withhold]))]
+    expect judge(before, choices) == [:ruled(:withhold)]
+  }
+}
+
+test "of two rulings that were saved in no known order, the one that kept a page back is asked about" {
+  whole =
+    `"a":{"decision":"produce","basis":[{"page":"a","decisions":[]},{"page":"b","decisions":[]}]}`
+  part = `"b":{"decision":"withhold","basis":[{"page":"b","decisions":[]}]}`
+  saved = json.decode<Choices>("\{\"rulings\":\{{each(whole + "," + part, part + "," + whole)}\}\}")
+  expect judge(family(["a,Y,,", "b,,,"]), saved) == [:ruled(:produce)]
+  expect judge(family(["a,Y,,Produce", "b,,,Produce"]), saved) == [:open(:lapsed([:withhold]))]
 }

@@ -170,6 +170,32 @@ fn History.latest_entries(self, pages: [Text]) -> List<read Entry> {
   found
 }
 
+// The document last went out with just these pages, and with just those redacted on which a
+// reviewer now says Redact or Withhold.
+pub spec fn History.has_as_reviewed(self, document: Document) -> Bool {
+  every page in document.pages {
+    @entry_of(page.id) is some(entry)
+      and entry.item.placeholder is none
+      and entry.item.pages == document.page_ids()
+      and every offset, own in document.pages {
+        entry.item.redacts(offset) == any vote in own.votes { vote.decision is :redact | :withhold }
+      }
+  }
+}
+
+pub fn History.went_as_reviewed(self, document: Document) -> Bool {
+  claim result == @has_as_reviewed(document)
+
+  pages = document.page_ids()
+  covers = document.pages.map(page => page.votes.any(vote => vote.keeps_back()))
+  pages.all(page => @has(page)) and @latest_entries(pages).all(entry => {
+    item = entry.item
+    not item.is_withheld()
+      and item.pages == pages
+      and List.filled_by(pages.size, offset => item.redacts(offset)) == covers
+  })
+}
+
 // A document's pages may have gone out in several. This is the one that differs most gravely from
 // what they are `now`.
 pub fn History.gravest_entry(self, pages: [Text], now: Item?) -> read Entry? {

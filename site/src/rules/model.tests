@@ -36,10 +36,12 @@ data Sent {
   hidden: Set<(Text, Field)> = Set(),
 }
 
+data Ruled { paper: Paper, decision: Decision, is_under_withheld: Bool }
+
 data Model {
   papers: List<Paper> = [],
-  rulings: Map<Text, (List<List<Decision>>, Decision)> = Map(),
-  ruled_under_withheld: Map<Text, Bool> = Map(),
+  // The rulings that haven't been changed, oldest first.
+  rulings: List<Ruled> = [],
   ticks: Set<(Text, Field)> = Set(),
   reasons: Map<Text, Text> = Map(),
   alone: Set<Text> = Set(),
@@ -74,15 +76,37 @@ fn agreements(paper: Paper) -> List<Decision?> {
   paper.votes.map(votes => if Set.of(votes).size == 1 { some(votes[0]) } else { none })
 }
 
-fn Model.ruling_on(self, paper: Paper) -> Decision? {
-  (votes, decision) = try @rulings.get(paper.id())
-  if decision == :redact and objected_pages(paper).is_empty() { return none }
-  if decision == :produce and agreements(paper).has(some(:redact)) { return none }
-  if votes == paper.votes { decision } else { none }
+fn Ruled.was_offered(self) -> Bool {
+  if @decision == :redact { return not objected_pages(@paper).is_empty() }
+  @decision != :produce or not agreements(@paper).has(some(:redact))
+}
+
+// Whether the last ruling on one of these pages, from that position on, was to keep it back.
+fn Model.keeps_back(self, pages: [Text], from: Int) -> Bool {
+  pages.any(page => {
+    last = @rulings[from..].last_where(it => it.was_offered() and it.paper.pages.has(page))
+    last is some(ruled) and ruled.decision != :produce
+  })
+}
+
+// The position of the ruling that counts.
+fn Model.ruling_on(self, paper: Paper) -> Int? {
+  at = try @rulings.find_last_where(it => it.paper.id() == paper.id())
+  ruled = @rulings[at]
+  if ruled.decision is :produce | :redact and @keeps_back(paper.pages, at + 1) { return none }
+  if ruled.paper.votes == paper.votes and ruled.was_offered() { at } else { none }
+}
+
+fn Model.went_so(self, paper: Paper) -> Bool {
+  paper.pages.all(page => {
+    last_with(@sent, page) is some(it)
+      and it.handed.status != "Withheld"
+      and (it.handed.pages, it.handed.redacted) == (paper.pages, objected_pages(paper))
+  })
 }
 
 fn Model.own_decision(self, paper: Paper) -> Decision? {
-  if @ruling_on(paper) is some(ruled) { return ruled }
+  if @ruling_on(paper) is some(at) { return @rulings[at].decision }
   if Set.of(agreements(paper)) == Set.of([some(Decision.produce), some(:redact)]) { return :redact }
   Decision.all.first_where(
     it => paper.votes.all(votes => votes.has(it) and votes.all(vote => vote == it))
@@ -103,8 +127,14 @@ fn Model.decision(self, paper: Paper, family: [Paper]) -> Decision? {
     return none
   }
 
-  was_asked = @ruling_on(paper) is not none and @ruled_under_withheld[paper.id()]
-  if own is :produce | :redact and @is_under_withheld(paper) and not was_asked { none } else { own }
+  if own is :withhold | :leave_out { return own }
+  is_asked = if @ruling_on(paper) is some(at) {
+    @is_under_withheld(paper) and not @rulings[at].is_under_withheld
+  } else {
+    @is_under_withheld(paper) or (@keeps_back(paper.pages, 0) and not @went_so(paper))
+  }
+
+  if is_asked { none } else { own }
 }
 
 fn Model.is_private(self, paper: Paper, field: Field) -> Bool {
@@ -212,8 +242,8 @@ fn Model.decide(edit self, papers: [Paper]) {
   for paper in papers {
     (id, acts) = (paper.id(), paper.acts)
     if acts.ruling is some(decision) {
-      @rulings[id] = (paper.votes, decision)
-      @ruled_under_withheld[id] = @is_under_withheld(paper)
+      if @ruling_on(paper) is some(at) { _ = @rulings.remove(at) }
+      @rulings.push(Ruled { paper, decision, is_under_withheld: @is_under_withheld(paper) })
     }
 
     if acts.gives_reason {

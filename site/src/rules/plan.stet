@@ -8,6 +8,7 @@ import ./documents { Document }
 import ./hidden { Hidden }
 import ./history { Change, History, SentAhead, change_between }
 import ./items { Bundle, Item }
+import ./last_rulings { LastRuling, all_rulings, has_last, last_rulings }
 import ./plan_rules {
   follows_verdict, has_mark, has_outcomes, has_standing, is_as_delivered, is_going, is_relative,
   is_unsent, stands_for, went_ahead,
@@ -102,7 +103,8 @@ pub fn examine_all(
   }
 
   awaited = history.awaited(exported)
-  families.map(family => examine(family, choices, history, hidden, exported, awaited))
+  last = last_rulings(choices)
+  families.map(family => examine(family, choices, last, history, hidden, exported, awaited))
 }
 
 pub fn ready_bundles(cases: [Case]) -> List<Bundle> {
@@ -126,11 +128,14 @@ pub fn ready_bundles(cases: [Case]) -> List<Bundle> {
 fn examine(
   family: Family,
   choices: Choices,
+  last: Map<Text, LastRuling>,
   history: History,
   hidden: Hidden,
   exported: Set<Text>,
   awaited: Map<Text, Set<SentAhead>>,
 ) -> Case {
+  proved require has_last(last, all_rulings(choices))
+
   // A family goes whole or not at all, and goes a second time only if the coordinator asks.
   claim result.outcomes.map(outcome => outcome.member) == family.members
   claim if result.standing == :ready {
@@ -145,7 +150,8 @@ fn examine(
 
   // What goes out for each document is what its verdict says, and it stands for all of its pages.
   claim every i, outcome in result.outcomes {
-    outcome.verdict == conflicts.verdicts(family, choices.rulings)[i] and follows_verdict(outcome)
+    outcome.verdict == conflicts.verdicts(family, choices, last, history)[i]
+      and follows_verdict(outcome)
   }
 
   // Nothing is held back without a cause.
@@ -161,7 +167,7 @@ fn examine(
       == any page in family.page_ids() { awaited.get(page) is some(all) and all.has(sent) }
   }
 
-  verdicts = conflicts.verdicts(family, choices.rulings)
+  verdicts = conflicts.verdicts(family, choices, last, history)
   outcomes = List.filled_by(
     verdicts.size,
     i => outcome_of(family.members[i], family.id(), verdicts[i], choices, history, hidden),

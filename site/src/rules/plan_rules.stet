@@ -95,7 +95,7 @@ pub spec fn has_outcomes(
       outcome.member == family.members[i]
         and (every decision: Decision {
           (outcome.verdict.decision() == some(decision))
-            == is_settled(family.members[i], decision, family, choices.rulings)
+            == is_settled(family.members[i], decision, family, choices, history)
         })
         and follows_verdict(outcome)
         and (outcome.delivered_as is none) == is_unsent(outcome.member.document, history)

@@ -22,9 +22,9 @@ spec fn is_marked(document: Document, field: Field, choices: Choices) -> Bool {
   any page in document.pages { page.private.has(field) or choices.has_tick(page.id, field) }
 }
 
-spec fn is_kept_back(member: Member, family: Family, choices: Choices) -> Bool {
-  is_settled(member, :withhold, family, choices.rulings)
-    or is_settled(member, :redact, family, choices.rulings)
+spec fn is_kept_back(member: Member, family: Family, choices: Choices, history: History) -> Bool {
+  is_settled(member, :withhold, family, choices, history)
+    or is_settled(member, :redact, family, choices, history)
 }
 
 // A withheld or redacted document's marked field is in no row that has ever had one of its pages,
@@ -41,11 +41,11 @@ pub proof fn a_mark_reaches_every_locked_index(
   field: Field,
 ) {
   require families.has(family) and family.members.has(member)
-  require is_kept_back(member, family, choices)
   require is_marked(member.document, field, choices)
   require draft.entries_in(delivery) == ledger.entries_in(delivery)
 
   claim if History.of(ledger) returns history
+      and is_kept_back(member, family, choices, history)
       and examine_all(families, choices, history, saved) returns cases
       and hidden_now(saved, cases, history) returns hidden
       and Reports.of(draft, delivery, history, hidden) returns tables {
@@ -59,6 +59,7 @@ pub proof fn a_mark_reaches_every_locked_index(
   f = families.find(family) else return
   m = family.members.find(member) else return
   if History.of(ledger) returns history
+      and is_kept_back(member, family, choices, history)
       and examine_all(families, choices, history, saved) returns cases
       and hidden_now(saved, cases, history) returns hidden {
     a_mark_is_recorded(cases[f], families[f], m, field, choices, history, saved, hidden)
@@ -79,18 +80,24 @@ spec fn respects_redactions(item: Item, document: Document, choices: Choices) ->
   item.pages.size == document.pages.size and every offset, page in document.pages {
     is_in_full = item.placeholder is none and not item.redacts(offset)
     if is_in_full and any vote in page.votes { vote.decision == :redact } {
-      ruled_for(document, choices.rulings) == some(:produce) and not is_marked_by_all(page, :redact)
+      ruled_for(document, choices) == some(:produce) and not is_marked_by_all(page, :redact)
     }
   }
 }
 
 // Whether a document of the export may go as this item.
-spec fn may_go_as(item: Item, member: Member, family: Family, choices: Choices) -> Bool {
+spec fn may_go_as(
+  item: Item,
+  member: Member,
+  family: Family,
+  choices: Choices,
+  history: History,
+) -> Bool {
   item.pages == member.document.page_ids()
     and not is_unwanted(family)
     and respects_redactions(item, member.document, choices)
     and if item.placeholder is none and item.redaction is none {
-      is_settled(member, :produce, family, choices.rulings)
+      is_settled(member, :produce, family, choices, history)
     } else {
       every field: Field {
         if is_marked(member.document, field, choices) { item.is_private(field) }
@@ -98,10 +105,10 @@ spec fn may_go_as(item: Item, member: Member, family: Family, choices: Choices) 
     }
 }
 
-spec fn may_go(item: Item, families: [Family], choices: Choices) -> Bool {
+spec fn may_go(item: Item, families: [Family], choices: Choices, history: History) -> Bool {
   opaque
   any family in families {
-    any member in family.members { may_go_as(item, member, family, choices) }
+    any member in family.members { may_go_as(item, member, family, choices, history) }
   }
 }
 
@@ -129,7 +136,7 @@ pub proof fn the_next_index_has_only_what_may_go(
       ) returns draft
       and Reports.of(draft, next, history, hidden) returns tables {
     tables.index.size == draft.entries_in(next).size and every i, entry in draft.entries_in(next) {
-      may_go(entry.item, families, choices) and every field: Field {
+      may_go(entry.item, families, choices, history) and every field: Field {
         if entry.item.is_private(field) { tables.index[i].cell(field) == "[Private]" }
       }
     }
@@ -145,18 +152,18 @@ pub proof fn the_next_index_has_only_what_may_go(
       ) returns draft {
     prove every f, case in cases {
       every m, outcome in case.outcomes {
-        if outcome.item is some(item) { may_go(item, families, choices) }
+        if outcome.item is some(item) { may_go(item, families, choices, history) }
       }
     } by {
       an_item_may_go(case, families[f], m, choices, history, saved)
     }
 
     prove every b, bundle in bundles {
-      every m, item in bundle.items { may_go(item, families, choices) }
+      every m, item in bundle.items { may_go(item, families, choices, history) }
     }
 
     items = bundles.flat_map(bundle => bundle.items)
-    prove every item in items { may_go(item, families, choices) }
+    prove every item in items { may_go(item, families, choices, history) }
     prove every i, entry in draft.entries_in(next) { entry.item == items[i] }
   }
 }
@@ -354,7 +361,7 @@ proof fn an_item_may_go(
 ) {
   require has_outcomes(case, family, choices, history, saved) and 0 <= at < family.members.size
   claim if case.outcomes[at].item is some(item) {
-    may_go_as(item, family.members[at], family, choices)
+    may_go_as(item, family.members[at], family, choices, history)
   }
 }
 
@@ -370,7 +377,7 @@ proof fn a_mark_is_recorded(
 ) {
   require has_outcomes(case, family, choices, history, saved) and 0 <= at < family.members.size
   require is_recorded(case.outcomes[at], history, hidden)
-  require is_kept_back(family.members[at], family, choices)
+  require is_kept_back(family.members[at], family, choices, history)
   require is_marked(family.members[at].document, field, choices)
   claim every page in family.members[at].document.pages {
     is_hidden(page.id, field, history, hidden)

@@ -41,6 +41,10 @@ data Said {
   rulings: Map<Text, (List<List<Decision>>, Decision)> = Map(),
   // The attachments that were ruled on while their parent was to be withheld.
   checked: Set<Text> = Set(),
+  // The pages of each ruling that a card offers and that hasn't been changed, oldest first.
+  made: List<(List<Text>, Decision)> = [],
+  // For each page, the document that it last went out in, with the status of each of its pages.
+  forms: Map<Text, List<(Text, Text)>> = Map(),
   ticks: Set<(Text, Field)> = Set(),
   reasons: Map<Text, Text> = Map(),
   alone: Set<Text> = Set(),
@@ -48,9 +52,14 @@ data Said {
 
 fn Said.hear(edit self, paper: Paper, papers: [Paper]) {
   if paper.acts.ruling is some(decision) {
+    if @ruling_on(paper) is not none {
+      _ = @made.remove(@made.find_last_where(it => it.0 == paper.pages) else panic("it was made"))
+    }
+
     @rulings[paper.id()] = (paper.votes, decision)
     @checked.swap_remove(paper.id())
     if @has_withheld_parent(paper, papers) { @checked.add(paper.id()) }
+    if @ruling_on(paper) is not none { @made.push((paper.pages, decision)) }
   }
 
   if paper.acts.gives_reason {
@@ -60,6 +69,13 @@ fn Said.hear(edit self, paper: Paper, papers: [Paper]) {
   if paper.acts.sends_alone { @alone.add(paper.id()) }
   if paper.acts.tick is some(field) {
     for page in paper.pages { @ticks.add((page, field)) }
+  }
+}
+
+fn Said.see(edit self, paper: Paper, tables: Reports) {
+  links = tables.links.filter(it => paper.pages.has(it.review_number))
+  for link in links {
+    @forms[link.review_number] = links.map(it => (it.review_number, it.status))
   }
 }
 
@@ -86,6 +102,20 @@ fn Said.is_to(self, decision: Decision, paper: Paper) -> Bool {
 
 fn Said.has_withheld_parent(self, paper: Paper, papers: [Paper]) -> Bool {
   papers.any(it => it.pages.has(paper.named else "") and @is_to(:withhold, it))
+}
+
+// Whether a lapsed ruling stands in the way of what the reviewers say.
+fn Said.has_lapsed(self, paper: Paper) -> Bool {
+  form = List.filled_by(
+    paper.pages.size,
+    at => (paper.pages[at], Text(if objects(paper.votes[at]) { "Redacted" } else { "Produced" })),
+  )
+
+  @ruling_on(paper) is none
+    and paper.pages.any(
+      page => @made.last_where(it => it.0.has(page)) is some((_, ruled)) and ruled != :produce
+    )
+    and paper.pages.any(page => @forms.get(page) != form)
 }
 
 fn Said.marked(self, paper: Paper) -> List<Field> {
@@ -145,6 +175,7 @@ fn check_pages(paper: Paper, tables: Reports, said: Said) {
 fn check_document(paper: Paper, tables: Reports, said: Said) {
   check_pages(paper, tables, said)
   row = row_of(tables, paper.id()) else return
+  expect row.status == "Withheld" or not said.has_lapsed(paper)
   if row.status == "Produced" {
     expect row.pages == paper.pages.size and said.is_to(:produce, paper)
     return
@@ -205,16 +236,17 @@ fn check_reread(before: Reports, now: Reports) {
 
 // A withheld or redacted document's marks hold in each row that has ever had one of its pages. So
 // do the reviewers' marks on a family that they've left out, where no ruling counts, and on a
-// document that isn't redacted until it's ruled on, since its parent is withheld.
+// document that isn't redacted until it's ruled on, since its parent is withheld or a ruling has
+// lapsed.
 fn check_marks(paper: Paper, papers: [Paper], tables: Reports, said: Said) {
   is_left_out = is_unwanted(paper, papers)
   if not is_left_out and not said.is_to(:withhold, paper) and not said.is_to(:redact, paper) {
     return
   }
 
-  is_in_question = said.is_to(:redact, paper)
-    and said.has_withheld_parent(paper, papers)
+  is_unchecked = said.has_withheld_parent(paper, papers)
     and not (said.ruling_on(paper) is not none and said.checked.has(paper.id()))
+  is_in_question = said.is_to(:redact, paper) and (is_unchecked or said.has_lapsed(paper))
   fields = if is_left_out or is_in_question { Said {}.marked(paper) } else { said.marked(paper) }
   for row in paper.pages.filter_map(page => row_of(tables, page)) {
     for field in fields { expect cells(row)[Int(field)] == "[Private]" }
@@ -272,6 +304,7 @@ fn check_series(first: [Sketch], rounds: [Round]) {
     for paper in papers {
       check_family(paper, papers, tables, said, sent)
       check_document(paper, tables, said)
+      said.see(paper, tables)
     }
 
     check_ahead(edit ahead, papers, tables, sent)

@@ -100,7 +100,7 @@ fn act(step: Step, edit matter: Matter, edit diary: Diary) {
     :undo(place) => {
       outcome = case_at(matter, place).outcomes[0]
       if outcome.verdict is not :ruled(_) { return }
-      matter.undo(outcome.member.document)
+      conflicts.undo(edit matter.choices, outcome.member.document)
       diary.forget(outcome.member.document.id())
     }
     :lock => {

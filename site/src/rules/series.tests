@@ -1,9 +1,8 @@
 // A generated series of exports, and a matter that takes them in as matter.stet does.
 import ./choices { Choices }
 import ./columns { Decision }
-import ./conflicts { Ruling }
+import ./conflicts
 import ./details { Field }
-import ./documents { Document }
 import ./helpers
 import ./hidden { Hidden }
 import ./history { History }
@@ -230,13 +229,9 @@ pub fn Matter.read_text(edit self, export: Str) {
 pub fn Matter.rule(edit self, id: Str, decision: Decision) {
   for family in @review.families {
     if family.members.first_where(it => it.document.id() == id) is some(member) {
-      @choices.rulings[id] = Ruling.on(member, decision, family, @choices.rulings)
+      conflicts.rule(edit @choices, member, decision, family)
     }
   }
-}
-
-pub fn Matter.undo(edit self, document: Document) {
-  _ = @choices.rulings.swap_remove(document.id())
 }
 
 pub fn Matter.decide(edit self, papers: [Paper]) {

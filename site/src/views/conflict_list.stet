@@ -39,6 +39,24 @@ pub view ConflictList() {
   </Paged>
 }
 
+// A question's title, and the advice under it.
+fn wording(question: conflicts.Question) -> (Text, Text) {
+  match question {
+    :disagreement => ("The reviewers disagree", "It needs one ruling for the whole document.")
+    :unreviewed => ("Not fully reviewed", "At least one page has no decision.")
+    :splits_family => (
+      "Would split a family",
+      "The rest of its family is going, so it needs a place or a placeholder.",
+    )
+    :parent_withheld =>
+      ("Its parent is withheld", "Check that it doesn't give away what its parent says.")
+    :lapsed(ruled) => (
+      "Your ruling has lapsed",
+      "You had ruled {locale.list(ruled.map(it => Text(it.label)))}, but the reviewers now agree to send it.",
+    )
+  }
+}
+
 view Question(case: Case, position: Int) {
   verdict = case.outcomes[position].verdict
   document = case.outcomes[position].member.document
@@ -50,7 +68,8 @@ view Question(case: Case, position: Int) {
 
   <div class="question" class.settled={verdict is :ruled(_)}>
     if verdict is :open(question) {
-      <p><strong>{question.title}</strong>" {question.advice}"</p>
+      (title, advice) = wording(question)
+      <p><strong>{title}</strong>" {advice}"</p>
     } else {
       <p><strong>"You've ruled on this"</strong></p>
     }
