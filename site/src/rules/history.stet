@@ -1,4 +1,5 @@
 // Looks up what was last delivered for a review page, and says how an item differs from that.
+import ./conflicts { is_objected_to, pages_to_redact }
 import ./details { Field }
 import ./documents { Document }
 import ./hidden { Marks }
@@ -177,8 +178,8 @@ pub spec fn History.has_as_reviewed(self, document: Document) -> Bool {
     @entry_of(page.id) is some(entry)
       and entry.item.placeholder is none
       and entry.item.pages == document.page_ids()
-      and every offset, own in document.pages {
-        entry.item.redacts(offset) == any vote in own.votes { vote.decision is :redact | :withhold }
+      and every offset, own in entry.item.pages {
+        entry.item.redacts(offset) == is_objected_to(document, own)
       }
   }
 }
@@ -187,12 +188,13 @@ pub fn History.went_as_reviewed(self, document: Document) -> Bool {
   claim result == @has_as_reviewed(document)
 
   pages = document.page_ids()
-  covers = document.pages.map(page => page.votes.any(vote => vote.keeps_back()))
+  objected = Set.of(pages_to_redact(document))
   pages.all(page => @has(page)) and @latest_entries(pages).all(entry => {
     item = entry.item
     not item.is_withheld()
       and item.pages == pages
-      and List.filled_by(pages.size, offset => item.redacts(offset)) == covers
+      and List.filled_by(pages.size, offset => item.redacts(offset))
+        == pages.map(page => objected.has(page))
   })
 }
 

@@ -2,13 +2,14 @@
 // matter.stet and the Handover stage make.
 import time
 import ./choices { Choices }
-import ./conflicts { is_marked_by_all, is_settled, is_unwanted, ruled_for }
+import ./conflicts { is_marked_by_all, is_objected_to, is_settled, is_unwanted, ruled_for }
 import ./details { Field }
 import ./documents { Document }
 import ./families { Family, Member }
 import ./hidden { Hidden }
 import ./history { History, latest }
 import ./items { Bundle, Item }
+import ./last_rulings { all_rulings, keeps_back }
 import ./ledger { Ledger, Numbering, a_delivery_runs_on, entries_of, numbers_run_on, runs_on }
 import ./plan { Case, examine_all, ready_bundles }
 import ./plan_rules { has_outcomes, went_ahead }
@@ -85,6 +86,30 @@ spec fn respects_redactions(item: Item, document: Document, choices: Choices) ->
   }
 }
 
+// A page whose last ruling kept it back goes only under a ruling that's no older, or as it last
+// went.
+spec fn respects_rulings(
+  item: Item,
+  document: Document,
+  choices: Choices,
+  history: History,
+) -> Bool {
+  item.placeholder is not none or every offset, page in document.pages {
+    every ruling in all_rulings(choices) {
+      if keeps_back(ruling, page.id, all_rulings(choices)) {
+        (ruled_for(document, choices) is not none
+            and choices.rulings.get(document.id()) is some(newer)
+            and newer.turn >= ruling.turn)
+          or (history.entry_of(page.id) is some(entry)
+            and entry.item.placeholder is none
+            and entry.item.pages == item.pages
+            and offset < item.pages.size
+            and entry.item.redacts(offset) == item.redacts(offset))
+      }
+    }
+  }
+}
+
 // Whether a document of the export may go as this item.
 spec fn may_go_as(
   item: Item,
@@ -96,6 +121,7 @@ spec fn may_go_as(
   item.pages == member.document.page_ids()
     and not is_unwanted(family)
     and respects_redactions(item, member.document, choices)
+    and respects_rulings(item, member.document, choices, history)
     and if item.placeholder is none and item.redaction is none {
       is_settled(member, :produce, family, choices, history)
     } else {
@@ -114,7 +140,7 @@ spec fn may_go(item: Item, families: [Family], choices: Choices, history: Histor
 
 // Each row of the next delivery is a document of the export, from a family that the reviewers
 // haven't wholly left out. It's produced in full only if that was settled, and otherwise it shows
-// no marked field. Either way, it respects the pages that were marked Redact.
+// no marked field. Either way, it respects the pages that were marked Redact or ruled back.
 pub proof fn the_next_index_has_only_what_may_go(
   families: [Family],
   choices: Choices,
@@ -362,6 +388,14 @@ proof fn an_item_may_go(
   require has_outcomes(case, family, choices, history, saved) and 0 <= at < family.members.size
   claim if case.outcomes[at].item is some(item) {
     may_go_as(item, family.members[at], family, choices, history)
+  }
+
+  item = case.outcomes[at].item else return
+  document = family.members[at].document
+  if item.placeholder is none and ruled_for(document, choices) is none {
+    prove every offset, page in item.pages {
+      item.redacts(offset) == is_objected_to(document, page)
+    }
   }
 }
 
