@@ -104,3 +104,35 @@ test "a lapsed ruling asks nothing if the reviewers agree on just what was last 
     expect questions(tab) == [lapsed("Redact")]
   }
 }
+
+const ann = "a,Y,,Produce,Ann,,,Memo"
+
+test "a ruling lapses if other reviewers make the same decisions, and counts again for its own" {
+  tab = open_ruled([ann, "a,Y,,Withhold,Bo,Unsure,,Memo"], "Produce a")
+  (first, second) = each(("Bo", "Ann"), ("Cy", "Di"), ("Ann", "bo"), ("Ann", ""))
+  read(tab, ["a,Y,,Produce,{first},,,Memo", "a,Y,,Withhold,{second},Legal advice,Title,Memo"])
+  expect counts(tab) == "1 held back, 0 to deliver"
+  read(tab, [ann, "a,Y,,Withhold,Bo,Advice,,Memo"])
+  expect counts(tab) == "0 held back, 1 to deliver"
+}
+
+test "the same reviews in another order keep their ruling, and leave a locked index as it was" {
+  bo = "a,Y,,Withhold,Bo,Advice,Title,Memo"
+  tab = open_ruled([ann, bo], "Produce a")
+  lock(tab)
+  read(tab, [bo, ann])
+  expect counts(tab) == "0 held back, 0 to deliver"
+  expect index(tab) == ["PROD000001", "PROD000001", "Produced", "Memo"]
+}
+
+test "a ruling that was saved without its reviewers goes by the order of the decisions" {
+  tab = open_with([ann, "a,Y,,Withhold,Bo,,,Memo"])
+  saved = `{"rulings":{"a":{"decision":"produce","basis":[{"page":"a","decisions":["produce","withhold"]}],"is_under_withheld":false}}}`
+  tab.store(:unsent, "choices", saved)
+  tab.reload()
+  expect counts(tab) == "0 held back, 1 to deliver"
+  read(tab, ["a,Y,,Produce,Cy,,,Memo", "a,Y,,Withhold,Di,,,Memo"])
+  expect counts(tab) == "0 held back, 1 to deliver"
+  read(tab, ["a,Y,,Withhold,Bo,,,Memo", ann])
+  expect counts(tab) == "1 held back, 0 to deliver"
+}
