@@ -1,5 +1,6 @@
 // Stage 4 finds the decisions that conflict, and applies the coordinator's rulings on them.
 import json { Json }
+import ./basis { Opinions, basis_of, has_same_reviews, still_fits }
 import ./choices { Choices }
 import ./columns { Decision }
 import ./documents { Document }
@@ -35,7 +36,6 @@ pub data Ruling {
   turn: Int = 0,
 }
 
-pub data Opinions { page: Text, decisions: List<Decision> }
 pub Ruling is Json
 
 // Whether the reviews that it was made on left the coordinator this choice.
@@ -91,18 +91,6 @@ pub fn undo(edit choices: Choices, document: Document) {
   } else {
     _ = choices.rulings.swap_remove(document.id())
   }
-}
-
-fn basis_of(document: Document) -> List<Opinions> {
-  claim result.size == document.pages.size
-  claim every i, page in document.pages {
-    result[i].page == page.id and result[i].decisions == page.votes.map(vote => vote.decision)
-  }
-
-  document.pages.map(page => Opinions {
-    page: page.id,
-    decisions: page.votes.map(vote => vote.decision),
-  })
 }
 
 pub spec fn is_marked_by_all(page: Page, decision: Decision) -> Bool {
@@ -168,7 +156,7 @@ spec fn is_backed(verdict: Verdict, document: Document, choices: Choices) -> Boo
     :agreed(decision) => is_unanimous(document, decision)
     :ruled(decision) => choices.rulings.get(document.id()) is some(ruling)
       and ruling.decision == decision
-      and ruling.basis == basis_of(document)
+      and has_same_reviews(document, ruling.basis)
       and is_allowed(document, decision)
     :open(_) => true
   }
@@ -196,7 +184,7 @@ spec fn needs_new_ruling(document: Document, choices: Choices, history: History)
 // What the coordinator has ruled on these same reviews, if they allow it.
 pub spec fn ruled_for(document: Document, choices: Choices) -> Decision? {
   ruling = choices.rulings.get(document.id()) else return none
-  counts = ruling.basis == basis_of(document)
+  counts = has_same_reviews(document, ruling.basis)
     and is_allowed(document, ruling.decision)
     and not is_overruled(ruling, document, choices)
   if counts { ruling.decision } else { none }
@@ -207,7 +195,10 @@ fn ruling_on(document: Document, choices: Choices, last: Map<Text, LastRuling>) 
   claim result == ruled_for(document, choices)
 
   ruling = try choices.rulings.get(document.id())
-  if ruling.basis != basis_of(document) or not may_rule(document, ruling.decision) { return none }
+  if not still_fits(ruling.basis, document) or not may_rule(document, ruling.decision) {
+    return none
+  }
+
   if ruling.decision is :withhold | :leave_out { return ruling.decision }
   is_kept_since = document.pages.any(
     page => last.get(page.id) is some(later)

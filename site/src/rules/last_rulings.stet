@@ -1,8 +1,9 @@
 // Finds the coordinator's last ruling on each page. A ruling to keep a page back still matters once
 // it has lapsed, even if the page is in another document by then.
+import ./basis { Opinions }
 import ./choices { Choices }
 import ./columns { Decision }
-import ./conflicts { Opinions, Ruling }
+import ./conflicts { Ruling }
 
 pub data LastRuling { turn: Int, decision: Decision }
 
