@@ -105,6 +105,25 @@ test "a quotation mark that isn't closed doesn't take the next rows into a title
     == ["2: A quotation mark here isn't closed until a later row. Close it, or take it out."]
 }
 
+const joined_rows = "2: This row runs over several lines, and has enough separators for two rows. Close its quotation mark, or take the line breaks out of its cells."
+
+test "two stray quotation marks don't join two rows that have a quoted comma" {
+  text = """
+    Page,Title,To,Break,Decision,Private
+    a,"Project Owl,Cy,Y,Withhold,Title
+    b,Pipe 12","Roe, Ann",Y,Produce,
+    """
+
+  expect complaints(text) == [joined_rows]
+}
+
+test "a row that's quoted properly may have several lines or two rows' commas, but not both" {
+  top = "Page,To,Break,Decision"
+  expect read_pages("{top}\na,\"Roe, Ann\nPoe, Cy\",Y,Produce").pages.size == 1
+  expect complaints("{top}\na,\"Roe, Ann; Doe, Bo\nPoe, Cy\",Y,Produce") == [joined_rows]
+  expect read_pages("{top}\na,\"Roe, Ann; Doe, Bo Poe, Cy\",Y,Produce").pages.size == 1
+}
+
 test "a cell of several lines may have more commas than a row does" {
   text = "Page,Break,Decision,To\nR1,Y,Produce,\"Ann,\nBo, Cy, Di, Ed, Flo\""
   expect read_pages(text).pages[0].details.to == "Ann,\nBo, Cy, Di, Ed, Flo"
