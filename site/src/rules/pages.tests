@@ -159,6 +159,38 @@ test "however its quotation marks fall, an export is refused or has a page for e
   expect list.pages.map(page => page.id) == List.filled_by(titles.size, n => Text("R{n}"))
 }
 
+// A cell as someone might type it, with quotation marks that may not pair up.
+table Typed | text: Str {
+  blank     | ""
+  opening   | "\"Owl"
+  closing   | "Pipe 12\""
+  ditto     | "\""
+  quoted    | "\"Roe, Ann\""
+  doubled   | "\"12\"\", bent\""
+}
+
+// Two columns of free text can be anywhere among the others.
+test "stray quotation marks never make one page out of two whole rows" {
+  (separator, ending) = each((",", "\n"), (",", "\r"), (";", "\r\n"), ("\t", "\n"))
+  (title_at, to_at) = (each(0..4), each(0..5))
+  between = each(0, 1)
+  pairs = Typed.all.flat_map(title => Typed.all.map(to => (title.text, to.text)))
+  for first in pairs {
+    for last in pairs {
+      typed = [("Title", "To"), first] + List.filled(between, ("Memo", "Cy")) + [last]
+      var rows: List<List<Text>> = [["Page", "Break", "Decision"]]
+      for n in 1..typed.size { rows.push(["R{n}", "Y", "Withhold"]) }
+      for n, edit row in rows {
+        row.insert(title_at, typed[n].0.replace(",", separator))
+        row.insert(to_at, typed[n].1.replace(",", separator))
+      }
+
+      list = read_pages(rows.map(row => row.join(separator)).join(ending)) catch _ { continue }
+      expect list.pages.map(page => page.id) == List.filled_by(rows.size - 1, n => Text("R{n + 1}"))
+    }
+  }
+}
+
 test "an export that's quoted properly is read as it was written" (titles: List<Wording>) {
   if titles.is_empty() { return }
   var writer = if each(true, false) {
