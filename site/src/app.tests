@@ -99,6 +99,16 @@ test "a saved export with two different pages under one number leaves its delive
   expect docket(tab) == "Locked PROD000001" and column(tab, 5) == ["Invoice"]
 }
 
+test "a saved export whose row could be two has no draft, and leaves its deliveries readable" {
+  tab = open_with(["a,Y,,Produce,,,Invoice"])
+  lock(tab)
+  tab.store(:local, "export", `{"text":"Page,Break,Decision,To\nb,Y,Produce,\"Ann,\nBo, Cy, Di\""}`)
+  tab.reload()
+  expect tab.has_text(css(".problems li"), "Line 2: This row runs over several lines")
+  go_to(tab, "Handover")
+  expect docket(tab) == "Locked PROD000001" and column(tab, 5) == ["Invoice"]
+}
+
 test "a file can be dropped, and a misnamed column is pointed out" {
   tab = open_tab("/")
   tab.add_file("photo.csv", "text/csv", [0xff, 0xfe])

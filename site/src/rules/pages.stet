@@ -44,15 +44,12 @@ fn Header.cell(self, row: [Text], column: Column) -> Text {
 
 data Row { line: Int, cells: List<Text> }
 
-// Two stray quotation marks make one cell of all the rows between them. A cell may have several
-// lines, but not if they look like whole rows once the quotation marks are taken away.
-fn Row.has_swallowed_rows(self, header: Header, separator: csv.Separator) -> Bool {
+// Two stray quotation marks make one cell of all that's between them. Nothing tells that for sure
+// from a cell that's quoted properly, so this goes by the separators alone.
+fn Row.could_be_two(self, header: Header, separator: csv.Separator) -> Bool {
   if not @cells.any(cell => cell.has('\n') or cell.has('\r')) { return false }
-  unquoted = @cells.join("{Char(separator)}").replace("\r", "\n")
-  lines = unquoted.lines().map(line => line.split(separator).list().map(cell => Text(cell)))
-  whole = lines.filter(cells => cells.size >= header.names.size)
-  whole.size > 1
-    and whole[1..].any(cells => columns.read_break(header.cell(cells, :starts)) is not none)
+  separators = @cells.size - 1 + @cells.sum(cell => cell.bytes.count(byte => byte == separator))
+  separators >= 2 * (header.names.size - 1)
 }
 
 pub spec fn has_distinct_ids(pages: [Page]) -> Bool {
@@ -67,8 +64,8 @@ pub fn read_pages(text: Str) -> PageList fails Refused {
   separator = csv.guess_separator(text)
   rows = read_rows(text, separator)
   header = read_header(rows.first() else fail Refused.at(1, :no_pages))
-  if rows.first_where(row => row.has_swallowed_rows(header, separator)) is some(row) {
-    fail Refused.at(row.line, :unclosed_quote)
+  if rows.first_where(row => row.could_be_two(header, separator)) is some(row) {
+    fail Refused.at(row.line, :joined_rows)
   }
 
   if rows.size == 1 { fail Refused.at(rows[0].line, :no_pages) }

@@ -94,6 +94,8 @@ test "any text is read or refused, without a panic" (text: Text) {
   _ = complaints("Page,Break,Decision\n{text}")
 }
 
+const joined_rows = "2: This row runs over several lines, and has enough separators for two rows. Close its quotation mark, or take the line breaks out of its cells."
+
 test "a quotation mark that isn't closed doesn't take the next rows into a title" {
   rows: List<Text> = [
     "Page\tBreak\tDecision\tPrivate\tTitle",
@@ -101,11 +103,8 @@ test "a quotation mark that isn't closed doesn't take the next rows into a title
     "b\tY\tWithhold\tTitle\tSecret",
     "c\tY\tProduce\t\tPipe 5\"",
   ]
-  expect complaints(rows.join("\n"))
-    == ["2: A quotation mark here isn't closed until a later row. Close it, or take it out."]
+  expect complaints(rows.join("\n")) == [joined_rows]
 }
-
-const joined_rows = "2: This row runs over several lines, and has enough separators for two rows. Close its quotation mark, or take the line breaks out of its cells."
 
 test "two stray quotation marks don't join two rows that have a quoted comma" {
   text = """
@@ -124,9 +123,22 @@ test "a row that's quoted properly may have several lines or two rows' commas, b
   expect read_pages("{top}\na,\"Roe, Ann; Doe, Bo Poe, Cy\",Y,Produce").pages.size == 1
 }
 
-test "a cell of several lines may have more commas than a row does" {
-  text = "Page,Break,Decision,To\nR1,Y,Produce,\"Ann,\nBo, Cy, Di, Ed, Flo\""
-  expect read_pages(text).pages[0].details.to == "Ann,\nBo, Cy, Di, Ed, Flo"
+test "with six columns, a row of several lines is refused at ten separators, and named by its first" {
+  (separator, line_break) = (each(",", ";", "\t"), each("\n", "\r\n", "\r"))
+  (in_title, in_to) = (each(0..6), each(0..6))
+  to = "Ann{line_break}Bo{"{separator}Cy".repeat(in_to)}"
+  rows: List<List<Text>> = [
+    ["Page", "Break", "Decision", "Title", "To", "MD5"],
+    ["R1", "Y", "Produce", "\"Two\nlines\"", "", ""],
+    ["R2", "Y", "Produce", "\"{separator.repeat(in_title)}\"", "\"{to}\"", ""],
+  ]
+
+  text = rows.map(row => row.join(separator)).join("\n")
+  if 5 + in_title + in_to < 10 {
+    expect read_pages(text).pages[1].details.to == to
+  } else {
+    expect read_pages(text) fails Refused.at(4, :joined_rows)
+  }
 }
 
 table Wording | text: Str {

@@ -6,7 +6,7 @@ import ./details { Field }
 pub type Fault =
   | no_pages
   | bad_quotes
-  | unclosed_quote
+  | joined_rows
   | missing_column(Column)
   | repeated_column(Column)
   | cell_count(found: Int, wanted: Int)
@@ -32,8 +32,7 @@ pub fn Fault.message(self) -> Text {
   match self {
     :no_pages => "There are no pages. Paste a row of column names, and then a row for each page."
     :bad_quotes => "A quotation mark or a line break is out of place."
-    :unclosed_quote =>
-      "A quotation mark here isn't closed until a later row. Close it, or take it out."
+    :joined_rows => "This row runs over several lines, and has enough separators for two rows. Close its quotation mark, or take the line breaks out of its cells."
     :missing_column(column) => "The first row needs a column called {column.label()}."
     :repeated_column(column) => "Two columns could be the {column.label()} column. Rename one."
     :cell_count(found, wanted) =>
