@@ -136,3 +136,57 @@ test "a ruling that was saved without its reviewers goes by the order of the dec
   read(tab, ["a,Y,,Withhold,Bo,,,Memo", ann])
   expect counts(tab) == "1 held back, 0 to deliver"
 }
+
+const late_objection: List<Text> = [ann, "a,Y,,Withhold,Bo,Advice,,Memo"]
+
+test "a ruling that agrees with what was delivered can still be changed or undone" {
+  tab = open_with([ann])
+  lock(tab)
+  delivered = download(tab, "Index")
+  read(tab, late_objection)
+  answer(tab, "Produce a")
+  if each(false, true) { tab.reload() }
+  expect questions(tab) == ["You've ruled on this"] and tab.is_visible("No family is held back.")
+  expect counts(tab) == "0 held back, 0 to deliver"
+  expect tab.texts(css("[aria-pressed=true]")) == ["Produce"]
+    and tab.is_visible("Undo the ruling on a")
+
+  answer(tab, "Withhold a")
+  expect tab.texts(css(".change")) == [
+    "PROD000001 was produced, but is now withheld. The other side already has it, so ask for it back.",
+  ]
+  go_to(tab, "Handover")
+  expect download(tab, "Index") == delivered
+
+  answer(tab, "Undo the ruling on a")
+  expect tab.texts(css("article .badge")) == ["In conflict"]
+  go_to(tab, "Handover")
+  expect download(tab, "Index") == delivered
+}
+
+test "the cards of delivered families come last, and only those with a ruling have one" {
+  sent: List<Text> = ["a,Y,,,,,,", "b,Y,,Produce,,,,", "c,Y,gone,,,,,"]
+  tab = open_ruled(sent, "Withhold a")
+  for button in ["Produce c", "Send c without its parent"] { tab.click(button) }
+  lock(tab)
+  read(tab, sent + ["d,Y,,,,,,", "e,Y,,,,,,", "f,Y,,,,,,"])
+  for button in ["Produce d", "Leave out f"] { answer(tab, button) }
+  expect tab.texts(css("article .review-number")) == ["d", "e", "f", "a", "c"]
+  expect tab.texts(css("article .badge"))
+    == ["Ready", "In conflict", "Left out", "Delivered", "Delivered"]
+  expect tallies(tab)[3] == "1 held back" and tab.count(css(".question input")) == 0
+}
+
+test "a ruling can still be undone once its family has raised a question about it" {
+  (ruled, other, question) = each(
+    ("Leave out", "Produce", "Would split a family"),
+    ("Produce", "Withhold", "Its parent is withheld"),
+  )
+
+  tab = open_ruled(["e,Y,,,,,,", "a,Y,e,,,,,"], "{ruled} a")
+  answer(tab, "{other} e")
+  expect questions(tab)[1].starts_with(question) and tab.is_visible("You had ruled {ruled}.")
+  answer(tab, "Undo the ruling on a")
+  expect questions(tab)[1].starts_with("Not fully reviewed")
+    and not tab.is_visible("Undo the ruling on a")
+}
