@@ -51,7 +51,7 @@ pub fn Case.was_delivered(self) -> Bool {
 }
 
 // Whether a family needs the coordinator, or has had a decision that can still be taken back.
-pub fn Case.is_flagged(self) -> Bool {
+fn Case.is_flagged(self) -> Bool {
   is_ruled = @outcomes.any(outcome => outcome.verdict is :ruled(_))
   match @standing {
     :in_conflict | :orphaned | :awaiting | :changed => true
@@ -60,6 +60,9 @@ pub fn Case.is_flagged(self) -> Bool {
     :delivered => false
   }
 }
+
+// The families that have a card at Conflicts.
+pub fn flagged(cases: [Case]) -> List<Case> { cases.filter(case => case.is_flagged()) }
 
 pub fn examine_all(
   families: [Family],

@@ -11,7 +11,7 @@ import ./history { History, latest }
 import ./items { Bundle, Item }
 import ./last_rulings { all_rulings, keeps_back }
 import ./ledger { Ledger, Numbering, a_delivery_runs_on, entries_of, numbers_run_on, runs_on }
-import ./plan { Case, examine_all, ready_bundles }
+import ./plan { Case, examine_all, flagged, ready_bundles }
 import ./plan_rules { has_outcomes, went_ahead }
 import ./reports { IndexRow, Reports }
 import ./row_rules { Rows, has_numbers, has_own_details, is_covered }
@@ -219,6 +219,25 @@ pub proof fn an_email_waits_for_what_went_ahead(
 
   if History.of(ledger) returns history and history.sent_ahead(page, parent) is some(sent) {
     prove went_ahead(page, sent, families[at], history)
+  }
+}
+
+// No family that's held back, and no ruling that counts, is without a card at Conflicts.
+pub proof fn every_ruling_has_a_card(
+  families: [Family],
+  choices: Choices,
+  history: History,
+  saved: Hidden,
+  at: Int,
+) {
+  require 0 <= at < families.size
+
+  spec is_ruled = not is_unwanted(families[at])
+    and any member in families[at].members { ruled_for(member.document, choices) is not none }
+
+  claim if examine_all(families, choices, history, saved) returns cases
+      and flagged(cases) returns cards {
+    if is_ruled or cases[at].standing.is_held() { cards.has(cases[at]) }
   }
 }
 

@@ -9,7 +9,7 @@ import ./family_card { FamilyCard }
 import ./paged { Paged }
 
 pub view ConflictList() {
-  live flagged = matter.cases.filter(case => case.is_flagged())
+  live flagged = plan.flagged(matter.cases)
 
   if matter.held_count == 0 {
     <p class="alert success"><Icon name={icons.circle_check}/>"No family is held back."</p>
