@@ -331,6 +331,18 @@ pub fn verdicts(
   })
 }
 
+// The ruling that counts for each member, even if the rest of the family has put it in question.
+pub fn rulings_in(family: Family, choices: Choices, last: Map<Text, LastRuling>) -> List<Decision?> {
+  proved require has_last(last, all_rulings(choices))
+  claim result.size == family.members.size
+  claim every position, member in family.members {
+    result[position] == if is_unwanted(family) { none } else { ruled_for(member.document, choices) }
+  }
+
+  is_left_out = family.members.all(member => is_left_out_by_all(member.document))
+  family.members.map(member => if is_left_out { none } else { ruling_on(member.document, choices, last) })
+}
+
 fn is_left_out_by_all(document: Document) -> Bool {
   document.pages.all(page => page.all_say(:leave_out))
 }

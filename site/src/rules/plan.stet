@@ -30,6 +30,8 @@ pub fn Standing.is_held(self) -> Bool { self is :in_conflict | :orphaned | :awai
 pub data Outcome {
   member: Member,
   verdict: Verdict,
+  // The coordinator's ruling, if one counts.
+  ruling: Decision?,
   item: Item?,
   delivered_as: Int?,
   change: Change?,
@@ -52,17 +54,16 @@ pub fn Case.was_delivered(self) -> Bool {
 
 // Whether a family needs the coordinator, or has had a decision that can still be taken back.
 fn Case.is_flagged(self) -> Bool {
-  is_ruled = @outcomes.any(outcome => outcome.verdict is :ruled(_))
-  match @standing {
-    :in_conflict | :orphaned | :awaiting | :changed => true
-    :ready => is_ruled or @missing_parent is not none or @was_delivered()
-    :left_out => is_ruled
-    :delivered => false
-  }
+  @standing.is_held()
+    or @outcomes.any(outcome => outcome.ruling is not none)
+    or (@standing == :ready and (@missing_parent is not none or @was_delivered()))
 }
 
-// The families that have a card at Conflicts.
-pub fn flagged(cases: [Case]) -> List<Case> { cases.filter(case => case.is_flagged()) }
+// The families that have a card at Conflicts, with those that have been delivered last.
+pub fn flagged(cases: [Case]) -> List<Case> {
+  cases.filter(case => case.is_flagged() and case.standing != :delivered)
+    + cases.filter(case => case.is_flagged() and case.standing == :delivered)
+}
 
 pub fn examine_all(
   families: [Family],
@@ -171,9 +172,10 @@ fn examine(
   }
 
   verdicts = conflicts.verdicts(family, choices, last, history)
+  rulings = conflicts.rulings_in(family, choices, last)
   outcomes = List.filled_by(
     verdicts.size,
-    i => outcome_of(family.members[i], family.id(), verdicts[i], choices, history, hidden),
+    i => outcome_of(family.members[i], family.id(), verdicts[i], rulings[i], choices, history, hidden),
   )
   can_reissue = outcomes.all(outcome => outcome.item is not none)
     and history.relatives(family.page_ids()).all(page => exported.has(page))
@@ -234,11 +236,13 @@ fn outcome_of(
   member: Member,
   family: Str,
   verdict: Verdict,
+  ruling: Decision?,
   choices: Choices,
   history: History,
   hidden: Hidden,
 ) -> Outcome {
-  claim result.member == member and result.verdict == verdict and follows_verdict(result)
+  claim result.member == member and result.verdict == verdict and result.ruling == ruling
+  claim follows_verdict(result)
   claim if result.item is some(item) { stands_for(item, member, family, choices, history, hidden) }
   claim (result.delivered_as is none) == is_unsent(member.document, history)
   claim if result.item is not none {
@@ -258,7 +262,7 @@ fn outcome_of(
     none
   }
 
-  Outcome { member, verdict, item, delivered_as: earlier?.first, change }
+  Outcome { member, verdict, ruling, item, delivered_as: earlier?.first, change }
 }
 
 // Whether these pages last went out in the same family as the email did.

@@ -2,7 +2,7 @@
 // and is kept apart from that code so that one slip can't change both.
 import ./choices { Choices }
 import ./columns { Decision }
-import ./conflicts { is_objected_to, is_settled }
+import ./conflicts { is_objected_to, is_settled, is_unwanted, ruled_for }
 import ./details { Field }
 import ./documents { Document }
 import ./families { Family, Member }
@@ -97,6 +97,7 @@ pub spec fn has_outcomes(
           (outcome.verdict.decision() == some(decision))
             == is_settled(family.members[i], decision, family, choices, history)
         })
+        and outcome.ruling == (if is_unwanted(family) { none } else { ruled_for(outcome.member.document, choices) })
         and follows_verdict(outcome)
         and (outcome.delivered_as is none) == is_unsent(outcome.member.document, history)
         and if outcome.item is some(item) {

@@ -1,4 +1,4 @@
-// Stage 4 asks the coordinator about each family that's held back.
+// Stage 4 asks the coordinator about each family that's held back, and shows their rulings.
 import icons { Icon }
 import locale
 import ../matter
@@ -20,7 +20,7 @@ pub view ConflictList() {
         for case in @flagged[from..to] {
           <FamilyCard case={case}>
             view notice() {
-              if case.missing_parent is some(parent) {
+              if case.standing != :delivered and case.missing_parent is some(parent) {
                 <MissingParent case={case} parent={parent}/>
               }
               if case.standing == :awaiting { <MissingAttachments case={case}/> }
@@ -59,6 +59,7 @@ fn wording(question: conflicts.Question) -> (Text, Text) {
 
 view Question(case: Case, position: Int) {
   verdict = case.outcomes[position].verdict
+  ruling = case.outcomes[position].ruling
   document = case.outcomes[position].member.document
 
   if verdict is :agreed(_) { return }
@@ -70,6 +71,7 @@ view Question(case: Case, position: Int) {
     if verdict is :open(question) {
       (title, advice) = wording(question)
       <p><strong>{title}</strong>" {advice}"</p>
+      if ruling is some(decision) { <p>"You had ruled {decision.label}."</p> }
     } else {
       <p><strong>"You've ruled on this"</strong></p>
     }
@@ -94,7 +96,7 @@ view Question(case: Case, position: Int) {
           {decision.label}
         </button>
       }
-      if verdict is :ruled(_) {
+      if ruling is not none {
         <button
           class="small ghost end"
           aria-label="Undo the ruling on {document.id()}"
