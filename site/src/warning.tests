@@ -1,0 +1,63 @@
+// A reason that repeats a private field of its family is pointed out.
+import csv
+import test_tabs { BrowserTab, css, role }
+import ./steps { column, docket, download, go_to, lock, open_with, replace_export }
+
+with test_tabs
+
+const email = "e,Y,,Withhold,Legal advice,Title,Project Owl"
+const chart = "a,Y,e,Withhold,Attached to PROJECT OWL,,Chart"
+const repeats_email = "The reason for a repeats the private Title field of e."
+const repeats_own = "The reason for a repeats its private Title field."
+
+fn at_placeholders(tab: BrowserTab) -> List<Text> {
+  go_to(tab, "Placeholders")
+  tab.texts(css(".fields .alert"))
+}
+
+fn at_handover(tab: BrowserTab) -> List<Text> {
+  go_to(tab, "Handover")
+  tab.texts(css(".leaks li"))
+}
+
+fn reissue(tab: BrowserTab, family: Str) {
+  go_to(tab, "Conflicts")
+  tab.click("Reissue the family of {family} under new numbers")
+}
+
+test "a reason that repeats its email's private title is pointed out, and is locked as it was" {
+  tab = open_with([email, chart])
+  expect at_placeholders(tab) == [repeats_email] and at_handover(tab) == [repeats_email]
+  lock(tab)
+  expect at_handover(tab) == [repeats_email]
+  expect csv.rows(download(tab, "Log").text(), ',')[2][1] == "Attached to PROJECT OWL"
+}
+
+test "another family's reason isn't searched" {
+  tab = open_with([email, chart.replace("Y,e", "Y,")])
+  expect at_placeholders(tab).is_empty() and at_handover(tab).is_empty()
+}
+
+test "a reissue's reason is searched for a title that only an earlier delivery had" {
+  tab = open_with(["a,Y,,Withhold,Advice on Project Owl,,Project Owl"])
+  lock(tab)
+  replace_export(tab, ["a,Y,,Withhold,Advice on Project Owl,Title,"])
+  tab.click(role(:tab, "Withheld log"))
+  expect column(tab, 2) == ["[Private]"] and at_handover(tab).is_empty()
+
+  reissue(tab, "a")
+  expect at_placeholders(tab) == [repeats_own] and at_handover(tab) == [repeats_own]
+  lock(tab)
+  expect docket(tab) == "Locked PROD000002" and at_handover(tab) == [repeats_own]
+}
+
+test "a locked reason is pointed out once its email's title is marked, whatever is exported next" {
+  tab = open_with(["e,Y,,Produce,,,Project Owl", chart])
+  lock(tab)
+  expect at_handover(tab).is_empty()
+  exports: List<List<Text>> = [[email, chart], [email], ["z,Y,,,,,"]]
+  for rows in exports {
+    replace_export(tab, rows)
+    expect at_handover(tab) == [repeats_email]
+  }
+}
