@@ -1,5 +1,7 @@
 # Reviews
 
+These have been mended since: the first review's bugs 1, 2 and 5, the second's bugs 1, 3 and 4 and the first half of its bug 2, and a ruling to withhold that lapses into Produce.
+
 ## 2027-01-09, of c5ff987
 
 I drove the built site in Chromium, and read its downloads. I tried late marks, reissues, changed rulings, splits, filled blanks, odd text, second reviews, odd settings, two tabs, a backup that was cut short or restored twice, a killed browser, printing the sheets, 16,000 documents in one volume, and 2,000 questions in one family.

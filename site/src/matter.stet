@@ -16,6 +16,7 @@ import ./rules/history { History }
 import ./rules/ledger { Ledger, Numbering }
 import ./rules/plan
 import ./rules/problems { Problem, Refused }
+import ./rules/reasons { Versions }
 import ./rules/review { Review }
 import ./rules/withheld { hidden_now, list_withheld }
 
@@ -76,6 +77,7 @@ pub live cases = plan.examine_all(@review.families, @choices, @history, @saved_h
 pub live hidden = hidden_now(@saved_hidden.value, @cases, @history)
 pub live held_count = @cases.count(case => case.standing.is_held())
 pub live withheld = list_withheld(@cases)
+pub live versions = Versions.of(@review.documents, @ledger)
 
 pub live is_empty =
   @export_text.is_empty() and @choices == Choices {} and @ledger.delivered.is_empty()

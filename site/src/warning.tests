@@ -61,3 +61,45 @@ test "a locked reason is pointed out once its email's title is marked, whatever 
     expect at_handover(tab) == [repeats_email]
   }
 }
+
+test "a reissue's reason is searched for what its row was filled with" {
+  columns = "Page,Break,Parent,Decision,Reason,Private,From"
+  tab = open_with(["e,Y,,Produce,,,Ann Roe", "a,Y,e,Withhold,For Ann Roe,,"], columns: columns)
+  is_filled = each(false, true)
+  go_to(tab, "Volumes")
+  if is_filled { tab.click("Fill attachments' blanks from their emails") }
+  lock(tab)
+  replace_export(tab, ["e,Y,,Produce,,,", "a,Y,e,Withhold,For Ann Roe,From,"], columns: columns)
+  reissue(tab, "e")
+  expect at_placeholders(tab).join("")
+    == if is_filled { "The reason for a repeats its private From field." } else { "" }
+}
+
+test "a title is searched for whichever of its pages it was delivered under" {
+  tab = open_with(["a,Y,,Withhold,,,Memo", "b,Y,a,Withhold,,,Owl"])
+  lock(tab)
+  replace_export(tab, ["a,Y,,Withhold,On owl,Title,Memo", "b,,,Withhold,,,"])
+  reissue(tab, "a")
+  expect at_placeholders(tab) == [repeats_own] and at_handover(tab) == [repeats_own]
+}
+
+test "a reason that repeats a large family's private title names its own, ten others, and a count" {
+  set_time_limit(120s)
+  tab = open_with(List.filled_by(500, n => "d{n},Y,d0,Withhold,On owl,Title,Owl"))
+  warnings = ["The reason for d0 repeats its private Title field."]
+    + List.filled_by(10, n => "The reason for d0 repeats the private Title field of d{n + 1}.")
+    + ["The reason for d0 repeats 489 more private fields of its family."]
+  expect at_placeholders(tab)[..12] == warnings
+  shown = at_handover(tab)
+  expect shown[..12] == warnings and shown.size == 500 * 12
+}
+
+test "a long redacted document with a reason for each page leaves the other warnings readable" {
+  set_time_limit(120s)
+  pages = List.filled_by(
+    4000,
+    n => Text("p{n},{n == 0},,Redact,Bank details of employee no. {10_000 + n},,"),
+  )
+  tab = open_with(pages + [email, chart])
+  expect at_handover(tab) == [repeats_email]
+}

@@ -332,7 +332,11 @@ pub fn verdicts(
 }
 
 // The ruling that counts for each member, even if the rest of the family has put it in question.
-pub fn rulings_in(family: Family, choices: Choices, last: Map<Text, LastRuling>) -> List<Decision?> {
+pub fn rulings_in(
+  family: Family,
+  choices: Choices,
+  last: Map<Text, LastRuling>,
+) -> List<Decision?> {
   proved require has_last(last, all_rulings(choices))
   claim result.size == family.members.size
   claim every position, member in family.members {
@@ -340,7 +344,11 @@ pub fn rulings_in(family: Family, choices: Choices, last: Map<Text, LastRuling>)
   }
 
   is_left_out = family.members.all(member => is_left_out_by_all(member.document))
-  family.members.map(member => if is_left_out { none } else { ruling_on(member.document, choices, last) })
+  family.members.map(member => if is_left_out {
+    none
+  } else {
+    ruling_on(member.document, choices, last)
+  })
 }
 
 fn is_left_out_by_all(document: Document) -> Bool {

@@ -5,8 +5,8 @@ import ./details { Details, Field }
 import ./hidden { Hidden }
 import ./history { History }
 import ./items { Item, private_mark }
+import ./ledger { Delivered, Ledger }
 import ./row_rules { Rows, is_covered }
-import ./seats { Seat }
 import ./volumes { Entry }
 
 // `locked` has the text that the row was locked showing, and `covered` the fields hidden since.
@@ -32,7 +32,7 @@ pub fn Description.is_told_by(self, reason: Str) -> Bool {
 }
 
 // The fields that a later delivery had as private, or that have been hidden since this one.
-fn hidden_in(entry: Entry, history: History, hidden: Hidden) -> List<Field> {
+pub fn hidden_in(entry: Entry, history: History, hidden: Hidden) -> List<Field> {
   claim every field: Field {
     result.has(field) == is_covered(entry, field, history, hidden)
   }
@@ -88,24 +88,24 @@ spec fn describes(description: Description, rows: Rows, at: Int) -> Bool {
 
 // A parent comes before its attachments, so it has been filled by the time that they take from it.
 pub fn describe_all(
-  seats: [Seat],
+  entries: [Entry],
   fills_blanks: Bool,
   history: History,
   hidden: Hidden,
 ) -> List<Description> {
-  spec rows = Rows { entries: seats.map(seat => seat.entry), fills_blanks, history, hidden }
-  claim result.size == seats.size
+  spec rows = Rows { entries, fills_blanks, history, hidden }
+  claim result.size == entries.size
   claim every at, description in result {
     every field: Field { description.shown.get(field) == rows.cell(at, field) }
   }
 
   claim every at, description in result {
-    reason = seats[at].entry.item.reason()
+    reason = entries[at].item.reason()
     description.is_repeated_in(reason) == rows.tells_hidden(reason, at)
   }
 
   var found = List<Description>(), positions = Map<(Text, Text), Int>()
-  for at, seat in seats {
+  for at, entry in entries {
     invariant found.size == at and every i, done in found { describes(done, rows, i) }
     invariant if fills_blanks {
       every family: Text, id: Text {
@@ -115,8 +115,8 @@ pub fn describe_all(
       }
     }
 
-    item = seat.entry.item
-    var description = describe(seat.entry, history, hidden)
+    item = entry.item
+    var description = describe(entry, history, hidden)
     if fills_blanks {
       if item.parent is some(id) and positions.get((item.family, id)) is some(parent) {
         description = description.filled_from(found[parent], item)
@@ -129,4 +129,11 @@ pub fn describe_all(
   }
 
   found
+}
+
+// What each row of a volume was locked showing, whatever has been hidden since. That's only to
+// search for, and never to show.
+pub fn locked_details(box: Delivered) -> List<Details> {
+  describe_all(box.volume.entries, box.fills_blanks, History.of(Ledger()), Hidden())
+    .map(it => it.locked)
 }

@@ -175,7 +175,15 @@ fn examine(
   rulings = conflicts.rulings_in(family, choices, last)
   outcomes = List.filled_by(
     verdicts.size,
-    i => outcome_of(family.members[i], family.id(), verdicts[i], rulings[i], choices, history, hidden),
+    i => outcome_of(
+      family.members[i],
+      family.id(),
+      verdicts[i],
+      rulings[i],
+      choices,
+      history,
+      hidden,
+    ),
   )
   can_reissue = outcomes.all(outcome => outcome.item is not none)
     and history.relatives(family.page_ids()).all(page => exported.has(page))

@@ -97,7 +97,8 @@ pub spec fn has_outcomes(
           (outcome.verdict.decision() == some(decision))
             == is_settled(family.members[i], decision, family, choices, history)
         })
-        and outcome.ruling == (if is_unwanted(family) { none } else { ruled_for(outcome.member.document, choices) })
+        and outcome.ruling
+          == (if is_unwanted(family) { none } else { ruled_for(outcome.member.document, choices) })
         and follows_verdict(outcome)
         and (outcome.delivered_as is none) == is_unsent(outcome.member.document, history)
         and if outcome.item is some(item) {

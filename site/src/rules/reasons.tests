@@ -1,7 +1,5 @@
 // Drawn exports of three documents are delivered in turn, and the warnings about their reasons are
 // compared with a plain search of what the tables have shown.
-import ./columns { Decision }
-import ./details { Field }
 import ./reports { IndexRow, Reports }
 import ./series { Matter }
 import ./withheld
@@ -83,6 +81,8 @@ fn private_in_export(matter: Matter, among: [Text]) -> List<(Text, Field)> {
     .flat_map(item => fields.filter(it => item.is_private(it)).map(it => (Text(item.id()), it)))
 }
 
+fn versions(matter: Matter) -> Versions { Versions.of(matter.review.documents, matter.ledger) }
+
 fn about_reasons(warnings: [Text]) -> List<Text> {
   warnings.filter(it => it.starts_with("The reason")).sorted()
 }
@@ -90,7 +90,7 @@ fn about_reasons(warnings: [Text]) -> List<Text> {
 fn check_placeholders(matter: Matter, known: Set<(Text, Field, Text)>) {
   for card in withheld.list_withheld(matter.cases()) {
     id = Text(card.item.id())
-    expect about_reasons(card.warnings)
+    expect about_reasons(card.warnings(matter.cases(), versions(matter)))
       == expected(id, card.item.reason(), private_in_export(matter, [id]), known).sorted()
   }
 }
@@ -112,7 +112,16 @@ fn check_handover(matter: Matter, unfilled: Matter, known: Set<(Text, Field, Tex
       warnings.extend(expected(id_of(tables, number), reason, Set.of(private).keys(), known))
     }
 
-    expect about_reasons(withheld.delivery_warnings(matter.cases(), tables)) == warnings.sorted()
+    shown = withheld.delivery_warnings(
+      matter.ledger,
+      done + 1,
+      tables,
+      matter.cases(),
+      versions(matter),
+      History.of(matter.ledger),
+      matter.hidden,
+    )
+    expect about_reasons(shown) == warnings.sorted()
   }
 }
 

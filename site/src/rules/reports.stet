@@ -159,7 +159,8 @@ pub fn Reports.of(ledger: Ledger, delivery: Int, history: History, hidden: Hidde
     == entries.flat_map(entry => redacted_stamps(entry, ledger.numbering))
 
   seats = seats_in(ledger, delivery)
-  descriptions = describe_all(seats, ledger.fills_blanks(delivery), history, hidden)
+  descriptions =
+    describe_all(seats.map(seat => seat.entry), ledger.fills_blanks(delivery), history, hidden)
   index = index_of(seats, descriptions, ledger.numbering)
   prove seats.map(seat => seat.entry) == entries
   prove every i, seat in seats {

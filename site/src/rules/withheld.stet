@@ -7,53 +7,84 @@ import ./documents { Document }
 import ./hidden { Hidden, keeps }
 import ./history { History }
 import ./items { Item, private_mark }
+import ./ledger { Ledger }
 import ./plan { Case, Outcome }
+import ./reasons { Versions }
 import ./reports { Reports }
+import ./volumes { Entry }
 
-pub data Withheld { document: Document, item: Item, warnings: List<Text> }
+// `family` is the position of its case.
+pub data Withheld { document: Document, item: Item, family: Int, title_warnings: List<Text> }
 
 pub fn list_withheld(cases: [Case]) -> List<Withheld> {
   titles = public_titles(cases)
   var found = List<Withheld>()
-  for case in cases {
+  for family, case in cases {
     if case.standing is :delivered | :changed { continue }
     for outcome in case.outcomes {
       if outcome.item is some(item) and item.keeps_back() {
         document = outcome.member.document
-        warnings =
-          title_warnings(document, item, titles) + reason_warnings(document, item, item.reason())
-        found.push(Withheld { document, item, warnings })
+        found.push(Withheld {
+          document,
+          item,
+          family,
+          title_warnings: title_warnings(document, item, titles),
+        })
       }
     }
   }
 
   found
+}
+
+// This searches the whole family, so it's done only for the cards that are drawn.
+pub fn Withheld.warnings(self, cases: [Case], versions: Versions) -> List<Text> {
+  @title_warnings + reasons.item_warnings(@item, cases[@family], versions)
 }
 
 // The same warnings for a delivery's tables, which may also give away the title of a document that
 // isn't in them. A locked delivery has its own reasons, whatever the export says now.
-pub fn delivery_warnings(cases: [Case], tables: Reports) -> List<Text> {
-  (titles, reasons) = (titles_in(tables), reasons_in(tables))
+pub fn delivery_warnings(
+  ledger: Ledger,
+  delivery: Int,
+  tables: Reports,
+  cases: [Case],
+  versions: Versions,
+  history: History,
+  hidden: Hidden,
+) -> List<Text> {
+  var families = List<[Entry]>()
+  for box in ledger.delivered {
+    if box.delivery == delivery { families.append(box.volume.families()) }
+  }
+
+  titles = titles_in(tables)
+  var repeats = reasons.row_warnings(families, reasons_in(tables), cases, versions, history, hidden)
   var found = List<Text>()
   for case in cases {
     for outcome in case.outcomes {
-      if outcome.item is some(item) and item.keeps_back() {
-        document = outcome.member.document
-        given = item.pages.filter_map(page => copy reasons.get(page))
-        found.extend(
-          title_warnings(document, item, titles) + reason_warnings(document, item, given.join("\n"))
-        )
+      document = outcome.member.document
+      if outcome.item is some(item) { found.extend(title_warnings(document, item, titles)) }
+      if edit repeats.get(document.id()) is some(own) {
+        found.append(replace(edit own, Set()).keys())
       }
     }
   }
 
-  found
+  found + repeats.values().flat_map(rest => rest.keys())
+}
+
+// The first review page under each new number.
+fn first_pages(tables: Reports) -> Map<Text, Text> {
+  var pages = Map<Text, Text>()
+  for link in tables.links { _ = pages.get_or_insert(link.number, link.review_number) }
+  pages
 }
 
 // Each title in the index, with the review number of the first document that shows it.
 fn titles_in(tables: Reports) -> Map<Text, Text> {
-  var pages = Map<Text, Text>(), titles = Map<Text, Text>()
-  for link in tables.links { _ = pages.get_or_insert(link.number, link.review_number) }
+  pages = first_pages(tables)
+  var titles = Map<Text, Text>()
   for row in tables.index {
     _ = titles.get_or_insert(subject(row.title), pages[row.first])
   }
@@ -61,21 +92,13 @@ fn titles_in(tables: Reports) -> Map<Text, Text> {
   titles
 }
 
-// The reason that either log states for each review page's document.
+// The reasons that either log states, by their documents' review numbers.
 fn reasons_in(tables: Reports) -> Map<Text, Text> {
-  var by_first = Map.of(tables.log, row => (row.number, row.reason))
-  for row in tables.redactions { by_first[row.first] = row.reason }
-  by_first.retain((_, reason) => reason != reports.stated("") and reason != private_mark)
-
-  // The private table is in number order, so a page is in the last document to have begun.
-  firsts = Set.of(tables.index.map(row => row.first))
-  var reasons = Map<Text, Text>(), first = ""
-  for link in tables.links {
-    if firsts.has(link.number) { first = link.number }
-    if by_first.get(first) is some(reason) { reasons[link.review_number] = reason }
-  }
-
-  reasons
+  pages = first_pages(tables)
+  var given = Map.of(tables.log, row => (pages[row.number], row.reason))
+  for row in tables.redactions { given[pages[row.first]] = row.reason }
+  given.retain((_, reason) => reason != reports.stated("") and reason != private_mark)
+  given
 }
 
 // Adds today's marks to what has been hidden. A delivery that was locked before a mark was made may
@@ -179,17 +202,4 @@ fn title_warnings(document: Document, item: Item, titles: Map<Text, Text>) -> Li
   if not item.is_private(:title) or secret.is_empty() { return [] }
   other = titles.get(secret) else return []
   ["{other} shows the private title of {item.id()}."]
-}
-
-fn reason_warnings(document: Document, item: Item, given: Str) -> List<Text> {
-  reason = unicode.lower(given)
-  details = document.details()
-  Field.all.filter_map(field => {
-    secret = unicode.lower(details.get(field))
-    if not item.is_private(field) or secret.is_empty() or not reason.contains(secret) {
-      return none
-    }
-
-    "The reason for {item.id()} repeats its private {field.label} field."
-  })
 }

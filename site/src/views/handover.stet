@@ -91,8 +91,10 @@ action confirm_and_lock(delivery: Int, range: Text) {
   }
 }
 
-view Warnings(tables: Reports) {
-  live warnings = withheld.delivery_warnings(matter.cases, tables)
+view Warnings(delivery: Int, tables: Reports) {
+  live warnings = withheld.delivery_warnings(
+    matter.draft, delivery, tables, matter.cases, matter.versions, matter.history, matter.hidden,
+  )
 
   if not @warnings.is_empty() {
     <ul class="alert danger leaks">
@@ -104,7 +106,7 @@ view Warnings(tables: Reports) {
 
 view Lock(delivery: Int, tables: Reports) {
   <div class="actions">
-    <Warnings tables={tables}/>
+    <Warnings delivery={delivery} tables={tables}/>
     if matter.held_count > 0 {
       <p class="alert warning">
         "{matter.held_count.with_noun("family is", "families are")} held back, and won't be in this delivery."
@@ -125,7 +127,7 @@ view Downloads(delivery: Int, tables: Reports) {
   name = "{matter.ledger.numbering.prefix}-delivery-{delivery}"
 
   <div class="actions">
-    <Warnings tables={tables}/>
+    <Warnings delivery={delivery} tables={tables}/>
     <h3>"For the other side"</h3>
     <div class="row">
       <Download

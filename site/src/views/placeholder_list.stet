@@ -49,7 +49,9 @@ view Card(withheld: Withheld, number: Int?) {
           on.change={matter.set_reason(document, value)}
         />
       </label>
-      for warning in withheld.warnings { <p class="alert warning">{warning}</p> }
+      for warning in withheld.warnings(matter.cases, matter.versions) {
+        <p class="alert warning">{warning}</p>
+      }
     </div>
   </article>
 }
