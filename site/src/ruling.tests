@@ -79,6 +79,18 @@ test "each part of a withheld document that's split needs its own answer" {
   expect index(tab) == ["PROD000001", "PROD000001", "Produced", "Owl"]
 }
 
+test "two tabs answer for different parts of a withheld document, and an undo reopens just one" {
+  first = open_ruled(unfinished, "Withhold a")
+  second = open_tab("/")
+  read(first, [owl, "b,Y,,Produce,Ann,,,Note"])
+  answer(first, "Produce a")
+  answer(second, "Produce b")
+  answer(second, "Undo the ruling on a")
+  for tab in [first, second] {
+    expect questions(tab) == [lapsed("Withhold"), "You've ruled on this"]
+  }
+}
+
 test "a lapsed ruling asks nothing if the reviewers keep the document back themselves" {
   decision = each("Withhold", "Leave out")
   tab = open_ruled(unfinished, "Withhold a")

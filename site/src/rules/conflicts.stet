@@ -48,6 +48,7 @@ pub fn rule(edit choices: Choices, member: Member, decision: Decision, family: F
   claim choices.rulings.get(id) is some(ruling)
     and ruling.decision == decision
     and ruling.basis == basis_of(member.document)
+    and ruling.could_be_chosen() == is_allowed(member.document, decision)
     and ruling.is_under_withheld == has_withheld_parent(member, family, old choices)
     and every earlier in all_rulings(old choices) { earlier.turn < ruling.turn }
 
@@ -181,7 +182,7 @@ spec fn needs_new_ruling(document: Document, choices: Choices, history: History)
   }
 }
 
-// What the coordinator has ruled on these same reviews, if they allow it.
+// What the coordinator has ruled on these same reviews, if they allow it and it isn't overruled.
 pub spec fn ruled_for(document: Document, choices: Choices) -> Decision? {
   ruling = choices.rulings.get(document.id()) else return none
   counts = has_same_reviews(document, ruling.basis)
