@@ -1,12 +1,14 @@
 import test_tabs { css, open_tab, role }
-import ./steps { column, docket, go_to, lock, open_sample, open_with, replace_export, tallies }
+import ./steps {
+  column, docket, go_to, lock, open_sample, open_with, replace_export, tallies, tally,
+}
 
 with test_tabs
 
 test "a pasted export is listed page by page, and is still there after a reload" {
   tab = open_with(["a,Y,,Produce,,,Hello", "b,,,,,,", "c,Y,a,Withhold,,,", "c,,,Produce,,,"])
   tab.reload()
-  expect tallies(tab)[0] == "3 read"
+  expect tally(tab, "Pages") == "3 read"
   expect column(tab, 2) == ["a", "b", "c"]
   expect column(tab, 5) == ["Produce", "None", "Withhold, Produce"]
   expect tab.count(css("[role=img] [data-mark=undecided]")) == 2
@@ -45,7 +47,7 @@ test "two different pages with one number are refused, but a second review isn't
 
   tab.type("Page list", tab.value("Page list").replace("Contract", each("", "Invoice")))
   tab.click("Read the export")
-  expect tallies(tab)[0] == "2 read"
+  expect tally(tab, "Pages") == "2 read"
 }
 
 test "a bad second export leaves the first in place" {
@@ -53,9 +55,9 @@ test "a bad second export leaves the first in place" {
   replace_export(tab, ["a,,,Produce,,,"])
   expect tab.count(css(".problems li")) == 1
   tab.click("Cancel")
-  expect tallies(tab)[0] == "108 read"
+  expect tally(tab, "Pages") == "108 read"
   replace_export(tab, ["a,Y,,Produce,,,"])
-  expect tallies(tab)[0] == "1 read" and tab.is_visible("Read 1 page.")
+  expect tally(tab, "Pages") == "1 read" and tab.is_visible("Read 1 page.")
 }
 
 test "the current export can be brought back to correct" {
@@ -65,7 +67,7 @@ test "the current export can be brought back to correct" {
   tab.click("Edit the current export")
   tab.type("Page list", tab.value("Page list") + "\nb,,,Produce,,,")
   tab.click("Read the export")
-  expect tallies(tab)[..2] == ["2 read", "1 rebuilt"]
+  expect tallies(tab, to: "Documents") == ["2 read", "1 rebuilt"]
 }
 
 test "real work that was pasted into the sample is backed up before it's erased" {
@@ -86,7 +88,7 @@ test "a saved export that can't be read is pointed out, and can be corrected" {
   tab.click("Edit the current export")
   tab.type("Page list", tab.value("Page list").replace("Shred", "Produce"))
   tab.click("Read the export")
-  expect tallies(tab)[0] == "1 read" and tab.count(css(".problems")) == 0
+  expect tally(tab, "Pages") == "1 read" and tab.count(css(".problems")) == 0
 }
 
 test "a saved export with two different pages under one number leaves its deliveries readable" {
@@ -165,7 +167,7 @@ test "twenty thousand pages are numbered, locked and kept" {
     else => "R{n},,,Withhold,,,"
   }))
 
-  expect tallies(tab)[..6] == [
+  expect tallies(tab, to: "Volumes") == [
     "20,000 read", "4,000 rebuilt", "2,000 gathered", "0 held back", "2,000 to insert",
     "20 to deliver",
   ]

@@ -1,7 +1,7 @@
 // An attachment's blank details are filled from its email.
 import csv
 import test_tabs { BrowserTab, TestFile, css, open_tab, role, wait }
-import ./steps { choose, docket, download, go_to, lock, tallies }
+import ./steps { choose, docket, download, go_to, lock, tally }
 
 with test_tabs
 
@@ -131,7 +131,7 @@ test "each delivery keeps its setting, through a reload and a backup, and none i
   lock(tab)
   set_box(tab, true)
   replace_export(tab, short_mail + ["f,Y,,Produce,Reply,,Bo,,", "b,Y,f,Produce,Table,,,,"])
-  expect tallies(tab)[3] == "0 held back" and details(tab)[1] == "2 Chart,,,,"
+  expect tally(tab, "Conflicts") == "0 held back" and details(tab)[1] == "2 Chart,,,,"
   tab.click("Delivery 2")
   lock(tab)
   set_box(tab, false)
@@ -140,7 +140,7 @@ test "each delivery keeps its setting, through a reload and a backup, and none i
   choose(other, download(tab, "Back up"))
   for (showing, is_reloaded) in [(tab, false), (tab, true), (other, false)] {
     if is_reloaded { showing.reload() }
-    expect tallies(showing)[3] == "0 held back"
+    expect tally(showing, "Conflicts") == "0 held back"
     expect details(showing)[1] == "2 Chart,,,,"
       and details(showing, delivery: 2)[1] == "4 Table,,Bo,,"
   }
@@ -240,7 +240,7 @@ test "a backup from before there was a box has it unticked, and its delivery isn
   tab = open_tab("/", browser: "laptop")
   choose(tab, TestFile { name: "old.json", body: older.bytes })
   set_box(tab, true)
-  expect tallies(tab)[3] == "0 held back" and details(tab)[1] == "2 Chart,,,,"
+  expect tally(tab, "Conflicts") == "0 held back" and details(tab)[1] == "2 Chart,,,,"
 }
 
 test "a blank is filled down a family of twenty thousand pages, two thousand documents deep" {

@@ -1,7 +1,7 @@
 // A field that has been hidden in a locked delivery stays hidden there.
 import csv
 import test_tabs { BrowserTab, TestFile, css, open_tab, role }
-import ./steps { choose, column, docket, download, go_to, lock, open_with, replace_export, tallies }
+import ./steps { choose, column, docket, download, go_to, lock, open_with, replace_export, tally }
 
 with test_tabs
 
@@ -123,7 +123,7 @@ test "an export that withholds the document without the mark is treated as havin
   tab = open_locked(unmarked)
   replace_export(tab, marked)
   replace_export(tab, unmarked)
-  expect titles(tab, 1) == ["[Private]", "Hello"] and tallies(tab)[3] == "1 held back"
+  expect titles(tab, 1) == ["[Private]", "Hello"] and tally(tab, "Conflicts") == "1 held back"
 
   ask_for_reissue(tab)
   go_to(tab, "Placeholders")
@@ -345,7 +345,7 @@ fn toggle_title(tab: BrowserTab, edit model: Model) {
 
 fn lock_if_ready(tab: BrowserTab, edit model: Model) {
   ask_for_reissue(tab)
-  if tallies(tab)[5] == "0 to deliver" { return }
+  if tally(tab, "Volumes") == "0 to deliver" { return }
   lock(tab)
   model.has_asked = false
   is_private = model.cover() != :shown
@@ -389,7 +389,7 @@ fn follow(is_withheld: Bool, steps: [Step]) {
 
     // Everything has been delivered once, so nothing is ready without a yes since the last lock.
     if step is :read(_) | :omit { model.has_asked = false }
-    expect model.has_asked or tallies(tab)[5] == "0 to deliver"
+    expect model.has_asked or tally(tab, "Volumes") == "0 to deliver"
 
     model.hide(model.cover())
     for earlier, cover in model.covers {

@@ -3,7 +3,7 @@ import csv
 import test_tabs { BrowserTab, css, open_tab, role, wait }
 import ./steps {
   choose, column, docket, download, enter, go_to, lock, open_sample, open_with, replace_export,
-  tallies,
+  tally,
 }
 
 with test_tabs
@@ -94,7 +94,7 @@ test "a page that's redacted after it went in full is asked for back, and reissu
   tab = open_locked(["a1,Y,,Produce,,,Owl", "a2,,,Produce,,,"])
   replace_export(tab, ["a1,Y,,Produce,,,Owl", "a2,,,Redact,Advice,Title,"])
   go_to(tab, "Conflicts")
-  expect tallies(tab)[3] == "1 held back"
+  expect tally(tab, "Conflicts") == "1 held back"
   expect tab.texts(css(".change")) == [
     "PROD000001 showed in full a page that's now redacted. The other side already has it, so ask for it back.",
   ]
@@ -123,7 +123,7 @@ test "later exports change a redacted family's standing, and never its locked pa
   ] {
     replace_export(tab, ["a1,Y,,{first},Advice,,Memo", "a2,,,{second},Advice,,"])
     go_to(tab, "Conflicts")
-    expect tallies(tab)[3] == if note == "" { "0 held back" } else { "1 held back" }
+    expect tally(tab, "Conflicts") == if note == "" { "0 held back" } else { "1 held back" }
     expect tab.texts(css(".change")).join("") == note
     go_to(tab, "Handover")
     expect redaction_log(tab) == ["PROD000001,PROD000002,PROD000001; PROD000002,Advice,Memo,,,,,"]
@@ -163,7 +163,7 @@ test "a late mark hides a redacted document's field, and a reason that repeats i
 test "a redacted document's fields and reason are set beside the placeholders, but it isn't one" {
   tab = open_with(["a,Y,,Redact,,,Memo"])
   go_to(tab, "Placeholders")
-  expect tallies(tab)[4] == "0 to insert" and tab.count(css(".slip")) == 0
+  expect tally(tab, "Placeholders") == "0 to insert" and tab.count(css(".slip")) == 0
   tab.click("Keep Title of a private")
   enter(tab, "Reason for a", "See memo")
   warning = "The reason for a repeats its private Title field."
@@ -185,7 +185,7 @@ test "its card has its first number, its count of pages, and the marks that can'
     "b,Y,gone,Redact,,,",
   ])
   go_to(tab, "Placeholders")
-  expect tallies(tab)[4] == "1 to insert"
+  expect tally(tab, "Placeholders") == "1 to insert"
   expect tab.texts(css(".blacked-out code")) == ["PROD000002", "Held back"]
   expect tab.texts(css("figcaption"))[1].starts_with("2 of 3 pages redacted")
   expect tab.value("Reason for a1") == "Names"
@@ -233,7 +233,7 @@ const disputed: List<Text> = [
 test "a card names the pages that Redact would cover, and the ruling covers just those" {
   tab = open_with(disputed)
   go_to(tab, "Conflicts")
-  expect tallies(tab)[3] == "1 held back"
+  expect tally(tab, "Conflicts") == "1 held back"
   expect tab.texts(css(".question button")) == ["Produce", "Redact", "Withhold", "Leave out"]
   expect tab.texts(css(".covered")) == ["Redact would cover a2 and a3."]
   tab.click("Redact a1")
@@ -270,7 +270,7 @@ test "a ruling to produce a disputed page lapses once all of its reviewers say R
 
   replace_export(tab, disputed.filter(row => row != "a3,,,Produce,,,"))
   go_to(tab, "Conflicts")
-  expect tallies(tab)[3] == "1 held back"
+  expect tally(tab, "Conflicts") == "1 held back"
   expect tab.texts(css(".question button")) == ["Redact", "Withhold", "Leave out"]
 }
 

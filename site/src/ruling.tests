@@ -1,6 +1,6 @@
 // What becomes of the coordinator's rulings from one export to the next.
 import test_tabs { BrowserTab, css, open_tab }
-import ./steps { choose, column, docket, download, go_to, lock, tallies, with_reviewers }
+import ./steps { choose, column, download, go_to, lock, tally, with_reviewers }
 
 with test_tabs
 
@@ -14,7 +14,7 @@ fn answer(tab: BrowserTab, button: Str) {
 }
 
 // How many families are held back, and how many volumes are ready.
-fn counts(tab: BrowserTab) -> Text { "{tallies(tab)[3]}, {tallies(tab)[5]}" }
+fn counts(tab: BrowserTab) -> Text { "{tally(tab, "Conflicts")}, {tally(tab, "Volumes")}" }
 
 // The first and last numbers, the status and the title of each row in the last delivery or draft.
 fn index(tab: BrowserTab) -> List<Text> {
@@ -95,7 +95,7 @@ test "a lapsed ruling asks nothing if the reviewers keep the document back thems
   decision = each("Withhold", "Leave out")
   tab = open_ruled(unfinished, "Withhold a")
   read(tab, ["a,Y,,{decision},Ann,,,Owl", "b,{each("", "Y")},,{decision},Ann,,,"])
-  expect tallies(tab)[3] == "0 held back"
+  expect tally(tab, "Conflicts") == "0 held back"
 }
 
 test "the card names each ruling that kept back a page of a document that's been joined" {
@@ -186,7 +186,7 @@ test "the cards of delivered families come last, and only those with a ruling ha
   expect tab.texts(css("article .review-number")) == ["d", "e", "f", "a", "c"]
   expect tab.texts(css("article .badge"))
     == ["Ready", "In conflict", "Left out", "Delivered", "Delivered"]
-  expect tallies(tab)[3] == "1 held back" and tab.count(css(".question input")) == 0
+  expect tally(tab, "Conflicts") == "1 held back" and tab.count(css(".question input")) == 0
 }
 
 test "a ruling can still be undone once its family has raised a question about it" {

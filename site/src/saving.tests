@@ -1,6 +1,6 @@
 // The page never shows unsaved work without saying so.
 import test_tabs { BrowserTab, css, open_tab, wait }
-import ./steps { choose, column, download, go_to, lock, open_with, replace_export, tallies }
+import ./steps { choose, column, download, go_to, lock, open_with, replace_export, stages, tally }
 
 with test_tabs
 
@@ -21,10 +21,8 @@ test "an export that can't be saved has a notice on every stage, and is in a bac
   expect not has_notice(tab)
   tab.set_storage_full(true)
   replace_export(tab, grown)
-  expect tallies(tab)[0] == "3 read"
-  for stage in [
-    "Pages", "Documents", "Families", "Conflicts", "Placeholders", "Volumes", "Handover",
-  ] {
+  expect tally(tab, "Pages") == "3 read"
+  for stage in stages {
     go_to(tab, stage)
     expect has_notice(tab)
   }
@@ -35,7 +33,9 @@ test "an export that can't be saved has a notice on every stage, and is in a bac
 
   other = open_tab("/", browser: "laptop")
   choose(other, download(tab, "Back up"))
-  expect tallies(other)[0] == "3 read" and tallies(other)[6] == "1 locked" and not has_notice(other)
+  expect tally(other, "Pages") == "3 read"
+    and tally(other, "Handover") == "1 locked"
+    and not has_notice(other)
 }
 
 test "a mark that couldn't be saved is saved with the next one, and the notice goes" {
@@ -63,7 +63,7 @@ test "an export that couldn't be saved is saved with a later mark" {
   tab.click("Keep Title of a private")
   expect not has_notice(tab)
   tab.reload()
-  expect tallies(tab)[0] == "3 read"
+  expect tally(tab, "Pages") == "3 read"
 }
 
 test "the sample isn't offered in place of marks whose export couldn't be saved" {
@@ -85,7 +85,7 @@ test "a restored backup that couldn't be saved has the notice, and so has an era
   tab = open_tab("/", browser: "laptop")
   tab.set_storage_full(true)
   choose(tab, backup)
-  expect tallies(tab)[6] == "1 locked" and has_notice(tab)
+  expect tally(tab, "Handover") == "1 locked" and has_notice(tab)
 
   source.set_storage_full(true)
   source.click("New matter")
@@ -97,7 +97,7 @@ test "a delivery that couldn't be locked leaves nothing unsaved" {
   tab = open_with(start)
   tab.set_storage_full(true)
   lock(tab)
-  expect tallies(tab)[6] == "0 locked" and not has_notice(tab)
+  expect tally(tab, "Handover") == "0 locked" and not has_notice(tab)
 }
 
 test "a late mark that couldn't be saved stays hidden, on screen and in a backup" {
@@ -169,7 +169,7 @@ test "whatever a tab couldn't save, New matter there loses nothing that was deli
   }
 
   go_to(second, "Handover")
-  expect tallies(second)[6] == "1 locked" and column(second, 5) == ["[Private]", "Hello"]
+  expect tally(second, "Handover") == "1 locked" and column(second, 5) == ["[Private]", "Hello"]
 }
 
 // Documents of four pages, of which every fifth is withheld, at about 230 characters a row.
@@ -194,18 +194,18 @@ test "a review that outgrows the storage keeps its notice in sight, and what it 
   tab.resize(1000, 500)
   paste_review(tab, 12_004, "")
   lock(tab)
-  expect tallies(tab)[6] == "1 locked" and not has_notice(tab)
+  expect tally(tab, "Handover") == "1 locked" and not has_notice(tab)
 
   tab.click("New export")
   paste_review(tab, 20_003, "Title")
   go_to(tab, "Placeholders")
   tab.click("Keep Date of REV-0012200 private")
-  expect tallies(tab)[0] == "20,003 read" and has_notice(tab)
+  expect tally(tab, "Pages") == "20,003 read" and has_notice(tab)
   expect tab.bounding_box(css("h1")).y < 0 and tab.bounding_box(css(".unsaved")).y == 0
 
   tab.reload()
   go_to(tab, "Handover")
-  expect tallies(tab)[0] == "12,004 read" and not has_notice(tab)
+  expect tally(tab, "Pages") == "12,004 read" and not has_notice(tab)
   expect column(tab, 5)[0] == "[Private]" and column(tab, 5)[1].starts_with("Survey 1.")
 }
 
@@ -238,8 +238,8 @@ test "the notice shows just when a reload would lose something, through any step
 
   for position, step in steps {
     tab.set_storage_full(step.is_full)
-    is_waiting = tallies(tab)[5] != "0 to deliver"
-    locked = tallies(tab)[6]
+    is_waiting = tally(tab, "Volumes") != "0 to deliver"
+    locked = tally(tab, "Handover")
     match step.work {
       :read => replace_export(tab, numbered_export(position + 1))
       :rule => {
@@ -261,7 +261,7 @@ test "the notice shows just when a reload would lose something, through any step
       :prefix => if locked == "0 locked" { change_setting(tab, 2, "P{position}-") }
       :lock => if is_waiting {
         lock(tab)
-        expect (tallies(tab)[6] == locked) == step.is_full
+        expect (tally(tab, "Handover") == locked) == step.is_full
       }
       :restore => {
         choose(tab, first_backup)

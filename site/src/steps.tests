@@ -4,6 +4,10 @@ import test_tabs { BrowserTab, TestFile, css, open_tab, wait }
 pub const header = "Page,Break,Parent,Decision,Reason,Private,Title"
 pub const with_reviewers = "Page,Break,Parent,Decision,Reviewer,Reason,Private,Title"
 
+pub const stages: List<Text> = [
+  "Pages", "Documents", "Families", "Conflicts", "Placeholders", "Volumes", "Handover",
+]
+
 pub fn open_sample() -> BrowserTab {
   tab = open_tab("/")
   tab.click("Try a sample matter")
@@ -25,8 +29,21 @@ pub fn replace_export(tab: BrowserTab, rows: [Text], columns: Str = header) {
 
 pub fn go_to(tab: BrowserTab, stage: Str) { tab.click(css("[role=tab] .name", text: stage)) }
 
-// The figures on the stages' tabs.
-pub fn tallies(tab: BrowserTab) -> List<Text> { tab.texts(css(".tally")) }
+// The figures on the stages' tabs, from one stage to another.
+pub fn tallies(tab: BrowserTab, from: Str = "Pages", to: Str = "Handover") -> List<Text> {
+  figures = tab.texts(css(".tally"))
+  expect figures.size == stages.size
+  figures[position_of(from)..position_of(to) + 1].list()
+}
+
+pub fn tally(tab: BrowserTab, stage: Str) -> Text { tallies(tab, from: stage, to: stage)[0] }
+
+// How many families are held back, and how many placeholders and volumes are waiting to go.
+pub fn outlook(tab: BrowserTab) -> List<Text> { tallies(tab, from: "Conflicts", to: "Volumes") }
+
+fn position_of(stage: Str) -> Int { stages.find(stage) else panic("there's no such stage") }
+
+pub fn shows_stages(tab: BrowserTab) -> Bool { tab.count(css(".tally")) > 0 }
 
 // One column of the table that's showing, counting from 1.
 pub fn column(tab: BrowserTab, number: Int) -> List<Text> {

@@ -1,6 +1,7 @@
 import test_tabs { BrowserTab, TestFile, becomes_true, css, open_tab, wait }
 import ../steps {
-  choose, column, docket, download, go_to, lock, open_with, replace_export, tallies,
+  choose, column, docket, download, go_to, lock, open_with, replace_export, shows_stages, tallies,
+  tally,
 }
 
 with test_tabs
@@ -20,7 +21,8 @@ test "a backup carries the numbers and the rulings to another browser" {
   backup = download(open_delivered(), "Backup of the matter")
   other = open_tab("/", browser: "laptop")
   choose(other, backup)
-  expect tallies(other)[3..] == ["0 held back", "0 to insert", "0 to deliver", "1 locked"]
+  expect tallies(other, from: "Conflicts")
+    == ["0 held back", "0 to insert", "0 to deliver", "1 locked"]
   replace_export(other, first_rows + ["c,Y,,Produce,,,"])
   lock(other)
   expect docket(other) == "Locked PROD000003"
@@ -34,7 +36,7 @@ test "an older backup can't take back a delivery" {
   choose(tab, backup)
   tab.click("Replace")
   expect tab.is_visible("That backup lacks numbers that were locked here, so it wasn't restored.")
-  expect tallies(tab)[0] == "3 read" and tallies(tab)[6] == "2 locked"
+  expect tally(tab, "Pages") == "3 read" and tally(tab, "Handover") == "2 locked"
 }
 
 fn number_warnings(tab: BrowserTab) -> List<Text> {
@@ -120,13 +122,13 @@ test "a new matter needs a yes, and the old one is downloaded first" {
   tab = open_delivered()
   tab.click("New matter")
   tab.press("escape")
-  expect tallies(tab)[6] == "1 locked"
+  expect tally(tab, "Handover") == "1 locked"
 
   tab.click("New matter")
   backup = download(tab, "Erase and start")
   expect tab.value("Page list") == "" and backup.name == "PRIVATE-PROD-backup-1.json"
   choose(tab, backup)
-  expect tallies(tab)[6] == "1 locked"
+  expect tally(tab, "Handover") == "1 locked"
 }
 
 test "a restore that's canceled leaves a newer private mark in place" {
@@ -181,10 +183,10 @@ test "a damaged ledger stops the page from numbering again, until a backup is re
   saved = tab.stored(:unsent, "ledger") else panic("the ledger is saved")
   tab.store(:unsent, "ledger", saved.replace(`"first":2`, `"first":1`))
   tab.reload()
-  expect tab.is_visible("This matter can't be read") and tallies(tab).is_empty()
+  expect tab.is_visible("This matter can't be read") and not shows_stages(tab)
   choose(tab, backup)
   tab.click("Replace")
-  expect tallies(tab)[6] == "1 locked"
+  expect tally(tab, "Handover") == "1 locked"
 }
 
 test "damaged choices stop the page too, and a new matter keeps no ruling from the last" {
@@ -193,7 +195,7 @@ test "damaged choices stop the page too, and a new matter keeps no ruling from t
   tab.click("Erase and start")
   tab.paste("Page list", "Page,Break,Decision\na,Y,")
   tab.click("Read the export")
-  expect tallies(tab)[3] == "1 held back"
+  expect tally(tab, "Conflicts") == "1 held back"
 
   tab.store(:unsent, "choices", "[")
   expect tab.is_visible("This matter can't be read")
@@ -214,7 +216,7 @@ test "a backup that hides nothing mends a damaged record of hidden fields" {
   tab.store(:unsent, "hidden", "[")
   choose(tab, backup)
   tab.click("Replace")
-  expect tallies(tab).last() == "1 locked"
+  expect tally(tab, "Handover") == "1 locked"
 }
 
 test "whichever part is damaged, a restore or a new matter gives what it would in a fresh browser" {
@@ -246,7 +248,7 @@ test "what's left of a damaged matter isn't restored as if it were a whole backu
   tab.click("New matter")
   other = open_tab("/", browser: "laptop")
   choose(other, download(tab, "Erase and start"))
-  expect tallies(other).is_empty()
+  expect not shows_stages(other)
 }
 
 test "the file that New matter downloads is whole, or else it says so and needs a yes" {
@@ -267,7 +269,7 @@ test "the file that New matter downloads is whole, or else it says so and needs 
   expect is_whole == (key == "something else")
   expect was_told != is_whole and file.name.contains("INCOMPLETE") != is_whole
   if not is_whole { other.click("Restore it anyway") }
-  expect tallies(other)[0] == "1 read"
+  expect tally(other, "Pages") == "1 read"
 }
 
 test "whatever is left of a matter can be backed up, and isn't replaced without a yes" {

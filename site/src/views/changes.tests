@@ -1,7 +1,7 @@
 import csv
 import test_tabs { css, role }
 import ../steps {
-  choose, column, docket, download, go_to, lock, open_with, replace_export, tallies,
+  choose, column, docket, download, go_to, lock, open_with, outlook, replace_export, tally,
 }
 
 with test_tabs
@@ -13,7 +13,7 @@ test "a late attachment goes out beside its email, in a reissue that names the o
   tab = open_with(mail)
   lock(tab)
   replace_export(tab, mail + ["c,Y,a,Produce,,,Late"])
-  expect tallies(tab)[3..6] == ["1 held back", "0 to insert", "0 to deliver"]
+  expect outlook(tab) == ["1 held back", "0 to insert", "0 to deliver"]
   go_to(tab, "Conflicts")
   expect tab.texts(css(".change")) == ["This is new to this family."]
 
@@ -21,7 +21,7 @@ test "a late attachment goes out beside its email, in a reissue that names the o
   lock(tab)
   expect docket(tab) == "Locked PROD000003 – PROD000005"
   expect column(tab, 14) == ["PROD000001", "PROD000002", ""]
-  expect tallies(tab)[3..6] == ["0 held back", "0 to insert", "0 to deliver"]
+  expect outlook(tab) == ["0 held back", "0 to insert", "0 to deliver"]
 }
 
 test "an attachment that missed a reissue is pointed out, and the next reissue has them all" {
@@ -39,7 +39,7 @@ test "an attachment that missed a reissue is pointed out, and the next reissue h
   tab.click(reissue)
   lock(tab)
   expect column(tab, 14) == ["PROD000003", "PROD000002", "PROD000004"]
-  expect tallies(tab)[3..6] == ["0 held back", "0 to insert", "0 to deliver"]
+  expect outlook(tab) == ["0 held back", "0 to insert", "0 to deliver"]
 }
 
 test "agreeing to a reissue doesn't cover the next export" {
@@ -49,7 +49,7 @@ test "agreeing to a reissue doesn't cover the next export" {
   go_to(tab, "Conflicts")
   tab.click(reissue)
   replace_export(tab, [mail[0], "b,Y,a,Produce,,,Secret"])
-  expect not tab.is_checked(reissue) and tallies(tab)[5] == "0 to deliver"
+  expect not tab.is_checked(reissue) and tally(tab, "Volumes") == "0 to deliver"
 }
 
 test "agreeing to a reissue doesn't cover a second one" {
@@ -64,7 +64,7 @@ test "agreeing to a reissue doesn't cover a second one" {
   replace_export(tab, mail + ["c,Y,a,Withhold,,Title,Late"])
   choose(tab, backup)
   tab.click("Replace")
-  expect tallies(tab)[3..6] == ["1 held back", "0 to insert", "0 to deliver"]
+  expect outlook(tab) == ["1 held back", "0 to insert", "0 to deliver"]
 }
 
 test "a produced document that's now withheld or left out has to be asked for back" {
@@ -132,7 +132,7 @@ test "an export with only part of a delivered family can't split it" {
   expect tab.texts(css(".question strong")) == ["Its parent has been delivered"]
   replace_export(tab, [mail[0], "c,Y,a,Produce,,,Late"])
   expect tab.is_visible("To reissue it, paste an export that has every page that went out with it.")
-  expect tallies(tab)[5] == "0 to deliver"
+  expect tally(tab, "Volumes") == "0 to deliver"
 }
 
 test "a later delivery warns that it would give away an earlier private title" {

@@ -1,6 +1,7 @@
 import test_tabs { BrowserTab, css, open_tab }
 import ../steps {
-  choose, column, docket, download, go_to, lock, open_sample, open_with, replace_export, tallies,
+  choose, column, docket, download, go_to, lock, open_sample, open_with, outlook, replace_export,
+  tallies, tally,
 }
 
 with test_tabs
@@ -8,7 +9,7 @@ with test_tabs
 test "each kind of conflict is explained, with who said what" {
   tab = open_sample()
   go_to(tab, "Conflicts")
-  expect tallies(tab)[3] == "5 held back"
+  expect tally(tab, "Conflicts") == "5 held back"
   expect tab.texts(css(".question strong")) == [
     "Would split a family",
     "The reviewers disagree",
@@ -36,7 +37,7 @@ test "a ruling frees its family, outlasts a reload, and can be undone" {
   expect tab.is_visible("No family is held back.")
     and tab.texts(css("[aria-pressed=true]")) == ["Withhold"]
   tab.click("Undo the ruling on b")
-  expect tallies(tab)[3] == "1 held back" and not tab.is_visible("No family is held back.")
+  expect tally(tab, "Conflicts") == "1 held back" and not tab.is_visible("No family is held back.")
 }
 
 test "a ruling is asked for again once a reviewer has objected" {
@@ -44,7 +45,7 @@ test "a ruling is asked for again once a reviewer has objected" {
   go_to(tab, "Conflicts")
   tab.click("Produce a")
   replace_export(tab, ["a,Y,,,,,Now with a title"])
-  expect tallies(tab)[3] == "0 held back"
+  expect tally(tab, "Conflicts") == "0 held back"
   replace_export(tab, ["a,Y,,Produce,,,", "a,,,Withhold,,,"])
   expect tab.texts(css(".question strong")) == ["The reviewers disagree"]
 }
@@ -55,10 +56,10 @@ test "an attachment's ruling is asked for again once its parent is withheld" {
   tab.click("Produce b")
   replace_export(tab, ["a,Y,,Withhold,,,", "b,Y,a,,,,"])
   expect tab.texts(css(".question strong")) == ["Its parent is withheld"]
-  expect tallies(tab)[3] == "1 held back"
+  expect tally(tab, "Conflicts") == "1 held back"
   tab.click("Produce b")
   tab.reload()
-  expect tallies(tab)[3] == "0 held back"
+  expect tally(tab, "Conflicts") == "0 held back"
 }
 
 const mail = "a,Y,,Produce,,,Mail"
@@ -134,7 +135,7 @@ test "an email waits for an attachment that was sent ahead of it, and they're re
     else => {}
   }
 
-  expect tallies(tab)[3..6] == ["1 held back", "0 to insert", "0 to deliver"]
+  expect outlook(tab) == ["1 held back", "0 to insert", "0 to deliver"]
   go_to(tab, "Conflicts")
   expect tab.texts(css("article .badge")) == ["Attachment missing"]
   expect tab.texts(css(".question li")) == ["b went out as PROD000001."]
@@ -158,25 +159,25 @@ test "an email isn't reissued with only some of what was sent ahead of it" {
   replace_export(tab, email + [attachment, "d,Y,,Leave out,,,"])
   expect tab.texts(css(".question li"))
     == ["c went out as PROD000001.", "d went out as PROD000002."]
-  expect not tab.is_visible(reissue) and tallies(tab)[5] == "0 to deliver"
+  expect not tab.is_visible(reissue) and tally(tab, "Volumes") == "0 to deliver"
 
   replace_export(tab, email + longer + [attachment])
   tab.click(reissue)
-  expect tallies(tab)[3..6] == ["0 held back", "1 to insert", "1 to deliver"]
+  expect outlook(tab) == ["0 held back", "1 to insert", "1 to deliver"]
 }
 
 test "an email doesn't wait if it's left out, or if the export no longer links its attachment" {
   tab = open_sent_ahead([attachment], ["b"])
   replace_export(tab, ["a,Y,,Leave out,,,Mail"])
-  expect tallies(tab)[3..6] == ["0 held back", "0 to insert", "0 to deliver"]
+  expect outlook(tab) == ["0 held back", "0 to insert", "0 to deliver"]
   replace_export(tab, [mail, "b,Y,{each("", "other")},Produce,,,Att"])
-  expect tallies(tab)[3..6] == ["0 held back", "0 to insert", "1 to deliver"]
+  expect outlook(tab) == ["0 held back", "0 to insert", "1 to deliver"]
 }
 
 test "an attachment that went alone is still delivered if its missing parent changes" {
   tab = open_sent_ahead([attachment], ["b"])
   replace_export(tab, ["b,Y,{each("", "other")},Produce,,,Att"])
-  expect tallies(tab)[3..6] == ["0 held back", "0 to insert", "0 to deliver"]
+  expect outlook(tab) == ["0 held back", "0 to insert", "0 to deliver"]
 }
 
 test "an attachment that went alone before its parent was recorded opens, and can be reissued" {
@@ -186,7 +187,8 @@ test "an attachment that went alone before its parent was recorded opens, and ca
   expect not older.contains("missing_parent") and older != saved
   tab.store(:unsent, "ledger", older)
   tab.reload()
-  expect tallies(tab)[3..] == ["0 held back", "0 to insert", "0 to deliver", "1 locked"]
+  expect tallies(tab, from: "Conflicts")
+    == ["0 held back", "0 to insert", "0 to deliver", "1 locked"]
 
   replace_export(tab, [mail, attachment])
   go_to(tab, "Conflicts")

@@ -6,7 +6,7 @@ with test_tabs
 test "documents are listed in the export's order, with a sheet for each page" {
   tab = open_with(["a,Y,c,Produce,,,Chart", "b,,,Withhold,,,", "c,Y,,Produce,,,"])
   go_to(tab, "Documents")
-  expect tallies(tab)[..3] == ["3 read", "2 rebuilt", "1 gathered"]
+  expect tallies(tab, to: "Families") == ["3 read", "2 rebuilt", "1 gathered"]
   expect column(tab, 1) == ["a – b", "c"] and column(tab, 2) == ["Chart", "Untitled"]
   expect tab.texts(css(".count")) == ["2", "1"]
   expect tab.count(css("tbody [data-mark=produce]")) == 2

@@ -1,7 +1,7 @@
 import csv
 import test_tabs { css, open_tab, role }
 import ../steps {
-  column, docket, download, go_to, lock, open_sample, open_with, replace_export, tallies,
+  column, docket, download, go_to, lock, open_sample, open_with, replace_export, tallies, tally,
 }
 
 with test_tabs
@@ -42,7 +42,7 @@ test "files come only after a yes, and then the numbering is fixed" {
   tab.reload()
   go_to(tab, "Handover")
   expect docket(tab) == "Locked PROD000001 – PROD000003" and tab.is_visible("Index")
-  expect tallies(tab)[4..] == ["0 to insert", "0 to deliver", "1 locked"]
+  expect tallies(tab, from: "Placeholders") == ["0 to insert", "0 to deliver", "1 locked"]
   go_to(tab, "Volumes")
   expect tab.is_disabled("Prefix") and tab.is_disabled("First number") and tab.is_disabled("Digits")
   expect tab.texts(css(".next .stamp")) == ["PROD000004"]
@@ -120,7 +120,7 @@ test "two tabs that lock at once make one delivery" {
 
   for tab in [first, second] { tab.click("Lock") }
   for tab in [first, second] {
-    expect docket(tab) == "Locked PROD000001 – PROD000003" and tallies(tab)[6] == "1 locked"
+    expect docket(tab) == "Locked PROD000001 – PROD000003" and tally(tab, "Handover") == "1 locked"
   }
 }
 

@@ -1,12 +1,12 @@
 import test_tabs { css }
-import ../steps { go_to, open_sample, open_with, replace_export, tallies }
+import ../steps { go_to, open_sample, open_with, replace_export, tally }
 
 with test_tabs
 
 test "each sheet has its reason and its number, unless its family is held back" {
   tab = open_sample()
   go_to(tab, "Placeholders")
-  expect tallies(tab)[4] == "5 to insert"
+  expect tally(tab, "Placeholders") == "5 to insert"
   expect tab.texts(css(".slip code"))
     == ["SKERRY000022", "SKERRY000023", "Held back", "SKERRY000045", "SKERRY000054"]
   expect tab.texts(css(".slip .reason"))[3..] == ["Reason: Personal data", "Reason: Work product"]

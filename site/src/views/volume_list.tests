@@ -1,12 +1,12 @@
 import test_tabs { css }
-import ../steps { enter, go_to, lock, open_sample, open_with, replace_export, tallies }
+import ../steps { enter, go_to, lock, open_sample, open_with, replace_export, tally }
 
 with test_tabs
 
 test "the sample's ready families fill three volumes" {
   tab = open_sample()
   go_to(tab, "Volumes")
-  expect tallies(tab)[5] == "3 to deliver"
+  expect tally(tab, "Volumes") == "3 to deliver"
   expect tab.texts(css("article h3")) == ["VOL001", "VOL002", "VOL003"]
   expect tab.texts(css("article .stamp"))
     == ["SKERRY000001 – SKERRY000023", "SKERRY000024 – SKERRY000045", "SKERRY000046 – SKERRY000057"]
