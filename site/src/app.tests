@@ -1,6 +1,6 @@
 import test_tabs { css, open_tab, role }
 import ./steps {
-  column, docket, go_to, lock, open_sample, open_with, replace_export, tallies, tally,
+  column, docket, go_to, lock, open_locked, open_sample, open_with, replace_export, tallies, tally,
 }
 
 with test_tabs
@@ -16,17 +16,10 @@ test "a pasted export is listed page by page, and is still there after a reload"
 }
 
 test "another tool's words for a decision and a field mean the same in the index" {
-  tab = open_tab("/")
-  tab.paste(
-    "Page list",
-    """
-      Page,Break,Decision,Private,Author,Recipients
-      a,Y,Withheld,From,Ann,Bo
-      b,Y,Non-responsive,,Cy,Di
-      """,
+  tab = open_locked(
+    ["a,Y,Withheld,From,Ann,Bo", "b,Y,Non-responsive,,Cy,Di"],
+    columns: "Page,Break,Decision,Private,Author,Recipients",
   )
-  tab.click("Read the export")
-  lock(tab)
   expect [1, 4, 7, 8].flat_map(number => column(tab, number))
     == ["PROD000001", "Withheld", "[Private]", "Bo"]
 }
@@ -92,8 +85,7 @@ test "a saved export that can't be read is pointed out, and can be corrected" {
 }
 
 test "a saved export with two different pages under one number leaves its deliveries readable" {
-  tab = open_with(["a,Y,,Produce,,,Invoice"])
-  lock(tab)
+  tab = open_locked(["a,Y,,Produce,,,Invoice"])
   tab.store(:local, "export", `{"text":"Page,Break,Decision,Title\na,Y,,Invoice\na,Y,,Contract"}`)
   tab.reload()
   expect tab.has_text(css(".problems li"), "Line 3: a is on line 2 too")
@@ -102,8 +94,7 @@ test "a saved export with two different pages under one number leaves its delive
 }
 
 test "a saved export whose row could be two has no draft, and leaves its deliveries readable" {
-  tab = open_with(["a,Y,,Produce,,,Invoice"])
-  lock(tab)
+  tab = open_locked(["a,Y,,Produce,,,Invoice"])
   tab.store(:local, "export", `{"text":"Page,Break,Decision,To\nb,Y,Produce,\"Ann,\nBo, Cy, Di\""}`)
   tab.reload()
   expect tab.has_text(css(".problems li"), "Line 2: This row runs over several lines")

@@ -1,29 +1,23 @@
 // An attachment's blank details are filled from its email.
 import csv
 import test_tabs { BrowserTab, TestFile, css, open_tab, role, wait }
-import ./steps { choose, docket, download, go_to, lock, tally }
+import ./steps { choose, docket, download, download_rows, go_to, lock, paste, tally }
 
 with test_tabs
 
 const box = "Fill attachments' blanks from their emails"
 
-// A row may end with a Private cell and a Reason.
-fn paste(tab: BrowserTab, rows: [Text]) {
-  header = "Page,Break,Parent,Decision,Title,Date,From,To,Custodian,Private,Reason"
-  padded = rows.map(row => row + ",".repeat(11 - row.split(',').list().size))
-  tab.paste("Page list", "{header}\n{padded.join("\n")}")
-  tab.click("Read the export")
+const columns = "Page,Break,Parent,Decision,Title,Date,From,To,Custodian,Private,Reason"
+
+// A row here may leave off its Private cell and its Reason.
+fn padded(rows: [Text]) -> List<Text> {
+  rows.map(row => row + ",".repeat(11 - row.split(',').list().size))
 }
 
-fn open_with(rows: [Text]) -> BrowserTab {
-  tab = open_tab("/")
-  paste(tab, rows)
-  tab
-}
+fn open_with(rows: [Text]) -> BrowserTab { steps.open_with(padded(rows), columns: columns) }
 
 fn replace_export(tab: BrowserTab, rows: [Text]) {
-  tab.click("New export")
-  paste(tab, rows)
+  steps.replace_export(tab, padded(rows), columns: columns)
 }
 
 fn set_box(tab: BrowserTab, is_ticked: Bool) {
@@ -52,10 +46,7 @@ fn cells(tab: BrowserTab, sheet: Sheet) -> List<List<Text>> {
   tab.click(role(:tab, sheet.label))
   rows = tab.texts(css("tbody td")).chunks(sheet.width).map(row => row.list())
   if docket(tab).starts_with("Locked") {
-    tab.click(role(:button, sheet.button))
-    wait(2s)
-    file = tab.downloads().last() else panic("nothing was downloaded")
-    expect csv.rows(file.text(), ',')[1..] == rows
+    expect download_rows(tab, role(:button, sheet.button))[1..] == rows
   }
 
   rows
@@ -169,7 +160,7 @@ test "the box is saved with the matter and in its backups, and a new matter star
 
   tab.click("New matter")
   tab.click("Erase and start")
-  paste(tab, short_mail)
+  paste(tab, padded(short_mail), columns: columns)
   go_to(tab, "Volumes")
   expect not tab.is_checked(box)
 }
@@ -251,6 +242,6 @@ test "a blank is filled down a family of twenty thousand pages, two thousand doc
     else => "R{n},,,Produce,,,,,"
   }))
 
-  rows = csv.rows(download(tab, "Index").text(), ',')[1..]
+  rows = download_rows(tab, "Index")[1..]
   expect rows.size == 2_000 and rows.all(row => row[6] == "Ann")
 }

@@ -1,7 +1,10 @@
 // A field that has been hidden in a locked delivery stays hidden there.
 import csv
 import test_tabs { BrowserTab, TestFile, css, open_tab, role }
-import ./steps { choose, column, docket, download, go_to, lock, open_with, replace_export, tally }
+import ./steps {
+  choose, column, docket, download, download_rows, go_to, lock, open_locked, paste, replace_export,
+  tally,
+}
 
 with test_tabs
 
@@ -11,12 +14,6 @@ const marked: List<Text> = ["a,Y,,Withhold,,Title,Secret", hello]
 const next_batch: List<Text> = ["c,Y,,Produce,,,Next"]
 const reissue = "Reissue the family of a under new numbers"
 const title_box = "Keep Title of a private"
-
-fn open_locked(rows: [Text]) -> BrowserTab {
-  tab = open_with(rows)
-  lock(tab)
-  tab
-}
 
 // Returns whether there was one to ask for.
 fn ask_for_reissue(tab: BrowserTab) -> ignorable Bool {
@@ -40,7 +37,7 @@ fn titles(tab: BrowserTab, delivery: Int) -> List<Text> {
 
 // The titles in one of the files of the delivery that's showing.
 fn titles_in(tab: BrowserTab, file: Str) -> List<Text> {
-  rows = csv.rows(download(tab, file).text(), ',')
+  rows = download_rows(tab, file)
   position = rows[0].find("Title") else panic("both files have a Title column")
   rows[1..].map(row => row[position])
 }
@@ -65,19 +62,13 @@ test "a late mark hides whichever field it names, and no other" {
   names: List<Text> = ["Title", "Date", "From", "To", "Custodian"]
   details: List<Text> = ["Secret", "2 May", "Counsel", "Board", "Ines"]
   top = "Page,Break,Decision,Private,{names.join(",")}"
-  tab = open_tab("/")
-  tab.paste("Page list", "{top}\na,Y,Withhold,,{details.join(",")}")
-  tab.click("Read the export")
-  lock(tab)
-
-  tab.click("New export")
-  tab.paste("Page list", "{top}\na,Y,Withhold,{names[marked_at]},{details.join(",")}")
-  tab.click("Read the export")
+  tab = open_locked(["a,Y,Withhold,,{details.join(",")}"], columns: top)
+  replace_export(tab, ["a,Y,Withhold,{names[marked_at]},{details.join(",")}"], columns: top)
   var shown = copy details
   shown[marked_at] = "[Private]"
   expect tab.texts(css("tbody td"))[4..9] == shown
-  expect csv.rows(download(tab, "Index").text(), ',')[1][4..9] == shown
-  expect csv.rows(download(tab, "Log").text(), ',')[1][3..8] == shown
+  expect download_rows(tab, "Index")[1][4..9] == shown
+  expect download_rows(tab, "Log")[1][3..8] == shown
 }
 
 test "a locked reason that repeats a title marked since is hidden whole, and no other reason is" {
@@ -90,8 +81,7 @@ test "a locked reason that repeats a title marked since is hidden whole, and no 
   expect titles(tab, 1) == ["[Private]", "[Private]"]
   tab.click(role(:tab, "Withheld log"))
   expect column(tab, 2) == ["[Private]", "Advice"]
-  expect csv.rows(download(tab, "Log").text(), ',')[1..].map(row => row[1])
-    == ["[Private]", "Advice"]
+  expect download_rows(tab, "Log")[1..].map(row => row[1]) == ["[Private]", "Advice"]
   sheets = download(tab, "Placeholder sheets").text()
   expect sheets.contains("<p>Reason: [Private]</p><footer>PROD000001</footer>")
   expect sheets.contains("<p>Reason: Advice</p><footer>PROD000002</footer>")
@@ -257,8 +247,7 @@ test "a new matter has none of the last one's marks" {
   replace_export(tab, marked)
   tab.click("New matter")
   tab.click("Erase and start")
-  tab.paste("Page list", "Page,Break,Decision,Title\na,Y,Withhold,Another")
-  tab.click("Read the export")
+  paste(tab, ["a,Y,Withhold,Another"], columns: "Page,Break,Decision,Title")
   lock(tab)
   expect titles(tab, 1) == ["Another"]
 }

@@ -2,8 +2,8 @@
 import csv
 import test_tabs { BrowserTab, css, open_tab, role, wait }
 import ./steps {
-  choose, column, docket, download, enter, go_to, lock, open_sample, open_with, replace_export,
-  tally,
+  choose, column, docket, download, download_rows, enter, go_to, lock, open_locked, open_sample,
+  open_with, replace_export, tally,
 }
 
 with test_tabs
@@ -19,20 +19,11 @@ fn rows_of(tab: BrowserTab, report: Str, numbers: [Int]) -> List<Text> {
 
 // The rows of the redaction log's file below its headings, which the screen has to have too.
 fn redaction_log(tab: BrowserTab) -> List<Text> {
-  tab.click(role(:button, "Redaction log"))
-  wait(2s)
-  file = tab.downloads().last() else panic("nothing was downloaded")
-  lines = csv.rows(file.text(), ',').map(row => row.join(","))
+  lines = download_rows(tab, role(:button, "Redaction log")).map(row => row.join(","))
   expect lines[0]
     == "First page,Last page,Redacted pages,Reason,Title,Date,From,To,Custodian,Attached to"
   expect rows_of(tab, "Redaction log", List.filled_by(10, n => n + 1)) == lines[1..]
   lines[1..]
-}
-
-fn open_locked(rows: [Text]) -> BrowserTab {
-  tab = open_with(rows)
-  lock(tab)
-  tab
 }
 
 test "a redacted document has a number for each page, and a row in its own log" {

@@ -1,6 +1,9 @@
 // The page never shows unsaved work without saying so.
 import test_tabs { BrowserTab, css, open_tab, wait }
-import ./steps { choose, column, download, go_to, lock, open_with, replace_export, stages, tally }
+import ./steps {
+  choose, column, download, go_to, lock, open_locked, open_with, paste, replace_export, stages,
+  tally,
+}
 
 with test_tabs
 
@@ -16,8 +19,7 @@ fn has_notice(tab: BrowserTab) -> Bool {
 }
 
 test "an export that can't be saved has a notice on every stage, and is in a backup" {
-  tab = open_with(start)
-  lock(tab)
+  tab = open_locked(start)
   expect not has_notice(tab)
   tab.set_storage_full(true)
   replace_export(tab, grown)
@@ -79,8 +81,7 @@ test "the sample isn't offered in place of marks whose export couldn't be saved"
 }
 
 test "a restored backup that couldn't be saved has the notice, and so has an erasure" {
-  source = open_with(start)
-  lock(source)
+  source = open_locked(start)
   backup = download(source, "Back up")
   tab = open_tab("/", browser: "laptop")
   tab.set_storage_full(true)
@@ -101,8 +102,7 @@ test "a delivery that couldn't be locked leaves nothing unsaved" {
 }
 
 test "a late mark that couldn't be saved stays hidden, on screen and in a backup" {
-  tab = open_with(start)
-  lock(tab)
+  tab = open_locked(start)
   tab.set_storage_full(true)
   replace_export(tab, ["a,Y,,Withhold,,Title,Secret"])
   replace_export(tab, start)
@@ -180,11 +180,7 @@ fn paste_review(tab: BrowserTab, pages: Int, private: Str) {
     "REV-{n.zero_pad(7)},{n % 4 == 0},{coding},{details}"
   })
 
-  tab.paste(
-    "Page list",
-    "Page,Break,Decision,Private,Title,Date,From,To,Custodian\n{rows.join("\n")}",
-  )
-  tab.click("Read the export")
+  paste(tab, rows, columns: "Page,Break,Decision,Private,Title,Date,From,To,Custodian")
 }
 
 // This runs in Chromium, whose storage has its real limit.

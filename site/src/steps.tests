@@ -1,4 +1,5 @@
 // Steps that several of the page tests share.
+import csv
 import test_tabs { BrowserTab, TestFile, css, open_tab, wait }
 
 pub const header = "Page,Break,Parent,Decision,Reason,Private,Title"
@@ -14,17 +15,27 @@ pub fn open_sample() -> BrowserTab {
   tab
 }
 
-pub fn open_with(rows: [Text], columns: Str = header) -> BrowserTab {
-  tab = open_tab("/")
+// Pastes an export into the form that's showing, and reads it.
+pub fn paste(tab: BrowserTab, rows: [Text], columns: Str = header) {
   tab.paste("Page list", "{columns}\n{rows.join("\n")}")
   tab.click("Read the export")
+}
+
+pub fn open_with(rows: [Text], columns: Str = header) -> BrowserTab {
+  tab = open_tab("/")
+  paste(tab, rows, columns: columns)
+  tab
+}
+
+pub fn open_locked(rows: [Text], columns: Str = header) -> BrowserTab {
+  tab = open_with(rows, columns: columns)
+  lock(tab)
   tab
 }
 
 pub fn replace_export(tab: BrowserTab, rows: [Text], columns: Str = header) {
   tab.click("New export")
-  tab.paste("Page list", "{columns}\n{rows.join("\n")}")
-  tab.click("Read the export")
+  paste(tab, rows, columns: columns)
 }
 
 pub fn go_to(tab: BrowserTab, stage: Str) { tab.click(css("[role=tab] .name", text: stage)) }
@@ -71,6 +82,11 @@ pub fn download(tab: BrowserTab, button: Str) -> TestFile {
   tab.click(button)
   wait(2s)
   tab.downloads().last() else panic("nothing was downloaded")
+}
+
+// The rows of a table's file, with its headings first.
+pub fn download_rows(tab: BrowserTab, button: Str) -> List<List<Text>> {
+  csv.rows(download(tab, button).text(), ',')
 }
 
 // Picks a backup to restore.

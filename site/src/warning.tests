@@ -1,7 +1,9 @@
 // A reason that repeats a private field of its family is pointed out.
 import csv
 import test_tabs { BrowserTab, css, role }
-import ./steps { column, docket, download, go_to, lock, open_with, replace_export }
+import ./steps {
+  column, docket, download_rows, go_to, lock, open_locked, open_with, replace_export,
+}
 
 with test_tabs
 
@@ -30,7 +32,7 @@ test "a reason that repeats its email's private title is pointed out, and is loc
   expect at_placeholders(tab) == [repeats_email] and at_handover(tab) == [repeats_email]
   lock(tab)
   expect at_handover(tab) == [repeats_email]
-  expect csv.rows(download(tab, "Log").text(), ',')[2][1] == "Attached to PROJECT OWL"
+  expect download_rows(tab, "Log")[2][1] == "Attached to PROJECT OWL"
 }
 
 test "another family's reason isn't searched" {
@@ -39,8 +41,7 @@ test "another family's reason isn't searched" {
 }
 
 test "a reissue's reason is searched for a title that only an earlier delivery had" {
-  tab = open_with(["a,Y,,Withhold,Advice on Project Owl,,Project Owl"])
-  lock(tab)
+  tab = open_locked(["a,Y,,Withhold,Advice on Project Owl,,Project Owl"])
   replace_export(tab, ["a,Y,,Withhold,Advice on Project Owl,Title,"])
   tab.click(role(:tab, "Withheld log"))
   expect column(tab, 2) == ["[Private]"] and at_handover(tab).is_empty()
@@ -52,8 +53,7 @@ test "a reissue's reason is searched for a title that only an earlier delivery h
 }
 
 test "a locked reason is pointed out once its email's title is marked, whatever is exported next" {
-  tab = open_with(["e,Y,,Produce,,,Project Owl", chart])
-  lock(tab)
+  tab = open_locked(["e,Y,,Produce,,,Project Owl", chart])
   expect at_handover(tab).is_empty()
   exports: List<List<Text>> = [[email, chart], [email], ["z,Y,,,,,"]]
   for rows in exports {
@@ -76,8 +76,7 @@ test "a reissue's reason is searched for what its row was filled with" {
 }
 
 test "a title is searched for whichever of its pages it was delivered under" {
-  tab = open_with(["a,Y,,Withhold,,,Memo", "b,Y,a,Withhold,,,Owl"])
-  lock(tab)
+  tab = open_locked(["a,Y,,Withhold,,,Memo", "b,Y,a,Withhold,,,Owl"])
   replace_export(tab, ["a,Y,,Withhold,On owl,Title,Memo", "b,,,Withhold,,,"])
   reissue(tab, "a")
   expect at_placeholders(tab) == [repeats_own] and at_handover(tab) == [repeats_own]

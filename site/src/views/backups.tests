@@ -1,7 +1,7 @@
 import test_tabs { BrowserTab, TestFile, becomes_true, css, open_tab, wait }
 import ../steps {
-  choose, column, docket, download, go_to, lock, open_with, replace_export, shows_stages, tallies,
-  tally,
+  choose, column, docket, download, go_to, lock, open_locked, open_with, paste, replace_export,
+  shows_stages, tallies, tally,
 }
 
 with test_tabs
@@ -44,8 +44,7 @@ fn number_warnings(tab: BrowserTab) -> List<Text> {
 }
 
 test "an older backup that's restored after New matter says where its numbers end, until dismissed" {
-  tab = open_with(["a,Y,,Produce,,,One"])
-  lock(tab)
+  tab = open_locked(["a,Y,,Produce,,,One"])
   older = download(tab, "Back up")
   replace_export(tab, ["b,Y,,Produce,,,Two"])
   lock(tab)
@@ -69,8 +68,7 @@ test "a restore warns just when the backup has deliveries, and none could be rea
     "ledger",
     `{"numbering":{"prefix":"AB","start":7,"digits":2},"delivered":[]}`,
   )
-  source.paste("Page list", "Page,Break,Decision\na,Y,Withhold\na2,,Withhold")
-  source.click("Read the export")
+  paste(source, ["a,Y,Withhold", "a2,,Withhold"], columns: "Page,Break,Decision")
   blank = download(source, "Back up")
   lock(source)
   first = download(source, "Back up")
@@ -110,8 +108,7 @@ test "some other file isn't taken for a backup" {
 }
 
 test "a backup whose attachment has lost its parent is refused as damaged" {
-  tab = open_with(["a,Y,,Produce,,,", "b,Y,a,Produce,,,"])
-  lock(tab)
+  tab = open_locked(["a,Y,,Produce,,,", "b,Y,a,Produce,,,"])
   damaged = download(tab, "Back up").text().replace(`"parent":"a"`, `"parent":"q"`)
   other = open_tab("/", browser: "laptop")
   choose(other, TestFile { name: "damaged.json", body: damaged.bytes })
@@ -193,8 +190,7 @@ test "damaged choices stop the page too, and a new matter keeps no ruling from t
   tab = open_delivered()
   tab.click("New matter")
   tab.click("Erase and start")
-  tab.paste("Page list", "Page,Break,Decision\na,Y,")
-  tab.click("Read the export")
+  paste(tab, ["a,Y,"], columns: "Page,Break,Decision")
   expect tally(tab, "Conflicts") == "1 held back"
 
   tab.store(:unsent, "choices", "[")

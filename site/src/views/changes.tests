@@ -1,7 +1,7 @@
-import csv
 import test_tabs { css, role }
 import ../steps {
-  choose, column, docket, download, go_to, lock, open_with, outlook, replace_export, tally,
+  choose, column, docket, download, download_rows, go_to, lock, open_locked, open_with, outlook,
+  replace_export, tally,
 }
 
 with test_tabs
@@ -10,8 +10,7 @@ const mail: List<Text> = ["a,Y,,Produce,,,Hello", "b,Y,a,Withhold,Advice,Title,S
 const reissue = "Reissue the family of a under new numbers"
 
 test "a late attachment goes out beside its email, in a reissue that names the old numbers" {
-  tab = open_with(mail)
-  lock(tab)
+  tab = open_locked(mail)
   replace_export(tab, mail + ["c,Y,a,Produce,,,Late"])
   expect outlook(tab) == ["1 held back", "0 to insert", "0 to deliver"]
   go_to(tab, "Conflicts")
@@ -26,8 +25,7 @@ test "a late attachment goes out beside its email, in a reissue that names the o
 
 test "an attachment that missed a reissue is pointed out, and the next reissue has them all" {
   late = "c,Y,a,Produce,,,Late"
-  tab = open_with(mail)
-  lock(tab)
+  tab = open_locked(mail)
   replace_export(tab, [mail[0], "b,Y,,Leave out,,,", late])
   go_to(tab, "Conflicts")
   tab.click(reissue)
@@ -43,8 +41,7 @@ test "an attachment that missed a reissue is pointed out, and the next reissue h
 }
 
 test "agreeing to a reissue doesn't cover the next export" {
-  tab = open_with(mail)
-  lock(tab)
+  tab = open_locked(mail)
   replace_export(tab, mail + ["c,Y,a,Produce,,,Late"])
   go_to(tab, "Conflicts")
   tab.click(reissue)
@@ -53,8 +50,7 @@ test "agreeing to a reissue doesn't cover the next export" {
 }
 
 test "agreeing to a reissue doesn't cover a second one" {
-  tab = open_with(mail)
-  lock(tab)
+  tab = open_locked(mail)
   replace_export(tab, mail + ["c,Y,a,Withhold,,,Late"])
   go_to(tab, "Conflicts")
   tab.click(reissue)
@@ -68,8 +64,7 @@ test "agreeing to a reissue doesn't cover a second one" {
 }
 
 test "a produced document that's now withheld or left out has to be asked for back" {
-  tab = open_with(mail)
-  lock(tab)
+  tab = open_locked(mail)
   go_to(tab, "Conflicts")
   replace_export(tab, ["a,Y,,Withhold,,,Hello", mail[1]])
   expect tab.texts(css(".change")) == [
@@ -81,8 +76,7 @@ test "a produced document that's now withheld or left out has to be asked for ba
 
 test "a document that was produced twice has to be asked for back under both numbers" {
   late = "c,Y,a,Withhold,,,Late"
-  tab = open_with(mail)
-  lock(tab)
+  tab = open_locked(mail)
   replace_export(tab, mail + [late])
   go_to(tab, "Conflicts")
   tab.click(reissue)
@@ -106,14 +100,13 @@ const forms: List<List<Text>> = [
 test "after any two deliveries, the note names just the rows that gave something away" {
   set_time_limit(120s)
   first = each(0..forms.size)
-  tab = open_with(forms[first] + ["z,Y,,Produce,,,Other"])
-  lock(tab)
-  var rows = csv.rows(download(tab, "Index").text(), ',')[1..].list()
+  tab = open_locked(forms[first] + ["z,Y,,Produce,,,Other"])
+  var rows = download_rows(tab, "Index")[1..].list()
   replace_export(tab, forms[(first + each(1..forms.size)) % forms.size])
   go_to(tab, "Conflicts")
   tab.click(reissue)
   lock(tab)
-  rows.extend(csv.rows(download(tab, "Index").text(), ',')[1..])
+  rows.extend(download_rows(tab, "Index")[1..])
 
   replace_export(tab, ["a,Y,,Withhold,,Title,Secret", "b,,,Withhold,,,"])
   go_to(tab, "Conflicts")
@@ -125,8 +118,7 @@ test "after any two deliveries, the note names just the rows that gave something
 }
 
 test "an export with only part of a delivered family can't split it" {
-  tab = open_with(mail)
-  lock(tab)
+  tab = open_locked(mail)
   go_to(tab, "Conflicts")
   replace_export(tab, ["c,Y,a,Produce,,,Late"])
   expect tab.texts(css(".question strong")) == ["Its parent has been delivered"]
@@ -136,16 +128,14 @@ test "an export with only part of a delivered family can't split it" {
 }
 
 test "a later delivery warns that it would give away an earlier private title" {
-  tab = open_with(mail)
-  lock(tab)
+  tab = open_locked(mail)
   replace_export(tab, mail + ["c,Y,,Produce,,,Re: secret"])
   expect tab.texts(css(".leaks li")) == ["c shows the private title of b."]
 }
 
 test "a locked delivery warns that a reply gives away a title marked since, but hides its reason" {
   reply = "b,Y,,Produce,,,Re: Secret"
-  tab = open_with(["a,Y,,Withhold,Advice on Secret,,Secret", reply])
-  lock(tab)
+  tab = open_locked(["a,Y,,Withhold,Advice on Secret,,Secret", reply])
   replace_export(tab, ["a,Y,,Withhold,Advice,Title,Secret", reply])
   expect tab.texts(css(".leaks li")) == ["b shows the private title of a."]
   tab.click(role(:tab, "Withheld log"))
@@ -153,8 +143,7 @@ test "a locked delivery warns that a reply gives away a title marked since, but 
 }
 
 test "a reason that was locked in spite of its warning stays, and so does the warning" {
-  tab = open_with(["a,Y,,Withhold,Advice on Secret,Title,Secret"])
-  lock(tab)
+  tab = open_locked(["a,Y,,Withhold,Advice on Secret,Title,Secret"])
   expect tab.texts(css(".leaks li")) == ["The reason for a repeats its private Title field."]
   tab.click(role(:tab, "Withheld log"))
   expect column(tab, 2) == ["Advice on Secret"]
@@ -168,18 +157,14 @@ test "the handover has a warning just when its tables have a marked title" {
   if is_late { lock(tab) } else { go_to(tab, "Handover") }
 
   // A locked delivery keeps its own words, whatever the export says now.
-  rows = if is_late {
-    "a0,Y,,Withhold,,Title,Secret\na,,,Withhold,,,"
+  rows: List<Text> = if is_late {
+    ["a0,Y,,Withhold,,Title,Secret", "a,,,Withhold,,,"]
   } else {
-    "a,Y,,Withhold,{reason},Title,Secret\nb,Y,,Produce,,,{reply}"
+    ["a,Y,,Withhold,{reason},Title,Secret", "b,Y,,Produce,,,{reply}"]
   }
 
-  tab.click("New export")
-  tab.paste(
-    "Page list",
-    "Page,Break,Parent,Decision,Reason,{each("Private", "Hide")},Title\n{rows}",
-  )
-  tab.click("Read the export")
+  columns = "Page,Break,Parent,Decision,Reason,{each("Private", "Hide")},Title"
+  replace_export(tab, rows, columns: columns)
   index = tab.texts(css("tbody td"))
   tab.click(role(:tab, "Withheld log"))
   has_leak = (index + tab.texts(css("tbody td"))).any(cell => cell.contains("Secret"))
@@ -187,8 +172,7 @@ test "the handover has a warning just when its tables have a marked title" {
 }
 
 test "a field that's marked private after locking is hidden in that delivery's files too" {
-  tab = open_with(["a,Y,,Withhold,,,Secret", "b,Y,,Produce,,,Hello"])
-  lock(tab)
+  tab = open_locked(["a,Y,,Withhold,,,Secret", "b,Y,,Produce,,,Hello"])
   expect download(tab, "Index").text().contains("Secret")
 
   replace_export(tab, ["a,Y,,Withhold,,Title,Secret", "b,Y,,Produce,,Title,Hello"])
@@ -197,8 +181,7 @@ test "a field that's marked private after locking is hidden in that delivery's f
 }
 
 test "the coordinator's own late mark is respected too, even if the reissue is called off" {
-  tab = open_with(mail)
-  lock(tab)
+  tab = open_locked(mail)
   replace_export(tab, ["a,Y,,Withhold,,,Hello", mail[1]])
   go_to(tab, "Conflicts")
   tab.click(reissue)
@@ -212,8 +195,7 @@ test "the coordinator's own late mark is respected too, even if the reissue is c
 }
 
 test "a document that's released in a reissue shows its title there, but not in its old row" {
-  tab = open_with(mail)
-  lock(tab)
+  tab = open_locked(mail)
   replace_export(tab, [mail[0], "b,Y,a,Produce,,Title,Secret"])
   go_to(tab, "Conflicts")
   tab.click(reissue)

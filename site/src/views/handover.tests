@@ -1,7 +1,8 @@
 import csv
 import test_tabs { css, open_tab, role }
 import ../steps {
-  column, docket, download, go_to, lock, open_sample, open_with, replace_export, tallies, tally,
+  column, docket, download, go_to, lock, open_locked, open_sample, open_with, replace_export,
+  tallies, tally,
 }
 
 with test_tabs
@@ -75,8 +76,7 @@ test "the other side's files have no private field and no review number" {
 }
 
 test "a second delivery carries on from the first, whose index stays as it was" {
-  tab = open_with(mail)
-  lock(tab)
+  tab = open_locked(mail)
   before = download(tab, "Index")
   replace_export(tab, ["new,Y,,Produce,,,Comes first now"] + mail)
   lock(tab)
@@ -88,8 +88,7 @@ test "a second delivery carries on from the first, whose index stays as it was" 
 test "every download has the delivery that's showing, and nothing of another" {
   set_time_limit(120s)
   reasons: List<Text> = ["First", "Second", "Third"]
-  tab = open_with(["a,Y,,Withhold,First,,"])
-  lock(tab)
+  tab = open_locked(["a,Y,,Withhold,First,,"])
   replace_export(tab, ["b,Y,,Withhold,Second,,"])
   lock(tab)
   replace_export(tab, ["c,Y,,Withhold,Third,,"])
@@ -170,11 +169,12 @@ test "a tab whose save failed doesn't erase another tab's delivery" {
 }
 
 test "a misnamed Private column is pointed out beside the lock" {
-  tab = open_with(mail)
-  lock(tab)
-  tab.click("New export")
-  tab.paste("Page list", "Page,Break,Parent,Decision,Privacy,Title\nz,Y,,Withhold,Title,Secret")
-  tab.click("Read the export")
+  tab = open_locked(mail)
+  replace_export(
+    tab,
+    ["z,Y,,Withhold,Title,Secret"],
+    columns: "Page,Break,Parent,Decision,Privacy,Title",
+  )
   expect tab.texts(css(".docket .alert")) == [
     "There's no Private column, so the reviewers have marked no field private.",
     "These columns were ignored: Privacy.",

@@ -1,5 +1,5 @@
 import test_tabs { css }
-import ../steps { enter, go_to, lock, open_sample, open_with, replace_export, tally }
+import ../steps { enter, go_to, open_locked, open_sample, open_with, replace_export, tally }
 
 with test_tabs
 
@@ -59,8 +59,7 @@ test "a full volume draws its first families, and the rest on request" {
 }
 
 test "a new volume is drawn above those that have been delivered" {
-  tab = open_with(["a,Y,,Produce,,,"])
-  lock(tab)
+  tab = open_locked(["a,Y,,Produce,,,"])
   replace_export(tab, ["b,Y,,Produce,,,", "c,,,Produce,,,"])
   go_to(tab, "Volumes")
   expect tab.texts(css("article h3")) == ["VOL002", "VOL001"]
@@ -69,8 +68,7 @@ test "a new volume is drawn above those that have been delivered" {
 }
 
 test "a delivered sheet's tooltip doesn't show a title that has been hidden since" {
-  tab = open_with(["a,Y,,Withhold,,,Secret", "b,Y,,Produce,,,Hello"])
-  lock(tab)
+  tab = open_locked(["a,Y,,Withhold,,,Secret", "b,Y,,Produce,,,Hello"])
   replace_export(tab, ["a,Y,,Withhold,,Title,Secret"])
   go_to(tab, "Volumes")
   expect tab.attribute(css(".leaf.placeholder"), "data-tip") == "PROD000001 [Private]"
