@@ -1,6 +1,7 @@
 import test_tabs { css, open_tab, role }
 import ./steps {
-  column, docket, go_to, lock, open_locked, open_sample, open_with, replace_export, tallies, tally,
+  column, docket, go_to, lock, open_locked, open_sample, open_with, reissue_box, replace_export,
+  tallies, tally,
 }
 
 with test_tabs
@@ -137,7 +138,7 @@ test "the sample runs from its conflicts to a second delivery, and can be cleare
   expect docket(tab) == "Locked SKERRY000001 – SKERRY000077"
 
   tab.click("See next week's export")
-  tab.click("Reissue the family of REV-0121 under new numbers")
+  tab.click(reissue_box("REV-0121"))
   go_to(tab, "Handover")
   expect docket(tab) == "Draft SKERRY000078 – SKERRY000096"
   expect tab.texts(css(".leaks li")) == ["REV-0223 shows the private title of REV-0220."]

@@ -1,7 +1,10 @@
 // An attachment's blank details are filled from its email.
 import csv
 import test_tabs { BrowserTab, TestFile, css, open_tab, role, wait }
-import ./steps { choose, docket, download, download_rows, go_to, lock, paste, tally }
+import ./steps {
+  answer, ask_for_reissue, docket, download, download_rows, each_way_back, go_to,
+  in_another_browser, lock, open_backup, paste, pick_delivery, start_new_matter, tally,
+}
 
 with test_tabs
 
@@ -58,8 +61,7 @@ fn log_rows(tab: BrowserTab, sheet: Sheet) -> List<Text> {
 
 // Each row of a delivery's index, as the end of its first number and its five details.
 fn details(tab: BrowserTab, delivery: Int = 1) -> List<Text> {
-  go_to(tab, "Handover")
-  if tab.count(css("[aria-label=Deliveries]")) > 0 { tab.click("Delivery {delivery}") }
+  pick_delivery(tab, delivery)
   cells(tab, :index).map(row => "{row[0].replace("PROD00000", "")} {row[4..9].join(",")}")
 }
 
@@ -110,8 +112,7 @@ test "a detail on a later page isn't blank, and an attachment that's sent alone 
     "a2,,,Produce,,,Cy,,",
     "s,Y,gone,Produce,Stray,,,,",
   ])
-  go_to(tab, "Conflicts")
-  tab.click("Send s without its parent")
+  answer(tab, "Send s without its parent")
   set_box(tab, true)
   lock(tab)
   expect details(tab) == ["1 Mail,,Ann,,", "2 Chart,,Cy,,", "4 Stray,,,,"]
@@ -127,14 +128,9 @@ test "each delivery keeps its setting, through a reload and a backup, and none i
   lock(tab)
   set_box(tab, false)
 
-  other = open_tab("/", browser: "laptop")
-  choose(other, download(tab, "Back up"))
-  for (showing, is_reloaded) in [(tab, false), (tab, true), (other, false)] {
-    if is_reloaded { showing.reload() }
-    expect tally(showing, "Conflicts") == "0 held back"
-    expect details(showing)[1] == "2 Chart,,,,"
-      and details(showing, delivery: 2)[1] == "4 Table,,Bo,,"
-  }
+  later = each_way_back(tab)
+  expect tally(later, "Conflicts") == "0 held back"
+  expect details(later)[1] == "2 Chart,,,," and details(later, delivery: 2)[1] == "4 Table,,Bo,,"
 }
 
 test "a locked delivery is filled from its own documents, and a reissue from the new ones" {
@@ -142,7 +138,7 @@ test "a locked delivery is filled from its own documents, and a reissue from the
   replace_export(tab, ["e,Y,,Produce,Mail,,Cy,,", short_mail[1]])
   go_to(tab, "Conflicts")
   expect tab.texts(css(".change")) == ["PROD000001 has other details than it had."]
-  tab.click("Reissue the family of e under new numbers")
+  ask_for_reissue(tab, "e")
   lock(tab)
   expect details(tab)[1] == "2 Chart,,Ann,," and details(tab, delivery: 2)[1] == "4 Chart,,Cy,,"
 }
@@ -151,15 +147,13 @@ test "the box is saved with the matter and in its backups, and a new matter star
   tab = open_with(short_mail)
   set_box(tab, true)
   tab.reload()
-  other = open_tab("/", browser: "laptop")
-  choose(other, download(tab, "Back up"))
+  other = in_another_browser(tab)
   for showing in [tab, other] {
     go_to(showing, "Volumes")
     expect showing.is_checked(box) and details(showing)[1] == "2 Chart,,Ann,,"
   }
 
-  tab.click("New matter")
-  tab.click("Erase and start")
+  start_new_matter(tab)
   paste(tab, padded(short_mail), columns: columns)
   go_to(tab, "Volumes")
   expect not tab.is_checked(box)
@@ -228,8 +222,7 @@ test "a backup from before there was a box has it unticked, and its delivery isn
   older = download(source, "Back up").text().replace(`,"fills_blanks":false`, "")
   expect not older.contains("fills_blanks")
 
-  tab = open_tab("/", browser: "laptop")
-  choose(tab, TestFile { name: "old.json", body: older.bytes })
+  tab = open_backup(TestFile { name: "old.json", body: older.bytes })
   set_box(tab, true)
   expect tally(tab, "Conflicts") == "0 held back" and details(tab)[1] == "2 Chart,,,,"
 }

@@ -2,8 +2,9 @@
 import csv
 import test_tabs { BrowserTab, TestFile, css, open_tab, role }
 import ./steps {
-  choose, column, docket, download, download_rows, go_to, lock, open_locked, paste, replace_export,
-  tally,
+  answer, ask_for_reissue, choose, column, docket, download, download_rows, go_to,
+  in_another_browser, lock, open_locked, paste, pick_delivery, reissue_box, replace_export, restore,
+  start_new_matter, tally,
 }
 
 with test_tabs
@@ -12,26 +13,11 @@ const hello = "b,Y,,Produce,,,Hello"
 const unmarked: List<Text> = ["a,Y,,Withhold,,,Secret", hello]
 const marked: List<Text> = ["a,Y,,Withhold,,Title,Secret", hello]
 const next_batch: List<Text> = ["c,Y,,Produce,,,Next"]
-const reissue = "Reissue the family of a under new numbers"
 const title_box = "Keep Title of a private"
-
-// Returns whether there was one to ask for.
-fn ask_for_reissue(tab: BrowserTab) -> ignorable Bool {
-  go_to(tab, "Conflicts")
-  is_offered = tab.count(css(".question input:not(:checked)")) > 0
-  if is_offered { tab.click(reissue) }
-  is_offered
-}
-
-fn restore(tab: BrowserTab, backup: TestFile) {
-  choose(tab, backup)
-  tab.click("Replace")
-}
 
 // The titles in a delivery's index, on screen.
 fn titles(tab: BrowserTab, delivery: Int) -> List<Text> {
-  go_to(tab, "Handover")
-  if tab.count(css("[aria-label=Deliveries]")) > 0 { tab.click("Delivery {delivery}") }
+  pick_delivery(tab, delivery)
   column(tab, 5)
 }
 
@@ -115,7 +101,7 @@ test "an export that withholds the document without the mark is treated as havin
   replace_export(tab, unmarked)
   expect titles(tab, 1) == ["[Private]", "Hello"] and tally(tab, "Conflicts") == "1 held back"
 
-  ask_for_reissue(tab)
+  ask_for_reissue(tab, "a")
   go_to(tab, "Placeholders")
   expect tab.is_checked(title_box) and tab.is_disabled(title_box)
   lock(tab)
@@ -128,7 +114,7 @@ test "a reissue that produces the document shows the field in its new row only" 
   tab = open_locked(unmarked)
   replace_export(tab, marked)
   replace_export(tab, ["a,Y,,Produce,,,Secret", hello])
-  ask_for_reissue(tab)
+  ask_for_reissue(tab, "a")
   lock(tab)
   expect [1, 4, 5].flat_map(number => column(tab, number)) == ["PROD000003", "Produced", "Secret"]
   expect titles(tab, 1) == ["[Private]", "Hello"]
@@ -142,15 +128,14 @@ test "a late mark outlasts an older backup, and a newer one carries it to anothe
   expect titles(tab, 1) == ["[Private]", "Hello"]
 
   replace_export(tab, next_batch)
-  other = open_tab("/", browser: "laptop")
-  choose(other, download(tab, "Back up"))
+  other = in_another_browser(tab)
   expect titles(other, 1) == ["[Private]", "Hello"]
 }
 
 test "the coordinator's own mark outlasts a reissue that wasn't locked" {
   tab = open_locked(["a,Y,,Produce,,,Secret"])
   replace_export(tab, [unmarked[0]])
-  ask_for_reissue(tab)
+  ask_for_reissue(tab, "a")
   go_to(tab, "Placeholders")
   tab.click(title_box)
   replace_export(tab, next_batch)
@@ -167,7 +152,7 @@ test "a mark on a document that's to be produced hides nothing" {
 test "the coordinator can untick their own mark, even after an older backup has dropped the tick" {
   tab = open_locked(["a,Y,,Produce,,,Secret"])
   replace_export(tab, [unmarked[0]])
-  ask_for_reissue(tab)
+  ask_for_reissue(tab, "a")
   older = download(tab, "Back up")
   go_to(tab, "Placeholders")
   tab.click(title_box)
@@ -183,15 +168,13 @@ test "the coordinator can untick their own mark, even after an older backup has 
 test "a mark that hid a field while a ruling was undone still hides it after the next ruling" {
   tab = open_locked(unmarked)
   replace_export(tab, ["a,Y,,,,Title,Secret", hello])
-  go_to(tab, "Conflicts")
-  tab.click("Produce a")
-  ask_for_reissue(tab)
+  answer(tab, "Produce a")
+  ask_for_reissue(tab, "a")
   lock(tab)
   expect titles(tab, 1) == ["[Private]", "Hello"] and titles(tab, 2) == ["Secret"]
 
   replace_export(tab, ["a,Y,,,,Title,Secret", "late,Y,a,Produce,,,"])
-  go_to(tab, "Conflicts")
-  tab.click("Undo the ruling on a")
+  answer(tab, "Undo the ruling on a")
   tab.click("Produce a")
   expect titles(tab, 2) == ["[Private]"]
 }
@@ -200,17 +183,16 @@ test "a late mark stays with both halves of a document that's split" {
   tab = open_locked(["a,Y,,Withhold,,,Secret", "a2,,,Withhold,,,Secret"])
   replace_export(tab, ["a,Y,,Withhold,,,Secret", "a2,,,Withhold,,Title,Secret"])
   replace_export(tab, ["a,Y,,Withhold,,,Secret", "a2,Y,a,Withhold,,,Secret"])
-  ask_for_reissue(tab)
+  ask_for_reissue(tab, "a")
   lock(tab)
   expect titles(tab, 1) == ["[Private]"] and titles(tab, 2) == ["[Private]", "[Private]"]
 }
 
 test "a newer backup's reissue isn't hidden by the export that it replaces" {
   tab = open_locked(unmarked)
-  other = open_tab("/", browser: "laptop")
-  choose(other, download(tab, "Back up"))
+  other = in_another_browser(tab)
   replace_export(other, ["a,Y,,Produce,,,Secret", hello])
-  ask_for_reissue(other)
+  ask_for_reissue(other, "a")
   lock(other)
 
   replace_export(tab, marked)
@@ -245,8 +227,7 @@ test "a late mark outlasts damage to the ledger, and damage to the marks stops t
 test "a new matter has none of the last one's marks" {
   tab = open_locked(unmarked)
   replace_export(tab, marked)
-  tab.click("New matter")
-  tab.click("Erase and start")
+  start_new_matter(tab)
   paste(tab, ["a,Y,Withhold,Another"], columns: "Page,Break,Decision,Title")
   lock(tab)
   expect titles(tab, 1) == ["Another"]
@@ -318,8 +299,16 @@ fn export_with(row: Row) -> List<Text> {
   ["a,Y,,{row.coding.cell},,{if row.is_marked { "Title" } else { "" }},Secret", hello]
 }
 
+// Returns whether there was one to ask for.
+fn reissue_if_offered(tab: BrowserTab) -> ignorable Bool {
+  go_to(tab, "Conflicts")
+  is_offered = tab.count(css(".question input:not(:checked)")) > 0
+  if is_offered { tab.click(reissue_box("a")) }
+  is_offered
+}
+
 fn toggle_title(tab: BrowserTab, edit model: Model) {
-  if ask_for_reissue(tab) { model.has_asked = true }
+  if reissue_if_offered(tab) { model.has_asked = true }
   go_to(tab, "Placeholders")
   if tab.count(css(".slip")) == 0 { return }
   cover = model.cover()
@@ -333,7 +322,7 @@ fn toggle_title(tab: BrowserTab, edit model: Model) {
 }
 
 fn lock_if_ready(tab: BrowserTab, edit model: Model) {
-  ask_for_reissue(tab)
+  reissue_if_offered(tab)
   if tally(tab, "Volumes") == "0 to deliver" { return }
   lock(tab)
   model.has_asked = false
@@ -369,11 +358,7 @@ fn follow(is_withheld: Bool, steps: [Step]) {
         }
       }
       :reload => tab.reload()
-      :change_browser => {
-        carried = download(tab, "Back up")
-        tab = open_tab("/", browser: "browser {position}")
-        choose(tab, carried)
-      }
+      :change_browser => tab = in_another_browser(tab, browser: "browser {position}")
     }
 
     // Everything has been delivered once, so nothing is ready without a yes since the last lock.

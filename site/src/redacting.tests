@@ -2,8 +2,9 @@
 import csv
 import test_tabs { BrowserTab, css, open_tab, role, wait }
 import ./steps {
-  choose, column, docket, download, download_rows, enter, go_to, lock, open_locked, open_sample,
-  open_with, replace_export, tally,
+  answer, ask_for_reissue, column, docket, download, download_rows, enter, go_to,
+  in_another_browser, lock, open_locked, open_sample, open_with, pick_delivery, replace_export,
+  tally,
 }
 
 with test_tabs
@@ -90,7 +91,7 @@ test "a page that's redacted after it went in full is asked for back, and reissu
     "PROD000001 showed in full a page that's now redacted. The other side already has it, so ask for it back.",
   ]
 
-  tab.click("Reissue the family of a1 under new numbers")
+  ask_for_reissue(tab, "a1")
   lock(tab)
   expect docket(tab) == "Locked PROD000003 – PROD000004"
   replace_export(tab, next_batch)
@@ -124,8 +125,7 @@ test "later exports change a redacted family's standing, and never its locked pa
 test "lifting one redaction still asks for an older copy that showed the other page in full" {
   tab = open_locked(["a1,Y,,Produce,,,", "a2,,,Produce,,,"])
   replace_export(tab, ["a1,Y,,Redact,,,", "a2,,,Redact,,,"])
-  go_to(tab, "Conflicts")
-  tab.click("Reissue the family of a1 under new numbers")
+  ask_for_reissue(tab, "a1")
   lock(tab)
   replace_export(tab, ["a1,Y,,Produce,,,", "a2,,,Redact,,,"])
   go_to(tab, "Conflicts")
@@ -139,13 +139,11 @@ test "a late mark hides a redacted document's field, and a reason that repeats i
   tab = open_locked(["a,Y,,Redact,Advice on owl,,Owl"])
   replace_export(tab, ["a,Y,,Redact,Advice,Title,Owl"])
   replace_export(tab, next_batch)
-  other = open_tab("/", browser: "laptop")
-  choose(other, download(tab, "Back up"))
+  other = in_another_browser(tab)
   for is_reloaded in [false, true] {
     for showing in [tab, other] {
       if is_reloaded { showing.reload() }
-      go_to(showing, "Handover")
-      showing.click("Delivery 1")
+      pick_delivery(showing, 1)
       expect redaction_log(showing) == ["PROD000001,PROD000001,PROD000001,[Private],[Private],,,,,"]
     }
   }
@@ -187,8 +185,7 @@ test "a field that was delivered as private stays so, between withheld and redac
   (first, second) = each(("Withhold", "Redact"), ("Redact", "Withhold"), ("Redact", "Redact"))
   tab = open_locked(["a,Y,,{first},,Title,Owl"])
   replace_export(tab, ["a,Y,,{second},Advice,,Owl"])
-  go_to(tab, "Conflicts")
-  tab.click("Reissue the family of a under new numbers")
+  ask_for_reissue(tab, "a")
   go_to(tab, "Placeholders")
   expect tab.is_disabled("Keep Title of a private") and tab.is_visible("Delivered as private")
   lock(tab)
@@ -238,8 +235,7 @@ test "a card names the pages that Redact would cover, and the ruling covers just
 
 test "a withheld document's reason comes from those who said Redact too" {
   tab = open_with(disputed)
-  go_to(tab, "Conflicts")
-  tab.click("Withhold a1")
+  answer(tab, "Withhold a1")
   lock(tab)
   expect rows_of(tab, "Withheld log", [1, 2]) == ["PROD000001,Advice; Names"]
   expect not tab.is_visible("Redaction log")
@@ -254,8 +250,7 @@ test "Redact isn't offered if no reviewer said Redact or Withhold" {
 
 test "a ruling to produce a disputed page lapses once all of its reviewers say Redact" {
   tab = open_with(disputed)
-  go_to(tab, "Conflicts")
-  tab.click("Produce a1")
+  answer(tab, "Produce a1")
   go_to(tab, "Handover")
   expect rows_of(tab, "Private table", [3]) == ["Produced", "Produced", "Produced"]
 

@@ -1,8 +1,8 @@
 // The page never shows unsaved work without saying so.
 import test_tabs { BrowserTab, css, open_tab, wait }
 import ./steps {
-  choose, column, download, go_to, lock, open_locked, open_with, paste, replace_export, stages,
-  tally,
+  choose, column, download, go_to, in_another_browser, lock, open_backup, open_locked, open_with,
+  paste, replace_export, restore, stages, start_new_matter, tally,
 }
 
 with test_tabs
@@ -33,8 +33,7 @@ test "an export that can't be saved has a notice on every stage, and is in a bac
   tab.press("escape")
   expect has_notice(tab) and not tab.is_visible("Dismiss")
 
-  other = open_tab("/", browser: "laptop")
-  choose(other, download(tab, "Back up"))
+  other = in_another_browser(tab)
   expect tally(other, "Pages") == "3 read"
     and tally(other, "Handover") == "1 locked"
     and not has_notice(other)
@@ -89,8 +88,7 @@ test "a restored backup that couldn't be saved has the notice, and so has an era
   expect tally(tab, "Handover") == "1 locked" and has_notice(tab)
 
   source.set_storage_full(true)
-  source.click("New matter")
-  source.click("Erase and start")
+  start_new_matter(source)
   expect source.is_visible("Try a sample matter") and has_notice(source)
 }
 
@@ -108,8 +106,7 @@ test "a late mark that couldn't be saved stays hidden, on screen and in a backup
   replace_export(tab, start)
   expect column(tab, 5) == ["[Private]", "Hello"] and has_notice(tab)
 
-  other = open_tab("/", browser: "laptop")
-  choose(other, download(tab, "Back up"))
+  other = in_another_browser(tab)
   go_to(other, "Handover")
   expect column(other, 5) == ["[Private]", "Hello"]
 }
@@ -160,12 +157,10 @@ test "whatever a tab couldn't save, New matter there loses nothing that was deli
   replace_export(second, [start[1]])
   expect has_notice(first) or download(first, "Back up") == download(second, "Back up")
 
-  first.click("New matter")
-  first.click("Erase and start")
+  start_new_matter(first)
   wait(2s)
   if second.is_visible("Try a sample matter") {
-    second = open_tab("/", browser: "laptop")
-    choose(second, first.downloads().last() else panic("it was erased without a backup"))
+    second = open_backup(first.downloads().last() else panic("it was erased without a backup"))
   }
 
   go_to(second, "Handover")
@@ -259,10 +254,7 @@ test "the notice shows just when a reload would lose something, through any step
         lock(tab)
         expect (tally(tab, "Handover") == locked) == step.is_full
       }
-      :restore => {
-        choose(tab, first_backup)
-        tab.click("Replace")
-      }
+      :restore => { restore(tab, first_backup) }
     }
 
     // A new tab shows what a reload would, and a backup has all that a tab shows.

@@ -67,10 +67,30 @@ pub fn enter(tab: BrowserTab, field: Str, text: Str) {
   tab.press("enter")
 }
 
+// Clicks a button or a box on a card at Conflicts.
+pub fn answer(tab: BrowserTab, button: Str) {
+  go_to(tab, "Conflicts")
+  tab.click(button)
+}
+
+pub fn reissue_box(family: Str) -> Text { "Reissue the family of {family} under new numbers" }
+
+pub fn ask_for_reissue(tab: BrowserTab, family: Str) { answer(tab, reissue_box(family)) }
+
 pub fn lock(tab: BrowserTab) {
   go_to(tab, "Handover")
   tab.click("Lock the numbers")
   tab.click("Lock")
+}
+
+// An only delivery has no button, since it's showing already.
+pub fn pick_delivery(tab: BrowserTab, number: Int) {
+  go_to(tab, "Handover")
+  if tab.count(css("[aria-label=Deliveries]")) > 0 {
+    tab.click("Delivery {number}")
+  } else {
+    expect number == 1
+  }
 }
 
 // The range of numbers in the delivery that's showing, and whether it's locked.
@@ -93,4 +113,37 @@ pub fn download_rows(tab: BrowserTab, button: Str) -> List<List<Text>> {
 pub fn choose(tab: BrowserTab, file: TestFile) {
   tab.add_file(file.name, "application/json", file.body)
   tab.type(css("header input[type=file]"), file.name)
+}
+
+// Restores a backup over a matter that isn't empty.
+pub fn restore(tab: BrowserTab, file: TestFile) {
+  choose(tab, file)
+  tab.click("Replace")
+}
+
+pub fn start_new_matter(tab: BrowserTab) {
+  tab.click("New matter")
+  tab.click("Erase and start")
+}
+
+// Restores a backup in a browser that has nothing saved.
+pub fn open_backup(file: TestFile, browser: Str = "laptop") -> BrowserTab {
+  tab = open_tab("/", browser: browser)
+  choose(tab, file)
+  tab
+}
+
+pub fn in_another_browser(tab: BrowserTab, browser: Str = "laptop") -> BrowserTab {
+  open_backup(download(tab, "Back up"), browser: browser)
+}
+
+// The rest of the test runs three times: at once, after a reload, and in another browser.
+pub fn each_way_back(tab: BrowserTab) -> BrowserTab {
+  match each("at once", "after a reload", "in another browser") {
+    "after a reload" => tab.reload()
+    "in another browser" => return in_another_browser(tab)
+    else => {}
+  }
+
+  tab
 }

@@ -2,7 +2,8 @@
 import csv
 import test_tabs { BrowserTab, css, role }
 import ./steps {
-  column, docket, download_rows, go_to, lock, open_locked, open_with, replace_export,
+  ask_for_reissue, column, docket, download_rows, go_to, lock, open_locked, open_with,
+  replace_export,
 }
 
 with test_tabs
@@ -20,11 +21,6 @@ fn at_placeholders(tab: BrowserTab) -> List<Text> {
 fn at_handover(tab: BrowserTab) -> List<Text> {
   go_to(tab, "Handover")
   tab.texts(css(".leaks li"))
-}
-
-fn reissue(tab: BrowserTab, family: Str) {
-  go_to(tab, "Conflicts")
-  tab.click("Reissue the family of {family} under new numbers")
 }
 
 test "a reason that repeats its email's private title is pointed out, and is locked as it was" {
@@ -46,7 +42,7 @@ test "a reissue's reason is searched for a title that only an earlier delivery h
   tab.click(role(:tab, "Withheld log"))
   expect column(tab, 2) == ["[Private]"] and at_handover(tab).is_empty()
 
-  reissue(tab, "a")
+  ask_for_reissue(tab, "a")
   expect at_placeholders(tab) == [repeats_own] and at_handover(tab) == [repeats_own]
   lock(tab)
   expect docket(tab) == "Locked PROD000002" and at_handover(tab) == [repeats_own]
@@ -70,7 +66,7 @@ test "a reissue's reason is searched for what its row was filled with" {
   if is_filled { tab.click("Fill attachments' blanks from their emails") }
   lock(tab)
   replace_export(tab, ["e,Y,,Produce,,,", "a,Y,e,Withhold,For Ann Roe,From,"], columns: columns)
-  reissue(tab, "e")
+  ask_for_reissue(tab, "e")
   expect at_placeholders(tab).join("")
     == if is_filled { "The reason for a repeats its private From field." } else { "" }
 }
@@ -78,7 +74,7 @@ test "a reissue's reason is searched for what its row was filled with" {
 test "a title is searched for whichever of its pages it was delivered under" {
   tab = open_locked(["a,Y,,Withhold,,,Memo", "b,Y,a,Withhold,,,Owl"])
   replace_export(tab, ["a,Y,,Withhold,On owl,Title,Memo", "b,,,Withhold,,,"])
-  reissue(tab, "a")
+  ask_for_reissue(tab, "a")
   expect at_placeholders(tab) == [repeats_own] and at_handover(tab) == [repeats_own]
 }
 

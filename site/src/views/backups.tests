@@ -1,7 +1,7 @@
 import test_tabs { BrowserTab, TestFile, becomes_true, css, open_tab, wait }
 import ../steps {
-  choose, column, docket, download, go_to, lock, open_locked, open_with, paste, replace_export,
-  shows_stages, tallies, tally,
+  answer, choose, column, docket, download, go_to, lock, open_backup, open_locked, open_with, paste,
+  replace_export, restore, shows_stages, start_new_matter, tallies, tally,
 }
 
 with test_tabs
@@ -11,16 +11,14 @@ const first_rows: List<Text> = ["a,Y,,,,,Hello", "b,Y,,Withhold,,,Secret"]
 // A matter with a ruling, and one delivery of two pages.
 fn open_delivered() -> BrowserTab {
   tab = open_with(first_rows)
-  go_to(tab, "Conflicts")
-  tab.click("Produce a")
+  answer(tab, "Produce a")
   lock(tab)
   tab
 }
 
 test "a backup carries the numbers and the rulings to another browser" {
   backup = download(open_delivered(), "Backup of the matter")
-  other = open_tab("/", browser: "laptop")
-  choose(other, backup)
+  other = open_backup(backup)
   expect tallies(other, from: "Conflicts")
     == ["0 held back", "0 to insert", "0 to deliver", "1 locked"]
   replace_export(other, first_rows + ["c,Y,,Produce,,,"])
@@ -33,8 +31,7 @@ test "an older backup can't take back a delivery" {
   backup = download(tab, "Back up")
   replace_export(tab, first_rows + ["c,Y,,Produce,,,"])
   lock(tab)
-  choose(tab, backup)
-  tab.click("Replace")
+  restore(tab, backup)
   expect tab.is_visible("That backup lacks numbers that were locked here, so it wasn't restored.")
   expect tally(tab, "Pages") == "3 read" and tally(tab, "Handover") == "2 locked"
 }
@@ -48,8 +45,7 @@ test "an older backup that's restored after New matter says where its numbers en
   older = download(tab, "Back up")
   replace_export(tab, ["b,Y,,Produce,,,Two"])
   lock(tab)
-  tab.click("New matter")
-  tab.click("Erase and start")
+  start_new_matter(tab)
   choose(tab, older)
   wait(1m)
   expect tab.texts(css(".toast")) == [
@@ -110,8 +106,7 @@ test "some other file isn't taken for a backup" {
 test "a backup whose attachment has lost its parent is refused as damaged" {
   tab = open_locked(["a,Y,,Produce,,,", "b,Y,a,Produce,,,"])
   damaged = download(tab, "Back up").text().replace(`"parent":"a"`, `"parent":"q"`)
-  other = open_tab("/", browser: "laptop")
-  choose(other, TestFile { name: "damaged.json", body: damaged.bytes })
+  other = open_backup(TestFile { name: "damaged.json", body: damaged.bytes })
   expect other.is_visible("That file isn't a backup from this page, or it has been damaged.")
 }
 
@@ -181,15 +176,13 @@ test "a damaged ledger stops the page from numbering again, until a backup is re
   tab.store(:unsent, "ledger", saved.replace(`"first":2`, `"first":1`))
   tab.reload()
   expect tab.is_visible("This matter can't be read") and not shows_stages(tab)
-  choose(tab, backup)
-  tab.click("Replace")
+  restore(tab, backup)
   expect tally(tab, "Handover") == "1 locked"
 }
 
 test "damaged choices stop the page too, and a new matter keeps no ruling from the last" {
   tab = open_delivered()
-  tab.click("New matter")
-  tab.click("Erase and start")
+  start_new_matter(tab)
   paste(tab, ["a,Y,"], columns: "Page,Break,Decision")
   expect tally(tab, "Conflicts") == "1 held back"
 
@@ -201,8 +194,7 @@ test "a damaged matter can be given up for a new one" {
   tab = open_delivered()
   tab.store(:unsent, "ledger", "[")
   tab.reload()
-  tab.click("New matter")
-  tab.click("Erase and start")
+  start_new_matter(tab)
   expect tab.is_visible("Try a sample matter")
 }
 
@@ -210,8 +202,7 @@ test "a backup that hides nothing mends a damaged record of hidden fields" {
   tab = open_delivered()
   backup = download(tab, "Back up")
   tab.store(:unsent, "hidden", "[")
-  choose(tab, backup)
-  tab.click("Replace")
+  restore(tab, backup)
   expect tally(tab, "Handover") == "1 locked"
 }
 
@@ -224,13 +215,11 @@ test "whichever part is damaged, a restore or a new matter gives what it would i
   if each(true, false) { tab.reload() }
 
   if each(true, false) {
-    choose(tab, backup)
-    tab.click("Replace")
+    restore(tab, backup)
     for shown in [tab, open_tab("/")] { expect download(shown, "Back up") == backup }
   }
 
-  tab.click("New matter")
-  tab.click("Erase and start")
+  start_new_matter(tab)
   for shown in [tab, open_tab("/")] { expect shown.is_visible("Try a sample matter") }
   for name in [Text(key), "{key}.unread"] {
     expect not (tab.stored(:unsent, name) else "").contains("Secret")
@@ -242,8 +231,7 @@ test "what's left of a damaged matter isn't restored as if it were a whole backu
   tab.store(:unsent, "ledger", "[")
   tab.reload()
   tab.click("New matter")
-  other = open_tab("/", browser: "laptop")
-  choose(other, download(tab, "Erase and start"))
+  other = open_backup(download(tab, "Erase and start"))
   expect not shows_stages(other)
 }
 
@@ -259,8 +247,7 @@ test "the file that New matter downloads is whole, or else it says so and needs 
   was_told = tab.has_text(css("dialog"), "incomplete")
   file = download(tab, "Erase and start")
 
-  other = open_tab("/", browser: "laptop")
-  choose(other, file)
+  other = open_backup(file)
   is_whole = file.body == whole.body
   expect is_whole == (key == "something else")
   expect was_told != is_whole and file.name.contains("INCOMPLETE") != is_whole

@@ -1,13 +1,12 @@
 import test_tabs { css, role }
 import ../steps {
-  choose, column, docket, download, download_rows, go_to, lock, open_locked, open_with, outlook,
-  replace_export, tally,
+  answer, ask_for_reissue, column, docket, download, download_rows, go_to, lock, open_locked,
+  open_with, outlook, reissue_box, replace_export, restore, tally,
 }
 
 with test_tabs
 
 const mail: List<Text> = ["a,Y,,Produce,,,Hello", "b,Y,a,Withhold,Advice,Title,Secret"]
-const reissue = "Reissue the family of a under new numbers"
 
 test "a late attachment goes out beside its email, in a reissue that names the old numbers" {
   tab = open_locked(mail)
@@ -16,7 +15,7 @@ test "a late attachment goes out beside its email, in a reissue that names the o
   go_to(tab, "Conflicts")
   expect tab.texts(css(".change")) == ["This is new to this family."]
 
-  tab.click(reissue)
+  ask_for_reissue(tab, "a")
   lock(tab)
   expect docket(tab) == "Locked PROD000003 – PROD000005"
   expect column(tab, 14) == ["PROD000001", "PROD000002", ""]
@@ -27,14 +26,13 @@ test "an attachment that missed a reissue is pointed out, and the next reissue h
   late = "c,Y,a,Produce,,,Late"
   tab = open_locked(mail)
   replace_export(tab, [mail[0], "b,Y,,Leave out,,,", late])
-  go_to(tab, "Conflicts")
-  tab.click(reissue)
+  ask_for_reissue(tab, "a")
   lock(tab)
 
   replace_export(tab, mail + [late])
   go_to(tab, "Conflicts")
   expect tab.texts(css(".change")) == ["PROD000002 was left behind when its family was reissued."]
-  tab.click(reissue)
+  ask_for_reissue(tab, "a")
   lock(tab)
   expect column(tab, 14) == ["PROD000003", "PROD000002", "PROD000004"]
   expect outlook(tab) == ["0 held back", "0 to insert", "0 to deliver"]
@@ -43,23 +41,20 @@ test "an attachment that missed a reissue is pointed out, and the next reissue h
 test "agreeing to a reissue doesn't cover the next export" {
   tab = open_locked(mail)
   replace_export(tab, mail + ["c,Y,a,Produce,,,Late"])
-  go_to(tab, "Conflicts")
-  tab.click(reissue)
+  ask_for_reissue(tab, "a")
   replace_export(tab, [mail[0], "b,Y,a,Produce,,,Secret"])
-  expect not tab.is_checked(reissue) and tally(tab, "Volumes") == "0 to deliver"
+  expect not tab.is_checked(reissue_box("a")) and tally(tab, "Volumes") == "0 to deliver"
 }
 
 test "agreeing to a reissue doesn't cover a second one" {
   tab = open_locked(mail)
   replace_export(tab, mail + ["c,Y,a,Withhold,,,Late"])
-  go_to(tab, "Conflicts")
-  tab.click(reissue)
+  ask_for_reissue(tab, "a")
   lock(tab)
 
   backup = download(tab, "Back up")
   replace_export(tab, mail + ["c,Y,a,Withhold,,Title,Late"])
-  choose(tab, backup)
-  tab.click("Replace")
+  restore(tab, backup)
   expect outlook(tab) == ["1 held back", "0 to insert", "0 to deliver"]
 }
 
@@ -78,8 +73,7 @@ test "a document that was produced twice has to be asked for back under both num
   late = "c,Y,a,Withhold,,,Late"
   tab = open_locked(mail)
   replace_export(tab, mail + [late])
-  go_to(tab, "Conflicts")
-  tab.click(reissue)
+  ask_for_reissue(tab, "a")
   lock(tab)
 
   replace_export(tab, ["a,Y,,Withhold,,,Hello", mail[1], late])
@@ -103,8 +97,7 @@ test "after any two deliveries, the note names just the rows that gave something
   tab = open_locked(forms[first] + ["z,Y,,Produce,,,Other"])
   var rows = download_rows(tab, "Index")[1..].list()
   replace_export(tab, forms[(first + each(1..forms.size)) % forms.size])
-  go_to(tab, "Conflicts")
-  tab.click(reissue)
+  ask_for_reissue(tab, "a")
   lock(tab)
   rows.extend(download_rows(tab, "Index")[1..])
 
@@ -183,12 +176,10 @@ test "a field that's marked private after locking is hidden in that delivery's f
 test "the coordinator's own late mark is respected too, even if the reissue is called off" {
   tab = open_locked(mail)
   replace_export(tab, ["a,Y,,Withhold,,,Hello", mail[1]])
-  go_to(tab, "Conflicts")
-  tab.click(reissue)
+  ask_for_reissue(tab, "a")
   go_to(tab, "Placeholders")
   tab.click("Keep Title of a private")
-  go_to(tab, "Conflicts")
-  tab.click(reissue)
+  answer(tab, reissue_box("a"))
   go_to(tab, "Handover")
   expect docket(tab) == "Locked PROD000001 – PROD000002"
     and column(tab, 5) == ["[Private]", "[Private]"]
@@ -197,8 +188,7 @@ test "the coordinator's own late mark is respected too, even if the reissue is c
 test "a document that's released in a reissue shows its title there, but not in its old row" {
   tab = open_locked(mail)
   replace_export(tab, [mail[0], "b,Y,a,Produce,,Title,Secret"])
-  go_to(tab, "Conflicts")
-  tab.click(reissue)
+  ask_for_reissue(tab, "a")
   lock(tab)
   expect column(tab, 5) == ["Hello", "Secret"]
   tab.click("Delivery 1")

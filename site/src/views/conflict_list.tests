@@ -1,7 +1,7 @@
 import test_tabs { BrowserTab, css, open_tab }
 import ../steps {
-  choose, column, docket, download, go_to, lock, open_sample, open_with, outlook, replace_export,
-  tallies, tally,
+  answer, ask_for_reissue, column, docket, each_way_back, go_to, lock, open_sample, open_with,
+  outlook, reissue_box, replace_export, tallies, tally,
 }
 
 with test_tabs
@@ -42,8 +42,7 @@ test "a ruling frees its family, outlasts a reload, and can be undone" {
 
 test "a ruling is asked for again once a reviewer has objected" {
   tab = open_with(["a,Y,,,,,"])
-  go_to(tab, "Conflicts")
-  tab.click("Produce a")
+  answer(tab, "Produce a")
   replace_export(tab, ["a,Y,,,,,Now with a title"])
   expect tally(tab, "Conflicts") == "0 held back"
   replace_export(tab, ["a,Y,,Produce,,,", "a,,,Withhold,,,"])
@@ -52,8 +51,7 @@ test "a ruling is asked for again once a reviewer has objected" {
 
 test "an attachment's ruling is asked for again once its parent is withheld" {
   tab = open_with(["a,Y,,Produce,,,", "b,Y,a,,,,"])
-  go_to(tab, "Conflicts")
-  tab.click("Produce b")
+  answer(tab, "Produce b")
   replace_export(tab, ["a,Y,,Withhold,,,", "b,Y,a,,,,"])
   expect tab.texts(css(".question strong")) == ["Its parent is withheld"]
   expect tally(tab, "Conflicts") == "1 held back"
@@ -67,8 +65,7 @@ const mail = "a,Y,,Produce,,,Mail"
 // The reviewers left out the attachment, which is produced to keep its family whole.
 fn open_with_photos() -> BrowserTab {
   tab = open_with([mail, "b,Y,a,Leave out,,,Photos"])
-  go_to(tab, "Conflicts")
-  tab.click("Produce b")
+  answer(tab, "Produce b")
   tab
 }
 
@@ -102,15 +99,13 @@ test "a document that was delivered for its family's sake is asked for back once
 
 test "an attachment without its email goes only if the coordinator says so" {
   tab = open_with(["a,Y,gone,Produce,,,"])
-  go_to(tab, "Conflicts")
-  tab.click("Send a without its parent")
+  answer(tab, "Send a without its parent")
   expect tab.texts(css("article .badge")) == ["Ready"]
   tab.click("Send a without its parent")
   expect tab.texts(css("article .badge")) == ["Parent missing"]
 }
 
 const attachment = "b,Y,a,Produce,,,Att"
-const reissue = "Reissue the family of a under new numbers"
 
 // Each of these attachments goes without its email, in one delivery.
 fn open_sent_ahead(rows: [Text], ids: [Text]) -> BrowserTab {
@@ -125,16 +120,7 @@ fn open_sent_ahead(rows: [Text], ids: [Text]) -> BrowserTab {
 test "an email waits for an attachment that was sent ahead of it, and they're reissued together" {
   var tab = open_sent_ahead([attachment], ["b"])
   replace_export(tab, [mail])
-  match each("at once", "after a reload", "in another browser") {
-    "after a reload" => tab.reload()
-    "in another browser" => {
-      backup = download(tab, "Back up")
-      tab = open_tab("/", browser: "laptop")
-      choose(tab, backup)
-    }
-    else => {}
-  }
-
+  tab = each_way_back(tab)
   expect outlook(tab) == ["1 held back", "0 to insert", "0 to deliver"]
   go_to(tab, "Conflicts")
   expect tab.texts(css("article .badge")) == ["Attachment missing"]
@@ -145,7 +131,7 @@ test "an email waits for an attachment that was sent ahead of it, and they're re
   )
 
   replace_export(tab, [mail, attachment])
-  tab.click(reissue)
+  ask_for_reissue(tab, "a")
   lock(tab)
   expect docket(tab) == "Locked PROD000002 – PROD000003"
   expect column(tab, 5) == ["Mail", "Att"] and column(tab, 14) == ["", "PROD000001"]
@@ -159,10 +145,10 @@ test "an email isn't reissued with only some of what was sent ahead of it" {
   replace_export(tab, email + [attachment, "d,Y,,Leave out,,,"])
   expect tab.texts(css(".question li"))
     == ["c went out as PROD000001.", "d went out as PROD000002."]
-  expect not tab.is_visible(reissue) and tally(tab, "Volumes") == "0 to deliver"
+  expect not tab.is_visible(reissue_box("a")) and tally(tab, "Volumes") == "0 to deliver"
 
   replace_export(tab, email + longer + [attachment])
-  tab.click(reissue)
+  ask_for_reissue(tab, "a")
   expect outlook(tab) == ["0 held back", "1 to insert", "1 to deliver"]
 }
 
@@ -191,8 +177,7 @@ test "an attachment that went alone before its parent was recorded opens, and ca
     == ["0 held back", "0 to insert", "0 to deliver", "1 locked"]
 
   replace_export(tab, [mail, attachment])
-  go_to(tab, "Conflicts")
-  tab.click(reissue)
+  ask_for_reissue(tab, "a")
   lock(tab)
   expect column(tab, 14) == ["", "PROD000001"]
 }

@@ -1,8 +1,8 @@
 import csv
 import test_tabs { css, open_tab, role }
 import ../steps {
-  column, docket, download, go_to, lock, open_locked, open_sample, open_with, replace_export,
-  tallies, tally,
+  column, docket, download, go_to, lock, open_locked, open_sample, open_with, pick_delivery,
+  replace_export, tallies, tally,
 }
 
 with test_tabs
@@ -163,8 +163,7 @@ test "a tab whose save failed doesn't erase another tab's delivery" {
   replace_export(second, mail)
   lock(first)
   first.reload()
-  go_to(first, "Handover")
-  first.click("Delivery 1")
+  pick_delivery(first, 1)
   expect docket(first) == "Locked PROD000001"
 }
 

@@ -1,17 +1,12 @@
 // What becomes of the coordinator's rulings from one export to the next.
 import test_tabs { BrowserTab, css, open_tab }
-import ./steps { choose, column, download, go_to, lock, tally, with_reviewers }
+import ./steps { answer, column, download, each_way_back, go_to, lock, tally, with_reviewers }
 
 with test_tabs
 
 fn open_with(rows: [Text]) -> BrowserTab { steps.open_with(rows, columns: with_reviewers) }
 
 fn read(tab: BrowserTab, rows: [Text]) { steps.replace_export(tab, rows, columns: with_reviewers) }
-
-fn answer(tab: BrowserTab, button: Str) {
-  go_to(tab, "Conflicts")
-  tab.click(button)
-}
 
 // How many families are held back, and how many volumes are ready.
 fn counts(tab: BrowserTab) -> Text { "{tally(tab, "Conflicts")}, {tally(tab, "Volumes")}" }
@@ -46,16 +41,7 @@ test "a document that was ruled withheld is asked about again once its reviewers
   go_to(tab, "Placeholders")
   tab.click("Keep Title of a private")
   read(tab, finished)
-  match each("at once", "after a reload", "in another browser") {
-    "after a reload" => tab.reload()
-    "in another browser" => {
-      backup = download(tab, "Back up")
-      tab = open_tab("/", browser: "laptop")
-      choose(tab, backup)
-    }
-    else => {}
-  }
-
+  tab = each_way_back(tab)
   expect counts(tab) == "1 held back, 0 to deliver" and questions(tab) == [lapsed("Withhold")]
   expect tab.texts(css(".question button")) == ["Produce", "Withhold", "Leave out"]
 
