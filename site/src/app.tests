@@ -1,7 +1,7 @@
 import test_tabs { css, open_tab, role }
 import ./steps {
-  column, docket, go_to, lock, open_locked, open_sample, open_with, reissue_box, replace_export,
-  tallies, tally,
+  column, docket, download, download_rows, go_to, lock, open_locked, open_sample, open_with,
+  reissue_box, replace_export, tallies, tally,
 }
 
 with test_tabs
@@ -14,6 +14,36 @@ test "a pasted export is listed page by page, and is still there after a reload"
   expect column(tab, 5) == ["Produce", "None", "Withhold, Produce"]
   expect tab.count(css("[role=img] [data-mark=undecided]")) == 2
   expect tab.count(css(".alert")) == 0
+}
+
+test "the first example in README.md gives its tables, and they outlast the export" {
+  tab = open_locked(
+    [
+      "REV-01,Y,,Produce,,Hull survey results",
+      "REV-02,,,Produce,,",
+      "REV-03,Y,REV-01,Withhold,Title,Note from counsel",
+    ],
+    columns: "Page,Break,Parent,Decision,Private,Title",
+  )
+
+  expect download_rows(tab, "Index")[1..].map(row => row.join(",")) == [
+    "PROD000001,PROD000002,2,Produced,Hull survey results,,,,,,PROD000001,PROD000003,VOL001,",
+    "PROD000003,PROD000003,1,Withheld,[Private],,,,,PROD000001,PROD000001,PROD000003,VOL001,",
+  ]
+  expect download_rows(tab, "Log")[1..].map(row => row.join(","))
+    == ["PROD000003,Not stated,1,[Private],,,,,PROD000001"]
+  expect download_rows(tab, "Old and new numbers")[1..].map(row => row.join(",")) == [
+    "REV-01,PROD000001,Produced,VOL001",
+    "REV-02,PROD000002,Produced,VOL001",
+    "REV-03,PROD000003,Withheld,VOL001",
+  ]
+
+  index = download(tab, "Index")
+  tab.store(:local, "export", each("", "\{\}"))
+  tab.reload()
+  expect tab.is_visible("This browser doesn't have the export. Paste it again under New export.")
+  go_to(tab, "Handover")
+  expect download(tab, "Index") == index
 }
 
 test "another tool's words for a decision and a field mean the same in the index" {

@@ -1,6 +1,8 @@
 // What becomes of the coordinator's rulings from one export to the next.
 import test_tabs { BrowserTab, css, open_tab }
-import ./steps { answer, column, download, each_way_back, go_to, lock, tally, with_reviewers }
+import ./steps {
+  answer, column, download, each_way_back, go_to, lock, restore, tally, with_reviewers,
+}
 
 with test_tabs
 
@@ -25,6 +27,8 @@ fn questions(tab: BrowserTab) -> List<Text> {
 fn lapsed(decision: Str) -> Text {
   "Your ruling has lapsed You had ruled {decision}, but the reviewers now agree to send it."
 }
+
+const unreviewed = "Not fully reviewed At least one page has no decision."
 
 const owl = "a,Y,,Produce,Ann,,,Owl"
 const unfinished: List<Text> = [owl, "b,,,,,,,"]
@@ -101,6 +105,36 @@ test "a lapsed ruling asks nothing if the reviewers agree on just what was last 
     read(tab, rows)
     expect questions(tab) == [lapsed("Redact")]
   }
+}
+
+test "restoring a backup from before a ruling forgets it, even once it has lapsed" {
+  tab = open_with(unfinished)
+  backup = download(tab, "Back up")
+  answer(tab, "Withhold a")
+  read(tab, finished)
+  expect questions(tab) == [lapsed("Withhold")]
+  restore(tab, backup)
+  expect questions(tab) == [unreviewed]
+  read(tab, finished)
+  expect counts(tab) == "0 held back, 1 to deliver"
+}
+
+test "a ruling to produce counts again once a later one on its page is undone" {
+  split: List<Text> = [owl, "b,Y,,,,,,"]
+  tab = open_ruled(unfinished, "Produce a")
+  read(tab, split)
+  answer(tab, "Withhold b")
+  read(tab, unfinished)
+  expect questions(tab) == [unreviewed] and not tab.is_visible("Undo the ruling on a")
+
+  read(tab, split)
+  answer(tab, "Undo the ruling on b")
+  read(tab, unfinished)
+  expect questions(tab) == ["You've ruled on this"] and counts(tab) == "0 held back, 1 to deliver"
+
+  // A row that repeats a decision is one more review.
+  read(tab, [owl] + unfinished)
+  expect counts(tab) == "1 held back, 0 to deliver"
 }
 
 const ann = "a,Y,,Produce,Ann,,,Memo"

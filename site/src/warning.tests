@@ -1,9 +1,9 @@
-// A reason that repeats a private field of its family is pointed out.
+// Private text that would get out in a reason, or in another document's title, is pointed out.
 import csv
 import test_tabs { BrowserTab, css, role }
 import ./steps {
   ask_for_reissue, column, docket, download_rows, go_to, lock, open_locked, open_with,
-  replace_export,
+  replace_export, tally,
 }
 
 with test_tabs
@@ -29,6 +29,27 @@ test "a reason that repeats its email's private title is pointed out, and is loc
   lock(tab)
   expect at_handover(tab) == [repeats_email]
   expect download_rows(tab, "Log")[2][1] == "Attached to PROJECT OWL"
+}
+
+test "warnings come by document, and Handover has only the titles that its delivery shows" {
+  (parent, held) = each(("", 0), ("gone", 1))
+  tab = open_with([
+    "e,Y,,Withhold,About owl,Title,Owl",
+    "a,Y,e,Withhold,Sent with Owl,Title,Chart",
+    "r,Y,,Produce,,,RE: Chart",
+    "s,Y,{parent},Produce,,,Fwd: Owl",
+  ])
+  warnings: List<Text> = [
+    "s shows the private title of e.",
+    "The reason for e repeats its private Title field.",
+    "r shows the private title of a.",
+    repeats_email,
+  ]
+
+  expect tally(tab, "Conflicts") == "{held} held back" and at_placeholders(tab) == warnings
+  expect at_handover(tab) == warnings[held..]
+  lock(tab)
+  expect at_handover(tab) == warnings[held..]
 }
 
 test "another family's reason isn't searched" {

@@ -69,6 +69,26 @@ test "a produced document that's now withheld or left out has to be asked for ba
   expect tab.is_visible("It's all left out now, so there's nothing to reissue.")
 }
 
+test "a change that gave nothing away is named, and nothing is asked for back" {
+  tab = open_locked([
+    "a,Y,,Withhold,,,", "b,Y,,Withhold,,,", "c,Y,,Withhold,,,", "d,Y,,Produce,,,",
+    "e,Y,,Produce,,,",
+  ])
+  replace_export(tab, [
+    "a,Y,,Leave out,,,", "b,Y,,Produce,,,", "c,Y,,Redact,,,", "d,Y,,Produce,,,", "d2,,,Produce,,,",
+    "e,Y,d,Produce,,,",
+  ])
+  go_to(tab, "Conflicts")
+  expect tally(tab, "Conflicts") == "4 held back" and tab.count(css(".change.danger")) == 0
+  expect tab.texts(css(".change")) == [
+    "PROD000001 had a placeholder, but is now left out.",
+    "PROD000002 was withheld, but is now to be produced.",
+    "PROD000003 was withheld, but is now to be redacted.",
+    "PROD000004 has other pages than it had.",
+    "PROD000005 has another parent than it had.",
+  ]
+}
+
 test "a document that was produced twice has to be asked for back under both numbers" {
   late = "c,Y,a,Withhold,,,Late"
   tab = open_locked(mail)

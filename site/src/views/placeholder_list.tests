@@ -1,5 +1,7 @@
-import test_tabs { css }
-import ../steps { go_to, open_sample, open_with, replace_export, tally }
+import test_tabs { BrowserTab, css }
+import ../steps {
+  ask_for_reissue, go_to, lock, open_locked, open_sample, open_with, replace_export, tally,
+}
 
 with test_tabs
 
@@ -22,6 +24,32 @@ test "the coordinator can add a private mark and take it back, but can't take ba
   expect tab.texts(css(".private .label")) == ["Title", "From"]
   tab.click("Keep Title of a private")
   expect tab.texts(css(".private .label")) == ["From"]
+}
+
+// Asks for the reissue, and says why the title's box can't be unticked.
+fn why_title_is_fixed(tab: BrowserTab) -> List<Text> {
+  ask_for_reissue(tab, "a")
+  go_to(tab, "Placeholders")
+  expect tab.is_checked("Keep Title of a private") and tab.is_disabled("Keep Title of a private")
+  tab.texts(css(".field small"))
+}
+
+test "a mark that can't be taken back says whether it's a reviewer's, a late one or a delivery's" {
+  unmarked: List<Text> = ["a,Y,,Withhold,,,Owl"]
+  tab = open_locked(unmarked)
+  replace_export(tab, ["a,Y,,Withhold,,Title,Owl"])
+  go_to(tab, "Conflicts")
+  expect tab.texts(css(".change")) == [
+    "PROD000001 has a delivered field that's now private. The other side already has it, so ask for it back.",
+  ]
+  expect why_title_is_fixed(tab) == ["Marked in review"]
+
+  replace_export(tab, unmarked)
+  expect why_title_is_fixed(tab) == ["Hidden since delivery"]
+
+  lock(tab)
+  replace_export(tab, ["a,Y,,Withhold,Advice,,Owl"])
+  expect why_title_is_fixed(tab) == ["Delivered as private"]
 }
 
 test "a reason can be rewritten, and clearing it brings back the reviewer's" {
