@@ -13,12 +13,13 @@ import ./rules/documents { Document }
 import ./rules/families { Member }
 import ./rules/hidden { Hidden }
 import ./rules/history { History }
+import ./rules/late_marks { hidden_now }
 import ./rules/ledger { Ledger, Numbering }
 import ./rules/plan
 import ./rules/problems { Problem, Refused }
 import ./rules/reasons { Versions }
 import ./rules/review { Review }
-import ./rules/withheld { hidden_now, list_withheld }
+import ./rules/withheld { list_withheld }
 
 const first_sample: Str = embed "sample/first.csv"
 const later_rows: Str = embed "sample/later.csv"

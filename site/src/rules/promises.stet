@@ -10,13 +10,13 @@ import ./hidden { Hidden }
 import ./history { History, latest }
 import ./items { Bundle, Item }
 import ./last_rulings { all_rulings, keeps_back }
+import ./late_marks { hidden_now, is_hidden, is_recorded }
 import ./ledger { Ledger, Numbering, a_delivery_runs_on, entries_of, numbers_run_on, runs_on }
 import ./plan { Case, examine_all, flagged, ready_bundles }
 import ./plan_rules { has_outcomes, went_ahead }
 import ./reports { IndexRow, Reports }
 import ./row_rules { Rows, has_numbers, has_own_details, is_covered }
 import ./volumes { Entry }
-import ./withheld { hidden_now, is_hidden, is_recorded }
 
 // A reviewer or the coordinator has marked the field, on any page of the document.
 spec fn is_marked(document: Document, field: Field, choices: Choices) -> Bool {

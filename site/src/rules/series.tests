@@ -6,11 +6,11 @@ import ./details { Field }
 import ./helpers
 import ./hidden { Hidden }
 import ./history { History }
+import ./late_marks
 import ./ledger { Ledger, Numbering }
 import ./plan { Case }
 import ./reports { Reports }
 import ./review { Review }
-import ./withheld
 
 pub type Small = Int where 1 <= it <= 4
 
@@ -215,7 +215,7 @@ pub fn Matter.cases(self) -> List<Case> {
 }
 
 fn Matter.record(edit self) {
-  @hidden = withheld.hidden_now(@hidden, @cases(), History.of(@ledger))
+  @hidden = late_marks.hidden_now(@hidden, @cases(), History.of(@ledger))
 }
 
 pub fn Matter.read(edit self, papers: [Paper]) { @read_text(export_of(papers)) }
