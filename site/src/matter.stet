@@ -13,13 +13,14 @@ import ./rules/documents { Document }
 import ./rules/families { Member }
 import ./rules/hidden { Hidden }
 import ./rules/history { History }
+import ./rules/kept_back { list_kept_back }
 import ./rules/late_marks { hidden_now }
 import ./rules/ledger { Ledger, Numbering }
 import ./rules/plan
 import ./rules/problems { Problem, Refused }
-import ./rules/reasons { Versions }
 import ./rules/review { Review }
-import ./rules/withheld { list_withheld }
+import ./rules/versions { Versions }
+import ./rules/warnings { Titles }
 
 const first_sample: Str = embed "sample/first.csv"
 const later_rows: Str = embed "sample/later.csv"
@@ -77,7 +78,8 @@ pub live history = History.of(@ledger)
 pub live cases = plan.examine_all(@review.families, @choices, @history, @saved_hidden.value)
 pub live hidden = hidden_now(@saved_hidden.value, @cases, @history)
 pub live held_count = @cases.count(case => case.standing.is_held())
-pub live withheld = list_withheld(@cases)
+pub live kept_back = list_kept_back(@cases)
+pub live titles = Titles.in_export(@cases)
 pub live versions = Versions.of(@review.documents, @ledger)
 
 pub live is_empty =

@@ -6,7 +6,7 @@ import widgets/toasts
 import ../matter
 import ../rules/reports { Reports }
 import ../rules/sheets
-import ../rules/withheld
+import ../rules/warnings { Sources }
 import ./backups
 import ./page_list { ColumnNotes }
 import ./report_tables { ReportTables }
@@ -92,13 +92,16 @@ action confirm_and_lock(delivery: Int, range: Text) {
 }
 
 view Warnings(delivery: Int, tables: Reports) {
-  live warnings = withheld.delivery_warnings(
-    matter.draft, delivery, tables, matter.cases, matter.versions, matter.history, matter.hidden,
-  )
+  live found = warnings.for_delivery(matter.draft, delivery, tables, Sources {
+    cases: matter.cases,
+    versions: matter.versions,
+    history: matter.history,
+    hidden: matter.hidden,
+  })
 
-  if not @warnings.is_empty() {
+  if not @found.is_empty() {
     <ul class="alert danger leaks">
-      for warning in @warnings { <li>{warning}</li> }
+      for warning in @found { <li>{warning}</li> }
     </ul>
   }
   <ColumnNotes/>

@@ -4,30 +4,31 @@ import ../matter
 import ../rules/details { Field }
 import ../rules/documents { Document }
 import ../rules/items { Item, Redaction }
+import ../rules/kept_back { KeptBack }
 import ../rules/plan
 import ../rules/reports
-import ../rules/withheld { Withheld }
+import ../rules/warnings
 import ./paged { Paged }
 
 pub view PlaceholderList() {
   live numbers = matter.draft.numbers_in(matter.next_delivery)
 
-  if matter.withheld.is_empty() {
+  if matter.kept_back.is_empty() {
     <p class="empty">"No withheld document is waiting for a placeholder."</p>
   }
-  <Paged count={matter.withheld.size}>
+  <Paged count={matter.kept_back.size}>
     view cards(from, to) {
       <div class="tiles" style.--tile="33rem">
-        for withheld in matter.withheld[from..to] key withheld.item.id() {
-          <Card withheld={withheld} number={@numbers.get(withheld.item.id())}/>
+        for card in matter.kept_back[from..to] key card.item.id() {
+          <Card card={card} number={@numbers.get(card.item.id())}/>
         }
       </div>
     }
   </Paged>
 }
 
-view Card(withheld: Withheld, number: Int?) {
-  (document, item) = (withheld.document, withheld.item)
+view Card(card: KeptBack, number: Int?) {
+  (document, item) = (card.document, card.item)
   kind = if item.is_withheld() { "Placeholder" } else { "Redactions" }
 
   <article class="panel" aria-label="{kind} for {document.id()}">
@@ -49,7 +50,7 @@ view Card(withheld: Withheld, number: Int?) {
           on.change={matter.set_reason(document, value)}
         />
       </label>
-      for warning in withheld.warnings(matter.cases, matter.versions) {
+      for warning in warnings.for_card(card, matter.titles, matter.cases, matter.versions) {
         <p class="alert warning">{warning}</p>
       }
     </div>

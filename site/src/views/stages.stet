@@ -29,7 +29,7 @@ fn tally(of: Stage) -> (Int, Str) {
     :documents => (matter.review.documents.size, "rebuilt")
     :families => (matter.cases.size, "gathered")
     :conflicts => (matter.held_count, "held back")
-    :placeholders => (matter.withheld.count(it => it.item.is_withheld()), "to insert")
+    :placeholders => (matter.kept_back.count(it => it.item.is_withheld()), "to insert")
     :volumes => (matter.new_volumes.size, "to deliver")
     :handover => (matter.ledger.delivery_count(), "locked")
   }

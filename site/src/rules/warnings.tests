@@ -1,8 +1,7 @@
 // Drawn exports of three documents are delivered in turn, and the warnings about their reasons are
 // compared with a plain search of what the tables have shown.
-import ./reports { IndexRow, Reports }
+import ./reports { IndexRow }
 import ./series { Matter }
-import ./withheld
 
 table Word | text: Str {
   blank    | ""
@@ -81,16 +80,17 @@ fn private_in_export(matter: Matter, among: [Text]) -> List<(Text, Field)> {
     .flat_map(item => fields.filter(it => item.is_private(it)).map(it => (Text(item.id()), it)))
 }
 
-fn versions(matter: Matter) -> Versions { Versions.of(matter.review.documents, matter.ledger) }
+fn versions_in(matter: Matter) -> Versions { Versions.of(matter.review.documents, matter.ledger) }
 
 fn about_reasons(warnings: [Text]) -> List<Text> {
   warnings.filter(it => it.starts_with("The reason")).sorted()
 }
 
 fn check_placeholders(matter: Matter, known: Set<(Text, Field, Text)>) {
-  for card in withheld.list_withheld(matter.cases()) {
+  for card in kept_back.list_kept_back(matter.cases()) {
     id = Text(card.item.id())
-    expect about_reasons(card.warnings(matter.cases(), versions(matter)))
+    shown = for_card(card, Titles.in_export(matter.cases()), matter.cases(), versions_in(matter))
+    expect about_reasons(shown)
       == expected(id, card.item.reason(), private_in_export(matter, [id]), known).sorted()
   }
 }
@@ -112,15 +112,13 @@ fn check_handover(matter: Matter, unfilled: Matter, known: Set<(Text, Field, Tex
       warnings.extend(expected(id_of(tables, number), reason, Set.of(private).keys(), known))
     }
 
-    shown = withheld.delivery_warnings(
-      matter.ledger,
-      done + 1,
-      tables,
-      matter.cases(),
-      versions(matter),
-      History.of(matter.ledger),
-      matter.hidden,
-    )
+    shown = for_delivery(matter.ledger, done + 1, tables, Sources {
+      cases: matter.cases(),
+      versions: versions_in(matter),
+      history: History.of(matter.ledger),
+      hidden: matter.hidden,
+    })
+
     expect about_reasons(shown) == warnings.sorted()
   }
 }
