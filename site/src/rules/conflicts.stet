@@ -3,6 +3,7 @@ import json { Json }
 import ./basis { Opinions, basis_of, has_same_reviews, still_fits }
 import ./choices { Choices }
 import ./columns { Decision }
+import ./differences { went_as_reviewed, went_as_reviewed_spec }
 import ./documents { Document }
 import ./families { Family, Member }
 import ./history { History }
@@ -177,7 +178,7 @@ spec fn is_overruled(ruling: Ruling, document: Document, choices: Choices) -> Bo
 // document otherwise than it last went.
 spec fn needs_new_ruling(document: Document, choices: Choices, history: History) -> Bool {
   opaque
-  not history.has_as_reviewed(document) and any page in document.pages {
+  not went_as_reviewed_spec(history, document) and any page in document.pages {
     any ruling in all_rulings(choices) { keeps_back(ruling, page.id, all_rulings(choices)) }
   }
 }
@@ -224,7 +225,7 @@ fn lapsed_rulings(
     it => it != :produce and document.pages.any(page => last.get(page.id)?.decision == some(it))
   )
 
-  if ruled.is_empty() or history.went_as_reviewed(document) { [] } else { ruled }
+  if ruled.is_empty() or went_as_reviewed(history, document) { [] } else { ruled }
 }
 
 // A ruling comes first. Without one, it takes every reviewer of every page.

@@ -3,16 +3,18 @@ import ./choices { Choices }
 import ./columns { Decision }
 import ./conflicts { Verdict }
 import ./details { Field }
+import ./differences { Change, change_between, gravest_entry }
 import ./families { Family, Member }
 import ./documents { Document }
 import ./hidden { Hidden }
-import ./history { Change, History, SentAhead, change_between }
+import ./history { History }
 import ./items { Bundle, Item }
 import ./last_rulings { LastRuling, all_rulings, has_last, last_rulings }
 import ./plan_rules {
   follows_verdict, has_mark, has_outcomes, has_standing, is_as_delivered, is_going, is_relative,
   is_unsent, stands_for, went_ahead,
 }
+import ./sent_ahead { SentAhead, find_awaited }
 
 pub table Standing | label: Str {
   ready            | "Ready"
@@ -106,7 +108,7 @@ pub fn examine_all(
     for page in family.page_ids() { exported.add(page) }
   }
 
-  awaited = history.awaited(exported)
+  awaited = find_awaited(history, exported)
   last = last_rulings(choices)
   families.map(family => examine(family, choices, last, history, hidden, exported, awaited))
 }
@@ -259,7 +261,7 @@ fn outcome_of(
 
   item = item_of(member, family, verdict.decision(), choices, history, hidden)
   pages = member.document.page_ids()
-  earlier = history.gravest_entry(pages, item)
+  earlier = gravest_entry(history, pages, item)
   change: Change? = if verdict is :open(_) {
     none
   } else if change_between(earlier?.item, item) is some(difference) {

@@ -7,9 +7,10 @@ import ./details { Field }
 import ./documents { Document }
 import ./families { Family, Member }
 import ./hidden { Hidden }
-import ./history { History, SentAhead, has_page }
+import ./history { History, has_page }
 import ./items { Item }
 import ./plan { Case, Outcome }
+import ./sent_ahead { SentAhead, ahead_of }
 
 pub spec fn follows_verdict(outcome: Outcome) -> Bool {
   decision = outcome.verdict.decision()
@@ -139,5 +140,5 @@ pub spec fn is_relative(page: Str, family: Family, history: History) -> Bool {
 
 // Whether the page last went out in that attachment, ahead of one of this family's pages.
 pub spec fn went_ahead(page: Str, sent: SentAhead, family: Family, history: History) -> Bool {
-  any parent in family.page_ids() { history.sent_ahead(page, parent) == sent }
+  any parent in family.page_ids() { ahead_of(history, page, parent) == sent }
 }

@@ -16,6 +16,7 @@ import ./plan { Case, examine_all, flagged, ready_bundles }
 import ./plan_rules { has_outcomes, went_ahead }
 import ./reports { IndexRow, Reports }
 import ./row_rules { Rows, has_numbers, has_own_details, is_covered }
+import ./sent_ahead { ahead_of }
 import ./volumes { Entry }
 
 // A reviewer or the coordinator has marked the field, on any page of the document.
@@ -217,7 +218,7 @@ pub proof fn an_email_waits_for_what_went_ahead(
     cases[at].standing != :ready
   }
 
-  if History.of(ledger) returns history and history.sent_ahead(page, parent) is some(sent) {
+  if History.of(ledger) returns history and ahead_of(history, page, parent) is some(sent) {
     prove went_ahead(page, sent, families[at], history)
   }
 }

@@ -1,5 +1,6 @@
 // Tells the coordinator how a family differs from what was delivered, and offers to reissue it.
 import ../matter
+import ../rules/differences { to_ask_back }
 import ../rules/plan { Case, Outcome }
 
 pub view Reissue(case: Case) {
@@ -27,7 +28,7 @@ pub view Reissue(case: Case) {
 
 pub view ChangeNote(outcome: Outcome) {
   change = outcome.change else return
-  exposed = matter.history.to_ask_back(outcome.member.document.page_ids(), outcome.item)
+  exposed = to_ask_back(matter.history, outcome.member.document.page_ids(), outcome.item)
   others = exposed
     .filter(number => number != outcome.delivered_as)
     .map(number => matter.stamp(number))
