@@ -7,7 +7,6 @@ import storage
 import time
 import ./rules/choices { Capacity, Choices }
 import ./rules/columns { Decision }
-import ./rules/conflicts
 import ./rules/details { Field }
 import ./rules/documents { Document }
 import ./rules/families { Member }
@@ -19,6 +18,7 @@ import ./rules/ledger { Ledger, Numbering }
 import ./rules/plan
 import ./rules/problems { Problem, Refused }
 import ./rules/review { Review }
+import ./rules/rulings
 import ./rules/versions { Versions }
 import ./rules/warnings { Titles }
 
@@ -269,10 +269,10 @@ pub fn restore(saved: Backup) -> Bool {
 pub fn rule(family_id: Str, member: Member, decision: Decision) {
   family = @review.families.first_where(it => it.id() == family_id)
     else panic("a card shows a family of the export")
-  update(it => conflicts.rule(edit it, member, decision, family))
+  update(it => rulings.rule(edit it, member, decision, family))
 }
 
-pub fn undo_ruling(document: Document) { update(it => conflicts.undo(edit it, document)) }
+pub fn undo_ruling(document: Document) { update(it => rulings.undo(edit it, document)) }
 
 pub fn set_standalone(family: Str, is_standalone: Bool) {
   update(it => set_member(edit it.standalone, family, is_standalone))

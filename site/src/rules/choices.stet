@@ -1,8 +1,8 @@
 // What the coordinator has decided. It's kept by review number, so it outlasts a new export.
 import json { Json }
-import ./conflicts { Ruling }
 import ./details { Field }
 import ./documents { Document }
+import ./rulings { Ruling }
 
 pub type Capacity = Int where it >= 1, "A volume holds at least one page."
 

@@ -1,17 +1,19 @@
+import json
+import ./choices { Choices }
 import ./helpers
 import ./ledger { Ledger }
 
 fn family(rows: [Text]) -> Family { helpers.families_of("Page,Break,Parent,Decision", rows)[0] }
 
-fn judge(on: Family, choices: Choices) -> List<Verdict> {
-  verdicts(on, choices, last_rulings.last_rulings(choices), History.of(Ledger()))
+fn verdicts(on: Family, choices: Choices) -> List<Verdict> {
+  judge(on, Rulings.of(choices), History.of(Ledger())).map(judgment => judgment.verdict)
 }
 
-fn judged(rows: [Text]) -> List<Verdict> { judge(family(rows), Choices {}) }
+fn judged(rows: [Text]) -> List<Verdict> { verdicts(family(rows), Choices {}) }
 
 fn ruling(on: Family, position: Int, decision: Decision) -> Choices {
   var choices = Choices {}
-  rule(edit choices, on.members[position], decision, on)
+  rulings.rule(edit choices, on.members[position], decision, on)
   choices
 }
 
@@ -37,27 +39,27 @@ test "neither an email nor its attachment is left out by itself" {
 
 test "an attachment of a withheld email is produced only by a ruling" {
   mail = family(["a,Y,,Withhold", "b,Y,a,Produce"])
-  expect judge(mail, Choices {}) == [:agreed(:withhold), :open(:parent_withheld)]
-  expect judge(mail, ruling(mail, 1, :produce)) == [:agreed(:withhold), :ruled(:produce)]
+  expect verdicts(mail, Choices {}) == [:agreed(:withhold), :open(:parent_withheld)]
+  expect verdicts(mail, ruling(mail, 1, :produce)) == [:agreed(:withhold), :ruled(:produce)]
 }
 
 test "one ruling can raise a question about another member" {
   mail = family(["a,Y,,", "b,Y,a,Produce"])
-  expect judge(mail, ruling(mail, 0, :withhold)) == [:ruled(:withhold), :open(:parent_withheld)]
+  expect verdicts(mail, ruling(mail, 0, :withhold)) == [:ruled(:withhold), :open(:parent_withheld)]
 }
 
 test "a ruling lapses when the reviews or the pages change" {
-  rulings = ruling(family(["a,Y,,Produce", "b,,,"]), 0, :produce)
-  expect judge(family(["a,Y,,Produce", "b,,,"]), rulings) == [:ruled(:produce)]
-  expect judge(family(["a,Y,,Produce", "b,,,Withhold"]), rulings) == [:open(:disagreement)]
-  expect judge(family(["a,Y,,Produce", "b,,,", "c,,,"]), rulings) == [:open(:unreviewed)]
+  choices = ruling(family(["a,Y,,Produce", "b,,,"]), 0, :produce)
+  expect verdicts(family(["a,Y,,Produce", "b,,,"]), choices) == [:ruled(:produce)]
+  expect verdicts(family(["a,Y,,Produce", "b,,,Withhold"]), choices) == [:open(:disagreement)]
+  expect verdicts(family(["a,Y,,Produce", "b,,,", "c,,,"]), choices) == [:open(:unreviewed)]
 }
 
 test "a ruling that an earlier version of the page saved still stands" {
   saved = json.decode<Choices>(
     `{"rulings":{"b":{"decision":"produce","basis":[{"page":"b","decisions":["produce"]}]}}}`
   )
-  expect judge(family(["a,Y,,Withhold", "b,Y,a,Produce"]), saved)[1] == :ruled(:produce)
+  expect verdicts(family(["a,Y,,Withhold", "b,Y,a,Produce"]), saved)[1] == :ruled(:produce)
 }
 
 test "leaving out is offered only while no other member is going" {
@@ -87,12 +89,12 @@ test "in its family, a redacted document counts as a produced one does" {
   expect judged(["a,Y,,Redact", "b,Y,a,Produce"]) == [:agreed(:redact), :agreed(:produce)]
   expect judged(["a,Y,,Redact", "b,Y,a,Leave out"]) == [:agreed(:redact), :open(:splits_family)]
   mail = family(["a,Y,,Withhold", "b,Y,a,Redact"])
-  expect judge(mail, Choices {})[1] == :open(:parent_withheld)
-  expect judge(mail, ruling(mail, 1, :redact))[1] == :ruled(:redact)
+  expect verdicts(mail, Choices {})[1] == :open(:parent_withheld)
+  expect verdicts(mail, ruling(mail, 1, :redact))[1] == :ruled(:redact)
 
   // This ruling was made before the parent was withheld.
   earlier = ruling(family(["a,Y,,Produce", "b,Y,a,Redact"]), 1, :redact)
-  expect judge(mail, earlier)[1] == :open(:parent_withheld)
+  expect verdicts(mail, earlier)[1] == :open(:parent_withheld)
 }
 
 test "Redact needs an objection, Produce can't override a page's reviewers, and no other counts" {
@@ -107,7 +109,7 @@ test "Redact needs an objection, Produce can't override a page's reviewers, and 
     alone = family(rows)
     expect options(alone.members[0].document, judged(rows), 0) == offered
     for decision in Decision.all {
-      expect judge(alone, ruling(alone, 0, decision))
+      expect verdicts(alone, ruling(alone, 0, decision))
         == if offered.has(decision) { [:ruled(decision)] } else { judged(rows) }
     }
   }
@@ -125,24 +127,24 @@ test "a ruling to produce doesn't come back once one of its pages has been ruled
   part = family(["b,Y,,"])
   later = Decision.all[each(0, 2, 3)]
   var choices = ruling(whole, 0, :produce)
-  rule(edit choices, part.members[0], later, part)
-  expect judge(whole, choices)
+  rulings.rule(edit choices, part.members[0], later, part)
+  expect verdicts(whole, choices)
     == [if later == :produce { :ruled(:produce) } else { :open(:unreviewed) }]
-  undo(edit choices, part.members[0].document)
-  expect judge(whole, choices) == [:ruled(:produce)]
+  rulings.undo(edit choices, part.members[0].document)
+  expect verdicts(whole, choices) == [:ruled(:produce)]
 }
 
 test "an undo puts back the ruling that had lapsed, and a second one, as from another tab, leaves it" {
   (before, after) = (family(["a,Y,,"]), family(["a,Y,,Produce"]))
   var choices = ruling(before, 0, :withhold)
   for answer in [Decision.leave_out, :produce] {
-    rule(edit choices, after.members[0], answer, after)
+    rulings.rule(edit choices, after.members[0], answer, after)
   }
 
   for _ in 0..2 {
-    undo(edit choices, after.members[0].document)
-    expect judge(after, choices) == [:open(:lapsed([:withhold]))]
-    expect judge(before, choices) == [:ruled(:withhold)]
+    rulings.undo(edit choices, after.members[0].document)
+    expect verdicts(after, choices) == [:open(:lapsed([:withhold]))]
+    expect verdicts(before, choices) == [:ruled(:withhold)]
   }
 }
 
@@ -151,6 +153,6 @@ test "of two rulings that were saved in no known order, the one that kept a page
     `"a":{"decision":"produce","basis":[{"page":"a","decisions":[]},{"page":"b","decisions":[]}]}`
   part = `"b":{"decision":"withhold","basis":[{"page":"b","decisions":[]}]}`
   saved = json.decode<Choices>("\{\"rulings\":\{{each(whole + "," + part, part + "," + whole)}\}\}")
-  expect judge(family(["a,Y,,", "b,,,"]), saved) == [:ruled(:produce)]
-  expect judge(family(["a,Y,,Produce", "b,,,Produce"]), saved) == [:open(:lapsed([:withhold]))]
+  expect verdicts(family(["a,Y,,", "b,,,"]), saved) == [:ruled(:produce)]
+  expect verdicts(family(["a,Y,,Produce", "b,,,Produce"]), saved) == [:open(:lapsed([:withhold]))]
 }

@@ -1,9 +1,10 @@
 // Says how a document differs from what was delivered, and which of its numbers to ask for back.
-import ./conflicts { is_objected_to, pages_to_redact }
+import ./conflicts { pages_to_redact }
 import ./details { Field }
 import ./documents { Document }
 import ./history { History }
 import ./items { Item }
+import ./ruling_rules { went_as_reviewed_spec }
 import ./volumes { Entry }
 
 pub table Change | text: Str                                      | is_exposure: Bool {
@@ -148,19 +149,6 @@ fn gives_away(was: Item, now: Item?) -> Bool {
     }
 
   change_between(was, now) is some(change) and change.is_exposure
-}
-
-// The document last went out with just these pages, and with just those redacted on which a
-// reviewer now says Redact or Withhold.
-pub spec fn went_as_reviewed_spec(history: History, document: Document) -> Bool {
-  every page in document.pages {
-    history.entry_of(page.id) is some(entry)
-      and entry.item.placeholder is none
-      and entry.item.pages == document.page_ids()
-      and every offset, own in entry.item.pages {
-        entry.item.redacts(offset) == is_objected_to(document, own)
-      }
-  }
 }
 
 // Whether following the reviewers would send the document just as it last went.

@@ -81,8 +81,8 @@ fn Ruled.was_offered(self) -> Bool {
   @decision != :produce or not agreements(@paper).has(some(:redact))
 }
 
-// Whether the last ruling on one of these pages, from that position on, was to keep it back.
-fn Model.keeps_back(self, pages: [Text], from: Int) -> Bool {
+// Whether the last ruling on one of these pages, from that position on, was other than Produce.
+fn Model.rules_back(self, pages: [Text], from: Int) -> Bool {
   pages.any(page => {
     last = @rulings[from..].last_where(it => it.was_offered() and it.paper.pages.has(page))
     last is some(ruled) and ruled.decision != :produce
@@ -93,7 +93,7 @@ fn Model.keeps_back(self, pages: [Text], from: Int) -> Bool {
 fn Model.ruling_on(self, paper: Paper) -> Int? {
   at = try @rulings.find_last_where(it => it.paper.id() == paper.id())
   ruled = @rulings[at]
-  if ruled.decision is :produce | :redact and @keeps_back(paper.pages, at + 1) { return none }
+  if ruled.decision is :produce | :redact and @rules_back(paper.pages, at + 1) { return none }
   if ruled.paper.votes == paper.votes and ruled.was_offered() { at } else { none }
 }
 
@@ -131,7 +131,7 @@ fn Model.decision(self, paper: Paper, family: [Paper]) -> Decision? {
   is_asked = if @ruling_on(paper) is some(at) {
     @is_under_withheld(paper) and not @rulings[at].is_under_withheld
   } else {
-    @is_under_withheld(paper) or (@keeps_back(paper.pages, 0) and not @went_so(paper))
+    @is_under_withheld(paper) or (@rules_back(paper.pages, 0) and not @went_so(paper))
   }
 
   if is_asked { none } else { own }

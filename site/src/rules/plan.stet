@@ -1,7 +1,7 @@
 // Works out where each family stands, and so which of them go into the next delivery.
 import ./choices { Choices }
 import ./columns { Decision }
-import ./conflicts { Verdict }
+import ./conflicts { Judgment, Verdict }
 import ./details { Field }
 import ./differences { Change, change_between, gravest_entry }
 import ./families { Family, Member }
@@ -9,11 +9,11 @@ import ./documents { Document }
 import ./hidden { Hidden }
 import ./history { History }
 import ./items { Bundle, Item }
-import ./last_rulings { LastRuling, all_rulings, has_last, last_rulings }
 import ./plan_rules {
   follows_verdict, has_mark, has_outcomes, has_standing, is_as_delivered, is_going, is_relative,
   is_unsent, stands_for, went_ahead,
 }
+import ./rulings { Rulings }
 import ./sent_ahead { SentAhead, find_awaited }
 
 pub table Standing | label: Str {
@@ -109,8 +109,8 @@ pub fn examine_all(
   }
 
   awaited = find_awaited(history, exported)
-  last = last_rulings(choices)
-  families.map(family => examine(family, choices, last, history, hidden, exported, awaited))
+  rulings = Rulings.of(choices)
+  families.map(family => examine(family, rulings, history, hidden, exported, awaited))
 }
 
 pub fn ready_bundles(cases: [Case]) -> List<Bundle> {
@@ -133,22 +133,19 @@ pub fn ready_bundles(cases: [Case]) -> List<Bundle> {
 
 fn examine(
   family: Family,
-  choices: Choices,
-  last: Map<Text, LastRuling>,
+  rulings: Rulings,
   history: History,
   hidden: Hidden,
   exported: Set<Text>,
   awaited: Map<Text, Set<SentAhead>>,
 ) -> Case {
-  proved require has_last(last, all_rulings(choices))
-
   // A family goes whole or not at all, and goes a second time only if the coordinator asks.
   claim result.outcomes.map(outcome => outcome.member) == family.members
   claim if result.standing == :ready {
     every outcome in result.outcomes { outcome.item is not none }
   }
 
-  claim if result.standing == :ready and not choices.reissues.has(family.id()) {
+  claim if result.standing == :ready and not rulings.choices.reissues.has(family.id()) {
     every member in family.members {
       every page in member.document.pages { not history.has(page.id) }
     }
@@ -156,13 +153,13 @@ fn examine(
 
   // What goes out for each document is what its verdict says, and it stands for all of its pages.
   claim every i, outcome in result.outcomes {
-    outcome.verdict == conflicts.verdicts(family, choices, last, history)[i]
+    outcome.verdict == conflicts.judge(family, rulings, history)[i].verdict
       and follows_verdict(outcome)
   }
 
   // Nothing is held back without a cause.
-  claim has_outcomes(result, family, choices, history, hidden)
-  claim has_standing(result, family, choices, history)
+  claim has_outcomes(result, family, rulings.choices, history, hidden)
+  claim has_standing(result, family, rulings.choices, history)
   claim result.can_reissue
     == (is_going(result) and every page: Text {
       if is_relative(page, family, history) { exported.has(page) }
@@ -173,26 +170,18 @@ fn examine(
       == any page in family.page_ids() { awaited.get(page) is some(all) and all.has(sent) }
   }
 
-  verdicts = conflicts.verdicts(family, choices, last, history)
-  rulings = conflicts.rulings_in(family, choices, last)
+  choices = rulings.choices
+  judgments = conflicts.judge(family, rulings, history)
   outcomes = List.filled_by(
-    verdicts.size,
-    i => outcome_of(
-      family.members[i],
-      family.id(),
-      verdicts[i],
-      rulings[i],
-      choices,
-      history,
-      hidden,
-    ),
+    judgments.size,
+    i => outcome_of(family.members[i], family.id(), judgments[i], choices, history, hidden),
   )
   can_reissue = outcomes.all(outcome => outcome.item is not none)
     and history.relatives(family.page_ids()).all(page => exported.has(page))
   is_new = family.members.all(member => member.document.pages.all(page => not history.has(page.id)))
   sent_ahead = awaited_by(family.page_ids(), awaited)
 
-  standing: Standing = if verdicts.all(verdict => verdict.decision() == some(:leave_out)) {
+  standing: Standing = if judgments.all(it => it.verdict.decision() == some(:leave_out)) {
     if is_new { :left_out } else { :changed }
   } else if is_orphaned(family, choices, history) {
     :orphaned
@@ -245,13 +234,14 @@ fn is_orphaned(family: Family, choices: Choices, history: History) -> Bool {
 fn outcome_of(
   member: Member,
   family: Str,
-  verdict: Verdict,
-  ruling: Decision?,
+  judgment: Judgment,
   choices: Choices,
   history: History,
   hidden: Hidden,
 ) -> Outcome {
-  claim result.member == member and result.verdict == verdict and result.ruling == ruling
+  claim result.member == member
+    and result.verdict == judgment.verdict
+    and result.ruling == judgment.ruling
   claim follows_verdict(result)
   claim if result.item is some(item) { stands_for(item, member, family, choices, history, hidden) }
   claim (result.delivered_as is none) == is_unsent(member.document, history)
@@ -259,6 +249,7 @@ fn outcome_of(
     (result.change is none) == is_as_delivered(result, family, history)
   }
 
+  (verdict, ruling) = (judgment.verdict, judgment.ruling)
   item = item_of(member, family, verdict.decision(), choices, history, hidden)
   pages = member.document.page_ids()
   earlier = gravest_entry(history, pages, item)

@@ -2,7 +2,7 @@
 // and is kept apart from that code so that one slip can't change both.
 import ./choices { Choices }
 import ./columns { Decision }
-import ./conflicts { is_objected_to, is_settled, is_unwanted, ruled_for }
+import ./conflict_rules { is_objected_to, is_settled, is_unwanted }
 import ./details { Field }
 import ./documents { Document }
 import ./families { Family, Member }
@@ -10,6 +10,7 @@ import ./hidden { Hidden }
 import ./history { History, has_page }
 import ./items { Item }
 import ./plan { Case, Outcome }
+import ./ruling_rules { ruled_for }
 import ./sent_ahead { SentAhead, ahead_of }
 
 pub spec fn follows_verdict(outcome: Outcome) -> Bool {

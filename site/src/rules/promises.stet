@@ -2,20 +2,20 @@
 // matter.stet and the Handover stage make.
 import time
 import ./choices { Choices }
-import ./conflicts { is_marked_by_all, is_objected_to, is_settled, is_unwanted, ruled_for }
+import ./conflict_rules { is_marked_by_all, is_objected_to, is_settled, is_unwanted }
 import ./details { Field }
 import ./documents { Document }
 import ./families { Family, Member }
 import ./hidden { Hidden }
 import ./history { History, latest }
 import ./items { Bundle, Item }
-import ./last_rulings { all_rulings, keeps_back }
 import ./late_marks { hidden_now, is_hidden, is_recorded }
 import ./ledger { Ledger, Numbering, a_delivery_runs_on, entries_of, numbers_run_on, runs_on }
 import ./plan { Case, examine_all, flagged, ready_bundles }
 import ./plan_rules { has_outcomes, went_ahead }
 import ./reports { IndexRow, Reports }
 import ./row_rules { Rows, has_numbers, has_own_details, is_covered }
+import ./ruling_rules { all_rulings, ruled_for, rules_back }
 import ./sent_ahead { ahead_of }
 import ./volumes { Entry }
 
@@ -87,7 +87,7 @@ spec fn respects_redactions(item: Item, document: Document, choices: Choices) ->
   }
 }
 
-// A page whose last ruling kept it back goes only under a ruling that's no older, or as it last
+// A page whose last ruling ruled it back goes only under a ruling that's no older, or as it last
 // went.
 spec fn respects_rulings(
   item: Item,
@@ -97,7 +97,7 @@ spec fn respects_rulings(
 ) -> Bool {
   item.placeholder is not none or every offset, page in document.pages {
     every ruling in all_rulings(choices) {
-      if keeps_back(ruling, page.id, all_rulings(choices)) {
+      if rules_back(ruling, page.id, all_rulings(choices)) {
         (ruled_for(document, choices) is not none
             and choices.rulings.get(document.id()) is some(newer)
             and newer.turn >= ruling.turn)

@@ -3,6 +3,7 @@
 import ./columns { Decision }
 import ./conflicts
 import ./plan { Case }
+import ./rulings
 import ./series { Matter }
 
 // Each of a page's rows has a decision, a reviewer, a reason and a private mark.
@@ -113,7 +114,7 @@ fn act(step: Step, edit matter: Matter, edit diary: Diary) {
     :undo(place) => {
       outcome = case_of(matter, diary.sheets[place].id).outcomes[0]
       if outcome.verdict is not :ruled(_) { return }
-      conflicts.undo(edit matter.choices, outcome.member.document)
+      rulings.undo(edit matter.choices, outcome.member.document)
       diary.forget(outcome.member.document.id())
     }
     :lock => {
@@ -143,24 +144,24 @@ fn Diary.agreed_form(self, pages: [Text]) -> List<(Text, Text)>? {
   form
 }
 
-fn check_kept_back(case: Case, diary: Diary) {
+fn check_ruled_back(case: Case, diary: Diary) {
   outcome = case.outcomes[0]
   pages = outcome.member.document.page_ids()
-  kept_back =
+  ruled_back =
     pages.filter_map(page => copy diary.last_on(page)).filter(it => it.decision != :produce)
   form = diary.agreed_form(pages)
   is_as_sent = form is not none and pages.all(page => diary.sent.get(page) == form)
 
   // A page that was ruled back goes only as that ruling says, or as it went last time.
   if outcome.verdict.decision() is some(:produce | :redact) and not is_as_sent {
-    for said in kept_back {
+    for said in ruled_back {
       expect said.decision == :redact and outcome.verdict == :ruled(:redact)
       expect said.votes == diary.votes_on(pages)
     }
   }
 
   // Nothing else that the reviewers agree on is asked about.
-  if form is not none and (kept_back.is_empty() or is_as_sent) {
+  if form is not none and (ruled_back.is_empty() or is_as_sent) {
     expect outcome.verdict is not :open(_)
   }
 }
@@ -196,7 +197,7 @@ fn follow(steps: [Step], check: fn(Case, Diary)) {
 test "a page that was ruled back goes only after another ruling, an undo, or as it last went" (
   steps: Steps,
 ) {
-  follow(steps, check_kept_back)
+  follow(steps, check_ruled_back)
 }
 
 test "a ruling counts just while each page has the same decisions from the same reviewers" (

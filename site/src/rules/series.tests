@@ -1,7 +1,6 @@
 // A generated series of exports, and a matter that takes them in as matter.stet does.
 import ./choices { Choices }
 import ./columns { Decision }
-import ./conflicts
 import ./details { Field }
 import ./helpers
 import ./hidden { Hidden }
@@ -11,6 +10,7 @@ import ./ledger { Ledger, Numbering }
 import ./plan { Case }
 import ./reports { Reports }
 import ./review { Review }
+import ./rulings
 
 pub type Small = Int where 1 <= it <= 4
 
@@ -229,7 +229,7 @@ pub fn Matter.read_text(edit self, export: Str) {
 pub fn Matter.rule(edit self, id: Str, decision: Decision) {
   for family in @review.families {
     if family.members.first_where(it => it.document.id() == id) is some(member) {
-      conflicts.rule(edit @choices, member, decision, family)
+      rulings.rule(edit @choices, member, decision, family)
     }
   }
 }

@@ -3,6 +3,7 @@ import icons { Icon }
 import locale
 import ../matter
 import ../rules/conflicts
+import ../rules/documents { Document }
 import ../rules/plan { Case }
 import ./changes { ChangeNote, Reissue }
 import ./family_card { FamilyCard }
@@ -57,6 +58,22 @@ fn wording(question: conflicts.Question) -> (Text, Text) {
   }
 }
 
+// Who said what about a document, as in "Reyes: withhold 2 pages (Legal advice)".
+fn opinions_in_words(document: Document) -> List<Text> {
+  var lines = document.votes().group_by(vote => vote).map((vote, same) => {
+    who = if vote.reviewer.is_empty() { "Reviewer" } else { vote.reviewer[..] }
+    why = if vote.reason.is_empty() { "" } else { " ({vote.reason})" }
+    "{who}: {vote.decision.label.lower_ascii()} {same.size.with_noun("page", "pages")}{why}"
+  })
+
+  undecided = document.pages.count(page => page.votes.is_empty())
+  if undecided > 0 {
+    lines.push("No decision on {undecided.with_noun("page", "pages")}")
+  }
+
+  lines
+}
+
 view Question(case: Case, position: Int) {
   verdict = case.outcomes[position].verdict
   ruling = case.outcomes[position].ruling
@@ -76,7 +93,7 @@ view Question(case: Case, position: Int) {
       <p><strong>"You've ruled on this"</strong></p>
     }
     <ul>
-      for i, line in conflicts.opinions_in_words(document) key i { <li>{line}</li> }
+      for i, line in opinions_in_words(document) key i { <li>{line}</li> }
     </ul>
     if not to_redact.is_empty() {
       <p class="covered">"Redact {covers} {locale.list(to_redact)}."</p>
