@@ -12,7 +12,7 @@ fn filled(rows: [Text], reason: Str = "") -> Ledger {
       if member.document.pages[0].private.is_empty() {
         Item.produced(member, family.id())
       } else {
-        Item.withheld(member, family.id(), reason, [])
+        Item.kept_back(member, family.id(), :whole, reason, [])
       }
     }),
   })

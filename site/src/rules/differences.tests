@@ -8,10 +8,10 @@ fn memo(pages: [Text]) -> Member {
 
 fn produced() -> Item { Item.produced(memo(["a", "b"]), "a") }
 
-fn withheld() -> Item { Item.withheld(memo(["a", "b"]), "a", "", []) }
+fn withheld() -> Item { Item.kept_back(memo(["a", "b"]), "a", :whole, "", []) }
 
 fn redacted(pages: [Text], private: [Field] = [], reason: Str = "") -> Item {
-  Item.redacted(memo(["a", "b"]), "a", pages, reason, private)
+  Item.kept_back(memo(["a", "b"]), "a", :pages(pages), reason, private)
 }
 
 // The change, and whether the delivered document has to be asked for back.
@@ -43,7 +43,7 @@ test "lifting a redaction, or going from withheld to redacted, is no cause to as
 test "nor is a new reason, or a redacted page that the delivered document didn't have" {
   expect noted(redacted(["a"]), redacted(["a"])) == (none, false)
   expect noted(redacted(["a"]), redacted(["a"], reason: "Advice")) == (some(:redescribed), false)
-  expect noted(produced(), Item.redacted(memo(["a", "b", "c"]), "a", ["c"], "", []))
+  expect noted(produced(), Item.kept_back(memo(["a", "b", "c"]), "a", :pages(["c"]), "", []))
     == (some(:repaged), false)
 }
 

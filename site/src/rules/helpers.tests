@@ -26,7 +26,7 @@ pub fn bundle(name: Str, shapes: [Shape]) -> Bundle {
   Bundle {
     items: List.filled_by(shapes.size, i => {
       if shapes[i].is_withheld {
-        Item.withheld(members[i], name, "", [])
+        Item.kept_back(members[i], name, :whole, "", [])
       } else {
         Item.produced(members[i], name)
       }

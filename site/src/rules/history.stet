@@ -124,10 +124,8 @@ fn History.note(edit self, entry: Entry, position: Int) {
   }
 
   for page in entry.item.pages { @places[page] = (@families.size - 1, position) }
-  if entry.item.placeholder is some(sheet) {
-    @private.add_all(entry.item.pages, sheet.private, entry.first)
-  } else if entry.item.redaction is some(cuts) {
-    @private.add_all(entry.item.pages, cuts.private, entry.first)
+  if entry.item.grounds() is some(grounds) {
+    @private.add_all(entry.item.pages, grounds.private, entry.first)
   }
 }
 

@@ -1,6 +1,7 @@
 // Stage 5 turns each document into an item to hand over: its own pages, some of which may be
 // redacted, or one placeholder sheet. Everything that leaves the page is written from items, and an
 // item never holds private text.
+import format { Flat }
 import json { Json }
 import ./details { Details, Field }
 import ./documents { Document }
@@ -8,10 +9,13 @@ import ./families { Member }
 
 pub const private_mark = "[Private]"
 
-pub data Placeholder { reason: Text, private: List<Field> }
+// A document that's withheld or redacted is "kept back". Either way, it has a reason and may have
+// private fields.
+pub data Grounds { reason: Text, private: List<Field> }
 
-// `covers` says, for each of the item's pages, whether it has something blacked out.
-pub data Redaction { covers: List<Bool>, reason: Text, private: List<Field> }
+// `covers` says, for each of the item's pages, whether it has something blacked out. The grounds
+// are saved inline, as fields beside it.
+pub data Redaction { covers: List<Bool>, grounds: Flat<Grounds> }
 
 // `pages`, `family` and `parent` are review numbers, which stay on our side.
 pub type Item {
@@ -19,7 +23,7 @@ pub type Item {
   pub readonly family: Text,
   pub readonly parent: Text?,
   pub readonly details: Details,
-  pub readonly placeholder: Placeholder?,
+  pub readonly placeholder: Grounds?,
   pub readonly redaction: Redaction? = none,
 } where pages.size > 0
   claim if @placeholder is some(sheet) {
@@ -29,7 +33,7 @@ pub type Item {
     @placeholder is none
       and cuts.covers.size == @pages.size
       and cuts.covers.has(true)
-      and every field in cuts.private { @details.get(field).is_empty() }
+      and every field in cuts.grounds.value.private { @details.get(field).is_empty() }
   }
 
 pub Item is Json
@@ -48,41 +52,25 @@ pub fn Item.produced(member: Member, family: Str) -> Item {
   }
 }
 
+// A document is kept back whole, behind a placeholder, or goes with these pages redacted.
+pub type Extent = whole | pages(List<Text>)
+
 // `also_private` adds to the reviewers' marks, and nothing can take one of theirs away.
-pub fn Item.withheld(member: Member, family: Str, reason: Str, also_private: [Field]) -> Item {
-  claim result.placeholder is not none and result.pages == member.document.page_ids()
-  claim every field: Field {
-    result.is_private(field)
-      == (also_private.has(field) or any page in member.document.pages { page.private.has(field) })
-  }
-
-  claim every field: Field {
-    result.details.get(field)
-      == if result.is_private(field) { "" } else { member.document.details().get(field) }
-  }
-
-  document = member.document
-  private = private_of(document, also_private)
-  Item {
-    pages: document.page_ids(),
-    family,
-    parent: member.parent,
-    details: document.details().without(private),
-    placeholder: Placeholder { reason, private },
-  }
-}
-
-// Every page goes, and those in `pages` are redacted. The fields are kept as a withheld item's are.
-pub fn Item.redacted(
+pub fn Item.kept_back(
   member: Member,
   family: Str,
-  pages: [Text],
+  extent: Extent,
   reason: Str,
   also_private: [Field],
 ) -> Item {
-  require any page in member.document.pages { pages.has(page.id) }
-  claim result.redaction is not none and result.pages == member.document.page_ids()
-  claim every offset, page in result.pages { result.redacts(offset) == pages.has(page) }
+  require extent is not :pages(ids) or any page in member.document.pages { ids.has(page.id) }
+  claim result.pages == member.document.page_ids()
+  claim match extent {
+    :whole => result.placeholder is not none
+    :pages(ids) => result.redaction is not none
+      and every offset, page in result.pages { result.redacts(offset) == ids.has(page) }
+  }
+
   claim every field: Field {
     result.is_private(field)
       == (also_private.has(field) or any page in member.document.pages { page.private.has(field) })
@@ -94,24 +82,26 @@ pub fn Item.redacted(
   }
 
   document = member.document
-  private = private_of(document, also_private)
-  wanted = Set.of(pages)
+  private = Field.all.filter(field => document.is_marked_private(field) or also_private.has(field))
+  grounds = Grounds { reason, private }
+  (placeholder, redaction): (Grounds?, Redaction?) = match extent {
+    :whole => (grounds, none)
+    :pages(ids) => (none, Redaction { covers: covers_of(document, ids), grounds: Flat(grounds) })
+  }
+
   Item {
     pages: document.page_ids(),
     family,
     parent: member.parent,
     details: document.details().without(private),
-    placeholder: none,
-    redaction: Redaction {
-      covers: document.pages.map(page => wanted.has(page.id)),
-      reason,
-      private,
-    },
+    placeholder,
+    redaction,
   }
 }
 
-fn private_of(document: Document, also_private: [Field]) -> List<Field> {
-  Field.all.filter(field => document.is_marked_private(field) or also_private.has(field))
+fn covers_of(document: Document, redacted: [Text]) -> List<Bool> {
+  wanted = Set.of(redacted)
+  document.pages.map(page => wanted.has(page.id))
 }
 
 pub fn Item.id(self) -> Str { @pages[0] }
@@ -120,8 +110,12 @@ pub fn Item.is_withheld(self) -> Bool { @placeholder is not none }
 
 pub fn Item.is_redacted(self) -> Bool { @redaction is not none }
 
-// Only such an item has a reason or private fields.
-pub fn Item.keeps_back(self) -> Bool { @is_withheld() or @is_redacted() }
+pub fn Item.is_kept_back(self) -> Bool { @grounds() is not none }
+
+// A withheld item's and a redacted one's are saved under different names, so look them up here.
+pub fn Item.grounds(self) -> read Grounds? {
+  if @redaction is some(cuts) { cuts.grounds.value } else { @placeholder }
+}
 
 // Whether the page at this offset in `pages` is redacted.
 pub fn Item.redacts(self, offset: Int) -> Bool {
@@ -131,8 +125,7 @@ pub fn Item.redacts(self, offset: Int) -> Bool {
 }
 
 pub fn Item.reason(self) -> Str {
-  if @placeholder is some(sheet) { return sheet.reason }
-  if @redaction is some(cuts) { cuts.reason } else { "" }
+  if @grounds() is some(grounds) { grounds.reason } else { "" }
 }
 
 pub fn Item.heads_family(self) -> Bool { @id() == @family }
@@ -142,8 +135,7 @@ pub fn Item.is_parent_of(self, other: Item) -> Bool {
 }
 
 pub fn Item.is_private(self, field: Field) -> Bool {
-  (@placeholder is some(sheet) and sheet.private.has(field))
-    or (@redaction is some(cuts) and cuts.private.has(field))
+  @grounds() is some(grounds) and grounds.private.has(field)
 }
 
 // How many new numbers it takes.

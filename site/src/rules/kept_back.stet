@@ -12,7 +12,7 @@ pub fn list_kept_back(cases: [Case]) -> List<KeptBack> {
   for family, case in cases {
     if case.standing is :delivered | :changed { continue }
     for outcome in case.outcomes {
-      if outcome.item is some(item) and item.keeps_back() {
+      if outcome.item is some(item) and item.is_kept_back() {
         found.push(KeptBack { document: outcome.member.document, item, family })
       }
     }

@@ -8,7 +8,7 @@ import ./families { Family, Member }
 import ./documents { Document }
 import ./hidden { Hidden }
 import ./history { History }
-import ./items { Bundle, Item }
+import ./items { Bundle, Extent, Item }
 import ./plan_rules {
   follows_verdict, has_mark, has_outcomes, has_standing, is_as_delivered, is_going, is_relative,
   is_unsent, stands_for, went_ahead,
@@ -302,11 +302,13 @@ fn item_of(
     :withhold | :redact => {
       reason = choices.reason_for(document) else items.reviewers_reason(document)
       private = Field.all.filter(field => is_marked(document, field, choices, history, hidden))
-      if decision == some(:redact) {
-        Item.redacted(member, family, conflicts.pages_to_redact(document), reason, private)
+      extent: Extent = if decision == some(:redact) {
+        :pages(conflicts.pages_to_redact(document))
       } else {
-        Item.withheld(member, family, reason, private)
+        :whole
       }
+
+      Item.kept_back(member, family, extent, reason, private)
     }
   }
 }

@@ -288,8 +288,8 @@ fn log_of(seats: [Seat], index: [IndexRow], descriptions: [Description]) -> List
       logs(log[at], seats[j].entry, index[j], is_telling(seats[j], descriptions[j]))
     }
 
-    if seat.entry.item.placeholder is some(sheet) {
-      reason = shown_reason(sheet.reason, descriptions[i])
+    if seat.entry.item.is_withheld() {
+      reason = shown_reason(seat.entry.item.reason(), descriptions[i])
       log.push(log_row(index[i], reason, seat.entry.item.pages.size))
     }
   }
@@ -354,8 +354,8 @@ fn redactions_of(
       )
     }
 
-    if seat.entry.item.redaction is some(cuts) {
-      reason = shown_reason(cuts.reason, descriptions[i])
+    if seat.entry.item.is_redacted() {
+      reason = shown_reason(seat.entry.item.reason(), descriptions[i])
       log.push(redaction_row(index[i], reason, stamps(numbers_to_redact(seat.entry), numbering)))
     }
   }

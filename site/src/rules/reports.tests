@@ -95,7 +95,10 @@ fn with_redactions() -> Reports {
     "r2,,,,,,,,",
     "r3,,,,,,,,",
   ])[0].members
-  sent = [Item.produced(members[0], "m"), Item.redacted(members[1], "m", ["r3", "r1"], "", [:to])]
+  sent = [
+    Item.produced(members[0], "m"),
+    Item.kept_back(members[1], "m", :pages(["r3", "r1"]), "", [:to]),
+  ]
   var ledger = Ledger()
   ledger.renumber(Numbering { prefix: "A", start: 8, digits: 2 })
   ledger.deliver([Bundle { items: sent }], 4, helpers.day)

@@ -201,7 +201,7 @@ pub spec fn logs_redaction(
   cuts = entry.item.redaction else return false
   (logged.first, logged.last) == (row.first, row.last)
     and lists(logged.redacted, redacted_numbers(entry), numbering)
-    and logged.reason == logged_reason(cuts.reason, is_telling)
+    and logged.reason == logged_reason(cuts.grounds.value.reason, is_telling)
     and (logged.title, logged.date, logged.from, logged.to, logged.custodian, logged.parent)
       == (row.title, row.date, row.from, row.to, row.custodian, row.parent)
 }
