@@ -30,7 +30,7 @@ pub fn Verdict.decision(self) -> Decision? {
 pub fn pages_to_redact(document: Document) -> List<Text> {
   claim every id: Text { result.has(id) == is_objected_to(document, id) }
 
-  document.pages.filter(page => page.votes.any(vote => vote.keeps_back())).map(page => page.id)
+  document.pages.filter(page => page.votes.any(vote => vote.objects())).map(page => page.id)
 }
 
 // `ruling` is the one that counts, even if the rest of the family has put it in question.

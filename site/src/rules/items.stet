@@ -161,7 +161,7 @@ pub fn Bundle.sheet_count(self) -> Int { @items.sum(item => item.sheet_count()) 
 pub fn reviewers_reason(document: Document) -> Text {
   var reasons = List<Text>()
   for vote in document.votes() {
-    if vote.keeps_back() and not vote.reason.is_empty() and not reasons.has(vote.reason) {
+    if vote.objects() and not vote.reason.is_empty() and not reasons.has(vote.reason) {
       reasons.push(vote.reason)
     }
   }

@@ -9,7 +9,7 @@ import ./problems { Fault, Problem, Refused }
 pub data Vote { reviewer: Text = "", decision: Decision, reason: Text = "" }
 
 // Whether the reviewer wants all or part of the page kept from the other side.
-pub fn Vote.keeps_back(self) -> Bool { @decision is :withhold | :redact }
+pub fn Vote.objects(self) -> Bool { @decision is :withhold | :redact }
 
 pub data Page {
   id: Text,

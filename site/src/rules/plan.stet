@@ -301,7 +301,8 @@ fn item_of(
     :produce => Item.produced(member, family)
     :withhold | :redact => {
       reason = choices.reason_for(document) else items.reviewers_reason(document)
-      private = Field.all.filter(field => is_marked(document, field, choices, history, hidden))
+      private =
+        Field.all.filter(field => must_be_private(document, field, choices, history, hidden))
       extent: Extent = if decision == some(:redact) {
         :pages(conflicts.pages_to_redact(document))
       } else {
@@ -313,7 +314,8 @@ fn item_of(
   }
 }
 
-fn is_marked(
+// Whether a field is private if its document is kept back, by a mark of any kind.
+fn must_be_private(
   document: Document,
   field: Field,
   choices: Choices,

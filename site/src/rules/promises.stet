@@ -20,7 +20,7 @@ import ./sent_ahead { ahead_of }
 import ./volumes { Entry }
 
 // A reviewer or the coordinator has marked the field, on any page of the document.
-spec fn is_marked(document: Document, field: Field, choices: Choices) -> Bool {
+spec fn is_marked_or_ticked(document: Document, field: Field, choices: Choices) -> Bool {
   any page in document.pages { page.private.has(field) or choices.has_tick(page.id, field) }
 }
 
@@ -43,7 +43,7 @@ pub proof fn a_mark_reaches_every_locked_index(
   field: Field,
 ) {
   require families.has(family) and family.members.has(member)
-  require is_marked(member.document, field, choices)
+  require is_marked_or_ticked(member.document, field, choices)
   require draft.entries_in(delivery) == ledger.entries_in(delivery)
 
   claim if History.of(ledger) returns history
@@ -127,7 +127,7 @@ spec fn may_go_as(
       is_settled(member, :produce, family, choices, history)
     } else {
       every field: Field {
-        if is_marked(member.document, field, choices) { item.is_private(field) }
+        if is_marked_or_ticked(member.document, field, choices) { item.is_private(field) }
       }
     }
 }
@@ -432,7 +432,7 @@ proof fn a_mark_is_recorded(
   require has_outcomes(case, family, choices, history, saved) and 0 <= at < family.members.size
   require is_recorded(case.outcomes[at], history, hidden)
   require is_kept_back(family.members[at], family, choices, history)
-  require is_marked(family.members[at].document, field, choices)
+  require is_marked_or_ticked(family.members[at].document, field, choices)
   claim every page in family.members[at].document.pages {
     is_hidden(page.id, field, history, hidden)
   }

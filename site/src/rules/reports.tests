@@ -1,8 +1,8 @@
 import ./choices { Choices }
 import ./helpers
 import ./items { Bundle }
+import ./placeholder_sheets
 import ./plan
-import ./sheets
 
 const rows: List<Text> = [
   "m1,Y,,Produce,,\"Fees, May\",3 May,Ann,Bo,Ann,",
@@ -82,7 +82,7 @@ test "a reissue says what it replaces, and leaves the first delivery's tables as
 }
 
 test "there's a printable sheet for each placeholder" {
-  file = sheets.printable(tables(first_delivery(), 1).log)
+  file = placeholder_sheets.printable(tables(first_delivery(), 1).log)
   expect file.contains("<p>Reason: &lt;Advice&gt;</p><footer>A11</footer>")
   expect file.contains("<p>Reason: Not stated</p><footer>A12</footer>")
 }

@@ -2,7 +2,7 @@
 import fields { Fields }
 import extra/data_table { DataTable, column }
 import ../matter
-import ./sheets { Sheets }
+import ./thumbnails { Thumbnails }
 
 data DocumentRow is Fields {
   position: Int,
@@ -44,7 +44,7 @@ pub view DocumentList() {
     <DataTable table={@table} label="Documents">
       view cell(row, field) {
         if field == "pages" and matter.review.documents.get(row.position) is some(document) {
-          <Sheets pages={document.pages}/>
+          <Thumbnails pages={document.pages}/>
           <span class="count">{row.pages.with_commas()}</span>
         } else {
           "{@table.cell_text(row, field)}"

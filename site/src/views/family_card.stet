@@ -1,7 +1,7 @@
 // A family drawn as a folder, with a line for each of its documents.
 import icons { Icon }
 import ../rules/plan { Case, Outcome, Standing }
-import ./sheets { Sheets }
+import ./thumbnails { Thumbnails }
 
 table tone(standing: Standing) -> Literal {
   :ready     => "success"
@@ -49,7 +49,7 @@ view DocumentLine(outcome: Outcome, has_attachments: Bool) {
     <Icon name={icon}/>
     <span class="title">{document.title()}</span>
     <span class="under">
-      <span class="review-number">{document.id()}</span><Sheets pages={document.pages}/>
+      <span class="review-number">{document.id()}</span><Thumbnails pages={document.pages}/>
     </span>
   </div>
 }

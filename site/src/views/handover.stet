@@ -4,8 +4,8 @@ import icons { Icon }
 import widgets/dialog
 import widgets/toasts
 import ../matter
+import ../rules/placeholder_sheets
 import ../rules/reports { Reports }
-import ../rules/sheets
 import ../rules/warnings { Sources }
 import ./backups
 import ./page_list { ColumnNotes }
@@ -153,7 +153,7 @@ view Downloads(delivery: Int, tables: Reports) {
       if not tables.log.is_empty() {
         <Download
           label="Placeholder sheets"
-          on.click={save("{name}-placeholders.html", sheets.printable(tables.log))}
+          on.click={save("{name}-placeholders.html", placeholder_sheets.printable(tables.log))}
         />
       }
     </div>

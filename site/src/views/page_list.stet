@@ -3,7 +3,7 @@ import fields { Fields }
 import extra/data_table { DataTable, column }
 import ../matter
 import ../rules/pages { Page }
-import ./sheets { Legend, Sheets }
+import ./thumbnails { Legend, Thumbnails }
 
 data PageRow is Fields {
   line: Int,
@@ -43,7 +43,7 @@ pub view PageList() {
 
   <ColumnNotes/>
   <div class="panel stack" style.--sheet="20px">
-    <Sheets pages={matter.review.list.pages} limit={400}/>
+    <Thumbnails pages={matter.review.list.pages} limit={400}/>
     <Legend/>
   </div>
   <div class="panel"><DataTable table={@table} label="Pages"/></div>

@@ -1,4 +1,4 @@
-// Draws pages as small sheets, colored by what the reviewers said.
+// Draws review pages as thumbnails, colored by what the reviewers said.
 import ../rules/pages { Page }
 
 table Mark  | label: Str {
@@ -20,7 +20,7 @@ fn mark_of(page: Page) -> Mark {
   }
 }
 
-pub view Sheets(pages: [Page], limit: Size = 14) {
+pub view Thumbnails(pages: [Page], limit: Size = 14) {
   <span class="sheets" role="img" aria-label={pages.size.with_noun("page", "pages")}>
     for page in pages[..min(pages.size, limit)] key page.id {
       mark = mark_of(page)

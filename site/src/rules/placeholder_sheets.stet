@@ -2,7 +2,7 @@
 import markup
 import ./reports { LogRow }
 
-const style: Html = embed "sheets.html"
+const style: Html = embed "placeholder_sheets.html"
 
 pub fn printable(log: [LogRow]) -> Text {
   var sheets = List<Html>()
