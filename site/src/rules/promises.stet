@@ -1,5 +1,5 @@
 // What must never reach the other side. The promises follow an export through the same calls that
-// matter.stet and the Handover stage make.
+// state/matter.stet and the Handover stage make.
 import time
 import ./choices { Choices }
 import ./conflict_rules { is_marked_by_all, is_objected_to, is_settled, is_unwanted }

@@ -1,4 +1,4 @@
-// A generated series of exports, and a matter that takes them in as matter.stet does.
+// A generated series of exports, and a matter that takes them in as the page does.
 import ./choices { Choices }
 import ./columns { Decision }
 import ./details { Field }

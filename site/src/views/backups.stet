@@ -3,7 +3,10 @@ import browser
 import json
 import widgets/dialog
 import widgets/toasts
-import ../matter
+import ../state/handlers
+import ../state/matter
+import ../state/sample
+import ../state/slots
 
 pub fn back_up() {
   saved = matter.backup()
@@ -39,8 +42,8 @@ pub action restore(files: List<File>) {
   }
 
   // With no delivery to compare it with, the page can't tell that a backup is an old one.
-  is_unchecked = not matter.can_read_deliveries
-  if matter.restore(saved) {
+  is_unchecked = not slots.can_read_deliveries
+  if handlers.restore(saved) {
     toasts.show("The backup was restored.", kind: :success)
     if is_unchecked and saved.ledger.delivered.last() is some(last) {
       toasts.show(
@@ -61,9 +64,9 @@ pub action restore(files: List<File>) {
 pub action start_over() {
   skip if running
 
-  detail = if matter.has_own_work and matter.is_damaged {
+  detail = if sample.has_own_work and slots.is_damaged {
     "What can still be read will be downloaded as an incomplete backup, and the matter will be erased from this browser."
-  } else if matter.has_own_work {
+  } else if sample.has_own_work {
     "This matter will be downloaded as a backup, and erased from this browser. The next one starts its own numbers, so give it another prefix."
   } else {
     "What's here will be erased from this browser."
@@ -78,7 +81,7 @@ pub action start_over() {
     return
   }
 
-  if matter.is_behind() {
+  if handlers.is_behind() {
     toasts.show(
       "Nothing was erased, because this browser has saved work that this tab doesn't show. Reload, and try again.",
       kind: :error,
@@ -87,8 +90,8 @@ pub action start_over() {
     return
   }
 
-  if matter.has_own_work { back_up() }
-  matter.erase()
+  if sample.has_own_work { back_up() }
+  slots.erase()
 }
 
 pub view Unsaved() {

@@ -1,7 +1,9 @@
 // Tells the coordinator how a family differs from what was delivered, and offers to reissue it.
-import ../matter
 import ../rules/differences { to_ask_back }
 import ../rules/plan { Case, Outcome }
+import ../state/handlers
+import ../state/matter
+import ./stamps { stamp }
 
 pub view Reissue(case: Case) {
   <div class="question" class.settled={case.standing == :ready}>
@@ -14,7 +16,7 @@ pub view Reissue(case: Case) {
         <input
           type="checkbox"
           checked={case.standing == :ready}
-          on.change={matter.set_reissue(case.id, checked)}
+          on.change={handlers.set_reissue(case.id, checked)}
         />
         "Reissue the family of {case.id} under new numbers"
       </label>
@@ -29,14 +31,12 @@ pub view Reissue(case: Case) {
 pub view ChangeNote(outcome: Outcome) {
   change = outcome.change else return
   exposed = to_ask_back(matter.history, outcome.member.document.page_ids(), outcome.item)
-  others = exposed
-    .filter(number => number != outcome.delivered_as)
-    .map(number => matter.stamp(number))
-    .join(", ")
+  others =
+    exposed.filter(number => number != outcome.delivered_as).map(number => stamp(number)).join(", ")
 
   <p class="change" class.danger={change.is_exposure}>
     if outcome.delivered_as is some(number) {
-      <span class="stamp">{matter.stamp(number)}</span>
+      <span class="stamp">{stamp(number)}</span>
     } else {
       "This"
     }

@@ -1,13 +1,15 @@
 // Stage 4 asks the coordinator about each family that's held back, and shows their rulings.
 import icons { Icon }
 import locale
-import ../matter
 import ../rules/conflicts
 import ../rules/documents { Document }
 import ../rules/plan { Case }
+import ../state/handlers
+import ../state/matter
 import ./changes { ChangeNote, Reissue }
 import ./family_card { FamilyCard }
 import ./paged { Paged }
+import ./stamps { stamp }
 
 pub view ConflictList() {
   live flagged = plan.flagged(matter.cases)
@@ -108,7 +110,7 @@ view Question(case: Case, position: Int) {
           class="small outlined"
           aria-label="{decision.label} {document.id()}"
           aria-pressed={verdict == :ruled(decision)}
-          on.click={matter.rule(case.id, case.outcomes[position].member, decision)}
+          on.click={handlers.rule(case.id, case.outcomes[position].member, decision)}
         >
           {decision.label}
         </button>
@@ -117,7 +119,7 @@ view Question(case: Case, position: Int) {
         <button
           class="small ghost end"
           aria-label="Undo the ruling on {document.id()}"
-          on.click={matter.undo_ruling(document)}
+          on.click={handlers.undo_ruling(document)}
         >
           "Undo"
         </button>
@@ -131,7 +133,7 @@ view MissingParent(case: Case, parent: Str) {
     if matter.history.entry_of(parent) is some(entry) {
       <p>
         <strong>"Its parent has been delivered"</strong>
-        " {parent} went out as {matter.stamp(entry.first)}. To keep the two together, add that family to the export and reissue it."
+        " {parent} went out as {stamp(entry.first)}. To keep the two together, add that family to the export and reissue it."
       </p>
     } else {
       <p>
@@ -142,7 +144,7 @@ view MissingParent(case: Case, parent: Str) {
         <input
           type="checkbox"
           checked={matter.choices.standalone.has(case.id)}
-          on.change={matter.set_standalone(case.id, checked)}
+          on.change={handlers.set_standalone(case.id, checked)}
         />
         "Send {case.id} without its parent"
       </label>
@@ -158,7 +160,7 @@ view MissingAttachments(case: Case) {
     </p>
     <ul>
       for sent in case.sent_ahead.sorted_by(it => it.number) key sent.number {
-        <li>"{sent.id} went out as {matter.stamp(sent.number)}."</li>
+        <li>"{sent.id} went out as {stamp(sent.number)}."</li>
       }
     </ul>
   </div>

@@ -1,7 +1,7 @@
 // Stage 2 lists the documents that were rebuilt.
 import fields { Fields }
 import extra/data_table { DataTable, column }
-import ../matter
+import ../state/matter
 import ./thumbnails { Thumbnails }
 
 data DocumentRow is Fields {

@@ -1,7 +1,7 @@
 // Stage 3 shows every family, and where it stands.
 import text_search
-import ../matter
 import ../rules/plan { Case, Standing }
+import ../state/matter
 import ./family_card { FamilyCard }
 import ./paged { Paged }
 

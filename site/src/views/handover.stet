@@ -3,10 +3,11 @@ import browser
 import icons { Icon }
 import widgets/dialog
 import widgets/toasts
-import ../matter
 import ../rules/placeholder_sheets
 import ../rules/reports { Reports }
 import ../rules/warnings { Sources }
+import ../state/handlers
+import ../state/matter
 import ./backups
 import ./page_list { ColumnNotes }
 import ./report_tables { ReportTables }
@@ -76,7 +77,7 @@ action confirm_and_lock(delivery: Int, range: Text) {
     return
   }
 
-  match matter.lock_delivery(approved) {
+  match handlers.lock_delivery(approved) {
     :locked => toasts.show("Delivery {delivery} is locked. Its files are ready.", kind: :success)
     :out_of_date => toasts.show(
       "Nothing was locked, because another tab has changed this matter. Check the delivery again.",

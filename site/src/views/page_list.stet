@@ -1,8 +1,8 @@
 // Stage 1 shows the export as it was read.
 import fields { Fields }
 import extra/data_table { DataTable, column }
-import ../matter
 import ../rules/pages { Page }
+import ../state/matter
 import ./thumbnails { Legend, Thumbnails }
 
 data PageRow is Fields {

@@ -1,8 +1,9 @@
 // The form that takes an export, pasted or from a file.
 import icons { Icon }
 import uploads
-import ../matter
 import ../rules/problems { Problem }
+import ../state/handlers
+import ../state/matter
 
 const problems_shown = 8
 
@@ -20,7 +21,7 @@ pub view PasteForm(on.loaded, children: view()) {
 
   fn submit() {
     @is_file_unreadable = false
-    matter.load_export(@text) catch refused {
+    handlers.load_export(@text) catch refused {
       @problems = refused.problems
       return
     }

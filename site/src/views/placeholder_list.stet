@@ -1,6 +1,5 @@
 // Stage 5 shows each placeholder sheet and each redacted document, beside what the other side will
 // learn of it.
-import ../matter
 import ../rules/details { Field }
 import ../rules/documents { Document }
 import ../rules/items { Item, Redaction }
@@ -8,7 +7,10 @@ import ../rules/kept_back { KeptBack }
 import ../rules/plan
 import ../rules/reports
 import ../rules/warnings
+import ../state/handlers
+import ../state/matter
 import ./paged { Paged }
+import ./stamps { stamp }
 
 pub view PlaceholderList() {
   live numbers = matter.draft.numbers_in(matter.next_delivery)
@@ -47,7 +49,7 @@ view Card(card: KeptBack, number: Int?) {
           aria-label="Reason for {document.id()}"
           placeholder="Not stated"
           value={Text(item.reason())}
-          on.change={matter.set_reason(document, value)}
+          on.change={handlers.set_reason(document, value)}
         />
       </label>
       for warning in warnings.for_card(card, matter.titles, matter.cases, matter.versions) {
@@ -89,7 +91,7 @@ view RedactedPages(item: Item, cuts: Redaction, number: Int?) {
 
 view Stamp(number: Int?) {
   <code>
-    if number is some(first) { {matter.stamp(first)} } else { "Held back" }
+    if number is some(first) { {stamp(first)} } else { "Held back" }
   </code>
 }
 
@@ -103,7 +105,7 @@ view FieldRow(document: Document, field: Field, is_private: Bool) {
       aria-label="Keep {field.label} of {document.id()} private"
       checked={is_private}
       disabled={is_fixed}
-      on.change={matter.set_private(document, field, checked)}
+      on.change={handlers.set_private(document, field, checked)}
     />
     <span class="label">{field.label}</span>
     <span class="value">

@@ -1,7 +1,8 @@
 // The stages as a row of tabs, each with its count, above the one that's open.
 import icons { Icon }
 import widgets/tabs
-import ../matter
+import ../state/matter
+import ../state/sample
 import ./backups
 import ./conflict_list { ConflictList }
 import ./document_list { DocumentList }
@@ -88,11 +89,11 @@ view SampleNote(on.advance) {
       <b>"Sample matter: "</b>
       "a ferry's refit has gone wrong, and the shipyard has asked for your documents."
     </span>
-    if matter.has_later_sample {
+    if sample.has_later {
       <button
         class="link"
         on.click={
-          matter.load_later_sample()
+          sample.load_later()
           on.advance()
         }
       >

@@ -3,7 +3,8 @@ import icons { Icon }
 import uploads
 import widgets/dialog
 import widgets/toasts
-import ../matter
+import ../state/matter
+import ../state/slots
 import ./backups
 import ./paste { PasteForm }
 
@@ -17,7 +18,7 @@ pub view TopBar() {
 
   <header>
     <strong><Icon name={icons.stamp}/>"Review Pages to Production"</strong>
-    if not matter.is_empty and not matter.is_damaged {
+    if not matter.is_empty and not slots.is_damaged {
       <button class="ghost" on.click={@is_pasting = true}>
         <Icon name={icons.clipboard_paste}/>"New export"
       </button>
@@ -31,7 +32,7 @@ pub view TopBar() {
     >
       <Icon name={icons.archive_restore}/>"Restore"
     </uploads.FileButton>
-    if not matter.is_empty or matter.is_damaged {
+    if not matter.is_empty or slots.is_damaged {
       <button class="ghost" on.click={backups.start_over()}>
         <Icon name={icons.folder_plus}/>"New matter"
       </button>

@@ -1,12 +1,13 @@
 // Stage 6 draws each volume as a box of numbered sheets, with the new volumes first.
 import icons { Icon }
 import locale
-import ../matter
 import ../rules/descriptions { describe }
 import ../rules/ledger { Delivered }
 import ../rules/reports
 import ../rules/volumes { Entry }
+import ../state/matter
 import ./paged { Paged }
+import ./stamps { stamp, stamp_range }
 import ./volume_settings { VolumeSettings }
 
 // A real volume has too many sheets to draw, so long runs are cut short.
@@ -50,7 +51,7 @@ view Box(box: Delivered, name: Str, is_locked: Bool) {
   <article class.locked={is_locked} aria-label={name}>
     <header>
       <h3>{name}</h3>
-      <span class="stamp">{matter.stamp_range(volume.first(), volume.last())}</span>
+      <span class="stamp">{stamp_range(volume.first(), volume.last())}</span>
     </header>
     <div class="contents">
       for family in families[..drawn] key family[0].first {
@@ -111,7 +112,7 @@ view DocumentRun(entry: Entry) {
       class="leaf"
       class.placeholder={item.is_withheld()}
       class.blacked-out={item.redacts(number - entry.first)}
-      data-tip="{matter.stamp(number)} {title}"
+      data-tip="{stamp(number)} {title}"
     >
       "{number}"
     </span>

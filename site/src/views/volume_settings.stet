@@ -1,7 +1,9 @@
 // The size of a volume, the form of the numbers, and whether attachments' blanks are filled.
 import icons { Icon }
-import ../matter
 import ../rules/ledger { Numbering }
+import ../state/handlers
+import ../state/matter
+import ./stamps { stamp }
 
 pub view VolumeSettings() {
   numbering = matter.ledger.numbering
@@ -14,7 +16,7 @@ pub view VolumeSettings() {
         type="number"
         min="1"
         value={matter.choices.capacity}
-        on.change={matter.set_capacity(value)}
+        on.change={handlers.set_capacity(value)}
       />
     </label>
     <label>
@@ -22,7 +24,7 @@ pub view VolumeSettings() {
       <input
         disabled={is_fixed}
         value={numbering.prefix}
-        on.change={matter.renumber(Numbering { ..matter.ledger.numbering, prefix: value })}
+        on.change={handlers.renumber(Numbering { ..matter.ledger.numbering, prefix: value })}
       />
     </label>
     <label>
@@ -32,7 +34,7 @@ pub view VolumeSettings() {
         min="1"
         disabled={is_fixed}
         value={numbering.start}
-        on.change={matter.renumber(Numbering { ..matter.ledger.numbering, start: value })}
+        on.change={handlers.renumber(Numbering { ..matter.ledger.numbering, start: value })}
       />
     </label>
     <label>
@@ -43,7 +45,7 @@ pub view VolumeSettings() {
         max="10"
         disabled={is_fixed}
         value={numbering.digits}
-        on.change={matter.renumber(Numbering { ..matter.ledger.numbering, digits: value })}
+        on.change={handlers.renumber(Numbering { ..matter.ledger.numbering, digits: value })}
       />
     </label>
     <p class="next">
@@ -54,13 +56,13 @@ pub view VolumeSettings() {
           "The first page will be"
         }
       </small>
-      <span class="stamp">{matter.stamp(matter.ledger.next_number())}</span>
+      <span class="stamp">{stamp(matter.ledger.next_number())}</span>
     </p>
     <label class="filling">
       <input
         type="checkbox"
         checked={matter.choices.fills_blanks}
-        on.change={matter.set_fills_blanks(checked)}
+        on.change={handlers.set_fills_blanks(checked)}
       />
       "Fill attachments' blanks from their emails"
     </label>

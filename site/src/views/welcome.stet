@@ -1,6 +1,6 @@
 // The first screen, for a matter that has no export yet.
 import icons { Icon }
-import ../matter
+import ../state/sample
 import ./paste { PasteForm }
 
 pub view Welcome() {
@@ -27,7 +27,7 @@ pub view Welcome() {
     </div>
     <div class="panel">
       <PasteForm>
-        <button type="button" class="end" on.click={matter.load_sample()}>
+        <button type="button" class="end" on.click={sample.load()}>
           <Icon name={icons.ship}/>"Try a sample matter"
         </button>
       </PasteForm>
